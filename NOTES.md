@@ -1,0 +1,37 @@
+# Notes
+
+## Open questions
+- **Is a turning point a fact about a stop, or about a line?** We took it to be about a line, since a loop can't always be reached from every track. The planner marks it on each line that can use it.
+- **Can a blockage close one direction only?** We close both, since a tram that can't come back can't run.
+- **Are there ring lines?** We assumed not. A line has two ends, and calls at each stop once.
+- **May a planner reroute a line around a blockage?** Not while it's open. The app can't tell a detour from a stop that's added in the middle of the blocked track, so it takes the safe side. A detour can be added as a line of its own.
+
+## Rules that must always hold
+Who may do what:
+- Anyone, signed in or not, sees the lines, what runs on them, and the cause, message and times of each open problem.
+- Only a controller or an admin reports a problem, updates it or clears it.
+- Only a planner or an admin changes a line or a stop.
+- Only controllers, planners and admins see who reported or cleared a problem, and the history.
+- Only an admin sees the accounts, invites people and gives roles. Whoever joins by themselves is a passenger.
+- Nobody else sees or changes the stops that a person has saved, not even an admin.
+
+What runs:
+- A running section has a turning point at both ends, and no blockage between them.
+- Nothing is cut that could run: two turning points with clear track between them are always in one section.
+- A blocked stretch is closed to every line that uses it, in both directions.
+- A stretch stays closed until every report on it is cleared. Clearing one report clears no other.
+- A passenger is never offered a ride over a blocked stretch.
+
+Reports and lines:
+- A report is about two stops that are neighbors on some line.
+- A report carries the name of whoever made it and the time. Those and its stretch never change.
+- A report only ends when someone clears it. It's then in the history with their name, and the history never changes.
+- A blocked stretch can't be taken off a line, by editing the line or by deleting it.
+- A line has at least two stops, calls at none twice, and has a turning point at each end.
+- No two lines have the same number, and no two stops have the same name.
+
+## Other rules
+- Any controller may update or clear any report, since shifts change while track is closed.
+- An estimate of when the track reopens is only a forecast. Once it has passed the stretch stays closed, and is shown as taking longer than expected. A new estimate has to be in the future.
+- Lines share a stop when they give it the same name, whatever its capitals. They share a stretch when they have the same two stops next to each other.
+- Renaming a stop renames it on every line, and keeps its reports.
