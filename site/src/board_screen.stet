@@ -1,0 +1,13 @@
+// The first screen, which shows what runs on every line.
+import ../../src/network
+import ./layout { Shell }
+
+view BoardScreen() at "/" in Shell {
+  live network = await Server.network.current()
+
+  <main class="flow">
+    <h1>"What still runs"</h1>
+    if @network.lines.is_empty() { <p class="empty">"No tram lines have been added yet."</p> }
+    for line in @network.lines { <h2>"Line {line.number}"</h2> }
+  </main>
+}

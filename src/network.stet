@@ -1,0 +1,12 @@
+// What anyone may see, whether or not they're signed in.
+import ../share/lines { timetable_order }
+import ../share/network { Line, Network }
+import ./state { State }
+
+export query current(db: State) -> Network by anyone {
+  lines = db.lines.all().to_list().map(((id, line)) => {
+    Line { id, number: line.number, color: line.color, stops: line.stops }
+  })
+
+  Network { lines: lines.sorted_by(line => timetable_order(line.number)) }
+}
