@@ -1,5 +1,111 @@
-// The track that a line runs on.
+// The track that a line runs on, and how blockages cut it into the sections that can still run.
 
 // One of a line's stops. Whether a tram can turn there is up to the line, since a loop can't always
 // be reached from every track.
 pub data LineStop { stop_id: Text, can_turn: Bool }
+
+// The track between two neighboring stops, given by their ids in either order.
+pub data Stretch { from: Text, to: Text }
+
+pub fn Stretch.joins(self, one_id: Str, other_id: Str) -> Bool {
+  claim result == ((@from, @to) == (one_id, other_id) or (@to, @from) == (one_id, other_id))
+
+  (@from == one_id and @to == other_id) or (@from == other_id and @to == one_id)
+}
+
+// A part of a line that trams run back and forth on. These are the positions of its end stops.
+pub data Section { first: Size, last: Size }
+
+// Whether the track is closed between the stop at `position` and the next one.
+pub fn is_blocked_after(stops: [LineStop], position: Int, closed: [Stretch]) -> Bool {
+  require 0 <= position < stops.size - 1
+
+  closed.any(stretch => stretch.joins(stops[position].stop_id, stops[position + 1].stop_id))
+}
+
+// The rule for a running section: a turning point at both ends, and no blockage between them.
+pub spec fn can_run(stops: [LineStop], closed: [Stretch], first: Int, last: Int) -> Bool {
+  0 <= first < last < stops.size
+    and stops[first].can_turn
+    and stops[last].can_turn
+    and every at in first..last { not is_blocked_after(stops, at, closed) }
+}
+
+spec fn covers(sections: [Section], first: Int, last: Int) -> Bool {
+  any section in sections { section.first <= first and last <= section.last }
+}
+
+// Cuts a line back to its usable turning points, and returns what's left in the line's order.
+pub fn running_sections(stops: [LineStop], closed: [Stretch]) -> List<Section> {
+  claim every section in result { can_run(stops, closed, section.first, section.last) }
+
+  // Nothing is cut that could run.
+  claim every first: Int, last: Int {
+    if can_run(stops, closed, first, last) { covers(result, first, last) }
+  }
+
+  // No stop is in two sections.
+  claim every i in 0..result.size {
+    every j in 0..i { result[j].last < result[i].first }
+  }
+
+  var sections = List<Section>(), start: Size = 0
+  while start < stops.size {
+    invariant start <= stops.size
+    invariant if 0 < start < stops.size { is_blocked_after(stops, start - 1, closed) }
+    invariant every section in sections {
+      section.last < start and can_run(stops, closed, section.first, section.last)
+    }
+
+    invariant every first: Int, last: Int {
+      if first < start and can_run(stops, closed, first, last) { covers(sections, first, last) }
+    }
+
+    invariant every i in 0..sections.size {
+      every j in 0..i { sections[j].last < sections[i].first }
+    }
+
+    end = end_of_clear_track(stops, start, closed)
+    if between_turning_points(stops, start, end) is some(section) { sections.push(section) }
+    start = end + 1
+  }
+
+  sections
+}
+
+// The last stop that the track is clear to, going along the line from `start`.
+fn end_of_clear_track(stops: [LineStop], start: Size, closed: [Stretch]) -> Size {
+  require start < stops.size
+  claim start <= result < stops.size
+  claim every at in start..result { not is_blocked_after(stops, at, closed) }
+  claim result == stops.size - 1 or is_blocked_after(stops, result, closed)
+
+  for at in start..stops.size - 1 {
+    if is_blocked_after(stops, at, closed) { return at }
+  }
+
+  stops.size - 1
+}
+
+// The section between the outermost turning points from `start` to `end`, if there are two.
+fn between_turning_points(stops: [LineStop], start: Size, end: Size) -> Section? {
+  require start <= end < stops.size
+  claim if result is some(section) {
+    start <= section.first < section.last <= end
+      and stops[section.first].can_turn
+      and stops[section.last].can_turn
+  }
+
+  claim every first in start..end {
+    every last in first + 1..=end {
+      if stops[first].can_turn and stops[last].can_turn {
+        result is some(section) and section.first <= first and last <= section.last
+      }
+    }
+  }
+
+  var first = start, last = end
+  while first < last and not stops[first].can_turn { first += 1 }
+  while first < last and not stops[last].can_turn { last -= 1 }
+  if first < last { Section { first, last } } else { none }
+}
