@@ -4,4 +4,7 @@ import ./track { LineStop }
 
 pub data Line { key id: Text, number: Text, color: Color, stops: List<LineStop> }
 
-pub data Network { lines: List<Line> }
+pub data Network {
+  stop_names: Map<Text, Text>,  // by id
+  lines: List<Line>,
+}

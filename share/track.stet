@@ -4,6 +4,14 @@
 // be reached from every track.
 pub data LineStop { stop_id: Text, can_turn: Bool }
 
+// Whether these stops make a line that could run from end to end.
+pub fn is_whole_line(stops: [LineStop]) -> Bool {
+  stops.size >= 2
+    and stops[0].can_turn
+    and stops[stops.size - 1].can_turn
+    and Set.of(stops.map(stop => stop.stop_id)).size == stops.size
+}
+
 // The track between two neighboring stops, given by their ids in either order.
 pub data Stretch { from: Text, to: Text }
 

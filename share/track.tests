@@ -59,3 +59,11 @@ test "any line is cut as it would be by hand" (marks: List<(Bool, Bool)>) {
 
   expect cut(picture) == expected
 }
+
+test "a line has two or more stops, none of them twice, and can turn at both ends" {
+  (a, b) = (LineStop { stop_id: "a", can_turn: true }, LineStop { stop_id: "b", can_turn: true })
+  plain = LineStop { stop_id: "c", can_turn: false }
+  expect is_whole_line([a, b]) and is_whole_line([a, plain, b])
+  expect not is_whole_line([]) and not is_whole_line([a]) and not is_whole_line([a, b, a])
+  expect not is_whole_line([plain, a, b]) and not is_whole_line([a, b, plain])
+}

@@ -1,9 +1,11 @@
 import server/access_test { Customer }
 import server/scenarios { anonymous }
 import server/two_worlds
+import ../share/lines { LineNumber }
 import ./account { joined, signed_in }
 import ./main { play }
 import ./people { invited }
+import ./planning { planned }
 
 // This fails if a user can see or change what's another's, or use what their role doesn't allow. It
 // finds each export by itself.
@@ -12,7 +14,7 @@ test "each route keeps users apart" with scenarios {
   access_test.run(play, set_up_users, [
     :shared("/_calls/account/join"),
     :shared("/_calls/reset/*"),
-    :shared("/_calls/network/current"),
+    :shared("/_calls/service/current"),
   ])
 }
 
@@ -38,13 +40,15 @@ fn set_up_users(name: Str) -> Customer {
   (controller, _) = invited("controller-{name}", :controller)
   (planner, _) = invited("planner-{name}", :planner)
   (leaver, leaver_id) = invited("left-{name}", :controller)
+  number: LineNumber = if name == access_test.names[0] { "1" } else { "2" }
+  _ = planner.send(Server.planning.add_line(planned(number, "*Eira, Kamppi, *Töölö")))
   Customer {
     people: [user],
     staff: [copy admin, copy controller, copy planner],
-    staff_only: ["/_calls/people/*"],
+    staff_only: ["/_calls/people/*", "/_calls/planning/*"],
     refused: [
       (signed_out, "/_calls/account/change_password"),
-      (controller, "/_calls/people/*"),
+      (controller, "/_calls/people/* /_calls/planning/*"),
       (planner, "/_calls/people/*"),
     ],
     leavers: [(leaver, admin.new_call(Server.people.set_disabled(leaver_id, true)))],

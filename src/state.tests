@@ -10,8 +10,11 @@ fn broken_rule(role: Role, make_edit: fn(edit State)) -> Text {
   if tx.broken_rule is some(rule) { "{rule.text()}" } else { "" }
 }
 
+const each_stop: List<StopName> = ["a", "b", "c", "d"]
+
 fn sample_state() -> State {
   var sample = State {}
+  for name in each_stop { sample.stops.insert(name, Stop { name }) }
   sample.lines.insert("one", line_through("1", ["a", "b", "c"]))
   sample
 }
@@ -31,12 +34,19 @@ test "only an admin sets someone else's name" {
     == "only an admin sets someone else's name"
 }
 
-test "only a planner changes a line" {
-  rule = "only a planner changes a line"
+test "only a planner changes a line or a stop" {
+  rule = "only a planner changes a line or a stop"
   (id, line) = (each("one", "two"), line_through("2", ["a", "b"]))
   expect broken_rule(each(Role.planner, Role.admin), db => db.lines.put(id, line)) == ""
 
   outsider = each(Role.passenger, Role.controller)
   expect broken_rule(outsider, db => db.lines.put(id, line)) == rule
   expect broken_rule(outsider, db => db.lines.remove("one")) == rule
+  expect broken_rule(outsider, db => db.stops.put("a", Stop { name: "Eira" })) == rule
+}
+
+test "a line's stops exist, and are never removed" {
+  expect broken_rule(:admin, db => db.lines.put("two", line_through("2", ["a", "nowhere"])))
+    == "a line's stops exist"
+  expect broken_rule(:admin, db => db.stops.remove("a")) == "a stop is never removed"
 }

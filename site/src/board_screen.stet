@@ -1,9 +1,9 @@
 // The first screen, which shows what runs on every line.
-import ../../src/network
+import ../../src/service
 import ./layout { Shell }
 
 view BoardScreen() at "/" in Shell {
-  live network = await Server.network.current()
+  live network = await Server.service.current()
 
   <main class="flow">
     <h1>"What still runs"</h1>

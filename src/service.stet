@@ -8,5 +8,8 @@ export query current(db: State) -> Network by anyone {
     Line { id, number: line.number, color: line.color, stops: line.stops }
   })
 
-  Network { lines: lines.sorted_by(line => timetable_order(line.number)) }
+  Network {
+    stop_names: Map.of(db.stops.all().to_list(), ((id, stop)) => (id, Text(stop.name))),
+    lines: lines.sorted_by(line => timetable_order(line.number)),
+  }
 }

@@ -1,0 +1,24 @@
+// The names of stops. Lines share a stop by giving it the same name, and so share its blockages.
+import unicode
+
+pub type StopName = Text
+  where not it.is_blank() and it.char_count() <= 40, "Enter a name of up to 40 characters."
+
+// Removes the stray spaces and invisible marks that pasting leaves. A soft hyphen would otherwise
+// make a second stop that looks just like the first.
+pub fn tidy(name: Str) -> Text {
+  var visible = ""
+  for c in name.chars {
+    if c is '\u{ad}' | '\u{200b}'..='\u{200f}' | '\u{2060}' | '\u{feff}' { continue }
+    visible.push_char(if c.is_space() { ' ' } else { c })
+  }
+
+  visible.words().list().join(" ")
+}
+
+// Two names are the same stop's if they have the same key.
+pub fn name_key(name: Str) -> Text { unicode.name_key(tidy(name)) }
+
+expect name_key(" TÖÖLÖN \u{a0}halli ") == name_key("Töölön halli")
+expect name_key("Sörnäinen") != name_key("Sornainen")
+expect tidy("Kauppa\u{ad}tori\u{200b}") == "Kauppatori"

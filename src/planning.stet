@@ -1,0 +1,137 @@
+// What a planner does: list each line's stops, and mark where its trams can turn.
+import calls { Edit, Seen }
+import server/backend { Tx, User }
+import ../share/lines { Color, LineNumber }
+import ../share/stops
+import ../share/stops { StopName }
+import ../share/track { LineStop }
+import ./access
+import ./state { Line, State, Stop }
+
+pub data PlannedStop { key name: StopName, can_turn: Bool = false }
+
+// A line as a planner writes it, with the names of its stops in place of their ids.
+pub data Plan { number: LineNumber, color: Color = :blue, stops: List<PlannedStop> = [] }
+
+const max_stops = 100
+
+export query plan(user: User, db: State, id: Text) -> Plan {
+  access.permit(user.role, :plan)
+  plan_of(db, saved_line(db, id))
+}
+
+export mutation add_line(edit db: State, edit tx: Tx, plan: Plan) -> Text {
+  access.permit(tx.role, :plan)
+  add(edit db, edit tx, plan)
+}
+
+export mutation update_line(edit db: State, edit tx: Tx, id: Text, change: Edit<Plan>) -> Plan {
+  access.permit(tx.role, :plan)
+  changed = change.over(plan_of(db, saved_line(db, id)))
+  check_number_is_free(db, changed.number, id)
+  line = line_from(edit db, edit tx, changed)
+  db.lines.put(id, line)
+  plan_of(db, line)
+}
+
+export mutation delete_line(edit db: State, edit tx: Tx, id: Text, seen: Seen<Plan>) {
+  access.permit(tx.role, :plan)
+  seen.check_unchanged(plan_of(db, saved_line(db, id)))
+  db.lines.remove(id)
+}
+
+export mutation rename_stop(
+  edit db: State,
+  edit tx: Tx,
+  id: Text,
+  change: Edit<StopName>,
+) -> StopName {
+  access.permit(tx.role, :plan)
+  stop = db.stops.get(id) else fail calls.not_found("There's no such stop.")
+  name = tidied(change.over(stop.name))
+  if find_stop(db, name) is some(other_id) and other_id != id {
+    fail calls.invalid(
+      "Another stop is called {name}. To use that one, put it on the line instead."
+    )
+  }
+
+  db.stops.put(id, Stop { name })
+  name
+}
+
+// Saves a new line, and returns its id.
+pub fn add(edit db: State, edit tx: Tx, plan: Plan) -> Text {
+  id = tx.new_id()
+  check_number_is_free(db, plan.number, id)
+  line = line_from(edit db, edit tx, plan)
+  db.lines.insert(id, line)
+  id
+}
+
+fn saved_line(db: State, id: Str) -> Line {
+  db.lines.get(id) else fail calls.not_found("That line has been deleted.")
+}
+
+fn plan_of(db: State, line: Line) -> Plan {
+  Plan {
+    number: line.number,
+    color: line.color,
+    stops: line.stops.map(it => PlannedStop {
+      name: db.stop_name(it.stop_id),
+      can_turn: it.can_turn,
+    }),
+  }
+}
+
+// Also saves the stops that no line has had before.
+fn line_from(edit db: State, edit tx: Tx, plan: Plan) -> Line {
+  check_stops(plan.stops)
+  var line_stops = List<LineStop>()
+  for PlannedStop { name, can_turn } in plan.stops {
+    stop_id = find_or_add_stop(edit db, edit tx, tidied(name))
+    line_stops.push(LineStop { stop_id, can_turn })
+  }
+
+  Line { number: plan.number, color: plan.color, stops: line_stops }
+}
+
+fn check_number_is_free(db: State, number: Str, line_id: Str) {
+  if db.lines.find(it => it.number, number.upper_ascii()) is some((id, _)) and id != line_id {
+    fail calls.invalid("There's already a line {number}.")
+  }
+}
+
+fn check_stops(planned: [PlannedStop]) {
+  if planned.size < 2 { fail calls.invalid("A line needs at least two stops.") }
+  if planned.size > max_stops {
+    fail calls.invalid("A line can have up to {max_stops} stops.")
+  }
+
+  var keys = Set<Text>()
+  for stop in planned {
+    if not keys.add(stops.name_key(stop.name)) {
+      fail calls.invalid("{stop.name} is listed twice. A line calls at each stop once.")
+    }
+  }
+
+  for end in [planned[0], planned[planned.size - 1]] {
+    if not end.can_turn {
+      fail calls.invalid("The line ends at {end.name}, so mark that as a turning point.")
+    }
+  }
+}
+
+fn tidied(name: Str) -> StopName {
+  StopName.of(stops.tidy(name)) else fail calls.invalid("Every stop needs a name.")
+}
+
+fn find_stop(db: State, name: Str) -> Text? {
+  db.stops.find(it => it.name, stops.name_key(name))?.0
+}
+
+fn find_or_add_stop(edit db: State, edit tx: Tx, name: StopName) -> Text {
+  if find_stop(db, name) is some(known_id) { return known_id }
+  id = tx.new_id()
+  db.stops.insert(id, Stop { name })
+  id
+}

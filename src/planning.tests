@@ -1,0 +1,143 @@
+import calls { ExportCall }
+import tasks
+import server/scenarios { TestClient, anonymous }
+import ./account { signed_in }
+import ./main { play }
+import ./service { line_id, stop_id }
+import ./people { invited }
+import ./roles { Role }
+
+with scenarios
+
+// Reads a list such as "*Eira, Erottaja, *Kallio", in which a star marks a turning point.
+pub fn planned(number: LineNumber, route: Str) -> Plan {
+  Plan {
+    number,
+    stops: route.split_text(", ").list().map(entry => PlannedStop {
+      name: StopName.of(entry.strip_prefix("*") else entry) else panic("that isn't a name"),
+      can_turn: entry.starts_with("*"),
+    }),
+  }
+}
+
+// Adds the network that most scenes use. Lines 1 and 2 share the track from Kamppi to Sörnäinen,
+// in opposite directions, and only line 1 can turn at Hakaniemi.
+pub fn add_test_lines() {
+  admin = signed_in("admin")
+  for plan in [
+    planned("1", "*Eira, Erottaja, *Kamppi, Kaisaniemi, *Hakaniemi, Sörnäinen, Vallila, *Käpylä"),
+    planned("2", "*Arabia, *Sörnäinen, Hakaniemi, Kaisaniemi, *Kamppi, *Töölö"),
+    planned("10", "*Töölö, Meilahti, *Haaga"),
+  ] {
+    _ = admin.send(Server.planning.add_line(plan))
+  }
+}
+
+// The call that gives a line these stops, from an editor that's up to date.
+pub fn rerouting(number: LineNumber, route: Str) -> ExportCall<Plan> {
+  id = line_id(number)
+  seen = signed_in("admin").send(Server.planning.plan(id))
+  Server.planning.update_line(id, Edit.of(seen, planned(number, route)))
+}
+
+pub fn deleting(number: Str) -> ExportCall<()> {
+  id = line_id(number)
+  Server.planning.delete_line(id, Seen.of(signed_in("admin").send(Server.planning.plan(id))))
+}
+
+fn line_numbers() -> List<Text> {
+  anonymous().send(Server.service.current()).lines.map(line => line.number)
+}
+
+test "a planner adds, changes and deletes a line" {
+  play(() => {
+    (pia, _) = invited("pia", :planner)
+    id = pia.send(Server.planning.add_line(planned("4", "*Eira, Kamppi, *Töölö")))
+    expect pia.send(Server.planning.plan(id)) == planned("4", "*Eira, Kamppi, *Töölö")
+    _ = pia.send(rerouting("4", "*Eira, *Kamppi"))
+    expect pia.send(Server.planning.plan(id)) == planned("4", "*Eira, *Kamppi")
+    pia.send(deleting("4"))
+    expect line_numbers() == []
+    expect pia.send(Server.planning.plan(id)) fails e and e.message == "That line has been deleted."
+  })
+}
+
+test "lines share a stop however its name is typed, and renaming it renames it on both" {
+  play(() => {
+    (pia, _) = invited("pia", :planner)
+    _ = pia.send(Server.planning.add_line(planned("4", "*Eira, *Töölön halli")))
+    id = pia.send(Server.planning.add_line(planned("5", "*TÖÖLÖN  HALLI , *Kamppi")))
+    expect pia.send(Server.planning.plan(id)) == planned("5", "*Töölön halli, *Kamppi")
+
+    stop = stop_id("Töölön halli")
+    expect pia.send(Server.planning.rename_stop(stop, Edit.of("Töölön halli", "eira"))) fails e
+      and e.message.starts_with("Another stop is called eira.")
+    _ = pia.send(Server.planning.rename_stop(stop, Edit.of("Töölön halli", "Halli")))
+    expect pia.send(Server.planning.plan(line_id("4"))) == planned("4", "*Eira, *Halli")
+    expect pia.send(Server.planning.plan(id)) == planned("5", "*Halli, *Kamppi")
+  })
+}
+
+test "a line that makes no sense is refused, with the reason" {
+  play(() => {
+    admin = signed_in("admin")
+    _ = admin.send(Server.planning.add_line(planned("4H", "*Eira, *Kamppi")))
+    too_long = List.filled_by(101, i => "*Stop {i}").join(", ")
+    mistakes: List<(Plan, Text)> = [
+      (planned("4h", "*Eira, *Töölö"), "There's already a line 4h."),
+      (planned("5", "*Eira"), "A line needs at least two stops."),
+      (planned("5", too_long), "A line can have up to 100 stops."),
+      (
+        planned("5", "*Eira, Töölö, *EIRA"),
+        "EIRA is listed twice. A line calls at each stop once.",
+      ),
+      (planned("5", "Eira, *Töölö"), "The line ends at Eira, so mark that as a turning point."),
+      (planned("5", "*Eira, Töölö"), "The line ends at Töölö, so mark that as a turning point."),
+      (planned("5", "*Töölö, *\u{ad}"), "Every stop needs a name."),
+    ]
+
+    for (plan, reason) in mistakes {
+      expect admin.send(Server.planning.add_line(plan)) fails e and e.message == reason
+    }
+
+    expect line_numbers() == ["4H"]
+  })
+}
+
+test "a line isn't changed or deleted from a screen that's out of date" {
+  play(() => {
+    add_test_lines()
+    admin = signed_in("admin")
+    (late_edit, late_delete) = (rerouting("10", "*Töölö, *Haaga"), deleting("10"))
+    _ = admin.send(rerouting("10", "*Töölö, *Meilahti"))
+    expect admin.send(late_edit) fails e and e.code == "changed_elsewhere"
+    expect admin.send(late_delete) fails e and e.code == "changed_elsewhere"
+  })
+}
+
+test "of three planners who add the same number at once, one succeeds" {
+  play(() => {
+    simulate(only: [], () => {
+      planners = ["pia", "pekka", "paula"].map(name => invited(name, :planner).0)
+      adding = Server.planning.add_line(planned("4", "*Eira, *Kamppi"))
+      replies = tasks.map(planners, planner => planner.post_call(adding))
+      expect replies.count(reply => reply.status() == 200) == 1
+      expect line_numbers() == ["4"]
+    })
+  })
+}
+
+test "only a planner changes the lines and stops" {
+  play(() => {
+    add_test_lines()
+    (outsider, _) = invited("ann", each(Role.passenger, Role.controller))
+    reason = "Only a planner can change the lines and stops."
+    adding = Server.planning.add_line(planned("4", "*Eira, *Kamppi"))
+    renaming = Server.planning.rename_stop(stop_id("Eira"), Edit.of("Eira", "Ullanlinna"))
+    expect outsider.send(adding) fails e and e.message == reason
+    expect outsider.send(renaming) fails e and e.message == reason
+    expect outsider.send(rerouting("10", "*Töölö, *Haaga")) fails e and e.message == reason
+    expect outsider.send(deleting("10")) fails e and e.message == reason
+    expect anonymous().send(adding) fails e and e.kind is :signed_out
+  })
+}

@@ -1,0 +1,23 @@
+import test_tabs { open_tab }
+import server/scenarios { anonymous }
+import ./main { play }
+
+pub fn line_id(number: Str) -> Text {
+  lines = anonymous().send(Server.service.current()).lines
+  lines.first_where(line => line.number == number)?.id else panic("there's no such line")
+}
+
+pub fn stop_id(name: Str) -> Text {
+  for id, stop_name in anonymous().send(Server.service.current()).stop_names {
+    if stop_name == name { return id }
+  }
+
+  panic("there's no such stop")
+}
+
+test "a visitor to a new server is told that there are no lines yet" with scenarios, test_tabs {
+  play(() => {
+    tab = open_tab("/")
+    expect tab.is_visible("No tram lines have been added yet.")
+  })
+}
