@@ -21,6 +21,15 @@ pub fn Stretch.joins(self, one_id: Str, other_id: Str) -> Bool {
   (@from == one_id and @to == other_id) or (@from == other_id and @to == one_id)
 }
 
+// Whether a line with these stops runs over the stretch.
+pub fn runs_over(stops: [LineStop], stretch: Stretch) -> Bool {
+  for at in 1..stops.size {
+    if stretch.joins(stops[at - 1].stop_id, stops[at].stop_id) { return true }
+  }
+
+  false
+}
+
 // A part of a line that trams run back and forth on. These are the positions of its end stops.
 pub data Section { first: Size, last: Size }
 

@@ -6,6 +6,7 @@ import ./account { joined, signed_in }
 import ./main { play }
 import ./people { invited }
 import ./planning { planned }
+import ./reports { blocking }
 
 // This fails if a user can see or change what's another's, or use what their role doesn't allow. It
 // finds each export by itself.
@@ -42,14 +43,15 @@ fn set_up_users(name: Str) -> Customer {
   (leaver, leaver_id) = invited("left-{name}", :controller)
   number: LineNumber = if name == access_test.names[0] { "1" } else { "2" }
   _ = planner.send(Server.planning.add_line(planned(number, "*Eira, Kamppi, *Töölö")))
+  controller.send(blocking("Eira", "Kamppi"))
   Customer {
     people: [user],
     staff: [copy admin, copy controller, copy planner],
-    staff_only: ["/_calls/people/*", "/_calls/planning/*"],
+    staff_only: ["/_calls/people/*", "/_calls/planning/*", "/_calls/reports/*"],
     refused: [
       (signed_out, "/_calls/account/change_password"),
       (controller, "/_calls/people/* /_calls/planning/*"),
-      (planner, "/_calls/people/*"),
+      (planner, "/_calls/people/* /_calls/reports/* except /_calls/reports/open"),
     ],
     leavers: [(leaver, admin.new_call(Server.people.set_disabled(leaver_id, true)))],
   }

@@ -15,6 +15,12 @@ pub fn stop_id(name: Str) -> Text {
   panic("there's no such stop")
 }
 
+// Every running section, as in "1 Eira–Kamppi".
+pub fn what_runs() -> List<Text> {
+  now = anonymous().send(Server.service.current())
+  now.lines.flat_map(line => line.sections.map(it => "{line.number} {now.section_name(line, it)}"))
+}
+
 test "a visitor to a new server is told that there are no lines yet" with scenarios, test_tabs {
   play(() => {
     tab = open_tab("/")

@@ -4,8 +4,9 @@ import server/members
 import server/saved_state
 import server/store
 import ../share/lines { Color, LineNumber }
+import ../share/problems { Details }
 import ../share/stops { StopName, name_key }
-import ../share/track { LineStop, is_whole_line }
+import ../share/track { LineStop, Stretch, is_whole_line, runs_over }
 import ./roles { Role }
 
 // A form shows the message that follows each `where`.
@@ -28,6 +29,10 @@ pub LineIndexes is store.Indexes<Text, Line> {
   fn add_keys(edit self, _id: Text, line: Line) { @number.add_unique(line.number.upper_ascii()) }
 }
 
+pub data Report { stretch: Stretch, details: Details, reporter_id: Text, reported_at: Moment }
+
+pub data ClearedReport { report: Report, clearer_id: Text, cleared_at: Moment }
+
 pub type State {
   // By user id. Show these to others, and not email addresses.
   pub names: store.Table<Text, UserName> = store.Table(),
@@ -35,12 +40,26 @@ pub type State {
   // A stop stays when its last line leaves it, so that its address works again if one comes back.
   pub stops: store.Table<Text, Stop, store.InMemory, StopIndexes> = store.Table(),
   pub lines: store.Table<Text, Line, store.InMemory, LineIndexes> = store.Table(),
+
+  // Nothing records that a stretch is closed, apart from its open reports. Clearing one moves it to
+  // the history, under the same id.
+  pub reports: store.Table<Text, Report> = store.Table(),
+  pub history: store.Table<Text, ClearedReport> = store.Table(),
 }
 
 pub State is store.Tables
 
 pub fn State.stop_name(self, id: Str) -> StopName {
   @stops.get(id)?.name else panic("stops are never removed")
+}
+
+// A stretch is listed once for each of its open reports.
+pub fn State.closed_stretches(self) -> List<Stretch> {
+  @reports.all().values().map(report => report.stretch)
+}
+
+pub fn State.has_track(self, stretch: Stretch) -> Bool {
+  @lines.all().values().any(line => runs_over(line.stops, stretch))
 }
 
 pub const database = saved_state.Database<State>.new()
@@ -63,9 +82,10 @@ pub State is saved_state.Stored {
   // This runs after every change, whichever mutation made it. If a rule is broken, nothing is
   // saved.
   fn rules(before: State, after: State, edit tx: saved_state.Tx) {
-    State { names, stops, lines } = after
+    State { names, stops, lines, reports, history: _ } = after
     is_admin = tx.role == Role.admin.rank()
     is_planner = is_admin or tx.role == Role.planner.rank()
+    is_controller = is_admin or tx.role == Role.controller.rank()
 
     only_own_name = names.all_changes(before.names, (member_id, _, _) => member_id == tx.user_id)
     tx.guard_rule("only an admin sets someone else's name", only_own_name or is_admin)
@@ -74,6 +94,9 @@ pub State is saved_state.Stored {
       or (stops.all_changes(before.stops, (_, _, _) => false)
         and lines.all_changes(before.lines, (_, _, _) => false))
     tx.guard_rule("only a planner changes a line or a stop", only_planners)
+
+    only_controllers = reports.all_changes(before.reports, (_, _, _) => is_controller)
+    tx.guard_rule("only a controller changes a report", only_controllers)
   }
 
   fn invariants(before: State, after: State, edit checks: saved_state.Checks) {

@@ -1,0 +1,22 @@
+// What a controller says about a blocked stretch. All of it is public.
+import ./track { Stretch }
+
+pub table Cause | label: Str {
+  parked_car    | "Parked car"
+  collision     | "Collision"
+  broken_tram   | "Broken-down tram"
+  overhead_wire | "Overhead wire fault"
+  track_fault   | "Track fault"
+  snow          | "Snow or ice"
+  works         | "Street works"
+  event         | "Public event"
+  emergency     | "Emergency services"
+  other         | "Obstruction"
+}
+
+pub type Message = Text where it.char_count() <= 300, "Keep the message to 300 characters."
+
+// The part of a report that can be updated. `expected_until` is only a forecast, and opens nothing.
+pub data Details { cause: Cause, message: Message = "", expected_until: Moment? = none }
+
+pub data Problem { key id: Text, stretch: Stretch, details: Details, reported_at: Moment }

@@ -1,0 +1,78 @@
+// What a traffic controller does: report a blocked stretch, update the report, and clear it.
+import calls { Edit, Seen }
+import server/backend { Tx, User }
+import ../share/problems { Details, Problem }
+import ../share/track { Stretch }
+import ./access
+import ./account
+import ./state { ClearedReport, Report, State }
+
+pub data OpenReport { problem: Problem, reporter: Text }
+
+// The oldest comes first.
+export query open(user: User, db: State) -> List<OpenReport> {
+  access.permit(user.role, :see_reports)
+  db.reports.all().to_list().map(((id, report)) => OpenReport {
+    problem: public_part(id, report),
+    reporter: account.name_of(db, report.reporter_id),
+  })
+}
+
+// Each call makes a report of its own, even if the stretch is already closed.
+export mutation add(edit db: State, edit tx: Tx, stretch: Stretch, details: Details) {
+  access.permit(tx.role, :control)
+  if not db.has_track(stretch) {
+    fail calls.invalid("No line runs directly between those stops. It may just have been changed.")
+  }
+
+  check_estimate(details.expected_until, tx.now)
+  report = Report { stretch, details, reporter_id: tx.user_id, reported_at: tx.now }
+  db.reports.insert(tx.new_id(), report)
+}
+
+export mutation update(edit db: State, edit tx: Tx, id: Text, change: Edit<Details>) -> Details {
+  access.permit(tx.role, :control)
+  report = open_report(db, id)
+  details = change.over(report.details)
+
+  // An estimate that has passed mustn't keep anyone from correcting the message.
+  if details.expected_until != report.details.expected_until {
+    check_estimate(details.expected_until, tx.now)
+  }
+
+  db.reports.put(id, Report { ..report, details })
+  details
+}
+
+// Returns how many other reports still keep the stretch closed.
+export mutation clear(edit db: State, edit tx: Tx, seen: Seen<Problem>) -> Int {
+  access.permit(tx.role, :control)
+  id = seen.value.id
+  report = open_report(db, id)
+  seen.check_unchanged(public_part(id, report))
+  move_to_history(edit db, id, ClearedReport { report, clearer_id: tx.user_id, cleared_at: tx.now })
+  db.closed_stretches().count(other => other.joins(report.stretch.from, report.stretch.to))
+}
+
+fn move_to_history(edit db: State, id: Str, cleared: ClearedReport) {
+  db.reports.remove(id)
+  db.history.insert(id, cleared)
+}
+
+pub fn public_part(id: Str, report: Report) -> Problem {
+  Problem { id, stretch: report.stretch, details: report.details, reported_at: report.reported_at }
+}
+
+fn open_report(db: State, id: Str) -> Report {
+  if db.history.get(id) is some(cleared) {
+    fail calls.invalid("{account.name_of(db, cleared.clearer_id)} has already cleared that report.")
+  }
+
+  db.reports.get(id) else fail calls.not_found("There's no such report.")
+}
+
+fn check_estimate(expected_until: Moment?, now: Moment) {
+  if expected_until is some(estimate) and estimate <= now {
+    fail calls.invalid("That time has already passed. Choose a later one, or leave it empty.")
+  }
+}
