@@ -23,6 +23,9 @@ pub fn Stretch.joins(self, one_id: Str, other_id: Str) -> Bool {
 
 // Whether a line with these stops runs over the stretch.
 pub fn runs_over(stops: [LineStop], stretch: Stretch) -> Bool {
+  claim result
+    == any at in 1..stops.size { stretch.joins(stops[at - 1].stop_id, stops[at].stop_id) }
+
   for at in 1..stops.size {
     if stretch.joins(stops[at - 1].stop_id, stops[at].stop_id) { return true }
   }

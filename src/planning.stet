@@ -27,16 +27,20 @@ export mutation add_line(edit db: State, edit tx: Tx, plan: Plan) -> Text {
 
 export mutation update_line(edit db: State, edit tx: Tx, id: Text, change: Edit<Plan>) -> Plan {
   access.permit(tx.role, :plan)
-  changed = change.over(plan_of(db, saved_line(db, id)))
+  saved = saved_line(db, id)
+  changed = change.over(plan_of(db, saved))
   check_number_is_free(db, changed.number, id)
   line = line_from(edit db, edit tx, changed)
+  check_blockages_stay(db, saved.stops, line.stops)
   db.lines.put(id, line)
   plan_of(db, line)
 }
 
 export mutation delete_line(edit db: State, edit tx: Tx, id: Text, seen: Seen<Plan>) {
   access.permit(tx.role, :plan)
-  seen.check_unchanged(plan_of(db, saved_line(db, id)))
+  saved = saved_line(db, id)
+  seen.check_unchanged(plan_of(db, saved))
+  check_blockages_stay(db, saved.stops, [])
   db.lines.remove(id)
 }
 
@@ -118,6 +122,13 @@ fn check_stops(planned: [PlannedStop]) {
     if not end.can_turn {
       fail calls.invalid("The line ends at {end.name}, so mark that as a turning point.")
     }
+  }
+}
+
+fn check_blockages_stay(db: State, old_stops: [LineStop], new_stops: [LineStop]) {
+  if db.dropped_blockage(old_stops, new_stops) is some(stretch) {
+    name = "{db.stop_name(stretch.from)}–{db.stop_name(stretch.to)}"
+    fail calls.invalid("{name} is blocked, so it has to stay on the line until that's cleared.")
   }
 }
 

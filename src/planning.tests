@@ -3,7 +3,8 @@ import tasks
 import server/scenarios { TestClient, anonymous }
 import ./account { signed_in }
 import ./main { play }
-import ./service { line_id, stop_id }
+import ./service { line_id, stop_id, what_runs }
+import ./reports { blocking, clearing, open_problems }
 import ./people { invited }
 import ./roles { Role }
 
@@ -112,6 +113,28 @@ test "a line isn't changed or deleted from a screen that's out of date" {
     _ = admin.send(rerouting("10", "*Töölö, *Meilahti"))
     expect admin.send(late_edit) fails e and e.code == "changed_elsewhere"
     expect admin.send(late_delete) fails e and e.code == "changed_elsewhere"
+  })
+}
+
+test "a blocked stretch stays on its lines, though the rest of them can be changed" {
+  play(() => {
+    add_test_lines()
+    admin = signed_in("admin")
+    admin.send(blocking("Meilahti", "Haaga"))
+    reason = "Meilahti–Haaga is blocked, so it has to stay on the line until that's cleared."
+    for route in ["*Töölö, *Haaga", "*Töölö, Meilahti, Ruskeasuo, *Haaga", "*Töölö, *Meilahti"] {
+      expect admin.send(rerouting("10", route)) fails e and e.message == reason
+    }
+
+    expect admin.send(deleting("10")) fails e and e.message == reason
+
+    _ = admin.send(rerouting("10", "*Haaga, *Meilahti, *Töölö"))
+    _ = admin.send(Server.planning.rename_stop(stop_id("Haaga"), Edit.of("Haaga", "Huopalahti")))
+    _ = admin.send(Server.planning.add_line(planned("11", "*Meilahti, *Huopalahti")))
+    expect what_runs() == ["1 Eira–Käpylä", "2 Arabia–Töölö", "10 Meilahti–Töölö"]
+
+    _ = admin.send(clearing(open_problems()[0]))
+    admin.send(deleting("10"))
   })
 }
 

@@ -1,11 +1,43 @@
 // What anyone may see, whether or not they're signed in.
 import ../share/lines { timetable_order }
 import ../share/network { Line, Network }
-import ../share/track { running_sections }
+import ../share/track { LineStop, is_blocked_after, running_sections }
 import ./reports { public_part }
 import ./state { State }
 
+// Every section is usable, and everything that's usable is in a section.
+spec fn is_cut_right(db: State, line: Line) -> Bool {
+  (every it in line.sections { is_usable(db, line.stops, it.first, it.last) })
+    and every first: Int, last: Int {
+      if is_usable(db, line.stops, first, last) {
+        any section in line.sections { section.first <= first and last <= section.last }
+      }
+    }
+}
+
+// This reads the saved reports themselves, and shares no code with what cuts the lines.
+spec fn is_usable(db: State, stops: [LineStop], first: Int, last: Int) -> Bool {
+  0 <= first < last < stops.size
+    and stops[first].can_turn
+    and stops[last].can_turn
+    and every at in first..last {
+      not is_reported(db, stops[at].stop_id, stops[at + 1].stop_id)
+    }
+}
+
+spec fn is_reported(db: State, one_id: Str, other_id: Str) -> Bool {
+  any id: Text {
+    db.reports.row(id)?.stretch is some(stretch)
+      and ((stretch.from == one_id and stretch.to == other_id)
+        or (stretch.from == other_id and stretch.to == one_id))
+  }
+}
+
 export query current(db: State) -> Network by anyone {
+  claim if succeeds {
+    every line in result.lines { is_cut_right(db, line) }
+  }
+
   Network {
     stop_names: Map.of(db.stops.all().to_list(), ((id, stop)) => (id, Text(stop.name))),
     lines: running_lines(db),
@@ -14,14 +46,23 @@ export query current(db: State) -> Network by anyone {
 }
 
 fn running_lines(db: State) -> List<Line> {
+  claim every line in result { is_cut_right(db, line) }
+
   closed = db.closed_stretches()
-  lines = db.lines.all().to_list().map(((id, line)) => Line {
-    id,
-    number: line.number,
-    color: line.color,
-    stops: line.stops,
-    sections: running_sections(line.stops, closed),
-  })
+  var lines = List<Line>()
+  for (id, saved) in db.lines.all().to_list() {
+    invariant every line in lines { is_cut_right(db, line) }
+
+    state.Line { number, color, stops } = saved
+    line = Line { id, number, color, stops, sections: running_sections(stops, closed) }
+    prove every at in 0..stops.size - 1 {
+      is_blocked_after(stops, at, closed)
+        == is_reported(db, stops[at].stop_id, stops[at + 1].stop_id)
+    }
+
+    prove is_cut_right(db, line)
+    lines.push(line)
+  }
 
   lines.sorted_by(line => timetable_order(line.number))
 }

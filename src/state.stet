@@ -55,11 +55,24 @@ pub fn State.stop_name(self, id: Str) -> StopName {
 
 // A stretch is listed once for each of its open reports.
 pub fn State.closed_stretches(self) -> List<Stretch> {
+  claim every id: Text {
+    if @reports.row(id) is some(report) { result.has(report.stretch) }
+  }
+
+  claim every stretch in result {
+    any id: Text { @reports.row(id)?.stretch == stretch }
+  }
+
   @reports.all().values().map(report => report.stretch)
 }
 
 pub fn State.has_track(self, stretch: Stretch) -> Bool {
   @lines.all().values().any(line => runs_over(line.stops, stretch))
+}
+
+// A blocked stretch that a line runs over with its old stops, and wouldn't with its new ones.
+pub fn State.dropped_blockage(self, old_stops: [LineStop], new_stops: [LineStop]) -> Stretch? {
+  @closed_stretches().first_where(it => runs_over(old_stops, it) and not runs_over(new_stops, it))
 }
 
 pub const database = saved_state.Database<State>.new()
@@ -82,7 +95,7 @@ pub State is saved_state.Stored {
   // This runs after every change, whichever mutation made it. If a rule is broken, nothing is
   // saved.
   fn rules(before: State, after: State, edit tx: saved_state.Tx) {
-    State { names, stops, lines, reports, history: _ } = after
+    State { names, stops, lines, reports, history } = after
     is_admin = tx.role == Role.admin.rank()
     is_planner = is_admin or tx.role == Role.planner.rank()
     is_controller = is_admin or tx.role == Role.controller.rank()
@@ -90,13 +103,61 @@ pub State is saved_state.Stored {
     only_own_name = names.all_changes(before.names, (member_id, _, _) => member_id == tx.user_id)
     tx.guard_rule("only an admin sets someone else's name", only_own_name or is_admin)
 
-    only_planners = is_planner
-      or (stops.all_changes(before.stops, (_, _, _) => false)
-        and lines.all_changes(before.lines, (_, _, _) => false))
-    tx.guard_rule("only a planner changes a line or a stop", only_planners)
+    only_planners = stops.all_changes(before.stops, (_, _, _) => is_planner)
+      and lines.all_changes(before.lines, (_, _, _) => is_planner)
+    kept_planners = tx.keeps_rule("only a planner changes a line or a stop", only_planners)
+    proved require kept_planners
 
     only_controllers = reports.all_changes(before.reports, (_, _, _) => is_controller)
-    tx.guard_rule("only a controller changes a report", only_controllers)
+    kept_controllers = tx.keeps_rule("only a controller changes a report", only_controllers)
+    proved require kept_controllers
+
+    is_signed = reports.all_changes(before.reports, (_, old_report, new_report) => {
+      report = new_report else return true
+      match old_report {
+        none => report.reporter_id == tx.user_id and report.reported_at == tx.now
+        some(earlier) => report == Report { ..earlier, details: report.details }
+      }
+    })
+
+    kept_signed = tx.keeps_rule("a report keeps its true author, time and stretch", is_signed)
+    proved require kept_signed
+
+    on_track = reports.all_new_values(before.reports, it => it.stretch, it => after.has_track(it))
+    kept_on_track = tx.keeps_rule("a report is about neighboring stops", on_track)
+    proved require kept_on_track
+
+    ends_in_history = reports.all_changes(before.reports, (id, _, _) => {
+      reports.has(id) or (history.has(id) and not before.history.has(id))
+    })
+
+    kept_ends_in_history = tx.keeps_rule("a report only ends by being cleared", ends_in_history)
+    proved require kept_ends_in_history
+
+    history_is_true = history.all_changes(before.history, (id, old_entry, new_entry) => {
+      old_entry is none
+        and new_entry is some(entry)
+        and entry.clearer_id == tx.user_id
+        and entry.cleared_at == tx.now
+        and before.reports.get(id) == entry.report
+        and not reports.has(id)
+    })
+
+    kept_history = tx.keeps_rule("the history is true, and never changes", history_is_true)
+    proved require kept_history
+
+    one_at_a_time = history.size() <= before.history.size() + 1
+    kept_one_at_a_time = tx.keeps_rule("clearing one report clears no other", one_at_a_time)
+    proved require kept_one_at_a_time
+
+    // Otherwise a stop that's added in the middle of blocked track would show trams running on it.
+    blockages_stay = lines.all_changes(before.lines, (_, old_line, new_line) => {
+      earlier = old_line else return true
+      before.dropped_blockage(earlier.stops, new_line?.stops else []) is none
+    })
+
+    kept_blockages = tx.keeps_rule("a blocked stretch isn't taken off a line", blockages_stay)
+    proved require kept_blockages
   }
 
   fn invariants(before: State, after: State, edit checks: saved_state.Checks) {

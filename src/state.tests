@@ -16,7 +16,24 @@ fn sample_state() -> State {
   var sample = State {}
   for name in each_stop { sample.stops.insert(name, Stop { name }) }
   sample.lines.insert("one", line_through("1", ["a", "b", "c"]))
+  sample.reports.insert("first", report_by("bo", "a", "b"))
+  sample.reports.insert("second", report_by("cy", "b", "a"))
+  sample.history.insert("old", cleared_by("bo", report_by("bo", "b", "c")))
   sample
+}
+
+fn report_by(reporter_id: Str, from: Str, to: Str) -> Report {
+  details = Details { cause: :snow }
+  Report { stretch: Stretch { from, to }, details, reporter_id, reported_at: Moment.epoch() }
+}
+
+fn cleared_by(clearer_id: Str, report: Report) -> ClearedReport {
+  ClearedReport { report, clearer_id, cleared_at: Moment.epoch() }
+}
+
+fn clear(edit db: State, id: Str, clearer_id: Str = "ann") {
+  db.history.insert(id, cleared_by(clearer_id, db.reports.get(id) else panic("it isn't open")))
+  db.reports.remove(id)
 }
 
 fn line_through(number: LineNumber, stop_ids: [Str]) -> Line {
@@ -49,4 +66,57 @@ test "a line's stops exist, and are never removed" {
   expect broken_rule(:admin, db => db.lines.put("two", line_through("2", ["a", "nowhere"])))
     == "a line's stops exist"
   expect broken_rule(:admin, db => db.stops.remove("a")) == "a stop is never removed"
+}
+
+test "only a controller changes a report" {
+  rule = "only a controller changes a report"
+  report = report_by("ann", "b", "c")
+  expect broken_rule(each(Role.controller, Role.admin), db => db.reports.put("new", report)) == ""
+
+  outsider = each(Role.passenger, Role.planner)
+  expect broken_rule(outsider, db => db.reports.put("new", report)) == rule
+  expect broken_rule(outsider, db => clear(edit db, "first")) == rule
+}
+
+test "a report keeps its true author, time and stretch" {
+  rule = "a report keeps its true author, time and stretch"
+  updated = Report { ..report_by("bo", "a", "b"), details: Details { cause: :works } }
+  expect broken_rule(:controller, db => db.reports.put("first", updated)) == ""
+
+  postdated = Report { ..report_by("ann", "a", "b"), reported_at: Moment.epoch() + 1h }
+  expect broken_rule(:controller, db => db.reports.put("new", postdated)) == rule
+  expect broken_rule(:controller, db => db.reports.put("new", report_by("bo", "a", "b"))) == rule
+  expect broken_rule(:controller, db => db.reports.put("first", report_by("ann", "a", "b"))) == rule
+  expect broken_rule(:controller, db => db.reports.put("first", report_by("bo", "b", "c"))) == rule
+}
+
+test "a report is about neighboring stops" {
+  report = report_by("ann", "a", each("a", "c", "d"))
+  expect broken_rule(:controller, db => db.reports.put("new", report))
+    == "a report is about neighboring stops"
+}
+
+test "reports end one at a time, and only by being cleared" {
+  expect broken_rule(:controller, db => clear(edit db, "first")) == ""
+  expect broken_rule(:controller, db => db.reports.remove("first"))
+    == "a report only ends by being cleared"
+  expect broken_rule(:controller, db => {
+    for id in ["first", "second"] { clear(edit db, id) }
+  }) == "clearing one report clears no other"
+}
+
+test "the history is true, and never changes" {
+  rule = "the history is true, and never changes"
+  entry = cleared_by("ann", report_by("bo", "a", "b"))
+  expect broken_rule(:admin, db => clear(edit db, "first", "bo")) == rule
+  expect broken_rule(:admin, db => db.history.put(each("old", "first", "new"), entry)) == rule
+  expect broken_rule(:admin, db => db.history.remove("old")) == rule
+}
+
+test "a blocked stretch isn't taken off a line" {
+  rule = "a blocked stretch isn't taken off a line"
+  expect broken_rule(:planner, db => db.lines.put("one", line_through("1", ["d", "b", "a"]))) == ""
+  expect broken_rule(:planner, db => db.lines.put("one", line_through("1", ["a", "d", "b"])))
+    == rule
+  expect broken_rule(:planner, db => db.lines.remove("one")) == rule
 }
