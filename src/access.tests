@@ -5,8 +5,9 @@ import ../share/lines { LineNumber }
 import ./account { joined, signed_in }
 import ./main { play }
 import ./people { invited }
-import ./planning { planned }
+import ./sample { planned }
 import ./reports { blocking }
+import ./planning
 
 // This fails if a user can see or change what's another's, or use what their role doesn't allow. It
 // finds each export by itself.
@@ -47,10 +48,10 @@ fn set_up_users(name: Str) -> Customer {
   Customer {
     people: [user],
     staff: [copy admin, copy controller, copy planner],
-    staff_only: ["/_calls/people/*", "/_calls/planning/*", "/_calls/reports/*"],
+    staff_only: ["/_calls/people/*", "/_calls/planning/*", "/_calls/reports/*", "/_calls/sample/*"],
     refused: [
       (signed_out, "/_calls/account/change_password"),
-      (controller, "/_calls/people/* /_calls/planning/*"),
+      (controller, "/_calls/people/* /_calls/planning/* /_calls/sample/*"),
       (planner, "/_calls/people/* /_calls/reports/* except /_calls/reports/open"),
     ],
     leavers: [(leaver, admin.new_call(Server.people.set_disabled(leaver_id, true)))],

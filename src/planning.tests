@@ -7,19 +7,9 @@ import ./service { line_id, stop_id, what_runs }
 import ./reports { blocking, clearing, open_problems }
 import ./people { invited }
 import ./roles { Role }
+import ./sample { planned }
 
 with scenarios
-
-// Reads a list such as "*Eira, Erottaja, *Kallio", in which a star marks a turning point.
-pub fn planned(number: LineNumber, route: Str) -> Plan {
-  Plan {
-    number,
-    stops: route.split_text(", ").list().map(entry => PlannedStop {
-      name: StopName.of(entry.strip_prefix("*") else entry) else panic("that isn't a name"),
-      can_turn: entry.starts_with("*"),
-    }),
-  }
-}
 
 // Adds the network that most scenes use. Lines 1 and 2 share the track from Kamppi to Sörnäinen,
 // in opposite directions, and only line 1 can turn at Hakaniemi.
