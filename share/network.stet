@@ -1,7 +1,7 @@
-// The tram network as anyone may see it.
+// The tram network as anyone may see it, and what the screens read from it.
 import ./lines { Color }
 import ./problems { Problem }
-import ./track { LineStop, Section }
+import ./track { LineStop, Section, Stretch, runs_over }
 
 pub data Line {
   key id: Text,
@@ -17,6 +17,8 @@ pub data Network {
   problems: List<Problem>,  // the open ones, oldest first
 }
 
+// ## Names
+
 pub fn Network.stop_name(self, id: Str) -> Text { @stop_names.get(id) else "an unknown stop" }
 
 // The name of the stop at this position on the line.
@@ -26,4 +28,99 @@ pub fn Network.name_at(self, line: Line, position: Int) -> Text {
 
 pub fn Network.section_name(self, line: Line, section: Section) -> Text {
   "{@name_at(line, section.first)}–{@name_at(line, section.last)}"
+}
+
+pub fn Network.stretch_name(self, stretch: Stretch) -> Text {
+  "{@stop_name(stretch.from)}–{@stop_name(stretch.to)}"
+}
+
+// ## Lines
+
+pub type Status = normal | partial | suspended
+
+pub fn Line.whole(self) -> Section { Section { first: 0, last: @stops.size - 1 } }
+
+pub fn Line.status(self) -> Status {
+  if @sections.is_empty() {
+    :suspended
+  } else if @sections == [@whole()] {
+    :normal
+  } else {
+    :partial
+  }
+}
+
+pub fn Line.position_of(self, stop_id: Str) -> Size? {
+  @stops.find_where(stop => stop.stop_id == stop_id)
+}
+
+// The section that serves the stop at this position, if any does.
+pub fn Line.section_at(self, position: Int) -> Section? {
+  @sections.first_where(section => section.first <= position <= section.last)
+}
+
+pub fn Line.serves(self, stop_id: Str) -> Bool {
+  @position_of(stop_id) is some(position) and @section_at(position) is not none
+}
+
+pub fn Line.stretch_after(self, position: Int) -> Stretch {
+  Stretch { from: @stops[position].stop_id, to: @stops[position + 1].stop_id }
+}
+
+// `unused` track is clear, but the line's trams can't reach it or can't turn beyond it.
+pub type Track = running | blocked | unused
+
+pub fn Network.track_after(self, line: Line, position: Int) -> Track {
+  if line.section_at(position) is some(section) and position < section.last { return :running }
+  if @problems_at(line.stretch_after(position)).is_empty() { :unused } else { :blocked }
+}
+
+pub fn Network.lines_over(self, stretch: Stretch) -> List<Line> {
+  @lines.filter(line => runs_over(line.stops, stretch))
+}
+
+// ## Stops
+
+// The ids of the stops that are on a line, in the order that the lines reach them.
+pub fn Network.stop_ids(self) -> List<Text> {
+  var ids = List<Text>(), seen = Set<Text>()
+  for line in @lines {
+    for stop in line.stops {
+      if seen.add(stop.stop_id) { ids.push(stop.stop_id) }
+    }
+  }
+
+  ids
+}
+
+pub fn Network.lines_at(self, stop_id: Str) -> List<Line> {
+  @lines.filter(line => line.position_of(stop_id) is not none)
+}
+
+// The ids of the stops that have lost all of their lines.
+pub fn Network.stops_without_trams(self) -> List<Text> {
+  var served = Set<Text>()
+  for line in @lines {
+    for section in line.sections {
+      for at in section.first..=section.last { _ = served.add(line.stops[at].stop_id) }
+    }
+  }
+
+  @stop_ids().filter(id => not served.has(id))
+}
+
+// ## Problems
+
+pub fn Network.problems_at(self, stretch: Stretch) -> List<Problem> {
+  @problems.filter(problem => problem.stretch.joins(stretch.from, stretch.to))
+}
+
+// Each closed stretch once, however many reports it has. The one that closed first comes first.
+pub fn Network.closed_stretches(self) -> List<Stretch> {
+  var closed = List<Stretch>()
+  for Problem { stretch, .. } in @problems {
+    if not closed.any(other => other.joins(stretch.from, stretch.to)) { closed.push(stretch) }
+  }
+
+  closed
 }

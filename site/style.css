@@ -1,6 +1,43 @@
 @import "stet/look";
+@import "./styles/lines.css";
 
 @palette { color: #00794a; gray: neutral }
+
+:root { --font-size: 15px; --blocked: #d21f26; --idle: #a3a8ad }
+
+@media screen and (prefers-color-scheme: dark) {
+  :root { --blocked: #ff6b6b; --idle: #666c72 }
+}
+
+main.flow section { padding-top: 0; border-top: 0 }
+main.flow section h2 { font-size: 1.25rem }
+:is(.hero, .closure, .line-card, .problem, .line-header > div) > * { margin-block: 0 }
+
+.account { margin-inline-start: auto }
+
+.hero {
+  display: grid;
+  gap: 1.25rem;
+  padding: clamp(1.25rem, 4vw, 2.5rem);
+  border-bottom: 0.5rem solid #f6e7b4;
+  border-radius: calc(var(--radius) * 1.5);
+  background: #00603b;
+}
+.hero h1 { color: #fff; font-size: clamp(1.5rem, 4vw, 2.4rem); line-height: 1.15 }
+
+/* Problems */
+
+.closures { display: grid; gap: 1rem; grid-template-columns: repeat(auto-fit, minmax(min(20rem, 100%), 1fr)) }
+.closure { display: grid; gap: 0.75rem; align-content: start; border-inline-start: 4px solid var(--blocked) }
+.closure > header { display: flex; flex-wrap: wrap; gap: 0.5rem; align-items: center }
+.closure > header > svg { color: var(--blocked) }
+.closure h3 { flex: 1; overflow-wrap: anywhere; min-width: 10rem }
+.closure > :nth-child(n + 3) { padding-top: 0.75rem; border-top: 1px solid var(--border) }
+.problem { display: grid; gap: 0.125rem; overflow-wrap: anywhere }
+.problem small { color: var(--muted-foreground) }
+.stranded { display: flex; flex-wrap: wrap; gap: 0.25rem 1rem }
+
+/* Signing in */
 
 .sign-in { width: 100%; max-width: 24rem; margin-inline: auto }
 .signed-out { visibility: hidden }

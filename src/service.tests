@@ -1,6 +1,5 @@
-import test_tabs { open_tab }
+// Helpers that read the public network.
 import server/scenarios { anonymous }
-import ./main { play }
 
 pub fn line_id(number: Str) -> Text {
   lines = anonymous().send(Server.service.current()).lines
@@ -19,11 +18,4 @@ pub fn stop_id(name: Str) -> Text {
 pub fn what_runs() -> List<Text> {
   now = anonymous().send(Server.service.current())
   now.lines.flat_map(line => line.sections.map(it => "{line.number} {now.section_name(line, it)}"))
-}
-
-test "a visitor to a new server is told that there are no lines yet" with scenarios, test_tabs {
-  play(() => {
-    tab = open_tab("/")
-    expect tab.is_visible("No tram lines have been added yet.")
-  })
 }

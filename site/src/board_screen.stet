@@ -1,13 +1,60 @@
 // The first screen, which shows what runs on every line.
+import ../../share/network { Network }
 import ../../src/service
 import ./layout { Shell }
+import ./line_parts { LineHeader }
+import ./problem_parts { Closures }
+import ./strip { Legend, Strip }
 
 view BoardScreen() at "/" in Shell {
   live network = await Server.service.current()
+  live closed = @network.closed_stretches()
 
   <main class="flow">
-    <h1>"What still runs"</h1>
-    if @network.lines.is_empty() { <p class="empty">"No tram lines have been added yet."</p> }
-    for line in @network.lines { <h2>"Line {line.number}"</h2> }
+    <div class="hero">
+      <h1>{headline(@network)}</h1>
+    </div>
+    if not @closed.is_empty() {
+      <section>
+        <h2>"Blocked track"</h2>
+        <Closures network={@network} stretches={@closed}/>
+        <StopsWithoutTrams network={@network}/>
+      </section>
+    }
+    if @network.lines.is_empty() {
+      <p class="empty">"No tram lines have been added yet."</p>
+    } else {
+      <section>
+        <header><h2>"Lines"</h2><Legend/></header>
+        for line in @network.lines.sorted_by(line => line.status() == :normal) {
+          <article class="card line-card">
+            <LineHeader network={@network} line={line}/>
+            <Strip network={@network} line={line}/>
+          </article>
+        }
+      </section>
+    }
   </main>
+}
+
+fn headline(network: Network) -> Text {
+  total = network.lines.size
+  disrupted = network.lines.count(line => line.status() != :normal)
+  match disrupted {
+    0 if total == 0 => "What still runs"
+    0 => "All trams are running normally"
+    1 => "1 of {total.with_noun("line", "lines")} is disrupted"
+    else => "{disrupted} of {total} lines are disrupted"
+  }
+}
+
+view StopsWithoutTrams(network: Network) {
+  live stop_ids = network.stops_without_trams()
+
+  if not @stop_ids.is_empty() {
+    <div class="stranded">
+      <strong>"No trams at {@stop_ids.size.with_noun("stop", "stops")}"</strong>
+      for id in @stop_ids { <a href="/stops/{id}">{network.stop_name(id)}</a> }
+    </div>
+  }
 }

@@ -1,0 +1,95 @@
+import test_tabs { BrowserTab, css, open_tab }
+import server/scenarios { becomes_true, wait }
+import ../main { play }
+import ../planning { add_test_lines }
+import ../reports { blocking, clearing, controller, open_problems }
+
+with scenarios, test_tabs
+
+// Reads a drawing back. T is a turning point and o another stop, or t and . if they have no trams.
+// Track is = where trams run, x where it's blocked, and - where it's clear but unused.
+pub fn drawing(tab: BrowserTab, number: Str) -> Text {
+  stops: Text = "ol[aria-label='Stops on line {number}'] > li"
+  var picture = ""
+  for n in 1..=tab.count(css(stops)) {
+    stop: Text = "{stops}:nth-child({n})"
+    picture.add(match (has(tab, "{stop}.turn"), has(tab, "{stop}.unserved")) {
+      (true, false) => "T"
+      (true, true) => "t"
+      (false, false) => "o"
+      (false, true) => "."
+    })
+
+    if has(tab, "{stop} .track.running") { picture.add("=") }
+    if has(tab, "{stop} .track.blocked") { picture.add("x") }
+    if has(tab, "{stop} .track.unused") { picture.add("-") }
+  }
+
+  picture
+}
+
+fn has(tab: BrowserTab, selector: Str) -> Bool { tab.count(css(selector)) > 0 }
+
+test "a visitor to a new server is told that there are no lines yet" {
+  play(() => {
+    expect open_tab("/").is_visible("No tram lines have been added yet.")
+  })
+}
+
+test "the board draws what remains of each line, and follows the controllers" {
+  play(() => {
+    add_test_lines()
+    (kaisa, tab) = (controller("kaisa"), open_tab("/"))
+    expect tab.is_visible("All trams are running normally")
+    expect drawing(tab, "1") == "T=o=T=o=T=o=o=T"
+
+    kaisa.send(blocking("Kamppi", "Kaisaniemi"))
+    expect becomes_true(2s, () => tab.is_visible("2 of 3 lines are disrupted"))
+    expect drawing(tab, "1") == "T=o=Tx.-T=o=o=T"
+    expect drawing(tab, "2") == "T=T-.-.xT=T"
+    expect drawing(tab, "10") == "T=o=T"
+    expect tab.texts(css("p.running")) == [
+      "Runs only Eira–Kamppi and Hakaniemi–Käpylä",
+      "Runs only Arabia–Sörnäinen and Kamppi–Töölö",
+    ]
+
+    // Hakaniemi has lost line 2, but still has line 1.
+    expect tab.texts(css(".stranded > *")) == ["No trams at 1 stop", "Kaisaniemi"]
+
+    _ = kaisa.send(clearing(open_problems()[0]))
+    expect becomes_true(2s, () => tab.is_visible("All trams are running normally"))
+    expect drawing(tab, "2") == "T=T=o=o=T=T" and not tab.is_visible("Blocked track")
+  })
+}
+
+test "a line that can't run at all says so, and comes before those that are running normally" {
+  play(() => {
+    add_test_lines()
+    controller("kaisa").send(blocking("Meilahti", "Haaga"))
+    tab = open_tab("/")
+    expect tab.is_visible("1 of 3 lines is disrupted") and drawing(tab, "10") == "t-.xt"
+    expect tab.texts(css(".line-header .line-badge")) == ["10", "1", "2"]
+    expect tab.texts(css(".line-header .badge"))
+      == ["Not running", "Running normally", "Running normally"]
+    expect tab.texts(css(".stranded a")) == ["Meilahti", "Haaga"]
+  })
+}
+
+test "two reports on a stretch are shown together, and an estimate that has passed is called late" {
+  play(() => {
+    add_test_lines()
+    kaisa = controller("kaisa")
+    kaisa.send(blocking("Kamppi", "Kaisaniemi", :collision, until: Clock.now() + 30m))
+    kaisa.send(blocking("Kaisaniemi", "Kamppi", :overhead_wire))
+    tab = open_tab("/")
+    expect tab.texts(css(".closure h3")) == ["Kamppi–Kaisaniemi"]
+    expect tab.texts(css(".closure .line-badge")) == ["1", "2"]
+    expect tab.texts(css(".problem strong")) == ["Collision", "Overhead wire fault"]
+    expect tab.texts(css(".problem small"))
+      == ["Since 9:00 AM · Expected to clear by 9:30 AM", "Since 9:00 AM · No estimate yet"]
+
+    wait(31m)
+    expect tab.texts(css(".problem small"))[0] == "Since 9:00 AM · Taking longer than expected"
+    expect drawing(tab, "1") == "T=o=Tx.-T=o=o=T"
+  })
+}
