@@ -24,6 +24,26 @@ main.flow section h2 { font-size: 1.25rem }
   background: #00603b;
 }
 .hero h1 { color: #fff; font-size: clamp(1.5rem, 4vw, 2.4rem); line-height: 1.15 }
+.hero input { max-width: 30rem; height: 3rem; background: var(--background); font-size: 1.1rem }
+
+/* A stop */
+
+.stop-option { display: flex; flex: 1; gap: 1rem; align-items: center; justify-content: space-between }
+.stop-option .line-badges { justify-content: end; font-size: 0.8rem }
+.verdict .alert { font-size: 1.05rem; font-weight: 600 }
+.rides { display: grid; gap: 0.5rem; grid-template-columns: repeat(auto-fit, minmax(min(16rem, 100%), 1fr)) }
+.ride {
+  display: grid;
+  grid-template-columns: auto 1fr;
+  gap: 0 0.6rem;
+  align-content: start;
+  padding: 0.75rem;
+  border-radius: var(--radius);
+  background: var(--muted);
+}
+.ride > svg { grid-row: span 3; margin-top: 0.15rem; color: var(--muted-foreground) }
+.ride > :not(svg) { grid-column: 2 }
+.ride strong { font-size: 1.1rem }
 
 /* Problems */
 

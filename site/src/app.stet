@@ -6,6 +6,7 @@ import ./account_screen
 import ./board_screen
 import ./people_screen
 import ./reset_screens
+import ./stop_screen
 import ./sign_in { SignInForm }
 
 const config = site.Config {}

@@ -1,9 +1,11 @@
 // The first screen, which shows what runs on every line.
+import router
 import ../../share/network { Network }
 import ../../src/service
 import ./layout { Shell }
 import ./line_parts { LineHeader }
 import ./problem_parts { Closures }
+import ./stop_search { StopSearch }
 import ./strip { Legend, Strip }
 
 view BoardScreen() at "/" in Shell {
@@ -13,6 +15,13 @@ view BoardScreen() at "/" in Shell {
   <main class="flow">
     <div class="hero">
       <h1>{headline(@network)}</h1>
+      if not @network.lines.is_empty() {
+        <StopSearch
+          network={@network}
+          label="Find your stop"
+          on.pick={router.push("/stops/{value}")}
+        />
+      }
     </div>
     if not @closed.is_empty() {
       <section>

@@ -67,6 +67,11 @@ view NavLink(is_current: Bool, children: view(), ...a) {
 // For a screen that's just a form or a message.
 pub view FormLayout(children: view()) in Shell { <main class="flow narrow">children()</main> }
 
+// Takes a screen's place when its address is of a stop or a line that isn't there.
+pub view Missing(what: Str) {
+  <main class="flow narrow"><h1>{what}</h1><a href="/">"See what runs"</a></main>
+}
+
 // An input and its label. If what's typed is refused, Stet puts the reason after the label, inside
 // the div.
 pub view Field(label: Str, ...input) {<div><label>{label} <input .../></label></div>}

@@ -10,6 +10,14 @@ pub view LineBadge(line: Line, is_running: Bool = true) {
   </span>
 }
 
+pub view LinesAtStop(network: Network, stop_id: Str) {
+  <span class="line-badges">
+    for line in network.lines_at(stop_id) {
+      <LineBadge line={line} is_running={line.serves(stop_id)}/>
+    }
+  </span>
+}
+
 table status_label(status: Status) -> Str {
   :normal    => "Running normally"
   :partial   => "Running in part"

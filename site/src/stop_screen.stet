@@ -1,0 +1,116 @@
+// One stop, and how far each of its lines can take a passenger from there.
+import icons { Icon }
+import locale
+import router
+import ../../share/network { Line, Network }
+import ../../share/track { runs_over }
+import ../../src/service
+import ./layout { Missing, Shell }
+import ./line_parts { LineHeader }
+import ./problem_parts { Closures }
+import ./rides
+import ./rides { Direction }
+import ./stop_search { StopSearch }
+import ./strip { Strip }
+
+view StopScreen(id: Text) at "/stops/{id}" in Shell {
+  live network = await Server.service.current()
+  live lines = @network.lines_at(id)
+  live closed =
+    @network.closed_stretches().filter(it => @lines.any(line => runs_over(line.stops, it)))
+
+  if @lines.is_empty() {
+    <Missing what="No line calls at that stop."/>
+    return
+  }
+
+  <title>"{@network.stop_name(id)} · What Still Runs"</title>
+  <main class="flow">
+    <header>
+      <h1>{@network.stop_name(id)}</h1>
+      <div>
+        <StopSearch
+          network={@network}
+          label="Another stop"
+          on.pick={router.push("/stops/{value}")}
+        />
+      </div>
+    </header>
+    <Verdict lines={@lines} stop_id={id}/>
+    <section>
+      <h2>"How far you can ride"</h2>
+      for line in @lines.sorted_by(line => not line.serves(id)) {
+        position = line.position_of(id) else continue
+        <LineFromStop network={@network} line={line} position={position}/>
+      }
+    </section>
+    if not @closed.is_empty() {
+      <section>
+        <h2>"Blocked track on these lines"</h2>
+        <Closures network={@network} stretches={@closed}/>
+      </section>
+    }
+  </main>
+}
+
+view Verdict(lines: [Line], stop_id: Str) {
+  live missing = lines.filter(line => not line.serves(stop_id))
+  live cut_short = lines.filter(line => line.serves(stop_id) and line.status() != :normal)
+
+  <div role="status" class="verdict">
+    if @missing.size == lines.size {
+      <p class="alert danger">"No trams call here right now."</p>
+    } else if @missing.is_empty() and @cut_short.is_empty() {
+      <p class="alert success">"Every tram from here is running normally."</p>
+    } else {
+      <p class="alert warning">
+        if not @missing.is_empty() { "{lines_are(@missing)} not calling here. " }
+        if not @cut_short.is_empty() { "{lines_are(@cut_short)} cut short." }
+      </p>
+    }
+  </div>
+}
+
+fn lines_are(lines: [Line]) -> Text {
+  numbers = locale.list(lines.map(line => line.number))
+  if lines.size == 1 { "Line {numbers} is" } else { "Lines {numbers} are" }
+}
+
+view LineFromStop(network: Network, line: Line, position: Int) {
+  <article class="card line-card" aria-label="Line {line.number}">
+    <LineHeader network={network} line={line}/>
+    if line.section_at(position) is none {
+      <p class="reason">{rides.why_unserved(network, line, position)}</p>
+    }
+    <div class="rides">
+      for direction in Direction.all if rides.terminus(line, direction) != position {
+        <Ride network={network} line={line} from={position} direction={direction}/>
+      }
+    </div>
+    <Strip network={network} line={line} here={position}/>
+  </article>
+}
+
+view Ride(network: Network, line: Line, from: Int, direction: Direction) {
+  live terminus = rides.terminus(line, direction)
+  live farthest = rides.farthest(line, from, direction)
+  live length = (@farthest - from).abs().with_noun("stop", "stops")
+
+  <div class="ride">
+    <Icon name={if direction is :forward { icons.arrow_right } else { icons.arrow_left }}/>
+    <small>"Towards {network.name_at(line, @terminus)}"</small>
+    if @farthest == from {
+      <strong class="danger">"No trams"</strong>
+    } else if @farthest == @terminus {
+      <strong>"All the way, {@length}"</strong>
+    } else {
+      <strong class="warning">"As far as {network.name_at(line, @farthest)}, {@length}"</strong>
+    }
+    if rides.resumes_at(line, from, direction) is some(next) {
+      <small>
+        "Trams run again from "
+        <a href="/stops/{line.stops[next].stop_id}">{network.name_at(line, next)}</a>
+      </small>
+    }
+  </div>
+}

@@ -1,0 +1,86 @@
+import test_tabs { BrowserTab, css, open_tab }
+import server/scenarios { becomes_true }
+import ../main { play }
+import ../planning { add_test_lines }
+import ../reports { blocking, controller }
+import ../service { stop_id }
+
+with scenarios, test_tabs
+
+pub fn open_stop(name: Str) -> BrowserTab { open_tab("/stops/{stop_id(name)}") }
+
+fn rides(tab: BrowserTab, number: Str) -> Text {
+  tab.texts(css("[aria-label='Line {number}'] .ride > :not(svg)")).join(" / ")
+}
+
+fn verdict(tab: BrowserTab) -> Text { tab.texts(css(".verdict")).join("") }
+
+test "a passenger finds their stop without typing its accents" {
+  play(() => {
+    add_test_lines()
+    tab = open_tab("/")
+    tab.type("Find your stop", "to")
+    expect tab.texts(css(".stop-option .name")) == ["Töölö"]
+    tab.type("Find your stop", "ka")
+    expect tab.texts(css(".stop-option .name")) == ["Kaisaniemi", "Kamppi", "Käpylä", "Hakaniemi"]
+    tab.type("Find your stop", "sorn")
+    tab.press("enter")
+    expect tab.texts(css("h1")) == ["Sörnäinen"]
+    expect verdict(tab) == "Every tram from here is running normally."
+    expect rides(tab, "1")
+      == "Towards Eira / All the way, 5 stops / Towards Käpylä / All the way, 2 stops"
+  })
+}
+
+test "a stop shows how far each line goes each way, and where it starts again" {
+  play(() => {
+    add_test_lines()
+    tab = open_stop("Sörnäinen")
+    controller("kaisa").send(blocking("Kamppi", "Kaisaniemi"))
+    expect becomes_true(2s, () => verdict(tab) == "Lines 1 and 2 are cut short.")
+    expect rides(tab, "1")
+      == "Towards Eira / As far as Hakaniemi, 1 stop / Trams run again from Kamppi / "
+        + "Towards Käpylä / All the way, 2 stops"
+    expect rides(tab, "2")
+      == "Towards Arabia / All the way, 1 stop / Towards Töölö / No trams / Trams run again from Kamppi"
+    expect tab.texts(css(".strip [aria-current] .name")) == ["Sörnäinen", "Sörnäinen"]
+    expect tab.texts(css(".closure h3")) == ["Kamppi–Kaisaniemi"]
+    expect not open_stop("Meilahti").is_visible("Kamppi–Kaisaniemi")
+  })
+}
+
+test "a stop with clear track on both sides loses a line that can't turn beyond it" {
+  play(() => {
+    add_test_lines()
+    controller("kaisa").send(blocking("Kamppi", "Kaisaniemi"))
+    tab = open_stop("Hakaniemi")
+    expect verdict(tab) == "Line 2 is not calling here. Line 1 is cut short."
+    expect tab.texts(css(".reason"))
+      == ["Trams have nowhere to turn between here and the blockage at Kaisaniemi–Kamppi."]
+    expect rides(tab, "2")
+      == "Towards Arabia / No trams / Trams run again from Sörnäinen / "
+        + "Towards Töölö / No trams / Trams run again from Kamppi"
+  })
+}
+
+test "a turning point with no other in reach has no trams" {
+  play(() => {
+    add_test_lines()
+    kaisa = controller("kaisa")
+    kaisa.send(blocking("Kamppi", "Kaisaniemi"))
+    kaisa.send(blocking("Vallila", "Käpylä"))
+    tab = open_stop("Hakaniemi")
+    expect verdict(tab) == "No trams call here right now."
+    expect tab.texts(css(".reason"))[0]
+      == "Trams could turn here, but can't reach another turning point because of the blockages at "
+        + "Kamppi–Kaisaniemi and Vallila–Käpylä."
+    expect rides(open_stop("Käpylä"), "1")
+      == "Towards Eira / No trams / Trams run again from Kamppi"
+  })
+}
+
+test "an address that isn't a stop's says so" {
+  play(() => {
+    expect open_tab("/stops/nowhere").is_visible("No line calls at that stop.")
+  })
+}
