@@ -15,22 +15,23 @@ main.flow section h2 { font-size: 1.25rem }
 
 .account { margin-inline-start: auto }
 
+/* A passenger has only one place to go, and the app's name already leads there. */
+.shell > header > nav:not(:has(a + a)) { display: none }
+
 .hero {
-  display: grid;
-  gap: 1.25rem;
   padding: clamp(1.25rem, 4vw, 2.5rem);
   border-bottom: 0.5rem solid #f6e7b4;
   border-radius: calc(var(--radius) * 1.5);
   background: #00603b;
 }
 .hero h1 { color: #fff; font-size: clamp(1.5rem, 4vw, 2.4rem); line-height: 1.15 }
-.hero input { max-width: 30rem; height: 3rem; background: var(--background); font-size: 1.1rem }
+.hero input { width: 100%; margin-top: 1.25rem; max-width: 30rem; height: 3rem; background: var(--background); font-size: 1.1rem }
 
 /* A stop */
 
 .stop-option { display: flex; flex: 1; gap: 1rem; align-items: center; justify-content: space-between }
 .stop-option .line-badges { justify-content: end; font-size: 0.8rem }
-.verdict .alert { font-size: 1.05rem; font-weight: 600 }
+.verdict .alert { max-width: none; font-size: 1.05rem; font-weight: 600 }
 .rides { display: grid; gap: 0.5rem; grid-template-columns: repeat(auto-fit, minmax(min(16rem, 100%), 1fr)) }
 .ride {
   display: grid;

@@ -125,6 +125,35 @@
   .strip .name { display: none }
   .strip .dot { --size: 8px; border-width: 2px }
   .strip .turn > .dot { --size: 12px; border-width: 3px; border-radius: 3px }
+  .strip [aria-current] > .dot { outline: 0 }
+  .strip [aria-current]::after { content: "▲"; position: absolute; top: 1.4rem; translate: -50%; font-size: 0.7rem; line-height: 1 }
+  .strip:has([aria-current]) { padding-bottom: 0.25rem }
   .strip .track { height: 4px }
   .strip .barrier { width: 14px; height: 14px }
+}
+
+/* A ladder runs from top to bottom. Each stop's track reaches down to the next one's dot. */
+
+.ladder { list-style: none }
+.ladder > li {
+  position: relative;
+  display: flex;
+  flex-wrap: wrap;
+  gap: 0.4rem 0.6rem;
+  align-items: center;
+  margin: 0;
+  padding: 0 0 1rem 2.25rem;
+  line-height: 1.5rem;
+}
+.ladder > li:last-child { padding-bottom: 0 }
+.ladder .dot { position: absolute; top: 0.75rem; left: 0.75rem; translate: -50% -50% }
+.ladder .track { --along: 180deg; position: absolute; top: 0.75rem; left: calc(0.75rem - 3px); width: 6px; height: 100% }
+:where(.ladder .name) { color: inherit; text-decoration: none; overflow-wrap: anywhere }
+.ladder .name:hover { text-decoration: underline }
+.ladder .line-badges { margin-inline-start: auto; font-size: 0.75rem }
+.ladder .problem {
+  flex-basis: 100%;
+  padding: 0.6rem 0.8rem;
+  border-radius: var(--radius);
+  background: color-mix(in srgb, var(--blocked) 9%, transparent);
 }

@@ -1,0 +1,69 @@
+// One line from top to bottom, with each problem shown where it is.
+import ../../share/network { Line, Network }
+import ../../src/service
+import ./layout { Missing, Shell }
+import ./line_parts { LineBadge, LineStatus, running_text }
+import ./problem_parts { ProblemText }
+import ./strip { Legend, TrackMark, is_section_end, stop_label }
+
+view LineScreen(id: Text) at "/lines/{id}" in Shell {
+  live network = await Server.service.current()
+
+  if @network.lines.first_where(line => line.id == id) is some(line) {
+    <Ladder network={@network} line={line}/>
+  } else {
+    <Missing what="There's no such line."/>
+  }
+}
+
+view Ladder(network: Network, line: Line) {
+  <title>"Line {line.number} · What Still Runs"</title>
+  <main class="flow narrow">
+    <header class="line-header">
+      <LineBadge line={line}/>
+      <div>
+        <h1>{network.section_name(line, line.whole())}</h1>
+        <p class="running">{running_text(network, line)}</p>
+      </div>
+      <LineStatus line={line}/>
+    </header>
+    <ol class="card ladder line-{line.color.name}" aria-label="Stops on line {line.number}">
+      for position, stop in line.stops key stop.stop_id {
+        <Rung network={network} line={line} position={position}/>
+      }
+    </ol>
+    <Legend/>
+  </main>
+}
+
+// A stop, and the track that leads on from it.
+view Rung(network: Network, line: Line, position: Int) {
+  stop = line.stops.get(position) else return
+  is_served = line.section_at(position) is not none
+  is_terminus = position == 0 or position == line.stops.size - 1
+
+  <li
+    class.turn={stop.can_turn}
+    class.unserved={not is_served}
+    class.section-end={is_section_end(line, position)}
+  >
+    <span class="dot" role="img" aria-label={stop_label(is_served, stop.can_turn)}></span>
+    <a class="name" href="/stops/{stop.stop_id}">{network.stop_name(stop.stop_id)}</a>
+    if not is_served {
+      <span class="badge">"No trams"</span>
+    } else if is_section_end(line, position) and not is_terminus {
+      <span class="badge warning">"Trams turn here"</span>
+    }
+    <span class="line-badges">
+      for other in network.lines_at(stop.stop_id) if other.id != line.id {
+        <LineBadge line={other} is_running={other.serves(stop.stop_id)}/>
+      }
+    </span>
+    if position + 1 < line.stops.size {
+      <TrackMark track={network.track_after(line, position)}/>
+      for problem in network.problems_at(line.stretch_after(position)) {
+        <ProblemText problem={problem}/>
+      }
+    }
+  </li>
+}
