@@ -1,7 +1,7 @@
 // The tram network as anyone may see it, and what the screens read from it.
 import ./lines { Color }
 import ./problems { Problem }
-import ./track { LineStop, Section, Stretch, runs_over }
+import ./track { LineStop, Section, Stretch, running_sections, runs_over }
 
 pub data Line {
   key id: Text,
@@ -67,6 +67,10 @@ pub fn Line.stretch_after(self, position: Int) -> Stretch {
   Stretch { from: @stops[position].stop_id, to: @stops[position + 1].stop_id }
 }
 
+pub fn Line.stretches(self) -> List<Stretch> {
+  List.filled_by(@stops.size - 1, position => @stretch_after(position))
+}
+
 // `unused` track is clear, but the line's trams can't reach it or can't turn beyond it.
 pub type Track = running | blocked | unused
 
@@ -123,4 +127,11 @@ pub fn Network.closed_stretches(self) -> List<Stretch> {
   }
 
   closed
+}
+
+// The network with its lines cut as they would be if this stretch were closed too.
+pub fn Network.if_closed(self, stretch: Stretch) -> Network {
+  closed = @closed_stretches() + [stretch]
+  lines = @lines.map(line => Line { ..line, sections: running_sections(line.stops, closed) })
+  Network { ..self, lines }
 }

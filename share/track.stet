@@ -21,6 +21,11 @@ pub fn Stretch.joins(self, one_id: Str, other_id: Str) -> Bool {
   (@from == one_id and @to == other_id) or (@from == other_id and @to == one_id)
 }
 
+// This is the same for both directions, so it can be a key.
+pub fn Stretch.in_id_order(self) -> (Text, Text) {
+  if @from <= @to { (@from, @to) } else { (@to, @from) }
+}
+
 // Whether a line with these stops runs over the stretch.
 pub fn runs_over(stops: [LineStop], stretch: Stretch) -> Bool {
   claim result

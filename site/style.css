@@ -58,6 +58,20 @@ main.flow section h2 { font-size: 1.25rem }
 .problem small { color: var(--muted-foreground) }
 .stranded { display: flex; flex-wrap: wrap; gap: 0.25rem 1rem }
 
+/* The control desk */
+
+.report { display: grid; gap: 0.25rem }
+.pick-track { position: absolute; inset: 0 0.4rem; z-index: 3; width: auto; min-height: 0; border-radius: 0.5rem; cursor: pointer }
+.pick-track:is(:hover, :focus-visible) {
+  background: color-mix(in srgb, var(--blocked) 25%, transparent);
+  box-shadow: inset 0 0 0 2px var(--blocked);
+}
+.report-dialog { width: 40rem }
+.field-pair { display: grid; gap: 0.75rem 1rem; align-items: end; grid-template-columns: repeat(auto-fit, minmax(min(15rem, 100%), 1fr)) }
+.estimates { --gap: 0.375rem }
+.impact { display: grid; gap: 0.5rem; padding: 0.75rem 1rem; border-radius: var(--radius); background: var(--muted) }
+.impact p { display: flex; gap: 0.6rem; align-items: baseline; margin: 0 }
+
 /* Signing in */
 
 .sign-in { width: 100%; max-width: 24rem; margin-inline: auto }

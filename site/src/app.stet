@@ -4,6 +4,7 @@ import site
 import ./layout { FormLayout }
 import ./account_screen
 import ./board_screen
+import ./control_screen
 import ./line_screen
 import ./people_screen
 import ./reset_screens

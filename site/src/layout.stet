@@ -38,6 +38,12 @@ pub view Shell(children: view()) in Layout {
           <Icon name={icons.route}/>
           "Service"
         </NavLink>
+        if @allowed.has(:see_reports) {
+          <NavLink href="/control" is_current={@area == "control"}>
+            <Icon name={icons.radio_tower}/>
+            "Control"
+          </NavLink>
+        }
         if @allowed.has(:manage_people) {
           <NavLink href="/people" is_current={@area == "people"}>
             <Icon name={icons.users}/>

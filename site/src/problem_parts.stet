@@ -58,7 +58,7 @@ pub view ClosureCard(network: Network, stretch: Stretch, children: view()) {
 
 pub view Closures(network: Network, stretches: [Stretch]) {
   <div class="closures">
-    for stretch in stretches key network.stretch_name(stretch) {
+    for stretch in stretches key stretch.in_id_order() {
       <ClosureCard network={network} stretch={stretch}>
         for problem in network.problems_at(stretch) { <ProblemText problem={problem}/> }
       </ClosureCard>
