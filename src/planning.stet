@@ -1,7 +1,8 @@
 // What a planner does: list each line's stops, and mark where its trams can turn.
 import calls { Edit, Seen }
+import fields
 import server/backend { Tx, User }
-import ../share/lines { Color, LineNumber }
+import ../share/lines { Color, LineNumber, timetable_order }
 import ../share/stops
 import ../share/stops { StopName }
 import ../share/track { LineStop }
@@ -13,7 +14,25 @@ pub data PlannedStop { key name: StopName, can_turn: Bool = false }
 // A line as a planner writes it, with the names of its stops in place of their ids.
 pub data Plan { number: LineNumber, color: Color = :blue, stops: List<PlannedStop> = [] }
 
+// A stop, with the numbers of the lines that call there and of those that can turn there.
+pub data StopUse { key id: Text, name: StopName, lines: Text, turning_lines: Text }
+
+pub StopUse is fields.Fields
+
 const max_stops = 100
+
+export query stops_in_use(user: User, db: State) -> List<StopUse> {
+  access.permit(user.role, :plan)
+  lines = db.lines.all().values().sorted_by(line => timetable_order(line.number))
+  db.stops.all().to_list().filter_map(((id, stop)) => {
+    calling = lines.filter(line => line.stops.any(it => it.stop_id == id))
+    if calling.is_empty() { return none }
+    turning = calling.filter(line => line.stops.has(LineStop { stop_id: id, can_turn: true }))
+    StopUse { id, name: stop.name, lines: numbers(calling), turning_lines: numbers(turning) }
+  })
+}
+
+fn numbers(lines: [Line]) -> Text { lines.map(line => Text(line.number)).join(", ") }
 
 export query plan(user: User, db: State, id: Text) -> Plan {
   access.permit(user.role, :plan)

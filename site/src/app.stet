@@ -7,6 +7,7 @@ import ./board_screen
 import ./control_screen
 import ./line_screen
 import ./people_screen
+import ./planning_screen
 import ./reset_screens
 import ./stop_screen
 import ./sign_in { SignInForm }

@@ -44,6 +44,12 @@ pub view Shell(children: view()) in Layout {
             "Control"
           </NavLink>
         }
+        if @allowed.has(:plan) {
+          <NavLink href="/planning" is_current={@area == "planning"}>
+            <Icon name={icons.pencil_ruler}/>
+            "Planning"
+          </NavLink>
+        }
         if @allowed.has(:manage_people) {
           <NavLink href="/people" is_current={@area == "people"}>
             <Icon name={icons.users}/>
