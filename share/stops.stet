@@ -1,8 +1,10 @@
 // The names of stops. Lines share a stop by giving it the same name, and so share its blockages.
 import unicode
 
+// The editor takes several names at once, with commas between them.
 pub type StopName = Text
-  where not it.is_blank() and it.char_count() <= 40, "Enter a name of up to 40 characters."
+  where not it.is_blank() and it.char_count() <= 40 and not it.has(','),
+    "Enter a name of up to 40 characters, with no comma."
 
 // Removes the stray spaces and invisible marks that pasting leaves. A soft hyphen would otherwise
 // make a second stop that looks just like the first.

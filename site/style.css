@@ -72,6 +72,20 @@ main.flow section h2 { font-size: 1.25rem }
 .impact { display: grid; gap: 0.5rem; padding: 0.75rem 1rem; border-radius: var(--radius); background: var(--muted) }
 .impact p { display: flex; gap: 0.6rem; align-items: baseline; margin: 0 }
 
+/* A line's editor */
+
+form:has(> .plan-heading) { max-width: none }
+.plan-heading { display: grid; grid-template-columns: 7rem 1fr; gap: 1.5rem }
+.swatches { display: flex; flex-flow: row wrap; gap: 0.5rem }
+.swatches input { appearance: none; width: 2rem; height: 2rem; margin: 0; border: 0; border-radius: 0.5rem; background: var(--line) }
+.swatches input:checked { box-shadow: 0 0 0 2px var(--background), 0 0 0 4px var(--foreground) }
+.planned-stop { display: flex; flex: 1; gap: 0.75rem; align-items: center; min-width: 0 }
+.planned-stop > .dot { flex: none; margin-inline: calc(9px - var(--size) / 2) }
+.planned-stop > div { display: flex; flex: 1; flex-wrap: wrap; gap: 0 0.75rem; align-items: baseline; overflow-wrap: anywhere }
+.planned-stop > label { flex: none; margin: 0 }
+.add-stops { display: flex; gap: 0.5rem }
+.add-stops > input { flex: 1 }
+
 /* Signing in */
 
 .sign-in { width: 100%; max-width: 24rem; margin-inline: auto }

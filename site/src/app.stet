@@ -5,6 +5,7 @@ import ./layout { FormLayout }
 import ./account_screen
 import ./board_screen
 import ./control_screen
+import ./editor_screens
 import ./line_screen
 import ./people_screen
 import ./planning_screen

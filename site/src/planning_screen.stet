@@ -24,6 +24,7 @@ view PlanningScreen(edit tab: Tab = :lines) at "/planning" in Shell {
   <main class="flow">
     <header>
       <h1>"Planning"</h1>
+      <a class="button primary" href="/planning/new"><Icon name={icons.plus}/>"Add a line"</a>
     </header>
     if @network.lines.is_empty() {
       <div class="empty">
@@ -54,6 +55,9 @@ view LineList(network: Network) {
           <strong>{network.section_name(line, line.whole())}</strong>
           <small>"{line.stops.size} stops · Turns at {turning_points.join(", ")}"</small>
         </div>
+        <a class="button" href="/planning/lines/{line.id}" aria-label="Edit line {line.number}">
+          "Edit"
+        </a>
       </li>
     }
   </ul>

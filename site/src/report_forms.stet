@@ -112,7 +112,9 @@ view Impact(network: Network, stretch: Stretch) {
         <p><LineBadge line={line}/><span>{running_text(@after, line)}</span></p>
       }
       if not @stranded.is_empty() {
-        <p>"All trams are lost at {locale.list(@stranded.map(id => network.stop_name(id)))}."</p>
+        <p>
+          "No trams would be left at {locale.list(@stranded.map(id => network.stop_name(id)))}."
+        </p>
       }
     }
   </div>

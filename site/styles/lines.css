@@ -101,7 +101,7 @@
 .strip .track { position: absolute; inset: 0; margin-block: auto }
 .strip .name {
   position: absolute;
-  bottom: 1.3rem;
+  bottom: 1.45rem;
   left: 0.25rem;
   max-width: 8.5rem;
   overflow: hidden;
@@ -114,7 +114,7 @@
 :where(.strip .name) { color: inherit; text-decoration: none }
 .strip .name:hover { text-decoration: underline }
 .strip [aria-current] > .dot { outline: 3px solid var(--foreground); outline-offset: 2px }
-.strip [aria-current] > .name { bottom: 1.55rem; font-weight: 700 }
+.strip [aria-current] > .name { bottom: 1.7rem; font-weight: 700 }
 
 /* A phone has no room for the names, which are in the words beside the strip. */
 @media (max-width: 44rem) {

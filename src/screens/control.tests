@@ -24,7 +24,7 @@ test "a controller clicks a stretch, sees what closing it would do, and reports 
       "Runs only Eira–Kamppi and Hakaniemi–Käpylä",
       "Runs only Arabia–Sörnäinen and Kamppi–Töölö",
     ]
-    expect tab.is_visible("All trams are lost at Kaisaniemi.")
+    expect tab.is_visible("No trams would be left at Kaisaniemi.")
 
     tab.type("Cause", "collision")
     tab.type("Message to passengers", "Take the metro.")
@@ -49,7 +49,7 @@ test "a stretch can be chosen from lists, and mistakes are explained" {
 
     tab.type("Line", "10 Töölö–Haaga")
     tab.type("Stretch", "Meilahti–Haaga")
-    expect tab.is_visible("All trams are lost at Meilahti and Haaga.")
+    expect tab.is_visible("No trams would be left at Meilahti and Haaga.")
     tab.type("Expected to clear by", "2027-03-01T08:00")
     tab.click("Close the stretch")
     expect tab.is_visible("That time has already passed. Choose a later one, or leave it empty.")

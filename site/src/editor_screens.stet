@@ -1,0 +1,87 @@
+// The screens where a planner adds a line, and changes or deletes one.
+import calls
+import editing { Draft }
+import icons { Icon }
+import router
+import widgets/dialog
+import ../../share/lines { Color }
+import ../../src/planning { Plan, StopUse }
+import ./layout { Field, FormLayout }
+import ./stop_list { StopList }
+
+view NewLineScreen() at "/planning/new" in FormLayout {
+  live known = await Server.planning.stops_in_use()
+  var draft = Draft<Plan>.blank()
+
+  <title>"Add a line"</title>
+  <h1>"Add a line"</h1>
+  <form
+    edits={edit @draft}
+    key={1}
+    on.submit={
+      _ = await Server.planning.add_line(form)
+      router.push("/planning")
+    }
+  >
+    <PlanFields draft={edit @draft} known={@known}/>
+  </form>
+}
+
+view EditLineScreen(id: Text) at "/planning/lines/{id}" in FormLayout {
+  live plan = await Server.planning.plan(id)
+  live known = await Server.planning.stops_in_use()
+  live decision = calls.deciding_on(@plan)
+  var draft = Draft.of(@plan)
+
+  fn delete() {
+    detail = "Passengers will no longer see it. This can't be undone."
+    if await dialog.confirm(
+      "Delete line {@plan.number}?",
+      detail,
+      accept: "Delete it",
+      is_destructive: true,
+    ) {
+      await Server.planning.delete_line(id, @decision.seen)
+      router.push("/planning")
+    }
+  }
+
+  <title>"Line {@plan.number}"</title>
+  <header>
+    <h1>"Line {@plan.number}"</h1>
+    <button class="ghost" on.click={await delete()}><Icon name={icons.trash_2}/>"Delete"</button>
+  </header>
+  <form
+    edits={edit @draft}
+    key={id}
+    on.submit={
+      await Server.planning.update_line(id, form)
+      router.push("/planning")
+    }
+  >
+    <PlanFields draft={edit @draft} known={@known}/>
+  </form>
+}
+
+view PlanFields(edit draft: Draft<Plan>, known: [StopUse]) {
+  <div class="plan-heading">
+    <Field label="Number" value={edit @draft.number} required autocomplete="off"/>
+    <fieldset class="swatches">
+      <legend>"Color"</legend>
+      for color in Color.all {
+        <input
+          type="radio"
+          class="line-{color.name}"
+          aria-label={color.name}
+          value={color.name}
+          checked={edit @draft.color}
+        />
+      }
+    </fieldset>
+  </div>
+  <StopList draft={edit @draft} known={known}/>
+  <footer>
+    <button type="button" on.click={router.push("/planning")}>"Cancel"</button>
+    <button class="primary">"Save the line"</button>
+  </footer>
+}

@@ -1,0 +1,115 @@
+import test_tabs { BrowserTab, css, open_tab }
+import server/scenarios { wait }
+import ../account { signed_in }
+import ../main { play }
+import ../people { invited }
+import ../planning { add_test_lines, rerouting }
+import ../reports { blocking, controller }
+import ../sample { planned }
+import ../service { line_id, what_runs }
+
+with scenarios, test_tabs
+
+fn edit_line(number: Str) -> BrowserTab {
+  tab = invited("pia", :planner).0.open_tab("/planning")
+  tab.click("Edit line {number}")
+  tab
+}
+
+fn saved_plan(number: Str) -> planning.Plan {
+  signed_in("admin").send(Server.planning.plan(line_id(number)))
+}
+
+test "a planner lists a new line's stops and marks its turning points" {
+  play(() => {
+    add_test_lines()
+    tab = invited("pia", :planner).0.open_tab("/planning")
+    tab.click("Add a line")
+    tab.type("Number", "7")
+    tab.click("teal")
+    tab.type("Next stop", "Kamp")
+    tab.press("down")
+    tab.press("enter")
+    tab.type("Next stop", "töölö, Pasila,  Ilmala")
+    tab.press("enter")
+    expect tab.texts(css(".planned-stop .name")) == ["Kamppi", "Töölö", "Pasila", "Ilmala"]
+    expect tab.texts(css(".planned-stop small"))
+      == ["Lines 1, 2", "Lines 2, 10", "New stop", "Trams have to turn at the end of the line"]
+
+    tab.type("Next stop", "PASILA")
+    tab.click("Add")
+    expect tab.is_visible("PASILA is already on this line.")
+    tab.type("Next stop", "")
+
+    tab.click("Save the line")
+    expect tab.is_visible("The line ends at Ilmala, so mark that as a turning point.")
+    tab.click("Trams can turn at Ilmala")
+    tab.click("Save the line")
+    expect tab.address() == "/planning"
+    expect saved_plan("7") == planned("7", "*Kamppi, Töölö, Pasila, *Ilmala", :teal)
+  })
+}
+
+test "a planner moves one stop and removes another" {
+  play(() => {
+    add_test_lines()
+    tab = edit_line("2")
+    tab.click("Remove Hakaniemi")
+    tab.click("Trams can turn at Kamppi")
+    tab.press_in("Move Sörnäinen", "space")
+    tab.press("down")
+    tab.press("space")
+    tab.click("Save the line")
+    expect saved_plan("2") == planned("2", "*Arabia, Kaisaniemi, *Sörnäinen, Kamppi, *Töölö")
+  })
+}
+
+test "a new turning point brings back service at once" {
+  play(() => {
+    add_test_lines()
+    controller("kaisa").send(blocking("Meilahti", "Haaga"))
+    tab = edit_line("10")
+    tab.click("Trams can turn at Meilahti")
+    tab.click("Save the line")
+    expect what_runs().last() == "10 Töölö–Meilahti"
+  })
+}
+
+test "a blockage that's reported while the editor is open stops the stretch from being removed" {
+  play(() => {
+    add_test_lines()
+    tab = edit_line("10")
+    tab.click("Remove Meilahti")
+    controller("kaisa").send(blocking("Meilahti", "Haaga"))
+    tab.click("Save the line")
+    expect tab.is_visible(
+      "Meilahti–Haaga is blocked, so it has to stay on the line until that's cleared."
+    )
+    expect saved_plan("10").stops.size == 3
+  })
+}
+
+test "two planners' changes to a line are both kept" {
+  play(() => {
+    add_test_lines()
+    tab = edit_line("10")
+    tab.click("Trams can turn at Meilahti")
+    _ = signed_in("admin").send(rerouting("10", "*Töölö, Meilahti, Ruskeasuo, *Haaga"))
+    wait(2s)
+
+    // The first press only points out the other change.
+    tab.click("Save the line")
+    tab.click("Save the line")
+    expect saved_plan("10") == planned("10", "*Töölö, *Meilahti, Ruskeasuo, *Haaga")
+  })
+}
+
+test "a planner deletes a line" {
+  play(() => {
+    add_test_lines()
+    tab = edit_line("10")
+    tab.click("Delete")
+    tab.click("Delete it")
+    expect tab.texts(css(".list .line-badge")) == ["1", "2"]
+  })
+}
