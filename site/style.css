@@ -32,6 +32,13 @@ main.flow section h2 { font-size: 1.25rem }
 .stop-option { display: flex; flex: 1; gap: 1rem; align-items: center; justify-content: space-between }
 .stop-option .line-badges { justify-content: end; font-size: 0.8rem }
 .verdict .alert { max-width: none; font-size: 1.05rem; font-weight: 600 }
+.trip-finder { --gap: 0px }
+.trip-finder > .row { --gap: 0.75rem; flex-wrap: nowrap }
+.trip-finder input { flex: 1; max-width: 30rem }
+.trip h2 { margin-block: 1rem 0 }
+.trip ol { display: grid; gap: 0.6rem; margin: 0.75rem 0 0; padding: 0 }
+.trip li { display: flex; gap: 0.75rem; align-items: center; margin: 0 }
+.trip small { display: block; color: var(--muted-foreground) }
 .rides { display: grid; gap: 0.5rem; grid-template-columns: repeat(auto-fit, minmax(min(16rem, 100%), 1fr)) }
 .ride {
   display: grid;

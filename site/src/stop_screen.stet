@@ -12,8 +12,9 @@ import ./rides
 import ./rides { Direction }
 import ./stop_search { StopSearch }
 import ./strip { Strip }
+import ./trip_finder { TripFinder }
 
-view StopScreen(id: Text) at "/stops/{id}" in Shell {
+view StopScreen(id: Text, edit to: Text = "") at "/stops/{id}" in Shell {
   live network = await Server.service.current()
   live lines = @network.lines_at(id)
   live closed =
@@ -37,6 +38,7 @@ view StopScreen(id: Text) at "/stops/{id}" in Shell {
       </div>
     </header>
     <Verdict lines={@lines} stop_id={id}/>
+    <TripFinder network={@network} from={id} to={edit @to}/>
     <section>
       <h2>"How far you can ride"</h2>
       for line in @lines.sorted_by(line => not line.serves(id)) {

@@ -79,6 +79,29 @@ test "a turning point with no other in reach has no trams" {
   })
 }
 
+test "a trip is worked out again when the track closes" {
+  play(() => {
+    add_test_lines()
+    tab = open_stop("Vallila")
+    tab.type("Where are you going?", "haaga")
+    tab.press("enter")
+    expect tab.is_visible("To Haaga, with 2 changes")
+    expect tab.texts(css(".trip .line-badge")) == ["1", "2", "10"]
+
+    kaisa = controller("kaisa")
+    kaisa.send(blocking("Kamppi", "Kaisaniemi"))
+    expect becomes_true(2s, () => tab.is_visible("No trams can take you to Haaga right now"))
+
+    tab.type("Where are you going?", "arabia")
+    tab.press("enter")
+    tab.reload()
+    expect tab.texts(css(".trip :is(h2, strong, small)")) == [
+      "To Arabia, with 1 change", "Vallila to Sörnäinen", "1 stop, on a tram to Hakaniemi",
+      "Sörnäinen to Arabia", "1 stop, on a tram to Arabia",
+    ]
+  })
+}
+
 test "an address that isn't a stop's says so" {
   play(() => {
     expect open_tab("/stops/nowhere").is_visible("No line calls at that stop.")
