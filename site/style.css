@@ -31,7 +31,15 @@ main.flow section h2 { font-size: 1.25rem }
 
 .stop-option { display: flex; flex: 1; gap: 1rem; align-items: center; justify-content: space-between }
 .stop-option .line-badges { justify-content: end; font-size: 0.8rem }
-.verdict .alert { max-width: none; font-size: 1.05rem; font-weight: 600 }
+.stop-tools { flex-wrap: nowrap }
+.stop-tools > input { flex: 1; min-width: 0 }
+.save[aria-pressed=true] svg { color: #b98900; fill: #f2c230 }
+.my-stops { display: grid; gap: 1rem; grid-template-columns: repeat(auto-fill, minmax(min(18rem, 100%), 1fr)) }
+.my-stops > a { display: flex; flex-wrap: wrap; gap: 0.4rem; align-content: start; justify-content: space-between; color: inherit; text-decoration: none }
+.my-stops > a > * { margin: 0 }
+.my-stops .line-badges { font-size: 0.8rem }
+.my-stops small { flex-basis: 100% }
+.verdict { max-width: none; font-size: 1.05rem; font-weight: 600 }
 .trip-finder { --gap: 0px }
 .trip-finder > .row { --gap: 0.75rem; flex-wrap: nowrap }
 .trip-finder input { flex: 1; max-width: 30rem }

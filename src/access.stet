@@ -1,5 +1,7 @@
 // Who may do what. Queries and mutations ask these functions, and don't test the user themselves.
 import calls
+import server/backend { User }
+import server/private_rows { Private }
 import ./roles
 import ./roles { Role }
 
@@ -24,4 +26,13 @@ pub fn allowed(rank: Int) -> List<Action> {
 
 pub fn permit(rank: Int, action: Action) {
   if not may(roles.with_rank(rank), action) { fail calls.forbidden(action.refusal) }
+}
+
+// Returns none if the row is someone else's, even for an admin.
+pub fn own<T>(user: User, stored: Private<T>) -> read T? {
+  from stored
+
+  claim if result is not none { stored.owner == user.id }
+
+  stored.read(private_rows.read_as(user.id))
 }

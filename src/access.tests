@@ -7,7 +7,9 @@ import ./main { play }
 import ./people { invited }
 import ./sample { planned }
 import ./reports { blocking }
-import ./planning
+import ./planning { add_test_lines }
+import ./service { stop_id }
+import ./saved_stops
 
 // This fails if a user can see or change what's another's, or use what their role doesn't allow. It
 // finds each export by itself.
@@ -35,6 +37,20 @@ test "only an admin can tell what someone's email address is" with scenarios {
   })
 }
 
+test "nobody else can tell which stops a passenger has saved" with scenarios {
+  set_time_limit(5m)
+  two_worlds.run(play, worlds => {
+    add_test_lines()
+    (ann, bo, admin) = (joined("ann"), joined("bo"), signed_in("admin"))
+    saving = Server.saved_stops.set(stop_id("Eira"), true)
+    _ = worlds.secretly(
+      owner: ann,
+      outsiders: [bo, admin, anonymous()],
+      () => ann.post_call(saving),
+    )
+  })
+}
+
 // This is called for each of two users, on one server.
 fn set_up_users(name: Str) -> Customer {
   (user, signed_out, admin) = (joined(name), joined("old-{name}"), signed_in("admin"))
@@ -45,6 +61,7 @@ fn set_up_users(name: Str) -> Customer {
   number: LineNumber = if name == access_test.names[0] { "1" } else { "2" }
   _ = planner.send(Server.planning.add_line(planned(number, "*Eira, Kamppi, *Töölö")))
   controller.send(blocking("Eira", "Kamppi"))
+  user.send(Server.saved_stops.set(stop_id("Eira"), true))
   Customer {
     people: [user],
     staff: [copy admin, copy controller, copy planner],

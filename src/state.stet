@@ -1,6 +1,7 @@
 // What the server saves, and the rules that it follows. Rows are held in memory, and each change is
 // synced to a log on disk before the reply is sent.
 import server/members
+import server/private_rows { Private }
 import server/saved_state
 import server/store
 import ../share/lines { Color, LineNumber }
@@ -33,6 +34,8 @@ pub data Report { stretch: Stretch, details: Details, reporter_id: Text, reporte
 
 pub data ClearedReport { report: Report, clearer_id: Text, cleared_at: Moment }
 
+pub data SavedStops { stop_ids: List<Text> }
+
 pub type State {
   // By user id. Show these to others, and not email addresses.
   pub names: store.Table<Text, UserName> = store.Table(),
@@ -45,6 +48,8 @@ pub type State {
   // the history, under the same id.
   pub reports: store.Table<Text, Report> = store.Table(),
   pub history: store.Table<Text, ClearedReport> = store.Table(),
+
+  pub saved_stops: store.Table<Text, Private<SavedStops>> = store.Table(),  // by user id
 }
 
 pub State is store.Tables
@@ -95,13 +100,20 @@ pub State is saved_state.Stored {
   // This runs after every change, whichever mutation made it. If a rule is broken, nothing is
   // saved.
   fn rules(before: State, after: State, edit tx: saved_state.Tx) {
-    State { names, stops, lines, reports, history } = after
+    State { names, stops, lines, reports, history, saved_stops } = after
     is_admin = tx.role == Role.admin.rank()
     is_planner = is_admin or tx.role == Role.planner.rank()
     is_controller = is_admin or tx.role == Role.controller.rank()
 
     only_own_name = names.all_changes(before.names, (member_id, _, _) => member_id == tx.user_id)
     tx.guard_rule("only an admin sets someone else's name", only_own_name or is_admin)
+
+    only_own_stops = saved_stops.all_changes(before.saved_stops, (user_id, _, row) => {
+      user_id == tx.user_id and (row is none or row?.owner == user_id)
+    })
+
+    kept_own_stops = tx.keeps_rule("nobody changes someone else's saved stops", only_own_stops)
+    proved require kept_own_stops
 
     only_planners = stops.all_changes(before.stops, (_, _, _) => is_planner)
       and lines.all_changes(before.lines, (_, _, _) => is_planner)

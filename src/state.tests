@@ -51,6 +51,15 @@ test "only an admin sets someone else's name" {
     == "only an admin sets someone else's name"
 }
 
+test "nobody changes someone else's saved stops" {
+  rule = "nobody changes someone else's saved stops"
+  saved = SavedStops { stop_ids: ["a"] }
+  expect broken_rule(:passenger, db => db.saved_stops.put("ann", Private("ann", saved))) == ""
+  expect broken_rule(:admin, db => db.saved_stops.put("bo", Private(each("ann", "bo"), saved)))
+    == rule
+  expect broken_rule(:admin, db => db.saved_stops.put("ann", Private("bo", saved))) == rule
+}
+
 test "only a planner changes a line or a stop" {
   rule = "only a planner changes a line or a stop"
   (id, line) = (each("one", "two"), line_through("2", ["a", "b"]))

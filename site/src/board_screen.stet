@@ -1,15 +1,18 @@
 // The first screen, which shows what runs on every line.
 import router
 import ../../share/network { Network }
+import ../../src/saved_stops
 import ../../src/service
 import ./layout { Shell }
 import ./line_parts { LineHeader }
+import ./my_stops { MyStops }
 import ./problem_parts { Closures }
 import ./stop_search { StopSearch }
 import ./strip { Legend, Strip }
 
 view BoardScreen() at "/" in Shell {
   live network = await Server.service.current()
+  live saved_ids = await Server.saved_stops.mine()
   live closed = @network.closed_stretches()
 
   <main class="flow">
@@ -23,6 +26,7 @@ view BoardScreen() at "/" in Shell {
         />
       }
     </div>
+    <MyStops network={@network} saved_ids={@saved_ids else []}/>
     if not @closed.is_empty() {
       <section>
         <h2>"Blocked track"</h2>

@@ -1,4 +1,5 @@
 // How far a passenger can ride from a stop, and why they can't ride further.
+import locale
 import ../../share/network { Line, Network }
 import ../../share/track { Stretch }
 
@@ -52,4 +53,29 @@ pub fn why_unserved(network: Network, line: Line, position: Int) -> Text {
   } else {
     "Trams have nowhere to turn between here and the {blockages}."
   }
+}
+
+// A stop's service in a sentence or two. `tone` is the class that colors it.
+pub data Verdict { text: Text, tone: Literal }
+
+pub fn verdict(lines: [Line], stop_id: Str) -> Verdict {
+  missing = lines.filter(line => not line.serves(stop_id))
+  if missing.size == lines.size {
+    return Verdict { text: "No trams call here right now.", tone: "danger" }
+  }
+
+  cut_short = lines.filter(line => line.serves(stop_id) and line.status() != :normal)
+  var sentences = List<Text>()
+  if not missing.is_empty() { sentences.push("{lines_are(missing)} not calling here.") }
+  if not cut_short.is_empty() { sentences.push("{lines_are(cut_short)} cut short.") }
+  if sentences.is_empty() {
+    Verdict { text: "Every tram from here is running normally.", tone: "success" }
+  } else {
+    Verdict { text: sentences.join(" "), tone: "warning" }
+  }
+}
+
+fn lines_are(lines: [Line]) -> Text {
+  numbers = locale.list(lines.map(line => line.number))
+  if lines.size == 1 { "Line {numbers} is" } else { "Lines {numbers} are" }
 }

@@ -5,13 +5,14 @@ import ../../share/joining { anyone_may_join }
 import ../../src/account
 import ./layout { Field, FormLayout }
 
-view SignInScreen() at "/sign-in" in FormLayout {
+// `stop` is the id of the stop that they came from, to go back to.
+view SignInScreen(stop: Text? = none) at "/sign-in" in FormLayout {
   live viewer = await Server.account.viewer()
 
   task leave_once_signed_in {
     run while @viewer is not none
 
-    router.replace("/")
+    if stop is some(id) { router.replace("/stops/{id}") } else { router.replace("/") }
   }
 
   <title>"Sign in"</title>

@@ -1,12 +1,13 @@
 // One stop, and how far each of its lines can take a passenger from there.
 import icons { Icon }
-import locale
 import router
 import ../../share/network { Line, Network }
 import ../../share/track { runs_over }
+import ../../src/saved_stops
 import ../../src/service
 import ./layout { Missing, Shell }
 import ./line_parts { LineHeader }
+import ./my_stops { SaveButton }
 import ./problem_parts { Closures }
 import ./rides
 import ./rides { Direction }
@@ -16,7 +17,9 @@ import ./trip_finder { TripFinder }
 
 view StopScreen(id: Text, edit to: Text = "") at "/stops/{id}" in Shell {
   live network = await Server.service.current()
+  live saved_ids = await Server.saved_stops.mine()
   live lines = @network.lines_at(id)
+  live verdict = rides.verdict(@lines, id)
   live closed =
     @network.closed_stretches().filter(it => @lines.any(line => runs_over(line.stops, it)))
 
@@ -29,7 +32,8 @@ view StopScreen(id: Text, edit to: Text = "") at "/stops/{id}" in Shell {
   <main class="flow">
     <header>
       <h1>{@network.stop_name(id)}</h1>
-      <div>
+      <div class="row stop-tools">
+        <SaveButton stop_id={id} saved_ids={@saved_ids}/>
         <StopSearch
           network={@network}
           label="Another stop"
@@ -37,7 +41,7 @@ view StopScreen(id: Text, edit to: Text = "") at "/stops/{id}" in Shell {
         />
       </div>
     </header>
-    <Verdict lines={@lines} stop_id={id}/>
+    <p role="status" class="verdict alert {@verdict.tone}">{@verdict.text}</p>
     <TripFinder network={@network} from={id} to={edit @to}/>
     <section>
       <h2>"How far you can ride"</h2>
@@ -53,29 +57,6 @@ view StopScreen(id: Text, edit to: Text = "") at "/stops/{id}" in Shell {
       </section>
     }
   </main>
-}
-
-view Verdict(lines: [Line], stop_id: Str) {
-  live missing = lines.filter(line => not line.serves(stop_id))
-  live cut_short = lines.filter(line => line.serves(stop_id) and line.status() != :normal)
-
-  <div role="status" class="verdict">
-    if @missing.size == lines.size {
-      <p class="alert danger">"No trams call here right now."</p>
-    } else if @missing.is_empty() and @cut_short.is_empty() {
-      <p class="alert success">"Every tram from here is running normally."</p>
-    } else {
-      <p class="alert warning">
-        if not @missing.is_empty() { "{lines_are(@missing)} not calling here. " }
-        if not @cut_short.is_empty() { "{lines_are(@cut_short)} cut short." }
-      </p>
-    }
-  </div>
-}
-
-fn lines_are(lines: [Line]) -> Text {
-  numbers = locale.list(lines.map(line => line.number))
-  if lines.size == 1 { "Line {numbers} is" } else { "Lines {numbers} are" }
 }
 
 view LineFromStop(network: Network, line: Line, position: Int) {

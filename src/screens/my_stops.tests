@@ -1,0 +1,51 @@
+import test_tabs { css }
+import server/scenarios { anonymous, becomes_true, kill, start }
+import ../account { joined, sign_in_by_form, signed_in }
+import ../main { play }
+import ../planning { add_test_lines }
+import ../reports { blocking, controller }
+import ../saved_stops
+import ../service { stop_id }
+import ./stop { open_stop }
+
+with scenarios, test_tabs
+
+test "a passenger signs in to save a stop, and sees its service on the first screen" {
+  play(() => {
+    add_test_lines()
+    (ann, tab) = (joined("ann"), open_stop("Kaisaniemi"))
+    tab.click("Sign in to save")
+    sign_in_by_form(tab, "ann", "a-password")
+    tab.click("Save this stop")
+    ann.send(Server.saved_stops.set(stop_id("Haaga"), true))
+
+    tab.visit("/")
+    controller("kaisa").send(blocking("Kamppi", "Kaisaniemi"))
+    expect becomes_true(2s, () => tab.is_visible("No trams call here right now."))
+    expect tab.texts(css(".my-stops :is(strong, small)")) == [
+      "Kaisaniemi",
+      "No trams call here right now.",
+      "Haaga",
+      "Every tram from here is running normally.",
+    ]
+
+    tab.click(css(".my-stops strong", text: "Kaisaniemi"))
+    tab.click("Saved")
+    tab.visit("/")
+    expect tab.texts(css(".my-stops strong")) == ["Haaga"]
+  })
+}
+
+test "a stop is saved once, for one person, and lasts through a restart" {
+  play(() => {
+    add_test_lines()
+    (ann, eira) = (joined("ann"), stop_id("Eira"))
+    for _ in 0..2 { ann.send(Server.saved_stops.set(eira, true)) }
+    expect ann.send(Server.saved_stops.set("nowhere", true)) fails e and e.kind is :not_found
+    expect anonymous().send(Server.saved_stops.set(eira, true)) fails e and e.kind is :signed_out
+    kill()
+    start([])
+    expect ann.send(Server.saved_stops.mine()) == some([eira])
+    expect signed_in("admin").send(Server.saved_stops.mine())?.size == 0
+  })
+}
