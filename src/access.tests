@@ -1,15 +1,15 @@
 import server/access_test { Customer }
-import server/scenarios { anonymous }
+import server/scenarios { Reply, TestClient, anonymous }
 import server/two_worlds
 import ../share/lines { LineNumber }
 import ./account { joined, signed_in }
 import ./main { play }
 import ./people { invited }
-import ./sample { planned }
-import ./reports { blocking }
 import ./planning { add_test_lines }
-import ./service { stop_id }
+import ./reports { blocking, clearing, controller, open_problems }
+import ./sample { planned }
 import ./saved_stops
+import ./service { stop_id }
 
 // This fails if a user can see or change what's another's, or use what their role doesn't allow. It
 // finds each export by itself.
@@ -51,24 +51,46 @@ test "nobody else can tell which stops a passenger has saved" with scenarios {
   })
 }
 
+test "a passenger can't tell which controller made or cleared a report" with scenarios {
+  set_time_limit(5m)
+  two_worlds.run(play, worlds => {
+    add_test_lines()
+    (kaisa, mikko, ann) = (controller("kaisa"), controller("mikko"), joined("ann"))
+    _ = worlds.secretly_either(
+      owner: signed_in("admin"),
+      outsiders: [ann, anonymous()],
+      () => report_twice_and_clear_once(kaisa),
+      () => report_twice_and_clear_once(mikko),
+    )
+  })
+}
+
+fn report_twice_and_clear_once(author: TestClient) -> Reply {
+  for _ in 0..2 { author.send(blocking("Eira", "Erottaja")) }
+  author.post_call(clearing(open_problems()[0]))
+}
+
 // This is called for each of two users, on one server.
 fn set_up_users(name: Str) -> Customer {
   (user, signed_out, admin) = (joined(name), joined("old-{name}"), signed_in("admin"))
   expect signed_out.post("/_calls/sign_out", "").status() == 204
-  (controller, _) = invited("controller-{name}", :controller)
+  on_duty = controller("controller-{name}")
   (planner, _) = invited("planner-{name}", :planner)
   (leaver, leaver_id) = invited("left-{name}", :controller)
   number: LineNumber = if name == access_test.names[0] { "1" } else { "2" }
-  _ = planner.send(Server.planning.add_line(planned(number, "*Eira, Kamppi, *Töölö")))
-  controller.send(blocking("Eira", "Kamppi"))
+  _ = planner.send(Server.planning.add_line(planned(number, "*Eira, Erottaja, *Töölö")))
+  _ = report_twice_and_clear_once(leaver)
   user.send(Server.saved_stops.set(stop_id("Eira"), true))
   Customer {
     people: [user],
-    staff: [copy admin, copy controller, copy planner],
-    staff_only: ["/_calls/people/*", "/_calls/planning/*", "/_calls/reports/*", "/_calls/sample/*"],
+    staff: [copy admin, copy on_duty, copy planner],
+    staff_only: [
+      "/_calls/people/*", "/_calls/planning/*", "/_calls/reports/*", "/_calls/history/*",
+      "/_calls/sample/*",
+    ],
     refused: [
       (signed_out, "/_calls/account/change_password"),
-      (controller, "/_calls/people/* /_calls/planning/* /_calls/sample/*"),
+      (on_duty, "/_calls/people/* /_calls/planning/* /_calls/sample/*"),
       (planner, "/_calls/people/* /_calls/reports/* except /_calls/reports/open"),
     ],
     leavers: [(leaver, admin.new_call(Server.people.set_disabled(leaver_id, true)))],

@@ -146,7 +146,7 @@ fn check_stops(planned: [PlannedStop]) {
 
 fn check_blockages_stay(db: State, old_stops: [LineStop], new_stops: [LineStop]) {
   if db.dropped_blockage(old_stops, new_stops) is some(stretch) {
-    name = "{db.stop_name(stretch.from)}–{db.stop_name(stretch.to)}"
+    name = db.stretch_name(stretch)
     fail calls.invalid("{name} is blocked, so it has to stay on the line until that's cleared.")
   }
 }

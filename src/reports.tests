@@ -2,6 +2,7 @@ import calls { ExportCall }
 import tasks
 import server/scenarios { TestClient, anonymous, kill, start, wait }
 import ../share/problems { Cause }
+import ./account { signed_in }
 import ./main { play }
 import ./people { invited }
 import ./planning { add_test_lines }
@@ -130,6 +131,18 @@ test "a report that has been updated isn't cleared from a screen that's out of d
 
     expect kaisa.send(clearing(seen)) fails e and e.code == "changed_elsewhere"
     expect what_runs() == cut_at_kamppi
+  })
+}
+
+test "a controller who has been disabled can't clear their report, which stays for the next shift" {
+  play(() => {
+    add_test_lines()
+    (kaisa, kaisa_id) = invited("kaisa", :controller)
+    kaisa.send(blocking("Kamppi", "Kaisaniemi"))
+    signed_in("admin").send(Server.people.set_disabled(kaisa_id, true))
+    expect kaisa.send(clearing(open_problems()[0])) fails e and e.kind is :signed_out
+    expect what_runs() == cut_at_kamppi
+    expect controller("mikko").send(clearing(open_problems()[0])) == 0
   })
 }
 

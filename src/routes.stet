@@ -4,6 +4,7 @@ import server/http
 import ./account
 import ./account_mail
 import ./service
+import ./history
 import ./people
 import ./planning
 import ./reports
@@ -23,6 +24,7 @@ pub fn config() -> http.Config {
 pub fn add(edit router: backend.Router) {
   account.add_routes(edit router)
   service.add_routes(edit router)
+  history.add_routes(edit router)
   people.add_routes(edit router)
   planning.add_routes(edit router)
   reports.add_routes(edit router)

@@ -58,6 +58,10 @@ pub fn State.stop_name(self, id: Str) -> StopName {
   @stops.get(id)?.name else panic("stops are never removed")
 }
 
+pub fn State.stretch_name(self, stretch: Stretch) -> Text {
+  "{@stop_name(stretch.from)}–{@stop_name(stretch.to)}"
+}
+
 // A stretch is listed once for each of its open reports.
 pub fn State.closed_stretches(self) -> List<Stretch> {
   claim every id: Text {

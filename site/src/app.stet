@@ -6,6 +6,7 @@ import ./account_screen
 import ./board_screen
 import ./control_screen
 import ./editor_screens
+import ./history_screen
 import ./line_screen
 import ./people_screen
 import ./planning_screen

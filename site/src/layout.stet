@@ -43,6 +43,10 @@ pub view Shell(children: view()) in Layout {
             <Icon name={icons.radio_tower}/>
             "Control"
           </NavLink>
+          <NavLink href="/history" is_current={@area == "history"}>
+            <Icon name={icons.history}/>
+            "History"
+          </NavLink>
         }
         if @allowed.has(:plan) {
           <NavLink href="/planning" is_current={@area == "planning"}>

@@ -1,0 +1,67 @@
+// The reports that have been cleared, for controllers and planners to look back on.
+import locale
+import extra/data_table { DataTable, Query }
+import ../../src/history
+import ./layout { Shell }
+
+view HistoryScreen(
+  edit search: Text = "",
+  edit filter: Text = "",
+  edit sort: Text = "",
+  edit page: Int = 1,
+  edit page_size: Int = 25,
+) at "/history" in Shell {
+  live found = await Server.history.list(Query {
+    search: @search,
+    filter: @filter,
+    sort: @sort,
+    page: @page,
+    page_size: @page_size,
+  })
+
+  live query = Query {
+    search: @search,
+    filter: @filter,
+    sort: @sort,
+    page: @page,
+    page_size: @page_size,
+  }
+
+  live columns = [
+    data_table.column("stretch", "Stretch", sortable: false),
+    data_table.column("cause", "Problem", sortable: false, cell_class: "wrap"),
+    data_table.column("reported_at", "Reported"),
+    data_table.column("minutes", "Lasted"),
+    data_table.column("reporter", "Reported by", sortable: false),
+    data_table.column("clearer", "Cleared by", sortable: false),
+  ]
+  live table = data_table.table(
+    @found.rows,
+    entry => entry.id,
+    @columns,
+    @query,
+    default_sort: "-reported_at",
+    server_total: @found.total,
+    is_loading: @found.query != @query,
+    on.query: (@search, @filter, @sort, @page, @page_size) = value.parts(),
+  )
+
+  <title>"History"</title>
+  <main class="flow">
+    <hgroup><h1>"History"</h1><p>"Every report that has been cleared"</p></hgroup>
+    <DataTable table={@table} label="Cleared reports">
+      view cell(entry, field) {
+        match field {
+          "cause" => <div class="problem">{entry.cause}<small>{entry.message}</small></div>
+          "reported_at" => "{locale.date_time(entry.reported_at)}"
+          "minutes" => "{length_text(entry.minutes)}"
+          else => "{@table.cell_text(entry, field)}"
+        }
+      }
+    </DataTable>
+  </main>
+}
+
+fn length_text(minutes: Int) -> Text {
+  if minutes < 1 { "Under a minute" } else { locale.duration(1m * minutes) }
+}

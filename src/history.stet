@@ -1,0 +1,57 @@
+// The reports that have been cleared.
+import fields
+import text_search
+import extra/data_table { Query, ServerPage }
+import server/backend { User }
+import ./access
+import ./account
+import ./state { ClearedReport, State }
+
+pub data Entry {
+  key id: Text,
+  stretch: Text,
+  cause: Text,
+  message: Text,
+  reported_at: Moment,
+  reporter: Text,
+  minutes: Int,
+  clearer: Text,
+}
+
+pub Entry is fields.Fields
+
+export query list(user: User, db: State, query: Query) -> ServerPage<Entry> {
+  access.permit(user.role, :see_reports)
+  words = query.search_words()
+  var entries = db.history.all().to_list().map(((id, cleared)) => entry(db, id, cleared))
+  if not words.is_empty() { entries.retain(it => mentions(it, words)) }
+
+  order = query.order("-reported_at")
+  if order.field == "minutes" {
+    entries.sort_by(it => it.minutes)
+  } else {
+    entries.sort_by(it => it.reported_at)
+  }
+
+  if order.is_descending { entries.reverse() }
+  query.page_of(entries)
+}
+
+fn entry(db: State, id: Str, cleared: ClearedReport) -> Entry {
+  report = cleared.report
+  Entry {
+    id,
+    stretch: db.stretch_name(report.stretch),
+    cause: report.details.cause.label,
+    message: report.details.message,
+    reported_at: report.reported_at,
+    reporter: account.name_of(db, report.reporter_id),
+    minutes: (cleared.cleared_at - report.reported_at).ms() / 1m.ms(),
+    clearer: account.name_of(db, cleared.clearer_id),
+  }
+}
+
+fn mentions(it: Entry, words: [Text]) -> Bool {
+  text = text_search.fold("{it.stretch} {it.cause} {it.message} {it.reporter} {it.clearer}")
+  words.all(word => text.contains(word))
+}

@@ -1,0 +1,44 @@
+import test_tabs { css }
+import extra/data_table { Query }
+import server/scenarios { anonymous, wait }
+import ../account { joined }
+import ../history
+import ../main { play }
+import ../people { invited }
+import ../planning { add_test_lines }
+import ../reports { blocking, clearing, controller, open_problems }
+
+with scenarios, test_tabs
+
+test "the history says who reported and cleared each problem, and how long it lasted" {
+  play(() => {
+    add_test_lines()
+    (kaisa, mikko) = (controller("kaisa"), controller("mikko"))
+    kaisa.send(blocking("Töölö", "Meilahti", :snow))
+    wait(1h)
+    mikko.send(blocking("Eira", "Erottaja"))
+    kaisa.send(blocking("Vallila", "Käpylä"))
+    wait(20m)
+    for problem in open_problems()[..2] { _ = mikko.send(clearing(problem)) }
+
+    tab = invited("pia", :planner).0.open_tab("/")
+    tab.click("History")
+    expect tab.texts(css("tbody td")) == [
+      "Eira–Erottaja", "Parked car", "Mar 1, 2027, 10:00 AM", "20m", "mikko", "mikko",
+      "Töölö–Meilahti", "Snow or ice", "Mar 1, 2027, 9:00 AM", "1h 20m", "kaisa", "mikko",
+    ]
+
+    tab.visit("/history?sort=-minutes")
+    expect tab.texts(css("tbody td:first-child")) == ["Töölö–Meilahti", "Eira–Erottaja"]
+    tab.type(css("input[type=search]"), "toolo snow")
+    wait(1s)
+    expect tab.texts(css("tbody td:first-child")) == ["Töölö–Meilahti"]
+  })
+}
+
+test "passengers and visitors can't read the history" {
+  play(() => {
+    expect joined("ann").send(Server.history.list(Query {})) fails e and e.kind is :forbidden
+    expect anonymous().send(Server.history.list(Query {})) fails e and e.kind is :signed_out
+  })
+}
