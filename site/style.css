@@ -19,19 +19,23 @@ main.flow section h2 { font-size: 1.25rem }
 .shell > header > nav:not(:has(a + a)) { display: none }
 
 .hero {
+  position: relative;
   padding: clamp(1.25rem, 4vw, 2.5rem);
   border-bottom: 0.5rem solid #f6e7b4;
   border-radius: calc(var(--radius) * 1.5);
   background: #00603b;
 }
+.hero > svg { position: absolute; inset: auto 3rem 0 auto; width: 10rem; height: 10rem; color: #f6e7b4; stroke-width: 1 }
+.hero > p { margin-top: 0.4rem; color: #d7efe3 }
 .hero h1 { color: #fff; font-size: clamp(1.5rem, 4vw, 2.4rem); line-height: 1.15 }
 .hero input { width: 100%; margin-top: 1.25rem; max-width: 30rem; height: 3rem; background: var(--background); font-size: 1.1rem }
+@media (max-width: 60rem) { .hero > svg { display: none } }
 
 /* A stop */
 
 .stop-option { display: flex; flex: 1; gap: 1rem; align-items: center; justify-content: space-between }
 .stop-option .line-badges { justify-content: end; font-size: 0.8rem }
-.stop-tools { flex-wrap: nowrap }
+.stop-tools { flex: 0 1 26rem; flex-wrap: nowrap }
 .stop-tools > input { flex: 1; min-width: 0 }
 .save[aria-pressed=true] svg { color: #b98900; fill: #f2c230 }
 .my-stops { display: grid; gap: 1rem; grid-template-columns: repeat(auto-fill, minmax(min(18rem, 100%), 1fr)) }

@@ -1,4 +1,5 @@
 // The first screen, which shows what runs on every line.
+import icons { Icon }
 import router
 import ../../share/network { Network }
 import ../../src/saved_stops
@@ -18,7 +19,9 @@ view BoardScreen() at "/" in Shell {
   <main class="flow">
     <div class="hero">
       <h1>{headline(@network)}</h1>
+      <Icon name={icons.tram_front}/>
       if not @network.lines.is_empty() {
+        <p>"Pick your stop to see how far you can ride."</p>
         <StopSearch
           network={@network}
           label="Find your stop"

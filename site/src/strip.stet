@@ -3,7 +3,8 @@ import icons { Icon }
 import ../../share/network { Line, Network, Track }
 import ../../share/track { Stretch }
 
-// `here` is the position of a stop to point out. `over_track` is drawn on top of each stretch.
+// `here` is the position of a stop to point out, and the sections that can't be reached from it are
+// faded. `over_track` is drawn on top of each stretch.
 pub view Strip(network: Network, line: Line, here: Int? = none, over_track: view(Stretch)) {
   <div class="strip-frame">
     <ol class="strip line-{line.color.name}" aria-label="Stops on line {line.number}">
@@ -13,6 +14,9 @@ pub view Strip(network: Network, line: Line, here: Int? = none, over_track: view
           class.turn={stop.can_turn}
           class.unserved={not is_served}
           class.section-end={is_section_end(line, position)}
+          class.out-of-reach={
+            is_served and here is some(at) and line.section_at(at) != line.section_at(position)
+          }
           aria-current={if here == position { "location" }}
         >
           <a class="name" href="/stops/{stop.stop_id}">{network.stop_name(stop.stop_id)}</a>

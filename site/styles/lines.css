@@ -95,7 +95,7 @@
 
 .strip-frame { overflow-x: auto }
 .strip { display: flex; margin: 0; padding: 5.5rem 6rem 0.25rem 1rem; list-style: none }
-.strip > li { position: relative; flex: 1 0 2.25rem; height: 2rem; margin: 0 }
+.strip > li { position: relative; flex: 1 0 1.75rem; height: 2rem; margin: 0 }
 .strip > li:last-child { flex: none }
 .strip .dot { position: absolute; top: 50%; left: 0; translate: -50% -50% }
 .strip .track { position: absolute; inset: 0; margin-block: auto }
@@ -113,6 +113,7 @@
 }
 :where(.strip .name) { color: inherit; text-decoration: none }
 .strip .name:hover { text-decoration: underline }
+.strip .out-of-reach > :is(.dot, .track.running) { filter: saturate(0.35) opacity(0.6) }
 .strip [aria-current] > .dot { outline: 3px solid var(--foreground); outline-offset: 2px }
 .strip [aria-current] > .name { bottom: 1.7rem; font-weight: 700 }
 

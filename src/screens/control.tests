@@ -34,6 +34,10 @@ test "a controller clicks a stretch, sees what closing it would do, and reports 
     expect tab.is_visible("Reported by kaisa") and drawing(tab, "1") == "T=o=Tx.-T=o=o=T"
     expect open_tab("/", browser: "passenger").texts(css(".problem > *"))
       == ["Collision", "Take the metro.", "Since 9:00 AM · Expected to clear by 9:30 AM"]
+
+    // Nothing is carried over to the next report.
+    tab.click("Report Eira–Erottaja on line 1")
+    expect tab.value("Message to passengers") == "" and tab.value("Expected to clear by") == ""
   })
 }
 

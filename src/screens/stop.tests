@@ -44,6 +44,8 @@ test "a stop shows how far each line goes each way, and where it starts again" {
     expect rides(tab, "2")
       == "Towards Arabia / All the way, 1 stop / Towards Töölö / No trams / Trams run again from Kamppi"
     expect tab.texts(css(".strip [aria-current] .name")) == ["Sörnäinen", "Sörnäinen"]
+    expect tab.texts(css(".out-of-reach .name"))
+      == ["Eira", "Erottaja", "Kamppi", "Kamppi", "Töölö"]
     expect tab.texts(css(".closure h3")) == ["Kamppi–Kaisaniemi"]
     expect not open_stop("Meilahti").is_visible("Kamppi–Kaisaniemi")
   })
