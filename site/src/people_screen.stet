@@ -1,6 +1,6 @@
 // The admins' list of accounts. For anyone else the query is refused, and they get the error page.
-import avatar { Avatar }
 import icons { Icon }
+import extra/data_table { DataTable }
 import widgets/menus { Menu, MenuItem }
 import ../../src/people { Person }
 import ../../src/roles { Role }
@@ -13,9 +13,7 @@ view PeopleScreen() at "/people" in Shell {
   <main class="flow">
     <h1>"People"</h1>
     <div class="columns">
-      <ul class="list wide">
-        for person in @everyone { <PersonRow person={person}/> }
-      </ul>
+      <div class="wide"><PeopleTable everyone={@everyone}/></div>
       <div><InvitationForm/></div>
     </div>
   </main>
@@ -45,24 +43,41 @@ view InvitationForm() {
   </form>
 }
 
-view PersonRow(person: Person) {
-  <li tabindex="-1">
-    <Avatar name={person.name}/>
-    <div>{person.name} <small>{person.email}</small></div>
-    if person.is_invited { <span class="badge warning">"invited"</span> }
-    if person.is_disabled { <span class="badge danger">"disabled"</span> }
-    <span class="badge">{person.role.name}</span>
-    <Menu class="ghost icon" aria-label="Change {person.email}" disabled={not person.may_change}>
-      view label() { <Icon name={icons.ellipsis}/> }
-      for role in Role.all if role != person.role {
-        <MenuItem on.click={Server.people.set_role(person.id, role)}>"Make {role.name}"</MenuItem>
+view PeopleTable(everyone: List<Person>) {
+  live columns = [
+    data_table.column("name", "Name"),
+    data_table.column("email", "Email"),
+    data_table.column("role", "Role", filter: true),
+    data_table.actions_column("Change"),
+  ]
+  live table = data_table.table(everyone, person => person.id, @columns, default_sort: "-role,name")
+
+  <DataTable table={@table} label="People">
+    view cell(person, field) {
+      match field {
+        "actions" => <PersonMenu person={person}/>
+        "role" => {
+          "{person.role.name} "
+          if person.is_invited { <span class="badge warning">"invited"</span> }
+          if person.is_disabled { <span class="badge danger">"disabled"</span> }
+        }
+        else => "{@table.cell_text(person, field)}"
       }
-      <MenuItem on.click={Server.people.set_disabled(person.id, not person.is_disabled)}>
-        if person.is_disabled { "Enable" } else { "Disable" }
-      </MenuItem>
-      if person.is_invited {
-        <MenuItem on.click={Server.people.withdraw(person.id)}>"Withdraw the invitation"</MenuItem>
-      }
-    </Menu>
-  </li>
+    }
+  </DataTable>
+}
+
+view PersonMenu(person: Person) {
+  <Menu class="ghost icon" aria-label="Change {person.email}" disabled={not person.may_change}>
+    view label() { <Icon name={icons.ellipsis}/> }
+    for role in Role.all if role != person.role {
+      <MenuItem on.click={Server.people.set_role(person.id, role)}>"Make {role.name}"</MenuItem>
+    }
+    <MenuItem on.click={Server.people.set_disabled(person.id, not person.is_disabled)}>
+      if person.is_disabled { "Enable" } else { "Disable" }
+    </MenuItem>
+    if person.is_invited {
+      <MenuItem on.click={Server.people.withdraw(person.id)}>"Withdraw the invitation"</MenuItem>
+    }
+  </Menu>
 }
