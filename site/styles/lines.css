@@ -113,7 +113,8 @@
 }
 :where(.strip .name) { color: inherit; text-decoration: none }
 .strip .name:hover { text-decoration: underline }
-.strip .out-of-reach > :is(.dot, .track.running) { filter: saturate(0.35) opacity(0.6) }
+.strip { --faded: color-mix(in srgb, var(--line) 35%, var(--card)) }
+.strip .out-of-reach { --line: var(--faded) }
 .strip [aria-current] > .dot { outline: 3px solid var(--foreground); outline-offset: 2px }
 .strip [aria-current] > .name { bottom: 1.7rem; font-weight: 700 }
 
