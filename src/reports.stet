@@ -46,17 +46,19 @@ export mutation update(edit db: State, edit tx: Tx, id: Text, change: Edit<Detai
 
 // Returns how many other reports still keep the stretch closed.
 export mutation clear(edit db: State, edit tx: Tx, seen: Seen<Problem>) -> Int {
+  // The report that the controller chose is gone, and every other is just as it was.
+  claim if succeeds {
+    db.reports.row(seen.value.id) is none
+      and db.reports.differs_only_at(old db.reports, seen.value.id)
+  }
+
   access.permit(tx.role, :control)
   id = seen.value.id
   report = open_report(db, id)
   seen.check_unchanged(public_part(id, report))
-  move_to_history(edit db, id, ClearedReport { report, clearer_id: tx.user_id, cleared_at: tx.now })
-  db.closed_stretches().count(other => other.joins(report.stretch.from, report.stretch.to))
-}
-
-fn move_to_history(edit db: State, id: Str, cleared: ClearedReport) {
   db.reports.remove(id)
-  db.history.insert(id, cleared)
+  db.history.insert(id, ClearedReport { report, clearer_id: tx.user_id, cleared_at: tx.now })
+  db.closed_stretches().count(other => other.joins(report.stretch.from, report.stretch.to))
 }
 
 pub fn public_part(id: Str, report: Report) -> Problem {

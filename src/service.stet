@@ -5,9 +5,11 @@ import ../share/track { LineStop, is_blocked_after, running_sections }
 import ./reports { public_part }
 import ./state { State }
 
-// Every section is usable, and everything that's usable is in a section.
+// The line has the stops that were saved, every section is usable, and everything that's usable is
+// in a section.
 spec fn is_cut_right(db: State, line: Line) -> Bool {
-  (every it in line.sections { is_usable(db, line.stops, it.first, it.last) })
+  db.lines.row(line.id)?.stops == line.stops
+    and (every it in line.sections { is_usable(db, line.stops, it.first, it.last) })
     and every first: Int, last: Int {
       if is_usable(db, line.stops, first, last) {
         any section in line.sections { section.first <= first and last <= section.last }

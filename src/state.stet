@@ -76,11 +76,22 @@ pub fn State.closed_stretches(self) -> List<Stretch> {
 }
 
 pub fn State.has_track(self, stretch: Stretch) -> Bool {
+  // The rules and the mutations share this and the next function, so each has a claim of its own.
+  claim result == any id: Text {
+    @lines.row(id) is some(line) and runs_over(line.stops, stretch)
+  }
+
   @lines.all().values().any(line => runs_over(line.stops, stretch))
 }
 
 // A blocked stretch that a line runs over with its old stops, and wouldn't with its new ones.
 pub fn State.dropped_blockage(self, old_stops: [LineStop], new_stops: [LineStop]) -> Stretch? {
+  claim (result is none) == every id: Text {
+    if @reports.row(id) is some(report) and runs_over(old_stops, report.stretch) {
+      runs_over(new_stops, report.stretch)
+    }
+  }
+
   @closed_stretches().first_where(it => runs_over(old_stops, it) and not runs_over(new_stops, it))
 }
 
