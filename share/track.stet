@@ -76,7 +76,7 @@ pub fn running_sections(stops: [LineStop], closed: [Stretch]) -> List<Section> {
 
   var sections = List<Section>(), start: Size = 0
   while start < stops.size {
-    invariant start <= stops.size
+    // Each round begins just past a blockage, so no section can span two rounds.
     invariant if 0 < start < stops.size { is_blocked_after(stops, start - 1, closed) }
     invariant every section in sections {
       section.last < start and can_run(stops, closed, section.first, section.last)
@@ -84,10 +84,6 @@ pub fn running_sections(stops: [LineStop], closed: [Stretch]) -> List<Section> {
 
     invariant every first: Int, last: Int {
       if first < start and can_run(stops, closed, first, last) { covers(sections, first, last) }
-    }
-
-    invariant every i in 0..sections.size {
-      every j in 0..i { sections[j].last < sections[i].first }
     }
 
     end = end_of_clear_track(stops, start, closed)

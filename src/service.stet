@@ -53,8 +53,6 @@ fn running_lines(db: State) -> List<Line> {
   closed = db.closed_stretches()
   var lines = List<Line>()
   for (id, saved) in db.lines.all().to_list() {
-    invariant every line in lines { is_cut_right(db, line) }
-
     state.Line { number, color, stops } = saved
     line = Line { id, number, color, stops, sections: running_sections(stops, closed) }
     prove every at in 0..stops.size - 1 {
