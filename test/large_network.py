@@ -1,0 +1,69 @@
+#!/usr/bin/env python3
+# Runs the built server with 30 lines of the greatest length and a long history, restarts it, and
+# checks that it still answers correctly.
+import json, os, subprocess, time, urllib.request, uuid
+
+LINES, STOPS, CLEARED = 30, 100, 500
+browser = urllib.request.build_opener(urllib.request.HTTPCookieProcessor())
+
+
+def call(export, **arguments):
+    headers = {"Content-Type": "application/json", "Idempotency-Key": str(uuid.uuid4())}
+    address = f"{os.environ['URL']}/_calls/{export}"
+    request = urllib.request.Request(address, json.dumps(arguments).encode(), headers)
+    with browser.open(request, timeout=60) as reply:
+        return json.loads(reply.read() or "null")
+
+
+def start():
+    admin = {"ADMIN_EMAIL": "admin@example.com", "ADMIN_PASSWORD": "a-long-test-password"}
+    server = subprocess.Popen([os.environ["PROGRAM"]], env=os.environ | admin, stderr=subprocess.DEVNULL)
+    for _ in range(300):
+        try:
+            call("account/sign_in", email=admin["ADMIN_EMAIL"], password=admin["ADMIN_PASSWORD"])
+            return server
+        except OSError:
+            time.sleep(0.1)
+    server.kill()
+    raise SystemExit("the server didn't start")
+
+
+def report(line, position):
+    first, second = line["stops"][position : position + 2]
+    stretch = {"from": first["stop_id"], "to": second["stop_id"]}
+    call("reports/add", stretch=stretch, details={"cause": "snow", "message": "ä" * 300})
+
+
+def fill():
+    # Every line has the same stops 40 to 59, and can turn at each tenth stop and at its end.
+    for number in range(1, LINES + 1):
+        names = [f"Yhteinen {i}" if 40 <= i < 60 else f"Pysäkki {number}/{i}" for i in range(STOPS)]
+        stops = [
+            {"name": name.ljust(40, "ö"), "can_turn": i % 10 == 0 or i == STOPS - 1}
+            for i, name in enumerate(names)
+        ]
+        call("planning/add_line", plan={"number": str(number), "color": "blue", "stops": stops})
+
+    line = call("service/current")["lines"][0]
+    for _ in range(CLEARED + 1):
+        report(line, 45)
+    for opened in call("reports/open")[:CLEARED]:
+        call("reports/clear", seen=opened["problem"])
+
+
+def check():
+    lines = call("service/current")["lines"]
+    assert len(lines) == LINES
+    for line in lines:
+        assert line["sections"] == [{"first": 0, "last": 40}, {"first": 50, "last": 99}], line["sections"]
+    assert call("history/list", query={"search": "yhteinen snow"})["total"] == CLEARED
+    assert len(call("planning/stops_in_use")) == LINES * 80 + 20
+
+
+for step in (fill, check):
+    server = start()
+    try:
+        step()
+    finally:
+        server.kill()
+        server.wait()
