@@ -95,6 +95,21 @@ test "a line that makes no sense is refused, with the reason" {
   })
 }
 
+test "a line can be renumbered, but not to another line's number" {
+  play(() => {
+    add_test_lines()
+    (admin, id) = (signed_in("admin"), line_id("10"))
+    seen = admin.send(Server.planning.plan(id))
+    expect admin.send(Server.planning.update_line(id, Edit.of(seen, Plan {
+      ..seen,
+      number: "2",
+    }))) fails e and e.message == "There's already a line 2."
+
+    _ = admin.send(Server.planning.update_line(id, Edit.of(seen, Plan { ..seen, number: "1H" })))
+    expect line_numbers() == ["1", "1H", "2"]
+  })
+}
+
 test "a line isn't changed or deleted from a screen that's out of date" {
   play(() => {
     add_test_lines()

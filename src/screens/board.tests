@@ -1,4 +1,4 @@
-import test_tabs { BrowserTab, css, open_tab }
+import test_tabs { BrowserTab, css, open_blank_tab, open_tab }
 import server/scenarios { becomes_true, wait }
 import ../main { play }
 import ../planning { add_test_lines }
@@ -91,5 +91,17 @@ test "two reports on a stretch are shown together, and an estimate that has pass
     wait(31m)
     expect tab.texts(css(".problem small"))[0] == "Since 9:00 AM · Taking longer than expected"
     expect drawing(tab, "1") == "T=o=Tx.-T=o=o=T"
+  })
+}
+
+test "times are the reader's, and have a date unless they're today's" {
+  play(() => {
+    add_test_lines()
+    controller("kaisa").send(blocking("Kamppi", "Kaisaniemi", until: Clock.now() + 14h))
+    tab = open_blank_tab()
+    tab.set_time_zone("Europe/Helsinki")
+    tab.visit("/")
+    expect tab.texts(css(".problem small"))
+      == ["Since 11:00 AM · Expected to clear by Mar 2, 2027, 1:00 AM"]
   })
 }

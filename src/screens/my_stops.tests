@@ -2,8 +2,9 @@ import test_tabs { css }
 import server/scenarios { anonymous, becomes_true, kill, start }
 import ../account { joined, sign_in_by_form, signed_in }
 import ../main { play }
-import ../planning { add_test_lines }
+import ../planning { add_test_lines, deleting }
 import ../reports { blocking, controller }
+import ../sample { planned }
 import ../saved_stops
 import ../service { stop_id }
 import ./stop { open_stop }
@@ -33,6 +34,19 @@ test "a passenger signs in to save a stop, and sees its service on the first scr
     tab.click("Saved")
     tab.visit("/")
     expect tab.texts(css(".my-stops strong")) == ["Haaga"]
+  })
+}
+
+test "a saved stop is hidden while no line calls there, and comes back with the line" {
+  play(() => {
+    add_test_lines()
+    (ann, admin) = (joined("ann"), signed_in("admin"))
+    ann.send(Server.saved_stops.set(stop_id("Haaga"), true))
+    admin.send(deleting("10"))
+    tab = ann.open_tab("/")
+    expect not tab.is_visible("Your stops")
+    _ = admin.send(Server.planning.add_line(planned("11", "*Töölö, *Haaga")))
+    expect becomes_true(2s, () => tab.texts(css(".my-stops strong")) == ["Haaga"])
   })
 }
 

@@ -1,8 +1,10 @@
 import test_tabs { BrowserTab, css, open_tab }
 import server/scenarios { becomes_true }
+import ../account { signed_in }
 import ../main { play }
 import ../planning { add_test_lines }
 import ../reports { blocking, controller }
+import ../sample { planned }
 import ../service { stop_id }
 
 with scenarios, test_tabs
@@ -78,6 +80,17 @@ test "a turning point with no other in reach has no trams" {
         + "Kamppi–Kaisaniemi and Vallila–Käpylä."
     expect rides(open_stop("Käpylä"), "1")
       == "Towards Eira / No trams / Trams run again from Kamppi"
+  })
+}
+
+test "on a line that's in three pieces, a passenger is sent to the nearest" {
+  play(() => {
+    admin = signed_in("admin")
+    _ = admin.send(Server.planning.add_line(planned("5", "*A, *B, *C, *D, *E, *F")))
+    admin.send(blocking("B", "C"))
+    admin.send(blocking("D", "E"))
+    expect rides(open_stop("A"), "5") == "Towards F / As far as B, 1 stop / Trams run again from C"
+    expect rides(open_stop("F"), "5") == "Towards A / As far as E, 1 stop / Trams run again from D"
   })
 }
 
