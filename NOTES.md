@@ -35,3 +35,8 @@ Reports and lines:
 - An estimate of when the track reopens is only a forecast. Once it has passed the stretch stays closed, and is shown as taking longer than expected. A new estimate has to be in the future.
 - Lines share a stop when they give it the same name, whatever its capitals. They share a stretch when they have the same two stops next to each other.
 - Renaming a stop renames it on every line, and keeps its reports.
+- A line has up to 100 stops, and a number of up to 4 digits and letters. A stop's name has up to 40 characters and no comma. A message to passengers has up to 300 characters.
+- A stop that no line calls at is hidden, but keeps its name, its address and its place among people's saved stops, in case a line comes back.
+- A trip has the fewest changes, and then the fewest stops. It never includes a walk.
+- Times are shown and entered in the device's time zone.
+- The sample can only be loaded while there are no lines.
