@@ -60,6 +60,13 @@ spec fn covers(sections: [Section], first: Int, last: Int) -> Bool {
   any section in sections { section.first <= first and last <= section.last }
 }
 
+// The sections are in the line's order, and no stop is in two of them.
+pub spec fn are_in_order(sections: [Section]) -> Bool {
+  every i in 0..sections.size {
+    every j in 0..i { sections[j].last < sections[i].first }
+  }
+}
+
 // Cuts a line back to its usable turning points, and returns what's left in the line's order.
 pub fn running_sections(stops: [LineStop], closed: [Stretch]) -> List<Section> {
   claim every section in result { can_run(stops, closed, section.first, section.last) }
@@ -69,10 +76,7 @@ pub fn running_sections(stops: [LineStop], closed: [Stretch]) -> List<Section> {
     if can_run(stops, closed, first, last) { covers(result, first, last) }
   }
 
-  // No stop is in two sections.
-  claim every i in 0..result.size {
-    every j in 0..i { result[j].last < result[i].first }
-  }
+  claim are_in_order(result)
 
   var sections = List<Section>(), start: Size = 0
   while start < stops.size {

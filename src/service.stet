@@ -1,15 +1,33 @@
 // What anyone may see, whether or not they're signed in.
 import ../share/lines { timetable_order }
 import ../share/network { Line, Network }
-import ../share/track { LineStop, is_blocked_after, running_sections }
+import ../share/problems { Problem }
+import ../share/track { LineStop, are_in_order, is_blocked_after, running_sections }
 import ./reports { public_part }
-import ./state { State }
+import ./state { Report, State }
 
-// The line has the stops that were saved, every section is usable, and everything that's usable is
-// in a section.
+// Every saved line is listed once, just as it was saved, and there are no others.
+spec fn has_each_line(db: State, lines: [Line]) -> Bool {
+  is_permutation(lines.map(line => line.id), db.lines.entries().map(((id, _)) => id))
+    and every line in lines {
+      db.lines.row(line.id) is some(saved)
+        and (line.number, line.color, line.stops) == (saved.number, saved.color, saved.stops)
+    }
+}
+
+// Every open report is listed once, oldest first, and there are no others. This doesn't call
+// `public_part`, or a slip there would change the claim too.
+spec fn has_each_report(db: State, problems: [Problem]) -> Bool {
+  problems == db.reports.entries().map(((id, Report { stretch, details, reported_at, .. })) => {
+    Problem { id, stretch, details, reported_at }
+  })
+}
+
+// Every section is usable, everything that's usable is in a section, and the sections are in the
+// line's order with no stop in two of them.
 spec fn is_cut_right(db: State, line: Line) -> Bool {
-  db.lines.row(line.id)?.stops == line.stops
-    and (every it in line.sections { is_usable(db, line.stops, it.first, it.last) })
+  (every it in line.sections { is_usable(db, line.stops, it.first, it.last) })
+    and are_in_order(line.sections)
     and every first: Int, last: Int {
       if is_usable(db, line.stops, first, last) {
         any section in line.sections { section.first <= first and last <= section.last }
@@ -36,9 +54,10 @@ spec fn is_reported(db: State, one_id: Str, other_id: Str) -> Bool {
 }
 
 export query current(db: State) -> Network by anyone {
-  claim if succeeds {
-    every line in result.lines { is_cut_right(db, line) }
-  }
+  claim succeeds and has_each_line(db, result.lines)
+  claim succeeds and has_each_report(db, result.problems)
+  claim succeeds and every line in result.lines { is_cut_right(db, line) }
+  claim succeeds and every id: Text { result.stop_names.get(id) == db.stops.row(id)?.name }
 
   Network {
     stop_names: Map.of(db.stops.all().to_list(), ((id, stop)) => (id, Text(stop.name))),
@@ -48,6 +67,7 @@ export query current(db: State) -> Network by anyone {
 }
 
 fn running_lines(db: State) -> List<Line> {
+  claim has_each_line(db, result)
   claim every line in result { is_cut_right(db, line) }
 
   closed = db.closed_stretches()
