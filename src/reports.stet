@@ -5,6 +5,7 @@ import ../share/problems { Details, Problem }
 import ../share/track { Stretch }
 import ./access
 import ./account
+import ./roles { Role }
 import ./state { ClearedReport, Report, State }
 
 pub data OpenReport { problem: Problem, reporter: Text }
@@ -18,8 +19,42 @@ export query open(user: User, db: State) -> List<OpenReport> {
   })
 }
 
+spec fn is_controller(rank: Int) -> Bool {
+  rank == Role.controller.rank() or rank == Role.admin.rank()
+}
+
+spec fn is_in_future(estimate: Moment?, now: Moment) -> Bool {
+  if estimate is some(until) { now < until }
+}
+
+spec fn still_open(db: State, id: Str) -> Report? {
+  if db.history.row(id) is none { db.reports.row(id) } else { none }
+}
+
 // Each call makes a report of its own, even if the stretch is already closed.
 export mutation add(edit db: State, edit tx: Tx, stretch: Stretch, details: Details) {
+  claim succeeds
+    == (is_controller(old tx.role)
+      and (old db).has_track(stretch)
+      and is_in_future(details.expected_until, old tx.now))
+
+  // It's saved as it was asked for, under an id that no open report had.
+  claim if succeeds {
+    any id: Text {
+      (old db).reports.row(id) is none
+        and db.reports.row(id)
+          == Report { stretch, details, reporter_id: old tx.user_id, reported_at: old tx.now }
+        and db.reports.differs_only_at(old db.reports, id)
+    }
+  }
+
+  // Nothing that was closed reopens, and nothing else is touched.
+  claim every id: Text {
+    if (old db).reports.row(id) is some(report) { db.reports.row(id) == report }
+  }
+
+  claim identical(db, State { ..old db, reports: db.reports })
+
   access.permit(tx.role, :control)
   if not db.has_track(stretch) {
     fail calls.invalid("No line runs directly between those stops. It may just have been changed.")
@@ -31,6 +66,26 @@ export mutation add(edit db: State, edit tx: Tx, stretch: Stretch, details: Deta
 }
 
 export mutation update(edit db: State, edit tx: Tx, id: Text, change: Edit<Details>) -> Details {
+  claim succeeds
+    == (is_controller(old tx.role)
+      and still_open(old db, id) is some(earlier)
+      and change.over(earlier.details) returns typed
+      and (typed.expected_until == earlier.details.expected_until
+        or is_in_future(typed.expected_until, old tx.now)))
+
+  // The report gets the details that were typed. The rest of it stays, and so does everything else.
+  claim if succeeds {
+    (old db).reports.row(id) is some(earlier)
+      and result == change.over(earlier.details)
+      and db.reports.row(id) == Report { ..earlier, details: result }
+  }
+
+  claim every other_id: Text {
+    other_id == id or db.reports.row(other_id) == (old db).reports.row(other_id)
+  }
+
+  claim identical(db, State { ..old db, reports: db.reports })
+
   access.permit(tx.role, :control)
   report = open_report(db, id)
   details = change.over(report.details)
@@ -46,11 +101,24 @@ export mutation update(edit db: State, edit tx: Tx, id: Text, change: Edit<Detai
 
 // Returns how many other reports still keep the stretch closed.
 export mutation clear(edit db: State, edit tx: Tx, seen: Seen<Problem>) -> Int {
+  claim succeeds
+    == (is_controller(old tx.role)
+      and still_open(old db, seen.value.id) is some(report)
+      and seen.check_unchanged(public_part(seen.value.id, report)) returns _)
+
   // The report that the controller chose is gone, and every other is just as it was.
   claim if succeeds {
     db.reports.row(seen.value.id) is none
       and db.reports.differs_only_at(old db.reports, seen.value.id)
   }
+
+  // The controller is told that the stretch reopens just when no report is left on it.
+  claim if succeeds {
+    Stretch { from, to } = seen.value.stretch
+    result == db.reports.entries().count(((_, other)) => other.stretch.joins(from, to))
+  }
+
+  claim identical(db, State { ..old db, reports: db.reports, history: db.history })
 
   access.permit(tx.role, :control)
   id = seen.value.id
