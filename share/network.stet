@@ -1,7 +1,7 @@
 // The tram network as anyone may see it, and what the screens read from it.
 import ./lines { Color }
 import ./problems { Problem }
-import ./track { LineStop, Section, Stretch, running_sections, runs_over }
+import ./track { LineStop, Section, Stretch, is_cut_right, running_sections, runs_over }
 
 pub data Line {
   key id: Text,
@@ -15,6 +15,14 @@ pub data Network {
   stop_names: Map<Text, Text>,  // by id
   lines: List<Line>,
   problems: List<Problem>,  // the open ones, oldest first
+}
+
+// The stretch of each open problem.
+pub spec fn Network.reported(self) -> [Stretch] { @problems.map(problem => problem.stretch) }
+
+// The server proves this of each network that it sends, and the page's proofs go on from there.
+pub spec fn Network.is_cut_right(self) -> Bool {
+  every line in @lines { is_cut_right(line.stops, @reported(), line.sections) }
 }
 
 // ## Names
@@ -121,6 +129,15 @@ pub fn Network.problems_at(self, stretch: Stretch) -> List<Problem> {
 
 // Each closed stretch once, however many reports it has. The one that closed first comes first.
 pub fn Network.closed_stretches(self) -> List<Stretch> {
+  claim every stretch in result { @reported().has(stretch) }
+  claim every problem in @problems {
+    any stretch in result { stretch.joins(problem.stretch.from, problem.stretch.to) }
+  }
+
+  claim every i in 0..result.size {
+    every j in 0..i { not result[j].joins(result[i].from, result[i].to) }
+  }
+
   var closed = List<Stretch>()
   for Problem { stretch, .. } in @problems {
     if not closed.any(other => other.joins(stretch.from, stretch.to)) { closed.push(stretch) }
@@ -131,6 +148,14 @@ pub fn Network.closed_stretches(self) -> List<Stretch> {
 
 // The network with its lines cut as they would be if this stretch were closed too.
 pub fn Network.if_closed(self, stretch: Stretch) -> Network {
+  claim identical(result, Network { ..self, lines: result.lines })
+  claim result.lines.size == @lines.size
+  claim every i in 0..@lines.size {
+    sections = result.lines[i].sections
+    result.lines[i] == Line { ..@lines[i], sections }
+      and is_cut_right(@lines[i].stops, @reported() + [stretch], sections)
+  }
+
   closed = @closed_stretches() + [stretch]
   lines = @lines.map(line => Line { ..line, sections: running_sections(line.stops, closed) })
   Network { ..self, lines }

@@ -48,12 +48,19 @@ pub fn is_blocked_after(stops: [LineStop], position: Int, closed: [Stretch]) -> 
   closed.any(stretch => stretch.joins(stops[position].stop_id, stops[position + 1].stop_id))
 }
 
+// The claims use this and not `is_blocked_after`, so that a slip there can't change them too.
+pub spec fn is_clear(stops: [LineStop], closed: [Stretch], first: Int, last: Int) -> Bool {
+  0 <= first <= last < stops.size and every at in first..last {
+    not any stretch in closed { stretch.joins(stops[at].stop_id, stops[at + 1].stop_id) }
+  }
+}
+
 // The rule for a running section: a turning point at both ends, and no blockage between them.
 pub spec fn can_run(stops: [LineStop], closed: [Stretch], first: Int, last: Int) -> Bool {
   0 <= first < last < stops.size
     and stops[first].can_turn
     and stops[last].can_turn
-    and every at in first..last { not is_blocked_after(stops, at, closed) }
+    and is_clear(stops, closed, first, last)
 }
 
 spec fn covers(sections: [Section], first: Int, last: Int) -> Bool {
@@ -67,25 +74,55 @@ pub spec fn are_in_order(sections: [Section]) -> Bool {
   }
 }
 
-// Cuts a line back to its usable turning points, and returns what's left in the line's order.
-pub fn running_sections(stops: [LineStop], closed: [Stretch]) -> List<Section> {
-  claim every section in result { can_run(stops, closed, section.first, section.last) }
+// Every section can run, nothing is cut that could run, and no sections overlap.
+pub spec fn is_cut_right(stops: [LineStop], closed: [Stretch], sections: [Section]) -> Bool {
+  (every section in sections { can_run(stops, closed, section.first, section.last) })
+    and (every first: Int, last: Int {
+      if can_run(stops, closed, first, last) { covers(sections, first, last) }
+    })
+    and are_in_order(sections)
+}
 
-  // Nothing is cut that could run.
-  claim every first: Int, last: Int {
-    if can_run(stops, closed, first, last) { covers(result, first, last) }
+// Those rules leave no choice. So the same stretches give the same sections, in whatever order
+// they were closed and however often.
+pub proof fn only_one_cut(
+  stops: [LineStop],
+  closed: [Stretch],
+  one: [Section],
+  also_closed: [Stretch],
+  other: [Section],
+) {
+  require is_cut_right(stops, closed, one) and is_cut_right(stops, also_closed, other)
+  require every it in closed { also_closed.has(it) }
+  require every it in also_closed { closed.has(it) }
+  claim one == other
+
+  prove every first: Int, last: Int {
+    can_run(stops, closed, first, last) == can_run(stops, also_closed, first, last)
   }
 
-  claim are_in_order(result)
+  prove every section in one { other.has(section) }
+  prove every section in other { one.has(section) }
+
+  // Both have the same sections, and both are in the line's order.
+  same_members_sorted(one, other, (a, b) => a.first < b.first)
+}
+
+// Cuts a line back to its usable turning points, and returns what's left in the line's order.
+pub fn running_sections(stops: [LineStop], closed: [Stretch]) -> List<Section> {
+  claim is_cut_right(stops, closed, result)
 
   var sections = List<Section>(), start: Size = 0
   while start < stops.size {
     // Each round begins just past a blockage, so no section can span two rounds.
     invariant if 0 < start < stops.size { is_blocked_after(stops, start - 1, closed) }
+
+    // The sections so far can all run.
     invariant every section in sections {
       section.last < start and can_run(stops, closed, section.first, section.last)
     }
 
+    // They have everything that can run from a stop before `start`.
     invariant every first: Int, last: Int {
       if first < start and can_run(stops, closed, first, last) { covers(sections, first, last) }
     }

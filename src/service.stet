@@ -2,7 +2,9 @@
 import ../share/lines { timetable_order }
 import ../share/network { Line, Network }
 import ../share/problems { Problem }
-import ../share/track { LineStop, are_in_order, is_blocked_after, running_sections }
+import ../share/track {
+  LineStop, Stretch, are_in_order, is_blocked_after, is_cut_right, running_sections,
+}
 import ./reports { public_part }
 import ./state { Report, State }
 
@@ -15,6 +17,10 @@ spec fn has_each_line(db: State, lines: [Line]) -> Bool {
     }
 }
 
+spec fn is_in_timetable_order(db: State, lines: [Line]) -> Bool {
+  lines.map(line => line.id) == in_timetable_order(db.lines.entries()).map(((id, _)) => id)
+}
+
 // Every open report is listed once, oldest first, and there are no others. This doesn't call
 // `public_part`, or a slip there would change the claim too.
 spec fn has_each_report(db: State, problems: [Problem]) -> Bool {
@@ -25,7 +31,7 @@ spec fn has_each_report(db: State, problems: [Problem]) -> Bool {
 
 // Every section is usable, everything that's usable is in a section, and the sections are in the
 // line's order with no stop in two of them.
-spec fn is_cut_right(db: State, line: Line) -> Bool {
+spec fn follows_reports(db: State, line: Line) -> Bool {
   (every it in line.sections { is_usable(db, line.stops, it.first, it.last) })
     and are_in_order(line.sections)
     and every first: Int, last: Int {
@@ -53,26 +59,39 @@ spec fn is_reported(db: State, one_id: Str, other_id: Str) -> Bool {
   }
 }
 
+spec fn reported(db: State) -> [Stretch] { db.reports.entries().map(((_, it)) => it.stretch) }
+
 export query current(db: State) -> Network by anyone {
-  claim succeeds and has_each_line(db, result.lines)
+  claim succeeds and has_each_line(db, result.lines) and is_in_timetable_order(db, result.lines)
   claim succeeds and has_each_report(db, result.problems)
-  claim succeeds and every line in result.lines { is_cut_right(db, line) }
+  claim succeeds and every line in result.lines { follows_reports(db, line) }
   claim succeeds and every id: Text { result.stop_names.get(id) == db.stops.row(id)?.name }
 
-  Network {
+  // So the page can tell from the problems that it's sent why each line is cut as it is.
+  claim succeeds and result.is_cut_right()
+
+  sent = Network {
     stop_names: Map.of(db.stops.all().to_list(), ((id, stop)) => (id, Text(stop.name))),
     lines: running_lines(db),
     problems: db.reports.all().to_list().map(((id, report)) => public_part(id, report)),
   }
+
+  prove sent.reported() == reported(db)
+  sent
 }
 
 fn running_lines(db: State) -> List<Line> {
-  claim has_each_line(db, result)
-  claim every line in result { is_cut_right(db, line) }
+  claim has_each_line(db, result) and is_in_timetable_order(db, result)
+  claim every line in result { follows_reports(db, line) }
+  claim every line in result { is_cut_right(line.stops, reported(db), line.sections) }
 
   closed = db.closed_stretches()
+  prove closed == reported(db)
+  in_order = in_timetable_order(db.lines.all().to_list())
   var lines = List<Line>()
-  for (id, saved) in db.lines.all().to_list() {
+  for done, (id, saved) in in_order {
+    invariant lines.map(line => line.id) == in_order[..done].map(((it, _)) => it)
+
     state.Line { number, color, stops } = saved
     line = Line { id, number, color, stops, sections: running_sections(stops, closed) }
     prove every at in 0..stops.size - 1 {
@@ -80,9 +99,16 @@ fn running_lines(db: State) -> List<Line> {
         == is_reported(db, stops[at].stop_id, stops[at + 1].stop_id)
     }
 
-    prove is_cut_right(db, line)
+    prove follows_reports(db, line)
     lines.push(line)
   }
 
-  lines.sorted_by(line => timetable_order(line.number))
+  proof permutation_map(in_order, db.lines.entries(), ((id, _)) => id)
+  lines
+}
+
+fn in_timetable_order(rows: [(Text, state.Line)]) -> List<(Text, state.Line)> {
+  claim is_permutation(result, rows)
+
+  rows.sorted_by(((_, line)) => timetable_order(line.number))
 }

@@ -41,6 +41,29 @@ test "a controller clicks a stretch, sees what closing it would do, and reports 
   })
 }
 
+test "the preview follows another closure that comes in meanwhile, and is what passengers get" {
+  play(() => {
+    add_test_lines()
+    tab = controller("kaisa").open_tab("/control")
+    tab.click("Report Kamppi–Kaisaniemi on line 1")
+    controller("mikko").send(blocking("Käpylä", "Vallila"))
+
+    // Hakaniemi is now left with no other turning point. Vallila and Käpylä have no trams already.
+    expect becomes_true(2s, () => {
+      tab.is_visible("No trams would be left at Kaisaniemi and Hakaniemi.")
+    })
+
+    previewed = tab.texts(css(".impact span:not(.line-badge)"))
+    expect previewed == ["Runs only Eira–Kamppi", "Runs only Arabia–Sörnäinen and Kamppi–Töölö"]
+
+    wait(1s)
+    tab.click("Close the stretch")
+    passenger = open_tab("/", browser: "passenger")
+    expect passenger.texts(css("p.running")) == previewed
+    expect passenger.texts(css(".stranded a")) == ["Kaisaniemi", "Hakaniemi", "Vallila", "Käpylä"]
+  })
+}
+
 test "a stretch can be chosen from lists, and mistakes are explained" {
   play(() => {
     add_test_lines()
