@@ -1,7 +1,7 @@
 // The tram network as anyone may see it, and what the screens read from it.
 import ./lines { Color }
 import ./problems { Problem }
-import ./track { LineStop, Section, Stretch, is_cut_right, running_sections, runs_over }
+import ./track { LineStop, Section, Stretch, can_run, is_cut_right, running_sections, runs_over }
 
 pub data Line {
   key id: Text,
@@ -23,6 +23,13 @@ pub spec fn Network.reported(self) -> [Stretch] { @problems.map(problem => probl
 // The server proves this of each network that it sends, and the page's proofs go on from there.
 pub spec fn Network.is_cut_right(self) -> Bool {
   every line in @lines { is_cut_right(line.stops, @reported(), line.sections) }
+}
+
+// Whether a tram can run between two turning points that have both of these positions between them.
+pub spec fn Network.can_ride(self, line: Line, from: Int, to: Int) -> Bool {
+  any first: Int, last: Int {
+    can_run(line.stops, @reported(), first, last) and first <= from <= last and first <= to <= last
+  }
 }
 
 // ## Names

@@ -1,7 +1,7 @@
 // How far a passenger can ride from a stop, and why they can't ride further.
 import locale
 import ../../share/network { Line, Network }
-import ../../share/track { Stretch }
+import ../../share/track { Section, Stretch, are_in_order, is_clear }
 
 // `forward` is the order that the line's stops are listed in.
 pub type Direction = backward | forward
@@ -17,15 +17,71 @@ pub fn farthest(line: Line, from: Int, direction: Direction) -> Int {
     it.first <= from <= it.last and it.first <= result <= it.last
   }
 
+  // It goes all the way to that section's end, in the direction that was asked for.
+  claim every it in line.sections {
+    if are_in_order(line.sections) and it.first <= from <= it.last {
+      result == match direction {
+        :forward => it.last
+        :backward => it.first
+      }
+    }
+  }
+
   section = line.section_at(from) else return from
   if direction is :forward { section.last } else { section.first }
 }
 
+// Whether going this way from `from` leads to `to`.
+spec fn is_ahead(from: Int, to: Int, direction: Direction) -> Bool {
+  match direction {
+    :forward => from < to
+    :backward => to < from
+  }
+}
+
+// What `farthest` means to a passenger. This goes by the problems, and never mentions sections.
+pub proof fn farthest_is_true(network: Network, line: Line, from: Int, direction: Direction) {
+  require network.is_cut_right() and network.lines.has(line) and 0 <= from < line.stops.size
+
+  spec end = farthest(line, from, direction)
+
+  // They're never sent the wrong way or over a blockage, and their tram can turn where it stops.
+  claim end == from or (is_ahead(from, end, direction) and line.stops[end].can_turn)
+  claim is_clear(line.stops, network.reported(), min(from, end), max(from, end))
+
+  // Of the stops ahead, they're offered just those that a tram can take them to.
+  claim every to: Int {
+    if is_ahead(from, to, direction) {
+      (not is_ahead(end, to, direction)) == network.can_ride(line, from, to)
+    }
+  }
+}
+
 // The position where the next section begins, past the gap that ends a ride.
 pub fn resumes_at(line: Line, from: Int, direction: Direction) -> Size? {
+  // It's the nearest end of the nearest section that's wholly ahead, if there is one.
+  claim if result is some(at) {
+    is_ahead(from, at, direction) and any it in line.sections { at == near_end(it, direction) }
+  }
+
+  claim every it in line.sections {
+    if are_in_order(line.sections)
+        and line.sections.all(other => other.first < other.last)
+        and is_ahead(from, near_end(it, direction), direction) {
+      result is some(at) and not is_ahead(near_end(it, direction), at, direction)
+    }
+  }
+
   match direction {
     :forward => line.sections.first_where(section => section.first > from)?.first
     :backward => line.sections.last_where(section => section.last < from)?.last
+  }
+}
+
+spec fn near_end(section: Section, direction: Direction) -> Int {
+  match direction {
+    :forward => section.first
+    :backward => section.last
   }
 }
 
