@@ -101,9 +101,6 @@ pub proof fn only_one_cut(
     can_run(stops, closed, first, last) == can_run(stops, also_closed, first, last)
   }
 
-  prove every section in one { other.has(section) }
-  prove every section in other { one.has(section) }
-
   // Both have the same sections, and both are in the line's order.
   same_members_sorted(one, other, (a, b) => a.first < b.first)
 }
