@@ -1,7 +1,10 @@
 // The tram network as anyone may see it, and what the screens read from it.
 import ./lines { Color }
 import ./problems { Problem }
-import ./track { LineStop, Section, Stretch, can_run, is_cut_right, running_sections, runs_over }
+import ./track {
+  LineStop, Section, Stretch, can_run, is_clear, is_cut_right, is_whole_line, running_sections,
+  runs_over,
+}
 
 pub data Line {
   key id: Text,
@@ -74,8 +77,22 @@ pub fn Line.section_at(self, position: Int) -> Section? {
   @sections.first_where(section => section.first <= position <= section.last)
 }
 
+spec fn Line.has_in_section(self, stop_id: Str) -> Bool {
+  any section in @sections {
+    any at in section.first..=section.last { @stops.get(at)?.stop_id == stop_id }
+  }
+}
+
 pub fn Line.serves(self, stop_id: Str) -> Bool {
+  claim if is_whole_line(@stops) { result == @has_in_section(stop_id) }
+
   @position_of(stop_id) is some(position) and @section_at(position) is not none
+}
+
+fn Line.served_ids(self) -> List<Text> {
+  claim every id: Text { result.has(id) == @has_in_section(id) }
+
+  @sections.flat_map(it => @stops[it.first..it.last + 1].map(stop => stop.stop_id))
 }
 
 pub fn Line.stretch_after(self, position: Int) -> Stretch {
@@ -94,6 +111,25 @@ pub fn Network.track_after(self, line: Line, position: Int) -> Track {
   if @problems_at(line.stretch_after(position)).is_empty() { :unused } else { :blocked }
 }
 
+// What a passenger is shown of a line is true of its track.
+pub proof fn Network.shows_line_truly(self, line: Line) {
+  require @is_cut_right() and @lines.has(line)
+
+  // A stretch is drawn as blocked just if it's reported, and as running just if it can be ridden.
+  claim every at in 0..line.stops.size - 1 {
+    (@track_after(line, at) == :blocked) == (not is_clear(line.stops, @reported(), at, at + 1))
+      and (@track_after(line, at) == :running) == @can_ride(line, at, at + 1)
+  }
+
+  // A stop is drawn as served just if a tram can get to it.
+  claim every at in 0..line.stops.size {
+    (line.section_at(at) is not none) == @can_ride(line, at, at)
+  }
+
+  claim (line.status() == :normal) == can_run(line.stops, @reported(), 0, line.stops.size - 1)
+  claim (line.status() == :suspended) == not any at: Int { @can_ride(line, at, at) }
+}
+
 pub fn Network.lines_over(self, stretch: Stretch) -> List<Line> {
   @lines.filter(line => runs_over(line.stops, stretch))
 }
@@ -102,6 +138,12 @@ pub fn Network.lines_over(self, stretch: Stretch) -> List<Line> {
 
 // The ids of the stops that are on a line, in the order that the lines reach them.
 pub fn Network.stop_ids(self) -> List<Text> {
+  claim every id: Text {
+    result.has(id) == any line in @lines {
+      any stop in line.stops { stop.stop_id == id }
+    }
+  }
+
   var ids = List<Text>(), seen = Set<Text>()
   for line in @lines {
     for stop in line.stops {
@@ -118,13 +160,11 @@ pub fn Network.lines_at(self, stop_id: Str) -> List<Line> {
 
 // The ids of the stops that have lost all of their lines.
 pub fn Network.stops_without_trams(self) -> List<Text> {
-  var served = Set<Text>()
-  for line in @lines {
-    for section in line.sections {
-      for at in section.first..=section.last { _ = served.add(line.stops[at].stop_id) }
-    }
+  claim every id: Text {
+    result.has(id) == (@stop_ids().has(id) and not any line in @lines { line.has_in_section(id) })
   }
 
+  served = Set.of(@lines.flat_map(line => line.served_ids()))
   @stop_ids().filter(id => not served.has(id))
 }
 
