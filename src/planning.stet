@@ -39,12 +39,40 @@ export query plan(user: User, db: State, id: Text) -> Plan {
   plan_of(db, saved_line(db, id))
 }
 
+// The line has the plan's number, color and stops, and can turn just where the planner said.
+spec fn is_as_planned(db: State, line: Line, plan: Plan) -> Bool {
+  (line.number, line.color, line.stops.size) == (plan.number, plan.color, plan.stops.size)
+    and every at in 0..plan.stops.size { is_planned_stop(db, line.stops[at], plan.stops[at]) }
+}
+
+spec fn is_planned_stop(db: State, stop: LineStop, planned: PlannedStop) -> Bool {
+  stop.can_turn == planned.can_turn and is_called(db, stop.stop_id, stops.tidy(planned.name))
+}
+
+spec fn is_called(db: State, stop_id: Str, name: Str) -> Bool {
+  db.stops.row(stop_id) is some(stop) and stops.name_key(stop.name) == stops.name_key(name)
+}
+
 export mutation add_line(edit db: State, edit tx: Tx, plan: Plan) -> Text {
+  claim if succeeds {
+    (old db).lines.row(result) is none
+      and db.lines.row(result) is some(line)
+      and is_as_planned(db, line, plan)
+      and db.lines.differs_only_at(old db.lines, result)
+  }
+
   access.permit(tx.role, :plan)
   add(edit db, edit tx, plan)
 }
 
 export mutation update_line(edit db: State, edit tx: Tx, id: Text, change: Edit<Plan>) -> Plan {
+  claim if succeeds {
+    (old db).lines.row(id) is some(earlier)
+      and db.lines.row(id) is some(line)
+      and is_as_planned(db, line, change.over(plan_of(old db, earlier)))
+      and db.lines.differs_only_at(old db.lines, id)
+  }
+
   access.permit(tx.role, :plan)
   saved = saved_line(db, id)
   changed = change.over(plan_of(db, saved))
@@ -56,6 +84,10 @@ export mutation update_line(edit db: State, edit tx: Tx, id: Text, change: Edit<
 }
 
 export mutation delete_line(edit db: State, edit tx: Tx, id: Text, seen: Seen<Plan>) {
+  claim if succeeds {
+    db.lines.row(id) is none and db.lines.differs_only_at(old db.lines, id)
+  }
+
   access.permit(tx.role, :plan)
   saved = saved_line(db, id)
   seen.check_unchanged(plan_of(db, saved))
@@ -108,9 +140,14 @@ fn plan_of(db: State, line: Line) -> Plan {
 
 // Also saves the stops that no line has had before.
 fn line_from(edit db: State, edit tx: Tx, plan: Plan) -> Line {
+  claim if succeeds { is_as_planned(db, result, plan) }
+
   check_stops(plan.stops)
   var line_stops = List<LineStop>()
-  for PlannedStop { name, can_turn } in plan.stops {
+  for done, PlannedStop { name, can_turn } in plan.stops {
+    invariant line_stops.size == done
+    invariant every at in 0..done { is_planned_stop(db, line_stops[at], plan.stops[at]) }
+
     stop_id = find_or_add_stop(edit db, edit tx, tidied(name))
     line_stops.push(LineStop { stop_id, can_turn })
   }
@@ -160,6 +197,11 @@ fn find_stop(db: State, name: Str) -> Text? {
 }
 
 fn find_or_add_stop(edit db: State, edit tx: Tx, name: StopName) -> Text {
+  claim is_called(db, result, name)
+  claim every id: Text {
+    if (old db).stops.row(id) is some(stop) { db.stops.row(id) == stop }
+  }
+
   if find_stop(db, name) is some(known_id) { return known_id }
   id = tx.new_id()
   db.stops.insert(id, Stop { name })

@@ -191,13 +191,15 @@ pub State is saved_state.Stored {
     State { stops, lines, .. } = after
 
     stops_stay = stops.all_changes(before.stops, (id, _, _) => stops.has(id))
-    checks.guard_rule("a stop is never removed", stops_stay)
+    kept_stops_stay = checks.keeps_rule("a stop is never removed", stops_stay)
+    proved require kept_stops_stay
 
     stops_exist = lines.all_new_values(
       before.lines,
       line => line.stops,
       line_stops => line_stops.all(stop => stops.has(stop.stop_id)),
     )
-    checks.guard_rule("a line's stops exist", stops_exist)
+    kept_stops_exist = checks.keeps_rule("a line's stops exist", stops_exist)
+    proved require kept_stops_exist
   }
 }
