@@ -19,12 +19,24 @@ table may(role: Role, action: Action) -> Bool {
   _           | _                        => false
 }
 
+// Whether someone of this rank has the role, or is an admin. Claims use this, and not `may`.
+pub spec fn holds(rank: Int, role: Role) -> Bool {
+  rank == role.rank() or rank == Role.admin.rank()
+}
+
 // The page offers only these, so it never tests a role itself.
 pub fn allowed(rank: Int) -> List<Action> {
   Action.all.filter(action => may(roles.with_rank(rank), action))
 }
 
 pub fn permit(rank: Int, action: Action) {
+  claim succeeds == match action {
+    :control => holds(rank, :controller)
+    :plan => holds(rank, :planner)
+    :see_reports => holds(rank, :controller) or holds(rank, :planner)
+    :manage_people => holds(rank, :admin)
+  }
+
   if not may(roles.with_rank(rank), action) { fail calls.forbidden(action.refusal) }
 }
 

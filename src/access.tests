@@ -5,11 +5,12 @@ import ../share/lines { LineNumber }
 import ./account { joined, signed_in }
 import ./main { play }
 import ./people { invited }
-import ./planning { add_test_lines }
+import ./planning { add_test_lines, rerouting }
 import ./reports { blocking, clearing, controller, open_problems }
 import ./sample { planned }
 import ./saved_stops
 import ./service { stop_id }
+import ./reset
 
 // This fails if a user can see or change what's another's, or use what their role doesn't allow. It
 // finds each export by itself.
@@ -27,6 +28,7 @@ test "each route keeps users apart" with scenarios {
 test "only an admin can tell what someone's email address is" with scenarios {
   set_time_limit(5m)
   two_worlds.run(play, worlds => {
+    add_test_lines()
     (admin, (bo, _)) = (signed_in("admin"), invited("bo"))
     _ = worlds.secretly_either(
       owner: admin,
@@ -34,6 +36,8 @@ test "only an admin can tell what someone's email address is" with scenarios {
       () => admin.post_call(Server.people.invite("Ann", "ann@example.com", :passenger)),
       () => admin.post_call(Server.people.invite("Ann", "amy@example.com", :passenger)),
     )
+
+    try_writes([bo, anonymous()])
   })
 }
 
@@ -48,6 +52,8 @@ test "nobody else can tell which stops a passenger has saved" with scenarios {
       outsiders: [bo, admin, anonymous()],
       () => ann.post_call(saving),
     )
+
+    try_writes([bo, admin, anonymous()])
   })
 }
 
@@ -62,7 +68,21 @@ test "a passenger can't tell which controller made or cleared a report" with sce
       () => report_twice_and_clear_once(kaisa),
       () => report_twice_and_clear_once(mikko),
     )
+
+    try_writes([ann, anonymous()])
   })
+}
+
+// two_worlds can't make up the arguments of these, so the outsiders send them in the scene. Those
+// that name a stop name Eira, which the secrets are about.
+fn try_writes(outsiders: [TestClient]) {
+  for outsider in outsiders {
+    _ = outsider.post_call(Server.planning.add_line(planned("7", "*Eira, *Haaga")))
+    _ = outsider.post_call(rerouting("1", "*Eira, Erottaja, *Kamppi"))
+    _ = outsider.post_call(blocking("Eira", "Erottaja"))
+    _ = outsider.post_call(Server.sample.load())
+    _ = outsider.post_call(Server.reset.set_password("no-such-code", "another-password"))
+  }
 }
 
 fn report_twice_and_clear_once(author: TestClient) -> Reply {

@@ -21,6 +21,10 @@ pub data Entry {
 pub Entry is fields.Fields
 
 export query list(user: User, db: State, query: Query) -> ServerPage<Entry> {
+  claim if succeeds {
+    access.holds(user.role, :controller) or access.holds(user.role, :planner)
+  }
+
   access.permit(user.role, :see_reports)
   words = query.search_words()
   var entries = db.history.all().to_list().map(((id, cleared)) => entry(db, id, cleared))

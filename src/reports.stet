@@ -5,22 +5,19 @@ import ../share/problems { Details, Problem }
 import ../share/track { Stretch }
 import ./access
 import ./account
-import ./roles { Role }
 import ./state { ClearedReport, Report, State }
 
 pub data OpenReport { problem: Problem, reporter: Text }
 
 // The oldest comes first.
 export query open(user: User, db: State) -> List<OpenReport> {
+  claim succeeds == (access.holds(user.role, :controller) or access.holds(user.role, :planner))
+
   access.permit(user.role, :see_reports)
   db.reports.all().to_list().map(((id, report)) => OpenReport {
     problem: public_part(id, report),
     reporter: account.name_of(db, report.reporter_id),
   })
-}
-
-spec fn is_controller(rank: Int) -> Bool {
-  rank == Role.controller.rank() or rank == Role.admin.rank()
 }
 
 spec fn is_in_future(estimate: Moment?, now: Moment) -> Bool {
@@ -34,7 +31,7 @@ spec fn still_open(db: State, id: Str) -> Report? {
 // Each call makes a report of its own, even if the stretch is already closed.
 export mutation add(edit db: State, edit tx: Tx, stretch: Stretch, details: Details) {
   claim succeeds
-    == (is_controller(old tx.role)
+    == (access.holds(old tx.role, :controller)
       and (old db).has_track(stretch)
       and is_in_future(details.expected_until, old tx.now))
 
@@ -67,7 +64,7 @@ export mutation add(edit db: State, edit tx: Tx, stretch: Stretch, details: Deta
 
 export mutation update(edit db: State, edit tx: Tx, id: Text, change: Edit<Details>) -> Details {
   claim succeeds
-    == (is_controller(old tx.role)
+    == (access.holds(old tx.role, :controller)
       and still_open(old db, id) is some(earlier)
       and change.over(earlier.details) returns typed
       and (typed.expected_until == earlier.details.expected_until
@@ -102,7 +99,7 @@ export mutation update(edit db: State, edit tx: Tx, id: Text, change: Edit<Detai
 // Returns how many other reports still keep the stretch closed.
 export mutation clear(edit db: State, edit tx: Tx, seen: Seen<Problem>) -> Int {
   claim succeeds
-    == (is_controller(old tx.role)
+    == (access.holds(old tx.role, :controller)
       and still_open(old db, seen.value.id) is some(report)
       and seen.check_unchanged(public_part(seen.value.id, report)) returns _)
 
