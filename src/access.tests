@@ -45,7 +45,7 @@ test "nobody else can tell which stops a passenger has saved" with scenarios {
   set_time_limit(5m)
   two_worlds.run(play, worlds => {
     add_test_lines()
-    (ann, bo, admin) = (joined("ann"), joined("bo"), signed_in("admin"))
+    ((ann, ann_id), bo, admin) = (invited("ann"), joined("bo"), signed_in("admin"))
     saving = Server.saved_stops.set(stop_id("Eira"), true)
     _ = worlds.secretly(
       owner: ann,
@@ -54,6 +54,7 @@ test "nobody else can tell which stops a passenger has saved" with scenarios {
     )
 
     try_writes([bo, admin, anonymous()])
+    worlds.also_get([ann_id])  // Her stops are saved under it.
   })
 }
 
