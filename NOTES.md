@@ -38,5 +38,6 @@ Reports and lines:
 - A line has up to 100 stops, and a number of up to 4 digits and letters. A stop's name has up to 40 characters and no comma. A message to passengers has up to 300 characters.
 - A stop that no line calls at is hidden, but keeps its name, its address and its place among people's saved stops, in case a line comes back.
 - A trip has the fewest changes, and then the fewest stops. It never includes a walk.
+- A page that can't reach the server keeps what it last knew, under a warning that stays until it has caught up by itself. The warning can only be dismissed while a dialog is open. It comes within 5 seconds, or about 40 if the connection dies with no sign.
 - Times are shown and entered in the device's time zone.
 - The sample can only be loaded while there are no lines.

@@ -18,6 +18,10 @@ main.flow section h2 { font-size: 1.25rem }
 /* A passenger has only one place to go, and the app's name already leads there. */
 .shell > header > nav:not(:has(a + a)) { display: none }
 
+/* It stays in sight while the page is scrolled, since everything under it may be wrong. */
+.out-of-date { position: sticky; top: 0; z-index: 20; background: #f2c230; color: #1c1600; font-weight: 600 }
+.out-of-date p { max-width: none; margin: 0; padding: 0.6rem 1rem; text-align: center }
+
 .hero {
   position: relative;
   padding: clamp(1.25rem, 4vw, 2.5rem);

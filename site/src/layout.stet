@@ -1,5 +1,7 @@
 // What the screens share.
 import icons { Icon }
+import notices
+import notices { Notices }
 import router
 import widgets/dialog
 import widgets/toasts
@@ -70,8 +72,24 @@ pub view Shell(children: view()) in Layout {
         <a class="button ghost account" href="/sign-in">"Sign in"</a>
       }
     </header>
+    <OutOfDate/>
     children()
   </div>
+}
+
+// Stet's own notice can be dismissed, which would leave an old screen saying that all is well for
+// as long as the outage lasted. This one has no such button.
+view OutOfDate() {
+  <Notices status class="out-of-date">
+    view show(notice) {
+      if notice.kind is :out_of_date {
+        <p>{notice.text}</p>
+        for it in notice.choices if it.choice != :dismiss key it.label {
+          <notices.Button notice={notice} choice={it.choice}>{it.label}</notices.Button>
+        }
+      }
+    }
+  </Notices>
 }
 
 view NavLink(is_current: Bool, children: view(), ...a) {
