@@ -4,7 +4,7 @@ import server/scenarios { TestClient, anonymous }
 import ./account { signed_in }
 import ./main { play }
 import ./service { line_id, stop_id, what_runs }
-import ./reports { blocking, clearing, open_problems }
+import ./reports { blocking, clearing, controller, open_problems }
 import ./people { invited }
 import ./roles { Role }
 import ./sample { planned }
@@ -152,6 +152,31 @@ test "of three planners who add the same number at once, one succeeds" {
       expect replies.count(reply => reply.status() == 200) == 1
       expect line_numbers() == ["4"]
     })
+  })
+}
+
+test "a stretch that's reported as it's edited off its line is either closed or gone, and not both" {
+  play(() => {
+    add_test_lines()
+    (kaisa, pia) = (controller("kaisa"), invited("pia", :planner).0)
+    reporting = blocking("Meilahti", "Haaga")
+    editing = rerouting("10", "*Töölö, Meilahti, Ruskeasuo, *Haaga")
+    controller_is_first = each(true, false)
+    statuses = simulate(
+      only: [],
+      () => tasks.map([controller_is_first, not controller_is_first], is_controller => {
+        if is_controller {
+          kaisa.post_call(reporting).status()
+        } else {
+          pia.post_call(editing).status()
+        }
+      }),
+    )
+
+    is_reported = statuses[if controller_is_first { 0 } else { 1 }] < 300
+    expect statuses.count(status => status < 300) == 1 and statuses.has(400)
+    expect open_problems().size == if is_reported { 1 } else { 0 }
+    expect what_runs().has("10 Töölö–Haaga") == (not is_reported)
   })
 }
 
