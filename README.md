@@ -19,20 +19,41 @@ Open http://127.0.0.1:8081 and sign in. Under Planning, add a line or load the s
 NOTES.md has the rules and the open questions. To read the code, start with share/track.stet, which cuts a line, and src/state.stet, which has the saved data and its rules. The page is in site/src/, and the tests that drive it are in src/screens/.
 
 ## What's proved
-- Every section that the server sends has a turning point at both ends, and no open report between them in either direction. Any two turning points of that line with clear track between them are in one section.
-- Clearing a report removes that report and leaves every other as it was. So a stretch with two reports stays closed after the first is cleared.
+What runs:
+- The server sends every saved line once, every stop's name, and every open report with its stretch, details and time. It sends no others.
+- Every section that it sends has a turning point at both ends, and no open report between them in either direction. Any two turning points of that line with clear track between them are in one section. A line's sections are in order, and no stop is in two of them.
+- The lines that are worked out for a controller's preview are exactly those that passengers are sent once the report is accepted, if nothing else is saved in between.
+
+What the page works out from that:
+- How far a passenger can ride is the last stop that a tram can take them to in that direction. It's their own stop only if no tram leaves that way, and it's never past a blockage. Where trams run again is the nearest end of the next section.
+- A trip that's offered leads from the passenger's stop to the one that they picked, each ride begins where the last one ended, and none crosses a blockage or needs a tram to turn where it can't.
+- A stretch counts as blocked just if it has a report, and as running just if a tram can run on it. A line is running normally just if it can run from end to end, and not running just if no part of it can. The stops without trams are just those that are on a line and in no section.
+
+Reports and lines:
+- A report is accepted just if it's from a controller or an admin, is about neighboring stops, and has no estimate that has passed. It's saved as a report of its own, with the stretch and the details that were asked for.
+- Updating a report changes only its details, to those that were sent. Clearing one removes only that report, and says how many are left on its stretch. A controller can do either to any open report, unless it has changed since they saw it or a new estimate has passed.
+- Adding, updating and clearing leave every other report as it was. So a stretch with two reports stays closed after the first is cleared.
+- A report keeps its true author, time and stretch. It only ends by going into the history, under the name of whoever cleared it, and the history is never changed.
+- A line that's accepted is saved with the planner's number, color, stops and turning points, and no other line changes. Its stops exist, and a stop is never removed. No edit or deletion takes a blocked stretch off a line.
+
+Who may do what:
 - No mutation lets anyone but a controller or an admin change a report, anyone but a planner or an admin change a line or a stop, or anyone change someone else's saved stops.
-- A new report is about neighboring stops, and keeps its true author, time and stretch. It only ends by going into the history, under the name of whoever cleared it, and the history is never changed.
-- No edit or deletion takes a blocked stretch off a line.
-- The farthest stop that the page works out for a passenger, and each ride of a trip, stay within one running section.
+- Only controllers, planners and admins are sent the history, or the list of who made each open report.
+- No reply to a query in src/privacy.stet depends on anyone else's saved stops, or for a passenger or a visitor, on the history. That's every query but the admins' list of accounts. The compiler also checks that only one function can open saved stops.
+
+The proofs take Stet's store and accounts on trust, and say nothing of a call that panics. The rules about changes don't cover rows that another release saved. The page's proofs are about the last network that it was sent, and stop at the values that its screens are given.
 
 ## What's only tested
-- That the server sends every line, and accepts the reports and changes that it should.
-- Everything that the page draws and says, including why a stop has no trams. That a trip is found, joins up and has the fewest changes is compared with a slow model.
-- That passengers can't learn who made a report, or another person's address or saved stops. The compiler also checks that only one function can open saved stops.
+- Everything that the page draws and says from those values, including the preview's words and why a stop has no trams.
+- That a trip is found whenever there's one, and has the fewest changes and stops. That's compared with a slow model.
+- That a page which is cut off from the server says so, and catches up. A connection that dies with no sign isn't tested.
+- That a planner's valid changes are accepted, which spellings count as the same stop, renaming a stop, and the order of the lines and the reports.
+- That passengers can't learn who made a report or another person's address, and that no mutation's reply gives away a secret.
 - Accounts, screens that are out of date, people acting at once, lost replies, crashes and restarts.
 
-That a line has two or more different stops that exist, can turn at both ends and has a number of its own, and that stops' names differ, is checked on every save.
+## What's checked on every save
+- A line has two or more different stops, can turn at both ends and has a number of its own, and stops' names differ.
+- Only an admin sets someone else's name.
 
 ## Stet's parts
 The page uses the starter's look, data_table, sortable, combobox, dialog, toasts, tabs, menus and icons. It leaves out zoomable, since a long line scrolls and has a screen of its own; relative_time, since people compare these times with a clock; and tooltips and shortcuts, since most passengers are on a phone. The stop editor doesn't use MultiSelect, since each stop has a place in the order and a mark of its own.
