@@ -69,6 +69,18 @@ test "lines share a stop however its name is typed, and renaming it renames it o
   })
 }
 
+test "a name that was pasted with unseen characters is the same stop, and shares its blockages" {
+  play(() => {
+    add_test_lines()
+    admin = signed_in("admin")
+    admin.send(blocking("Meilahti", "Haaga"))
+    pasted: Str =
+      each("\u{202a}Haaga\u{202c}", "\u{2066}Haaga\u{2069}", "Haaga\u{fe0f}", "Haaga\u{7f}")
+    _ = admin.send(Server.planning.add_line(planned("11", "*Meilahti, *{pasted}")))
+    expect what_runs() == ["1 Eira–Käpylä", "2 Arabia–Töölö"]
+  })
+}
+
 test "a line that makes no sense is refused, with the reason" {
   play(() => {
     admin = signed_in("admin")
