@@ -11,8 +11,11 @@ pub type StopName = Text
 pub fn tidy(name: Str) -> Text {
   var visible = ""
   for c in name.chars {
-    if c is '\u{ad}' | '\u{200b}'..='\u{200f}' | '\u{2060}' | '\u{feff}' { continue }
-    visible.push_char(if c.is_space() { ' ' } else { c })
+    if c.is_space() {
+      visible.push(' ')
+    } else if not unicode.is_default_ignorable(c) and unicode.category(c) != :control {
+      visible.push_char(c)
+    }
   }
 
   visible.words().list().join(" ")

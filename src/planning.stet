@@ -1,6 +1,7 @@
 // What a planner does: list each line's stops, and mark where its trams can turn.
 import calls { Edit, Seen }
 import fields
+import unicode
 import server/backend { Tx, User }
 import ../share/lines { Color, LineNumber, timetable_order }
 import ../share/stops
@@ -50,7 +51,7 @@ spec fn is_planned_stop(db: State, stop: LineStop, planned: PlannedStop) -> Bool
 }
 
 spec fn is_called(db: State, stop_id: Str, name: Str) -> Bool {
-  db.stops.row(stop_id) is some(stop) and stops.name_key(stop.name) == stops.name_key(name)
+  db.stops.row(stop_id) is some(stop) and unicode.name_key(stop.name) == unicode.name_key(name)
 }
 
 export mutation add_line(edit db: State, edit tx: Tx, plan: Plan) -> Text {
@@ -192,8 +193,8 @@ fn tidied(name: Str) -> StopName {
   StopName.of(stops.tidy(name)) else fail calls.invalid("Every stop needs a name.")
 }
 
-fn find_stop(db: State, name: Str) -> Text? {
-  db.stops.find(it => it.name, stops.name_key(name))?.0
+fn find_stop(db: State, tidy_name: Str) -> Text? {
+  db.stops.find(it => it.name, unicode.name_key(tidy_name))?.0
 }
 
 fn find_or_add_stop(edit db: State, edit tx: Tx, name: StopName) -> Text {

@@ -1,12 +1,13 @@
 // What the server saves, and the rules that it follows. Rows are held in memory, and each change is
 // synced to a log on disk before the reply is sent.
+import unicode
 import server/members
 import server/private_rows { Private }
 import server/saved_state
 import server/store
 import ../share/lines { Color, LineNumber }
 import ../share/problems { Details }
-import ../share/stops { StopName, name_key }
+import ../share/stops { StopName }
 import ../share/track { LineStop, Stretch, is_whole_line, runs_over }
 import ./roles { Role }
 
@@ -19,7 +20,9 @@ pub data Stop { name: StopName }
 pub data StopIndexes { name: store.Index<Text> }
 
 pub StopIndexes is store.Indexes<Text, Stop> {
-  fn add_keys(edit self, _id: Text, stop: Stop) { @name.add_unique(name_key(stop.name)) }
+  // A name is tidied before it's saved, and not here. Otherwise a stricter `tidy` could give two
+  // saved stops the same key, and the store wouldn't open.
+  fn add_keys(edit self, _id: Text, stop: Stop) { @name.add_unique(unicode.name_key(stop.name)) }
 }
 
 pub data Line { number: LineNumber, color: Color, stops: List<LineStop> } where is_whole_line(stops)

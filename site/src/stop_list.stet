@@ -115,9 +115,10 @@ view AddStops(known: [StopUse], listed: [PlannedStop], on.add: PlannedStop) {
 fn read_stops(names: Str, known: [StopUse], listed: [PlannedStop]) -> List<PlannedStop> {
   var added = List<PlannedStop>(), keys = Set.of(listed.map(it => name_key(it.name)))
   for entry in names.split(',') {
-    if entry.is_blank() { continue }
-    typed = StopName.of(stops.tidy(entry))
-      else fail calls.invalid("A stop's name can have up to 40 characters.")
+    tidied = stops.tidy(entry)
+    if tidied.is_empty() { continue }
+    typed =
+      StopName.of(tidied) else fail calls.invalid("A stop's name can have up to 40 characters.")
     key = name_key(typed)
     name = known.first_where(it => name_key(it.name) == key)?.name else typed
     if not keys.add(key) { fail calls.invalid("{name} is already on this line.") }
