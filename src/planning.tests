@@ -36,6 +36,10 @@ pub fn deleting(number: Str) -> ExportCall<()> {
   Server.planning.delete_line(id, Seen.of(signed_in("admin").send(Server.planning.plan(id))))
 }
 
+pub fn renaming(name: StopName, new_name: StopName) -> ExportCall<StopName> {
+  Server.planning.rename_stop(stop_id(name), Edit.of(name, new_name))
+}
+
 fn line_numbers() -> List<Text> {
   anonymous().send(Server.service.current()).lines.map(line => line.number)
 }
@@ -198,9 +202,8 @@ test "only a planner changes the lines and stops" {
     (outsider, _) = invited("ann", each(Role.passenger, Role.controller))
     reason = "Only a planner can change the lines and stops."
     adding = Server.planning.add_line(planned("4", "*Eira, *Kamppi"))
-    renaming = Server.planning.rename_stop(stop_id("Eira"), Edit.of("Eira", "Ullanlinna"))
     expect outsider.send(adding) fails e and e.message == reason
-    expect outsider.send(renaming) fails e and e.message == reason
+    expect outsider.send(renaming("Eira", "Ullanlinna")) fails e and e.message == reason
     expect outsider.send(rerouting("10", "*Töölö, *Haaga")) fails e and e.message == reason
     expect outsider.send(deleting("10")) fails e and e.message == reason
     expect anonymous().send(adding) fails e and e.kind is :signed_out

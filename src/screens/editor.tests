@@ -3,7 +3,7 @@ import server/scenarios { wait }
 import ../account { signed_in }
 import ../main { play }
 import ../people { invited }
-import ../planning { add_test_lines, rerouting }
+import ../planning { add_test_lines, renaming, rerouting }
 import ../reports { blocking, controller }
 import ../sample { planned }
 import ../service { line_id, what_runs }
@@ -101,6 +101,40 @@ test "two planners' changes to a line are both kept" {
     tab.click("Save the line")
     tab.click("Save the line")
     expect saved_plan("10") == planned("10", "*Töölö, *Meilahti, Ruskeasuo, *Haaga")
+  })
+}
+
+test "a stop that's renamed while it's in a new line's list is still that stop, and still blocked" {
+  play(() => {
+    add_test_lines()
+    controller("kaisa").send(blocking("Meilahti", "Haaga"))
+    tab = invited("pia", :planner).0.open_tab("/planning/new")
+    tab.type("Number", "11")
+    tab.type("Next stop", "Meilahti, Haaga")
+    tab.click("Add")
+    tab.click("Trams can turn at Haaga")
+    _ = signed_in("admin").send(renaming("Haaga", "Huopalahti"))
+    wait(2s)
+    listed = tab.texts(css(".planned-stop .name"))
+    tab.click("Save the line")
+    expect what_runs() == ["1 Eira–Käpylä", "2 Arabia–Töölö"]
+    expect listed == ["Meilahti", "Huopalahti"]
+    expect saved_plan("11") == planned("11", "*Meilahti, *Huopalahti")
+  })
+}
+
+test "a planner who keeps their change to a stop that's been renamed doesn't make a second stop" {
+  play(() => {
+    add_test_lines()
+    tab = edit_line("10")
+    tab.click("Trams can turn at Meilahti")
+    _ = signed_in("admin").send(renaming("Meilahti", "Sairaala"))
+    wait(2s)
+    tab.click("Save the line")
+    tab.click("Keep mine")
+    tab.click("Save the line")
+    expect saved_plan("10") == planned("10", "*Töölö, Sairaala, *Haaga")
+    expect tab.is_visible("Sairaala is listed twice. A line calls at each stop once.")
   })
 }
 
