@@ -10,9 +10,11 @@ import ../share/track { LineStop }
 import ./access
 import ./state { Line, State, Stop }
 
-pub data PlannedStop { key name: StopName, can_turn: Bool = false }
+// `stop_id` is the saved stop that the planner was shown under this name, and which may have been
+// renamed since. Without one, it's whichever stop has the name, or else a new one.
+pub data PlannedStop { key name: StopName, can_turn: Bool = false, stop_id: Text? = none }
 
-// A line as a planner writes it, with the names of its stops in place of their ids.
+// A line as a planner writes it.
 pub data Plan { number: LineNumber, color: Color = :blue, stops: List<PlannedStop> = [] }
 
 // A stop, with the numbers of the lines that call there and of those that can turn there.
@@ -47,7 +49,10 @@ spec fn is_as_planned(db: State, line: Line, plan: Plan) -> Bool {
 }
 
 spec fn is_planned_stop(db: State, stop: LineStop, planned: PlannedStop) -> Bool {
-  stop.can_turn == planned.can_turn and is_called(db, stop.stop_id, stops.tidy(planned.name))
+  stop.can_turn == planned.can_turn and match planned.stop_id {
+    some(id) => stop.stop_id == id and db.stops.row(id) is not none
+    none => is_called(db, stop.stop_id, stops.tidy(planned.name))
+  }
 }
 
 spec fn is_called(db: State, stop_id: Str, name: Str) -> Bool {
@@ -145,7 +150,7 @@ fn line_from(edit db: State, edit tx: Tx, plan: Plan) -> Line {
 
   check_stops(plan.stops)
   var line_stops = List<LineStop>()
-  for done, PlannedStop { name, can_turn } in plan.stops {
+  for done, PlannedStop { name, can_turn, .. } in plan.stops {
     invariant line_stops.size == done
     invariant every at in 0..done { is_planned_stop(db, line_stops[at], plan.stops[at]) }
 
