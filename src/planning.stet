@@ -108,8 +108,7 @@ export mutation rename_stop(
   change: Edit<StopName>,
 ) -> StopName {
   access.permit(tx.role, :plan)
-  stop = db.stops.get(id) else fail calls.not_found("There's no such stop.")
-  name = tidied(change.over(stop.name))
+  name = tidied(change.over(saved_stop(db, id).name))
   if find_stop(db, name) is some(other_id) and other_id != id {
     fail calls.invalid(
       "Another stop is called {name}. To use that one, put it on the line instead."
@@ -133,6 +132,10 @@ fn saved_line(db: State, id: Str) -> Line {
   db.lines.get(id) else fail calls.not_found("That line has been deleted.")
 }
 
+fn saved_stop(db: State, id: Str) -> Stop {
+  db.stops.get(id) else fail calls.not_found("There's no such stop.")
+}
+
 fn plan_of(db: State, line: Line) -> Plan {
   Plan {
     number: line.number,
@@ -140,6 +143,7 @@ fn plan_of(db: State, line: Line) -> Plan {
     stops: line.stops.map(it => PlannedStop {
       name: db.stop_name(it.stop_id),
       can_turn: it.can_turn,
+      stop_id: it.stop_id,
     }),
   }
 }
@@ -148,17 +152,29 @@ fn plan_of(db: State, line: Line) -> Plan {
 fn line_from(edit db: State, edit tx: Tx, plan: Plan) -> Line {
   claim if succeeds { is_as_planned(db, result, plan) }
 
-  check_stops(plan.stops)
+  check_stops(plan.stops.map(it => with_current_name(db, it)))
   var line_stops = List<LineStop>()
-  for done, PlannedStop { name, can_turn, .. } in plan.stops {
+  for done, planned in plan.stops {
     invariant line_stops.size == done
+    invariant every it in plan.stops { is_known_or_new(db, it) }
     invariant every at in 0..done { is_planned_stop(db, line_stops[at], plan.stops[at]) }
 
-    stop_id = find_or_add_stop(edit db, edit tx, tidied(name))
-    line_stops.push(LineStop { stop_id, can_turn })
+    stop_id = planned.stop_id else find_or_add_stop(edit db, edit tx, tidied(planned.name))
+    line_stops.push(LineStop { stop_id, can_turn: planned.can_turn })
   }
 
   Line { number: plan.number, color: plan.color, stops: line_stops }
+}
+
+spec fn is_known_or_new(db: State, planned: PlannedStop) -> Bool {
+  if planned.stop_id is some(id) { db.stops.row(id) is not none }
+}
+
+fn with_current_name(db: State, planned: PlannedStop) -> PlannedStop {
+  claim if succeeds { is_known_or_new(db, planned) }
+
+  id = planned.stop_id else return planned
+  PlannedStop { ..planned, name: saved_stop(db, id).name }
 }
 
 fn check_number_is_free(db: State, number: Str, line_id: Str) {

@@ -31,6 +31,13 @@ pub fn rerouting(number: LineNumber, route: Str) -> ExportCall<Plan> {
   Server.planning.update_line(id, Edit.of(seen, planned(number, route)))
 }
 
+// A saved line as `planned` writes it, which is without its stops' ids.
+pub fn saved_plan(number: Str) -> Plan {
+  plan = signed_in("admin").send(Server.planning.plan(line_id(number)))
+  for stop in plan.stops { expect stop.stop_id == stop_id(stop.name) }
+  Plan { ..plan, stops: plan.stops.map(stop => PlannedStop { ..stop, stop_id: none }) }
+}
+
 pub fn deleting(number: Str) -> ExportCall<()> {
   id = line_id(number)
   Server.planning.delete_line(id, Seen.of(signed_in("admin").send(Server.planning.plan(id))))
@@ -48,9 +55,9 @@ test "a planner adds, changes and deletes a line" {
   play(() => {
     (pia, _) = invited("pia", :planner)
     id = pia.send(Server.planning.add_line(planned("4", "*Eira, Kamppi, *Töölö")))
-    expect pia.send(Server.planning.plan(id)) == planned("4", "*Eira, Kamppi, *Töölö")
+    expect saved_plan("4") == planned("4", "*Eira, Kamppi, *Töölö")
     _ = pia.send(rerouting("4", "*Eira, *Kamppi"))
-    expect pia.send(Server.planning.plan(id)) == planned("4", "*Eira, *Kamppi")
+    expect saved_plan("4") == planned("4", "*Eira, *Kamppi")
     pia.send(deleting("4"))
     expect line_numbers() == []
     expect pia.send(Server.planning.plan(id)) fails e and e.message == "That line has been deleted."
@@ -61,15 +68,15 @@ test "lines share a stop however its name is typed, and renaming it renames it o
   play(() => {
     (pia, _) = invited("pia", :planner)
     _ = pia.send(Server.planning.add_line(planned("4", "*Eira, *Töölön halli")))
-    id = pia.send(Server.planning.add_line(planned("5", "*TÖÖLÖN  HALLI , *Kamppi")))
-    expect pia.send(Server.planning.plan(id)) == planned("5", "*Töölön halli, *Kamppi")
+    _ = pia.send(Server.planning.add_line(planned("5", "*TÖÖLÖN  HALLI , *Kamppi")))
+    expect saved_plan("5") == planned("5", "*Töölön halli, *Kamppi")
 
     stop = stop_id("Töölön halli")
     expect pia.send(Server.planning.rename_stop(stop, Edit.of("Töölön halli", "eira"))) fails e
       and e.message.starts_with("Another stop is called eira.")
     _ = pia.send(Server.planning.rename_stop(stop, Edit.of("Töölön halli", "Halli")))
-    expect pia.send(Server.planning.plan(line_id("4"))) == planned("4", "*Eira, *Halli")
-    expect pia.send(Server.planning.plan(id)) == planned("5", "*Halli, *Kamppi")
+    expect saved_plan("4") == planned("4", "*Eira, *Halli")
+    expect saved_plan("5") == planned("5", "*Halli, *Kamppi")
   })
 }
 
@@ -83,6 +90,12 @@ test "a name that was pasted with unseen characters is the same stop, and shares
     _ = admin.send(Server.planning.add_line(planned("11", "*Meilahti, *{pasted}")))
     expect what_runs() == ["1 Eira–Käpylä", "2 Arabia–Töölö"]
   })
+}
+
+fn ending_at(stop_id: Text) -> Plan {
+  var plan = planned("5", "*Eira, *Töölö")
+  plan.stops[1].stop_id = stop_id
+  plan
 }
 
 test "a line that makes no sense is refused, with the reason" {
@@ -101,6 +114,8 @@ test "a line that makes no sense is refused, with the reason" {
       (planned("5", "Eira, *Töölö"), "The line ends at Eira, so mark that as a turning point."),
       (planned("5", "*Eira, Töölö"), "The line ends at Töölö, so mark that as a turning point."),
       (planned("5", "*Töölö, *\u{ad}"), "Every stop needs a name."),
+      (ending_at("no-such-id"), "There's no such stop."),
+      (ending_at(stop_id("Eira")), "Eira is listed twice. A line calls at each stop once."),
     ]
 
     for (plan, reason) in mistakes {

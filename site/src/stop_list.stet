@@ -25,15 +25,15 @@ pub view StopList(edit draft: Draft<Plan>, known: [StopUse]) {
     class="planned-stops line-{@color.name}"
     items={@listed}
     id={stop => Text(stop.name)}
-    name={stop => Text(stop.name)}
+    name={stop => Text(current_name(stop, known))}
     label="Stops"
     by_handle_only
     on.move={move_stop(value)}
   >
     view row(stop) {
       <StopRow
-        stop={stop}
-        use={known.first_where(it => it.name == stop.name)}
+        stop={PlannedStop { ..stop, name: current_name(stop, known) }}
+        use={use_of(stop, known)}
         is_end={@listed.first() == stop or @listed.last() == stop}
         on.mark={if position_of(stop.name) is some(at) { @draft.stops[at].can_turn.set(value) }}
         on.remove={if position_of(stop.name) is some(at) { _ = @draft.stops.remove(at) }}
@@ -41,6 +41,15 @@ pub view StopList(edit draft: Draft<Plan>, known: [StopUse]) {
     }
   </Sortable>
   <AddStops known={known} listed={@listed} on.add={@draft.stops.push(Draft.of(value))}/>
+}
+
+fn use_of(stop: PlannedStop, known: [StopUse]) -> StopUse? {
+  known.first_where(it => if stop.stop_id is some(id) { it.id == id } else { it.name == stop.name })
+}
+
+// The stop may have been renamed since it was put on the list.
+fn current_name(stop: PlannedStop, known: [StopUse]) -> StopName {
+  use_of(stop, known)?.name else stop.name
 }
 
 // A misspelled name would make a stop that other lines' blockages miss, so a new one is pointed
@@ -120,9 +129,11 @@ fn read_stops(names: Str, known: [StopUse], listed: [PlannedStop]) -> List<Plann
     typed =
       StopName.of(tidied) else fail calls.invalid("A stop's name can have up to 40 characters.")
     key = name_key(typed)
-    name = known.first_where(it => name_key(it.name) == key)?.name else typed
+    use = known.first_where(it => name_key(it.name) == key)
+    name = use?.name else typed
     if not keys.add(key) { fail calls.invalid("{name} is already on this line.") }
-    added.push(PlannedStop { name, can_turn: listed.is_empty() and added.is_empty() })
+    can_turn = listed.is_empty() and added.is_empty()
+    added.push(PlannedStop { name, can_turn, stop_id: use?.id })
   }
 
   added

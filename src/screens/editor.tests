@@ -3,10 +3,10 @@ import server/scenarios { wait }
 import ../account { signed_in }
 import ../main { play }
 import ../people { invited }
-import ../planning { add_test_lines, renaming, rerouting }
+import ../planning { add_test_lines, renaming, rerouting, saved_plan }
 import ../reports { blocking, controller }
 import ../sample { planned }
-import ../service { line_id, what_runs }
+import ../service { what_runs }
 
 with scenarios, test_tabs
 
@@ -14,10 +14,6 @@ fn edit_line(number: Str) -> BrowserTab {
   tab = invited("pia", :planner).0.open_tab("/planning")
   tab.click("Edit line {number}")
   tab
-}
-
-fn saved_plan(number: Str) -> planning.Plan {
-  signed_in("admin").send(Server.planning.plan(line_id(number)))
 }
 
 test "a planner lists a new line's stops and marks its turning points" {
