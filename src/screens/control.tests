@@ -2,10 +2,10 @@ import calls { Edit }
 import test_tabs { BrowserTab, css, open_tab }
 import server/scenarios { becomes_true, wait }
 import ../../share/problems { Details }
-import ../account { joined }
+import ../account { joined, signed_in }
 import ../main { play }
 import ../people { invited }
-import ../planning { add_test_lines }
+import ../planning { add_test_lines, rerouting }
 import ../reports { blocking, clearing, controller, open_problems }
 import ./board { drawing }
 
@@ -83,6 +83,18 @@ test "a stretch can be chosen from lists, and mistakes are explained" {
     tab.type("Expected to clear by", "")
     tab.click("Close the stretch")
     expect summary(tab) == "2 open reports · 2 closed stretches · 3 stops without trams"
+  })
+}
+
+test "a stretch that leaves the chosen line while the dialog is open has to be chosen again" {
+  play(() => {
+    add_test_lines()
+    tab = controller("kaisa").open_tab("/control")
+    tab.click("Report Kamppi–Kaisaniemi on line 1")
+    _ = signed_in("admin").send(rerouting("1", "*Eira, *Kamppi, Rautatieasema, *Kaisaniemi"))
+    wait(2s)
+    tab.click("Close the stretch")
+    expect open_problems() == [] and tab.is_visible("Choose the stretch that's blocked.")
   })
 }
 
