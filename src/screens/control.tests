@@ -1,12 +1,13 @@
 import calls { Edit }
 import test_tabs { BrowserTab, css, open_tab }
-import server/scenarios { becomes_true, wait }
+import server/scenarios { anonymous, becomes_true, wait }
 import ../../share/problems { Details }
 import ../account { joined, signed_in }
 import ../main { play }
 import ../people { invited }
-import ../planning { add_test_lines, rerouting }
+import ../planning { add_test_lines, deleting, rerouting }
 import ../reports { blocking, clearing, controller, open_problems }
+import ../service { line_id }
 import ./board { drawing }
 
 with scenarios, test_tabs
@@ -95,6 +96,39 @@ test "a stretch that leaves the chosen line while the dialog is open has to be c
     wait(2s)
     tab.click("Close the stretch")
     expect open_problems() == [] and tab.is_visible("Choose the stretch that's blocked.")
+  })
+}
+
+test "however the chosen line changes, just the stretch that's shown is closed, and on that line" {
+  play(() => {
+    add_test_lines()
+    (tab, id) = (controller("kaisa").open_tab("/control"), line_id("1"))
+    tab.click("Report Kamppi–Kaisaniemi on line 1")
+    (route, is_on_line): (Str?, Bool) = each(
+      ("*Kamppi, *Kaisaniemi", true),
+      ("*Kaisaniemi, Kamppi, *Eira", true),
+      ("*Eira, *Kamppi", false),
+      ("*Kamppi, Eira, *Kaisaniemi", false),
+      (none, false),
+    )
+
+    admin = signed_in("admin")
+    if route is some(stops) {
+      _ = admin.send(rerouting("1", stops))
+    } else {
+      admin.send(deleting("1"))
+    }
+
+    wait(2s)
+    expect (tab.value("Stretch") != "") == is_on_line
+    expect tab.is_visible("With this stretch closed") == is_on_line
+
+    tab.click("Close the stretch")
+    network = anonymous().send(Server.service.current())
+    expect network.problems.size == if is_on_line { 1 } else { 0 }
+    for problem in network.problems {
+      expect network.lines_over(problem.stretch).any(line => line.id == id)
+    }
   })
 }
 
