@@ -13,8 +13,22 @@ import ./line_parts { LineBadge, running_text }
 // Where a new report is, as far as that has been chosen.
 pub data Place { line_id: Text = "", stretch: Stretch? = none }
 
+fn Place.line(self, network: Network) -> read Line? {
+  from network
+
+  network.lines.first_where(line => line.id == @line_id)
+}
+
+// A planner may have changed the line since the stretch was chosen. If it's no longer on that line,
+// closing it would leave the line running.
+fn Place.stretch_on_line(self, network: Network) -> Stretch? {
+  Stretch { from, to } = try @stretch
+  (try @line(network)).stretches().first_where(it => it.joins(from, to))
+}
+
 pub view ReportDialog(network: Network, start: Place, on.close) {
   var place = start
+  live chosen = @place.stretch_on_line(network)
   var draft = Draft.of(Details { cause: :parked_car })
 
   <AlertDialog class="report-dialog" aria-label="Report a blockage" on.close={on.close()}>
@@ -22,7 +36,7 @@ pub view ReportDialog(network: Network, start: Place, on.close) {
       edits={edit @draft}
       key={1}
       on.submit={
-        stretch = @place.stretch else fail calls.invalid("Choose the stretch that's blocked.")
+        stretch = @chosen else fail calls.invalid("Choose the stretch that's blocked.")
         await Server.reports.add(stretch, form)
         toasts.show("{network.stretch_name(stretch)} is closed.")
         await on.close()
@@ -30,7 +44,7 @@ pub view ReportDialog(network: Network, start: Place, on.close) {
     >
       <h2>"Report a blockage"</h2>
       <PlaceFields network={network} place={edit @place}/>
-      if @place.stretch is some(stretch) { <Impact network={network} stretch={stretch}/> }
+      if @chosen is some(stretch) { <Impact network={network} stretch={stretch}/> }
       <DetailFields draft={edit @draft}/>
       <footer>
         <button type="button" on.click={on.close()}>"Cancel"</button>
@@ -65,13 +79,13 @@ pub view UpdateDialog(network: Network, problem: Problem, on.close) {
 fn option_value(stretch: Stretch) -> Text { "{stretch.from} {stretch.to}" }
 
 view PlaceFields(network: Network, edit place: Place) {
-  live line = network.lines.first_where(it => it.id == @place.line_id)
+  live line = @place.line(network)
   live stretches = @line.map(it => it.stretches()) else []
 
   <div class="field-pair">
     <label>
       "Line"
-      <select value={@place.line_id} on.change={@place = Place { line_id: value }}>
+      <select value={@line?.id else ""} on.change={@place = Place { line_id: value }}>
         <option value="">"Choose…"</option>
         for it in network.lines {
           <option value={it.id}>"{it.number} {network.section_name(it, it.whole())}"</option>
@@ -82,7 +96,7 @@ view PlaceFields(network: Network, edit place: Place) {
       "Stretch"
       <select
         disabled={@line is none}
-        value={@place.stretch.map(it => option_value(it)) else ""}
+        value={@place.stretch_on_line(network).map(it => option_value(it)) else ""}
         on.change={@place.stretch = @stretches.first_where(it => option_value(it) == value)}
       >
         <option value="">"Choose…"</option>
