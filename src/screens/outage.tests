@@ -1,4 +1,4 @@
-// What a passenger's page says while it can't reach the server, and that it catches up by itself.
+// What a page says while it can't reach the server, and that it catches up by itself.
 import test_tabs { BrowserTab, css, open_tab }
 import server/scenarios { becomes_true, kill, start, wait }
 import ../main { play }
@@ -103,5 +103,21 @@ test "a passenger is warned while the server is down, and hears of a closure onc
     kaisa.send(reporting)
     expect becomes_true(10s, () => tab.is_visible("No trams call here right now."))
     expect becomes_true(40s, () => not is_warned(tab))
+  })
+}
+
+// Over a dialog it's Stet that draws the warning, with a button to dismiss it.
+test "a controller who dismisses the warning over a dialog is still warned on the desk" {
+  play(() => {
+    add_test_lines()
+    tab = controller("kaisa").open_tab("/control")
+    tab.click("Report Kamppi–Kaisaniemi on line 1")
+    tab.set_network(:offline)
+    expect becomes_true(5s, () => is_warned(tab))
+    tab.click("Dismiss")
+    tab.click("Cancel")
+    controller("mikko").send(blocking("Meilahti", "Haaga"))
+    wait(5m)
+    expect tab.is_visible("All track is clear.") and is_warned(tab)
   })
 }
