@@ -1,10 +1,11 @@
 // What a page says while it can't reach the server, and that it catches up by itself.
 import test_tabs { BrowserTab, css, open_tab }
 import server/scenarios { becomes_true, kill, start, wait }
+import ../account { signed_in }
 import ../main { play }
-import ../planning { add_test_lines }
+import ../planning { add_test_lines, renaming }
 import ../reports { blocking, clearing, controller, open_problems }
-import ../service { stop_id }
+import ../service { line_id, stop_id }
 import ./board { drawing }
 import ./stop { open_stop }
 
@@ -119,5 +120,37 @@ test "a controller who dismisses the warning over a dialog is still warned on th
     controller("mikko").send(blocking("Meilahti", "Haaga"))
     wait(5m)
     expect tab.is_visible("All track is clear.") and is_warned(tab)
+  })
+}
+
+test "after any dialog, the warning is up for just as long as the page is behind" {
+  play(() => {
+    add_test_lines()
+    admin = signed_in("admin")
+    admin.send(blocking("Eira", "Erottaja"))
+    (address, opener): (Text, Str) = each(
+      ("/control", "Report a blockage"),
+      ("/control", "Update Parked car at Eira–Erottaja"),
+      ("/control", "Clear Parked car at Eira–Erottaja"),
+      ("/planning?tab=stops", "Rename Eira"),
+      ("/planning/lines/{line_id("10")}", "Delete"),
+    )
+
+    tab = admin.open_tab(address)
+    tab.click(opener)
+    tab.set_network(:offline)
+    wait(5s)
+    tab.click("Dismiss")
+    tab.press("escape")
+    _ = admin.send(renaming("Haaga", "Huopalahti"))
+    for pause in [1s, 30s, 5m] {
+      wait(pause)
+      expect tab.count(css("dialog")) == 0 and tab.count(css(".out-of-date")) == 1
+      expect is_warned(tab) and not tab.is_visible("Dismiss")
+    }
+
+    tab.set_network(:ok)
+    expect becomes_true(5s, () => not is_warned(tab))
+    expect tab.screen().contains("Huopalahti")
   })
 }
