@@ -7,6 +7,7 @@ import widgets/dialog
 import widgets/toasts
 import ../../src/access { Action }
 import ../../src/account
+import ../../src/service
 import ./sign_in { SignInAgain }
 
 // Goes around every screen.
@@ -80,6 +81,33 @@ pub view Shell(children: view()) in Layout {
 // Stet's own notice can be dismissed, which would leave an old screen saying that all is well for
 // as long as the outage lasted. This one has no such button.
 view OutOfDate() {
+  live notice_text = notices.all.first_where(it => it.kind is :out_of_date)?.text
+  var warning: Text? = none
+
+  // Over a dialog Stet draws the notice itself, so it can still be dismissed there. Its going then
+  // doesn't mean that the server is back, so this asks.
+  task keep_warning {
+    restart on @notice_text
+
+    if @notice_text is not none {
+      @warning = @notice_text
+      return
+    }
+
+    while @warning is not none {
+      _ = await Server.service.current() catch _ {
+        await sleep(2s)
+        continue
+      }
+
+      Server.refresh()
+      @warning = none
+    }
+  }
+
+  if @notice_text is none and @warning is some(text) {
+    <div class="out-of-date"><p role="alert">{text}</p></div>
+  }
   <Notices status class="out-of-date">
     view show(notice) {
       if notice.kind is :out_of_date {
