@@ -134,6 +134,28 @@ test "a planner who keeps their change to a stop that's been renamed doesn't mak
   })
 }
 
+test "a line isn't saved without the stops that were typed and not yet added" {
+  play(() => {
+    add_test_lines()
+    tab = edit_line("10")
+    tab.type("Next stop", "Pasila, Ilmala")
+    tab.click("Save the line")
+    expect tab.is_visible("“Pasila, Ilmala” isn't on the line yet. Add it, or clear the field.")
+    expect tab.value("Next stop") == "Pasila, Ilmala"
+  })
+}
+
+test "a new line's stops are still there after a reload" {
+  play(() => {
+    tab = invited("pia", :planner).0.open_tab("/planning/new")
+    tab.type("Next stop", "Pasila, Ilmala")
+    tab.click("Add")
+    wait(2s)
+    tab.reload()
+    expect tab.texts(css(".planned-stop .name")) == ["Pasila", "Ilmala"]
+  })
+}
+
 test "a planner deletes a line" {
   play(() => {
     add_test_lines()
