@@ -6,7 +6,7 @@ import ../people { invited }
 import ../planning { add_test_lines, renaming, rerouting, saved_plan }
 import ../reports { blocking, controller }
 import ../sample { planned }
-import ../service { what_runs }
+import ../service { line_id, what_runs }
 
 with scenarios, test_tabs
 
@@ -153,6 +153,57 @@ test "a new line's stops are still there after a reload" {
     wait(2s)
     tab.reload()
     expect tab.texts(css(".planned-stop .name")) == ["Pasila", "Ilmala"]
+  })
+}
+
+fn work_in(tab: BrowserTab) -> (Text, Bool, List<Text>, Int) {
+  (
+    tab.value("Number"),
+    tab.is_checked("teal"),
+    tab.texts(css(".planned-stop .name")),
+    tab.count(css(".planned-stop.turn")),
+  )
+}
+
+type Interruption = reload | another_screen | early_save
+
+test "in either editor, a planner's work is kept until they save it or cancel" {
+  play(() => {
+    add_test_lines()
+    address: Text = each("/planning/new", "/planning/lines/{line_id("10")}")
+    tab = signed_in("admin").open_tab(address)
+    untouched = work_in(tab)
+    tab.type("Number", "7")
+    tab.click("teal")
+    tab.type("Next stop", "Eira, Pasila, Ilmala")
+    tab.click("Add")
+    tab.click("Remove Pasila")
+    tab.click("Trams can turn at Ilmala")
+    work = work_in(tab)
+    for interruption in Interruption.all {
+      wait(2s)
+      match interruption {
+        :reload => tab.reload()
+        :another_screen => {
+          tab.click("Service")
+          tab.back()
+        }
+        :early_save => {
+          tab.type("Next stop", "Kumpula")
+          tab.click("Save the line")
+          expect tab.value("Next stop") == "Kumpula"
+          tab.type("Next stop", "")
+        }
+      }
+
+      expect tab.address() == address and work_in(tab) == work
+    }
+
+    is_saved = each(true, false)
+    tab.click(if is_saved { "Save the line" } else { "Cancel" })
+    expect what_runs().any(it => it.starts_with("7 ") and it.ends_with("–Ilmala")) == is_saved
+    tab.visit(address)
+    expect work_in(tab) == if is_saved and address != "/planning/new" { work } else { untouched }
   })
 }
 
