@@ -1,5 +1,6 @@
 // The screens where a planner adds a line, and changes or deletes one.
 import calls
+import drafts
 import editing { Draft }
 import icons { Icon }
 import router
@@ -12,6 +13,7 @@ import ./stop_list { StopList }
 view NewLineScreen() at "/planning/new" in FormLayout {
   live known = await Server.planning.stops_in_use()
   var draft = Draft<Plan>.blank()
+  var next_stop = ""
 
   <title>"Add a line"</title>
   <h1>"Add a line"</h1>
@@ -19,11 +21,13 @@ view NewLineScreen() at "/planning/new" in FormLayout {
     edits={edit @draft}
     key={1}
     on.submit={
+      check_is_added(@next_stop)
       _ = await Server.planning.add_line(form)
       router.push("/planning")
     }
   >
-    <PlanFields draft={edit @draft} known={@known}/>
+    <drafts.Autosave name="line"/>
+    <PlanFields draft={edit @draft} next_stop={edit @next_stop} known={@known}/>
   </form>
 }
 
@@ -32,6 +36,7 @@ view EditLineScreen(id: Text) at "/planning/lines/{id}" in FormLayout {
   live known = await Server.planning.stops_in_use()
   live decision = calls.deciding_on(@plan)
   var draft = Draft.of(@plan)
+  var next_stop = ""
 
   fn delete() {
     detail = "Passengers will no longer see it. This can't be undone."
@@ -55,15 +60,23 @@ view EditLineScreen(id: Text) at "/planning/lines/{id}" in FormLayout {
     edits={edit @draft}
     key={id}
     on.submit={
+      check_is_added(@next_stop)
       await Server.planning.update_line(id, form)
       router.push("/planning")
     }
   >
-    <PlanFields draft={edit @draft} known={@known}/>
+    <drafts.Autosave name="line"/>
+    <PlanFields draft={edit @draft} next_stop={edit @next_stop} known={@known}/>
   </form>
 }
 
-view PlanFields(edit draft: Draft<Plan>, known: [StopUse]) {
+// A save would otherwise leave out what's still in the field for the next stop.
+fn check_is_added(next_stop: Str) {
+  if next_stop.is_blank() { return }
+  fail calls.invalid("“{next_stop.trim()}” isn't on the line yet. Add it, or clear the field.")
+}
+
+view PlanFields(edit draft: Draft<Plan>, edit next_stop: Text, known: [StopUse]) {
   <div class="plan-heading">
     <Field label="Number" value={edit @draft.number} required autocomplete="off"/>
     <fieldset class="swatches">
@@ -79,9 +92,9 @@ view PlanFields(edit draft: Draft<Plan>, known: [StopUse]) {
       }
     </fieldset>
   </div>
-  <StopList draft={edit @draft} known={known}/>
+  <StopList draft={edit @draft} next_stop={edit @next_stop} known={known}/>
   <footer>
-    <button type="button" on.click={router.push("/planning")}>"Cancel"</button>
+    <button type="button" on.click={form.reset(); router.push("/planning")}>"Cancel"</button>
     <button class="primary">"Save the line"</button>
   </footer>
 }

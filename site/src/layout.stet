@@ -1,4 +1,5 @@
 // What the screens share.
+import drafts
 import icons { Icon }
 import notices
 import notices { Notices }
@@ -127,7 +128,12 @@ view NavLink(is_current: Bool, children: view(), ...a) {
 }
 
 // For a screen that's just a form or a message.
-pub view FormLayout(children: view()) in Shell { <main class="flow narrow">children()</main> }
+pub view FormLayout(children: view()) in Shell {
+  <main class="flow narrow">
+    children()
+    <drafts.UnsavedDrafts/>
+  </main>
+}
 
 // Takes a screen's place when its address is of a stop or a line that isn't there.
 pub view Missing(what: Str) {

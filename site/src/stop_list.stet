@@ -9,7 +9,7 @@ import ../../share/stops
 import ../../share/stops { StopName, name_key }
 import ../../src/planning { Plan, PlannedStop, StopUse }
 
-pub view StopList(edit draft: Draft<Plan>, known: [StopUse]) {
+pub view StopList(edit draft: Draft<Plan>, edit next_stop: Text, known: [StopUse]) {
   live listed = @draft.stops.filter_map(stop => stop.value())
   live color = @draft.color.value() else :slate
 
@@ -40,7 +40,7 @@ pub view StopList(edit draft: Draft<Plan>, known: [StopUse]) {
       />
     }
   </Sortable>
-  <AddStops known={known} listed={@listed} on.add={@draft.stops.push(Draft.of(value))}/>
+  <AddStops typed={edit @next_stop} known={known} listed={@listed} on.add={@draft.stops.push(Draft.of(value))}/>
 }
 
 fn use_of(stop: PlannedStop, known: [StopUse]) -> StopUse? {
@@ -84,8 +84,7 @@ view StopRow(stop: PlannedStop, use: StopUse?, is_end: Bool, on.mark: Bool, on.r
   </div>
 }
 
-view AddStops(known: [StopUse], listed: [PlannedStop], on.add: PlannedStop) {
-  var typed = ""
+view AddStops(edit typed: Text, known: [StopUse], listed: [PlannedStop], on.add: PlannedStop) {
   var problem = ""
   live suggestions = known
     .map(stop => Text(stop.name))

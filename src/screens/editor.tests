@@ -193,6 +193,7 @@ test "in either editor, a planner's work is kept until they save it or cancel" {
           tab.click("Save the line")
           expect tab.value("Next stop") == "Kumpula"
           tab.type("Next stop", "")
+          tab.press("escape")  // The suggestions would cover the buttons.
         }
       }
 
