@@ -122,3 +122,13 @@ test "an address that isn't a stop's says so" {
     expect open_tab("/stops/nowhere").is_visible("No line calls at that stop.")
   })
 }
+
+test "a visitor's search field stays inside the margin on a phone" {
+  play(() => {
+    add_test_lines()
+    tab = open_stop("Kamppi")
+    tab.resize(390, 800)
+    (field, below) = (tab.bounding_box("Another stop"), tab.bounding_box(css(".verdict")))
+    expect field.x + field.width <= below.x + below.width
+  })
+}
