@@ -1,0 +1,27 @@
+import test_tabs { css, open_tab }
+import server/scenarios
+import ../account { joined, signed_in }
+import ../main { play }
+import ../planning { add_test_lines, renaming }
+import ../reports { blocking }
+import ../saved_stops
+import ../service { line_id, stop_id }
+
+test "no passenger's screen scrolls sideways on the narrowest phone" with scenarios, test_tabs {
+  set_time_limit(2m)
+  play(() => {
+    add_test_lines()
+    (admin, stop) = (signed_in("admin"), stop_id("Kaisaniemi"))
+    admin.send(blocking("Kamppi", "Kaisaniemi"))
+    _ = admin.send(renaming("Kaisaniemi", "Kansaneläkelaitoksenpuistonkulmanpysäkki"))
+    ann = joined("ann")
+    ann.send(Server.saved_stops.set(stop, true))
+    for tab in [open_tab("/", browser: "visitor"), ann.open_tab("/")] {
+      tab.resize(320, 640)
+      for address in ["/", "/lines/{line_id("1")}", "/stops/{stop}?to={stop_id("Eira")}"] {
+        tab.visit(address)
+        expect not tab.overflows_horizontally(css("html"))
+      }
+    }
+  })
+}
