@@ -15,6 +15,9 @@ main.flow section h2 { font-size: 1.25rem }
 
 .account { margin-inline-start: auto }
 
+/* A stop's name can be one word that's wider than a phone. */
+main :is(h1, h2), .line-card, .trip, .stranded, .my-stops strong { overflow-wrap: anywhere }
+
 /* A passenger has only one place to go, and the app's name already leads there. */
 .shell > header > nav:not(:has(a + a)) { display: none }
 
@@ -39,7 +42,7 @@ main.flow section h2 { font-size: 1.25rem }
 
 .stop-option { display: flex; flex: 1; gap: 1rem; align-items: center; justify-content: space-between }
 .stop-option .line-badges { justify-content: end; font-size: 0.8rem }
-.stop-tools { flex: 0 1 26rem; flex-wrap: nowrap }
+.stop-tools { flex: 0 1 26rem; flex-wrap: nowrap; min-width: 0 }
 .stop-tools > input { flex: 1; min-width: 0 }
 .save[aria-pressed=true] svg { color: #b98900; fill: #f2c230 }
 .my-stops { display: grid; gap: 1rem; grid-template-columns: repeat(auto-fill, minmax(min(18rem, 100%), 1fr)) }
