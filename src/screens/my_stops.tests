@@ -63,3 +63,11 @@ test "a stop is saved once, for one person, and lasts through a restart" {
     expect signed_in("admin").send(Server.saved_stops.mine())?.size == 0
   })
 }
+
+test "a sign-in link that names no real stop leads to the first screen" {
+  play(() => {
+    add_test_lines()
+    tab = joined("ann").open_tab("/sign-in?stop={each("..", ".", "", "%2F", "nowhere")}")
+    expect tab.address() == "/"
+  })
+}
