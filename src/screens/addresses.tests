@@ -1,0 +1,25 @@
+import test_tabs { css }
+import server/scenarios
+import ../account { signed_in }
+import ../main { play }
+import ../planning { add_test_lines }
+import ../service { stop_id }
+
+test "every screen has something to show, whatever its address holds" with scenarios, test_tabs {
+  play(() => {
+    add_test_lines()
+    (tab, odd) = (signed_in("admin").open_tab("/"), each("", "..", "-1", "a%2Fb", "9".repeat(30)))
+    for address in [
+      "/sign-in?stop={odd}",
+      "/stops/x{odd}",
+      "/stops/{stop_id("Eira")}?to={odd}",
+      "/lines/x{odd}",
+      "/planning?tab={odd}",
+      "/planning/lines/x{odd}",
+      "/history?search={odd}&filter={odd}&sort={odd}&page={odd}&page_size={odd}",
+    ] {
+      tab.visit(address)
+      expect tab.count(css("main h1")) == 1
+    }
+  })
+}
