@@ -3,16 +3,18 @@ import calls
 import router
 import ../../share/joining { anyone_may_join }
 import ../../src/account
+import ../../src/service
 import ./layout { Field, FormLayout }
 
 // `stop` is the id of the stop that they came from, to go back to.
 view SignInScreen(stop: Text? = none) at "/sign-in" in FormLayout {
   live viewer = await Server.account.viewer()
+  live network = await Server.service.current()
 
   task leave_once_signed_in {
     run while @viewer is not none
 
-    if stop is some(id) { router.replace("/stops/{id}") } else { router.replace("/") }
+    if stop is some(id) and @network.stop_names.has(id) { router.replace("/stops/{id}") } else { router.replace("/") }
   }
 
   <title>"Sign in"</title>
