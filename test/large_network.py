@@ -44,11 +44,28 @@ def fill():
         ]
         call("planning/add_line", plan={"number": str(number), "color": "blue", "stops": stops})
 
-    line = call("service/current")["lines"][0]
+    lines = call("service/current")["lines"]
+    check_trip_is_cheap(lines)
     for _ in range(CLEARED + 1):
-        report(line, 45)
+        report(lines[0], 45)
     for opened in call("reports/open")[:CLEARED]:
         call("reports/clear", seen=opened["problem"])
+
+
+def seconds_to_draw(address):
+    started = time.monotonic()
+    request = urllib.request.Request(os.environ["URL"] + address, headers={"Accept": "text/html"})
+    urllib.request.urlopen(request, timeout=60).read()
+    return time.monotonic() - started
+
+
+# The server draws a visitor's first screen, so anyone can have it search for a trip. The two
+# screens take turns, and each one's best time counts, so that a busy machine doesn't fail this.
+def check_trip_is_cheap(lines):
+    stop = f"/stops/{lines[0]['stops'][0]['stop_id']}"
+    trip = f"{stop}?to={lines[-1]['stops'][-1]['stop_id']}"
+    plain, with_trip = zip(*[(seconds_to_draw(stop), seconds_to_draw(trip)) for _ in range(10)])
+    assert min(with_trip) < 3 * min(plain), (with_trip, plain)
 
 
 def check():
