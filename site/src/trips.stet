@@ -2,8 +2,9 @@
 import ../../share/network { Line, Network }
 import ../../share/track { is_clear }
 
-// One ride, between two positions on a line.
-pub type Leg { pub readonly line: Line, pub readonly from: Int, pub readonly to: Int }
+// One ride, between two positions on a line. A search makes one for each pair of stops that it
+// tries, so they share their line.
+pub type Leg { pub readonly line: Frozen<Line>, pub readonly from: Int, pub readonly to: Int }
   // Nobody is offered a ride that leaves a running section.
   claim any it in @line.sections { it.first <= @from <= it.last and it.first <= @to <= it.last }
 
@@ -92,9 +93,10 @@ fn legs_from(line: Line, stop_id: Str) -> List<Leg> {
 
   from = line.position_of(stop_id) else return []
   section = line.section_at(from) else return []
+  shared_line = Frozen.of(copy line)
   var legs = List<Leg>()
   for to in section.first..=section.last {
-    if to != from { legs.push(Leg { line: copy line, from, to }) }
+    if to != from { legs.push(Leg { line: shared_line, from, to }) }
   }
 
   legs
