@@ -94,7 +94,15 @@ view PlanFields(edit draft: Draft<Plan>, edit next_stop: Text, known: [StopUse])
   </div>
   <StopList draft={edit @draft} next_stop={edit @next_stop} known={known}/>
   <footer>
-    <button type="button" on.click={form.reset(); router.push("/planning")}>"Cancel"</button>
+    <button
+      type="button"
+      on.click={
+        form.reset()
+        router.push("/planning")
+      }
+    >
+      "Cancel"
+    </button>
     <button class="primary">"Save the line"</button>
   </footer>
 }

@@ -14,7 +14,11 @@ view SignInScreen(stop: Text? = none) at "/sign-in" in FormLayout {
   task leave_once_signed_in {
     run while @viewer is not none
 
-    if stop is some(id) and @network.stop_names.has(id) { router.replace("/stops/{id}") } else { router.replace("/") }
+    if stop is some(id) and @network.stop_names.has(id) {
+      router.replace("/stops/{id}")
+    } else {
+      router.replace("/")
+    }
   }
 
   <title>"Sign in"</title>

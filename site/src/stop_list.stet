@@ -40,7 +40,12 @@ pub view StopList(edit draft: Draft<Plan>, edit next_stop: Text, known: [StopUse
       />
     }
   </Sortable>
-  <AddStops typed={edit @next_stop} known={known} listed={@listed} on.add={@draft.stops.push(Draft.of(value))}/>
+  <AddStops
+    typed={edit @next_stop}
+    known={known}
+    listed={@listed}
+    on.add={@draft.stops.push(Draft.of(value))}
+  />
 }
 
 fn use_of(stop: PlannedStop, known: [StopUse]) -> StopUse? {
