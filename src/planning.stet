@@ -38,6 +38,18 @@ export query stops_in_use(user: User, db: State) -> List<StopUse> {
 fn numbers(lines: [Line]) -> Text { lines.map(line => Text(line.number)).join(", ") }
 
 export query plan(user: User, db: State, id: Text) -> Plan {
+  // What the editor starts from is saved back, so a slip here would change a line unasked.
+  claim if succeeds {
+    db.lines.row(id) is some(line)
+      and (result.number, result.color) == (line.number, line.color)
+      and result.stops.size == line.stops.size
+      and every at in 0..line.stops.size {
+        result.stops[at].stop_id == line.stops[at].stop_id
+          and result.stops[at].can_turn == line.stops[at].can_turn
+          and result.stops[at].name == db.stops.row(line.stops[at].stop_id)?.name
+      }
+  }
+
   access.permit(user.role, :plan)
   plan_of(db, saved_line(db, id))
 }
@@ -59,12 +71,19 @@ spec fn is_called(db: State, stop_id: Str, name: Str) -> Bool {
   db.stops.row(stop_id) is some(stop) and unicode.name_key(stop.name) == unicode.name_key(name)
 }
 
+spec fn keeps_stops(earlier: State, later: State) -> Bool {
+  every id: Text {
+    if earlier.stops.row(id) is some(stop) { later.stops.row(id) == stop }
+  }
+}
+
 export mutation add_line(edit db: State, edit tx: Tx, plan: Plan) -> Text {
   claim if succeeds {
     (old db).lines.row(result) is none
       and db.lines.row(result) is some(line)
       and is_as_planned(db, line, plan)
       and db.lines.differs_only_at(old db.lines, result)
+      and keeps_stops(old db, db)
   }
 
   access.permit(tx.role, :plan)
@@ -77,6 +96,7 @@ export mutation update_line(edit db: State, edit tx: Tx, id: Text, change: Edit<
       and db.lines.row(id) is some(line)
       and is_as_planned(db, line, change.over(plan_of(old db, earlier)))
       and db.lines.differs_only_at(old db.lines, id)
+      and keeps_stops(old db, db)
   }
 
   access.permit(tx.role, :plan)
@@ -94,6 +114,8 @@ export mutation delete_line(edit db: State, edit tx: Tx, id: Text, seen: Seen<Pl
     db.lines.row(id) is none and db.lines.differs_only_at(old db.lines, id)
   }
 
+  claim identical(db, State { ..old db, lines: db.lines })
+
   access.permit(tx.role, :plan)
   saved = saved_line(db, id)
   seen.check_unchanged(plan_of(db, saved))
@@ -107,6 +129,16 @@ export mutation rename_stop(
   id: Text,
   change: Edit<StopName>,
 ) -> StopName {
+  // The stop keeps its id, and so its place on every line and its reports.
+  claim if succeeds {
+    (old db).stops.row(id) is some(earlier)
+      and result == stops.tidy(change.over(earlier.name))
+      and db.stops.row(id)?.name == result
+      and db.stops.differs_only_at(old db.stops, id)
+  }
+
+  claim identical(db, State { ..old db, stops: db.stops })
+
   access.permit(tx.role, :plan)
   name = tidied(change.over(saved_stop(db, id).name))
   if find_stop(db, name) is some(other_id) and other_id != id {
@@ -150,7 +182,7 @@ fn plan_of(db: State, line: Line) -> Plan {
 
 // Also saves the stops that no line has had before.
 fn line_from(edit db: State, edit tx: Tx, plan: Plan) -> Line {
-  claim if succeeds { is_as_planned(db, result, plan) }
+  claim if succeeds { is_as_planned(db, result, plan) and keeps_stops(old db, db) }
 
   check_stops(plan.stops.map(it => with_current_name(db, it)))
   var line_stops = List<LineStop>()
@@ -220,9 +252,7 @@ fn find_stop(db: State, tidy_name: Str) -> Text? {
 
 fn find_or_add_stop(edit db: State, edit tx: Tx, name: StopName) -> Text {
   claim is_called(db, result, name)
-  claim every id: Text {
-    if (old db).stops.row(id) is some(stop) { db.stops.row(id) == stop }
-  }
+  claim keeps_stops(old db, db)
 
   if find_stop(db, name) is some(known_id) { return known_id }
   id = tx.new_id()
