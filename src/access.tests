@@ -5,7 +5,7 @@ import ../share/lines { LineNumber }
 import ./account { joined, signed_in }
 import ./main { play }
 import ./people { invited }
-import ./planning { add_test_lines, rerouting }
+import ./planning { add_test_lines, deleting, rerouting }
 import ./reports { blocking, clearing, controller, open_problems }
 import ./sample { planned }
 import ./saved_stops
@@ -55,6 +55,12 @@ test "nobody else can tell which stops a passenger has saved" with scenarios {
 
     try_writes([bo, admin, anonymous()])
     worlds.also_get([ann_id])  // Her stops are saved under it.
+
+    // The sample only loads into an empty network. It has a stop called Eira too.
+    for problem in open_problems() { _ = admin.send(clearing(problem)) }
+    for number in ["1", "2", "7", "10"] { admin.send(deleting(number)) }
+    admin.send(Server.sample.load())
+    admin.send(blocking("Eira", "Viiskulma"))  // so that there's a report to try updating
   })
 }
 
@@ -98,6 +104,11 @@ fn set_up_users(name: Str) -> Customer {
   on_duty = controller("controller-{name}")
   (planner, _) = invited("planner-{name}", :planner)
   (leaver, leaver_id) = invited("left-{name}", :controller)
+
+  // A leaver only tries the ids of the customer's records, and a passenger makes none.
+  (disabled, disabled_id) = invited("disabled-{name}", :admin)
+  admin.send(Server.people.set_disabled(disabled_id, true))
+
   number: LineNumber = if name == access_test.names[0] { "1" } else { "2" }
   _ = planner.send(Server.planning.add_line(planned(number, "*Eira, Erottaja, *Töölö")))
   _ = report_twice_and_clear_once(leaver)
@@ -111,6 +122,8 @@ fn set_up_users(name: Str) -> Customer {
     ],
     refused: [
       (signed_out, "/_calls/account/change_password"),
+      (disabled, "/_calls/people/* /_calls/planning/* /_calls/reports/* /_calls/history/*"),
+      (disabled, "/_calls/sample/* /_calls/saved_stops/set /_calls/account/change_password"),
       (on_duty, "/_calls/people/* /_calls/planning/* /_calls/sample/*"),
       (planner, "/_calls/people/* /_calls/reports/* except /_calls/reports/open"),
     ],
