@@ -107,6 +107,18 @@ test "a passenger is warned while the server is down, and hears of a closure onc
   })
 }
 
+test "a page whose connection hangs with no sign hears of a closure within 35 seconds" {
+  play(() => {
+    add_test_lines()
+    (kaisa, tab) = (controller("kaisa"), open_stop("Kaisaniemi"))
+    tab.set_network(:late_reply(10m), only: "/_calls/live")
+    kaisa.send(blocking("Meilahti", "Haaga"))  // The page's next request for news is the one held.
+    wait(each(1s, 10s, 25s))
+    kaisa.send(blocking("Kamppi", "Kaisaniemi"))
+    expect becomes_true(35s, () => tab.is_visible("No trams call here right now."))
+  })
+}
+
 // Over a dialog it's Stet that draws the warning, with a button to dismiss it.
 test "a controller who dismisses the warning over a dialog is still warned on the desk" {
   play(() => {
