@@ -34,20 +34,22 @@ Reports and lines:
 - Updating a report changes only its details, to those that were sent. Clearing one removes only that report, and says how many are left on its stretch. A controller can do either to any open report, unless it has changed since they saw it or a new estimate has passed.
 - Adding, updating and clearing leave every other report as it was. So a stretch with two reports stays closed after the first is cleared.
 - A report keeps its true author, time and stretch. It only ends by going into the history, under the name of whoever cleared it, and the history is never changed.
-- A line that's accepted is saved with the planner's number, color, stops and turning points, and no other line changes. Its stops exist, and a stop is never removed. No edit or deletion takes a blocked stretch off a line.
+- A line that's accepted is saved with the planner's number, color, stops and turning points, and no other line or saved stop changes. A stop that's sent by its id is that stop, whatever it's called by then. Its stops exist, and a stop is never removed. No edit or deletion takes a blocked stretch off a line.
+- The editor is sent a line just as it's saved. Renaming a stop changes only that stop's name.
 
 Who may do what:
 - No mutation lets anyone but a controller or an admin change a report, anyone but a planner or an admin change a line or a stop, or anyone change someone else's saved stops.
 - Only controllers, planners and admins are sent the history, or the list of who made each open report.
 - No reply to a query in src/privacy.stet depends on anyone else's saved stops, or for a passenger or a visitor, on the history. That's every query but the admins' list of accounts. The compiler also checks that only one function can open saved stops.
 
-The proofs take Stet's store and accounts on trust, and say nothing of a call that panics. The rules about changes don't cover rows that another release saved. The page's proofs are about the last network that it was sent, and stop at the values that its screens are given.
+To the proofs, a stretch is a pair of neighboring stops. They can't tell that two different pairs are the same rails (see NOTES.md). They take Stet's store and accounts on trust, and say nothing of a call that panics. The rules about changes don't cover rows that another release saved. The page's proofs are about the last network that it was sent, and stop at the values that its screens are given.
 
 ## What's only tested
 - Everything that the page draws and says from those values, including the preview's words and why a stop has no trams.
 - That a trip is found whenever there's one, and has the fewest changes and stops. That's compared with a slow model.
-- That a page which is cut off from the server says so, and catches up. A connection that dies with no sign isn't tested.
-- That a planner's valid changes are accepted, which spellings count as the same stop, renaming a stop, and the order of the lines and the reports.
+- That a page which is cut off from the server says so, and catches up. For a connection that dies with no sign, only the catching up is tested, and not the warning.
+- That a planner's valid changes are accepted, which spellings count as the same stop, and the order of the lines and the reports.
+- That the page sends what was chosen in it: the ids of a line's stops, and a stretch that's on the chosen line. That a planner's unsaved work is kept.
 - That passengers can't learn who made a report or another person's address, and that no mutation's reply gives away a secret.
 - Accounts, screens that are out of date, people acting at once, lost replies, crashes and restarts.
 
@@ -56,7 +58,7 @@ The proofs take Stet's store and accounts on trust, and say nothing of a call th
 - Only an admin sets someone else's name.
 
 ## Stet's parts
-The page uses the starter's look, data_table, sortable, combobox, dialog, toasts, tabs, menus and icons. It leaves out zoomable, since a long line scrolls and has a screen of its own; relative_time, since people compare these times with a clock; and tooltips and shortcuts, since most passengers are on a phone. The stop editor doesn't use MultiSelect, since each stop has a place in the order and a mark of its own.
+The page uses the starter's look, data_table, sortable, combobox, dialog, toasts, tabs, menus, drafts and icons. It leaves out zoomable, since a long line scrolls and has a screen of its own; relative_time, since people compare these times with a clock; and tooltips and shortcuts, since most passengers are on a phone. The stop editor doesn't use MultiSelect, since each stop has a place in the order and a mark of its own.
 
 ## Putting it online
 Stet's pages are experimental.
