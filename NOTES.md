@@ -4,12 +4,6 @@
 - **Can two lines use the same track and list different stops on it?** We assumed not. If one has A–B and another A–N–B, a report on either leaves the other running, so passengers can be offered a ride over blocked track. That happens when a line skips a stop, or a new stop has been added to only some of its lines. A controller has to report both. The alternative is for planners to map the track apart from the lines.
 - **Should names that only look alike be one stop?** They're two if they differ in an accent, a kind of hyphen or an apostrophe, and then they share no blockages. The only sign is "New stop" in the editor. The alternative is to ask before saving a name that's close to a known one.
 - **Should an admin's invitations end when they're disabled or demoted?** They last their week, so someone who is about to leave can invite themselves back as an admin. People lists such invitations, and another admin can withdraw them.
-- **Should an account's calls be limited?** They aren't. Each write is logged, so one passenger's script can add about 1 MB a second to the log, though it didn't delay a report when we tried. `calls_per_tenant_per_second` in src/routes.stet would cap that, and a planner's script too.
-- **May a page be 40 seconds behind with no warning?** It can be, if its connection dies with no sign. Less would need every page to ask the server every few seconds.
-- **Is a turning point a fact about a stop, or about a line?** We took it to be about a line, since a loop can't always be reached from every track. The planner marks it on each line that can use it.
-- **Can a blockage close one direction only?** We close both, since a tram that can't come back can't run.
-- **Are there ring lines?** We assumed not. A line has two ends, and calls at each stop once.
-- **May a planner reroute a line around a blockage?** Not while it's open. The app can't tell a detour from a stop that's added in the middle of the blocked track, so it takes the safe side. A detour can be added as a line of its own.
 
 ## Rules that must always hold
 Who may do what:
@@ -31,11 +25,12 @@ Reports and lines:
 - A report is about two stops that are neighbors on some line.
 - A report carries the name of whoever made it and the time. Those and its stretch never change.
 - A report only ends when someone clears it. It's then in the history with their name, and the history never changes.
-- A blocked stretch can't be taken off a line, by editing the line or by deleting it.
-- A line has at least two stops, calls at none twice, and has a turning point at each end.
+- A blocked stretch stays on its lines until it's cleared. It can't be taken off one by editing the line or by deleting it, so a detour has to be a line of its own.
+- A line has at least two stops, calls at none twice, and has a turning point at each end. There are no ring lines.
 - No two lines have the same number, and no two stops have the same name.
 
 ## Other rules
+- A turning point belongs to a line, and not to a stop. The planner marks it on each line that can use it.
 - Any controller may update or clear any report, since shifts change while track is closed.
 - An estimate of when the track reopens is only a forecast. Once it has passed the stretch stays closed, and is shown as taking longer than expected. A new estimate has to be in the future.
 - Lines share a stop when they give it the same name, whatever its capitals, stray spaces and unseen characters. They share a stretch when they have the same two stops next to each other.
@@ -45,6 +40,7 @@ Reports and lines:
 - A line has up to 100 stops, and a number of up to 4 digits and letters. A stop's name has up to 40 characters and no comma. A message to passengers has up to 300 characters.
 - A stop that no line calls at is hidden, but keeps its name, its address and its place among people's saved stops, in case a line comes back.
 - A trip has the fewest changes, and then the fewest stops. It never includes a walk.
-- A page that can't reach the server keeps what it last knew, under a warning that stays until it has caught up by itself. Over a dialog the warning can be dismissed, and is back once that closes. It comes within 5 seconds, or about 40 if the connection dies with no sign.
+- A page that can't reach the server keeps what it last knew, under a warning that stays until it has caught up by itself. Over a dialog the warning can be dismissed, and is back once that closes. It comes within 5 seconds, but a page whose connection dies with no sign may go unwarned for about 40.
+- An account's calls aren't limited.
 - Times are shown and entered in the device's time zone.
 - The sample can only be loaded while there are no lines.
