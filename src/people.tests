@@ -1,4 +1,5 @@
 import calls { ExportCall }
+import tasks
 import test_tabs { open_tab }
 import server/scenarios { TestClient, anonymous, checkpoint, consistently, kill, start }
 import ./account { mailed_code, signed_in }
@@ -114,5 +115,94 @@ test "an invitation belongs to whoever sent it last, even after a restart" with 
     expect_dead_link(eds_link)
     anonymous().send(accepting(fays_link))
     expect signed_in("fay").send(Server.account.viewer())?.role == role
+  })
+}
+
+type Sender = bo | cy
+type Guest = di | ed
+
+type Step =
+  | invite(Sender, Guest, Role)
+  | accept(Guest)
+  | withdraw(Guest)
+  | set_role(Sender, Role)
+  | set_disabled(Sender, Bool)
+
+data Link { sender: Sender, code: Text }
+
+// The test keeps its own list of the links that should work, and of those that have ended.
+test "whatever admins do, a link works just while its last sender has stayed an active admin" (
+  steps: [Step; 8],
+) with scenarios {
+  set_time_limit(3m)
+  play(() => {
+    for sender in Sender.all { _ = invited(sender.name, :admin) }
+    admin = signed_in("admin")
+    var open = Map<Guest, Link>(), accepted = Set<Guest>(), ended = List<Text>()
+    for sender in Sender.all {
+      guest = Guest.all[Int(sender)]
+      open[guest] = Link { sender, code: invite_by(signed_in(sender.name), guest.name, :admin) }
+    }
+
+    for step in steps {
+      match step {
+        :invite(sender, guest, role) => {
+          if accepted.has(guest) or not is_active_admin(sender) { continue }
+          if open.get(guest) is some(earlier) { ended.push(earlier.code) }
+          open[guest] = Link { sender, code: invite_by(signed_in(sender.name), guest.name, role) }
+        }
+        :accept(guest) => {
+          anonymous().send(accepting((open.swap_remove(guest) else continue).code))
+          _ = accepted.add(guest)
+        }
+        :withdraw(guest) => {
+          ended.push((open.swap_remove(guest) else continue).code)
+          admin.send(Server.people.withdraw(id_of(admin, guest.name)))
+        }
+        :set_role(who, role) => admin.send(Server.people.set_role(id_of(admin, who.name), role))
+        :set_disabled(who, is_disabled) => {
+          admin.send(Server.people.set_disabled(id_of(admin, who.name), is_disabled))
+        }
+      }
+
+      for guest, link in copy open {
+        if is_active_admin(link.sender) { continue }
+        ended.push(link.code)
+        _ = open.swap_remove(guest)
+      }
+
+      guests = Guest.all.filter(it => open.has(it) or accepted.has(it)).map(it => Text(it.name))
+      expect names_in_people() == ["Admin", "bo", "cy"] + guests
+    }
+
+    for code in ended { expect_dead_link(code) }
+    for _, link in open { anonymous().send(accepting(link.code)) }
+  })
+}
+
+fn is_active_admin(sender: Sender) -> Bool {
+  signed_in("admin")
+    .send(Server.people.list())
+    .any(it => it.name == sender.name and it.role == :admin and not it.is_disabled)
+}
+
+test "an invitation that's sent or accepted as its sender leaves is never left open"
+    with scenarios {
+  set_time_limit(2m)
+  play(() => {
+    (admin, (bo, bo_id)) = (signed_in("admin"), invited("bo", :admin))
+    calls = [
+      admin.new_call(
+        each(Server.people.set_disabled(bo_id, true), Server.people.set_role(bo_id, :planner))
+      ),
+      anonymous().new_call(accepting(invite_by(bo, "cy", :admin))),
+      bo.new_call(Server.people.invite("di", "di@example.com", :admin)),
+    ]
+
+    order: [Int; 3] = each([0, 1, 2], [1, 2, 0], [2, 0, 1])
+    statuses = simulate(only: [], () => tasks.map(order, at => (at, calls[at].send().status())))
+    expect statuses.has((0, 200))
+    expect not admin.send(Server.people.list()).any(person => person.is_invited)
+    expect names_in_people().has("cy") == statuses.has((1, 200))
   })
 }
