@@ -3,7 +3,6 @@
 ## Open questions
 - **Can two lines use the same track and list different stops on it?** We assumed not. If one has A–B and another A–N–B, a report on either leaves the other running, so passengers can be offered a ride over blocked track. That happens when a line skips a stop, or a new stop has been added to only some of its lines. A controller has to report both. The alternative is for planners to map the track apart from the lines.
 - **Should names that only look alike be one stop?** They're two if they differ in an accent, a kind of hyphen or an apostrophe, and then they share no blockages. The only sign is "New stop" in the editor. The alternative is to ask before saving a name that's close to a known one.
-- **Should an admin's invitations end when they're disabled or demoted?** They last their week, so someone who is about to leave can invite themselves back as an admin. People lists such invitations, and another admin can withdraw them.
 
 ## Rules that must always hold
 Who may do what:
@@ -12,6 +11,7 @@ Who may do what:
 - Only a planner or an admin changes a line or a stop.
 - Only controllers, planners and admins see who reported or cleared a problem, and the history.
 - Only an admin sees the accounts, invites people and gives roles. Whoever joins by themselves is a passenger.
+- No invitation can be accepted once its sender has stopped being an active admin. The exception is one from before senders were recorded.
 - Nobody else sees or changes the stops that a person has saved, not even an admin.
 
 What runs:
@@ -42,5 +42,7 @@ Reports and lines:
 - A trip has the fewest changes, and then the fewest stops. It never includes a walk.
 - A page that can't reach the server keeps what it last knew, under a warning that stays until it has caught up by itself. Over a dialog the warning can be dismissed, and is back once that closes. It comes within 5 seconds, but a page whose connection dies with no sign may go unwarned for about 40.
 - An account's calls aren't limited.
+- When an admin is disabled or given another role, each invitation that they sent and nobody has accepted is withdrawn in the same step. Its link ends, it leaves People, and its address is free. Restoring the admin brings none back. Accepted accounts stay, and so do invitations whose sender isn't known.
+- An invitation that's sent again belongs to whoever sent it last. Changing the role of someone who is invited doesn't count as sending it.
 - Times are shown and entered in the device's time zone.
 - The sample can only be loaded while there are no lines.

@@ -5,7 +5,7 @@ A tram disruption page. It turns a blocked stretch of track into the pieces of e
 - **Passengers** see every line drawn as it runs now. They pick their stop to see how far they can ride, why a stop has lost its trams, and whether other lines can still get them there. They need an account only to save their stops.
 - **Controllers** click a stretch, see what closing it would do, and report it. It reopens when its last report is cleared.
 - **Planners** list each line's stops, and mark where its trams can turn.
-- **Admins** can do both jobs, and give out the roles. Any admin can demote or disable the others.
+- **Admins** can do both jobs, and give out the roles. Any admin can demote or disable the others, which also withdraws the invitations that they have open.
 
 ## Starting it
 
@@ -51,11 +51,13 @@ To the proofs, a stretch is a pair of neighboring stops. They can't tell that tw
 - That a planner's valid changes are accepted, which spellings count as the same stop, and the order of the lines and the reports.
 - That the page sends what was chosen in it: the ids of a line's stops, and a stretch that's on the chosen line. That a planner's unsaved work is kept.
 - That passengers can't learn who made a report or another person's address, and that no mutation's reply gives away a secret.
+- That an admin who is disabled or demoted has their open invitations withdrawn, and no one else's.
 - Accounts, screens that are out of date, people acting at once, lost replies, crashes and restarts.
 
 ## What's checked on every save
 - A line has two or more different stops, can turn at both ends and has a number of its own, and stops' names differ.
 - Only an admin sets someone else's name.
+- An invitation whose sender is known is only accepted while they're an active admin.
 
 ## Stet's parts
 The page uses the starter's look, data_table, sortable, combobox, dialog, toasts, tabs, menus, drafts and icons. It leaves out zoomable, since a long line scrolls and has a screen of its own; relative_time, since people compare these times with a clock; and tooltips and shortcuts, since most passengers are on a phone. The stop editor doesn't use MultiSelect, since each stop has a place in the order and a mark of its own.

@@ -15,6 +15,9 @@ import ./roles { Role }
 pub type UserName = Text
   where not it.is_blank() and it.char_count() <= 100, "Enter a name of up to 100 characters."
 
+// An invitation that nobody has accepted. Its account and its link are kept by server/members.
+pub data OpenInvitation { sender_id: Text }
+
 pub data Stop { name: StopName }
 
 pub data StopIndexes { name: store.Index<Text> }
@@ -42,6 +45,9 @@ pub data SavedStops { stop_ids: List<Text> }
 pub type State {
   // By user id. Show these to others, and not email addresses.
   pub names: store.Table<Text, UserName> = store.Table(),
+
+  // By the id of whoever is invited. Those from before senders were recorded have no row.
+  pub invitations: store.Table<Text, OpenInvitation> = store.Table(),
 
   // A stop stays when its last line leaves it, so that its address works again if one comes back.
   pub stops: store.Table<Text, Stop, store.InMemory, StopIndexes> = store.Table(),
@@ -98,6 +104,10 @@ pub fn State.dropped_blockage(self, old_stops: [LineStop], new_stops: [LineStop]
   @closed_stretches().first_where(it => runs_over(old_stops, it) and not runs_over(new_stops, it))
 }
 
+fn is_active_admin(tx: saved_state.Tx, id: Str) -> Bool {
+  tx.members.get(id) is some(member) and member.role == Role.admin.rank() and not member.disabled
+}
+
 pub const database = saved_state.Database<State>.new()
 
 // Users sign in with an email address that they've shown is theirs. Their session is in a cookie.
@@ -118,13 +128,21 @@ pub State is saved_state.Stored {
   // This runs after every change, whichever mutation made it. If a rule is broken, nothing is
   // saved.
   fn rules(before: State, after: State, edit tx: saved_state.Tx) {
-    State { names, stops, lines, reports, history, saved_stops } = after
+    State { names, invitations, stops, lines, reports, history, saved_stops } = after
     is_admin = tx.role == Role.admin.rank()
     is_planner = is_admin or tx.role == Role.planner.rank()
     is_controller = is_admin or tx.role == Role.controller.rank()
 
     only_own_name = names.all_changes(before.names, (member_id, _, _) => member_id == tx.user_id)
     tx.guard_rule("only an admin sets someone else's name", only_own_name or is_admin)
+
+    // The row goes with the account if it's withdrawn, so one that's left was accepted.
+    senders_vouch = invitations.all_changes(before.invitations, (id, earlier, later) => {
+      if later is some(sent) { return is_admin and sent.sender_id == tx.user_id }
+      tx.members.get(id) is none or (earlier is some(sent) and is_active_admin(tx, sent.sender_id))
+    })
+
+    tx.guard_rule("an invitation needs an active admin, until it's accepted", senders_vouch)
 
     only_own_stops = saved_stops.all_changes(before.saved_stops, (user_id, _, row) => {
       user_id == tx.user_id and (row is none or row?.owner == user_id)

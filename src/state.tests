@@ -51,6 +51,30 @@ test "only an admin sets someone else's name" {
     == "only an admin sets someone else's name"
 }
 
+test "an invitation is sent by an admin, in their own name" {
+  rule = "an invitation needs an active admin, until it's accepted"
+  (hers, his) = (OpenInvitation { sender_id: "ann" }, OpenInvitation { sender_id: "bo" })
+  expect broken_rule(:admin, db => db.invitations.put("cy", hers)) == ""
+  expect broken_rule(:admin, db => db.invitations.put("cy", his)) == rule
+  expect broken_rule(:planner, db => db.invitations.put("cy", hers)) == rule
+}
+
+test "an invitation is only accepted while its sender is an active admin" {
+  (role, is_disabled) = (each(Role.admin, Role.planner), each(false, true))
+  var tx = saved_state.fake_tx("ann", Moment.epoch(), Role.passenger.rank())
+  sender_id = members.add_account(edit tx, "bo", members.no_password(), database).id
+  guest_id = members.add_account(edit tx, "cy", members.no_password(), database).id
+  members.set_role(edit tx, sender_id, role.rank(), members.allowed_by_app(), database)
+  if is_disabled {
+    members.disable(edit tx, sender_id, members.allowed_by_app(), database)
+  }
+
+  var before = State {}
+  before.invitations.insert(guest_id, OpenInvitation { sender_id })
+  saved_state.run_rules(before, State {}, edit tx)
+  expect (tx.broken_rule is none) == (role == :admin and not is_disabled)
+}
+
 test "nobody changes someone else's saved stops" {
   rule = "nobody changes someone else's saved stops"
   saved = SavedStops { stop_ids: ["a"] }
