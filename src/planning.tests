@@ -92,6 +92,34 @@ test "a name that was pasted with unseen characters is the same stop, and shares
   })
 }
 
+test "a name with another kind of hyphen is the same stop, and shares its blockages" {
+  play(() => {
+    admin = signed_in("admin")
+    _ = admin.send(Server.planning.add_line(planned("4", "*Itä-Pasila, *Eira")))
+    _ = admin.send(Server.planning.add_line(planned("5", "*Itä – Pasila, *Eira")))
+    expect what_runs() == ["4 Itä-Pasila–Eira", "5 Itä-Pasila–Eira"]
+    admin.send(blocking("Itä-Pasila", "Eira"))
+    expect what_runs() == []
+
+    expect admin.send(Server.planning.add_line(planned("6", "*Itä-Pasila, *Itä–Pasila"))) fails e
+      and e.message == "Itä–Pasila is listed twice. A line calls at each stop once."
+    expect admin.send(renaming("Eira", "Itä–Pasila")) fails e
+      and e.message.starts_with("Another stop is called Itä–Pasila.")
+
+    _ = admin.send(renaming("Itä-Pasila", "Itä–Pasila"))
+    expect saved_plan("4") == planned("4", "*Itä–Pasila, *Eira")
+  })
+}
+
+test "the kind of apostrophe doesn't tell stops apart, but an accent or a missing hyphen does" {
+  play(() => {
+    admin = signed_in("admin")
+    _ = admin.send(Server.planning.add_line(planned("4", "*King's, Sörnäinen, *Itä-Pasila")))
+    _ = admin.send(Server.planning.add_line(planned("5", "*King’s, Sornainen, *Itä Pasila")))
+    expect saved_plan("5") == planned("5", "*King's, Sornainen, *Itä Pasila")
+  })
+}
+
 fn ending_at(stop_id: Text) -> Plan {
   var plan = planned("5", "*Eira, *Töölö")
   plan.stops[1].stop_id = stop_id

@@ -46,6 +46,20 @@ test "a planner lists a new line's stops and marks its turning points" {
   })
 }
 
+test "a name that's typed with another kind of hyphen is listed as the stop that's known" {
+  play(() => {
+    admin = signed_in("admin")
+    _ = admin.send(Server.planning.add_line(planned("4", "*Itä-Pasila, *Eira")))
+    tab = admin.open_tab("/planning/new")
+    tab.type("Next stop", "Itä – Pasila")
+    tab.click("Add")
+    expect tab.texts(css(".planned-stop > div > *")) == ["Itä-Pasila", "Line 4"]
+    tab.type("Next stop", "Itä−Pasila")
+    tab.click("Add")
+    expect tab.is_visible("Itä-Pasila is already on this line.")
+  })
+}
+
 test "a planner moves one stop and removes another" {
   play(() => {
     add_test_lines()
