@@ -1,9 +1,13 @@
 // Scenes run the real main on a simulated network, disk and clock.
+import error
 import server/scenarios
 import ./account { joined }  // so that stet eval has it
 
 // Starts the server and runs a scene.
-pub fn play(scene: fn()) {
+pub fn play(scene: fn()) { play_after(() => {}, scene) }
+
+// The same, with something that runs on the server's disk before it starts.
+pub fn play_after(prepare: concurrent fn() fails error.Error | settings.Invalid, scene: fn()) {
   settings: [Str] = [
     "ADMIN_EMAIL=admin@example.com",
     "ADMIN_PASSWORD=a-password",
@@ -12,5 +16,8 @@ pub fn play(scene: fn()) {
     "SITE_URL=https://app.example",
   ]
 
-  scenarios.run(main, settings: settings, scene)
+  scenarios.run(() => {
+    prepare()
+    main()
+  }, settings: settings, scene)
 }

@@ -15,7 +15,7 @@ pub fn invited(name: Str, role: Role = :passenger) -> (TestClient, Text) {
   (signed_in(name), id_of(admin, name))
 }
 
-fn id_of(staff: TestClient, name: Str) -> Text {
+pub fn id_of(staff: TestClient, name: Str) -> Text {
   everyone = staff.send(Server.people.list())
   copy (everyone.first_where(it => it.email == "{name}@example.com") else panic("not listed")).id
 }
@@ -27,7 +27,7 @@ fn invite_by(sender: TestClient, name: Str, role: Role) -> Text {
   mailed_code(name, since)
 }
 
-fn accepting(code: Str) -> ExportCall<()> { Server.reset.set_password(code, "a-password") }
+pub fn accepting(code: Str) -> ExportCall<()> { Server.reset.set_password(code, "a-password") }
 
 fn expect_dead_link(code: Str) {
   expect anonymous().send(accepting(code)) fails e and e.code == "bad-link"

@@ -1,0 +1,125 @@
+// Scenes that start on data which an earlier release could save, and this one can't.
+import calls { Edit }
+import test_tabs { css }
+import server/members
+import server/password_reset
+import server/rules
+import server/saved_state
+import server/scenarios { Checkpoint, anonymous }
+import server/store
+import ../share/lines { LineNumber }
+import ../share/problems { Details }
+import ../share/stops { StopName }
+import ../share/track { LineStop, Stretch }
+import ./account { mailed_code, signed_in }
+import ./main { play_after }
+import ./people { accepting, id_of, invited }
+import ./planning { deleting, renaming, rerouting, saved_plan }
+import ./reports { blocking, open_problems }
+import ./sample { planned }
+import ./service { line_id, what_runs }
+import ./state { Line, Report, Stop }
+
+with scenarios, test_tabs
+
+// The earlier tables, without the rules.
+type EarlierState {
+  stops: store.Table<Text, Stop> = store.Table(),
+  lines: store.Table<Text, Line> = store.Table(),
+  reports: store.Table<Text, Report> = store.Table(),
+}
+
+EarlierState is store.Tables
+
+EarlierState is saved_state.Stored {
+  keeps_members = true
+  keeps_jobs = true
+
+  fn rules(_before: EarlierState, _after: EarlierState, edit _tx: saved_state.Tx) {}
+}
+
+const earlier = saved_state.Database<EarlierState>.new()
+
+const stop_names: List<(Text, StopName)> = [
+  ("hyphen", "Itä-Pasila"), ("dash", "Itä–Pasila"), ("eira", "Eira"), ("kallio", "Kallio"),
+]
+
+// Lines 4 and 5 each have one of the twins, and line 6 has both. Line 4 is blocked.
+fn save_earlier_data() {
+  with saved_state.Store = earlier.open(state.store_options) {
+    earlier.change(rules.no_caller(), (db, tx) => {
+      for (id, name) in stop_names { db.stops.insert(id, Stop { name }) }
+      db.lines.insert("four", line_through("4", ["hyphen", "eira"]))
+      db.lines.insert("five", line_through("5", ["dash", "eira"]))
+      db.lines.insert("six", line_through("6", ["hyphen", "kallio", "dash"]))
+      db.reports.insert("open", Report {
+        stretch: Stretch { from: "hyphen", to: "eira" },
+        details: Details { cause: :snow },
+        reporter_id: "",
+        reported_at: tx.now,
+      })
+
+      _ = password_reset.invite(edit tx, "cy@example.com", members.allowed_by_app(), earlier)
+    })
+
+    earlier.close()
+  }
+}
+
+fn line_through(number: LineNumber, stop_ids: [Str]) -> Line {
+  stops = stop_ids.map(stop_id => LineStop { stop_id, can_turn: true })
+  Line { number, color: :blue, stops }
+}
+
+fn stop_ids_on(number: Str) -> List<Text> {
+  signed_in("admin").send(Server.planning.plan(line_id(number))).stops.filter_map(it => it.stop_id)
+}
+
+test "twins that were saved stay apart, and their lines can be edited and reported on" {
+  play_after(save_earlier_data, () => {
+    expect saved_plan("4") == planned("4", "*Itä-Pasila, *Eira")
+    expect open_problems().map(it => it.stretch) == [Stretch { from: "hyphen", to: "eira" }]
+    expect what_runs() == ["5 Itä–Pasila–Eira", "6 Itä-Pasila–Itä–Pasila"]
+
+    admin = signed_in("admin")
+    for number in ["5", "6"] {
+      (plan, ids) = (saved_plan(number), stop_ids_on(number))
+      tab = admin.open_tab("/planning/lines/{line_id(number)}")
+      tab.click("teal")
+      tab.click("Save the line")
+      expect saved_plan(number) == planning.Plan { ..plan, color: :teal }
+      expect stop_ids_on(number) == ids
+    }
+
+    // A script may send only the names.
+    _ = admin.send(rerouting("6", "*Itä–Pasila, *Kallio, *Itä-Pasila"))
+    expect stop_ids_on("6") == ["dash", "kallio", "hyphen"]
+
+    admin.send(blocking("Itä–Pasila", "Eira"))
+    admin.send(blocking("Itä–Pasila", "Kallio"))
+    expect what_runs() == ["6 Kallio–Itä-Pasila"]
+  })
+}
+
+test "a planner gets the twin that they spell, and so can swap one for the other" {
+  play_after(save_earlier_data, () => {
+    (name, id): (Str, Text) = each(("Itä-Pasila", "hyphen"), ("itä–pasila", "dash"))
+    tab = signed_in("admin").open_tab("/planning/lines/five")
+    tab.click("Remove Itä–Pasila")
+    tab.type("Next stop", "{name}, Käpylä")
+    tab.click("Add")
+    tab.click("Trams can turn at Käpylä")
+    tab.click("Save the line")
+    expect stop_ids_on("5")[..2] == ["eira", id]
+  })
+}
+
+test "an invitation whose sender isn't known outlasts every admin who could have sent it" {
+  play_after(save_earlier_data, () => {
+    link = mailed_code("cy", Checkpoint {})  // It's mailed as the server starts.
+    (bo, _) = invited("bo", :admin)
+    bo.send(Server.people.set_disabled(id_of(bo, "admin"), true))
+    anonymous().send(accepting(link))
+    expect signed_in("cy").send(Server.account.viewer())?.role == :passenger
+  })
+}
