@@ -2,7 +2,6 @@
 
 ## Open questions
 - **Can two lines use the same track and list different stops on it?** We assumed not. If one has A–B and another A–N–B, a report on either leaves the other running, so passengers can be offered a ride over blocked track. That happens when a line skips a stop, or a new stop has been added to only some of its lines. A controller has to report both. The alternative is for planners to map the track apart from the lines.
-- **Should names that only look alike be one stop?** They're two if they differ in an accent, a kind of hyphen or an apostrophe, and then they share no blockages. The only sign is "New stop" in the editor. The alternative is to ask before saving a name that's close to a known one.
 
 ## Rules that must always hold
 Who may do what:
@@ -27,13 +26,16 @@ Reports and lines:
 - A report only ends when someone clears it. It's then in the history with their name, and the history never changes.
 - A blocked stretch stays on its lines until it's cleared. It can't be taken off one by editing the line or by deleting it, so a detour has to be a line of its own.
 - A line has at least two stops, calls at none twice, and has a turning point at each end. There are no ring lines.
-- No two lines have the same number, and no two stops have the same name.
+- No two lines have the same number, and no stop is given another's name.
+- Data that an earlier release saved still opens, with every line, stop and report as it was.
 
 ## Other rules
 - A turning point belongs to a line, and not to a stop. The planner marks it on each line that can use it.
 - Any controller may update or clear any report, since shifts change while track is closed.
 - An estimate of when the track reopens is only a forecast. Once it has passed the stretch stays closed, and is shown as taking longer than expected. A new estimate has to be in the future.
 - Lines share a stop when they give it the same name, whatever its capitals, stray spaces and unseen characters. They share a stretch when they have the same two stops next to each other.
+- When names are compared, every kind of hyphen, dash and minus sign counts as the same character, and spaces beside it don't count. Straight and curly apostrophes count as the same too. Accents tell names apart, and so does a space in place of a hyphen. A soft hyphen is an unseen character. A stop keeps its spelling until it's renamed.
+- Twins are stops that were saved before their names counted as the same. They stay apart, and their lines can be edited and reported on. A line may list both only if it already does. A name that fits both means one that's on a line, and then the one that's spelled as it was typed. A twin can be respelled, but not as the other is.
 - Renaming a stop renames it on every line, even one that's still being edited, and keeps its reports.
 - A line's unsaved changes stay on the planner's device until they save, cancel or discard them. A line isn't saved while a name is still in the field for the next stop.
 - A controller has to choose a stretch again if it leaves the chosen line before they report it.

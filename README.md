@@ -7,6 +7,8 @@ A tram disruption page. It turns a blocked stretch of track into the pieces of e
 - **Planners** list each line's stops, and mark where its trams can turn.
 - **Admins** can do both jobs, and give out the roles. Any admin can demote or disable the others, which also withdraws the invitations that they have open.
 
+Lines share a stop, and so its blockages, by giving it the same name. Capitals, stray spaces, unseen characters and the kind of hyphen or apostrophe make no difference. Other look-alikes are separate stops, such as "Sörnäinen" and "Sornainen", or "Itä-Pasila" and "Itä Pasila", and the only sign is "New stop" in the editor. Twins that were saved before their names counted as the same stay separate too, until a planner swaps one for the other on its lines.
+
 ## Starting it
 
     ADMIN_EMAIL=you@example.com ADMIN_PASSWORD=a-long-password stet run --watch
@@ -48,14 +50,15 @@ To the proofs, a stretch is a pair of neighboring stops. They can't tell that tw
 - Everything that the page draws and says from those values, including the preview's words and why a stop has no trams.
 - That a trip is found whenever there's one, and has the fewest changes and stops. That's compared with a slow model.
 - That a page which is cut off from the server says so, and catches up. For a connection that dies with no sign, only the catching up is tested, and not the warning.
-- That a planner's valid changes are accepted, which spellings count as the same stop, and the order of the lines and the reports.
+- That a planner's valid changes are accepted, which spellings count as the same stop, which of two twins a name means, and the order of the lines and the reports.
 - That the page sends what was chosen in it: the ids of a line's stops, and a stretch that's on the chosen line. That a planner's unsaved work is kept.
 - That passengers can't learn who made a report or another person's address, and that no mutation's reply gives away a secret.
 - That an admin who is disabled or demoted has their open invitations withdrawn, and no one else's.
+- That saved twins, and invitations whose sender isn't known, still open and work.
 - Accounts, screens that are out of date, people acting at once, lost replies, crashes and restarts.
 
 ## What's checked on every save
-- A line has two or more different stops, can turn at both ends and has a number of its own, and stops' names differ.
+- A line has two or more different stops, can turn at both ends and has a number of its own, and no stop is given another's name.
 - Only an admin sets someone else's name.
 - An invitation whose sender is known is only accepted while they're an active admin.
 

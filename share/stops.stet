@@ -21,8 +21,25 @@ pub fn tidy(name: Str) -> Text {
   visible.words().list().join(" ")
 }
 
-// Two names are the same stop's if they have the same key.
-pub fn name_key(name: Str) -> Text { unicode.name_key(tidy(name)) }
+// Two names are the same stop's if they have the same key. Saved stops that share one are twins,
+// which an earlier release told apart.
+pub fn name_key(name: Str) -> Text {
+  var key = ""
+  for c in spelling_key(tidy(name)).chars { key.push_char(plain_mark(c)) }
+  key.replace(" -", "-").replace("- ", "-")
+}
+
+// Even twins differ in this. The store wouldn't open if it were changed so that they didn't.
+pub fn spelling_key(name: Str) -> Text { unicode.name_key(name) }
+
+fn plain_mark(c: Char) -> Char {
+  match c {
+    '’' | '‘' | 'ʼ' | '＇' => '\''
+    // Unicode files these apart from its dashes.
+    '−' | '⁻' | '₋' | '˗' | '⁒' | '➖' | '⁃' | '⁓' => '-'
+    else => if unicode.category(c) == :dash_punctuation { '-' } else { c }
+  }
+}
 
 expect name_key(" TÖÖLÖN \u{a0}halli ") == name_key("Töölön halli")
 expect name_key("Sörnäinen") != name_key("Sornainen")

@@ -1,6 +1,5 @@
 // Scenes that start on data which an earlier release could save, and this one can't.
-import calls { Edit }
-import test_tabs { css }
+import test_tabs
 import server/members
 import server/password_reset
 import server/rules
@@ -111,6 +110,42 @@ test "a planner gets the twin that they spell, and so can swap one for the other
     tab.click("Trams can turn at Käpylä")
     tab.click("Save the line")
     expect stop_ids_on("5")[..2] == ["eira", id]
+  })
+}
+
+test "no other line can list both twins, and a line that has both can't list one twice" {
+  play_after(save_earlier_data, () => {
+    admin = signed_in("admin")
+    var both = admin.send(Server.planning.plan("six"))
+    both.number = "7"
+    for call in [
+      admin.new_call(Server.planning.add_line(both)),
+      admin.new_call(rerouting("5", "*Itä–Pasila, Eira, *Itä-Pasila")),
+      admin.new_call(rerouting("6", "*Itä-Pasila, Itä–Pasila, *itä–pasila")),
+    ] {
+      expect call.send().contains("is listed twice")
+    }
+  })
+}
+
+test "a twin that no line has any longer doesn't come back by its spelling" {
+  play_after(save_earlier_data, () => {
+    admin = signed_in("admin")
+    for number in ["5", "6"] { admin.send(deleting(number)) }
+    _ = admin.send(Server.planning.add_line(planned("7", "*Itä–Pasila, *Eira")))
+    expect stop_ids_on("7") == ["hyphen", "eira"] and what_runs() == []
+  })
+}
+
+test "a twin can be respelled or renamed, but not back to the name that it gave up" {
+  play_after(save_earlier_data, () => {
+    admin = signed_in("admin")
+    expect admin.send(renaming("Itä–Pasila", "Itä-Pasila")) fails e
+      and e.message.starts_with("Another stop is called")
+    _ = admin.send(renaming("Itä–Pasila", "ITÄ–PASILA"))
+    _ = admin.send(renaming("ITÄ–PASILA", "Messukeskus"))
+    expect admin.send(renaming("Messukeskus", "Itä–Pasila")) fails e
+      and e.message.starts_with("Another stop is called")
   })
 }
 

@@ -1,11 +1,10 @@
 // What a planner does: list each line's stops, and mark where its trams can turn.
 import calls { Edit, Seen }
 import fields
-import unicode
 import server/backend { Tx, User }
 import ../share/lines { Color, LineNumber, timetable_order }
 import ../share/stops
-import ../share/stops { StopName }
+import ../share/stops { StopName, name_key, spelling_key }
 import ../share/track { LineStop }
 import ./access
 import ./state { Line, State, Stop }
@@ -68,7 +67,7 @@ spec fn is_planned_stop(db: State, stop: LineStop, planned: PlannedStop) -> Bool
 }
 
 spec fn is_called(db: State, stop_id: Str, name: Str) -> Bool {
-  db.stops.row(stop_id) is some(stop) and unicode.name_key(stop.name) == unicode.name_key(name)
+  db.stops.row(stop_id) is some(stop) and name_key(stop.name) == name_key(name)
 }
 
 spec fn keeps_stops(earlier: State, later: State) -> Bool {
@@ -103,7 +102,7 @@ export mutation update_line(edit db: State, edit tx: Tx, id: Text, change: Edit<
   saved = saved_line(db, id)
   changed = change.over(plan_of(db, saved))
   check_number_is_free(db, changed.number, id)
-  line = line_from(edit db, edit tx, changed)
+  line = line_from(edit db, edit tx, changed, saved.stops)
   check_blockages_stay(db, saved.stops, line.stops)
   db.lines.put(id, line)
   plan_of(db, line)
@@ -140,8 +139,17 @@ export mutation rename_stop(
   claim identical(db, State { ..old db, stops: db.stops })
 
   access.permit(tx.role, :plan)
-  name = tidied(change.over(saved_stop(db, id).name))
-  if find_stop(db, name) is some(other_id) and other_id != id {
+  old_name = saved_stop(db, id).name
+  name = tidied(change.over(old_name))
+
+  // A twin may keep the name that it shares, in any spelling but the other's.
+  is_taken = if name_key(name) == name_key(old_name) {
+    db.stops.find(it => it.spelling, spelling_key(name)) is some((other_id, _)) and other_id != id
+  } else {
+    find_stop(db, name) is not none
+  }
+
+  if is_taken {
     fail calls.invalid(
       "Another stop is called {name}. To use that one, put it on the line instead."
     )
@@ -155,7 +163,7 @@ export mutation rename_stop(
 pub fn add(edit db: State, edit tx: Tx, plan: Plan) -> Text {
   id = tx.new_id()
   check_number_is_free(db, plan.number, id)
-  line = line_from(edit db, edit tx, plan)
+  line = line_from(edit db, edit tx, plan, [])
   db.lines.insert(id, line)
   id
 }
@@ -181,10 +189,10 @@ fn plan_of(db: State, line: Line) -> Plan {
 }
 
 // Also saves the stops that no line has had before.
-fn line_from(edit db: State, edit tx: Tx, plan: Plan) -> Line {
+fn line_from(edit db: State, edit tx: Tx, plan: Plan, old_stops: [LineStop]) -> Line {
   claim if succeeds { is_as_planned(db, result, plan) and keeps_stops(old db, db) }
 
-  check_stops(plan.stops.map(it => with_current_name(db, it)))
+  check_stops(db, plan.stops.map(it => with_current_name(db, it)), old_stops)
   var line_stops = List<LineStop>()
   for done, planned in plan.stops {
     invariant line_stops.size == done
@@ -215,17 +223,21 @@ fn check_number_is_free(db: State, number: Str, line_id: Str) {
   }
 }
 
-fn check_stops(planned: [PlannedStop]) {
+fn check_stops(db: State, planned: [PlannedStop], old_stops: [LineStop]) {
   if planned.size < 2 { fail calls.invalid("A line needs at least two stops.") }
   if planned.size > max_stops {
     fail calls.invalid("A line can have up to {max_stops} stops.")
   }
 
-  var keys = Set<Text>()
+  var ids_by_name = Map<Text, List<Text?>>()
   for stop in planned {
-    if not keys.add(stops.name_key(stop.name)) {
+    id = if stop.stop_id is none { find_stop(db, stops.tidy(stop.name)) } else { stop.stop_id }
+    edit namesakes = ids_by_name.get_or_insert(name_key(stop.name), [])
+    if not namesakes.all(other_id => are_twins_on(old_stops, id, other_id)) {
       fail calls.invalid("{stop.name} is listed twice. A line calls at each stop once.")
     }
+
+    namesakes.push(id)
   }
 
   for end in [planned[0], planned[planned.size - 1]] {
@@ -233,6 +245,11 @@ fn check_stops(planned: [PlannedStop]) {
       fail calls.invalid("The line ends at {end.name}, so mark that as a turning point.")
     }
   }
+}
+
+// A line may keep two stops of the same name if it had both, or else it could never be saved again.
+fn are_twins_on(old_stops: [LineStop], one_id: Text?, other_id: Text?) -> Bool {
+  old_stops.count(stop => stop.stop_id == one_id or stop.stop_id == other_id) == 2
 }
 
 fn check_blockages_stay(db: State, old_stops: [LineStop], new_stops: [LineStop]) {
@@ -246,8 +263,17 @@ fn tidied(name: Str) -> StopName {
   StopName.of(stops.tidy(name)) else fail calls.invalid("Every stop needs a name.")
 }
 
+// Of twins, this takes one that's still on a line, and then the one that's spelled this way.
 fn find_stop(db: State, tidy_name: Str) -> Text? {
-  db.stops.find(it => it.name, unicode.name_key(tidy_name))?.0
+  found = db.stops.all_with_key(it => it.name, name_key(tidy_name)).to_list()
+  if found.size < 2 { return found.first()?.0 }
+  lines = db.lines.all().values()
+  found.min_by(
+    ((id, stop)) => (
+      not lines.any(line => line.stops.any(it => it.stop_id == id)),
+      spelling_key(stop.name) != spelling_key(tidy_name),
+    )
+  )?.0
 }
 
 fn find_or_add_stop(edit db: State, edit tx: Tx, name: StopName) -> Text {

@@ -1,13 +1,12 @@
 // What the server saves, and the rules that it follows. Rows are held in memory, and each change is
 // synced to a log on disk before the reply is sent.
-import unicode
 import server/members
 import server/private_rows { Private }
 import server/saved_state
 import server/store
 import ../share/lines { Color, LineNumber }
 import ../share/problems { Details }
-import ../share/stops { StopName }
+import ../share/stops { StopName, name_key, spelling_key }
 import ../share/track { LineStop, Stretch, is_whole_line, runs_over }
 import ./roles { Role }
 
@@ -20,12 +19,14 @@ pub data OpenInvitation { sender_id: Text }
 
 pub data Stop { name: StopName }
 
-pub data StopIndexes { name: store.Index<Text> }
+pub data StopIndexes { name: store.Index<Text>, spelling: store.Index<Text> }
 
 pub StopIndexes is store.Indexes<Text, Stop> {
-  // A name is tidied before it's saved, and not here. Otherwise a stricter `tidy` could give two
-  // saved stops the same key, and the store wouldn't open.
-  fn add_keys(edit self, _id: Text, stop: Stop) { @name.add_unique(unicode.name_key(stop.name)) }
+  // If `name` were unique, the store wouldn't open on saved twins. `State.rules` stops new ones.
+  fn add_keys(edit self, _id: Text, stop: Stop) {
+    @name.add(name_key(stop.name))
+    @spelling.add_unique(spelling_key(stop.name))
+  }
 }
 
 pub data Line { number: LineNumber, color: Color, stops: List<LineStop> } where is_whole_line(stops)
@@ -155,6 +156,13 @@ pub State is saved_state.Stored {
       and lines.all_changes(before.lines, (_, _, _) => is_planner)
     kept_planners = tx.keeps_rule("only a planner changes a line or a stop", only_planners)
     proved require kept_planners
+
+    no_new_twins = stops.all_new_values(
+      before.stops,
+      stop => name_key(stop.name),
+      key => stops.count_by(it => it.name, key) == 1,
+    )
+    tx.guard_rule("a stop isn't given another's name", no_new_twins)
 
     only_controllers = reports.all_changes(before.reports, (_, _, _) => is_controller)
     kept_controllers = tx.keeps_rule("only a controller changes a report", only_controllers)

@@ -101,6 +101,15 @@ test "a line's stops exist, and are never removed" {
   expect broken_rule(:admin, db => db.stops.remove("a")) == "a stop is never removed"
 }
 
+test "a stop isn't given another's name" {
+  (id, name): (Str, StopName) = (each("a", "new"), each("b-c", "B – C"))
+  expect broken_rule(:planner, db => db.stops.put(id, Stop { name })) == ""
+  expect broken_rule(:planner, db => {
+    db.stops.put("b", Stop { name: "b−c" })
+    db.stops.put(id, Stop { name })
+  }) == "a stop isn't given another's name"
+}
+
 test "only a controller changes a report" {
   rule = "only a controller changes a report"
   report = report_by("ann", "b", "c")

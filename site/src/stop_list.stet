@@ -6,7 +6,7 @@ import text_search
 import extra/sortable { Sortable }
 import widgets/combobox { Combobox }
 import ../../share/stops
-import ../../share/stops { StopName, name_key }
+import ../../share/stops { StopName, name_key, spelling_key }
 import ../../src/planning { Plan, PlannedStop, StopUse }
 
 pub view StopList(edit draft: Draft<Plan>, edit next_stop: Text, known: [StopUse]) {
@@ -124,8 +124,12 @@ view AddStops(edit typed: Text, known: [StopUse], listed: [PlannedStop], on.add:
   if not @problem.is_empty() { <p role="alert" class="danger">{@problem}</p> }
 }
 
-// Reads names with commas between them. A stop that's already known keeps its own spelling.
+// Reads names with commas between them. A stop that's already known keeps its own spelling, and of
+// twins, the one that's spelled as it was typed is taken.
 fn read_stops(names: Str, known: [StopUse], listed: [PlannedStop]) -> List<PlannedStop> {
+  var known_by_key = Map<Text, List<StopUse>>()
+  for stop in known { known_by_key.get_or_insert(name_key(stop.name), []).push(stop) }
+
   var added = List<PlannedStop>(), keys = Set.of(listed.map(it => name_key(it.name)))
   for entry in names.split(',') {
     tidied = stops.tidy(entry)
@@ -133,7 +137,7 @@ fn read_stops(names: Str, known: [StopUse], listed: [PlannedStop]) -> List<Plann
     typed =
       StopName.of(tidied) else fail calls.invalid("A stop's name can have up to 40 characters.")
     key = name_key(typed)
-    use = known.first_where(it => name_key(it.name) == key)
+    use = known_by_key.get(key)?.min_by(it => spelling_key(it.name) != spelling_key(typed))
     name = use?.name else typed
     if not keys.add(key) { fail calls.invalid("{name} is already on this line.") }
     can_turn = listed.is_empty() and added.is_empty()
