@@ -1,7 +1,7 @@
 # Notes
 
 ## Open questions
-- **Can two lines use the same track and list different stops on it?** We assumed not. If one has A–B and another A–N–B, a report on either leaves the other running, so passengers can be offered a ride over blocked track. That happens when a line skips a stop, or a new stop has been added to only some of its lines. A controller has to report both. The alternative is for planners to map the track apart from the lines.
+There are none.
 
 ## Rules that must always hold
 Who may do what:
@@ -17,6 +17,7 @@ What runs:
 - A running section has a turning point at both ends, and no blockage between them.
 - Nothing is cut that could run: two turning points with clear track between them are always in one section.
 - A blocked stretch is closed to every line that uses it, in both directions.
+- A report closes only the stretch that it names, whatever the warnings say.
 - A stretch stays closed until every report on it is cleared. Clearing one report clears no other.
 - A passenger is never offered a ride over a blocked stretch.
 
@@ -38,6 +39,8 @@ Reports and lines:
 - Twins are stops that were saved before their names counted as the same. They stay apart, and their lines can be edited and reported on. A line may list both only if it already does. A name that fits both means one that's on a line, and then the one that's spelled as it was typed. A twin can be respelled, but not as the other is.
 - Renaming a stop renames it on every line, even one that's still being edited, and keeps its reports.
 - A line's unsaved changes stay on the planner's device until they save, cancel or discard them. A line isn't saved while a name is still in the field for the next stop.
+- Two routes may share rails when one line has two stops as neighbors, and another calls at both, in either order, with one to three stops between. When a stretch of one is chosen in the report dialog, and no stretch of the other is blocked, the dialog names the other's lines and stretches, and says to report that too if it's the same track. Each such route has a warning of its own, and none refuses anything.
+- That warning also stands under a stretch's reports on the control desk, just while no stretch of the other route is blocked, and goes by the lines as they are now. Planners see it there too, and passengers never do.
 - A controller has to choose a stretch again if it leaves the chosen line before they report it.
 - A line has up to 100 stops, and a number of up to 4 digits and letters. A stop's name has up to 40 characters and no comma. A message to passengers has up to 300 characters.
 - A stop that no line calls at is hidden, but keeps its name, its address and its place among people's saved stops, in case a line comes back.

@@ -7,6 +7,8 @@ A tram disruption page. It turns a blocked stretch of track into the pieces of e
 - **Planners** list each line's stops, and mark where its trams can turn.
 - **Admins** can do both jobs, and give out the roles. Any admin can demote or disable the others, which also withdraws the invitations that they have open.
 
+A report closes only the stretch that it names, since lists of stops can't say whether two lines use the same rails. If one line has two stops as neighbors, and another has one to three stops between them, the controller is warned to report both. That rule misses other shapes, such as four stops between, or two lines that each have a different stop between. So **planners should list the same stops on lines that share rails.**
+
 Lines share a stop, and so its blockages, by giving it the same name. Capitals, stray spaces, unseen characters and the kind of hyphen or apostrophe make no difference. Other look-alikes are separate stops, such as "Sörnäinen" and "Sornainen", or "Itä-Pasila" and "Itä Pasila", and the only sign is "New stop" in the editor. Twins that were saved before their names counted as the same stay separate too, until a planner swaps one for the other on its lines.
 
 ## Starting it
@@ -18,7 +20,7 @@ Open http://127.0.0.1:8081 and sign in. Under Planning, add a line or load the s
     stet prove --thorough
     stet test --thorough --scripts
 
-NOTES.md has the rules and the open questions. To read the code, start with share/track.stet, which cuts a line, and src/state.stet, which has the saved data and its rules. The page is in site/src/, and the tests that drive it are in src/screens/.
+NOTES.md has the rules. To read the code, start with share/track.stet, which cuts a line, and src/state.stet, which has the saved data and its rules. The page is in site/src/, and the tests that drive it are in src/screens/.
 
 ## What's proved
 What runs:
@@ -44,11 +46,12 @@ Who may do what:
 - Only controllers, planners and admins are sent the history, or the list of who made each open report.
 - No reply to a query in src/privacy.stet depends on anyone else's saved stops, or for a passenger or a visitor, on the history. That's every query but the admins' list of accounts. The compiler also checks that only one function can open saved stops.
 
-To the proofs, a stretch is a pair of neighboring stops. They can't tell that two different pairs are the same rails (see NOTES.md). They take Stet's store and accounts on trust, and say nothing of a call that panics. The rules about changes don't cover rows that another release saved. The page's proofs are about the last network that it was sent, and stop at the values that its screens are given.
+To the proofs, a stretch is a pair of neighboring stops. They can't tell that two different pairs are the same rails. They take Stet's store and accounts on trust, and say nothing of a call that panics. The rules about changes don't cover rows that another release saved. The page's proofs are about the last network that it was sent, and stop at the values that its screens are given.
 
 ## What's only tested
 - Everything that the page draws and says from those values, including the preview's words and why a stop has no trams.
 - That a trip is found whenever there's one, and has the fewest changes and stops. That's compared with a slow model.
+- That a controller is warned of just the routes that may share rails. That's compared with a slow model too.
 - That a page which is cut off from the server says so, and catches up. For a connection that dies with no sign, only the catching up is tested, and not the warning.
 - That a planner's valid changes are accepted, which spellings count as the same stop, which of two twins a name means, and the order of the lines and the reports.
 - That the page sends what was chosen in it: the ids of a line's stops, and a stretch that's on the chosen line. That a planner's unsaved work is kept.

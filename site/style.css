@@ -79,7 +79,7 @@ main :is(h1, h2), .line-card, .trip, .stranded, .my-stops strong { overflow-wrap
 .closure > header { display: flex; flex-wrap: wrap; gap: 0.5rem; align-items: center }
 .closure > header > svg { color: var(--blocked) }
 .closure h3 { flex: 1; overflow-wrap: anywhere; min-width: 10rem }
-.closure > :nth-child(n + 3) { padding-top: 0.75rem; border-top: 1px solid var(--border) }
+.closure > :nth-child(n + 3):not(.shared-rails) { padding-top: 0.75rem; border-top: 1px solid var(--border) }
 .problem { display: grid; gap: 0.125rem; overflow-wrap: anywhere }
 .problem small { color: var(--muted-foreground) }
 .stranded { display: flex; flex-wrap: wrap; gap: 0.25rem 1rem }
@@ -92,6 +92,7 @@ main :is(h1, h2), .line-card, .trip, .stranded, .my-stops strong { overflow-wrap
   background: color-mix(in srgb, var(--blocked) 25%, transparent);
   box-shadow: inset 0 0 0 2px var(--blocked);
 }
+.shared-rails { overflow-wrap: anywhere }
 .report-dialog { width: 40rem }
 .field-pair { display: grid; gap: 0.75rem 1rem; align-items: end; grid-template-columns: repeat(auto-fit, minmax(min(15rem, 100%), 1fr)) }
 .estimates { --gap: 0.375rem }

@@ -11,7 +11,8 @@ import ../../src/service
 import ./layout { Shell }
 import ./line_parts { LineHeader }
 import ./problem_parts { ClosureCard, ProblemText }
-import ./report_forms { Place, ReportDialog, UpdateDialog }
+import ./rails
+import ./report_forms { Place, ReportDialog, SharedRails, UpdateDialog }
 import ./strip { Legend, Strip }
 
 view ControlScreen() at "/control" in Shell {
@@ -89,6 +90,8 @@ view DeskLine(network: Network, line: Line, may_control: Bool, on.pick: Stretch)
 }
 
 view OpenReports(network: Network, open: [OpenReport], may_control: Bool) {
+  live warnings = rails.warnings(network)
+
   <div class="closures" tabindex="-1">
     if open.is_empty() { <p class="empty">"All track is clear."</p> }
     for stretch in network.closed_stretches() key stretch.in_id_order() {
@@ -97,6 +100,7 @@ view OpenReports(network: Network, open: [OpenReport], may_control: Bool) {
         for report in here key report.problem.id {
           <ReportRow network={network} report={report} may_control={may_control}/>
         }
+        <SharedRails network={network} routes={@warnings.at(stretch)}/>
       </ClosureCard>
     }
   </div>

@@ -1,6 +1,7 @@
 // The dialogs in which a controller reports a problem and updates it.
 import calls
 import editing { Draft }
+import icons { Icon }
 import locale
 import widgets/dialog { AlertDialog }
 import widgets/toasts
@@ -9,6 +10,8 @@ import ../../share/problems { Cause, Details, Problem }
 import ../../share/track { Stretch }
 import ../../src/reports
 import ./line_parts { LineBadge, running_text }
+import ./rails
+import ./rails { Route }
 
 // Where a new report is, as far as that has been chosen.
 pub data Place { line_id: Text = "", stretch: Stretch? = none }
@@ -29,6 +32,7 @@ fn Place.stretch_on_line(self, network: Network) -> Stretch? {
 pub view ReportDialog(network: Network, start: Place, on.close) {
   var place = start
   live chosen = @place.stretch_on_line(network)
+  live warnings = rails.warnings(network)
   var draft = Draft.of(Details { cause: :parked_car })
 
   <AlertDialog class="report-dialog" aria-label="Report a blockage" on.close={on.close()}>
@@ -44,7 +48,10 @@ pub view ReportDialog(network: Network, start: Place, on.close) {
     >
       <h2>"Report a blockage"</h2>
       <PlaceFields network={network} place={edit @place}/>
-      if @chosen is some(stretch) { <Impact network={network} stretch={stretch}/> }
+      if @chosen is some(stretch) {
+        <Impact network={network} stretch={stretch}/>
+        <SharedRails network={network} routes={@warnings.at(stretch)} role="alert"/>
+      }
       <DetailFields draft={edit @draft}/>
       <footer>
         <button type="button" on.click={on.close()}>"Cancel"</button>
@@ -132,6 +139,24 @@ view Impact(network: Network, stretch: Stretch) {
       }
     }
   </div>
+}
+
+// Warns of the routes that go on running, though they may be on the blocked track.
+pub view SharedRails(network: Network, routes: List<Route>, ...div) {
+  if not routes.is_empty() {
+    <div class="alert warning shared-rails" ...>
+      <Icon name={icons.triangle_alert}/>
+      <div>
+        for i, route in routes key i { <p>{shared_rails_text(network, route)}</p> }
+      </div>
+    </div>
+  }
+}
+
+fn shared_rails_text(network: Network, route: Route) -> Text {
+  noun = if route.line_numbers.size == 1 { "Line" } else { "Lines" }
+  stretches = locale.list(route.stretches.map(stretch => network.stretch_name(stretch)))
+  "{noun} {locale.list(route.line_numbers)} may use the same rails, on {stretches}. If it's the same track, report that too."
 }
 
 table Estimate | label: Str | length: Duration {

@@ -1,5 +1,5 @@
 import test_tabs { BrowserTab, css, open_tab }
-import server/scenarios { becomes_true, wait }
+import server/scenarios { anonymous, becomes_true, wait }
 import ../account { joined, signed_in }
 import ../main { play }
 import ../planning { rerouting }
@@ -20,9 +20,9 @@ fn warning(lines: Str, stretches: Str) -> Text {
   "{lines} may use the same rails, on {stretches}. If it's the same track, report that too."
 }
 
-fn in_dialog(tab: BrowserTab) -> List<Text> { tab.texts(css("dialog .shared-rails")) }
+fn in_dialog(tab: BrowserTab) -> List<Text> { tab.texts(css("dialog .shared-rails p")) }
 
-fn on_desk(tab: BrowserTab) -> List<Text> { tab.texts(css(".closure .shared-rails")) }
+fn on_desk(tab: BrowserTab) -> List<Text> { tab.texts(css(".closure .shared-rails p")) }
 
 test "a controller is warned of a line that skips a stop, just until it's reported too" {
   play(() => {
@@ -86,6 +86,23 @@ test "passengers aren't shown the warning" {
       for address in ["/", "/lines/{line_id("1")}", "/stops/{stop_id("Eira")}"] {
         tab.visit(address)
         expect tab.screen().contains("Parked car") and not tab.screen().contains("same rails")
+      }
+    }
+  })
+}
+
+test "no stretch of the sample has a warning" {
+  set_time_limit(2m)
+  play(() => {
+    admin = signed_in("admin")
+    admin.send(Server.sample.load())
+    (network, tab) = (anonymous().send(Server.service.current()), admin.open_tab("/control"))
+    tab.click("Report a blockage")
+    for line in network.lines {
+      tab.type("Line", "{line.number} {network.section_name(line, line.whole())}")
+      for stretch in line.stretches() {
+        tab.type("Stretch", network.stretch_name(stretch))
+        expect tab.is_visible("With this stretch closed") and in_dialog(tab) == []
       }
     }
   })
