@@ -49,5 +49,6 @@ Reports and lines:
 - An account's calls aren't limited.
 - When an admin is disabled or given another role, each invitation that they sent and nobody has accepted is withdrawn in the same step. Its link ends, it leaves People, and its address is free. Restoring the admin brings none back. Accepted accounts stay, and so do invitations whose sender isn't known.
 - An invitation that's sent again belongs to whoever sent it last. Changing the role of someone who is invited doesn't count as sending it.
+- The board's banner looks like a warning whenever a line is disrupted, and is green otherwise.
 - Times are shown and entered in the device's time zone.
 - The sample can only be loaded while there are no lines.

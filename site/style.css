@@ -36,6 +36,9 @@ main :is(h1, h2), .line-card, .trip, .stranded, .my-stops strong { overflow-wrap
 .hero > p { margin-top: 0.4rem; color: #d7efe3 }
 .hero h1 { color: #fff; font-size: clamp(1.5rem, 4vw, 2.4rem); line-height: 1.15 }
 .hero input { width: 100%; margin-top: 1.25rem; max-width: 30rem; height: 3rem; background: var(--background); font-size: 1.1rem }
+.hero.disrupted { border-color: #8a4500; background: #ffab40 }
+.hero.disrupted > :is(h1, p, svg) { color: #2b1600 }
+.hero.disrupted > svg { bottom: 1rem }
 @media (max-width: 60rem) { .hero > svg { display: none } }
 
 /* A stop */

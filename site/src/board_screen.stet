@@ -15,11 +15,12 @@ view BoardScreen() at "/" in Shell {
   live network = await Server.service.current()
   live saved_ids = await Server.saved_stops.mine()
   live closed = @network.closed_stretches()
+  live disrupted = @network.lines.count(line => line.status() != :normal)
 
   <main class="flow">
-    <div class="hero">
-      <h1>{headline(@network)}</h1>
-      <Icon name={icons.tram_front}/>
+    <div class="hero" class.disrupted={@disrupted > 0}>
+      <h1>{headline(@disrupted, @network.lines.size)}</h1>
+      <Icon name={if @disrupted > 0 { icons.triangle_alert } else { icons.tram_front }}/>
       if not @network.lines.is_empty() {
         <p>"Pick your stop to see how far you can ride."</p>
         <StopSearch
@@ -53,9 +54,7 @@ view BoardScreen() at "/" in Shell {
   </main>
 }
 
-fn headline(network: Network) -> Text {
-  total = network.lines.size
-  disrupted = network.lines.count(line => line.status() != :normal)
+fn headline(disrupted: Int, total: Int) -> Text {
   match disrupted {
     0 if total == 0 => "What still runs"
     0 => "All trams are running normally"

@@ -1,8 +1,10 @@
 import test_tabs { BrowserTab, css, open_blank_tab, open_tab }
 import server/scenarios { becomes_true, wait }
+import ../account { signed_in }
 import ../main { play }
 import ../planning { add_test_lines }
 import ../reports { blocking, clearing, controller, open_problems }
+import ../sample
 
 with scenarios, test_tabs
 
@@ -62,12 +64,30 @@ test "the board draws what remains of each line, and follows the controllers" {
   })
 }
 
+test "the banner looks like a warning just while a line is disrupted" {
+  play(() => {
+    admin = signed_in("admin")
+    admin.send(Server.sample.load())
+    tab = open_tab("/")
+    expect has(tab, ".hero:not(.disrupted)")
+
+    admin.send(blocking("Erottaja", "Ylioppilastalo"))
+    expect becomes_true(2s, () => tab.is_visible("3 of 8 lines are disrupted"))
+    expect has(tab, ".hero.disrupted")
+
+    _ = admin.send(clearing(open_problems()[0]))
+    expect becomes_true(2s, () => tab.is_visible("All trams are running normally"))
+    expect has(tab, ".hero:not(.disrupted)")
+  })
+}
+
 test "a line that can't run at all says so, and comes before those that are running normally" {
   play(() => {
     add_test_lines()
     controller("kaisa").send(blocking("Meilahti", "Haaga"))
     tab = open_tab("/")
     expect tab.is_visible("1 of 3 lines is disrupted") and drawing(tab, "10") == "t-.xt"
+    expect has(tab, ".hero.disrupted")
     expect tab.texts(css(".line-header .line-badge")) == ["10", "1", "2"]
     expect tab.texts(css(".line-header .badge"))
       == ["Not running", "Running normally", "Running normally"]
