@@ -33,8 +33,8 @@ fn expect_dead_link(code: Str) {
   expect anonymous().send(accepting(code)) fails e and e.code == "bad-link"
 }
 
-fn names_in_people() -> List<Text> {
-  signed_in("admin").send(Server.people.list()).map(person => person.name).sorted()
+fn names_in_people(admin: TestClient) -> List<Text> {
+  admin.send(Server.people.list()).map(person => person.name).sorted()
 }
 
 test "an admin invites a controller, makes them a planner, and disables them"
@@ -88,7 +88,7 @@ test "disabling an admin withdraws the invitations that nobody has accepted, for
     anonymous().send(accepting(invite_by(bo, "di", :controller)))
     admin.send(Server.people.set_disabled(bo_id, true))
     expect_dead_link(link)
-    expect names_in_people() == ["Admin", "bo", "di"]
+    expect names_in_people(admin) == ["Admin", "bo", "di"]
     expect signed_in("di").send(Server.account.viewer())?.role == :controller
 
     since = checkpoint()
@@ -147,7 +147,7 @@ test "whatever admins do, a link works just while its last sender has stayed an 
     for step in steps {
       match step {
         :invite(sender, guest, role) => {
-          if accepted.has(guest) or not is_active_admin(sender) { continue }
+          if accepted.has(guest) or not is_active_admin(admin, sender) { continue }
           if open.get(guest) is some(earlier) { ended.push(earlier.code) }
           open[guest] = Link { sender, code: invite_by(signed_in(sender.name), guest.name, role) }
         }
@@ -166,13 +166,13 @@ test "whatever admins do, a link works just while its last sender has stayed an 
       }
 
       for guest, link in copy open {
-        if is_active_admin(link.sender) { continue }
+        if is_active_admin(admin, link.sender) { continue }
         ended.push(link.code)
         _ = open.swap_remove(guest)
       }
 
       guests = Guest.all.filter(it => open.has(it) or accepted.has(it)).map(it => Text(it.name))
-      expect names_in_people() == ["Admin", "bo", "cy"] + guests
+      expect names_in_people(admin) == ["Admin", "bo", "cy"] + guests
     }
 
     for code in ended { expect_dead_link(code) }
@@ -180,9 +180,8 @@ test "whatever admins do, a link works just while its last sender has stayed an 
   })
 }
 
-fn is_active_admin(sender: Sender) -> Bool {
-  signed_in("admin")
-    .send(Server.people.list())
+fn is_active_admin(admin: TestClient, sender: Sender) -> Bool {
+  admin.send(Server.people.list())
     .any(it => it.name == sender.name and it.role == :admin and not it.is_disabled)
 }
 
@@ -203,6 +202,6 @@ test "an invitation that's sent or accepted as its sender leaves is never left o
     statuses = simulate(only: [], () => tasks.map(order, at => (at, calls[at].send().status())))
     expect statuses.has((0, 200))
     expect not admin.send(Server.people.list()).any(person => person.is_invited)
-    expect names_in_people().has("cy") == statuses.has((1, 200))
+    expect names_in_people(admin).has("cy") == statuses.has((1, 200))
   })
 }
