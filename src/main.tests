@@ -4,7 +4,9 @@ import server/scenarios
 import ./account { joined }  // so that stet eval has it
 
 // Starts the server and runs a scene.
-pub fn play(scene: fn()) { play_after(() => {}, scene) }
+pub fn play(scene: fn()) {
+  play_after(() => {}, scene)
+}
 
 // The same, with something that runs on the server's disk before it starts.
 pub fn play_after(prepare: concurrent fn() fails error.Error | settings.Invalid, scene: fn()) {

@@ -128,7 +128,9 @@ view AddStops(edit typed: Text, known: [StopUse], listed: [PlannedStop], on.add:
 // twins, the one that's spelled as it was typed is taken.
 fn read_stops(names: Str, known: [StopUse], listed: [PlannedStop]) -> List<PlannedStop> {
   var known_by_key = Map<Text, List<StopUse>>()
-  for stop in known { known_by_key.get_or_insert(name_key(stop.name), []).push(stop) }
+  for stop in known {
+    known_by_key.get_or_insert(name_key(stop.name), []).push(stop)
+  }
 
   var added = List<PlannedStop>(), keys = Set.of(listed.map(it => name_key(it.name)))
   for entry in names.split(',') {
