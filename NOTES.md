@@ -5,10 +5,10 @@ There are none.
 
 ## Rules that must always hold
 Who may do what:
-- Anyone, signed in or not, sees the lines, what runs on them, and the cause, message and times of each open problem.
-- Only a controller or an admin reports a problem, updates it or clears it.
+- Anyone, signed in or not, sees the lines, what runs on them, and the cause, message and times of each open or announced problem, now or as a forecast.
+- Only a controller or an admin reports or announces a problem, or updates, moves, starts, cancels or clears it.
 - Only a planner or an admin changes a line or a stop.
-- Only controllers, planners and admins see who reported or cleared a problem, and the history.
+- Only controllers, planners and admins see who reported, announced, cleared or cancelled a problem, and the history.
 - Only an admin sees the accounts, invites people and gives roles. Whoever joins by themselves is a passenger.
 - No invitation can be accepted once its sender has stopped being an active admin. The exception is one from before senders were recorded.
 - Nobody else sees or changes the stops that a person has saved, not even an admin.
@@ -17,18 +17,20 @@ What runs:
 - A running section has a turning point at both ends, and no blockage between them.
 - Nothing is cut that could run: two turning points with clear track between them are always in one section.
 - A blocked stretch is closed to every line that uses it, in both directions.
-- A report closes only the stretch that it names, whatever the warnings say.
-- A stretch stays closed until every report on it is cleared. Clearing one report clears no other.
+- A report closes only the stretches that it names, whatever the warnings say.
+- An announced closure closes nothing before its start. From its start, each stretch that wasn't cancelled stays closed until someone clears it, whatever the estimate, and even if the server was down then.
+- A stretch stays closed until it's cleared from every report on it that has begun. Clearing or cancelling some stretches changes no other stretch and no other report.
 - A passenger is never offered a ride over a blocked stretch.
 
 Reports and lines:
-- A report is about two stops that are neighbors on some line.
-- A report carries the name of whoever made it and the time. Those and its stretch never change.
-- A report only ends when someone clears it. It's then in the history with their name, and the history never changes.
-- A blocked stretch stays on its lines until it's cleared. It can't be taken off one by editing the line or by deleting it, so a detour has to be a line of its own.
+- A report names one or more stretches, each once. Each is two stops that are neighbors on some line, or the whole report is refused.
+- A report carries the name of whoever made it and the time. Those never change, and no stretch is added to it.
+- A start is set in the future, at most 365 days ahead, and before the estimate. Once a report has begun, its start never changes and it can't be cancelled.
+- A stretch only leaves a report when someone clears or cancels it, and the report ends with its last one. Each clearing or cancelling is one entry in the history, with its stretches and that person's name, and the history never changes.
+- A blocked or announced stretch stays on its lines until it's cleared or cancelled. It can't be taken off one by editing the line or by deleting it, so a detour has to be a line of its own.
 - A line has at least two stops, calls at none twice, and has a turning point at each end. There are no ring lines.
 - No two lines have the same number, and no stop is given another's name.
-- Data that an earlier release saved still opens, with every line, stop and report as it was.
+- Data that an earlier release saved still opens, with every line, stop, report and entry of the history as it was.
 
 ## Other rules
 - A turning point belongs to a line, and not to a stop. The planner marks it on each line that can use it.
@@ -39,9 +41,16 @@ Reports and lines:
 - Twins are stops that were saved before their names counted as the same. They stay apart, and their lines can be edited and reported on. A line may list both only if it already does. A name that fits both means one that's on a line, and then the one that's spelled as it was typed. A twin can be respelled, but not as the other is.
 - Renaming a stop renames it on every line, even one that's still being edited, and keeps its reports.
 - A line's unsaved changes stay on the planner's device until they save, cancel or discard them. A line isn't saved while a name is still in the field for the next stop.
-- Two routes may share rails when one line has two stops as neighbors, and another calls at both, in either order, with one to three stops between. When a stretch of one is chosen in the report dialog, and no stretch of the other is blocked, the dialog names the other's lines and stretches, and says to report that too if it's the same track. Each such route has a warning of its own, and none refuses anything.
-- That warning also stands under a stretch's reports on the control desk, just while no stretch of the other route is blocked, and goes by the lines as they are now. Planners see it there too, and passengers never do.
-- A controller has to choose a stretch again if it leaves the chosen line before they report it.
+- Two routes may share rails when one line has two stops as neighbors, and another calls at both, in either order, with one to three stops between. When a stretch of one is chosen in the report dialog, and no stretch of the other is blocked or chosen, the dialog names the other's lines and stretches, and says to report that too if it's the same track. Each such route has a warning of its own, and none refuses anything.
+- That warning also stands under a report on the control desk, just while no stretch of the other route is blocked, and goes by the lines as they are now. Planners see it there too, and passengers never do.
+- An announced closure's preview and warnings go by the forecast for its start.
+- A controller has to drop a stretch or choose it again if it leaves the line that it was chosen on before they report it. Nothing is reported until they have.
+- A screen lists a report once, with all of its stretches and lines. Reports on just the same stretches share a card. A line's screen has a report at the first of its stretches on that line.
+- After a clearing, the controller is told which of those stretches stay closed under other reports. One that hasn't begun doesn't count.
+- A closure begins at the very moment of its start, by the server's clock. The 365 days are of 24 hours, and count from when the start is set or moved. A start can't be removed, but the closure can be started now.
+- "Coming up" lists the announced closures, soonest first, on the board, the desk, and the screens of their lines and of all those lines' stops. In a forecast it lists those that start after that time.
+- "Since" and the history's length count from a report's start. The history's "Reported" is when it was announced, and a cancelling has no length.
+- A forecast can be for any time in the future. Its times always have their date. Once its time has passed, its address shows what runs now, and says so.
 - A line has up to 100 stops, and a number of up to 4 digits and letters. A stop's name has up to 40 characters and no comma. A message to passengers has up to 300 characters.
 - A stop that no line calls at is hidden, but keeps its name, its address and its place among people's saved stops, in case a line comes back.
 - A trip has the fewest changes, and then the fewest stops. It never includes a walk.
