@@ -3,7 +3,7 @@ import ./lines { Color }
 import ./problems { Problem }
 import ./track {
   LineStop, Section, Stretch, can_run, is_clear, is_cut_right, is_whole_line, running_sections,
-  runs_over,
+  runs_over, has_no_repeats, without_repeats,
 }
 
 pub data Line {
@@ -20,8 +20,8 @@ pub data Network {
   problems: List<Problem>,  // the open ones, oldest first
 }
 
-// The stretch of each open problem.
-pub spec fn Network.reported(self) -> [Stretch] { @problems.map(problem => problem.stretch) }
+// The stretches of each open problem.
+pub spec fn Network.reported(self) -> [Stretch] { @problems.flat_map(problem => problem.stretches) }
 
 // The server proves this of each network that it sends, and the page's proofs go on from there.
 pub spec fn Network.is_cut_right(self) -> Bool {
@@ -103,6 +103,10 @@ pub fn Line.stretches(self) -> List<Stretch> {
   List.filled_by(@stops.size - 1, position => @stretch_after(position))
 }
 
+pub fn Line.runs_over_any(self, stretches: [Stretch]) -> Bool {
+  stretches.any(stretch => runs_over(@stops, stretch))
+}
+
 // `unused` track is clear, but the line's trams can't reach it or can't turn beyond it.
 pub type Track = running | blocked | unused
 
@@ -130,8 +134,9 @@ pub proof fn Network.shows_line_truly(self, line: Line) {
   claim (line.status() == :suspended) == not any at: Int { @can_ride(line, at, at) }
 }
 
-pub fn Network.lines_over(self, stretch: Stretch) -> List<Line> {
-  @lines.filter(line => runs_over(line.stops, stretch))
+// The lines that run over any of these stretches.
+pub fn Network.lines_over(self, stretches: [Stretch]) -> List<Line> {
+  @lines.filter(line => line.runs_over_any(stretches))
 }
 
 // ## Stops
@@ -171,39 +176,29 @@ pub fn Network.stops_without_trams(self) -> List<Text> {
 // ## Problems
 
 pub fn Network.problems_at(self, stretch: Stretch) -> List<Problem> {
-  @problems.filter(problem => problem.stretch.joins(stretch.from, stretch.to))
+  @problems.filter(problem => stretch.is_among(problem.stretches))
 }
 
 // Each closed stretch once, however many reports it has. The one that closed first comes first.
 pub fn Network.closed_stretches(self) -> List<Stretch> {
   claim every stretch in result { @reported().has(stretch) }
-  claim every problem in @problems {
-    any stretch in result { stretch.joins(problem.stretch.from, problem.stretch.to) }
-  }
+  claim every stretch in @reported() { stretch.is_among(result) }
+  claim has_no_repeats(result)
 
-  claim every i in 0..result.size {
-    every j in 0..i { not result[j].joins(result[i].from, result[i].to) }
-  }
-
-  var closed = List<Stretch>()
-  for Problem { stretch, .. } in @problems {
-    if not closed.any(other => other.joins(stretch.from, stretch.to)) { closed.push(stretch) }
-  }
-
-  closed
+  without_repeats(@problems.flat_map(problem => problem.stretches))
 }
 
-// The network with its lines cut as they would be if this stretch were closed too.
-pub fn Network.if_closed(self, stretch: Stretch) -> Network {
+// The network with its lines cut as they would be if these stretches were closed too.
+pub fn Network.if_closed(self, stretches: [Stretch]) -> Network {
   claim identical(result, Network { ..self, lines: result.lines })
   claim result.lines.size == @lines.size
   claim every i in 0..@lines.size {
     sections = result.lines[i].sections
     result.lines[i] == Line { ..@lines[i], sections }
-      and is_cut_right(@lines[i].stops, @reported() + [stretch], sections)
+      and is_cut_right(@lines[i].stops, @reported() + stretches, sections)
   }
 
-  closed = @closed_stretches() + [stretch]
+  closed = @closed_stretches() + stretches
   lines = @lines.map(line => Line { ..line, sections: running_sections(line.stops, closed) })
   Network { ..self, lines }
 }

@@ -1,4 +1,4 @@
-// What a controller says about a blocked stretch. All of it is public.
+// What a controller says about blocked track. All of it is public.
 import ./track { Stretch }
 
 pub table Cause | label: Str {
@@ -19,4 +19,4 @@ pub type Message = Text where it.char_count() <= 300, "Keep the message to 300 c
 // The part of a report that can be updated. `expected_until` is only a forecast, and opens nothing.
 pub data Details { cause: Cause, message: Message = "", expected_until: Moment? = none }
 
-pub data Problem { key id: Text, stretch: Stretch, details: Details, reported_at: Moment }
+pub data Problem { key id: Text, stretches: List<Stretch>, details: Details, reported_at: Moment }

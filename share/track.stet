@@ -26,6 +26,33 @@ pub fn Stretch.in_id_order(self) -> (Text, Text) {
   if @from <= @to { (@from, @to) } else { (@to, @from) }
 }
 
+// Whether the stretch is one of these, in either direction.
+pub fn Stretch.is_among(self, stretches: [Stretch]) -> Bool {
+  claim result == any other in stretches { other.joins(@from, @to) }
+
+  stretches.any(other => other.joins(@from, @to))
+}
+
+pub spec fn has_no_repeats(stretches: [Stretch]) -> Bool {
+  every i in 0..stretches.size {
+    every j in 0..i { not stretches[j].joins(stretches[i].from, stretches[i].to) }
+  }
+}
+
+// Each stretch once, as it was first listed.
+pub fn without_repeats(stretches: [Stretch]) -> List<Stretch> {
+  claim every stretch in result { stretches.has(stretch) }
+  claim every stretch in stretches { stretch.is_among(result) }
+  claim has_no_repeats(result)
+
+  var kept = List<Stretch>(), seen = Set<(Text, Text)>()
+  for stretch in stretches {
+    if seen.add(stretch.in_id_order()) { kept.push(stretch) }
+  }
+
+  kept
+}
+
 // Whether a line with these stops runs over the stretch.
 pub fn runs_over(stops: [LineStop], stretch: Stretch) -> Bool {
   claim result

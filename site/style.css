@@ -85,6 +85,8 @@ main :is(h1, h2), .line-card, .trip, .stranded, .my-stops strong { overflow-wrap
 .closure > :nth-child(n + 3):not(.shared-rails) { padding-top: 0.75rem; border-top: 1px solid var(--border) }
 .problem { display: grid; gap: 0.125rem; overflow-wrap: anywhere }
 .problem small { color: var(--muted-foreground) }
+.stretches { display: flex; flex-basis: 100%; flex-wrap: wrap; gap: 0.25rem; margin: 0; padding: 0; list-style: none; font-size: 0.9rem }
+.stretches > li { margin: 0; padding: 0.1rem 0.5rem; border: 1px solid var(--border); border-radius: var(--radius); overflow-wrap: anywhere }
 .stranded { display: flex; flex-wrap: wrap; gap: 0.25rem 1rem }
 
 /* The control desk */

@@ -1,5 +1,5 @@
 // Scenes that start on data which an earlier release could save, and this one can't.
-import test_tabs
+import test_tabs { css }
 import server/members
 import server/password_reset
 import server/rules
@@ -17,15 +17,18 @@ import ./planning { deleting, renaming, rerouting, saved_plan }
 import ./reports { blocking, open_problems }
 import ./sample { planned }
 import ./service { line_id, what_runs }
-import ./state { Line, Report, Stop }
+import ./state { Line, ReportV1, Stop }
 
 with scenarios, test_tabs
+
+data EarlierEntry { report: ReportV1, clearer_id: Text, cleared_at: Moment }
 
 // The earlier tables, without the rules.
 type EarlierState {
   stops: store.Table<Text, Stop> = store.Table(),
   lines: store.Table<Text, Line> = store.Table(),
-  reports: store.Table<Text, Report> = store.Table(),
+  reports: store.Table<Text, ReportV1> = store.Table(),
+  history: store.Table<Text, EarlierEntry> = store.Table(),
 }
 
 EarlierState is store.Tables
@@ -51,12 +54,15 @@ fn save_earlier_data() {
       db.lines.insert("four", line_through("4", ["hyphen", "eira"]))
       db.lines.insert("five", line_through("5", ["dash", "eira"]))
       db.lines.insert("six", line_through("6", ["hyphen", "kallio", "dash"]))
-      db.reports.insert("open", Report {
+      report = ReportV1 {
         stretch: Stretch { from: "hyphen", to: "eira" },
-        details: Details { cause: :snow },
+        details: Details { cause: :snow, message: "Walk.", expected_until: tx.now + 1h },
         reporter_id: "",
-        reported_at: tx.now,
-      })
+        reported_at: tx.now - 2h,
+      }
+
+      db.reports.insert("open", report)
+      db.history.insert("cleared", EarlierEntry { report, clearer_id: "", cleared_at: tx.now - 1h })
 
       _ = password_reset.invite(edit tx, "cy@example.com", members.allowed_by_app(), earlier)
     })
@@ -74,10 +80,34 @@ fn stop_ids_on(number: Str) -> List<Text> {
   signed_in("admin").send(Server.planning.plan(line_id(number))).stops.filter_map(it => it.stop_id)
 }
 
+test "a report and a history from before reports had several stretches open as they were" {
+  play_after(save_earlier_data, () => {
+    tab = signed_in("admin").open_tab("/control")
+    expect tab.texts(css(".closure h3, .problem > *")) == [
+      "Itä-Pasila–Eira",
+      "Snow or ice",
+      "Walk.",
+      "Since 7:00 AM · Expected to clear by 10:00 AM",
+    ]
+
+    tab.click("Clear Snow or ice at Itä-Pasila–Eira")
+    tab.click("Clear it")
+    tab.visit("/history?sort=minutes")
+    expect tab.texts(css("tbody td:is(:nth-child(1), :nth-child(3), :nth-child(4))")) == [
+      "Itä-Pasila–Eira",
+      "Mar 1, 2027, 7:00 AM",
+      "1h",
+      "Itä-Pasila–Eira",
+      "Mar 1, 2027, 7:00 AM",
+      "2h",
+    ]
+  })
+}
+
 test "twins that were saved stay apart, and their lines can be edited and reported on" {
   play_after(save_earlier_data, () => {
     expect saved_plan("4") == planned("4", "*Itä-Pasila, *Eira")
-    expect open_problems().map(it => it.stretch) == [Stretch { from: "hyphen", to: "eira" }]
+    expect open_problems().map(it => it.stretches) == [[Stretch { from: "hyphen", to: "eira" }]]
     expect what_runs() == ["5 Itä–Pasila–Eira", "6 Itä-Pasila–Itä–Pasila"]
 
     admin = signed_in("admin")

@@ -9,7 +9,7 @@ import ./state { ClearedReport, State }
 
 pub data Entry {
   key id: Text,
-  stretch: Text,
+  stretches: Text,
   cause: Text,
   message: Text,
   reported_at: Moment,
@@ -45,7 +45,7 @@ fn entry(db: State, id: Str, cleared: ClearedReport) -> Entry {
   report = cleared.report
   Entry {
     id,
-    stretch: db.stretch_name(report.stretch),
+    stretches: report.stretches.map(it => db.stretch_name(it)).join(", "),
     cause: report.details.cause.label,
     message: report.details.message,
     reported_at: report.reported_at,
@@ -56,6 +56,6 @@ fn entry(db: State, id: Str, cleared: ClearedReport) -> Entry {
 }
 
 fn mentions(it: Entry, words: [Text]) -> Bool {
-  text = text_search.fold("{it.stretch} {it.cause} {it.message} {it.reporter} {it.clearer}")
+  text = text_search.fold("{it.stretches} {it.cause} {it.message} {it.reporter} {it.clearer}")
   words.all(word => text.contains(word))
 }

@@ -8,22 +8,18 @@ import ./service
 import ./state { State }
 
 // The desk draws its preview from `if_closed`, and uses only the lines and the stops' names.
-pub fn comes_true(edit db: State, edit tx: Tx, stretch: Stretch, details: Details) -> Bool
+pub fn comes_true(edit db: State, edit tx: Tx, stretches: List<Stretch>, details: Details) -> Bool
     fails nothing {
   claim result
 
   before = service.current(db) catch _ { return false }
-  preview = before.if_closed(stretch)
-  spec earlier = db
+  preview = before.if_closed(stretches)
   prove every it: Stretch { before.reported().has(it) == has_report(db, it) }
-  reports.add(edit db, edit tx, stretch, details) catch _ { return true }
+  reports.add(edit db, edit tx, stretches, details) catch _ { return true }
   after = service.current(db) catch _ { return false }
   prove every it: Stretch { after.reported().has(it) == has_report(db, it) }
-  prove every it: Stretch {
-    has_report(db, it) == (it == stretch or has_report(earlier, it))
-  }
 
-  spec closed = before.reported() + [stretch]
+  spec closed = before.reported() + stretches
   prove every i in 0..after.lines.size { after.lines[i] == preview.lines[i] } by {
     spec line = after.lines[i]
     only_one_cut(line.stops, after.reported(), line.sections, closed, preview.lines[i].sections)
@@ -33,5 +29,7 @@ pub fn comes_true(edit db: State, edit tx: Tx, stretch: Stretch, details: Detail
 }
 
 spec fn has_report(db: State, stretch: Stretch) -> Bool {
-  any id: Text { db.reports.row(id)?.stretch == stretch }
+  any id: Text {
+    db.reports.row(id) is some(report) and report.stretches.has(stretch)
+  }
 }

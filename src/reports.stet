@@ -1,8 +1,8 @@
-// What a traffic controller does: report a blocked stretch, update the report, and clear it.
+// What a traffic controller does: report blocked stretches, update the report, and clear it.
 import calls { Edit, Seen }
 import server/backend { Tx, User }
 import ../share/problems { Details, Problem }
-import ../share/track { Stretch }
+import ../share/track { Stretch, has_no_repeats, without_repeats }
 import ./access
 import ./account
 import ./state { ClearedReport, Report, State }
@@ -28,19 +28,29 @@ spec fn still_open(db: State, id: Str) -> Report? {
   if db.history.row(id) is none { db.reports.row(id) } else { none }
 }
 
-// Each call makes a report of its own, even if the stretch is already closed.
-export mutation add(edit db: State, edit tx: Tx, stretch: Stretch, details: Details) {
+// `saved` has each of the chosen stretches once, and no others.
+spec fn names_each_once(saved: [Stretch], chosen: [Stretch]) -> Bool {
+  has_no_repeats(saved)
+    and (every it in saved { chosen.has(it) })
+    and (every it in chosen { it.is_among(saved) })
+}
+
+// Each call makes a report of its own, even if its stretches are already closed.
+export mutation add(edit db: State, edit tx: Tx, stretches: List<Stretch>, details: Details) {
   claim succeeds
     == (access.holds(old tx.role, :controller)
-      and (old db).has_track(stretch)
+      and not stretches.is_empty()
+      and (old db).has_track(stretches)
       and is_in_future(details.expected_until, old tx.now))
 
   // It's saved as it was asked for, under an id that no open report had.
   claim if succeeds {
     any id: Text {
       (old db).reports.row(id) is none
-        and db.reports.row(id)
-          == Report { stretch, details, reporter_id: old tx.user_id, reported_at: old tx.now }
+        and db.reports.row(id) is some(report)
+        and names_each_once(report.stretches, stretches)
+        and (report.details, report.reporter_id, report.reported_at)
+          == (details, old tx.user_id, old tx.now)
         and db.reports.differs_only_at(old db.reports, id)
     }
   }
@@ -53,12 +63,14 @@ export mutation add(edit db: State, edit tx: Tx, stretch: Stretch, details: Deta
   claim identical(db, State { ..old db, reports: db.reports })
 
   access.permit(tx.role, :control)
-  if not db.has_track(stretch) {
+  chosen = without_repeats(stretches)
+  if chosen.is_empty() { fail calls.invalid("Choose at least one stretch.") }
+  if not db.has_track(chosen) {
     fail calls.invalid("No line runs directly between those stops. It may just have been changed.")
   }
 
   check_estimate(details.expected_until, tx.now)
-  report = Report { stretch, details, reporter_id: tx.user_id, reported_at: tx.now }
+  report = Report { stretches: chosen, details, reporter_id: tx.user_id, reported_at: tx.now }
   db.reports.insert(tx.new_id(), report)
 }
 
@@ -96,8 +108,8 @@ export mutation update(edit db: State, edit tx: Tx, id: Text, change: Edit<Detai
   details
 }
 
-// Returns how many other reports still keep the stretch closed.
-export mutation clear(edit db: State, edit tx: Tx, seen: Seen<Problem>) -> Int {
+// Returns how many other reports still keep each of its stretches closed.
+export mutation clear(edit db: State, edit tx: Tx, seen: Seen<Problem>) -> List<Int> {
   claim succeeds
     == (access.holds(old tx.role, :controller)
       and still_open(old db, seen.value.id) is some(report)
@@ -109,10 +121,11 @@ export mutation clear(edit db: State, edit tx: Tx, seen: Seen<Problem>) -> Int {
       and db.reports.differs_only_at(old db.reports, seen.value.id)
   }
 
-  // The controller is told that the stretch reopens just when no report is left on it.
+  // The controller is told that a stretch reopens just when no report is left on it.
   claim if succeeds {
-    Stretch { from, to } = seen.value.stretch
-    result == db.reports.entries().count(((_, other)) => other.stretch.joins(from, to))
+    result == seen.value.stretches.map(stretch => {
+      db.reports.entries().count(((_, other)) => stretch.is_among(other.stretches))
+    })
   }
 
   claim identical(db, State { ..old db, reports: db.reports, history: db.history })
@@ -123,11 +136,13 @@ export mutation clear(edit db: State, edit tx: Tx, seen: Seen<Problem>) -> Int {
   seen.check_unchanged(public_part(id, report))
   db.reports.remove(id)
   db.history.insert(id, ClearedReport { report, clearer_id: tx.user_id, cleared_at: tx.now })
-  db.closed_stretches().count(other => other.joins(report.stretch.from, report.stretch.to))
+  others = db.reports.all().values()
+  report.stretches.map(stretch => others.count(other => stretch.is_among(other.stretches)))
 }
 
 pub fn public_part(id: Str, report: Report) -> Problem {
-  Problem { id, stretch: report.stretch, details: report.details, reported_at: report.reported_at }
+  Report { stretches, details, reported_at, .. } = report
+  Problem { id, stretches, details, reported_at }
 }
 
 fn open_report(db: State, id: Str) -> Report {

@@ -19,13 +19,24 @@ pub fn blocking(
   cause: Cause = :parked_car,
   until: Moment? = none,
 ) -> ExportCall<()> {
-  stretch = Stretch { from: stop_id(from), to: stop_id(to) }
-  Server.reports.add(stretch, Details { cause, expected_until: until })
+  Server.reports.add(along([from, to]), Details { cause, expected_until: until })
+}
+
+// The stretches that lead through these stops.
+pub fn along(names: [Str]) -> List<Stretch> {
+  ids = names.map(name => stop_id(name))
+  List.filled_by(ids.size - 1, at => Stretch { from: ids[at], to: ids[at + 1] })
+}
+
+pub fn reporting_all(stretches: List<Stretch>) -> ExportCall<()> {
+  Server.reports.add(stretches, Details { cause: :event })
 }
 
 pub fn open_problems() -> List<Problem> { anonymous().send(Server.service.current()).problems }
 
-pub fn clearing(problem: Problem) -> ExportCall<Int> { Server.reports.clear(Seen.of(problem)) }
+pub fn clearing(problem: Problem) -> ExportCall<List<Int>> {
+  Server.reports.clear(Seen.of(problem))
+}
 
 const all_running: List<Text> = ["1 Eira–Käpylä", "2 Arabia–Töölö", "10 Töölö–Haaga"]
 
@@ -41,7 +52,7 @@ test "a report cuts each line that uses the stretch back to its own turning poin
     expect what_runs() == all_running
     kaisa.send(blocking("Kamppi", "Kaisaniemi"))
     expect what_runs() == cut_at_kamppi
-    expect kaisa.send(clearing(open_problems()[0])) == 0
+    expect kaisa.send(clearing(open_problems()[0])) == [0]
     expect what_runs() == all_running
   })
 }
@@ -54,9 +65,9 @@ test "a stretch with two reports stays closed until both are cleared, in either 
     mikko.send(blocking("Kaisaniemi", "Kamppi", :overhead_wire))
     (both, first) = (open_problems(), each(0, 1))
 
-    expect kaisa.send(clearing(both[first])) == 1
+    expect kaisa.send(clearing(both[first])) == [1]
     expect what_runs() == cut_at_kamppi and open_problems() == [both[1 - first]]
-    expect mikko.send(clearing(both[1 - first])) == 0
+    expect mikko.send(clearing(both[1 - first])) == [0]
     expect what_runs() == all_running
   })
 }
@@ -97,6 +108,28 @@ test "only the track between neighbors can be reported" {
     add_test_lines()
     expect controller("kaisa").send(blocking("Eira", each("Eira", "Kamppi", "Haaga"))) fails e
       and e.message.starts_with("No line runs directly between those stops.")
+  })
+}
+
+test "a report closes each of its stretches, and one that's listed twice counts once" {
+  play(() => {
+    add_test_lines()
+    kaisa = controller("kaisa")
+    stretches = along(["Kamppi", "Kaisaniemi"]) + along(["Töölö", "Meilahti"])
+    kaisa.send(reporting_all(stretches + along(["Kaisaniemi", "Kamppi"]) + stretches))
+    expect open_problems().map(it => it.stretches) == [stretches]
+    expect what_runs() == cut_at_kamppi[..4]
+  })
+}
+
+test "a report is refused whole if it has no stretch, or one that's on no line" {
+  play(() => {
+    add_test_lines()
+    kaisa = controller("kaisa")
+    expect kaisa.send(reporting_all([])) fails e and e.message == "Choose at least one stretch."
+    expect kaisa.send(reporting_all(along(["Eira", "Erottaja", "Haaga", "Meilahti"]))) fails e
+      and e.message.starts_with("No line runs directly between those stops.")
+    expect open_problems() == [] and what_runs() == all_running
   })
 }
 
@@ -142,7 +175,7 @@ test "a controller who has been disabled can't clear their report, which stays f
     signed_in("admin").send(Server.people.set_disabled(kaisa_id, true))
     expect kaisa.send(clearing(open_problems()[0])) fails e and e.kind is :signed_out
     expect what_runs() == cut_at_kamppi
-    expect controller("mikko").send(clearing(open_problems()[0])) == 0
+    expect controller("mikko").send(clearing(open_problems()[0])) == [0]
   })
 }
 

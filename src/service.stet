@@ -24,8 +24,8 @@ spec fn is_in_timetable_order(db: State, lines: [Line]) -> Bool {
 // Every open report is listed once, oldest first, and there are no others. This doesn't call
 // `public_part`, or a slip there would change the claim too.
 spec fn has_each_report(db: State, problems: [Problem]) -> Bool {
-  problems == db.reports.entries().map(((id, Report { stretch, details, reported_at, .. })) => {
-    Problem { id, stretch, details, reported_at }
+  problems == db.reports.entries().map(((id, Report { stretches, details, reported_at, .. })) => {
+    Problem { id, stretches, details, reported_at }
   })
 }
 
@@ -53,13 +53,15 @@ spec fn is_usable(db: State, stops: [LineStop], first: Int, last: Int) -> Bool {
 
 spec fn is_reported(db: State, one_id: Str, other_id: Str) -> Bool {
   any id: Text {
-    db.reports.row(id)?.stretch is some(stretch)
-      and ((stretch.from == one_id and stretch.to == other_id)
-        or (stretch.from == other_id and stretch.to == one_id))
+    db.reports.row(id) is some(report)
+      and (report.stretches.has(Stretch { from: one_id, to: other_id })
+        or report.stretches.has(Stretch { from: other_id, to: one_id }))
   }
 }
 
-spec fn reported(db: State) -> [Stretch] { db.reports.entries().map(((_, it)) => it.stretch) }
+spec fn reported(db: State) -> [Stretch] {
+  db.reports.entries().flat_map(((_, it)) => it.stretches)
+}
 
 export query current(db: State) -> Network by anyone {
   claim succeeds and has_each_line(db, result.lines) and is_in_timetable_order(db, result.lines)

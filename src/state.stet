@@ -37,7 +37,26 @@ pub LineIndexes is store.Indexes<Text, Line> {
   fn add_keys(edit self, _id: Text, line: Line) { @number.add_unique(line.number.upper_ascii()) }
 }
 
-pub data Report { stretch: Stretch, details: Details, reporter_id: Text, reported_at: Moment }
+pub data Report {
+  stretches: List<Stretch>,
+  details: Details,
+  reporter_id: Text,
+  reported_at: Moment,
+} where not stretches.is_empty()
+
+pub Report is store.Row {
+  version = 2
+
+  fn upgrade(take old: ReportV1) -> Report {
+    ReportV1 { stretch, details, reporter_id, reported_at } = take old
+    Report { stretches: [stretch], details, reporter_id, reported_at }
+  }
+}
+
+// A report as it was saved before it could name several stretches.
+pub data ReportV1 { stretch: Stretch, details: Details, reporter_id: Text, reported_at: Moment }
+
+pub ReportV1 is store.Row
 
 pub data ClearedReport { report: Report, clearer_id: Text, cleared_at: Moment }
 
@@ -74,31 +93,33 @@ pub fn State.stretch_name(self, stretch: Stretch) -> Text {
 
 // A stretch is listed once for each of its open reports.
 pub fn State.closed_stretches(self) -> List<Stretch> {
-  claim every id: Text {
-    if @reports.row(id) is some(report) { result.has(report.stretch) }
+  claim every stretch: Stretch {
+    result.has(stretch) == any id: Text {
+      @reports.row(id) is some(report) and report.stretches.has(stretch)
+    }
   }
 
-  claim every stretch in result {
-    any id: Text { @reports.row(id)?.stretch == stretch }
-  }
-
-  @reports.all().values().map(report => report.stretch)
+  @reports.all().values().flat_map(report => report.stretches)
 }
 
-pub fn State.has_track(self, stretch: Stretch) -> Bool {
+// Whether each of the stretches is on some line.
+pub fn State.has_track(self, stretches: [Stretch]) -> Bool {
   // The rules and the mutations share this and the next function, so each has a claim of its own.
-  claim result == any id: Text {
-    @lines.row(id) is some(line) and runs_over(line.stops, stretch)
+  claim result == every stretch in stretches {
+    any id: Text {
+      @lines.row(id) is some(line) and runs_over(line.stops, stretch)
+    }
   }
 
-  @lines.all().values().any(line => runs_over(line.stops, stretch))
+  lines = @lines.all().values()
+  stretches.all(stretch => lines.any(line => runs_over(line.stops, stretch)))
 }
 
 // A blocked stretch that a line runs over with its old stops, and wouldn't with its new ones.
 pub fn State.dropped_blockage(self, old_stops: [LineStop], new_stops: [LineStop]) -> Stretch? {
   claim (result is none) == every id: Text {
-    if @reports.row(id) is some(report) and runs_over(old_stops, report.stretch) {
-      runs_over(new_stops, report.stretch)
+    if @reports.row(id) is some(report) {
+      every it in report.stretches { runs_over(new_stops, it) or not runs_over(old_stops, it) }
     }
   }
 
@@ -176,10 +197,10 @@ pub State is saved_state.Stored {
       }
     })
 
-    kept_signed = tx.keeps_rule("a report keeps its true author, time and stretch", is_signed)
+    kept_signed = tx.keeps_rule("a report keeps its true author, time and stretches", is_signed)
     proved require kept_signed
 
-    on_track = reports.all_new_values(before.reports, it => it.stretch, it => after.has_track(it))
+    on_track = reports.all_new_values(before.reports, it => it.stretches, it => after.has_track(it))
     kept_on_track = tx.keeps_rule("a report is about neighboring stops", on_track)
     proved require kept_on_track
 

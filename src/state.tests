@@ -24,7 +24,7 @@ fn sample_state() -> State {
 
 fn report_by(reporter_id: Str, from: Str, to: Str) -> Report {
   details = Details { cause: :snow }
-  Report { stretch: Stretch { from, to }, details, reporter_id, reported_at: Moment.epoch() }
+  Report { stretches: [Stretch { from, to }], details, reporter_id, reported_at: Moment.epoch() }
 }
 
 fn cleared_by(clearer_id: Str, report: Report) -> ClearedReport {
@@ -120,8 +120,8 @@ test "only a controller changes a report" {
   expect broken_rule(outsider, db => clear(edit db, "first")) == rule
 }
 
-test "a report keeps its true author, time and stretch" {
-  rule = "a report keeps its true author, time and stretch"
+test "a report keeps its true author, time and stretches" {
+  rule = "a report keeps its true author, time and stretches"
   updated = Report { ..report_by("bo", "a", "b"), details: Details { cause: :works } }
   expect broken_rule(:controller, db => db.reports.put("first", updated)) == ""
 

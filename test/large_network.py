@@ -31,7 +31,7 @@ def start():
 def report(line, position):
     first, second = line["stops"][position : position + 2]
     stretch = {"from": first["stop_id"], "to": second["stop_id"]}
-    call("reports/add", stretch=stretch, details={"cause": "snow", "message": "ä" * 300})
+    call("reports/add", stretches=[stretch], details={"cause": "snow", "message": "ä" * 300})
 
 
 def fill():

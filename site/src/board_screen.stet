@@ -14,7 +14,6 @@ import ./strip { Legend, Strip }
 view BoardScreen() at "/" in Shell {
   live network = await Server.service.current()
   live saved_ids = await Server.saved_stops.mine()
-  live closed = @network.closed_stretches()
   live disrupted = @network.lines.count(line => line.status() != :normal)
 
   <main class="flow">
@@ -31,10 +30,10 @@ view BoardScreen() at "/" in Shell {
       }
     </div>
     <MyStops network={@network} saved_ids={@saved_ids else []}/>
-    if not @closed.is_empty() {
+    if not @network.problems.is_empty() {
       <section>
         <h2>"Blocked track"</h2>
-        <Closures network={@network} stretches={@closed}/>
+        <Closures network={@network} problems={@network.problems}/>
         <StopsWithoutTrams network={@network}/>
       </section>
     }

@@ -4,14 +4,16 @@ import icons { Icon }
 import widgets/dialog
 import widgets/toasts
 import ../../share/network { Line, Network }
+import ../../share/problems { Problem }
 import ../../share/track { Stretch }
 import ../../src/account
 import ../../src/reports { OpenReport }
 import ../../src/service
 import ./layout { Shell }
 import ./line_parts { LineHeader }
-import ./problem_parts { ClosureCard, ProblemText }
+import ./problem_parts { ClosureCard, ProblemText, closures, place_name }
 import ./rails
+import ./rails { Rails }
 import ./report_forms { Place, ReportDialog, SharedRails, UpdateDialog }
 import ./strip { Legend, Strip }
 
@@ -90,38 +92,43 @@ view DeskLine(network: Network, line: Line, may_control: Bool, on.pick: Stretch)
 }
 
 view OpenReports(network: Network, open: [OpenReport], may_control: Bool) {
-  live warnings = rails.warnings(network)
+  live shared_rails = Rails(network.lines)
+  live closed = rails.closed_by(network.problems)
+  live reporters = Map.of(open, it => (it.problem.id, it.reporter))
 
   <div class="closures" tabindex="-1">
-    if open.is_empty() { <p class="empty">"All track is clear."</p> }
-    for stretch in network.closed_stretches() key stretch.in_id_order() {
-      here = open.filter(it => it.problem.stretch.joins(stretch.from, stretch.to))
-      <ClosureCard network={network} stretch={stretch}>
-        for report in here key report.problem.id {
-          <ReportRow network={network} report={report} may_control={may_control}/>
+    if network.problems.is_empty() { <p class="empty">"All track is clear."</p> }
+    for closure in closures(network.problems) {
+      <ClosureCard network={network} stretches={closure.stretches}>
+        for problem in closure.problems {
+          <ReportRow
+            network={network}
+            problem={problem}
+            reporter={@reporters.get(problem.id) else ""}
+            may_control={may_control}
+          />
         }
-        <SharedRails network={network} routes={@warnings.at(stretch)}/>
+        <SharedRails network={network} routes={@shared_rails.warnings(closure.stretches, @closed)}/>
       </ClosureCard>
     }
   </div>
 }
 
-view ReportRow(network: Network, report: OpenReport, may_control: Bool) {
-  live problem = report.problem
-  live place = network.stretch_name(@problem.stretch)
-  live name = "{@problem.details.cause.label} at {@place}"
-  live decision = calls.deciding_on(@problem)
+view ReportRow(network: Network, problem: Problem, reporter: Str, may_control: Bool) {
+  live place = place_name(network, problem.stretches)
+  live name = "{problem.details.cause.label} at {@place}"
+  live decision = calls.deciding_on(problem)
   var is_updating = false
 
   fn clear() {
-    outcome = outcome_text(network.problems_at(@problem.stretch).size - 1)
+    outcome = outcome_text(network.problems_at(problem.stretches[0]).size - 1)
     if not await dialog.confirm("Clear {@name}?", "The stretch {outcome}.", accept: "Clear it") {
       return
     }
 
     // Another report may have come in since the question, so this goes by the server's answer.
     stretch_name = copy @place
-    others = await Server.reports.clear(@decision.seen)
+    others = (await Server.reports.clear(@decision.seen))[0]
     toasts.show(
       "{stretch_name} {outcome_text(others)}.",
       kind: if others == 0 { :success } else { :warning },
@@ -129,9 +136,9 @@ view ReportRow(network: Network, report: OpenReport, may_control: Bool) {
   }
 
   <div class="report">
-    <ProblemText problem={@problem}/>
+    <ProblemText problem={problem}/>
     <div class="row">
-      <small class="muted">"Reported by {report.reporter}"</small>
+      <small class="muted">"Reported by {reporter}"</small>
       if may_control {
         <button class="ghost small end" aria-label="Update {@name}" on.click={@is_updating = true}>
           "Update"
@@ -143,7 +150,7 @@ view ReportRow(network: Network, report: OpenReport, may_control: Bool) {
       }
     </div>
     if @is_updating {
-      <UpdateDialog network={network} problem={@problem} on.close={@is_updating = false}/>
+      <UpdateDialog network={network} problem={problem} on.close={@is_updating = false}/>
     }
   </div>
 }

@@ -28,7 +28,7 @@ view HistoryScreen(
   }
 
   live columns = [
-    data_table.column("stretch", "Stretch", sortable: false),
+    data_table.column("stretches", "Stretches", sortable: false, cell_class: "wrap"),
     data_table.column("cause", "Problem", sortable: false, cell_class: "wrap"),
     data_table.column("reported_at", "Reported"),
     data_table.column("minutes", "Lasted"),

@@ -1,9 +1,10 @@
-// One line from top to bottom, with each problem shown where it is.
+// One line from top to bottom, with each problem shown where it begins.
 import ../../share/network { Line, Network }
+import ../../share/problems { Problem }
 import ../../src/service
 import ./layout { Missing, Shell }
 import ./line_parts { LineBadge, LineStatus, running_text }
-import ./problem_parts { ProblemText }
+import ./problem_parts { LinesOver, ProblemText, StretchNames }
 import ./strip { Legend, TrackMark, is_section_end, stop_label }
 
 view LineScreen(id: Text) at "/lines/{id}" in Shell {
@@ -17,6 +18,8 @@ view LineScreen(id: Text) at "/lines/{id}" in Shell {
 }
 
 view Ladder(network: Network, line: Line) {
+  live problems = by_first_stretch(network.problems, line)
+
   <title>"Line {line.number} · What Still Runs"</title>
   <main class="flow narrow">
     <header class="line-header">
@@ -29,15 +32,32 @@ view Ladder(network: Network, line: Line) {
     </header>
     <ol class="card ladder line-{line.color.name}" aria-label="Stops on line {line.number}">
       for position, stop in line.stops key stop.stop_id {
-        <Rung network={network} line={line} position={position}/>
+        <Rung
+          network={network}
+          line={line}
+          position={position}
+          problems={@problems.get(position) else []}
+        />
       }
     </ol>
     <Legend/>
   </main>
 }
 
-// A stop, and the track that leads on from it.
-view Rung(network: Network, line: Line, position: Int) {
+// Lists each of the line's problems once, under the position of its first stretch there.
+fn by_first_stretch(problems: [Problem], line: Line) -> Map<Int, List<Problem>> {
+  stretches = line.stretches()
+  var found = Map<Int, List<Problem>>()
+  for problem in problems {
+    position = stretches.find_where(it => it.is_among(problem.stretches)) else continue
+    found.get_or_insert(position, []).push(problem)
+  }
+
+  found
+}
+
+// A stop, the track that leads on from it, and the problems that begin there.
+view Rung(network: Network, line: Line, position: Int, problems: List<Problem>) {
   stop = line.stops.get(position) else return
   is_served = line.section_at(position) is not none
   is_terminus = position == 0 or position == line.stops.size - 1
@@ -61,8 +81,13 @@ view Rung(network: Network, line: Line, position: Int) {
     </span>
     if position + 1 < line.stops.size {
       <TrackMark track={network.track_after(line, position)}/>
-      for problem in network.problems_at(line.stretch_after(position)) {
-        <ProblemText problem={problem}/>
+      for problem in problems {
+        <ProblemText problem={problem}>
+          if problem.stretches.size > 1 {
+            <StretchNames network={network} stretches={problem.stretches}/>
+            <LinesOver network={network} stretches={problem.stretches}/>
+          }
+        </ProblemText>
       }
     }
   </li>

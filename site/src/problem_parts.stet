@@ -1,7 +1,7 @@
 // How an open problem is shown, to passengers and controllers alike.
 import icons { Icon }
 import locale
-import ../../share/network { Network }
+import ../../share/network { Line, Network }
 import ../../share/problems { Problem }
 import ../../share/track { Stretch }
 import ./line_parts { LineBadge }
@@ -25,7 +25,7 @@ fn short_time(at: Moment, today: Moment) -> Text {
   }
 }
 
-pub view ProblemText(problem: Problem) {
+pub view ProblemText(problem: Problem, children: view()) {
   live details = problem.details
 
   <div class="problem">
@@ -39,28 +39,71 @@ pub view ProblemText(problem: Problem) {
         some(_) => <span class="warning">"Taking longer than expected"</span>
       }
     </small>
+    children()
   </div>
 }
 
-// A closed stretch and the lines that use it. `children` are its reports.
-pub view ClosureCard(network: Network, stretch: Stretch, children: view()) {
+pub fn on_lines(problems: [Problem], lines: [Line]) -> List<Problem> {
+  problems.filter(problem => lines.any(line => line.runs_over_any(problem.stretches)))
+}
+
+// Says where these stretches are in a few words, as in "Eira–Kamppi and 2 more".
+pub fn place_name(network: Network, stretches: [Stretch]) -> Text {
+  first = network.stretch_name(stretches[0])
+  if stretches.size == 1 { first } else { "{first} and {stretches.size - 1} more" }
+}
+
+pub view StretchNames(network: Network, stretches: [Stretch]) {
+  <ul class="stretches">
+    for it in stretches key it.in_id_order() { <li>{network.stretch_name(it)}</li> }
+  </ul>
+}
+
+pub view LinesOver(network: Network, stretches: [Stretch]) {
+  <span class="line-badges">
+    for line in network.lines_over(stretches) { <LineBadge line={line}/> }
+  </span>
+}
+
+// Closed stretches and the lines that use them. `children` are their reports.
+pub view ClosureCard(network: Network, stretches: [Stretch], children: view()) {
   <article class="card closure">
     <header>
       <Icon name={icons.octagon_x}/>
-      <h3>{network.stretch_name(stretch)}</h3>
-      <span class="line-badges">
-        for line in network.lines_over(stretch) { <LineBadge line={line}/> }
-      </span>
+      <h3>
+        if stretches is [only] {
+          {network.stretch_name(only)}
+        } else {
+          "{stretches.size} stretches"
+        }
+      </h3>
+      <LinesOver network={network} stretches={stretches}/>
+      if stretches.size > 1 { <StretchNames network={network} stretches={stretches}/> }
     </header>
     children()
   </article>
 }
 
-pub view Closures(network: Network, stretches: [Stretch]) {
+// The problems that share a card, since they're on just the same stretches.
+pub data Closure { key track: Text, stretches: List<Stretch>, problems: List<Problem> = [] }
+
+pub fn closures(problems: [Problem]) -> List<Closure> {
+  var by_track = Map<Text, Closure>()
+  for problem in problems {
+    ids = problem.stretches.map(it => it.in_id_order()).sorted()
+    track = ids.map(((from, to)) => "{from} {to}").join(" ")
+    edit closure = by_track.get_or_insert(track, Closure { track, stretches: problem.stretches })
+    closure.problems.push(problem)
+  }
+
+  by_track.values()
+}
+
+pub view Closures(network: Network, problems: [Problem]) {
   <div class="closures">
-    for stretch in stretches key stretch.in_id_order() {
-      <ClosureCard network={network} stretch={stretch}>
-        for problem in network.problems_at(stretch) { <ProblemText problem={problem}/> }
+    for closure in closures(problems) {
+      <ClosureCard network={network} stretches={closure.stretches}>
+        for problem in closure.problems { <ProblemText problem={problem}/> }
       </ClosureCard>
     }
   </div>

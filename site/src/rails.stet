@@ -1,6 +1,7 @@
 // The lists of stops can't say whether two lines use the same rails, so a report closes only the
-// stretch that it names. This finds what else a controller may have to report.
-import ../../share/network { Line, Network }
+// stretches that it names. This finds what else a controller may have to report.
+import ../../share/network { Line }
+import ../../share/problems { Problem }
 import ../../share/track { Stretch }
 
 const max_stops_between = 3
@@ -9,34 +10,46 @@ const max_stops_between = 3
 // line's order.
 pub data Route { line_numbers: List<Text> = [], stretches: List<Stretch> }
 
-// For each stretch, the routes that may share rails with a route over it, and that aren't blocked.
-pub type Warnings { by_stretch: Map<(Text, Text), List<Route>> = Map() }
-
-pub fn Warnings.at(self, stretch: Stretch) -> List<Route> {
-  @by_stretch.get(stretch.in_id_order()) else []
-}
+// For each stretch, the routes that may share rails with a route over it.
+pub type Rails { by_stretch: Map<(Text, Text), List<Route>> = Map() }
 
 // This does every stretch at once, since the desk may have hundreds of reports.
-pub fn warnings(network: Network) -> Warnings {
-  closed = Set.of(network.problems.map(problem => problem.stretch.in_id_order()))
-  var found = Warnings {}
-  for (short, long) in route_pairs(network.lines) {
-    if not long.is_blocked(closed) { found.add(short, long) }
-    if not short.is_blocked(closed) { found.add(long, short) }
+pub fn Rails.new(lines: [Line]) -> Rails {
+  var found = Rails {}
+  for (short, long) in route_pairs(lines) {
+    found.add(short, long)
+    found.add(long, short)
   }
 
   found
 }
 
-fn Route.is_blocked(self, closed: Set<(Text, Text)>) -> Bool {
-  @stretches.any(stretch => closed.has(stretch.in_id_order()))
+fn Rails.add(edit self, route: Route, other: Route) {
+  for stretch in route.stretches {
+    @by_stretch.get_or_insert(stretch.in_id_order(), []).push(other)
+  }
 }
 
-fn Warnings.add(edit self, route: Route, other: Route) {
-  for stretch in route.stretches {
-    edit others = @by_stretch.get_or_insert(stretch.in_id_order(), [])
-    if not others.has(other) { others.push(other) }
+// The stretches that these problems close, for `warnings`.
+pub fn closed_by(problems: [Problem]) -> Set<(Text, Text)> {
+  Set.of(problems.flat_map(problem => problem.stretches.map(it => it.in_id_order())))
+}
+
+// Each route that may share rails with a chosen stretch, and has none that's chosen or closed.
+pub fn Rails.warnings(self, chosen: [Stretch], closed: Set<(Text, Text)>) -> List<Route> {
+  chosen_ids = Set.of(chosen.map(it => it.in_id_order()))
+  var found = Set<Route>()
+  for ids in chosen_ids {
+    for route in @by_stretch.get(ids) else continue {
+      if not route.has_any(closed) and not route.has_any(chosen_ids) { _ = found.add(route) }
+    }
   }
+
+  found.keys()
+}
+
+fn Route.has_any(self, ids: Set<(Text, Text)>) -> Bool {
+  @stretches.any(stretch => ids.has(stretch.in_id_order()))
 }
 
 // Two routes may share rails when one line has two stops as neighbors, and another calls at both

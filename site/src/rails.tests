@@ -1,5 +1,5 @@
-import ../../share/network { Line }
-import ../../share/problems { Details, Problem }
+import ../../share/network { Network }
+import ../../share/problems { Details }
 import ../../share/track { LineStop }
 
 // Each letter is a stop, and each pair of letters in `blocked` is a report.
@@ -14,7 +14,7 @@ fn network_of(routes: [Text], blocked: [Text]) -> Network {
 
   problems = blocked.map(pair => Problem {
     id: pair,
-    stretch: stretch_of(pair),
+    stretches: [stretch_of(pair)],
     details: Details { cause: :snow },
     reported_at: Moment.epoch(),
   })
@@ -29,7 +29,8 @@ fn letters_of(route: Route) -> Text {
 }
 
 fn warned(routes: [Text], chosen: Str, blocked: [Text] = []) -> List<Text> {
-  found = warnings(network_of(routes, blocked)).at(stretch_of(chosen))
+  network = network_of(routes, blocked)
+  found = Rails(network.lines).warnings([stretch_of(chosen)], closed_by(network.problems))
   found.map(route => "{route.line_numbers.join(",")} {letters_of(route)}")
 }
 
@@ -93,10 +94,11 @@ test "on any network, each stretch warns of just the lines and routes that the r
 ) {
   routes = lines.map(it => without_repeats(it)).filter(it => it.size >= 2)
   blocked = reports.map(it => without_repeats(it)).filter(it => it.size == 2)
-  found = warnings(network_of(routes, blocked))
+  network = network_of(routes, blocked)
+  (rails, closed) = (Rails(network.lines), closed_by(network.problems))
   for from in "abcdefg".chars {
     for to in "abcdefg".chars {
-      others = found.at(stretch_of("{from}{to}"))
+      others = rails.warnings([stretch_of("{from}{to}")], closed)
       named = others.flat_map(it => it.line_numbers.map(n => "{n} {either_way(letters_of(it))}"))
       expect named.sorted() == by_the_rule(routes, "{from}{to}", blocked)
       expect Set.of(others.map(it => either_way(letters_of(it)))).size == others.size

@@ -10,8 +10,9 @@ import ../../share/problems { Cause, Details, Problem }
 import ../../share/track { Stretch }
 import ../../src/reports
 import ./line_parts { LineBadge, running_text }
+import ./problem_parts { place_name }
 import ./rails
-import ./rails { Route }
+import ./rails { Rails, Route }
 
 // Where a new report is, as far as that has been chosen.
 pub data Place { line_id: Text = "", stretch: Stretch? = none }
@@ -32,7 +33,7 @@ fn Place.stretch_on_line(self, network: Network) -> Stretch? {
 pub view ReportDialog(network: Network, start: Place, on.close) {
   var place = start
   live chosen = @place.stretch_on_line(network)
-  live warnings = rails.warnings(network)
+  live shared_rails = Rails(network.lines)
   var draft = Draft.of(Details { cause: :parked_car })
 
   <AlertDialog class="report-dialog" aria-label="Report a blockage" on.close={on.close()}>
@@ -41,7 +42,7 @@ pub view ReportDialog(network: Network, start: Place, on.close) {
       key={1}
       on.submit={
         stretch = @chosen else fail calls.invalid("Choose the stretch that's blocked.")
-        await Server.reports.add(stretch, form)
+        await Server.reports.add([stretch], form)
         toasts.show("{network.stretch_name(stretch)} is closed.")
         await on.close()
       }
@@ -50,7 +51,11 @@ pub view ReportDialog(network: Network, start: Place, on.close) {
       <PlaceFields network={network} place={edit @place}/>
       if @chosen is some(stretch) {
         <Impact network={network} stretch={stretch}/>
-        <SharedRails network={network} routes={@warnings.at(stretch)} role="alert"/>
+        <SharedRails
+          network={network}
+          routes={@shared_rails.warnings([stretch], rails.closed_by(network.problems))}
+          role="alert"
+        />
       }
       <DetailFields draft={edit @draft}/>
       <footer>
@@ -73,7 +78,7 @@ pub view UpdateDialog(network: Network, problem: Problem, on.close) {
         await on.close()
       }
     >
-      <h2>{network.stretch_name(problem.stretch)}</h2>
+      <h2>{place_name(network, problem.stretches)}</h2>
       <DetailFields draft={edit @draft}/>
       <footer>
         <button type="button" on.click={on.close()}>"Cancel"</button>
@@ -117,7 +122,7 @@ view PlaceFields(network: Network, edit place: Place) {
 
 // What closing a stretch would do, so that a wrong choice is noticed before it's published.
 view Impact(network: Network, stretch: Stretch) {
-  live after = network.if_closed(stretch)
+  live after = network.if_closed([stretch])
   live stranded_now = network.stops_without_trams()
   live stranded = @after.stops_without_trams().filter(id => not @stranded_now.has(id))
   live report_count = network.problems_at(stretch).size
@@ -129,7 +134,7 @@ view Impact(network: Network, stretch: Stretch) {
       </p>
     } else {
       <strong>"With this stretch closed"</strong>
-      for line in @after.lines_over(stretch) {
+      for line in @after.lines_over([stretch]) {
         <p><LineBadge line={line}/><span>{running_text(@after, line)}</span></p>
       }
       if not @stranded.is_empty() {

@@ -21,7 +21,7 @@ fn network_of(picture: Str) -> Network {
     lines: [Line { id: "one", number: "1", color: :blue, stops, sections }],
     problems: closed.map(stretch => Problem {
       id: stretch.from,
-      stretch,
+      stretches: [stretch],
       details: Details { cause: :snow },
       reported_at: Moment.epoch(),
     }),

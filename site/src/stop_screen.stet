@@ -2,13 +2,12 @@
 import icons { Icon }
 import router
 import ../../share/network { Line, Network }
-import ../../share/track { runs_over }
 import ../../src/saved_stops
 import ../../src/service
 import ./layout { Missing, Shell }
 import ./line_parts { LineHeader }
 import ./my_stops { SaveButton }
-import ./problem_parts { Closures }
+import ./problem_parts { Closures, on_lines }
 import ./rides
 import ./rides { Direction }
 import ./stop_search { StopSearch }
@@ -20,8 +19,7 @@ view StopScreen(id: Text, edit to: Text = "") at "/stops/{id}" in Shell {
   live saved_ids = await Server.saved_stops.mine()
   live lines = @network.lines_at(id)
   live verdict = rides.verdict(@lines, id)
-  live closed =
-    @network.closed_stretches().filter(it => @lines.any(line => runs_over(line.stops, it)))
+  live problems = on_lines(@network.problems, @lines)
 
   if @lines.is_empty() {
     <Missing what="No line calls at that stop."/>
@@ -50,10 +48,10 @@ view StopScreen(id: Text, edit to: Text = "") at "/stops/{id}" in Shell {
         <LineFromStop network={@network} line={line} position={position}/>
       }
     </section>
-    if not @closed.is_empty() {
+    if not @problems.is_empty() {
       <section>
         <h2>"Blocked track on these lines"</h2>
-        <Closures network={@network} stretches={@closed}/>
+        <Closures network={@network} problems={@problems}/>
       </section>
     }
   </main>

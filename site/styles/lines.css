@@ -153,6 +153,7 @@
 :where(.ladder .name) { color: inherit; text-decoration: none; overflow-wrap: anywhere }
 .ladder .name:hover { text-decoration: underline }
 .ladder .line-badges { margin-inline-start: auto; font-size: 0.75rem }
+.ladder .problem > :is(.stretches, .line-badges) { margin: 0.25rem 0 0 }
 .ladder .problem {
   flex-basis: 100%;
   padding: 0.6rem 0.8rem;

@@ -127,7 +127,7 @@ test "however the chosen line changes, just the stretch that's shown is closed, 
     network = anonymous().send(Server.service.current())
     expect network.problems.size == if is_on_line { 1 } else { 0 }
     for problem in network.problems {
-      expect network.lines_over(problem.stretch).any(line => line.id == id)
+      expect network.lines_over(problem.stretches).any(line => line.id == id)
     }
   })
 }
