@@ -100,6 +100,8 @@ main :is(h1, h2), .line-card, .trip, .stranded, .my-stops strong { overflow-wrap
 .shared-rails { overflow-wrap: anywhere }
 .report-dialog { width: 40rem }
 .field-pair { display: grid; gap: 0.75rem 1rem; align-items: end; grid-template-columns: repeat(auto-fit, minmax(min(15rem, 100%), 1fr)) }
+.stretch-boxes { display: grid; gap: 0.5rem; overflow-wrap: anywhere }
+.stretch-boxes .row { --gap: 0 0.75rem }
 .estimates { --gap: 0.375rem }
 .impact { display: grid; gap: 0.5rem; padding: 0.75rem 1rem; border-radius: var(--radius); background: var(--muted) }
 .impact p { display: flex; gap: 0.6rem; align-items: baseline; margin: 0 }

@@ -1,4 +1,4 @@
-// The reports that have been cleared.
+// What has been cleared, with an entry for each clearing.
 import fields
 import text_search
 import extra/data_table { Query, ServerPage }
@@ -27,7 +27,10 @@ export query list(user: User, db: State, query: Query) -> ServerPage<Entry> {
 
   access.permit(user.role, :see_reports)
   words = query.search_words()
-  var entries = db.history.all().to_list().map(((id, cleared)) => entry(db, id, cleared))
+
+  // The sorts keep this order for a report's clearings, which is the one that they were made in.
+  rows = db.history.all().to_list().sorted_by((((id, left), _)) => (id, -left))
+  var entries = rows.map((((id, left), cleared)) => entry(db, "{id}/{left}", cleared))
   if not words.is_empty() { entries.retain(it => mentions(it, words)) }
 
   order = query.order("-reported_at")

@@ -85,7 +85,7 @@ pub fn history_changes_no_reply(
   edit db: State,
   user: User?,
   ask: Ask,
-  id: Text,
+  id: (Text, Int),
   entry: ClearedReport?,
 ) -> ProofOnly<Bool> fails nothing {
   claim result

@@ -1,4 +1,4 @@
-// What a traffic controller does: report blocked stretches, update the report, and clear it.
+// What a traffic controller does: report blocked stretches, update the report, and clear them.
 import calls { Edit, Seen }
 import server/backend { Tx, User }
 import ../share/problems { Details, Problem }
@@ -25,7 +25,7 @@ spec fn is_in_future(estimate: Moment?, now: Moment) -> Bool {
 }
 
 spec fn still_open(db: State, id: Str) -> Report? {
-  if db.history.row(id) is none { db.reports.row(id) } else { none }
+  if db.history.row((id, 0)) is none { db.reports.row(id) } else { none }
 }
 
 // `saved` has each of the chosen stretches once, and no others.
@@ -108,22 +108,41 @@ export mutation update(edit db: State, edit tx: Tx, id: Text, change: Edit<Detai
   details
 }
 
-// Returns how many other reports still keep each of its stretches closed.
-export mutation clear(edit db: State, edit tx: Tx, seen: Seen<Problem>) -> List<Int> {
-  claim succeeds
-    == (access.holds(old tx.role, :controller)
-      and still_open(old db, seen.value.id) is some(report)
-      and seen.check_unchanged(public_part(seen.value.id, report)) returns _)
+// The report is as it was seen, and has each of these stretches.
+spec fn can_end(db: State, seen: Seen<Problem>, stretches: [Stretch]) -> Bool {
+  still_open(db, seen.value.id) is some(report)
+    and seen.check_unchanged(public_part(seen.value.id, report)) returns _
+    and not stretches.is_empty()
+    and every it in stretches { it.is_among(report.stretches) }
+}
 
-  // The report that the controller chose is gone, and every other is just as it was.
-  claim if succeeds {
-    db.reports.row(seen.value.id) is none
-      and db.reports.differs_only_at(old db.reports, seen.value.id)
-  }
+// The report has lost just these stretches, and is gone if that was all of them. Every other report
+// is as it was.
+spec fn has_ended(earlier: State, later: State, id: Text, stretches: [Stretch]) -> Bool {
+  later.reports.differs_only_at(earlier.reports, id)
+    and earlier.reports.row(id) is some(report)
+    and match later.reports.row(id) {
+      none => every it in report.stretches { it.is_among(stretches) }
+      some(rest) => {
+        rest.stretches == report.stretches.filter(it => not it.is_among(stretches))
+          and Report { ..rest, stretches: report.stretches } == report
+      }
+    }
+}
+
+// Returns how many other reports still keep each of these stretches closed.
+export mutation clear(
+  edit db: State,
+  edit tx: Tx,
+  seen: Seen<Problem>,
+  stretches: List<Stretch>,
+) -> List<Int> {
+  claim succeeds == (access.holds(old tx.role, :controller) and can_end(old db, seen, stretches))
+  claim if succeeds { has_ended(old db, db, seen.value.id, stretches) }
 
   // The controller is told that a stretch reopens just when no report is left on it.
   claim if succeeds {
-    result == seen.value.stretches.map(stretch => {
+    result == stretches.map(stretch => {
       db.reports.entries().count(((_, other)) => stretch.is_among(other.stretches))
     })
   }
@@ -131,13 +150,32 @@ export mutation clear(edit db: State, edit tx: Tx, seen: Seen<Problem>) -> List<
   claim identical(db, State { ..old db, reports: db.reports, history: db.history })
 
   access.permit(tx.role, :control)
-  id = seen.value.id
-  report = open_report(db, id)
-  seen.check_unchanged(public_part(id, report))
-  db.reports.remove(id)
-  db.history.insert(id, ClearedReport { report, clearer_id: tx.user_id, cleared_at: tx.now })
+  report = open_report(db, seen.value.id)
+  seen.check_unchanged(public_part(seen.value.id, report))
+  move_to_history(edit db, tx, seen.value.id, report, stretches)
   others = db.reports.all().values()
-  report.stretches.map(stretch => others.count(other => stretch.is_among(other.stretches)))
+  stretches.map(stretch => others.count(other => stretch.is_among(other.stretches)))
+}
+
+fn move_to_history(edit db: State, tx: Tx, id: Str, report: Report, stretches: [Stretch]) {
+  if stretches.is_empty() { fail calls.invalid("Choose at least one stretch.") }
+  if not stretches.all(it => it.is_among(report.stretches)) {
+    fail calls.invalid("That stretch isn't in this report.")
+  }
+
+  left = report.stretches.filter(it => not it.is_among(stretches))
+  ended = Report { ..report, stretches: report.stretches.filter(it => not left.has(it)) }
+  db.history.insert((id, left.size), ClearedReport {
+    report: ended,
+    clearer_id: tx.user_id,
+    cleared_at: tx.now,
+  })
+
+  if left.is_empty() {
+    db.reports.remove(id)
+  } else {
+    db.reports.put(id, Report { ..report, stretches: left })
+  }
 }
 
 pub fn public_part(id: Str, report: Report) -> Problem {
@@ -146,7 +184,7 @@ pub fn public_part(id: Str, report: Report) -> Problem {
 }
 
 fn open_report(db: State, id: Str) -> Report {
-  if db.history.get(id) is some(cleared) {
+  if db.history.get((id, 0)) is some(cleared) {
     fail calls.invalid("{account.name_of(db, cleared.clearer_id)} has already cleared that report.")
   }
 

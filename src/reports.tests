@@ -35,7 +35,7 @@ pub fn reporting_all(stretches: List<Stretch>) -> ExportCall<()> {
 pub fn open_problems() -> List<Problem> { anonymous().send(Server.service.current()).problems }
 
 pub fn clearing(problem: Problem) -> ExportCall<List<Int>> {
-  Server.reports.clear(Seen.of(problem))
+  Server.reports.clear(Seen.of(problem), problem.stretches)
 }
 
 const all_running: List<Text> = ["1 Eira–Käpylä", "2 Arabia–Töölö", "10 Töölö–Haaga"]
@@ -130,6 +130,26 @@ test "a report is refused whole if it has no stretch, or one that's on no line" 
     expect kaisa.send(reporting_all(along(["Eira", "Erottaja", "Haaga", "Meilahti"]))) fails e
       and e.message.starts_with("No line runs directly between those stops.")
     expect open_problems() == [] and what_runs() == all_running
+  })
+}
+
+test "clearing some stretches changes no other stretch and no other report" {
+  play(() => {
+    add_test_lines()
+    kaisa = controller("kaisa")
+    kaisa.send(reporting_all(along(["Kaisaniemi", "Kamppi", "Töölö", "Meilahti"])))
+    kaisa.send(blocking("Kamppi", "Kaisaniemi"))
+    [parade, car] = open_problems() else panic("there are two reports")
+    expect kaisa.send(Server.reports.clear(Seen.of(parade), [])) fails e
+      and e.message == "Choose at least one stretch."
+    expect kaisa.send(Server.reports.clear(Seen.of(car), parade.stretches)) fails e
+      and e.message == "That stretch isn't in this report."
+
+    clearing_two = Server.reports.clear(Seen.of(parade), along(["Töölö", "Kamppi", "Kaisaniemi"]))
+    expect kaisa.send(clearing_two) == [0, 1]
+    expect open_problems() == [Problem { ..parade, stretches: along(["Töölö", "Meilahti"]) }, car]
+    expect what_runs() == cut_at_kamppi[..4]
+    expect kaisa.send(clearing(parade)) fails e and e.code == "changed_elsewhere"
   })
 }
 

@@ -58,6 +58,7 @@ pub data ReportV1 { stretch: Stretch, details: Details, reporter_id: Text, repor
 
 pub ReportV1 is store.Row
 
+// One clearing. Its report has just the stretches that were cleared then.
 pub data ClearedReport { report: Report, clearer_id: Text, cleared_at: Moment }
 
 pub data SavedStops { stop_ids: List<Text> }
@@ -73,15 +74,18 @@ pub type State {
   pub stops: store.Table<Text, Stop, store.InMemory, StopIndexes> = store.Table(),
   pub lines: store.Table<Text, Line, store.InMemory, LineIndexes> = store.Table(),
 
-  // Nothing records that a stretch is closed, apart from its open reports. Clearing one moves it to
-  // the history, under the same id.
+  // Nothing records that a stretch is closed, apart from its open reports. Clearing stretches moves
+  // them to the history, under their report's id and the number of stretches that it has left.
   pub reports: store.Table<Text, Report> = store.Table(),
-  pub history: store.Table<Text, ClearedReport> = store.Table(),
+  pub history: store.Table<(Text, Int), ClearedReport> = store.Table(),
 
   pub saved_stops: store.Table<Text, Private<SavedStops>> = store.Table(),  // by user id
 }
 
-pub State is store.Tables
+pub State is store.Tables { history as store.key_version(2, by: with_none_left) }
+
+// Reports used to be cleared whole, and kept under just their id.
+fn with_none_left(report_id: Text) -> (Text, Int)? { (report_id, 0) }
 
 pub fn State.stop_name(self, id: Str) -> StopName {
   @stops.get(id)?.name else panic("stops are never removed")
@@ -124,6 +128,11 @@ pub fn State.dropped_blockage(self, old_stops: [LineStop], new_stops: [LineStop]
   }
 
   @closed_stretches().first_where(it => runs_over(old_stops, it) and not runs_over(new_stops, it))
+}
+
+// The stretches that a report has, which are none once it has ended.
+fn State.stretches_of(self, report_id: Str) -> List<Stretch> {
+  @reports.get(report_id)?.stretches else []
 }
 
 fn is_active_admin(tx: saved_state.Tx, id: Str) -> Bool {
@@ -193,32 +202,48 @@ pub State is saved_state.Stored {
       report = new_report else return true
       match old_report {
         none => report.reporter_id == tx.user_id and report.reported_at == tx.now
-        some(earlier) => report == Report { ..earlier, details: report.details }
+        some(earlier) => {
+          (report.reporter_id, report.reported_at) == (earlier.reporter_id, earlier.reported_at)
+            and report.stretches.all(it => earlier.stretches.has(it))
+        }
       }
     })
 
-    kept_signed = tx.keeps_rule("a report keeps its true author, time and stretches", is_signed)
+    kept_signed =
+      tx.keeps_rule("a report keeps its true author and time, and gains no stretch", is_signed)
     proved require kept_signed
 
-    on_track = reports.all_new_values(before.reports, it => it.stretches, it => after.has_track(it))
+    on_track = reports.all_changes(before.reports, (id, earlier, _) => {
+      earlier is not none or after.has_track(after.stretches_of(id))
+    })
+
     kept_on_track = tx.keeps_rule("a report is about neighboring stops", on_track)
     proved require kept_on_track
 
     ends_in_history = reports.all_changes(before.reports, (id, _, _) => {
-      reports.has(id) or (history.has(id) and not before.history.has(id))
+      left = after.stretches_of(id)
+      before.stretches_of(id).all(it => left.has(it))
+        or (history.has((id, left.size)) and not before.history.has((id, left.size)))
     })
 
-    kept_ends_in_history = tx.keeps_rule("a report only ends by being cleared", ends_in_history)
+    kept_ends_in_history =
+      tx.keeps_rule("a stretch only leaves a report for the history", ends_in_history)
     proved require kept_ends_in_history
 
-    history_is_true = history.all_changes(before.history, (id, old_entry, new_entry) => {
-      old_entry is none
-        and new_entry is some(entry)
-        and entry.clearer_id == tx.user_id
-        and entry.cleared_at == tx.now
-        and before.reports.get(id) == entry.report
-        and not reports.has(id)
-    })
+    history_is_true = history.all_changes(
+      before.history,
+      ((id, count_left), old_entry, new_entry) => {
+        left = after.stretches_of(id)
+        old_entry is none
+          and new_entry is some(entry)
+          and entry.clearer_id == tx.user_id
+          and entry.cleared_at == tx.now
+          and count_left == left.size
+          and before.reports.get(id) is some(earlier)
+          and entry.report.stretches == earlier.stretches.filter(it => not left.has(it))
+          and Report { ..entry.report, stretches: earlier.stretches } == earlier
+      },
+    )
 
     kept_history = tx.keeps_rule("the history is true, and never changes", history_is_true)
     proved require kept_history

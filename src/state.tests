@@ -12,13 +12,17 @@ fn broken_rule(role: Role, make_edit: fn(edit State)) -> Text {
 
 const each_stop: List<StopName> = ["a", "b", "c", "d"]
 
+const ab = Stretch { from: "a", to: "b" }
+const bc = Stretch { from: "b", to: "c" }
+
 fn sample_state() -> State {
   var sample = State {}
   for name in each_stop { sample.stops.insert(name, Stop { name }) }
   sample.lines.insert("one", line_through("1", ["a", "b", "c"]))
   sample.reports.insert("first", report_by("bo", "a", "b"))
   sample.reports.insert("second", report_by("cy", "b", "a"))
-  sample.history.insert("old", cleared_by("bo", report_by("bo", "b", "c")))
+  sample.reports.insert("both", Report { ..report_by("bo", "a", "b"), stretches: [ab, bc] })
+  sample.history.insert(("old", 0), cleared_by("bo", report_by("bo", "b", "c")))
   sample
 }
 
@@ -32,8 +36,12 @@ fn cleared_by(clearer_id: Str, report: Report) -> ClearedReport {
 }
 
 fn clear(edit db: State, id: Str, clearer_id: Str = "ann") {
-  db.history.insert(id, cleared_by(clearer_id, db.reports.get(id) else panic("it isn't open")))
+  db.history.insert((id, 0), cleared_by(clearer_id, db.reports.get(id) else panic("it isn't open")))
   db.reports.remove(id)
+}
+
+fn keep_only(edit db: State, id: Str, stretches: List<Stretch>) {
+  _ = db.reports.update(id, report => { report.stretches = stretches })
 }
 
 fn line_through(number: LineNumber, stop_ids: [Str]) -> Line {
@@ -86,7 +94,7 @@ test "nobody changes someone else's saved stops" {
 
 test "only a planner changes a line or a stop" {
   rule = "only a planner changes a line or a stop"
-  (id, line) = (each("one", "two"), line_through("2", ["a", "b"]))
+  (id, line) = (each("one", "two"), line_through("2", ["a", "b", "c"]))
   expect broken_rule(each(Role.planner, Role.admin), db => db.lines.put(id, line)) == ""
 
   outsider = each(Role.passenger, Role.controller)
@@ -120,8 +128,8 @@ test "only a controller changes a report" {
   expect broken_rule(outsider, db => clear(edit db, "first")) == rule
 }
 
-test "a report keeps its true author, time and stretches" {
-  rule = "a report keeps its true author, time and stretches"
+test "a report keeps its true author and time, and gains no stretch" {
+  rule = "a report keeps its true author and time, and gains no stretch"
   updated = Report { ..report_by("bo", "a", "b"), details: Details { cause: :works } }
   expect broken_rule(:controller, db => db.reports.put("first", updated)) == ""
 
@@ -130,18 +138,21 @@ test "a report keeps its true author, time and stretches" {
   expect broken_rule(:controller, db => db.reports.put("new", report_by("bo", "a", "b"))) == rule
   expect broken_rule(:controller, db => db.reports.put("first", report_by("ann", "a", "b"))) == rule
   expect broken_rule(:controller, db => db.reports.put("first", report_by("bo", "b", "c"))) == rule
+  expect broken_rule(:controller, db => keep_only(edit db, "first", [ab, bc])) == rule
 }
 
 test "a report is about neighboring stops" {
-  report = report_by("ann", "a", each("a", "c", "d"))
+  var report = report_by("ann", "a", each("a", "c", "d"))
+  if each(false, true) { report.stretches.insert(0, ab) }
   expect broken_rule(:controller, db => db.reports.put("new", report))
     == "a report is about neighboring stops"
 }
 
 test "reports end one at a time, and only by being cleared" {
   expect broken_rule(:controller, db => clear(edit db, "first")) == ""
-  expect broken_rule(:controller, db => db.reports.remove("first"))
-    == "a report only ends by being cleared"
+  rule = "a stretch only leaves a report for the history"
+  expect broken_rule(:controller, db => db.reports.remove("first")) == rule
+  expect broken_rule(:controller, db => keep_only(edit db, "both", [bc])) == rule
   expect broken_rule(:controller, db => {
     for id in ["first", "second"] { clear(edit db, id) }
   }) == "clearing one report clears no other"
@@ -151,13 +162,24 @@ test "the history is true, and never changes" {
   rule = "the history is true, and never changes"
   entry = cleared_by("ann", report_by("bo", "a", "b"))
   expect broken_rule(:admin, db => clear(edit db, "first", "bo")) == rule
-  expect broken_rule(:admin, db => db.history.put(each("old", "first", "new"), entry)) == rule
-  expect broken_rule(:admin, db => db.history.remove("old")) == rule
+  expect broken_rule(:admin, db => db.history.put((each("old", "first", "new"), 0), entry)) == rule
+  expect broken_rule(:admin, db => db.history.remove(("old", 0))) == rule
+}
+
+test "an entry in the history has just the stretches that left its report" {
+  (listed, is_true): (List<Stretch>, Bool) = each(([ab], true), ([bc], false), ([ab, bc], false))
+  entry = cleared_by("ann", Report { ..report_by("bo", "a", "b"), stretches: listed })
+  expect broken_rule(:controller, db => {
+    keep_only(edit db, "both", [bc])
+    db.history.insert(("both", 1), entry)
+  }) == if is_true { "" } else { "the history is true, and never changes" }
 }
 
 test "a blocked stretch isn't taken off a line" {
   rule = "a blocked stretch isn't taken off a line"
-  expect broken_rule(:planner, db => db.lines.put("one", line_through("1", ["d", "b", "a"]))) == ""
+  expect broken_rule(:planner, db => db.lines.put("one", line_through("1", ["d", "c", "b", "a"])))
+    == ""
+  expect broken_rule(:planner, db => db.lines.put("one", line_through("1", ["a", "b"]))) == rule
   expect broken_rule(:planner, db => db.lines.put("one", line_through("1", ["a", "d", "b"])))
     == rule
   expect broken_rule(:planner, db => db.lines.remove("one")) == rule

@@ -49,7 +49,7 @@ def fill():
     for _ in range(CLEARED + 1):
         report(lines[0], 45)
     for opened in call("reports/open")[:CLEARED]:
-        call("reports/clear", seen=opened["problem"])
+        call("reports/clear", seen=opened["problem"], stretches=opened["problem"]["stretches"])
 
 
 def seconds_to_draw(address):

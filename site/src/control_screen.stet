@@ -2,13 +2,14 @@
 import calls
 import icons { Icon }
 import widgets/dialog
-import widgets/toasts
 import ../../share/network { Line, Network }
 import ../../share/problems { Problem }
 import ../../share/track { Stretch }
 import ../../src/account
 import ../../src/reports { OpenReport }
 import ../../src/service
+import ./clearing
+import ./clearing { ClearDialog }
 import ./layout { Shell }
 import ./line_parts { LineHeader }
 import ./problem_parts { ClosureCard, ProblemText, closures, place_name }
@@ -91,10 +92,17 @@ view DeskLine(network: Network, line: Line, may_control: Bool, on.pick: Stretch)
   </article>
 }
 
+type JobKind = update | clear
+
+// A dialog that's open on a report. Its row can't keep that, since a report may move to another
+// card.
+data Job { id: Text, kind: JobKind }
+
 view OpenReports(network: Network, open: [OpenReport], may_control: Bool) {
   live shared_rails = Rails(network.lines)
   live closed = rails.closed_by(network.problems)
   live reporters = Map.of(open, it => (it.problem.id, it.reporter))
+  var job: Job? = none
 
   <div class="closures" tabindex="-1">
     if network.problems.is_empty() { <p class="empty">"All track is clear."</p> }
@@ -106,33 +114,38 @@ view OpenReports(network: Network, open: [OpenReport], may_control: Bool) {
             problem={problem}
             reporter={@reporters.get(problem.id) else ""}
             may_control={may_control}
+            on.begin={@job = value}
           />
         }
         <SharedRails network={network} routes={@shared_rails.warnings(closure.stretches, @closed)}/>
       </ClosureCard>
     }
   </div>
+  if @job is some(Job { id, kind })
+      and network.problems.first_where(it => it.id == id) is some(problem) {
+    match kind {
+      :update => <UpdateDialog key={id} network={network} problem={problem} on.close={@job = none}/>
+      :clear => <ClearDialog key={id} network={network} problem={problem} on.close={@job = none}/>
+    }
+  }
 }
 
-view ReportRow(network: Network, problem: Problem, reporter: Str, may_control: Bool) {
-  live place = place_name(network, problem.stretches)
-  live name = "{problem.details.cause.label} at {@place}"
+view ReportRow(
+  network: Network,
+  problem: Problem,
+  reporter: Str,
+  may_control: Bool,
+  on.begin: Job,
+) {
+  live name = "{problem.details.cause.label} at {place_name(network, problem.stretches)}"
   live decision = calls.deciding_on(problem)
-  var is_updating = false
 
   fn clear() {
-    outcome = outcome_text(network.problems_at(problem.stretches[0]).size - 1)
-    if not await dialog.confirm("Clear {@name}?", "The stretch {outcome}.", accept: "Clear it") {
-      return
+    [stretch] = problem.stretches else return on.begin(Job { id: problem.id, kind: :clear })
+    outcome = clearing.outcome_of_clearing(network, stretch)
+    if await dialog.confirm("Clear {@name}?", "The stretch {outcome}.", accept: "Clear it") {
+      await clearing.clear(network, @decision.seen, [stretch])
     }
-
-    // Another report may have come in since the question, so this goes by the server's answer.
-    stretch_name = copy @place
-    others = (await Server.reports.clear(@decision.seen))[0]
-    toasts.show(
-      "{stretch_name} {outcome_text(others)}.",
-      kind: if others == 0 { :success } else { :warning },
-    )
   }
 
   <div class="report">
@@ -140,7 +153,11 @@ view ReportRow(network: Network, problem: Problem, reporter: Str, may_control: B
     <div class="row">
       <small class="muted">"Reported by {reporter}"</small>
       if may_control {
-        <button class="ghost small end" aria-label="Update {@name}" on.click={@is_updating = true}>
+        <button
+          class="ghost small end"
+          aria-label="Update {@name}"
+          on.click={on.begin(Job { id: problem.id, kind: :update })}
+        >
           "Update"
         </button>
         <button class="small" aria-label="Clear {@name}" on.click={await clear()}>
@@ -149,16 +166,5 @@ view ReportRow(network: Network, problem: Problem, reporter: Str, may_control: B
         </button>
       }
     </div>
-    if @is_updating {
-      <UpdateDialog network={network} problem={problem} on.close={@is_updating = false}/>
-    }
   </div>
-}
-
-fn outcome_text(other_reports: Int) -> Text {
-  match other_reports {
-    0 => "reopens"
-    1 => "stays closed until 1 other report is cleared"
-    else => "stays closed until {other_reports} other reports are cleared"
-  }
 }

@@ -48,7 +48,7 @@ view HistoryScreen(
 
   <title>"History"</title>
   <main class="flow">
-    <hgroup><h1>"History"</h1><p>"Every report that has been cleared"</p></hgroup>
+    <hgroup><h1>"History"</h1><p>"Everything that has been cleared"</p></hgroup>
     <DataTable table={@table} label="Cleared reports">
       view cell(entry, field) {
         match field {

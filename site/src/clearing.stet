@@ -1,0 +1,97 @@
+// How a controller clears all of a report or some of its stretches, and is told what stays closed.
+import calls
+import calls { Seen }
+import locale
+import widgets/dialog { AlertDialog }
+import widgets/toasts
+import ../../share/network { Network }
+import ../../share/problems { Problem }
+import ../../share/track { Stretch }
+import ../../src/reports
+import ./problem_parts { ProblemText }
+
+pub view ClearDialog(network: Network, problem: Problem, on.close) {
+  var left_out = Set<Stretch>()
+  live chosen = problem.stretches.filter(it => not @left_out.has(it))
+  live decision = calls.deciding_on(problem)
+
+  <AlertDialog class="report-dialog" aria-label="Clear stretches" on.close={on.close()}>
+    <form
+      on.submit={
+        await clear(network, @decision.seen, @chosen)
+        await on.close()
+      }
+    >
+      <h2>"Clear stretches"</h2>
+      <ProblemText problem={problem}/>
+      <fieldset class="stretch-boxes">
+        <label>
+          <input
+            type="checkbox"
+            checked={@chosen.size == problem.stretches.size}
+            on.change={@left_out = if checked { Set() } else { Set.of(problem.stretches) }}
+          />
+          <strong>"All of them"</strong>
+        </label>
+        for stretch in problem.stretches key stretch.in_id_order() {
+          is_chosen = not @left_out.has(stretch)
+          <div class="row">
+            <label>
+              <input
+                type="checkbox"
+                checked={is_chosen}
+                on.change={
+                  if checked {
+                    _ = @left_out.swap_remove(stretch)
+                  } else {
+                    _ = @left_out.add(stretch)
+                  }
+                }
+              />
+              {network.stretch_name(stretch)}
+            </label>
+            if is_chosen {
+              <small class="muted">{outcome_of_clearing(network, stretch)}</small>
+            }
+          </div>
+        }
+      </fieldset>
+      <footer>
+        <button type="button" on.click={on.close()}>"Back"</button>
+        <button class="primary">"Clear {@chosen.size.with_noun("stretch", "stretches")}"</button>
+      </footer>
+    </form>
+  </AlertDialog>
+}
+
+pub fn outcome_of_clearing(network: Network, stretch: Stretch) -> Text {
+  outcome_text(network.problems_at(stretch).size - 1)
+}
+
+fn outcome_text(other_reports: Int) -> Text {
+  match other_reports {
+    0 => "reopens"
+    1 => "stays closed until 1 other report is cleared"
+    else => "stays closed until {other_reports} other reports are cleared"
+  }
+}
+
+// Another report may have come in since the question, so this goes by the server's answer.
+pub fn clear(take network: Network, take seen: Seen<Problem>, take stretches: List<Stretch>) {
+  others = await Server.reports.clear(seen, stretches)
+  var still_closed = List<Text>()
+  for i, stretch in stretches {
+    if others[i] > 0 { still_closed.push(network.stretch_name(stretch)) }
+  }
+
+  text: Text = if stretches is [only] {
+    "{network.stretch_name(only)} {outcome_text(others[0])}."
+  } else if still_closed.is_empty() {
+    "{stretches.size} stretches reopen."
+  } else {
+    verb = if still_closed.size == 1 { "stays" } else { "stay" }
+    "Cleared {stretches.size} stretches. {locale.list(still_closed)} {verb} closed under other reports."
+  }
+
+  toasts.show(text, kind: if still_closed.is_empty() { :success } else { :warning })
+}
