@@ -102,7 +102,9 @@ main :is(h1, h2), .line-card, .trip, .stranded, .my-stops strong { overflow-wrap
 .field-pair { display: grid; gap: 0.75rem 1rem; align-items: end; grid-template-columns: repeat(auto-fit, minmax(min(15rem, 100%), 1fr)) }
 .stretch-boxes { display: grid; gap: 0.5rem; overflow-wrap: anywhere }
 .stretch-boxes .row { --gap: 0 0.75rem }
-.estimates { --gap: 0.375rem }
+.place-fields { grid-template-columns: repeat(auto-fit, minmax(min(11rem, 100%), 1fr)) }
+.chosen > li { display: flex; gap: 0.25rem; align-items: center; padding-block: 0; padding-inline-end: 0 }
+.add-more, .estimates { --gap: 0.375rem }
 .impact { display: grid; gap: 0.5rem; padding: 0.75rem 1rem; border-radius: var(--radius); background: var(--muted) }
 .impact p { display: flex; gap: 0.6rem; align-items: baseline; margin: 0 }
 

@@ -15,7 +15,8 @@ import ./line_parts { LineHeader }
 import ./problem_parts { ClosureCard, ProblemText, closures, place_name }
 import ./rails
 import ./rails { Rails }
-import ./report_forms { Place, ReportDialog, SharedRails, UpdateDialog }
+import ./report_forms { ReportDialog, SharedRails, UpdateDialog }
+import ./stretch_picker { Choice, Place }
 import ./strip { Legend, Strip }
 
 view ControlScreen() at "/control" in Shell {
@@ -23,7 +24,7 @@ view ControlScreen() at "/control" in Shell {
   live open = await Server.reports.open()
   live viewer = await Server.account.viewer()
   live may_control = @viewer is some(person) and person.allowed.has(:control)
-  var reporting: Place? = none
+  var reporting: Choice? = none
 
   <title>"Control desk"</title>
   <main class="flow">
@@ -33,7 +34,7 @@ view ControlScreen() at "/control" in Shell {
         <p>{summary(@network)}</p>
       </hgroup>
       if @may_control and not @network.lines.is_empty() {
-        <button class="primary" on.click={@reporting = Place {}}>
+        <button class="primary" on.click={@reporting = Choice {}}>
           <Icon name={icons.octagon_x}/>
           "Report a blockage"
         </button>
@@ -56,13 +57,13 @@ view ControlScreen() at "/control" in Shell {
             network={@network}
             line={line}
             may_control={@may_control}
-            on.pick={@reporting = Place { line_id: line.id, stretch: value }}
+            on.pick={@reporting = Choice { latest: [Place { line_id: line.id, stretch: value }] }}
           />
         }
       </section>
     }
-    if @reporting is some(place) {
-      <ReportDialog network={@network} start={place} on.close={@reporting = none}/>
+    if @reporting is some(choice) {
+      <ReportDialog network={@network} start={choice} on.close={@reporting = none}/>
     }
   </main>
 }

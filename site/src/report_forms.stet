@@ -1,11 +1,10 @@
 // The dialogs in which a controller reports a problem and updates it.
-import calls
 import editing { Draft }
 import icons { Icon }
 import locale
 import widgets/dialog { AlertDialog }
 import widgets/toasts
-import ../../share/network { Line, Network }
+import ../../share/network { Network }
 import ../../share/problems { Cause, Details, Problem }
 import ../../share/track { Stretch }
 import ../../src/reports
@@ -13,26 +12,11 @@ import ./line_parts { LineBadge, running_text }
 import ./problem_parts { place_name }
 import ./rails
 import ./rails { Rails, Route }
+import ./stretch_picker { Choice, StretchPicker }
 
-// Where a new report is, as far as that has been chosen.
-pub data Place { line_id: Text = "", stretch: Stretch? = none }
-
-fn Place.line(self, network: Network) -> read Line? {
-  from network
-
-  network.lines.first_where(line => line.id == @line_id)
-}
-
-// A planner may have changed the line since the stretch was chosen. If it's no longer on that line,
-// closing it would leave the line running.
-fn Place.stretch_on_line(self, network: Network) -> Stretch? {
-  Stretch { from, to } = try @stretch
-  (try @line(network)).stretches().first_where(it => it.joins(from, to))
-}
-
-pub view ReportDialog(network: Network, start: Place, on.close) {
-  var place = start
-  live chosen = @place.stretch_on_line(network)
+pub view ReportDialog(network: Network, start: Choice, on.close) {
+  var choice = start
+  live chosen = @choice.stretches(network)
   live shared_rails = Rails(network.lines)
   var draft = Draft.of(Details { cause: :parked_car })
 
@@ -41,29 +25,36 @@ pub view ReportDialog(network: Network, start: Place, on.close) {
       edits={edit @draft}
       key={1}
       on.submit={
-        stretch = @chosen else fail calls.invalid("Choose the stretch that's blocked.")
-        await Server.reports.add([stretch], form)
-        toasts.show("{network.stretch_name(stretch)} is closed.")
+        @choice.check(network)
+        done = done_text(network, @chosen)
+        await Server.reports.add(@chosen, form)
+        toasts.show(done)
         await on.close()
       }
     >
       <h2>"Report a blockage"</h2>
-      <PlaceFields network={network} place={edit @place}/>
-      if @chosen is some(stretch) {
-        <Impact network={network} stretch={stretch}/>
+      <StretchPicker network={network} choice={edit @choice}/>
+      if not @chosen.is_empty() {
+        <Impact network={network} stretches={@chosen}/>
         <SharedRails
           network={network}
-          routes={@shared_rails.warnings([stretch], rails.closed_by(network.problems))}
+          routes={@shared_rails.warnings(@chosen, rails.closed_by(network.problems))}
           role="alert"
         />
       }
       <DetailFields draft={edit @draft}/>
       <footer>
         <button type="button" on.click={on.close()}>"Cancel"</button>
-        <button class="primary">"Close the stretch"</button>
+        <button class="primary">
+          if @chosen.size > 1 { "Close {@chosen.size} stretches" } else { "Close the stretch" }
+        </button>
       </footer>
     </form>
   </AlertDialog>
+}
+
+fn done_text(network: Network, stretches: [Stretch]) -> Text {
+  "{place_name(network, stretches)} {if stretches.size == 1 { "is" } else { "are" }} closed."
 }
 
 pub view UpdateDialog(network: Network, problem: Problem, on.close) {
@@ -88,59 +79,38 @@ pub view UpdateDialog(network: Network, problem: Problem, on.close) {
   </AlertDialog>
 }
 
-fn option_value(stretch: Stretch) -> Text { "{stretch.from} {stretch.to}" }
-
-view PlaceFields(network: Network, edit place: Place) {
-  live line = @place.line(network)
-  live stretches = @line.map(it => it.stretches()) else []
-
-  <div class="field-pair">
-    <label>
-      "Line"
-      <select value={@line?.id else ""} on.change={@place = Place { line_id: value }}>
-        <option value="">"Choose…"</option>
-        for it in network.lines {
-          <option value={it.id}>"{it.number} {network.section_name(it, it.whole())}"</option>
-        }
-      </select>
-    </label>
-    <label>
-      "Stretch"
-      <select
-        disabled={@line is none}
-        value={@place.stretch_on_line(network).map(it => option_value(it)) else ""}
-        on.change={@place.stretch = @stretches.first_where(it => option_value(it) == value)}
-      >
-        <option value="">"Choose…"</option>
-        for it in @stretches key option_value(it) {
-          <option value={option_value(it)}>{network.stretch_name(it)}</option>
-        }
-      </select>
-    </label>
-  </div>
-}
-
-// What closing a stretch would do, so that a wrong choice is noticed before it's published.
-view Impact(network: Network, stretch: Stretch) {
-  live after = network.if_closed([stretch])
+// What closing the stretches would do, so that a wrong choice is noticed before it's published.
+view Impact(network: Network, stretches: [Stretch]) {
+  live after = network.if_closed(stretches)
   live stranded_now = network.stops_without_trams()
   live stranded = @after.stops_without_trams().filter(id => not @stranded_now.has(id))
-  live report_count = network.problems_at(stretch).size
+  live disrupted = @after.lines.count(line => line.status() != :normal)
+  live reported = stretches.filter(it => not network.problems_at(it).is_empty())
 
   <div class="impact" role="status">
-    if @report_count > 0 {
+    if stretches is [only] and not @reported.is_empty() {
       <p>
-        "This stretch already has {@report_count.with_noun("report", "reports")}. Add yours if it's a separate problem, and the stretch stays closed until each is cleared."
+        "This stretch already has {network.problems_at(only).size.with_noun("report", "reports")}. Add yours if it's a separate problem, and the stretch stays closed until each is cleared."
       </p>
     } else {
-      <strong>"With this stretch closed"</strong>
-      for line in @after.lines_over([stretch]) {
+      <strong>
+        if stretches.size == 1 {
+          "With this stretch closed"
+        } else {
+          "With these {stretches.size} stretches closed"
+        }
+      </strong>
+      <p>"{@disrupted} of {network.lines.size.with_noun("line", "lines")} would be disrupted."</p>
+      for line in @after.lines_over(stretches) {
         <p><LineBadge line={line}/><span>{running_text(@after, line)}</span></p>
       }
       if not @stranded.is_empty() {
         <p>
           "No trams would be left at {locale.list(@stranded.map(id => network.stop_name(id)))}."
         </p>
+      }
+      if not @reported.is_empty() {
+        <p>"Already reported: {locale.list(@reported.map(it => network.stretch_name(it)))}."</p>
       }
     }
   </div>

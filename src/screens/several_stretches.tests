@@ -3,7 +3,7 @@ import test_tabs { BrowserTab, css, open_tab }
 import server/scenarios { wait }
 import ../account { signed_in }
 import ../main { play }
-import ../planning { add_test_lines }
+import ../planning { add_test_lines, rerouting }
 import ../reports { along, blocking, controller, open_problems, reporting_all }
 import ../sample
 import ../service { line_id, stop_id }
@@ -38,6 +38,78 @@ test "each screen lists a report once, with all of its stretches and lines" {
     }
 
     expect open_tab("/stops/{stop_id("Haaga")}").texts(css(".closure h3")) == ["3 stretches"]
+  })
+}
+
+fn chosen(tab: BrowserTab) -> List<Text> { tab.texts(css(".chosen span")) }
+
+test "a parade is chosen between two stops and at a stop, and does what its preview said" {
+  play(() => {
+    load_sample()
+    tab = controller("kaisa").open_tab("/control")
+    tab.click("Report a blockage")
+    tab.click("All between two stops")
+    tab.type("Line", "2 Olympiaterminaali–Pasilan asema")
+    (from, to) = each(("Kauppatori", "Ylioppilastalo"), ("Ylioppilastalo", "Kauppatori"))
+    tab.type("From", from)
+    tab.type("To", to)
+    tab.click("All at one stop")
+    tab.type("Stop", "Ylioppilastalo")
+    expect chosen(tab).sorted() == [
+      "Aleksanterinkatu–Ylioppilastalo", "Erottaja–Ylioppilastalo", "Kauppatori–Senaatintori",
+      "Kolmikulma–Ylioppilastalo", "Senaatintori–Aleksanterinkatu", "Ylioppilastalo–Lasipalatsi",
+      "Ylioppilastalo–Rautatieasema",
+    ]
+
+    expect tab.is_visible("6 of 8 lines would be disrupted.")
+    previewed = tab.texts(css(".impact span:not(.line-badge)"))
+    tab.click("Close 7 stretches")
+
+    board = open_tab("/", browser: "passenger")
+    expect board.texts(css(".closure h3")) == ["7 stretches"] and board.count(css(".problem")) == 1
+    expect board.is_visible("6 of 8 lines are disrupted")
+      and board.is_visible("No trams at 9 stops")
+    expect disrupted(board) == ["1", "2", "3", "4", "6", "10"]
+    expect board.texts(css("p.running")) == previewed
+    expect previewed[1] == "Runs only Olympiaterminaali–Kauppatori and Lasipalatsi–Pasilan asema"
+    expect previewed[5] == "Runs only Kirurgi–Kolmikulma and Lasipalatsi–Pikku Huopalahti"
+  })
+}
+
+test "any chosen stretch can be dropped, however often and in whichever direction it was chosen" {
+  play(() => {
+    add_test_lines()
+    tab = controller("kaisa").open_tab("/control")
+    tab.click("Report Kaisaniemi–Kamppi on line 2")
+    tab.click("All at one stop")
+    tab.type("Stop", "Kamppi")
+    expect chosen(tab) == ["Erottaja–Kamppi", "Kamppi–Kaisaniemi", "Kamppi–Töölö"]
+    tab.click("Drop Kamppi–Kaisaniemi")
+    tab.type("Stop", "Haaga")
+    tab.click("Close 3 stretches")
+    expect open_problems().map(it => it.stretches)
+      == [along(["Erottaja", "Kamppi", "Töölö"]) + along(["Meilahti", "Haaga"])]
+  })
+}
+
+test "nothing is reported while one of the chosen stretches has left its line" {
+  play(() => {
+    add_test_lines()
+    tab = controller("kaisa").open_tab("/control")
+    tab.click("Report Kamppi–Kaisaniemi on line 1")
+    tab.click("A stretch")
+    tab.type("Stretch", "Eira–Erottaja")
+    _ = signed_in("admin").send(rerouting("1", "*Eira, Erottaja, *Kamppi, Simonkatu, *Kaisaniemi"))
+    wait(2s)
+    tab.click("Close the stretch")
+    expect open_problems() == []
+    expect tab.is_visible("Kamppi–Kaisaniemi has left its line. Drop it, or choose it again.")
+
+    tab.click("A stretch")
+    tab.type("Line", "2 Arabia–Töölö")
+    tab.type("Stretch", "Kaisaniemi–Kamppi")
+    tab.click("Close 2 stretches")
+    expect open_problems().map(it => it.stretches.size) == [2]
   })
 }
 

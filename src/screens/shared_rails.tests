@@ -61,6 +61,25 @@ test "the dialog names each stretch of the longer route, and every line on it" {
   })
 }
 
+test "the dialog counts every chosen stretch as blocked, and warns of each route once" {
+  play(() => {
+    add_skipping_lines()
+    tab = controller("kaisa").open_tab("/control")
+    tab.click("Report Eira–Erottaja on line 1")
+    tab.click("A stretch")
+    tab.type("Stretch", "Erottaja–Kamppi")
+    expect in_dialog(tab) == [warning("Line 2", "Kamppi–Eira")]
+    tab.click("A stretch")
+    tab.type("Line", "2 Töölö–Eira")
+    tab.type("Stretch", "Kamppi–Eira")
+    expect in_dialog(tab) == []
+    tab.click("Drop Kamppi–Eira")
+    expect in_dialog(tab) == [warning("Line 2", "Kamppi–Eira")]
+    tab.click("Close 2 stretches")
+    expect on_desk(tab) == [warning("Line 2", "Kamppi–Eira")]
+  })
+}
+
 test "a report's warning follows the lines as they're changed, up to three stops between" {
   play(() => {
     add_skipping_lines()
