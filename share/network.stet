@@ -17,7 +17,8 @@ pub data Line {
 pub data Network {
   stop_names: Map<Text, Text>,  // by id
   lines: List<Line>,
-  problems: List<Problem>,  // the open ones, oldest first
+  problems: List<Problem>,     // the ones that close track, in the order that they were reported
+  coming: List<Problem> = [],  // the ones that are announced and haven't begun, soonest first
 }
 
 // The stretches of each open problem.

@@ -16,7 +16,25 @@ pub table Cause | label: Str {
 
 pub type Message = Text where it.char_count() <= 300, "Keep the message to 300 characters."
 
-// The part of a report that can be updated. `expected_until` is only a forecast, and opens nothing.
-pub data Details { cause: Cause, message: Message = "", expected_until: Moment? = none }
+// The part of a report that can be updated. `expected_until` is only an estimate, and opens
+// nothing.
+pub data Details {
+  cause: Cause,
+  message: Message = "",
+  expected_until: Moment? = none,
+  starts_at: Moment? = none,  // only if it was announced
+}
+
+pub const max_days_ahead = 365
+
+// Nothing is saved when a closure begins, so it begins even while the server is down.
+pub fn Details.has_begun(self, now: Moment) -> Bool {
+  claim result == not (@starts_at is some(start) and now < start)
+
+  (@starts_at else now) <= now
+}
 
 pub data Problem { key id: Text, stretches: List<Stretch>, details: Details, reported_at: Moment }
+
+// When it closed the track, or when it will.
+pub fn Problem.start(self) -> Moment { @details.starts_at else @reported_at }

@@ -103,7 +103,7 @@ export mutation update_line(edit db: State, edit tx: Tx, id: Text, change: Edit<
   changed = change.over(plan_of(db, saved))
   check_number_is_free(db, changed.number, id)
   line = line_from(edit db, edit tx, changed, saved.stops)
-  check_blockages_stay(db, saved.stops, line.stops)
+  check_blockages_stay(db, tx.now, saved.stops, line.stops)
   db.lines.put(id, line)
   plan_of(db, line)
 }
@@ -118,7 +118,7 @@ export mutation delete_line(edit db: State, edit tx: Tx, id: Text, seen: Seen<Pl
   access.permit(tx.role, :plan)
   saved = saved_line(db, id)
   seen.check_unchanged(plan_of(db, saved))
-  check_blockages_stay(db, saved.stops, [])
+  check_blockages_stay(db, tx.now, saved.stops, [])
   db.lines.remove(id)
 }
 
@@ -252,11 +252,16 @@ fn are_twins_on(old_stops: [LineStop], one_id: Text?, other_id: Text?) -> Bool {
   old_stops.count(stop => stop.stop_id == one_id or stop.stop_id == other_id) == 2
 }
 
-fn check_blockages_stay(db: State, old_stops: [LineStop], new_stops: [LineStop]) {
-  if db.dropped_blockage(old_stops, new_stops) is some(stretch) {
-    name = db.stretch_name(stretch)
+fn check_blockages_stay(db: State, now: Moment, old_stops: [LineStop], new_stops: [LineStop]) {
+  stretch = db.dropped_blockage(old_stops, new_stops) else return
+  name = db.stretch_name(stretch)
+  if db.begun_reports(now).any(report => stretch.is_among(report.stretches)) {
     fail calls.invalid("{name} is blocked, so it has to stay on the line until that's cleared.")
   }
+
+  fail calls.invalid(
+    "{name} has a closure coming up, so it has to stay on the line until that's cancelled or cleared."
+  )
 }
 
 fn tidied(name: Str) -> StopName {

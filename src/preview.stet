@@ -12,11 +12,12 @@ pub fn comes_true(edit db: State, edit tx: Tx, stretches: List<Stretch>, details
     fails nothing {
   claim result
 
-  before = service.current(db) catch _ { return false }
+  if details.starts_at is not none { return true }
+  before = service.current(db, tx.now) catch _ { return false }
   preview = before.if_closed(stretches)
   prove every it: Stretch { before.reported().has(it) == has_report(db, it) }
   reports.add(edit db, edit tx, stretches, details) catch _ { return true }
-  after = service.current(db) catch _ { return false }
+  after = service.current(db, tx.now) catch _ { return false }
   prove every it: Stretch { after.reported().has(it) == has_report(db, it) }
 
   spec closed = before.reported() + stretches

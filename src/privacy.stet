@@ -3,7 +3,7 @@
 import calls { CallError }
 import error
 import extra/data_table { Query, ServerPage }
-import server/backend { User }
+import server/backend { Now, User }
 import server/private_rows { Private }
 import ../share/network { Network }
 import ./account
@@ -40,9 +40,9 @@ type Reply =
   | failed(error.Error)
 
 // `user` is none for a visitor, whom the server turns away from the staff's queries by itself.
-fn reply_to(db: State, user: User?, ask: Ask) -> Reply? {
+fn reply_to(db: State, now: Now, user: User?, ask: Ask) -> Reply? {
   reply: Reply = match ask {
-    :network => :network(service.current(db))
+    :network => :network(service.current(db, now))
     :viewer => :viewer(account.viewer(user, db))
     :my_stops => :my_stops(saved_stops.mine(user, db))
     :open_reports => :open_reports(reports.open(try user, db))
@@ -62,6 +62,7 @@ fn reply_to(db: State, user: User?, ask: Ask) -> Reply? {
 // Whether someone has saved stops, and which, makes no difference to anyone else, even an admin.
 pub fn others_stops_change_no_reply(
   edit db: State,
+  now: Now,
   user: User?,
   ask: Ask,
   owner_id: Text,
@@ -70,19 +71,20 @@ pub fn others_stops_change_no_reply(
   claim result
 
   if user?.id == owner_id { return proof_only(true) }
-  before = reply_to(db, user, ask)
+  before = reply_to(db, now, user, ask)
   if saved is some(stops) {
     db.saved_stops.put(owner_id, Private(owner_id, stops))
   } else {
     db.saved_stops.remove(owner_id)
   }
 
-  proof_only(identical(before, reply_to(db, user, ask)))
+  proof_only(identical(before, reply_to(db, now, user, ask)))
 }
 
 // A passenger or a visitor learns nothing of the history, not even whether a report is in it.
 pub fn history_changes_no_reply(
   edit db: State,
+  now: Now,
   user: User?,
   ask: Ask,
   id: (Text, Int),
@@ -91,9 +93,9 @@ pub fn history_changes_no_reply(
   claim result
 
   if is_on_staff(user) { return proof_only(true) }
-  before = reply_to(db, user, ask)
+  before = reply_to(db, now, user, ask)
   if entry is some(cleared) { db.history.put(id, cleared) } else { db.history.remove(id) }
-  proof_only(identical(before, reply_to(db, user, ask)))
+  proof_only(identical(before, reply_to(db, now, user, ask)))
 }
 
 // This doesn't ask access.stet, or a slip there would change the rule along with the code.

@@ -1,7 +1,8 @@
-// What a traffic controller does: report blocked stretches, update the report, and clear them.
+// What a traffic controller does: report or announce blocked stretches, update that, and clear
+// them.
 import calls { Edit, Seen }
 import server/backend { Tx, User }
-import ../share/problems { Details, Problem }
+import ../share/problems { Details, Problem, max_days_ahead }
 import ../share/track { Stretch, has_no_repeats, without_repeats }
 import ./access
 import ./account
@@ -9,7 +10,7 @@ import ./state { ClearedReport, Report, State }
 
 pub data OpenReport { problem: Problem, reporter: Text }
 
-// The oldest comes first.
+// The oldest comes first. Those that are only announced are here too.
 export query open(user: User, db: State) -> List<OpenReport> {
   claim succeeds == (access.holds(user.role, :controller) or access.holds(user.role, :planner))
 
@@ -22,6 +23,14 @@ export query open(user: User, db: State) -> List<OpenReport> {
 
 spec fn is_in_future(estimate: Moment?, now: Moment) -> Bool {
   if estimate is some(until) { now < until }
+}
+
+spec fn is_within_a_year(start: Moment?, now: Moment) -> Bool {
+  start is some(it) and now < it <= now + 24h * 365
+}
+
+spec fn ends_after_start(details: Details) -> Bool {
+  if details.starts_at is some(start) { is_in_future(details.expected_until, start) }
 }
 
 spec fn still_open(db: State, id: Str) -> Report? {
@@ -41,7 +50,9 @@ export mutation add(edit db: State, edit tx: Tx, stretches: List<Stretch>, detai
     == (access.holds(old tx.role, :controller)
       and not stretches.is_empty()
       and (old db).has_track(stretches)
-      and is_in_future(details.expected_until, old tx.now))
+      and is_in_future(details.expected_until, old tx.now)
+      and (details.starts_at is none or is_within_a_year(details.starts_at, old tx.now))
+      and ends_after_start(details))
 
   // It's saved as it was asked for, under an id that no open report had.
   claim if succeeds {
@@ -69,7 +80,9 @@ export mutation add(edit db: State, edit tx: Tx, stretches: List<Stretch>, detai
     fail calls.invalid("No line runs directly between those stops. It may just have been changed.")
   }
 
+  if details.starts_at is some(start) { check_start(start, tx.now) }
   check_estimate(details.expected_until, tx.now)
+  check_ends_after_start(details)
   report = Report { stretches: chosen, details, reporter_id: tx.user_id, reported_at: tx.now }
   db.reports.insert(tx.new_id(), report)
 }
@@ -80,7 +93,11 @@ export mutation update(edit db: State, edit tx: Tx, id: Text, change: Edit<Detai
       and still_open(old db, id) is some(earlier)
       and change.over(earlier.details) returns typed
       and (typed.expected_until == earlier.details.expected_until
-        or is_in_future(typed.expected_until, old tx.now)))
+        or is_in_future(typed.expected_until, old tx.now))
+      and (typed.starts_at == earlier.details.starts_at
+        or (not earlier.details.has_begun(old tx.now)
+          and is_within_a_year(typed.starts_at, old tx.now)))
+      and ends_after_start(typed))
 
   // The report gets the details that were typed. The rest of it stays, and so does everything else.
   claim if succeeds {
@@ -98,12 +115,22 @@ export mutation update(edit db: State, edit tx: Tx, id: Text, change: Edit<Detai
   access.permit(tx.role, :control)
   report = open_report(db, id)
   details = change.over(report.details)
+  if details.starts_at != report.details.starts_at {
+    if report.details.has_begun(tx.now) {
+      fail calls.invalid("This closure has begun, so its start can't be moved.")
+    }
+
+    start =
+      details.starts_at else fail calls.invalid("Enter a start, or start it now from the desk.")
+    check_start(start, tx.now)
+  }
 
   // An estimate that has passed mustn't keep anyone from correcting the message.
   if details.expected_until != report.details.expected_until {
     check_estimate(details.expected_until, tx.now)
   }
 
+  check_ends_after_start(details)
   db.reports.put(id, Report { ..report, details })
   details
 }
@@ -137,13 +164,19 @@ export mutation clear(
   seen: Seen<Problem>,
   stretches: List<Stretch>,
 ) -> List<Int> {
-  claim succeeds == (access.holds(old tx.role, :controller) and can_end(old db, seen, stretches))
+  claim succeeds
+    == (access.holds(old tx.role, :controller)
+      and can_end(old db, seen, stretches)
+      and seen.value.details.has_begun(old tx.now))
+
   claim if succeeds { has_ended(old db, db, seen.value.id, stretches) }
 
-  // The controller is told that a stretch reopens just when no report is left on it.
+  // The controller is told that a stretch reopens just when no report that has begun is left on it.
   claim if succeeds {
     result == stretches.map(stretch => {
-      db.reports.entries().count(((_, other)) => stretch.is_among(other.stretches))
+      db.reports.entries().count(((_, other)) => {
+        other.details.has_begun(old tx.now) and stretch.is_among(other.stretches)
+      })
     })
   }
 
@@ -151,9 +184,13 @@ export mutation clear(
 
   access.permit(tx.role, :control)
   report = open_report(db, seen.value.id)
+  if not report.details.has_begun(tx.now) {
+    fail calls.invalid("This closure hasn't begun, so cancel it instead.")
+  }
+
   seen.check_unchanged(public_part(seen.value.id, report))
   move_to_history(edit db, tx, seen.value.id, report, stretches)
-  others = db.reports.all().values()
+  others = db.begun_reports(tx.now)
   stretches.map(stretch => others.count(other => stretch.is_among(other.stretches)))
 }
 
@@ -194,5 +231,18 @@ fn open_report(db: State, id: Str) -> Report {
 fn check_estimate(expected_until: Moment?, now: Moment) {
   if expected_until is some(estimate) and estimate <= now {
     fail calls.invalid("That time has already passed. Choose a later one, or leave it empty.")
+  }
+}
+
+fn check_start(start: Moment, now: Moment) {
+  if start <= now { fail calls.invalid("The start has to be in the future.") }
+  if start > now + 24h * max_days_ahead {
+    fail calls.invalid("The start can be at most {max_days_ahead} days ahead.")
+  }
+}
+
+fn check_ends_after_start(details: Details) {
+  if details.starts_at is some(start) and details.expected_until is some(until) and until <= start {
+    fail calls.invalid("The estimate has to be after the start. Move it, or leave it empty.")
   }
 }

@@ -1,10 +1,15 @@
 import server/scenarios
+import ./account { signed_in }
 import ./main { play }
 import ./people { invited }
 import ./reports { controller }
 import ./service { what_runs }
 
-test "a planner can load the sample, but only into an empty network" with scenarios {
+with scenarios
+
+pub fn load_sample() { signed_in("admin").send(Server.sample.load()) }
+
+test "a planner can load the sample, but only into an empty network" {
   play(() => {
     expect controller("kaisa").send(Server.sample.load()) fails e and e.kind is :forbidden
 

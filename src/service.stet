@@ -1,10 +1,9 @@
 // What anyone may see, whether or not they're signed in.
+import server/backend { Now }
 import ../share/lines { timetable_order }
 import ../share/network { Line, Network }
 import ../share/problems { Problem }
-import ../share/track {
-  LineStop, Stretch, are_in_order, is_blocked_after, is_cut_right, running_sections,
-}
+import ../share/track { LineStop, Stretch, are_in_order, is_cut_right, running_sections }
 import ./reports { public_part }
 import ./state { Report, State }
 
@@ -21,88 +20,84 @@ spec fn is_in_timetable_order(db: State, lines: [Line]) -> Bool {
   lines.map(line => line.id) == in_timetable_order(db.lines.entries()).map(((id, _)) => id)
 }
 
-// Every open report is listed once, oldest first, and there are no others. This doesn't call
-// `public_part`, or a slip there would change the claim too.
-spec fn has_each_report(db: State, problems: [Problem]) -> Bool {
-  problems == db.reports.entries().map(((id, Report { stretches, details, reported_at, .. })) => {
+// This doesn't call `public_part`, or a slip there would change the claims too.
+spec fn all_problems(db: State) -> [Problem] {
+  db.reports.entries().map(((id, Report { stretches, details, reported_at, .. })) => {
     Problem { id, stretches, details, reported_at }
   })
 }
 
+// Every report is listed once, as a problem if it has begun and otherwise as coming, and there are
+// no others.
+spec fn has_each_report(db: State, now: Moment, sent: Network) -> Bool {
+  sent.problems == all_problems(db).filter(it => it.details.has_begun(now))
+    and is_permutation(sent.coming, all_problems(db).filter(it => not it.details.has_begun(now)))
+    and every i in 1..sent.coming.size { sent.coming[i - 1].start() <= sent.coming[i].start() }
+}
+
 // Every section is usable, everything that's usable is in a section, and the sections are in the
 // line's order with no stop in two of them.
-spec fn follows_reports(db: State, line: Line) -> Bool {
-  (every it in line.sections { is_usable(db, line.stops, it.first, it.last) })
+spec fn follows_reports(db: State, now: Moment, line: Line) -> Bool {
+  (every it in line.sections { is_usable(db, now, line.stops, it.first, it.last) })
     and are_in_order(line.sections)
     and every first: Int, last: Int {
-      if is_usable(db, line.stops, first, last) {
+      if is_usable(db, now, line.stops, first, last) {
         any section in line.sections { section.first <= first and last <= section.last }
       }
     }
 }
 
 // This reads the saved reports themselves, and shares no code with what cuts the lines.
-spec fn is_usable(db: State, stops: [LineStop], first: Int, last: Int) -> Bool {
+spec fn is_usable(db: State, now: Moment, stops: [LineStop], first: Int, last: Int) -> Bool {
   0 <= first < last < stops.size
     and stops[first].can_turn
     and stops[last].can_turn
     and every at in first..last {
-      not is_reported(db, stops[at].stop_id, stops[at + 1].stop_id)
+      not is_closed(db, now, Stretch { from: stops[at].stop_id, to: stops[at + 1].stop_id })
+        and not is_closed(db, now, Stretch { from: stops[at + 1].stop_id, to: stops[at].stop_id })
     }
 }
 
-spec fn is_reported(db: State, one_id: Str, other_id: Str) -> Bool {
+// A report closes its stretches from its start, whatever its estimate.
+pub spec fn is_closed(db: State, now: Moment, stretch: Stretch) -> Bool {
   any id: Text {
     db.reports.row(id) is some(report)
-      and (report.stretches.has(Stretch { from: one_id, to: other_id })
-        or report.stretches.has(Stretch { from: other_id, to: one_id }))
+      and report.stretches.has(stretch)
+      and if report.details.starts_at is some(start) { start <= now }
   }
 }
 
-spec fn reported(db: State) -> [Stretch] {
-  db.reports.entries().flat_map(((_, it)) => it.stretches)
-}
-
-export query current(db: State) -> Network by anyone {
+// Since this takes `now`, a page that follows it hears of a closure's start within a few seconds.
+export query current(db: State, now: Now) -> Network by anyone {
   claim succeeds and has_each_line(db, result.lines) and is_in_timetable_order(db, result.lines)
-  claim succeeds and has_each_report(db, result.problems)
-  claim succeeds and every line in result.lines { follows_reports(db, line) }
+  claim succeeds and has_each_report(db, now, result)
+  claim succeeds and every line in result.lines { follows_reports(db, now, line) }
   claim succeeds and every id: Text { result.stop_names.get(id) == db.stops.row(id)?.name }
 
   // So the page can tell from the problems that it's sent why each line is cut as it is.
   claim succeeds and result.is_cut_right()
 
-  sent = Network {
+  all = db.reports.all().to_list().map(((id, report)) => public_part(id, report))
+  problems = all.filter(it => it.details.has_begun(now))
+  Network {
     stop_names: Map.of(db.stops.all().to_list(), ((id, stop)) => (id, Text(stop.name))),
-    lines: running_lines(db),
-    problems: db.reports.all().to_list().map(((id, report)) => public_part(id, report)),
+    lines: running_lines(db, problems.flat_map(it => it.stretches)),
+    problems,
+    coming: all.filter(it => not it.details.has_begun(now)).sorted_by(it => it.start()),
   }
-
-  prove sent.reported() == reported(db)
-  sent
 }
 
-fn running_lines(db: State) -> List<Line> {
+fn running_lines(db: State, closed: [Stretch]) -> List<Line> {
   claim has_each_line(db, result) and is_in_timetable_order(db, result)
-  claim every line in result { follows_reports(db, line) }
-  claim every line in result { is_cut_right(line.stops, reported(db), line.sections) }
+  claim every line in result { is_cut_right(line.stops, closed, line.sections) }
 
-  closed = db.closed_stretches()
-  prove closed == reported(db)
   in_order = in_timetable_order(db.lines.all().to_list())
   var lines = List<Line>()
   for done, (id, saved) in in_order {
     invariant lines.map(line => line.id) == in_order[..done].map(((it, _)) => it)
 
     state.Line { number, color, stops } = saved
-    line = Line { id, number, color, stops, sections: running_sections(stops, closed) }
-    prove every at in 0..stops.size - 1 {
-      is_blocked_after(stops, at, closed)
-        == is_reported(db, stops[at].stop_id, stops[at + 1].stop_id)
-    }
-
-    prove follows_reports(db, line)
-    lines.push(line)
+    lines.push(Line { id, number, color, stops, sections: running_sections(stops, closed) })
   }
 
   proof permutation_map(in_order, db.lines.entries(), ((id, _)) => id)

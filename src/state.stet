@@ -5,7 +5,7 @@ import server/private_rows { Private }
 import server/saved_state
 import server/store
 import ../share/lines { Color, LineNumber }
-import ../share/problems { Details }
+import ../share/problems { Details, max_days_ahead }
 import ../share/stops { StopName, name_key, spelling_key }
 import ../share/track { LineStop, Stretch, is_whole_line, runs_over }
 import ./roles { Role }
@@ -74,7 +74,7 @@ pub type State {
   pub stops: store.Table<Text, Stop, store.InMemory, StopIndexes> = store.Table(),
   pub lines: store.Table<Text, Line, store.InMemory, LineIndexes> = store.Table(),
 
-  // Nothing records that a stretch is closed, apart from its open reports. Clearing stretches moves
+  // Nothing records that a stretch is closed, apart from its reports. Clearing stretches moves
   // them to the history, under their report's id and the number of stretches that it has left.
   pub reports: store.Table<Text, Report> = store.Table(),
   pub history: store.Table<(Text, Int), ClearedReport> = store.Table(),
@@ -95,8 +95,8 @@ pub fn State.stretch_name(self, stretch: Stretch) -> Text {
   "{@stop_name(stretch.from)}–{@stop_name(stretch.to)}"
 }
 
-// A stretch is listed once for each of its open reports.
-pub fn State.closed_stretches(self) -> List<Stretch> {
+// The stretches that are closed or announced. One is listed once for each of its reports.
+fn State.reported_stretches(self) -> List<Stretch> {
   claim every stretch: Stretch {
     result.has(stretch) == any id: Text {
       @reports.row(id) is some(report) and report.stretches.has(stretch)
@@ -104,6 +104,11 @@ pub fn State.closed_stretches(self) -> List<Stretch> {
   }
 
   @reports.all().values().flat_map(report => report.stretches)
+}
+
+// The reports that have begun, and so close their stretches.
+pub fn State.begun_reports(self, now: Moment) -> List<Report> {
+  @reports.all().values().filter(report => report.details.has_begun(now))
 }
 
 // Whether each of the stretches is on some line.
@@ -119,7 +124,8 @@ pub fn State.has_track(self, stretches: [Stretch]) -> Bool {
   stretches.all(stretch => lines.any(line => runs_over(line.stops, stretch)))
 }
 
-// A blocked stretch that a line runs over with its old stops, and wouldn't with its new ones.
+// A blocked or announced stretch that a line runs over with its old stops, and wouldn't with its
+// new ones.
 pub fn State.dropped_blockage(self, old_stops: [LineStop], new_stops: [LineStop]) -> Stretch? {
   claim (result is none) == every id: Text {
     if @reports.row(id) is some(report) {
@@ -127,7 +133,7 @@ pub fn State.dropped_blockage(self, old_stops: [LineStop], new_stops: [LineStop]
     }
   }
 
-  @closed_stretches().first_where(it => runs_over(old_stops, it) and not runs_over(new_stops, it))
+  @reported_stretches().first_where(it => runs_over(old_stops, it) and not runs_over(new_stops, it))
 }
 
 // The stretches that a report has, which are none once it has ended.
@@ -212,6 +218,18 @@ pub State is saved_state.Stored {
     kept_signed =
       tx.keeps_rule("a report keeps its true author and time, and gains no stretch", is_signed)
     proved require kept_signed
+
+    // So nothing is closed in the past, and nothing that has closed reopens by being put off.
+    starts_ahead = reports.all_changes(before.reports, (_, earlier, later) => {
+      report = later else return true
+      if report.details.starts_at == earlier?.details.starts_at { return true }
+      earlier?.details.has_begun(tx.now) != true
+        and report.details.starts_at is some(start)
+        and tx.now <= start <= tx.now + 24h * max_days_ahead
+    })
+
+    kept_starts_ahead = tx.keeps_rule("a start is only set or moved ahead of time", starts_ahead)
+    proved require kept_starts_ahead
 
     on_track = reports.all_changes(before.reports, (id, earlier, _) => {
       earlier is not none or after.has_track(after.stretches_of(id))

@@ -22,6 +22,11 @@ fn sample_state() -> State {
   sample.reports.insert("first", report_by("bo", "a", "b"))
   sample.reports.insert("second", report_by("cy", "b", "a"))
   sample.reports.insert("both", Report { ..report_by("bo", "a", "b"), stretches: [ab, bc] })
+  for (id, start) in [("begun", Moment.epoch()), ("coming", Moment.epoch() + 1s)] {
+    details = Details { cause: :works, starts_at: start }
+    sample.reports.insert(id, Report { ..report_by("bo", "a", "b"), details })
+  }
+
   sample.history.insert(("old", 0), cleared_by("bo", report_by("bo", "b", "c")))
   sample
 }
@@ -139,6 +144,26 @@ test "a report keeps its true author and time, and gains no stretch" {
   expect broken_rule(:controller, db => db.reports.put("first", report_by("ann", "a", "b"))) == rule
   expect broken_rule(:controller, db => db.reports.put("first", report_by("bo", "b", "c"))) == rule
   expect broken_rule(:controller, db => keep_only(edit db, "first", [ab, bc])) == rule
+}
+
+test "a start is only set or moved ahead of time" {
+  (now, year) = (Moment.epoch(), 24h * 365)
+  (id, start, is_allowed): (Str, Moment?, Bool) = each(
+    ("new", now + year, true),
+    ("new", now + year + 1s, false),
+    ("new", now - 1s, false),
+    ("coming", now, true),
+    ("coming", now - 1s, false),
+    ("coming", none, false),
+    ("begun", now + 1h, false),
+    ("first", now + 1h, false),
+  )
+
+  expect broken_rule(:controller, db => {
+    var report = db.reports.get(id) else report_by("ann", "a", "b")
+    report.details.starts_at = start
+    db.reports.put(id, report)
+  }) == if is_allowed { "" } else { "a start is only set or moved ahead of time" }
 }
 
 test "a report is about neighboring stops" {

@@ -77,7 +77,7 @@ fn outcome_text(other_reports: Int) -> Text {
 }
 
 // Another report may have come in since the question, so this goes by the server's answer.
-pub fn clear(take network: Network, take seen: Seen<Problem>, take stretches: List<Stretch>) {
+pub fn clear(network: Network, seen: Seen<Problem>, stretches: List<Stretch>) {
   others = await Server.reports.clear(seen, stretches)
   var still_closed = List<Text>()
   for i, stretch in stretches {

@@ -5,12 +5,10 @@ import ../account { signed_in }
 import ../main { play }
 import ../planning { add_test_lines, rerouting }
 import ../reports { along, blocking, controller, open_problems, reporting_all }
-import ../sample
+import ../sample { load_sample }
 import ../service { line_id, stop_id }
 
 with scenarios, test_tabs
-
-pub fn load_sample() { signed_in("admin").send(Server.sample.load()) }
 
 // The numbers of the lines that the board shows as disrupted.
 pub fn disrupted(tab: BrowserTab) -> List<Text> {
