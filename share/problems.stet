@@ -27,6 +27,8 @@ pub data Details {
 
 pub const max_days_ahead = 365
 
+pub const too_late_to_cancel = "This closure has begun, so it can't be cancelled. Clear it instead."
+
 // Nothing is saved when a closure begins, so it begins even while the server is down.
 pub fn Details.has_begun(self, now: Moment) -> Bool {
   claim result == not (@starts_at is some(start) and now < start)

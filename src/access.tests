@@ -2,11 +2,13 @@ import server/access_test { Customer }
 import server/scenarios { Reply, TestClient, anonymous }
 import server/two_worlds
 import ../share/lines { LineNumber }
+import ../share/problems { Details, Problem }
 import ./account { joined, signed_in }
+import ./announcing { announcing, cancelling, coming, on, starting }
 import ./main { play }
 import ./people { invited }
 import ./planning { add_test_lines, deleting, rerouting }
-import ./reports { blocking, clearing, controller, open_problems }
+import ./reports { along, blocking, clearing, controller, open_problems }
 import ./sample { planned }
 import ./saved_stops
 import ./service { stop_id }
@@ -64,7 +66,7 @@ test "nobody else can tell which stops a passenger has saved" with scenarios {
   })
 }
 
-test "a passenger can't tell which controller made or cleared a report" with scenarios {
+test "a passenger can't tell which controller made, announced or ended a report" with scenarios {
   set_time_limit(5m)
   two_worlds.run(play, worlds => {
     add_test_lines()
@@ -72,8 +74,8 @@ test "a passenger can't tell which controller made or cleared a report" with sce
     _ = worlds.secretly_either(
       owner: signed_in("admin"),
       outsiders: [ann, anonymous()],
-      () => report_twice_and_clear_once(kaisa),
-      () => report_twice_and_clear_once(mikko),
+      () => work_a_shift(kaisa),
+      () => work_a_shift(mikko),
     )
 
     try_writes([ann, anonymous()])
@@ -83,17 +85,33 @@ test "a passenger can't tell which controller made or cleared a report" with sce
 // two_worlds can't make up the arguments of these, so the outsiders send them in the scene. Those
 // that name a stop name Eira, which the secrets are about.
 fn try_writes(outsiders: [TestClient]) {
+  guess = coming().first() else Problem {
+    id: "guess",
+    stretches: along(["Eira", "Erottaja"]),
+    details: Details { cause: :works },
+    reported_at: Moment.epoch(),
+  }
+
   for outsider in outsiders {
     _ = outsider.post_call(Server.planning.add_line(planned("7", "*Eira, *Haaga")))
     _ = outsider.post_call(rerouting("1", "*Eira, Erottaja, *Kamppi"))
     _ = outsider.post_call(blocking("Eira", "Erottaja"))
+    _ = outsider.post_call(starting(guess))
+    _ = outsider.post_call(cancelling(guess))
     _ = outsider.post_call(Server.sample.load())
     _ = outsider.post_call(Server.reset.set_password("no-such-code", "another-password"))
   }
 }
 
-fn report_twice_and_clear_once(author: TestClient) -> Reply {
+// Does each thing that a controller can, and leaves some reports open and some announced.
+fn work_a_shift(author: TestClient) -> Reply {
   for _ in 0..2 { author.send(blocking("Eira", "Erottaja")) }
+  for _ in 0..4 {
+    author.send(announcing(["Eira", "Erottaja"], on(:sunday, "08:00")))
+  }
+
+  author.send(starting(coming()[0]))
+  author.send(cancelling(coming()[0]))
   author.post_call(clearing(open_problems()[0]))
 }
 
@@ -111,7 +129,7 @@ fn set_up_users(name: Str) -> Customer {
 
   number: LineNumber = if name == access_test.names[0] { "1" } else { "2" }
   _ = planner.send(Server.planning.add_line(planned(number, "*Eira, Erottaja, *Töölö")))
-  _ = report_twice_and_clear_once(leaver)
+  _ = work_a_shift(leaver)
   user.send(Server.saved_stops.set(stop_id("Eira"), true))
   Customer {
     people: [user],

@@ -1,12 +1,15 @@
 // Closures that are announced ahead. A scene starts on a Monday, just after 9:00.
-import calls { Edit, ExportCall }
+import calls { Edit, ExportCall, Seen }
+import tasks
 import time
 import server/scenarios { anonymous, kill, start, wait }
-import ../share/problems { Details, Problem }
+import ../share/problems { Details, Problem, too_late_to_cancel }
 import ./account { signed_in }
 import ./main { play }
+import ./people { invited }
 import ./planning { Plan, deleting, rerouting }
 import ./reports { along, blocking, clearing, controller, open_problems }
+import ./roles { Role }
 import ./sample { load_sample }
 import ./service { line_id, what_runs }
 
@@ -44,6 +47,12 @@ pub fn moving(problem: Problem, starts_at: Moment?, until: Moment?) -> ExportCal
   moved = Details { ..problem.details, starts_at, expected_until: until }
   Server.reports.update(problem.id, Edit.of(problem.details, moved))
 }
+
+pub fn cancelling(problem: Problem) -> ExportCall<()> {
+  Server.reports.cancel(Seen.of(problem), problem.stretches)
+}
+
+pub fn starting(problem: Problem) -> ExportCall<()> { Server.reports.start_now(Seen.of(problem)) }
 
 test "a closure begins at its start, even if the server is down, and outlasts its estimate" {
   play(() => {
@@ -128,5 +137,69 @@ test "a closure that's only announced doesn't keep a cleared stretch closed" {
     admin = signed_in("admin")
     admin.send(blocking("Hakaniemi", "Haapaniemi"))
     expect admin.send(clearing(open_problems()[0])) == [0] and line_6() == whole_6
+  })
+}
+
+test "cancelled stretches never close, and the rest can't be cancelled once they have" {
+  play(() => {
+    announce_works()
+    mikko = controller("mikko")
+    mikko.send(Server.reports.cancel(Seen.of(coming()[0]), along(["Sörnäinen", "Käenkuja"])))
+    rest = coming()[0]
+    if each(true, false) { mikko.send(starting(rest)) } else { wait_until(on(:saturday, "08:00")) }
+    admin = signed_in("admin")
+    expect admin.send(cancelling(rest)) fails e and e.message == too_late_to_cancel
+    expect admin.send(starting(rest)) fails e and e.message == "This closure has already begun."
+    expect open_problems().map(it => it.stretches) == [along(works_stops[..3])]
+    expect line_6() == cut_6 and Clock.now() - open_problems()[0].start() < 1m
+  })
+}
+
+test "a closure that's cancelled whole is gone, and frees its lines" {
+  play(() => {
+    announce_works()
+    (mikko, works) = (controller("mikko"), coming()[0])
+    mikko.send(cancelling(works))
+    expect mikko.send(starting(works)) fails e
+      and e.message == "mikko has already cancelled that report."
+    wait_until(on(:saturday, "08:00"))
+    expect line_6() == whole_6 and coming() == []
+    signed_in("admin").send(deleting("6"))
+  })
+}
+
+test "a closure that's started and cancelled at once is one or the other" {
+  play(() => {
+    announce_works()
+    (admin, mikko, works) = (signed_in("admin"), controller("mikko"), coming()[0])
+    start_is_first = each(true, false)
+    statuses = simulate(
+      only: [],
+      () => tasks.map([start_is_first, not start_is_first], is_start => {
+        if is_start {
+          admin.post_call(starting(works)).status()
+        } else {
+          mikko.post_call(cancelling(works)).status()
+        }
+      }),
+    )
+
+    is_started = statuses[if start_is_first { 0 } else { 1 }] < 300
+    expect statuses.count(status => status < 300) == 1 and statuses.has(400)
+    expect coming() == [] and line_6() == if is_started { cut_6 } else { whole_6 }
+  })
+}
+
+test "only a controller starts or cancels a closure, and only as they saw it" {
+  play(() => {
+    announce_works()
+    works = coming()[0]
+    call = each(starting(works), cancelling(works))
+    (outsider, _) = invited("ann", each(Role.passenger, Role.planner))
+    expect outsider.send(call) fails e and e.kind is :forbidden
+
+    admin = signed_in("admin")
+    _ = admin.send(moving(works, on(:friday, "08:00"), none))
+    expect admin.send(call) fails e and e.code == "changed_elsewhere"
   })
 }

@@ -1,4 +1,4 @@
-// What has been cleared, with an entry for each clearing.
+// What has been cleared or cancelled, with an entry for each time that was done.
 import fields
 import text_search
 import extra/data_table { Query, ServerPage }
@@ -13,8 +13,9 @@ pub data Entry {
   cause: Text,
   message: Text,
   reported_at: Moment,
+  starts_at: Moment?,
   reporter: Text,
-  minutes: Int,
+  minutes: Int?,  // none if it was cancelled
   clearer: Text,
 }
 
@@ -35,7 +36,7 @@ export query list(user: User, db: State, query: Query) -> ServerPage<Entry> {
 
   order = query.order("-reported_at")
   if order.field == "minutes" {
-    entries.sort_by(it => it.minutes)
+    entries.sort_by(it => it.minutes else -1)
   } else {
     entries.sort_by(it => it.reported_at)
   }
@@ -46,19 +47,23 @@ export query list(user: User, db: State, query: Query) -> ServerPage<Entry> {
 
 fn entry(db: State, id: Str, cleared: ClearedReport) -> Entry {
   report = cleared.report
+  length = cleared.cleared_at - (report.details.starts_at else report.reported_at)
   Entry {
     id,
     stretches: report.stretches.map(it => db.stretch_name(it)).join(", "),
     cause: report.details.cause.label,
     message: report.details.message,
     reported_at: report.reported_at,
+    starts_at: report.details.starts_at,
     reporter: account.name_of(db, report.reporter_id),
-    minutes: (cleared.cleared_at - report.reported_at).ms() / 1m.ms(),
+    minutes: if cleared.was_cancelled() { none } else { length.ms() / 1m.ms() },
     clearer: account.name_of(db, cleared.clearer_id),
   }
 }
 
 fn mentions(it: Entry, words: [Text]) -> Bool {
-  text = text_search.fold("{it.stretches} {it.cause} {it.message} {it.reporter} {it.clearer}")
+  mark = if it.minutes is none { "cancelled" } else { "" }
+  text =
+    text_search.fold("{it.stretches} {it.cause} {it.message} {it.reporter} {it.clearer} {mark}")
   words.all(word => text.contains(word))
 }

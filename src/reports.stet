@@ -1,8 +1,7 @@
-// What a traffic controller does: report or announce blocked stretches, update that, and clear
-// them.
+// What a traffic controller does: report or announce blocked track, update that, and end it.
 import calls { Edit, Seen }
 import server/backend { Tx, User }
-import ../share/problems { Details, Problem, max_days_ahead }
+import ../share/problems { Details, Problem, max_days_ahead, too_late_to_cancel }
 import ../share/track { Stretch, has_no_repeats, without_repeats }
 import ./access
 import ./account
@@ -135,12 +134,15 @@ export mutation update(edit db: State, edit tx: Tx, id: Text, change: Edit<Detai
   details
 }
 
-// The report is as it was seen, and has each of these stretches.
-spec fn can_end(db: State, seen: Seen<Problem>, stretches: [Stretch]) -> Bool {
+spec fn is_as_seen(db: State, seen: Seen<Problem>) -> Bool {
   still_open(db, seen.value.id) is some(report)
     and seen.check_unchanged(public_part(seen.value.id, report)) returns _
+}
+
+spec fn can_end(db: State, seen: Seen<Problem>, stretches: [Stretch]) -> Bool {
+  is_as_seen(db, seen)
     and not stretches.is_empty()
-    and every it in stretches { it.is_among(report.stretches) }
+    and every it in stretches { it.is_among(seen.value.stretches) }
 }
 
 // The report has lost just these stretches, and is gone if that was all of them. Every other report
@@ -194,6 +196,46 @@ export mutation clear(
   stretches.map(stretch => others.count(other => stretch.is_among(other.stretches)))
 }
 
+export mutation cancel(edit db: State, edit tx: Tx, seen: Seen<Problem>, stretches: List<Stretch>) {
+  claim succeeds
+    == (access.holds(old tx.role, :controller)
+      and can_end(old db, seen, stretches)
+      and not seen.value.details.has_begun(old tx.now))
+
+  claim if succeeds { has_ended(old db, db, seen.value.id, stretches) }
+  claim identical(db, State { ..old db, reports: db.reports, history: db.history })
+
+  access.permit(tx.role, :control)
+  report = open_report(db, seen.value.id)
+  if report.details.has_begun(tx.now) { fail calls.invalid(too_late_to_cancel) }
+  seen.check_unchanged(public_part(seen.value.id, report))
+  move_to_history(edit db, tx, seen.value.id, report, stretches)
+}
+
+export mutation start_now(edit db: State, edit tx: Tx, seen: Seen<Problem>) {
+  claim succeeds
+    == (access.holds(old tx.role, :controller)
+      and is_as_seen(old db, seen)
+      and not seen.value.details.has_begun(old tx.now))
+
+  // Only its start changes.
+  claim if succeeds {
+    (old db).reports.row(seen.value.id) is some(earlier)
+      and db.reports.row(seen.value.id)
+        == Report { ..earlier, details: Details { ..earlier.details, starts_at: old tx.now } }
+      and db.reports.differs_only_at(old db.reports, seen.value.id)
+  }
+
+  claim identical(db, State { ..old db, reports: db.reports })
+
+  access.permit(tx.role, :control)
+  var report = open_report(db, seen.value.id)
+  if report.details.has_begun(tx.now) { fail calls.invalid("This closure has already begun.") }
+  seen.check_unchanged(public_part(seen.value.id, report))
+  report.details.starts_at = tx.now
+  db.reports.put(seen.value.id, report)
+}
+
 fn move_to_history(edit db: State, tx: Tx, id: Str, report: Report, stretches: [Stretch]) {
   if stretches.is_empty() { fail calls.invalid("Choose at least one stretch.") }
   if not stretches.all(it => it.is_among(report.stretches)) {
@@ -222,7 +264,8 @@ pub fn public_part(id: Str, report: Report) -> Problem {
 
 fn open_report(db: State, id: Str) -> Report {
   if db.history.get((id, 0)) is some(cleared) {
-    fail calls.invalid("{account.name_of(db, cleared.clearer_id)} has already cleared that report.")
+    ended = if cleared.was_cancelled() { "cancelled" } else { "cleared" }
+    fail calls.invalid("{account.name_of(db, cleared.clearer_id)} has already {ended} that report.")
   }
 
   db.reports.get(id) else fail calls.not_found("There's no such report.")

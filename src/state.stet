@@ -58,8 +58,10 @@ pub data ReportV1 { stretch: Stretch, details: Details, reporter_id: Text, repor
 
 pub ReportV1 is store.Row
 
-// One clearing. Its report has just the stretches that were cleared then.
+// One clearing or cancelling. Its report is as it was then, with just the stretches that ended.
 pub data ClearedReport { report: Report, clearer_id: Text, cleared_at: Moment }
+
+pub fn ClearedReport.was_cancelled(self) -> Bool { not @report.details.has_begun(@cleared_at) }
 
 pub data SavedStops { stop_ids: List<Text> }
 

@@ -1,4 +1,4 @@
-// The reports that have been cleared, for controllers and planners to look back on.
+// What has been cleared or cancelled, for controllers and planners to look back on.
 import locale
 import extra/data_table { DataTable, Query }
 import ../../src/history
@@ -48,12 +48,17 @@ view HistoryScreen(
 
   <title>"History"</title>
   <main class="flow">
-    <hgroup><h1>"History"</h1><p>"Everything that has been cleared"</p></hgroup>
+    <hgroup><h1>"History"</h1><p>"Everything that has been cleared or cancelled"</p></hgroup>
     <DataTable table={@table} label="Cleared reports">
       view cell(entry, field) {
         match field {
           "cause" => <div class="problem">{entry.cause}<small>{entry.message}</small></div>
-          "reported_at" => "{locale.date_time(entry.reported_at)}"
+          "reported_at" => {
+            <div class="problem">
+              "{locale.date_time(entry.reported_at)}"
+              if entry.starts_at is some(start) { <small>"for {locale.date_time(start)}"</small> }
+            </div>
+          }
           "minutes" => "{length_text(entry.minutes)}"
           else => "{@table.cell_text(entry, field)}"
         }
@@ -62,6 +67,7 @@ view HistoryScreen(
   </main>
 }
 
-fn length_text(minutes: Int) -> Text {
+fn length_text(length: Int?) -> Text {
+  minutes = length else return "Cancelled"
   if minutes < 1 { "Under a minute" } else { locale.duration(1m * minutes) }
 }
