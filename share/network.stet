@@ -176,6 +176,8 @@ pub fn Network.stops_without_trams(self) -> List<Text> {
 
 // ## Problems
 
+pub fn Network.is_coming(self, problem: Problem) -> Bool { @coming.any(it => it.id == problem.id) }
+
 pub fn Network.problems_at(self, stretch: Stretch) -> List<Problem> {
   @problems.filter(problem => stretch.is_among(problem.stretches))
 }

@@ -3,10 +3,10 @@
 
 @palette { color: #00794a; gray: neutral }
 
-:root { --font-size: 15px; --blocked: #d21f26; --idle: #a3a8ad }
+:root { --font-size: 15px; --blocked: #d21f26; --idle: #a3a8ad; --forecast: #4a4fb5 }
 
 @media screen and (prefers-color-scheme: dark) {
-  :root { --blocked: #ff6b6b; --idle: #666c72 }
+  :root { --blocked: #ff6b6b; --idle: #666c72; --forecast: #aeb2ff }
 }
 
 main.flow section { padding-top: 0; border-top: 0 }
@@ -81,6 +81,8 @@ main :is(h1, h2), .line-card, .trip, .stranded, .my-stops strong { overflow-wrap
 .closure { display: grid; gap: 0.75rem; align-content: start; border-inline-start: 4px solid var(--blocked) }
 .closure > header { display: flex; flex-wrap: wrap; gap: 0.5rem; align-items: center }
 .closure > header > svg { color: var(--blocked) }
+.closure.coming { border-inline-start-color: var(--forecast) }
+.closure.coming > header > svg { color: var(--forecast) }
 .closure h3 { flex: 1; overflow-wrap: anywhere; min-width: 10rem }
 .closure > :nth-child(n + 3):not(.shared-rails) { padding-top: 0.75rem; border-top: 1px solid var(--border) }
 .problem { display: grid; gap: 0.125rem; overflow-wrap: anywhere }

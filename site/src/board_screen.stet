@@ -7,7 +7,7 @@ import ../../src/service
 import ./layout { Shell }
 import ./line_parts { LineHeader }
 import ./my_stops { MyStops }
-import ./problem_parts { Closures }
+import ./problem_parts { Announcements, Closures }
 import ./stop_search { StopSearch }
 import ./strip { Legend, Strip }
 
@@ -37,6 +37,7 @@ view BoardScreen() at "/" in Shell {
         <StopsWithoutTrams network={@network}/>
       </section>
     }
+    <Announcements network={@network} problems={@network.coming}/>
     if @network.lines.is_empty() {
       <p class="empty">"No tram lines have been added yet."</p>
     } else {

@@ -23,7 +23,7 @@ pub view ClearDialog(network: Network, problem: Problem, on.close) {
       }
     >
       <h2>"Clear stretches"</h2>
-      <ProblemText problem={problem}/>
+      <ProblemText network={network} problem={problem}/>
       <fieldset class="stretch-boxes">
         <label>
           <input

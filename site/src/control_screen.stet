@@ -150,7 +150,7 @@ view ReportRow(
   }
 
   <div class="report">
-    <ProblemText problem={problem}/>
+    <ProblemText network={network} problem={problem}/>
     <div class="row">
       <small class="muted">"Reported by {reporter}"</small>
       if may_control {

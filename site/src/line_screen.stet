@@ -4,7 +4,7 @@ import ../../share/problems { Problem }
 import ../../src/service
 import ./layout { Missing, Shell }
 import ./line_parts { LineBadge, LineStatus, running_text }
-import ./problem_parts { LinesOver, ProblemText, StretchNames }
+import ./problem_parts { Announcements, LinesOver, ProblemText, StretchNames, on_lines }
 import ./strip { Legend, TrackMark, is_section_end, stop_label }
 
 view LineScreen(id: Text) at "/lines/{id}" in Shell {
@@ -41,6 +41,7 @@ view Ladder(network: Network, line: Line) {
       }
     </ol>
     <Legend/>
+    <Announcements network={network} problems={on_lines(network.coming, [line])}/>
   </main>
 }
 
@@ -82,7 +83,7 @@ view Rung(network: Network, line: Line, position: Int, problems: List<Problem>) 
     if position + 1 < line.stops.size {
       <TrackMark track={network.track_after(line, position)}/>
       for problem in problems {
-        <ProblemText problem={problem}>
+        <ProblemText network={network} problem={problem}>
           if problem.stretches.size > 1 {
             <StretchNames network={network} stretches={problem.stretches}/>
             <LinesOver network={network} stretches={problem.stretches}/>

@@ -1,4 +1,4 @@
-// How an open problem is shown, to passengers and controllers alike.
+// How an open or announced problem is shown, to passengers and controllers alike.
 import icons { Icon }
 import locale
 import ../../share/network { Line, Network }
@@ -25,14 +25,22 @@ fn short_time(at: Moment, today: Moment) -> Text {
   }
 }
 
-pub view ProblemText(problem: Problem, children: view()) {
+pub fn full_time(at: Moment) -> Text {
+  "{locale.moment_date(at, :short_weekday)}, {locale.date_time(at)}"
+}
+
+pub view ProblemText(network: Network, problem: Problem, children: view()) {
   live details = problem.details
 
   <div class="problem">
     <strong>{@details.cause.label}</strong>
     if not @details.message.is_blank() { <p>{@details.message}</p> }
     <small>
-      "Since {short_time(problem.reported_at, @now)} · "
+      if network.is_coming(problem) {
+        "From {full_time(problem.start())} · "
+      } else {
+        "Since {short_time(problem.start(), @now)} · "
+      }
       match @details.expected_until {
         none => "No estimate yet"
         some(until) if until > @now => "Expected to clear by {short_time(until, @now)}"
@@ -65,11 +73,16 @@ pub view LinesOver(network: Network, stretches: [Stretch]) {
   </span>
 }
 
-// Closed stretches and the lines that use them. `children` are their reports.
-pub view ClosureCard(network: Network, stretches: [Stretch], children: view()) {
-  <article class="card closure">
+// Closed or announced stretches, and the lines that use them. `children` are their reports.
+pub view ClosureCard(
+  network: Network,
+  stretches: [Stretch],
+  is_coming: Bool = false,
+  children: view(),
+) {
+  <article class="card closure" class.coming={is_coming}>
     <header>
-      <Icon name={icons.octagon_x}/>
+      <Icon name={if is_coming { icons.calendar_clock } else { icons.octagon_x }}/>
       <h3>
         if stretches is [only] {
           {network.stretch_name(only)}
@@ -103,8 +116,31 @@ pub view Closures(network: Network, problems: [Problem]) {
   <div class="closures">
     for closure in closures(problems) {
       <ClosureCard network={network} stretches={closure.stretches}>
-        for problem in closure.problems { <ProblemText problem={problem}/> }
+        for problem in closure.problems { <ProblemText network={network} problem={problem}/> }
       </ClosureCard>
     }
   </div>
+}
+
+// `body` is what each card says under its stretches.
+pub view ComingUp(network: Network, problems: [Problem], body: view(Problem)) {
+  if not problems.is_empty() {
+    <section class="coming-up">
+      <h2>"Coming up"</h2>
+      <div class="closures">
+        for problem in problems {
+          <ClosureCard network={network} stretches={problem.stretches} is_coming>
+            body(problem)
+          </ClosureCard>
+        }
+      </div>
+    </section>
+  }
+}
+
+// What's coming, as passengers see it.
+pub view Announcements(network: Network, problems: [Problem]) {
+  <ComingUp network={network} problems={problems}>
+    view body(problem) { <ProblemText network={network} problem={problem}/> }
+  </ComingUp>
 }

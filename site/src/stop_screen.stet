@@ -7,7 +7,7 @@ import ../../src/service
 import ./layout { Missing, Shell }
 import ./line_parts { LineHeader }
 import ./my_stops { SaveButton }
-import ./problem_parts { Closures, on_lines }
+import ./problem_parts { Announcements, Closures, on_lines }
 import ./rides
 import ./rides { Direction }
 import ./stop_search { StopSearch }
@@ -54,6 +54,7 @@ view StopScreen(id: Text, edit to: Text = "") at "/stops/{id}" in Shell {
         <Closures network={@network} problems={@problems}/>
       </section>
     }
+    <Announcements network={@network} problems={on_lines(@network.coming, @lines)}/>
   </main>
 }
 
