@@ -17,8 +17,10 @@ pub data Line {
 pub data Network {
   stop_names: Map<Text, Text>,  // by id
   lines: List<Line>,
-  problems: List<Problem>,     // the ones that close track, in the order that they were reported
-  coming: List<Problem> = [],  // the ones that are announced and haven't begun, soonest first
+  problems: List<Problem>,       // the ones that close track, in the order that they were reported
+  coming: List<Problem> = [],    // the ones that are announced and haven't begun, soonest first
+  overdue_ids: List<Text> = [],  // the problems whose estimates have passed, by the server's clock
+  forecast_for: Moment? = none,
 }
 
 // The stretches of each open problem.
@@ -204,4 +206,20 @@ pub fn Network.if_closed(self, stretches: [Stretch]) -> Network {
   closed = @closed_stretches() + stretches
   lines = @lines.map(line => Line { ..line, sections: running_sections(line.stops, closed) })
   Network { ..self, lines }
+}
+
+// ## Forecasts
+
+// What will have begun by then, less what's expected to clear between now and then.
+pub fn Network.counted_at(self, at: Moment) -> List<Problem> {
+  begun = @problems + @coming.filter(it => it.details.has_begun(at))
+  begun.filter(it => @overdue_ids.has(it.id) or not it.details.is_due_by(at))
+}
+
+// Today's lines, cut as they would be at a later time.
+pub fn Network.forecast(self, at: Moment) -> Network {
+  claim result.is_cut_right()
+
+  coming = @coming.filter(it => not it.details.has_begun(at))
+  Network { ..self, problems: @counted_at(at), coming, forecast_for: at }.if_closed([])
 }

@@ -36,6 +36,10 @@ pub fn Details.has_begun(self, now: Moment) -> Bool {
   (@starts_at else now) <= now
 }
 
+pub fn Details.is_due_by(self, time: Moment) -> Bool {
+  @expected_until is some(until) and until <= time
+}
+
 pub data Problem { key id: Text, stretches: List<Stretch>, details: Details, reported_at: Moment }
 
 // When it closed the track, or when it will.

@@ -22,6 +22,7 @@ test "each route keeps users apart" with scenarios {
     :shared("/_calls/account/join"),
     :shared("/_calls/reset/*"),
     :shared("/_calls/service/current"),
+    :shared("/_calls/service/forecast"),
   ])
 }
 

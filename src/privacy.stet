@@ -21,6 +21,7 @@ import ./state { ClearedReport, SavedStops, State }
 // Each query that takes the saved State, with its parameters. Add a case for each new one.
 pub type Ask =
   | network
+  | forecast(Moment?)
   | viewer
   | my_stops
   | open_reports
@@ -43,6 +44,7 @@ type Reply =
 fn reply_to(db: State, now: Now, user: User?, ask: Ask) -> Reply? {
   reply: Reply = match ask {
     :network => :network(service.current(db, now))
+    :forecast(at) => :network(service.forecast(db, now, at))
     :viewer => :viewer(account.viewer(user, db))
     :my_stops => :my_stops(saved_stops.mine(user, db))
     :open_reports => :open_reports(reports.open(try user, db))

@@ -2,7 +2,7 @@
 import server/backend { Now }
 import ../share/lines { timetable_order }
 import ../share/network { Line, Network }
-import ../share/problems { Problem }
+import ../share/problems { Details, Problem }
 import ../share/track { LineStop, Stretch, are_in_order, is_cut_right, running_sections }
 import ./reports { public_part }
 import ./state { Report, State }
@@ -84,7 +84,32 @@ export query current(db: State, now: Now) -> Network by anyone {
     lines: running_lines(db, problems.flat_map(it => it.stretches)),
     problems,
     coming: all.filter(it => not it.details.has_begun(now)).sorted_by(it => it.start()),
+    overdue_ids: all.filter(it => it.details.is_due_by(now)).map(it => it.id),
   }
+}
+
+// A forecast's rule, from the saved reports: it will have begun by then, and its estimate isn't
+// after now and no later than then.
+spec fn is_counted(details: Details, now: Moment, then: Moment) -> Bool {
+  (if details.starts_at is some(start) { start <= then })
+    and not (details.expected_until is some(until) and now < until <= then)
+}
+
+// The forecast for `at`, or what runs now if there's no such time or it has passed.
+export query forecast(db: State, now: Now, at: Moment?) -> Network by anyone {
+  claim succeeds and has_each_line(db, result.lines) and result.is_cut_right()
+  claim succeeds and every id: Text { result.stop_names.get(id) == db.stops.row(id)?.name }
+  claim succeeds
+    and if at is some(then) and now < then {
+      result.forecast_for == then and every it: Problem {
+        result.problems.has(it) == (all_problems(db).has(it) and is_counted(it.details, now, then))
+      }
+    } else {
+      result.forecast_for is none and has_each_report(db, now, result)
+    }
+
+  present = current(db, now)
+  if at is some(then) and now < then { present.forecast(then) } else { present }
 }
 
 fn running_lines(db: State, closed: [Stretch]) -> List<Line> {

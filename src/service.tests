@@ -15,7 +15,10 @@ pub fn stop_id(name: Str) -> Text {
 }
 
 // Every running section, as in "1 Eira–Kamppi".
-pub fn what_runs() -> List<Text> {
-  now = anonymous().send(Server.service.current())
-  now.lines.flat_map(line => line.sections.map(it => "{line.number} {now.section_name(line, it)}"))
+pub fn what_runs() -> List<Text> { sections_of(anonymous().send(Server.service.current())) }
+
+pub fn sections_of(network: Network) -> List<Text> {
+  network.lines.flat_map(
+    line => line.sections.map(it => "{line.number} {network.section_name(line, it)}")
+  )
 }

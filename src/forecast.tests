@@ -1,0 +1,47 @@
+// Which reports a forecast counts.
+import server/scenarios { anonymous }
+import ../share/network { Network }
+import ./account { signed_in }
+import ./announcing { announce_works, on, wait_until }
+import ./main { play }
+import ./reports { blocking }
+import ./service { sections_of }
+
+with scenarios
+
+pub fn forecast_for(at: Moment?) -> Network { anonymous().send(Server.service.forecast(at)) }
+
+fn disrupted_at(at: Moment) -> List<Text> {
+  forecast_for(at).lines.filter(line => line.status() != :normal).map(line => line.number)
+}
+
+fn line_6_at(at: Moment) -> List<Text> {
+  sections_of(forecast_for(at)).filter(it => it.starts_with("6 "))
+}
+
+test "a forecast counts what will have begun, unless it's expected to clear between now and then" {
+  play(() => {
+    announce_works()
+    (admin, saturday) = (signed_in("admin"), on(:saturday, "08:00"))
+    admin.send(blocking("Erottaja", "Ylioppilastalo"))
+    admin.send(blocking("Ooppera", "Töölön halli", until: on(:monday, "10:00")))
+    expect disrupted_at(saturday) == ["1", "3", "6"]
+    expect line_6_at(saturday) == ["6 Rautatieasema–Hakaniemi", "6 Sörnäinen–Arabia"]
+    expect line_6_at(saturday - 1ms) == ["6 Rautatieasema–Arabia"]
+    expect line_6_at(on(:saturday, "18:00") - 1ms) == line_6_at(saturday)
+    expect line_6_at(on(:saturday, "18:00")) == ["6 Rautatieasema–Arabia"]
+    expect forecast_for(saturday - 1ms).coming.size == 1 and forecast_for(saturday).coming == []
+
+    wait_until(on(:monday, "10:30"))
+    expect disrupted_at(saturday) == ["1", "2", "3", "4", "6", "10"]
+  })
+}
+
+test "a time that has passed gives what runs now" {
+  play(() => {
+    announce_works()
+    wait_until(on(:sunday, "09:00"))
+    at = each(none, some(on(:friday, "08:00")), some(Moment.epoch()))
+    expect forecast_for(at) == anonymous().send(Server.service.current())
+  })
+}
