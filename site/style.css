@@ -84,12 +84,32 @@ main :is(h1, h2), .line-card, .trip, .stranded, .my-stops strong { overflow-wrap
 .closure.coming { border-inline-start-color: var(--forecast) }
 .closure.coming > header > svg { color: var(--forecast) }
 .closure h3 { flex: 1; overflow-wrap: anywhere; min-width: 10rem }
-.closure > :nth-child(n + 3):not(.shared-rails) { padding-top: 0.75rem; border-top: 1px solid var(--border) }
+.closure > :nth-child(n + 3):not(.shared-rails, .forecast-link) { padding-top: 0.75rem; border-top: 1px solid var(--border) }
 .problem { display: grid; gap: 0.125rem; overflow-wrap: anywhere }
 .problem small { color: var(--muted-foreground) }
 .stretches { display: flex; flex-basis: 100%; flex-wrap: wrap; gap: 0.25rem; margin: 0; padding: 0; list-style: none; font-size: 0.9rem }
 .stretches > li { margin: 0; padding: 0.1rem 0.5rem; border: 1px solid var(--border); border-radius: var(--radius); overflow-wrap: anywhere }
 .stranded { display: flex; flex-wrap: wrap; gap: 0.25rem 1rem }
+
+/* Looking ahead */
+
+.forecast-bar {
+  position: sticky;
+  top: 0;
+  z-index: 10;
+  display: flex;
+  gap: 0.75rem;
+  align-items: center;
+  padding: 0.6rem 1rem;
+  border-radius: var(--radius);
+  background: #3a3f9e;
+  color: #fff;
+}
+.forecast-bar > :not(p) { flex: none }
+.forecast-bar p { flex: 1; max-width: none; margin: 0 }
+.forecast-bar strong { margin-inline-end: 0.5rem }
+.forecast-link { justify-self: start }
+.look-ahead { display: flex; flex-direction: row; align-items: end; max-width: none }
 
 /* The control desk */
 

@@ -6,26 +6,33 @@ import ../../src/saved_stops
 import ../../src/service
 import ./layout { Shell }
 import ./line_parts { LineHeader }
+import ./links { link }
+import ./looking_ahead { ForecastBar, LookAhead, title }
 import ./my_stops { MyStops }
-import ./problem_parts { Announcements, Closures }
+import ./problem_parts { Closures }
 import ./stop_search { StopSearch }
 import ./strip { Legend, Strip }
 
-view BoardScreen() at "/" in Shell {
-  live network = await Server.service.current()
+view BoardScreen(at: Moment? = none) at "/" in Shell {
+  live network = await Server.service.forecast(at)
   live saved_ids = await Server.saved_stops.mine()
   live disrupted = @network.lines.count(line => line.status() != :normal)
 
+  <title>{title(@network, "What Still Runs")}</title>
   <main class="flow">
+    <ForecastBar network={@network} asked={at} here={:board}/>
     <div class="hero" class.disrupted={@disrupted > 0}>
-      <h1>{headline(@disrupted, @network.lines.size)}</h1>
+      <h1>
+        if @network.forecast_for is not none { "Forecast: " }
+        {headline(@disrupted, @network.lines.size)}
+      </h1>
       <Icon name={if @disrupted > 0 { icons.triangle_alert } else { icons.tram_front }}/>
       if not @network.lines.is_empty() {
         <p>"Pick your stop to see how far you can ride."</p>
         <StopSearch
           network={@network}
           label="Find your stop"
-          on.pick={router.push("/stops/{value}")}
+          on.pick={router.push(link(:stop(value), @network.forecast_for))}
         />
       }
     </div>
@@ -37,10 +44,10 @@ view BoardScreen() at "/" in Shell {
         <StopsWithoutTrams network={@network}/>
       </section>
     }
-    <Announcements network={@network} problems={@network.coming}/>
     if @network.lines.is_empty() {
       <p class="empty">"No tram lines have been added yet."</p>
     } else {
+      <LookAhead network={@network} coming={@network.coming} here={:board}/>
       <section>
         <header><h2>"Lines"</h2><Legend/></header>
         for line in @network.lines.sorted_by(line => line.status() == :normal) {
@@ -69,7 +76,9 @@ view StopsWithoutTrams(network: Network) {
   if not @stop_ids.is_empty() {
     <div class="stranded">
       <strong>"No trams at {@stop_ids.size.with_noun("stop", "stops")}"</strong>
-      for id in @stop_ids { <a href="/stops/{id}">{network.stop_name(id)}</a> }
+      for id in @stop_ids {
+        <a href={link(:stop(id), network.forecast_for)}>{network.stop_name(id)}</a>
+      }
     </div>
   }
 }

@@ -4,11 +4,13 @@ import icons { Icon }
 import notices
 import notices { Notices }
 import router
+import time
 import widgets/dialog
 import widgets/toasts
 import ../../src/access { Action }
 import ../../src/account
 import ../../src/service
+import ./links { link }
 import ./sign_in { SignInAgain }
 
 // Goes around every screen.
@@ -30,15 +32,18 @@ pub view Shell(children: view()) in Layout {
   live viewer = await Server.account.viewer()
   live allowed: List<Action> = @viewer?.allowed else []
   live area: Text = router.segments().first() else ""
+  live forecast_for = time.parse(router.query("at") else "")
 
   // Someone waiting at a stop shouldn't have to reload to see that the track has reopened.
   task live { await Server.follow_changes() }
 
   <div class="shell">
     <header>
-      <a class="brand" href="/"><Icon name={icons.tram_front}/>"What Still Runs"</a>
+      <a class="brand" href={link(:board, @forecast_for)}>
+        <Icon name={icons.tram_front}/>"What Still Runs"
+      </a>
       <nav>
-        <NavLink href="/" is_current={@area is "" | "lines" | "stops"}>
+        <NavLink href={link(:board, @forecast_for)} is_current={@area is "" | "lines" | "stops"}>
           <Icon name={icons.route}/>
           "Service"
         </NavLink>
@@ -71,7 +76,7 @@ pub view Shell(children: view()) in Layout {
           <span class="wide-only">{viewer.name}</span>
         </a>
       } else if @area != "sign-in" {
-        <a class="button ghost account" href="/sign-in">"Sign in"</a>
+        <a class="button ghost account" href={link(:sign_in(none), @forecast_for)}>"Sign in"</a>
       }
     </header>
     <OutOfDate/>
@@ -136,8 +141,10 @@ pub view FormLayout(children: view()) in Shell {
 }
 
 // Takes a screen's place when its address is of a stop or a line that isn't there.
-pub view Missing(what: Str) {
-  <main class="flow narrow"><h1>{what}</h1><a href="/">"See what runs"</a></main>
+pub view Missing(what: Str, forecast_for: Moment?) {
+  <main class="flow narrow">
+    <h1>{what}</h1><a href={link(:board, forecast_for)}>"See what runs"</a>
+  </main>
 }
 
 // An input and its label. If what's typed is refused, Stet puts the reason after the label, inside

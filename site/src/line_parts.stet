@@ -1,6 +1,7 @@
 // The small parts that name a line and say how it's running.
 import locale
 import ../../share/network { Line, Network, Status }
+import ./links { link }
 
 // A line's number on its color. It's faded where the line doesn't run.
 pub view LineBadge(line: Line, is_running: Bool = true) {
@@ -48,7 +49,11 @@ pub view LineHeader(network: Network, line: Line) {
   <header class="line-header">
     <LineBadge line={line}/>
     <div>
-      <h3><a href="/lines/{line.id}">{network.section_name(line, line.whole())}</a></h3>
+      <h3>
+        <a href={link(:line(line.id), network.forecast_for)}>
+          {network.section_name(line, line.whole())}
+        </a>
+      </h3>
       if line.status() != :normal { <p class="running">{running_text(network, line)}</p> }
     </div>
     <LineStatus line={line}/>

@@ -4,24 +4,27 @@ import ../../share/problems { Problem }
 import ../../src/service
 import ./layout { Missing, Shell }
 import ./line_parts { LineBadge, LineStatus, running_text }
-import ./problem_parts { Announcements, LinesOver, ProblemText, StretchNames, on_lines }
+import ./links { link }
+import ./looking_ahead { ForecastBar, LookAhead, title }
+import ./problem_parts { LinesOver, ProblemText, StretchNames, on_lines }
 import ./strip { Legend, TrackMark, is_section_end, stop_label }
 
-view LineScreen(id: Text) at "/lines/{id}" in Shell {
-  live network = await Server.service.current()
+view LineScreen(id: Text, at: Moment? = none) at "/lines/{id}" in Shell {
+  live network = await Server.service.forecast(at)
 
   if @network.lines.first_where(line => line.id == id) is some(line) {
-    <Ladder network={@network} line={line}/>
+    <Ladder network={@network} line={line} asked={at}/>
   } else {
-    <Missing what="There's no such line."/>
+    <Missing what="There's no such line." forecast_for={@network.forecast_for}/>
   }
 }
 
-view Ladder(network: Network, line: Line) {
+view Ladder(network: Network, line: Line, asked: Moment?) {
   live problems = by_first_stretch(network.problems, line)
 
-  <title>"Line {line.number} · What Still Runs"</title>
+  <title>{title(network, "Line {line.number} · What Still Runs")}</title>
   <main class="flow narrow">
+    <ForecastBar network={network} asked={asked} here={:line(line.id)}/>
     <header class="line-header">
       <LineBadge line={line}/>
       <div>
@@ -41,7 +44,7 @@ view Ladder(network: Network, line: Line) {
       }
     </ol>
     <Legend/>
-    <Announcements network={network} problems={on_lines(network.coming, [line])}/>
+    <LookAhead network={network} coming={on_lines(network.coming, [line])} here={:line(line.id)}/>
   </main>
 }
 
@@ -69,7 +72,9 @@ view Rung(network: Network, line: Line, position: Int, problems: List<Problem>) 
     class.section-end={is_section_end(line, position)}
   >
     <span class="dot" role="img" aria-label={stop_label(is_served, stop.can_turn)}></span>
-    <a class="name" href="/stops/{stop.stop_id}">{network.stop_name(stop.stop_id)}</a>
+    <a class="name" href={link(:stop(stop.stop_id), network.forecast_for)}>
+      {network.stop_name(stop.stop_id)}
+    </a>
     if not is_served {
       <span class="badge">"No trams"</span>
     } else if is_section_end(line, position) and not is_terminus {

@@ -3,15 +3,16 @@ import icons { Icon }
 import ../../share/network { Network }
 import ../../src/saved_stops
 import ./line_parts { LinesAtStop }
+import ./links { link }
 import ./rides
 
 // `saved_ids` is none for a visitor.
-pub view SaveButton(stop_id: Text, saved_ids: List<Text>?) {
+pub view SaveButton(stop_id: Text, saved_ids: List<Text>?, forecast_for: Moment?) {
   live is_saved = Server.saved_stops.set.pending_for(stop_id)?.is_saved
     else (saved_ids is some(ids) and ids.has(stop_id))
 
   if saved_ids is none {
-    <a class="button ghost" href="/sign-in?stop={stop_id}">
+    <a class="button ghost" href={link(:sign_in(stop_id), forecast_for)}>
       <Icon name={icons.star}/>"Sign in to save"
     </a>
   } else {
@@ -35,8 +36,8 @@ pub view MyStops(network: Network, saved_ids: [Text]) {
       <h2>"Your stops"</h2>
       <div class="my-stops">
         for id in @shown {
-          verdict = rides.verdict(network.lines_at(id), id)
-          <a class="card" href="/stops/{id}">
+          verdict = rides.verdict(network, id)
+          <a class="card" href={link(:stop(id), network.forecast_for)}>
             <strong>{network.stop_name(id)}</strong>
             <LinesAtStop network={network} stop_id={id}/>
             <small class={verdict.tone}>{verdict.text}</small>

@@ -16,9 +16,9 @@ task keep_time {
   }
 }
 
-// Leaves out the date if it's today.
-fn short_time(at: Moment, today: Moment) -> Text {
-  if locale.local_date(at) == locale.local_date(today) {
+// Leaves out the date if it's today, but not in a forecast, where it could be taken for that day's.
+fn short_time(network: Network, at: Moment, today: Moment) -> Text {
+  if network.forecast_for is none and locale.local_date(at) == locale.local_date(today) {
     locale.moment_time(at)
   } else {
     locale.date_time(at)
@@ -39,11 +39,11 @@ pub view ProblemText(network: Network, problem: Problem, children: view()) {
       if network.is_coming(problem) {
         "From {full_time(problem.start())} · "
       } else {
-        "Since {short_time(problem.start(), @now)} · "
+        "Since {short_time(network, problem.start(), @now)} · "
       }
       match @details.expected_until {
         none => "No estimate yet"
-        some(until) if until > @now => "Expected to clear by {short_time(until, @now)}"
+        some(until) if until > @now => "Expected to clear by {short_time(network, until, @now)}"
         some(_) => <span class="warning">"Taking longer than expected"</span>
       }
     </small>
@@ -136,11 +136,4 @@ pub view ComingUp(network: Network, problems: [Problem], body: view(Problem)) {
       </div>
     </section>
   }
-}
-
-// What's coming, as passengers see it.
-pub view Announcements(network: Network, problems: [Problem]) {
-  <ComingUp network={network} problems={problems}>
-    view body(problem) { <ProblemText network={network} problem={problem}/> }
-  </ComingUp>
 }

@@ -114,10 +114,11 @@ pub fn why_unserved(network: Network, line: Line, position: Int) -> Text {
 // A stop's service in a sentence or two. `tone` is the class that colors it.
 pub data Verdict { text: Text, tone: Literal }
 
-pub fn verdict(lines: [Line], stop_id: Str) -> Verdict {
+pub fn verdict(network: Network, stop_id: Str) -> Verdict {
+  lines = network.lines_at(stop_id)
   missing = lines.filter(line => not line.serves(stop_id))
   if missing.size == lines.size {
-    return Verdict { text: "No trams call here right now.", tone: "danger" }
+    return Verdict { text: "No trams call here {when(network)}.", tone: "danger" }
   }
 
   cut_short = lines.filter(line => line.serves(stop_id) and line.status() != :normal)
@@ -129,6 +130,10 @@ pub fn verdict(lines: [Line], stop_id: Str) -> Verdict {
   } else {
     Verdict { text: sentences.join(" "), tone: "warning" }
   }
+}
+
+pub fn when(network: Network) -> Str {
+  if network.forecast_for is none { "right now" } else { "at that time" }
 }
 
 fn lines_are(lines: [Line]) -> Text {

@@ -5,9 +5,10 @@ import ../../share/joining { anyone_may_join }
 import ../../src/account
 import ../../src/service
 import ./layout { Field, FormLayout }
+import ./links { link }
 
-// `stop` is the id of the stop that they came from, to go back to.
-view SignInScreen(stop: Text? = none) at "/sign-in" in FormLayout {
+// `stop` is the id of the stop that they came from, to go back to, and `at` its forecast's time.
+view SignInScreen(stop: Text? = none, at: Moment? = none) at "/sign-in" in FormLayout {
   live viewer = await Server.account.viewer()
   live network = await Server.service.current()
 
@@ -15,9 +16,9 @@ view SignInScreen(stop: Text? = none) at "/sign-in" in FormLayout {
     run while @viewer is not none
 
     if stop is some(id) and @network.stop_names.has(id) {
-      router.replace("/stops/{id}")
+      router.replace(link(:stop(id), at))
     } else {
-      router.replace("/")
+      router.replace(link(:board, at))
     }
   }
 

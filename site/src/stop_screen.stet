@@ -6,36 +6,40 @@ import ../../src/saved_stops
 import ../../src/service
 import ./layout { Missing, Shell }
 import ./line_parts { LineHeader }
+import ./links { Screen, link }
+import ./looking_ahead { ForecastBar, LookAhead, title }
 import ./my_stops { SaveButton }
-import ./problem_parts { Announcements, Closures, on_lines }
+import ./problem_parts { Closures, on_lines }
 import ./rides
 import ./rides { Direction }
 import ./stop_search { StopSearch }
 import ./strip { Strip }
 import ./trip_finder { TripFinder }
 
-view StopScreen(id: Text, edit to: Text = "") at "/stops/{id}" in Shell {
-  live network = await Server.service.current()
+view StopScreen(id: Text, edit to: Text = "", at: Moment? = none) at "/stops/{id}" in Shell {
+  live network = await Server.service.forecast(at)
   live saved_ids = await Server.saved_stops.mine()
   live lines = @network.lines_at(id)
-  live verdict = rides.verdict(@lines, id)
+  live verdict = rides.verdict(@network, id)
+  live here: Screen = if @to == "" { :stop(id) } else { :trip(id, @to) }
   live problems = on_lines(@network.problems, @lines)
 
   if @lines.is_empty() {
-    <Missing what="No line calls at that stop."/>
+    <Missing what="No line calls at that stop." forecast_for={@network.forecast_for}/>
     return
   }
 
-  <title>"{@network.stop_name(id)} · What Still Runs"</title>
+  <title>{title(@network, "{@network.stop_name(id)} · What Still Runs")}</title>
   <main class="flow">
+    <ForecastBar network={@network} asked={at} here={@here}/>
     <header>
       <h1>{@network.stop_name(id)}</h1>
       <div class="row stop-tools">
-        <SaveButton stop_id={id} saved_ids={@saved_ids}/>
+        <SaveButton stop_id={id} saved_ids={@saved_ids} forecast_for={@network.forecast_for}/>
         <StopSearch
           network={@network}
           label="Another stop"
-          on.pick={router.push("/stops/{value}")}
+          on.pick={router.push(link(:stop(value), @network.forecast_for))}
         />
       </div>
     </header>
@@ -54,7 +58,7 @@ view StopScreen(id: Text, edit to: Text = "") at "/stops/{id}" in Shell {
         <Closures network={@network} problems={@problems}/>
       </section>
     }
-    <Announcements network={@network} problems={on_lines(@network.coming, @lines)}/>
+    <LookAhead network={@network} coming={on_lines(@network.coming, @lines)} here={@here}/>
   </main>
 }
 
@@ -91,7 +95,9 @@ view Ride(network: Network, line: Line, from: Int, direction: Direction) {
     if rides.resumes_at(line, from, direction) is some(next) {
       <small>
         "Trams run again from "
-        <a href="/stops/{line.stops[next].stop_id}">{network.name_at(line, next)}</a>
+        <a href={link(:stop(line.stops[next].stop_id), network.forecast_for)}>
+          {network.name_at(line, next)}
+        </a>
       </small>
     }
   </div>

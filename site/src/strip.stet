@@ -2,6 +2,7 @@
 import icons { Icon }
 import ../../share/network { Line, Network, Track }
 import ../../share/track { Stretch }
+import ./links { link }
 
 // `here` is the position of a stop to point out, and the sections that can't be reached from it are
 // faded. `over_track` is drawn on top of each stretch.
@@ -19,7 +20,9 @@ pub view Strip(network: Network, line: Line, here: Int? = none, over_track: view
           }
           aria-current={if here == position { "location" }}
         >
-          <a class="name" href="/stops/{stop.stop_id}">{network.stop_name(stop.stop_id)}</a>
+          <a class="name" href={link(:stop(stop.stop_id), network.forecast_for)}>
+            {network.stop_name(stop.stop_id)}
+          </a>
           <span class="dot" role="img" aria-label={stop_label(is_served, stop.can_turn)}></span>
           if position + 1 < line.stops.size {
             <TrackMark track={network.track_after(line, position)}/>

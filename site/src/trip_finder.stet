@@ -2,6 +2,7 @@
 import icons { Icon }
 import ../../share/network { Network }
 import ./line_parts { LineBadge }
+import ./rides
 import ./stop_search { StopSearch }
 import ./trips
 import ./trips { Leg }
@@ -16,7 +17,7 @@ pub view TripFinder(network: Network, from: Str, edit to: Text) {
     <div role="status" class="trip">
       if network.stop_names.get(@to) is some(name) {
         match trips.find(network.lines, from, @to) {
-          none => <h2 class="danger">"No trams can take you to {name} right now"</h2>
+          none => <h2 class="danger">"No trams can take you to {name} {rides.when(network)}"</h2>
           some([]) => <h2>"You're already at {name}"</h2>
           some(legs) => {
             <h2>"To {name}, {changes_text(legs.size - 1)}"</h2>
