@@ -223,3 +223,8 @@ pub fn Network.forecast(self, at: Moment) -> Network {
   coming = @coming.filter(it => not it.details.has_begun(at))
   Network { ..self, problems: @counted_at(at), coming, forecast_for: at }.if_closed([])
 }
+
+// The network that a new report would close its stretches in.
+pub fn Network.at_start(self, starts_at: Moment?) -> Network {
+  if starts_at is some(at) { @forecast(at) } else { self }
+}

@@ -1,28 +1,45 @@
-// How a controller clears all of a report or some of its stretches, and is told what stays closed.
+// How a controller clears or cancels all of a report or some of its stretches.
 import calls
 import calls { Seen }
 import locale
 import widgets/dialog { AlertDialog }
 import widgets/toasts
 import ../../share/network { Network }
-import ../../share/problems { Problem }
+import ../../share/problems { Problem, too_late_to_cancel }
 import ../../share/track { Stretch }
 import ../../src/reports
 import ./problem_parts { ProblemText }
 
-pub view ClearDialog(network: Network, problem: Problem, on.close) {
+pub table Ending | verb: Str {
+  clear          | "Clear"
+  cancel         | "Cancel"
+}
+
+// A cancelling doesn't turn into a clearing if the closure begins while this is open.
+pub view EndDialog(network: Network, problem: Problem, ending: Ending, on.close) {
   var left_out = Set<Stretch>()
   live chosen = problem.stretches.filter(it => not @left_out.has(it))
   live decision = calls.deciding_on(problem)
 
-  <AlertDialog class="report-dialog" aria-label="Clear stretches" on.close={on.close()}>
+  fn cancel() {
+    if not network.is_coming(problem) { fail calls.invalid(too_late_to_cancel) }
+    count = @chosen.size
+    await Server.reports.cancel(@decision.seen, @chosen)
+    toasts.show("Cancelled {count.with_noun("stretch", "stretches")}.")
+  }
+
+  <AlertDialog class="report-dialog" aria-label="{ending.verb} stretches" on.close={on.close()}>
     <form
       on.submit={
-        await clear(network, @decision.seen, @chosen)
+        match ending {
+          :clear => await clear(network, @decision.seen, @chosen)
+          :cancel => await cancel()
+        }
+
         await on.close()
       }
     >
-      <h2>"Clear stretches"</h2>
+      <h2>"{ending.verb} stretches"</h2>
       <ProblemText network={network} problem={problem}/>
       <fieldset class="stretch-boxes">
         <label>
@@ -50,7 +67,7 @@ pub view ClearDialog(network: Network, problem: Problem, on.close) {
               />
               {network.stretch_name(stretch)}
             </label>
-            if is_chosen {
+            if is_chosen and ending is :clear {
               <small class="muted">{outcome_of_clearing(network, stretch)}</small>
             }
           </div>
@@ -58,7 +75,9 @@ pub view ClearDialog(network: Network, problem: Problem, on.close) {
       </fieldset>
       <footer>
         <button type="button" on.click={on.close()}>"Back"</button>
-        <button class="primary">"Clear {@chosen.size.with_noun("stretch", "stretches")}"</button>
+        <button class="primary">
+          "{ending.verb} {@chosen.size.with_noun("stretch", "stretches")}"
+        </button>
       </footer>
     </form>
   </AlertDialog>

@@ -1,4 +1,5 @@
-// The control desk, where problems are reported and cleared. Planners may look at it too.
+// The control desk, where problems are reported, announced and cleared. Planners may look at it
+// too.
 import calls
 import icons { Icon }
 import widgets/dialog
@@ -9,10 +10,11 @@ import ../../src/account
 import ../../src/reports { OpenReport }
 import ../../src/service
 import ./clearing
-import ./clearing { ClearDialog }
+import ./clearing { EndDialog, Ending }
 import ./layout { Shell }
 import ./line_parts { LineHeader }
-import ./problem_parts { ClosureCard, ProblemText, closures, place_name }
+import ./looking_ahead { ForecastLink }
+import ./problem_parts { ClosureCard, ComingUp, ProblemText, closures, place_name }
 import ./rails
 import ./rails { Rails }
 import ./report_forms { ReportDialog, SharedRails, UpdateDialog }
@@ -93,10 +95,10 @@ view DeskLine(network: Network, line: Line, may_control: Bool, on.pick: Stretch)
   </article>
 }
 
-type JobKind = update | clear
+type JobKind = update | end(Ending)
 
-// A dialog that's open on a report. Its row can't keep that, since a report may move to another
-// card.
+// A dialog that's open on a report. Its row can't keep that, since a report moves to another card
+// when it begins or loses a stretch.
 data Job { id: Text, kind: JobKind }
 
 view OpenReports(network: Network, open: [OpenReport], may_control: Bool) {
@@ -115,18 +117,41 @@ view OpenReports(network: Network, open: [OpenReport], may_control: Bool) {
             problem={problem}
             reporter={@reporters.get(problem.id) else ""}
             may_control={may_control}
-            on.begin={@job = value}
+            on.begin={@job = Job { id: problem.id, kind: value }}
           />
         }
         <SharedRails network={network} routes={@shared_rails.warnings(closure.stretches, @closed)}/>
       </ClosureCard>
     }
   </div>
-  if @job is some(Job { id, kind })
-      and network.problems.first_where(it => it.id == id) is some(problem) {
+  <ComingUp network={network} problems={network.coming}>
+    view body(problem) {
+      closed_then = rails.closed_by(network.counted_at(problem.start()))
+      <ReportRow
+        network={network}
+        problem={problem}
+        reporter={@reporters.get(problem.id) else ""}
+        may_control={may_control}
+        on.begin={@job = Job { id: problem.id, kind: value }}
+      />
+      <ForecastLink problem={problem} screen={:board}/>
+      <SharedRails
+        network={network}
+        routes={@shared_rails.warnings(problem.stretches, closed_then)}
+      />
+    }
+  </ComingUp>
+  if @job is some(Job { id, kind }) {
+    problem = (network.problems + network.coming).first_where(it => it.id == id) else return
     match kind {
       :update => <UpdateDialog key={id} network={network} problem={problem} on.close={@job = none}/>
-      :clear => <ClearDialog key={id} network={network} problem={problem} on.close={@job = none}/>
+      :end(ending) => <EndDialog
+        key={id}
+        network={network}
+        problem={problem}
+        ending={ending}
+        on.close={@job = none}
+      />
     }
   }
 }
@@ -136,35 +161,49 @@ view ReportRow(
   problem: Problem,
   reporter: Str,
   may_control: Bool,
-  on.begin: Job,
+  on.begin: JobKind,
 ) {
   live name = "{problem.details.cause.label} at {place_name(network, problem.stretches)}"
+  live is_coming = network.is_coming(problem)
   live decision = calls.deciding_on(problem)
 
   fn clear() {
-    [stretch] = problem.stretches else return on.begin(Job { id: problem.id, kind: :clear })
+    [stretch] = problem.stretches else return on.begin(:end(:clear))
     outcome = clearing.outcome_of_clearing(network, stretch)
     if await dialog.confirm("Clear {@name}?", "The stretch {outcome}.", accept: "Clear it") {
       await clearing.clear(network, @decision.seen, [stretch])
     }
   }
 
+  fn start_now() {
+    if await dialog.confirm("Start {@name} now?", "The track closes at once.", accept: "Start it") {
+      await Server.reports.start_now(@decision.seen)
+    }
+  }
+
   <div class="report">
     <ProblemText network={network} problem={problem}/>
     <div class="row">
-      <small class="muted">"Reported by {reporter}"</small>
+      <small class="muted">
+        "{if @is_coming { "Announced" } else { "Reported" }} by {reporter}"
+      </small>
       if may_control {
-        <button
-          class="ghost small end"
-          aria-label="Update {@name}"
-          on.click={on.begin(Job { id: problem.id, kind: :update })}
-        >
+        <button class="ghost small end" aria-label="Update {@name}" on.click={on.begin(:update)}>
           "Update"
         </button>
-        <button class="small" aria-label="Clear {@name}" on.click={await clear()}>
-          <Icon name={icons.check}/>
-          "Clear"
-        </button>
+        if @is_coming {
+          <button class="ghost small" aria-label="Start now: {@name}" on.click={await start_now()}>
+            "Start now"
+          </button>
+          <button class="small" aria-label="Cancel {@name}" on.click={on.begin(:end(:cancel))}>
+            "Cancel"
+          </button>
+        } else {
+          <button class="small" aria-label="Clear {@name}" on.click={await clear()}>
+            <Icon name={icons.check}/>
+            "Clear"
+          </button>
+        }
       }
     </div>
   </div>

@@ -1,4 +1,4 @@
-// The dialogs in which a controller reports a problem and updates it.
+// The dialogs in which a controller reports or announces a problem, and updates it.
 import editing { Draft }
 import icons { Icon }
 import locale
@@ -9,7 +9,7 @@ import ../../share/problems { Cause, Details, Problem }
 import ../../share/track { Stretch }
 import ../../src/reports
 import ./line_parts { LineBadge, running_text }
-import ./problem_parts { place_name }
+import ./problem_parts { full_time, place_name }
 import ./rails
 import ./rails { Rails, Route }
 import ./stretch_picker { Choice, StretchPicker }
@@ -19,6 +19,8 @@ pub view ReportDialog(network: Network, start: Choice, on.close) {
   live chosen = @choice.stretches(network)
   live shared_rails = Rails(network.lines)
   var draft = Draft.of(Details { cause: :parked_car })
+  live starts_at = @draft.starts_at.value()
+  live at_start = network.at_start(@starts_at)
 
   <AlertDialog class="report-dialog" aria-label="Report a blockage" on.close={on.close()}>
     <form
@@ -26,7 +28,7 @@ pub view ReportDialog(network: Network, start: Choice, on.close) {
       key={1}
       on.submit={
         @choice.check(network)
-        done = done_text(network, @chosen)
+        done = done_text(network, @chosen, @starts_at)
         await Server.reports.add(@chosen, form)
         toasts.show(done)
         await on.close()
@@ -34,11 +36,16 @@ pub view ReportDialog(network: Network, start: Choice, on.close) {
     >
       <h2>"Report a blockage"</h2>
       <StretchPicker network={network} choice={edit @choice}/>
+      <label>
+        "Starts"
+        <input type="datetime-local" aria-label="Starts" value={edit @draft.starts_at}/>
+        <small>"Leave this empty to close the track now."</small>
+      </label>
       if not @chosen.is_empty() {
-        <Impact network={network} stretches={@chosen}/>
+        <Impact network={@at_start} stretches={@chosen}/>
         <SharedRails
           network={network}
-          routes={@shared_rails.warnings(@chosen, rails.closed_by(network.problems))}
+          routes={@shared_rails.warnings(@chosen, rails.closed_by(@at_start.problems))}
           role="alert"
         />
       }
@@ -46,19 +53,33 @@ pub view ReportDialog(network: Network, start: Choice, on.close) {
       <footer>
         <button type="button" on.click={on.close()}>"Cancel"</button>
         <button class="primary">
-          if @chosen.size > 1 { "Close {@chosen.size} stretches" } else { "Close the stretch" }
+          if @starts_at is not none {
+            "Announce the closure"
+          } else if @chosen.size > 1 {
+            "Close {@chosen.size} stretches"
+          } else {
+            "Close the stretch"
+          }
         </button>
       </footer>
     </form>
   </AlertDialog>
 }
 
-fn done_text(network: Network, stretches: [Stretch]) -> Text {
+fn done_text(network: Network, stretches: [Stretch], starts_at: Moment?) -> Text {
+  if starts_at is some(at) {
+    return "{place_name(network, stretches)} will close on {full_time(at)}."
+  }
+
   "{place_name(network, stretches)} {if stretches.size == 1 { "is" } else { "are" }} closed."
 }
 
 pub view UpdateDialog(network: Network, problem: Problem, on.close) {
   var draft = Draft.of(problem.details)
+
+  // If it begins meanwhile, a start that was typed stays in sight, beside the reason that it's
+  // refused.
+  var has_start_field = network.is_coming(problem)
 
   <AlertDialog class="report-dialog" aria-label="Update the report" on.close={on.close()}>
     <form
@@ -70,6 +91,9 @@ pub view UpdateDialog(network: Network, problem: Problem, on.close) {
       }
     >
       <h2>{place_name(network, problem.stretches)}</h2>
+      if @has_start_field {
+        <label>"Starts" <input type="datetime-local" value={edit @draft.starts_at}/></label>
+      }
       <DetailFields draft={edit @draft}/>
       <footer>
         <button type="button" on.click={on.close()}>"Cancel"</button>
@@ -88,6 +112,7 @@ view Impact(network: Network, stretches: [Stretch]) {
   live reported = stretches.filter(it => not network.problems_at(it).is_empty())
 
   <div class="impact" role="status">
+    if network.forecast_for is some(at) { <small>"Forecast for {full_time(at)}"</small> }
     if stretches is [only] and not @reported.is_empty() {
       <p>
         "This stretch already has {network.problems_at(only).size.with_noun("report", "reports")}. Add yours if it's a separate problem, and the stretch stays closed until each is cleared."
@@ -164,7 +189,10 @@ view DetailFields(edit draft: Draft<Details>) {
     </div>
     <div class="row estimates">
       for estimate in Estimate.all {
-        <button type="button" on.click={@draft.expected_until.set(from_now(estimate.length))}>
+        <button
+          type="button"
+          on.click={@draft.expected_until.set(ending(@draft.starts_at.value(), estimate.length))}
+        >
           {estimate.label}
         </button>
       }
@@ -172,8 +200,9 @@ view DetailFields(edit draft: Draft<Details>) {
   </div>
 }
 
-// The field shows only whole minutes.
-fn from_now(length: Duration) -> Moment {
-  later = Clock.now() + length
+// Counts from now, or from a start that's still to come. The field shows only whole minutes.
+fn ending(starts_at: Moment?, length: Duration) -> Moment {
+  now = Clock.now()
+  later = max(now, starts_at else now) + length
   later - Duration.from_ms(later.ms() % 1m.ms())
 }

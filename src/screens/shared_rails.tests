@@ -80,6 +80,38 @@ test "the dialog counts every chosen stretch as blocked, and warns of each route
   })
 }
 
+test "a report's warning goes by what's blocked now, and an announcement's by its forecast" {
+  play(() => {
+    add_skipping_lines()
+    tab = controller("kaisa").open_tab("/control")
+    of_line_2: List<Text> = [warning("Line 2", "Kamppi–Eira")]
+    of_line_1: List<Text> = [warning("Line 1", "Eira–Erottaja and Erottaja–Kamppi")]
+    tab.click("Report Eira–Erottaja on line 1")
+    expect in_dialog(tab) == of_line_2
+    tab.click("A stretch")
+    tab.type("Line", "2 Töölö–Eira")
+    tab.type("Stretch", "Kamppi–Eira")
+    expect in_dialog(tab) == []
+    tab.click("Drop Kamppi–Eira")
+    tab.type("Expected to clear by", "2027-03-01T10:00")
+    tab.click("Close the stretch")
+
+    tab.click("Report Kamppi–Eira on line 2")
+    expect in_dialog(tab) == []
+    tab.type("Starts", "2027-03-06T08:00")
+    expect in_dialog(tab) == of_line_1
+    tab.click("Announce the closure")
+    expect on_desk(tab) == of_line_2 + of_line_1
+    expect tab.texts(css(".coming .shared-rails p")) == of_line_1
+
+    // Once the report is overdue, the forecast counts it.
+    tab.hide()
+    wait(1h)
+    tab.show()
+    expect becomes_true(5s, () => on_desk(tab) == of_line_2)
+  })
+}
+
 test "a report's warning follows the lines as they're changed, up to three stops between" {
   play(() => {
     add_skipping_lines()
