@@ -95,8 +95,8 @@ main :is(h1, h2), .line-card, .trip, .stranded, .my-stops strong { overflow-wrap
 
 .forecast-bar {
   position: sticky;
-  top: 0;
-  z-index: 10;
+  top: 3.75rem; /* under the app's own bar */
+  z-index: 5;
   display: flex;
   gap: 0.75rem;
   align-items: center;
@@ -109,7 +109,8 @@ main :is(h1, h2), .line-card, .trip, .stranded, .my-stops strong { overflow-wrap
 .forecast-bar p { flex: 1; max-width: none; margin: 0 }
 .forecast-bar strong { margin-inline-end: 0.5rem }
 .forecast-link { justify-self: start }
-.look-ahead { display: flex; flex-direction: row; align-items: end; max-width: none }
+.look-ahead > label { flex: 0 1 15rem }
+.look-ahead > button { align-self: end }
 
 /* The control desk */
 
@@ -121,8 +122,12 @@ main :is(h1, h2), .line-card, .trip, .stranded, .my-stops strong { overflow-wrap
 }
 .shared-rails { overflow-wrap: anywhere }
 .report-dialog { width: 40rem }
+
+/* The buttons stay in sight under a long preview. The shadow covers the dialog's padding. */
+.report-dialog footer:last-child { position: sticky; bottom: 0; background: var(--popover); box-shadow: 0 2rem 0 var(--popover) }
 .field-pair { display: grid; gap: 0.75rem 1rem; align-items: end; grid-template-columns: repeat(auto-fit, minmax(min(15rem, 100%), 1fr)) }
 .stretch-boxes { display: grid; gap: 0.5rem; overflow-wrap: anywhere }
+.stretch-boxes > label { font-weight: 700 }
 .stretch-boxes .row { --gap: 0 0.75rem }
 .place-fields { grid-template-columns: repeat(auto-fit, minmax(min(11rem, 100%), 1fr)) }
 .chosen > li { display: flex; gap: 0.25rem; align-items: center; padding-block: 0; padding-inline-end: 0 }

@@ -48,7 +48,7 @@ pub view EndDialog(network: Network, problem: Problem, ending: Ending, on.close)
             checked={@chosen.size == problem.stretches.size}
             on.change={@left_out = if checked { Set() } else { Set.of(problem.stretches) }}
           />
-          <strong>"All of them"</strong>
+          "All of them"
         </label>
         for stretch in problem.stretches key stretch.in_id_order() {
           is_chosen = not @left_out.has(stretch)

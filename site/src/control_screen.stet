@@ -188,22 +188,28 @@ view ReportRow(
         "{if @is_coming { "Announced" } else { "Reported" }} by {reporter}"
       </small>
       if may_control {
-        <button class="ghost small end" aria-label="Update {@name}" on.click={on.begin(:update)}>
-          "Update"
-        </button>
-        if @is_coming {
-          <button class="ghost small" aria-label="Start now: {@name}" on.click={await start_now()}>
-            "Start now"
+        <div class="row end">
+          <button class="ghost small" aria-label="Update {@name}" on.click={on.begin(:update)}>
+            "Update"
           </button>
-          <button class="small" aria-label="Cancel {@name}" on.click={on.begin(:end(:cancel))}>
-            "Cancel"
-          </button>
-        } else {
-          <button class="small" aria-label="Clear {@name}" on.click={await clear()}>
-            <Icon name={icons.check}/>
-            "Clear"
-          </button>
-        }
+          if @is_coming {
+            <button
+              class="ghost small"
+              aria-label="Start now: {@name}"
+              on.click={await start_now()}
+            >
+              "Start now"
+            </button>
+            <button class="small" aria-label="Cancel {@name}" on.click={on.begin(:end(:cancel))}>
+              "Cancel"
+            </button>
+          } else {
+            <button class="small" aria-label="Clear {@name}" on.click={await clear()}>
+              <Icon name={icons.check}/>
+              "Clear"
+            </button>
+          }
+        </div>
       }
     </div>
   </div>

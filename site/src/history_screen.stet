@@ -33,7 +33,7 @@ view HistoryScreen(
     data_table.column("reported_at", "Reported"),
     data_table.column("minutes", "Lasted"),
     data_table.column("reporter", "Reported by", sortable: false),
-    data_table.column("clearer", "Cleared by", sortable: false),
+    data_table.column("clearer", "Ended by", sortable: false),
   ]
   live table = data_table.table(
     @found.rows,
