@@ -1,9 +1,10 @@
 #!/usr/bin/env python3
-# Runs the built server with 30 lines of the greatest length and a long history, restarts it, and
-# checks that it still answers correctly.
+# Runs the built server with 30 lines of the greatest length and a long history, announces a
+# closure of all of them, restarts it, and checks that it still answers correctly.
 import json, os, subprocess, time, urllib.request, uuid
 
 LINES, STOPS, CLEARED = 30, 100, 500
+STRETCHES = LINES * 80 + 19
 browser = urllib.request.build_opener(urllib.request.HTTPCookieProcessor())
 
 
@@ -51,6 +52,14 @@ def fill():
     for opened in call("reports/open")[:CLEARED]:
         call("reports/clear", seen=opened["problem"], stretches=opened["problem"]["stretches"])
 
+    pairs = [pair for line in lines for pair in zip(line["stops"], line["stops"][1:])]
+    everything = [{"from": first["stop_id"], "to": second["stop_id"]} for first, second in pairs]
+    call("reports/add", stretches=everything, details={"cause": "event", "starts_at": in_days(1)})
+
+
+def in_days(days):
+    return time.strftime("%Y-%m-%dT%H:%M:%SZ", time.gmtime(time.time() + days * 86400))
+
 
 def seconds_to_draw(address):
     started = time.monotonic()
@@ -75,6 +84,26 @@ def check():
         assert line["sections"] == [{"first": 0, "last": 40}, {"first": 50, "last": 99}], line["sections"]
     assert call("history/list", query={"search": "yhteinen snow"})["total"] == CLEARED
     assert len(call("planning/stops_in_use")) == LINES * 80 + 20
+    check_whole_closure(lines)
+
+
+def sections(network):
+    return [line["sections"] for line in network["lines"]]
+
+
+def check_whole_closure(lines):
+    [closure] = call("service/current")["coming"]
+    assert len(closure["stretches"]) == STRETCHES
+    assert sections(call("service/forecast", at=in_days(2))) == [[]] * LINES
+
+    call("reports/cancel", seen=closure, stretches=closure["stretches"][:10])
+    call("reports/start_now", seen=call("service/current")["coming"][0])
+    started = call("service/current")
+    assert sections(started) == [[{"first": 0, "last": 10}]] + [[]] * (LINES - 1)
+
+    closure = started["problems"][-1]
+    assert sum(call("reports/clear", seen=closure, stretches=closure["stretches"])) == 1
+    assert call("service/current")["lines"] == lines
 
 
 for step in (fill, check):

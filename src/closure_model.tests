@@ -1,0 +1,162 @@
+// Compares the server with a slow model of the rules for closures, over drawn series of actions.
+import calls { Seen }
+import extra/data_table { Query }
+import server/scenarios { TestClient }
+import ../share/network { Network }
+import ../share/problems { Details }
+import ../share/track { Stretch }
+import ./account { signed_in }
+import ./announcing { moving, on, starting, wait_until }
+import ./forecast { forecast_for }
+import ./history
+import ./main { play }
+import ./reports { along }
+import ./sample { planned }
+import ./planning
+
+with scenarios
+
+// Each bit is one of the line's three stretches.
+type Stretches = u8 where it <= 7
+
+// Counted from the present hour. It's always half past, so 0 is a time that has passed.
+type Hours = Int where 0 <= it <= 3
+
+// Picks one of the reports that haven't ended.
+type Which = Int where 0 <= it <= 2
+
+type Step =
+  | report(Stretches, start: Hours?, until: Hours?)
+  | move(Which, start: Hours, until: Hours?)
+  | start_now(Which)
+  | cancel(Which, Stretches)
+  | clear(Which, Stretches)
+  | wait_an_hour
+
+data ModelReport { stretches: u8, start: Int, until: Int? }
+
+type Model { hour: Int = 0, reports: List<ModelReport> = [], cancelled: Int = 0, cleared: Int = 0 }
+
+// Returns whether the step is accepted.
+fn Model.take_step(edit self, step: Step) -> Bool {
+  now = @hour
+  match step {
+    :wait_an_hour => @hour += 1
+    :report(stretches, start, until) => {
+      if stretches == 0 or start == 0 or (until is some(end) and end <= (start else 0)) {
+        return false
+      }
+
+      @reports.push(ModelReport {
+        stretches,
+        start: now + (start else 0),
+        until: until.map(it => now + it),
+      })
+    }
+    :move(which, start, until) => {
+      edit report = @reports[which % @reports.size]
+      if report.start <= now or start == 0 or (until is some(end) and end <= start) { return false }
+      (report.start, report.until) = (now + start, until.map(it => now + it))
+    }
+    :start_now(which) => {
+      edit report = @reports[which % @reports.size]
+      if report.start <= now { return false }
+      report.start = now
+    }
+    :cancel(which, stretches) | :clear(which, stretches) => {
+      edit report = @reports[which % @reports.size]
+      has_begun = report.start <= now
+      if has_begun != (step is :clear(..)) { return false }
+      if stretches == 0 or (stretches & ~report.stretches) != 0 { return false }
+      report.stretches &= ~stretches
+      if has_begun { @cleared += 1 } else { @cancelled += 1 }
+      @reports.retain(it => it.stretches != 0)
+    }
+  }
+
+  true
+}
+
+fn Model.closed_at(self, then: Int) -> u8 {
+  var closed: u8 = 0
+  for report in @reports {
+    is_expected_to_clear = report.until is some(until) and @hour < until <= then
+    if report.start <= then and not is_expected_to_clear { closed |= report.stretches }
+  }
+
+  closed
+}
+
+fn at_hour(hour: Int) -> Moment { on(:monday, "09:00") + 1h * hour }
+
+// Trams can turn at every stop, so a stretch is closed just if it's in no section.
+fn closed_in(network: Network) -> u8 {
+  var closed: u8 = 7
+  for section in network.lines[0].sections {
+    for at in section.first..section.last { closed &= ~(u8(1) << at) }
+  }
+
+  closed
+}
+
+fn chosen(track: [Stretch], stretches: u8) -> List<Stretch> {
+  [0, 1, 2].filter(at => (stretches >> at) % 2 == 1).map(at => track[at])
+}
+
+// Returns whether the server accepts the step.
+fn send_step(admin: TestClient, track: [Stretch], hour: Int, step: Step) -> Bool {
+  open = admin.send(Server.reports.open()).map(it => it.problem)
+  reply = match step {
+    :wait_an_hour => {
+      wait_until(at_hour(hour + 1) + 30m)
+      return true
+    }
+    :report(stretches, start, until) => admin.post_call(
+      Server.reports.add(chosen(track, stretches), Details {
+        cause: :works,
+        starts_at: start.map(it => at_hour(hour + it)),
+        expected_until: until.map(it => at_hour(hour + it)),
+      })
+    )
+    :move(which, start, until) => {
+      problem = open[which % open.size]
+
+      // That's no move.
+      if problem.start() == at_hour(hour + start) and start == 0 { return false }
+      admin.post_call(moving(problem, at_hour(hour + start), until.map(it => at_hour(hour + it))))
+    }
+    :start_now(which) => admin.post_call(starting(open[which % open.size]))
+    :cancel(which, stretches) => admin.post_call(
+      Server.reports.cancel(Seen.of(open[which % open.size]), chosen(track, stretches))
+    )
+    :clear(which, stretches) => admin.post_call(
+      Server.reports.clear(Seen.of(open[which % open.size]), chosen(track, stretches))
+    )
+  }
+
+  expect reply.status() is 200 | 400
+  reply.status() == 200
+}
+
+test "whatever controllers do, what runs and what's forecast follow the model" (steps: [Step; 12]) {
+  set_time_limit(3m)
+  play(() => {
+    admin = signed_in("admin")
+    _ = admin.send(Server.planning.add_line(planned("1", "*A, *B, *C, *D")))
+    track = along(["A", "B", "C", "D"])
+    wait_until(at_hour(0) + 30m)
+    var model = Model {}
+    for step in [Step.report(7, 2, 3), :report(3, none, 1)] + steps.list() {
+      if model.reports.is_empty() and step is not :report(..) { continue }
+      is_accepted = send_step(admin, track, model.hour, step)
+      expect is_accepted == model.take_step(step)
+      for then in model.hour..=model.hour + 3 {
+        expect closed_in(forecast_for(at_hour(then))) == model.closed_at(then)
+      }
+    }
+
+    entries = admin.send(Server.history.list(Query {})).rows
+    expect entries.count(it => it.minutes is none) == model.cancelled
+    expect entries.count(it => it.minutes is not none) == model.cleared
+  })
+}
