@@ -212,6 +212,12 @@ pub fn Network.if_closed(self, stretches: [Stretch]) -> Network {
 
 // What will have begun by then, less what's expected to clear between now and then.
 pub fn Network.counted_at(self, at: Moment) -> List<Problem> {
+  claim every it: Problem {
+    result.has(it)
+      == ((@problems.has(it) or (@coming.has(it) and it.details.has_begun(at)))
+        and (@overdue_ids.has(it.id) or not it.details.is_due_by(at)))
+  }
+
   begun = @problems + @coming.filter(it => it.details.has_begun(at))
   begun.filter(it => @overdue_ids.has(it.id) or not it.details.is_due_by(at))
 }

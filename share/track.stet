@@ -47,6 +47,9 @@ pub fn without_repeats(stretches: [Stretch]) -> List<Stretch> {
 
   var kept = List<Stretch>(), seen = Set<(Text, Text)>()
   for stretch in stretches {
+    invariant every it in kept { seen.has(it.in_id_order()) }
+    invariant has_no_repeats(kept)
+
     if seen.add(stretch.in_id_order()) { kept.push(stretch) }
   }
 
@@ -110,8 +113,15 @@ pub spec fn is_cut_right(stops: [LineStop], closed: [Stretch], sections: [Sectio
     and are_in_order(sections)
 }
 
-// Those rules leave no choice. So the same stretches give the same sections, in whatever order
-// they were closed and however often.
+// Each of `others` is among the stretches, in either direction.
+pub spec fn covers_track(stretches: [Stretch], others: [Stretch]) -> Bool {
+  every it in others {
+    any stretch in stretches { stretch.joins(it.from, it.to) }
+  }
+}
+
+// Those rules leave no choice. So the same stretches give the same sections, in whatever order and
+// direction they were closed and however often.
 pub proof fn only_one_cut(
   stops: [LineStop],
   closed: [Stretch],
@@ -120,8 +130,7 @@ pub proof fn only_one_cut(
   other: [Section],
 ) {
   require is_cut_right(stops, closed, one) and is_cut_right(stops, also_closed, other)
-  require every it in closed { also_closed.has(it) }
-  require every it in also_closed { closed.has(it) }
+  require covers_track(closed, also_closed) and covers_track(also_closed, closed)
   claim one == other
 
   prove every first: Int, last: Int {

@@ -255,7 +255,9 @@ fn are_twins_on(old_stops: [LineStop], one_id: Text?, other_id: Text?) -> Bool {
 fn check_blockages_stay(db: State, now: Moment, old_stops: [LineStop], new_stops: [LineStop]) {
   stretch = db.dropped_blockage(old_stops, new_stops) else return
   name = db.stretch_name(stretch)
-  if db.begun_reports(now).any(report => stretch.is_among(report.stretches)) {
+  if db.reports.all()
+      .values()
+      .any(it => it.details.has_begun(now) and stretch.is_among(it.stretches)) {
     fail calls.invalid("{name} is blocked, so it has to stay on the line until that's cleared.")
   }
 

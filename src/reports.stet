@@ -192,8 +192,12 @@ export mutation clear(
 
   seen.check_unchanged(public_part(seen.value.id, report))
   move_to_history(edit db, tx, seen.value.id, report, stretches)
-  others = db.begun_reports(tx.now)
-  stretches.map(stretch => others.count(other => stretch.is_among(other.stretches)))
+  others = db.reports.all().to_list()
+  stretches.map(stretch => {
+    others.count(
+      ((_, other)) => other.details.has_begun(tx.now) and stretch.is_among(other.stretches)
+    )
+  })
 }
 
 export mutation cancel(edit db: State, edit tx: Tx, seen: Seen<Problem>, stretches: List<Stretch>) {

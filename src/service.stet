@@ -27,6 +27,24 @@ spec fn all_problems(db: State) -> [Problem] {
   })
 }
 
+pub spec fn is_saved(db: State, it: Problem) -> Bool {
+  db.reports.row(it.id) is some(report)
+    and (it.stretches, it.details, it.reported_at)
+      == (report.stretches, report.details, report.reported_at)
+}
+
+fn saved_problems(db: State) -> List<Problem> {
+  claim result == all_problems(db)
+  claim every it: Problem { result.has(it) == is_saved(db, it) }
+  claim every id: Text {
+    if db.reports.row(id) is not none {
+      any it in result { it.id == id }
+    }
+  }
+
+  db.reports.all().to_list().map(((id, report)) => public_part(id, report))
+}
+
 // Every report is listed once, as a problem if it has begun and otherwise as coming, and there are
 // no others.
 spec fn has_each_report(db: State, now: Moment, sent: Network) -> Bool {
@@ -59,7 +77,7 @@ spec fn is_usable(db: State, now: Moment, stops: [LineStop], first: Int, last: I
 }
 
 // A report closes its stretches from its start, whatever its estimate.
-pub spec fn is_closed(db: State, now: Moment, stretch: Stretch) -> Bool {
+spec fn is_closed(db: State, now: Moment, stretch: Stretch) -> Bool {
   any id: Text {
     db.reports.row(id) is some(report)
       and report.stretches.has(stretch)
@@ -70,42 +88,69 @@ pub spec fn is_closed(db: State, now: Moment, stretch: Stretch) -> Bool {
 // Since this takes `now`, a page that follows it hears of a closure's start within a few seconds.
 export query current(db: State, now: Now) -> Network by anyone {
   claim succeeds and has_each_line(db, result.lines) and is_in_timetable_order(db, result.lines)
-  claim succeeds and has_each_report(db, now, result)
+  claim succeeds and has_each_report(db, now, result) and result.forecast_for is none
   claim succeeds and every line in result.lines { follows_reports(db, now, line) }
   claim succeeds and every id: Text { result.stop_names.get(id) == db.stops.row(id)?.name }
 
   // So the page can tell from the problems that it's sent why each line is cut as it is.
   claim succeeds and result.is_cut_right()
 
-  all = db.reports.all().to_list().map(((id, report)) => public_part(id, report))
+  // And so it can work out a forecast.
+  claim succeeds and every it: Problem {
+    is_saved(db, it) == (result.problems.has(it) or result.coming.has(it))
+  }
+
+  claim succeeds and every id: Text { result.overdue_ids.has(id) == is_overdue(db, now, id) }
+
+  all = saved_problems(db)
   problems = all.filter(it => it.details.has_begun(now))
-  Network {
+  sent = Network {
     stop_names: Map.of(db.stops.all().to_list(), ((id, stop)) => (id, Text(stop.name))),
     lines: running_lines(db, problems.flat_map(it => it.stretches)),
     problems,
     coming: all.filter(it => not it.details.has_begun(now)).sorted_by(it => it.start()),
-    overdue_ids: all.filter(it => it.details.is_due_by(now)).map(it => it.id),
+    overdue_ids: overdue_ids(db, now),
   }
+
+  prove every problem in sent.problems {
+    every it in problem.stretches { is_closed(db, now, it) }
+  }
+
+  prove every it: Stretch { sent.reported().has(it) == is_closed(db, now, it) }
+  sent
 }
 
-// A forecast's rule, from the saved reports: it will have begun by then, and its estimate isn't
-// after now and no later than then.
-spec fn is_counted(details: Details, now: Moment, then: Moment) -> Bool {
+spec fn is_overdue(db: State, now: Moment, id: Text) -> Bool {
+  db.reports.row(id)?.details.expected_until is some(until) and until <= now
+}
+
+fn overdue_ids(db: State, now: Moment) -> List<Text> {
+  claim every id: Text { result.has(id) == is_overdue(db, now, id) }
+
+  db.reports.all().to_list().filter(((_, it)) => it.details.is_due_by(now)).map(((id, _)) => id)
+}
+
+// A forecast's rule: the report will have begun by then, and its estimate isn't after now and no
+// later than then.
+pub spec fn is_counted(details: Details, now: Moment, then: Moment) -> Bool {
   (if details.starts_at is some(start) { start <= then })
     and not (details.expected_until is some(until) and now < until <= then)
 }
 
 // The forecast for `at`, or what runs now if there's no such time or it has passed.
 export query forecast(db: State, now: Now, at: Moment?) -> Network by anyone {
-  claim succeeds and has_each_line(db, result.lines) and result.is_cut_right()
+  claim succeeds and has_each_line(db, result.lines) and is_in_timetable_order(db, result.lines)
+  claim succeeds and result.is_cut_right()
   claim succeeds and every id: Text { result.stop_names.get(id) == db.stops.row(id)?.name }
   claim succeeds
     and if at is some(then) and now < then {
       result.forecast_for == then and every it: Problem {
-        result.problems.has(it) == (all_problems(db).has(it) and is_counted(it.details, now, then))
+        result.problems.has(it) == (is_saved(db, it) and is_counted(it.details, now, then))
       }
     } else {
-      result.forecast_for is none and has_each_report(db, now, result)
+      result.forecast_for is none and has_each_report(db, now, result) and every it: Problem {
+        result.problems.has(it) == (is_saved(db, it) and it.details.has_begun(now))
+      }
     }
 
   present = current(db, now)

@@ -108,11 +108,6 @@ fn State.reported_stretches(self) -> List<Stretch> {
   @reports.all().values().flat_map(report => report.stretches)
 }
 
-// The reports that have begun, and so close their stretches.
-pub fn State.begun_reports(self, now: Moment) -> List<Report> {
-  @reports.all().values().filter(report => report.details.has_begun(now))
-}
-
 // Whether each of the stretches is on some line.
 pub fn State.has_track(self, stretches: [Stretch]) -> Bool {
   // The rules and the mutations share this and the next function, so each has a claim of its own.
