@@ -45,6 +45,7 @@ Reports and lines:
 - That warning also stands under a report on the control desk, just while no stretch of the other route is blocked, and goes by the lines as they are now. Planners see it there too, and passengers never do.
 - An announced closure's preview and warnings go by the forecast for its start.
 - A controller has to drop a stretch or choose it again if it leaves the line that it was chosen on before they report it. Nothing is reported until they have.
+- What the report dialog's fields show counts as chosen, and changing them replaces it. A button for adding more keeps it. The quick estimates count from the start, if there is one.
 - A screen lists a report once, with all of its stretches and lines. Reports on just the same stretches share a card. A line's screen has a report at the first of its stretches on that line.
 - After a clearing, the controller is told which of those stretches stay closed under other reports. One that hasn't begun doesn't count.
 - A closure begins at the very moment of its start, by the server's clock. The 365 days are of 24 hours, and count from when the start is set or moved. A start can't be removed, but the closure can be started now.

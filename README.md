@@ -2,14 +2,20 @@
 
 A tram disruption page. It turns a blocked stretch of track into the pieces of each line that can still run.
 
-- **Passengers** see every line drawn as it runs now. They pick their stop to see how far they can ride, why a stop has lost its trams, and whether other lines can still get them there. They need an account only to save their stops.
-- **Controllers** click a stretch, see what closing it would do, and report it. It reopens when its last report is cleared.
+- **Passengers** see every line drawn as it runs now. They pick their stop to see how far they can ride, why a stop has lost its trams, and whether other lines can still get them there. They see what's coming up, and can look ahead to any time. They need an account only to save their stops.
+- **Controllers** choose one stretch or several, see what closing them would do, and report them, or announce the closure up to 365 days ahead. They can clear or cancel it a part at a time. A stretch reopens when it's cleared from its last report.
 - **Planners** list each line's stops, and mark where its trams can turn.
 - **Admins** can do both jobs, and give out the roles. Any admin can demote or disable the others, which also withdraws the invitations that they have open.
 
-A report closes only the stretch that it names, since lists of stops can't say whether two lines use the same rails. If one line has two stops as neighbors, and another has one to three stops between them, the controller is warned to report both. That rule misses other shapes, such as four stops between, or two lines that each have a different stop between. So **planners should list the same stops on lines that share rails.**
+A report closes only the stretches that it names, since lists of stops can't say whether two lines use the same rails. If one line has two stops as neighbors, and another has one to three stops between them, the controller is warned to report both. That rule misses other shapes, such as four stops between, or two lines that each have a different stop between. So **planners should list the same stops on lines that share rails.**
 
 Lines share a stop, and so its blockages, by giving it the same name. Capitals, stray spaces, unseen characters and the kind of hyphen or apostrophe make no difference. Other look-alikes are separate stops, such as "Sörnäinen" and "Sornainen", or "Itä-Pasila" and "Itä Pasila", and the only sign is "New stop" in the editor. Twins that were saved before their names counted as the same stay separate too, until a planner swaps one for the other on its lines.
+
+## Forecasts
+An announced closure begins by itself, by the server's clock. Anyone can see the board, a line, a stop or a trip as it's forecast for a later time, and share that address. A forecast has these limits:
+- It uses today's lines, and knows only of what has been reported or announced so far.
+- It counts every report that will have begun by then, except those whose estimate is after now and no later than then. So it takes an estimate at its word, though the track really stays closed until someone clears it.
+- A report with no estimate, or an overdue one, counts in every forecast from its start on, however far ahead. A car that's parked on the track today is in next month's forecast until it's cleared.
 
 ## Starting it
 
@@ -24,40 +30,45 @@ NOTES.md has the rules. To read the code, start with share/track.stet, which cut
 
 ## What's proved
 What runs:
-- The server sends every saved line once, every stop's name, and every open report with its stretch, details and time. It sends no others.
-- Every section that it sends has a turning point at both ends, and no open report between them in either direction. Any two turning points of that line with clear track between them are in one section. A line's sections are in order, and no stop is in two of them.
-- The lines that are worked out for a controller's preview are exactly those that passengers are sent once the report is accepted, if nothing else is saved in between.
+- The server sends every saved line once, every stop's name, and every report with its stretches, details and time. It sends no others. Those whose start is still to come are sent apart, as coming up.
+- Every section that it sends has a turning point at both ends, and no report that has begun between them in either direction, whatever its estimate. Any two turning points of that line with no such report between them are in one section, so a closure closes nothing before its start. A line's sections are in order, and no stop is in two of them.
+- A forecast has today's lines, counts just the reports that the rule above gives, and cuts the lines by those in the same way. For a time that has passed, it has what runs now.
+- The lines that are worked out for a controller's preview are exactly those that passengers are sent once the report is accepted, or for an announcement, those of the forecast for its start. That's if nothing else is saved and no time passes in between.
 
-What the page works out from that:
+What the page works out from that, now or in a forecast:
 - How far a passenger can ride is the last stop that a tram can take them to in that direction. It's their own stop only if no tram leaves that way, and it's never past a blockage. Where trams run again is the nearest end of the next section.
 - A trip that's offered leads from the passenger's stop to the one that they picked, each ride begins where the last one ended, and none crosses a blockage or needs a tram to turn where it can't.
-- A stretch counts as blocked just if it has a report, and as running just if a tram can run on it. A line is running normally just if it can run from end to end, and not running just if no part of it can. The stops without trams are just those that are on a line and in no section.
+- A stretch counts as blocked just if it's in a report that has begun, or that the forecast counts, and as running just if a tram can run on it. A line is running normally just if it can run from end to end, and not running just if no part of it can. The stops without trams are just those that are on a line and in no section.
 
 Reports and lines:
-- A report is accepted just if it's from a controller or an admin, is about neighboring stops, and has no estimate that has passed. It's saved as a report of its own, with the stretch and the details that were asked for.
-- Updating a report changes only its details, to those that were sent. Clearing one removes only that report, and says how many are left on its stretch. A controller can do either to any open report, unless it has changed since they saw it or a new estimate has passed.
-- Adding, updating and clearing leave every other report as it was. So a stretch with two reports stays closed after the first is cleared.
-- A report keeps its true author, time and stretch. It only ends by going into the history, under the name of whoever cleared it, and the history is never changed.
-- A line that's accepted is saved with the planner's number, color, stops and turning points, and no other line or saved stop changes. A stop that's sent by its id is that stop, whatever it's called by then. Its stops exist, and a stop is never removed. No edit or deletion takes a blocked stretch off a line.
+- A report is accepted just if it's from a controller or an admin, has one or more stretches that are all on a line, and has no estimate that has passed. Any start has to be in the future, at most 365 days ahead, and before the estimate. It's saved as a report of its own, with the details that were asked for, and each chosen stretch once.
+- Updating a report changes only its details and its start, to those that were sent. A controller can update any report, unless it has changed since they saw it, a new estimate has passed, the estimate isn't after the start, or the start is moved where it can't be or after it has come.
+- A controller can clear any of a report's stretches just if it has begun, and cancel them or start it now just if it hasn't, unless it has changed since they saw it. Clearing or cancelling removes just those stretches, and the report with its last one. Clearing says how many reports that have begun are left on each. Starting it now changes only its start.
+- Each of those leaves every other report as it was. So a stretch with two reports stays closed after the first is cleared.
+- No mutation changes a report's author or time, adds a stretch to it, sets a start in the past, or changes a start that has come. A stretch only leaves a report by going into the history, in one entry with the others that left then, under the name of whoever ended it. The history is never changed.
+- A line that's accepted is saved with the planner's number, color, stops and turning points, and no other line or saved stop changes. A stop that's sent by its id is that stop, whatever it's called by then. Its stops exist, and a stop is never removed. No edit or deletion takes a blocked or announced stretch off a line.
 - The editor is sent a line just as it's saved. Renaming a stop changes only that stop's name.
 
 Who may do what:
 - No mutation lets anyone but a controller or an admin change a report, anyone but a planner or an admin change a line or a stop, or anyone change someone else's saved stops.
-- Only controllers, planners and admins are sent the history, or the list of who made each open report.
+- Only controllers, planners and admins are sent the history, or the list of who made each open or announced report.
 - No reply to a query in src/privacy.stet depends on anyone else's saved stops, or for a passenger or a visitor, on the history. That's every query but the admins' list of accounts. The compiler also checks that only one function can open saved stops.
 
-To the proofs, a stretch is a pair of neighboring stops. They can't tell that two different pairs are the same rails. They take Stet's store and accounts on trust, and say nothing of a call that panics. The rules about changes don't cover rows that another release saved. The page's proofs are about the last network that it was sent, and stop at the values that its screens are given.
+To the proofs, a stretch is a pair of neighboring stops. They can't tell that two different pairs are the same rails. They take Stet's store and accounts and the server's clock on trust, and say nothing of a call that panics. The rules about changes don't cover rows that another release saved. The page's proofs are about the last network that it was sent, and stop at the values that its screens are given.
 
 ## What's only tested
 - Everything that the page draws and says from those values, including the preview's words and why a stop has no trams.
 - That a trip is found whenever there's one, and has the fewest changes and stops. That's compared with a slow model.
-- That a controller is warned of just the routes that may share rails. That's compared with a slow model too.
+- That a controller is warned of just the routes that may share rails. For one stretch, that's compared with a slow model too. Several stretches and announcements are tested by example.
+- That a page which is left open follows a closure's start within five seconds, that a forecast says so, and that its links keep its time.
+- Which screens list a closure under "Coming up", and in what order.
+- That the history marks a cancelling, and counts a length from the start. Closures, forecasts and the count of cancellings are also compared with a slow model, over drawn series of actions.
 - That a page which is cut off from the server says so, and catches up. For a connection that dies with no sign, only the catching up is tested, and not the warning.
 - That a planner's valid changes are accepted, which spellings count as the same stop, which of two twins a name means, and the order of the lines and the reports.
-- That the page sends what was chosen in it: the ids of a line's stops, and a stretch that's on the chosen line. That a planner's unsaved work is kept.
-- That passengers can't learn who made a report or another person's address, and that no mutation's reply gives away a secret.
+- That the page sends what was chosen in it: the ids of a line's stops, and the stretches between two stops or at one, each on the line that it was chosen on. That a planner's unsaved work is kept.
+- That passengers can't learn who made or announced a report or another person's address, and that no mutation's reply gives away a secret.
 - That an admin who is disabled or demoted has their open invitations withdrawn, and no one else's.
-- That saved twins, and invitations whose sender isn't known, still open and work.
+- That saved twins, invitations whose sender isn't known, and reports and history from before reports had several stretches still open and work.
 - Accounts, screens that are out of date, people acting at once, lost replies, crashes and restarts.
 
 ## What's checked on every save
@@ -66,7 +77,7 @@ To the proofs, a stretch is a pair of neighboring stops. They can't tell that tw
 - An invitation whose sender is known is only accepted while they're an active admin.
 
 ## Stet's parts
-The page uses the starter's look, data_table, sortable, combobox, dialog, toasts, tabs, menus, drafts and icons. It leaves out zoomable, since a long line scrolls and has a screen of its own; relative_time, since people compare these times with a clock; and tooltips and shortcuts, since most passengers are on a phone. The stop editor doesn't use MultiSelect, since each stop has a place in the order and a mark of its own.
+The page uses the starter's look, data_table, sortable, combobox, dialog, toasts, tabs, menus, drafts and icons. It leaves out zoomable, since a long line scrolls and has a screen of its own; relative_time, since people compare these times with a clock; and tooltips and shortcuts, since most passengers are on a phone. The stop editor doesn't use MultiSelect, since each stop has a place in the order and a mark of its own. Nor does the report dialog, since stretches are chosen by their line and in runs, and a stray Backspace mustn't drop one.
 
 ## Putting it online
 Stet's pages are experimental.
@@ -77,5 +88,7 @@ For a hosting service, run `stet release --verify --target x86_64-linux-gnu` and
 - DATA is the folder that it saves in, which has to be on a disk that lasts. After the first start, set DATA_THERE=1, so that it won't start empty if that disk is missing. Back it up with `out/backup --from FOLDER --to NEW_FOLDER`, and never with cp.
 - ADMIN_EMAIL and ADMIN_PASSWORD add an admin. Use an address that's yours, since its mail can reset the password. If no admin can sign in, a new address adds another.
 - SMTP is the mail relay's HOST:PORT, and SMTP_LOGIN is user:password@HOST if it needs a login. MAIL_FROM is the sender's address, and SITE_URL is where a mail's links lead.
+
+Take a backup before you upgrade from a release that had no announcements. Its data opens by itself, but that release can't open it again afterward.
 
 An account's calls aren't limited, and each write is logged, so one account's script can add about 1 MB a second to the log. To set a cap, add a field such as `calls_per_tenant_per_second: 20` to the `http.Config` in src/routes.stet, and release again. An account can then make that many calls a second, in bursts of up to five seconds' worth, and gets 429 for the rest. That goes for a planner's script too.
