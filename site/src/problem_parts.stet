@@ -26,7 +26,8 @@ fn short_time(network: Network, at: Moment, today: Moment) -> Text {
 }
 
 pub fn full_time(at: Moment) -> Text {
-  "{locale.moment_date(at, :short_weekday)}, {locale.date_time(at)}"
+  day = locale.local_date(at) else return locale.date_time(at)
+  "{locale.date(day, :short_weekday)}, {locale.date_time(at)}"
 }
 
 pub view ProblemText(network: Network, problem: Problem, children: view()) {
