@@ -1,14 +1,14 @@
 # Notes
 
 ## Open questions
-There are none.
+- Should the history mark a clearing that was undone? For now it doesn't. The entry stays as it was, and clearing those stretches again adds another, whose length also counts from the start.
 
 ## Rules that must always hold
 Who may do what:
 - Anyone, signed in or not, sees the lines, what runs on them, and the cause, message and times of each open or announced problem, now or as a forecast.
-- Only a controller or an admin reports or announces a problem, or updates, moves, starts, cancels or clears it.
+- Only a controller or an admin reports or announces a problem, or updates, moves, starts, cancels or clears it, or undoes a clearing.
 - Only a planner or an admin changes a line or a stop.
-- Only controllers, planners and admins see who reported, announced, cleared or cancelled a problem, and the history.
+- Only controllers, planners and admins see who reported, announced, cleared or cancelled a problem, who undid a clearing, the history, and "Just cleared".
 - Only an admin sees the accounts, invites people and gives roles. Whoever joins by themselves is a passenger.
 - No invitation can be accepted once its sender has stopped being an active admin. The exception is one from before senders were recorded.
 - Nobody else sees or changes the stops that a person has saved, not even an admin.
@@ -20,6 +20,7 @@ What runs:
 - A report closes only the stretches that it names, whatever the warnings say.
 - An announced closure closes nothing before its start. From its start, each stretch that wasn't cancelled stays closed until someone clears it, whatever the estimate, and even if the server was down then.
 - A stretch stays closed until it's cleared from every report on it that has begun. Clearing or cancelling some stretches changes no other stretch and no other report.
+- An undo closes just the stretches of that clearing, and reopens none.
 - A passenger is never offered a ride over a blocked stretch.
 
 Reports and lines:
@@ -27,6 +28,8 @@ Reports and lines:
 - A report carries the name of whoever made it and the time. Those never change, and no stretch is added to it.
 - A start is set in the future, at most 365 days ahead, and before the estimate. Once a report has begun, its start never changes and it can't be cancelled.
 - A stretch only leaves a report when someone clears or cancels it, and the report ends with its last one. Each clearing or cancelling is one entry in the history, with its stretches and that person's name, and the history never changes.
+- A clearing is undone at most once, even if two controllers click together, and only while it's less than ten minutes old by the server's clock. A cancelling is never undone.
+- An undo brings its stretches back as a report of their own, with the author, time, start, cause, message and estimate that they had when they were cleared, even if that estimate has passed. It changes no other report, not even what's left of theirs.
 - A blocked or announced stretch stays on its lines until it's cleared or cancelled. It can't be taken off one by editing the line or by deleting it, so a detour has to be a line of its own.
 - A line has at least two stops, calls at none twice, and has a turning point at each end. There are no ring lines.
 - No two lines have the same number, and no stop is given another's name.
@@ -48,6 +51,10 @@ Reports and lines:
 - What the report dialog's fields show counts as chosen, and changing them replaces it. A button for adding more keeps it. The quick estimates count from the start, if there is one.
 - A screen lists a report once, with all of its stretches and lines. Reports on just the same stretches share a card. A line's screen has a report at the first of its stretches on that line.
 - After a clearing, the controller is told which of those stretches stay closed under other reports. One that hasn't begun doesn't count.
+- "Just cleared" is on the desk, under the open reports. It lists the clearings that are less than ten minutes old and haven't been undone, newest first, and is hidden when there are none. Planners see it without the buttons.
+- An undo takes one click. Its report is listed next to where the cleared one was. A second undo is told who made the first, even once it's too late anyway.
+- A clearing frees its stretches for the planners at once. If one of them is then on no line, the whole undo is refused, and the clearing stays in the list.
+- A card with several stretches is headed "Hakaniemi to Sörnäinen" if they're just those between two stops of one line, and otherwise "Eira–Viiskulma and 2 more". The stops are in the order of the first such line on the board, which has the disrupted lines first. So an announcement's heading can turn around when a line is disrupted.
 - A closure begins at the very moment of its start, by the server's clock. The 365 days are of 24 hours, and count from when the start is set or moved. A start can't be removed, but the closure can be started now.
 - "Coming up" lists the announced closures, soonest first, on the board, the desk, and the screens of their lines and of all those lines' stops. In a forecast it lists those that start after that time.
 - "Since" and the history's length count from a report's start. The history's "Reported" is when it was announced, and a cancelling has no length.
