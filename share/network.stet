@@ -71,6 +71,11 @@ pub fn Line.status(self) -> Status {
   }
 }
 
+// The disrupted lines come first.
+pub fn in_board_order(lines: [Line]) -> List<Line> {
+  lines.sorted_by(line => line.status() == :normal)
+}
+
 pub fn Line.position_of(self, stop_id: Str) -> Size? {
   @stops.find_where(stop => stop.stop_id == stop_id)
 }

@@ -1,7 +1,7 @@
 // The first screen, which shows what runs on every line.
 import icons { Icon }
 import router
-import ../../share/network { Network }
+import ../../share/network { Network, in_board_order }
 import ../../src/saved_stops
 import ../../src/service
 import ./layout { Shell }
@@ -50,7 +50,7 @@ view BoardScreen(at: Moment? = none) at "/" in Shell {
       <LookAhead network={@network} coming={@network.coming} here={:board}/>
       <section>
         <header><h2>"Lines"</h2><Legend/></header>
-        for line in @network.lines.sorted_by(line => line.status() == :normal) {
+        for line in in_board_order(@network.lines) {
           <article class="card line-card">
             <LineHeader network={@network} line={line}/>
             <Strip network={@network} line={line}/>

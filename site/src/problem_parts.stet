@@ -1,7 +1,7 @@
 // How an open or announced problem is shown, to passengers and controllers alike.
 import icons { Icon }
 import locale
-import ../../share/network { Line, Network }
+import ../../share/network { Line, Network, in_board_order }
 import ../../share/problems { Problem }
 import ../../share/track { Stretch }
 import ./line_parts { LineBadge }
@@ -62,6 +62,22 @@ pub fn place_name(network: Network, stretches: [Stretch]) -> Text {
   if stretches.size == 1 { first } else { "{first} and {stretches.size - 1} more" }
 }
 
+// "Eira to Kamppi" if these are just the stretches between two stops of a line. A report names each
+// stretch once, so they are if that many in a row are all among them.
+fn heading(network: Network, stretches: [Stretch]) -> Text {
+  if stretches is [only] { return network.stretch_name(only) }
+  for line in in_board_order(network.lines_over(stretches[..1])) {
+    track = line.stretches()
+    first = track.find_where(it => it.is_among(stretches)) else continue
+    last = first + stretches.size
+    if last <= track.size and track[first..last].all(it => it.is_among(stretches)) {
+      return "{network.name_at(line, first)} to {network.name_at(line, last)}"
+    }
+  }
+
+  place_name(network, stretches)
+}
+
 pub view StretchNames(network: Network, stretches: [Stretch]) {
   <ul class="stretches">
     for it in stretches key it.in_id_order() { <li>{network.stretch_name(it)}</li> }
@@ -84,13 +100,7 @@ pub view ClosureCard(
   <article class="card closure" class.coming={is_coming}>
     <header>
       <Icon name={if is_coming { icons.calendar_clock } else { icons.octagon_x }}/>
-      <h3>
-        if stretches is [only] {
-          {network.stretch_name(only)}
-        } else {
-          "{stretches.size} stretches"
-        }
-      </h3>
+      <h3>{heading(network, stretches)}</h3>
       <LinesOver network={network} stretches={stretches}/>
       if stretches.size > 1 { <StretchNames network={network} stretches={stretches}/> }
     </header>

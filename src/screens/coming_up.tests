@@ -19,7 +19,10 @@ pub fn coming_up(tab: BrowserTab) -> List<Text> {
 }
 
 const the_works: List<Text> = [
-  "3 stretches", "Hakaniemi–Haapaniemi", "Haapaniemi–Käenkuja", "Käenkuja–Sörnäinen",
+  "Hakaniemi to Sörnäinen",
+  "Hakaniemi–Haapaniemi",
+  "Haapaniemi–Käenkuja",
+  "Käenkuja–Sörnäinen",
 ]
 
 test "an announced closure is listed on the board, and on its lines and all of their stops" {
@@ -48,7 +51,7 @@ test "an announced closure is listed on the board, and on its lines and all of t
     admin.send(announcing(["Kuusitie", "Ruskeasuo"], on(:friday, "08:00")))
     tab.visit("/")
     expect tab.texts(css(".coming-up h3"))
-      == ["Kuusitie–Ruskeasuo", "3 stretches", "Eira–Viiskulma"]
+      == ["Kuusitie–Ruskeasuo", "Hakaniemi to Sörnäinen", "Eira–Viiskulma"]
   })
 }
 

@@ -35,7 +35,8 @@ test "each screen lists a report once, with all of its stretches and lines" {
       expect tab.texts(css(":has(> .stretches) > .line-badges > *")) == ["1", "2", "10"]
     }
 
-    expect open_tab("/stops/{stop_id("Haaga")}").texts(css(".closure h3")) == ["3 stretches"]
+    expect open_tab("/stops/{stop_id("Haaga")}").texts(css(".closure h3"))
+      == ["Kaisaniemi–Kamppi and 2 more"]
   })
 }
 
@@ -61,10 +62,12 @@ test "a parade is chosen between two stops and at a stop, and does what its prev
 
     expect tab.is_visible("6 of 8 lines would be disrupted.")
     previewed = tab.texts(css(".impact span:not(.line-badge)"))
+    first_and_more: Text = "{chosen(tab)[0]} and 6 more"
     tab.click("Close 7 stretches")
 
     board = open_tab("/", browser: "passenger")
-    expect board.texts(css(".closure h3")) == ["7 stretches"] and board.count(css(".problem")) == 1
+    expect board.texts(css(".closure h3")) == [first_and_more]
+    expect board.count(css(".problem")) == 1
     expect board.is_visible("6 of 8 lines are disrupted")
       and board.is_visible("No trams at 9 stops")
     expect disrupted(board) == ["1", "2", "3", "4", "6", "10"]
