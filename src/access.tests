@@ -137,12 +137,13 @@ fn set_up_users(name: Str) -> Customer {
     staff: [copy admin, copy on_duty, copy planner],
     staff_only: [
       "/_calls/people/*", "/_calls/planning/*", "/_calls/reports/*", "/_calls/history/*",
-      "/_calls/sample/*",
+      "/_calls/clearings/*", "/_calls/sample/*",
     ],
     refused: [
       (signed_out, "/_calls/account/change_password"),
       (disabled, "/_calls/people/* /_calls/planning/* /_calls/reports/* /_calls/history/*"),
       (disabled, "/_calls/sample/* /_calls/saved_stops/set /_calls/account/change_password"),
+      (disabled, "/_calls/clearings/*"),
       (on_duty, "/_calls/people/* /_calls/planning/* /_calls/sample/*"),
       (planner, "/_calls/people/* /_calls/reports/* except /_calls/reports/open"),
     ],

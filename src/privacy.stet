@@ -8,6 +8,8 @@ import server/private_rows { Private }
 import ../share/network { Network }
 import ./account
 import ./account { Viewer }
+import ./clearings
+import ./clearings { Clearing }
 import ./history
 import ./planning
 import ./planning { Plan, StopUse }
@@ -25,6 +27,7 @@ pub type Ask =
   | viewer
   | my_stops
   | open_reports
+  | just_cleared
   | history(Query)
   | stops_in_use
   | plan(Text)
@@ -34,6 +37,7 @@ type Reply =
   | viewer(Viewer?)
   | my_stops(List<Text>?)
   | open_reports(List<OpenReport>)
+  | just_cleared(List<Clearing>)
   | history(ServerPage<history.Entry>)
   | stops_in_use(List<StopUse>)
   | plan(Plan)
@@ -48,6 +52,7 @@ fn reply_to(db: State, now: Now, user: User?, ask: Ask) -> Reply? {
     :viewer => :viewer(account.viewer(user, db))
     :my_stops => :my_stops(saved_stops.mine(user, db))
     :open_reports => :open_reports(reports.open(try user, db))
+    :just_cleared => :just_cleared(clearings.recent(try user, db, now))
     :history(query) => :history(history.list(try user, db, query))
     :stops_in_use => :stops_in_use(planning.stops_in_use(try user, db))
     :plan(id) => :plan(planning.plan(try user, db, id))

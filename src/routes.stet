@@ -3,6 +3,7 @@ import server/backend
 import server/http
 import ./account
 import ./account_mail
+import ./clearings
 import ./service
 import ./history
 import ./people
@@ -24,6 +25,7 @@ pub fn config() -> http.Config {
 pub fn add(edit router: backend.Router) {
   account.add_routes(edit router)
   service.add_routes(edit router)
+  clearings.add_routes(edit router)
   history.add_routes(edit router)
   people.add_routes(edit router)
   planning.add_routes(edit router)

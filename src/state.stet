@@ -63,6 +63,14 @@ pub data ClearedReport { report: Report, clearer_id: Text, cleared_at: Moment }
 
 pub fn ClearedReport.was_cancelled(self) -> Bool { not @report.details.has_begun(@cleared_at) }
 
+pub data HistoryIndexes { cleared_at: store.Index<Moment> }
+
+pub HistoryIndexes is store.Indexes<(Text, Int), ClearedReport> {
+  fn add_keys(edit self, _id: (Text, Int), entry: ClearedReport) { @cleared_at.add(entry.cleared_at) }
+}
+
+pub const time_to_undo = 10m
+
 pub data SavedStops { stop_ids: List<Text> }
 
 pub type State {
@@ -79,7 +87,7 @@ pub type State {
   // Nothing records that a stretch is closed, apart from its reports. Clearing stretches moves
   // them to the history, under their report's id and the number of stretches that it has left.
   pub reports: store.Table<Text, Report> = store.Table(),
-  pub history: store.Table<(Text, Int), ClearedReport> = store.Table(),
+  pub history: store.Table<(Text, Int), ClearedReport, store.InMemory, HistoryIndexes> = store.Table(),
 
   pub saved_stops: store.Table<Text, Private<SavedStops>> = store.Table(),  // by user id
 }
