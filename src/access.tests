@@ -5,6 +5,7 @@ import ../share/lines { LineNumber }
 import ../share/problems { Details, Problem }
 import ./account { joined, signed_in }
 import ./announcing { announcing, cancelling, coming, on, starting }
+import ./clearings
 import ./main { play }
 import ./people { invited }
 import ./planning { add_test_lines, deleting, rerouting }
@@ -67,7 +68,7 @@ test "nobody else can tell which stops a passenger has saved" with scenarios {
   })
 }
 
-test "a passenger can't tell which controller made, announced or ended a report" with scenarios {
+test "a passenger can't tell which controller made, ended or brought back a report" with scenarios {
   set_time_limit(5m)
   two_worlds.run(play, worlds => {
     add_test_lines()
@@ -99,6 +100,7 @@ fn try_writes(outsiders: [TestClient]) {
     _ = outsider.post_call(blocking("Eira", "Erottaja"))
     _ = outsider.post_call(starting(guess))
     _ = outsider.post_call(cancelling(guess))
+    _ = outsider.post_call(Server.clearings.undo((guess.id, 0)))
     _ = outsider.post_call(Server.sample.load())
     _ = outsider.post_call(Server.reset.set_password("no-such-code", "another-password"))
   }
@@ -113,6 +115,9 @@ fn work_a_shift(author: TestClient) -> Reply {
 
   author.send(starting(coming()[0]))
   author.send(cancelling(coming()[0]))
+  slip = open_problems()[0]
+  _ = author.send(clearing(slip))
+  author.send(Server.clearings.undo((slip.id, 0)))
   author.post_call(clearing(open_problems()[0]))
 }
 
@@ -146,6 +151,7 @@ fn set_up_users(name: Str) -> Customer {
       (disabled, "/_calls/clearings/*"),
       (on_duty, "/_calls/people/* /_calls/planning/* /_calls/sample/*"),
       (planner, "/_calls/people/* /_calls/reports/* except /_calls/reports/open"),
+      (planner, "/_calls/clearings/undo"),
     ],
     leavers: [(leaver, admin.new_call(Server.people.set_disabled(leaver_id, true)))],
   }

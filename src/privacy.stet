@@ -18,7 +18,7 @@ import ./reports { OpenReport }
 import ./roles { Role }
 import ./saved_stops
 import ./service
-import ./state { ClearedReport, SavedStops, State }
+import ./state { ClearedReport, SavedStops, State, Undo }
 
 // Each query that takes the saved State, with its parameters. Add a case for each new one.
 pub type Ask =
@@ -88,7 +88,8 @@ pub fn others_stops_change_no_reply(
   proof_only(identical(before, reply_to(db, now, user, ask)))
 }
 
-// A passenger or a visitor learns nothing of the history, not even whether a report is in it.
+// A passenger or a visitor learns nothing of the history, not even whether a report is in it,
+// or of who undid a clearing.
 pub fn history_changes_no_reply(
   edit db: State,
   now: Now,
@@ -96,12 +97,14 @@ pub fn history_changes_no_reply(
   ask: Ask,
   id: (Text, Int),
   entry: ClearedReport?,
+  undo: Undo?,
 ) -> ProofOnly<Bool> fails nothing {
   claim result
 
   if is_on_staff(user) { return proof_only(true) }
   before = reply_to(db, now, user, ask)
   if entry is some(cleared) { db.history.put(id, cleared) } else { db.history.remove(id) }
+  if undo is some(undone) { db.undos.put(id, undone) } else { db.undos.remove(id) }
   proof_only(identical(before, reply_to(db, now, user, ask)))
 }
 

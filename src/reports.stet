@@ -268,6 +268,12 @@ pub fn public_part(id: Str, report: Report) -> Problem {
 
 fn open_report(db: State, id: Str) -> Report {
   if db.history.get((id, 0)) is some(cleared) {
+    if db.undos.has((id, 0)) {
+      fail calls.invalid(
+        "That report was cleared, but that was undone. Look for it on the desk again."
+      )
+    }
+
     ended = if cleared.was_cancelled() { "cancelled" } else { "cleared" }
     fail calls.invalid("{account.name_of(db, cleared.clearer_id)} has already {ended} that report.")
   }

@@ -66,10 +66,15 @@ pub fn ClearedReport.was_cancelled(self) -> Bool { not @report.details.has_begun
 pub data HistoryIndexes { cleared_at: store.Index<Moment> }
 
 pub HistoryIndexes is store.Indexes<(Text, Int), ClearedReport> {
-  fn add_keys(edit self, _id: (Text, Int), entry: ClearedReport) { @cleared_at.add(entry.cleared_at) }
+  fn add_keys(edit self, _id: (Text, Int), entry: ClearedReport) {
+    @cleared_at.add(entry.cleared_at)
+  }
 }
 
 pub const time_to_undo = 10m
+
+// `report_id` is the report that the clearing's stretches came back as.
+pub data Undo { undoer_id: Text, report_id: Text }
 
 pub data SavedStops { stop_ids: List<Text> }
 
@@ -87,7 +92,11 @@ pub type State {
   // Nothing records that a stretch is closed, apart from its reports. Clearing stretches moves
   // them to the history, under their report's id and the number of stretches that it has left.
   pub reports: store.Table<Text, Report> = store.Table(),
-  pub history: store.Table<(Text, Int), ClearedReport, store.InMemory, HistoryIndexes> = store.Table(),
+  pub history: store.Table<(Text, Int), ClearedReport, store.InMemory, HistoryIndexes> =
+    store.Table(),
+
+  // The history never changes, so the clearings that were undone are here, under their keys in it.
+  pub undos: store.Table<(Text, Int), Undo> = store.Table(),
 
   pub saved_stops: store.Table<Text, Private<SavedStops>> = store.Table(),  // by user id
 }
@@ -146,6 +155,11 @@ fn State.stretches_of(self, report_id: Str) -> List<Stretch> {
   @reports.get(report_id)?.stretches else []
 }
 
+// Whether this change saves an undo that made the report. It's then as the history has it.
+fn is_brought_back(before: State, after: State, report_id: Str) -> Bool {
+  not after.undos.all_changes(before.undos, (_, _, undo) => undo?.report_id != report_id)
+}
+
 fn is_active_admin(tx: saved_state.Tx, id: Str) -> Bool {
   tx.members.get(id) is some(member) and member.role == Role.admin.rank() and not member.disabled
 }
@@ -170,7 +184,7 @@ pub State is saved_state.Stored {
   // This runs after every change, whichever mutation made it. If a rule is broken, nothing is
   // saved.
   fn rules(before: State, after: State, edit tx: saved_state.Tx) {
-    State { names, invitations, stops, lines, reports, history, saved_stops } = after
+    State { names, invitations, stops, lines, reports, history, undos, saved_stops } = after
     is_admin = tx.role == Role.admin.rank()
     is_planner = is_admin or tx.role == Role.planner.rank()
     is_controller = is_admin or tx.role == Role.controller.rank()
@@ -209,10 +223,28 @@ pub State is saved_state.Stored {
     kept_controllers = tx.keeps_rule("only a controller changes a report", only_controllers)
     proved require kept_controllers
 
-    is_signed = reports.all_changes(before.reports, (_, old_report, new_report) => {
+    undos_are_true = undos.all_changes(before.undos, (key, old_undo, new_undo) => {
+      old_undo is none
+        and new_undo is some(undo)
+        and undo.undoer_id == tx.user_id
+        and before.history.get(key) is some(entry)
+        and not entry.was_cancelled()
+        and tx.now < entry.cleared_at + time_to_undo
+        and not before.reports.has(undo.report_id)
+        and reports.get(undo.report_id) == entry.report
+    })
+
+    kept_undos =
+      tx.keeps_rule("a clearing is undone once, in time, and just as it was", undos_are_true)
+    proved require kept_undos
+
+    is_signed = reports.all_changes(before.reports, (id, old_report, new_report) => {
       report = new_report else return true
       match old_report {
-        none => report.reporter_id == tx.user_id and report.reported_at == tx.now
+        none => {
+          (report.reporter_id == tx.user_id and report.reported_at == tx.now)
+            or is_brought_back(before, after, id)
+        }
         some(earlier) => {
           (report.reporter_id, report.reported_at) == (earlier.reporter_id, earlier.reported_at)
             and report.stretches.all(it => earlier.stretches.has(it))
@@ -225,9 +257,10 @@ pub State is saved_state.Stored {
     proved require kept_signed
 
     // So nothing is closed in the past, and nothing that has closed reopens by being put off.
-    starts_ahead = reports.all_changes(before.reports, (_, earlier, later) => {
+    starts_ahead = reports.all_changes(before.reports, (id, earlier, later) => {
       report = later else return true
       if report.details.starts_at == earlier?.details.starts_at { return true }
+      if is_brought_back(before, after, id) { return true }
       earlier?.details.has_begun(tx.now) != true
         and report.details.starts_at is some(start)
         and tx.now <= start <= tx.now + 24h * max_days_ahead

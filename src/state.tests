@@ -200,6 +200,54 @@ test "an entry in the history has just the stretches that left its report" {
   }) == if is_true { "" } else { "the history is true, and never changes" }
 }
 
+// Returns the rule that stops Ann from undoing a clearing of an announced closure at this age, with
+// this slip, or "".
+fn rule_against_undo(age: Duration, slip: fn(edit State, edit State)) -> Text {
+  report = Report {
+    ..report_by("bo", "b", "c"),
+    details: Details { cause: :works, starts_at: Moment.epoch() + 1m },
+  }
+
+  var before = sample_state()
+  cleared_at = Moment.epoch() + 1h
+  before.history.insert(("slip", 0), ClearedReport { report, clearer_id: "bo", cleared_at })
+  var after = copy before, tx = saved_state.fake_tx("ann", cleared_at + age, Role.controller.rank())
+  after.reports.insert("back", report)
+  after.undos.insert(("slip", 0), Undo { undoer_id: "ann", report_id: "back" })
+  slip(edit before, edit after)
+  saved_state.run_rules(before, after, edit tx)
+  if tx.broken_rule is some(rule) { "{rule.text()}" } else { "" }
+}
+
+test "a clearing is undone once, in time, and just as it was" {
+  rule = "a clearing is undone once, in time, and just as it was"
+  key = ("slip", 0)
+  by_bo = Undo { undoer_id: "bo", report_id: "back" }
+  expect rule_against_undo(10m - 1ms, (_, _) => {}) == ""
+  expect rule_against_undo(10m, (_, _) => {}) == rule
+  expect rule_against_undo(0s, (before, _) => before.undos.put(key, by_bo)) == rule
+  expect rule_against_undo(0s, (before, _) => before.undos.put(("old", 0), by_bo)) == rule
+  expect rule_against_undo(0s, (_, after) => after.undos.put(key, by_bo)) == rule
+  expect rule_against_undo(0s, (_, after) => after.reports.remove("back")) == rule
+  expect rule_against_undo(0s, (_, after) => keep_only(edit after, "back", [ab, bc])) == rule
+  expect rule_against_undo(0s, (before, _) => before.reports.put("back", report_by("bo", "a", "b")))
+    == rule
+
+  // It was cancelled, since it hadn't begun.
+  expect rule_against_undo(-1h, (before, after) => {
+    _ = before.history.update(key, entry => { entry.cleared_at = Moment.epoch() })
+    after.history = copy before.history
+  }) == rule
+}
+
+test "an undo lets off only its own report from being signed and dated now" {
+  expect rule_against_undo(0s, (_, after) => after.reports.put("new", report_by("bo", "b", "c")))
+    == "a report keeps its true author and time, and gains no stretch"
+  expect rule_against_undo(0s, (_, after) => {
+    _ = after.reports.update("first", report => { report.details.starts_at = Moment.epoch() })
+  }) == "a start is only set or moved ahead of time"
+}
+
 test "a blocked stretch isn't taken off a line" {
   rule = "a blocked stretch isn't taken off a line"
   expect broken_rule(:planner, db => db.lines.put("one", line_through("1", ["d", "c", "b", "a"])))
