@@ -1,14 +1,17 @@
-// How a controller clears or cancels all of a report or some of its stretches.
+// How a controller clears or cancels all of a report or some of its stretches, and undoes a
+// clearing.
 import calls
 import calls { Seen }
+import icons { Icon }
 import locale
 import widgets/dialog { AlertDialog }
 import widgets/toasts
 import ../../share/network { Network }
 import ../../share/problems { Problem, too_late_to_cancel }
 import ../../share/track { Stretch }
+import ../../src/clearings { Clearing }
 import ../../src/reports
-import ./problem_parts { ProblemText }
+import ./problem_parts { ProblemText, StretchNames, place_name }
 
 pub table Ending | verb: Str {
   clear          | "Clear"
@@ -113,4 +116,37 @@ pub fn clear(network: Network, seen: Seen<Problem>, stretches: List<Stretch>) {
   }
 
   toasts.show(text, kind: if still_closed.is_empty() { :success } else { :warning })
+}
+
+pub view JustCleared(network: Network, recent: [Clearing], may_control: Bool) {
+  if not recent.is_empty() {
+    <section class="just-cleared">
+      <h2>"Just cleared"</h2>
+      <ul class="list">
+        for it in recent {
+          name = "{it.cause.label} at {place_name(network, it.stretches)}"
+          <li>
+            <div class="problem">
+              <strong>{it.cause.label}</strong>
+              <StretchNames network={network} stretches={it.stretches}/>
+              <small>"Cleared by {it.clearer} at {locale.moment_time(it.cleared_at)}"</small>
+            </div>
+            if may_control {
+              <button
+                class="small"
+                aria-label="Undo clearing {name}"
+                on.click={
+                  await Server.clearings.undo(it.id)
+                  toasts.show("{name} is back on the board.")
+                }
+              >
+                <Icon name={icons.undo_2}/>
+                "Undo"
+              </button>
+            }
+          </li>
+        }
+      </ul>
+    </section>
+  }
 }

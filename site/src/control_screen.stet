@@ -7,10 +7,11 @@ import ../../share/network { Line, Network }
 import ../../share/problems { Problem }
 import ../../share/track { Stretch }
 import ../../src/account
+import ../../src/clearings
 import ../../src/reports { OpenReport }
 import ../../src/service
 import ./clearing
-import ./clearing { EndDialog, Ending }
+import ./clearing { EndDialog, Ending, JustCleared }
 import ./layout { Shell }
 import ./line_parts { LineHeader }
 import ./looking_ahead { ForecastLink }
@@ -24,6 +25,7 @@ import ./strip { Legend, Strip }
 view ControlScreen() at "/control" in Shell {
   live network = await Server.service.current()
   live open = await Server.reports.open()
+  live just_cleared = await Server.clearings.recent()
   live viewer = await Server.account.viewer()
   live may_control = @viewer is some(person) and person.allowed.has(:control)
   var reporting: Choice? = none
@@ -42,7 +44,9 @@ view ControlScreen() at "/control" in Shell {
         </button>
       }
     </header>
-    <OpenReports network={@network} open={@open} may_control={@may_control}/>
+    <OpenReports network={@network} open={@open} may_control={@may_control}>
+      <JustCleared network={@network} recent={@just_cleared} may_control={@may_control}/>
+    </OpenReports>
     if not @network.lines.is_empty() {
       <section>
         <header>
@@ -101,7 +105,8 @@ type JobKind = update | end(Ending)
 // when it begins or loses a stretch.
 data Job { id: Text, kind: JobKind }
 
-view OpenReports(network: Network, open: [OpenReport], may_control: Bool) {
+// `children` go between the open reports and the announced ones.
+view OpenReports(network: Network, open: [OpenReport], may_control: Bool, children: view()) {
   live shared_rails = Rails(network.lines)
   live closed = rails.closed_by(network.problems)
   live reporters = Map.of(open, it => (it.problem.id, it.reporter))
@@ -124,6 +129,7 @@ view OpenReports(network: Network, open: [OpenReport], may_control: Bool) {
       </ClosureCard>
     }
   </div>
+  children()
   <ComingUp network={network} problems={network.coming}>
     view body(problem) {
       closed_then = rails.closed_by(network.counted_at(problem.start()))
