@@ -7,6 +7,7 @@ import ../share/problems { Details }
 import ../share/track { Stretch }
 import ./account { signed_in }
 import ./announcing { moving, on, starting, wait_until }
+import ./clearings
 import ./forecast { forecast_for }
 import ./history
 import ./main { play }
@@ -22,7 +23,7 @@ type Stretches = u8 where it <= 7
 // Counted from the present hour. It's always half past, so 0 is a time that has passed.
 type Hours = Int where 0 <= it <= 3
 
-// Picks one of the reports that haven't ended.
+// Picks one of the reports that haven't ended, or for an undo, one of the latest endings.
 type Which = Int where 0 <= it <= 2
 
 type Step =
@@ -31,11 +32,24 @@ type Step =
   | start_now(Which)
   | cancel(Which, Stretches)
   | clear(Which, Stretches)
+  | undo(Which)
   | wait_an_hour
 
-data ModelReport { stretches: u8, start: Int, until: Int? }
+data ModelReport { number: Int, stretches: u8, start: Int, until: Int? }
 
-type Model { hour: Int = 0, reports: List<ModelReport> = [], cancelled: Int = 0, cleared: Int = 0 }
+data Ending { report: ModelReport, hour: Int, is_clearing: Bool, is_undone: Bool = false }
+
+type Model {
+  hour: Int = 0,
+  reports_made: Int = 0,
+  reports: List<ModelReport> = [],
+  endings: List<Ending> = [],  // newest first
+}
+
+// The steps within an hour take far less than ten minutes.
+fn Ending.can_be_undone(self, hour: Int) -> Bool {
+  @is_clearing and not @is_undone and @hour == hour
+}
 
 // Returns whether the step is accepted.
 fn Model.take_step(edit self, step: Step) -> Bool {
@@ -47,7 +61,9 @@ fn Model.take_step(edit self, step: Step) -> Bool {
         return false
       }
 
+      @reports_made += 1
       @reports.push(ModelReport {
+        number: @reports_made,
         stretches,
         start: now + (start else 0),
         until: until.map(it => now + it),
@@ -68,9 +84,17 @@ fn Model.take_step(edit self, step: Step) -> Bool {
       has_begun = report.start <= now
       if has_begun != (step is :clear(..)) { return false }
       if stretches == 0 or (stretches & ~report.stretches) != 0 { return false }
+      ended = ModelReport { ..report, stretches }
       report.stretches &= ~stretches
-      if has_begun { @cleared += 1 } else { @cancelled += 1 }
+      @endings.insert(0, Ending { report: ended, hour: now, is_clearing: has_begun })
       @reports.retain(it => it.stretches != 0)
+    }
+    :undo(which) => {
+      edit ending = @endings[which % @endings.size]
+      if not ending.can_be_undone(now) { return false }
+      ending.is_undone = true
+      @reports.push(ending.report)
+      @reports.sort_by(it => it.number)
     }
   }
 
@@ -103,8 +127,14 @@ fn chosen(track: [Stretch], stretches: u8) -> List<Stretch> {
   [0, 1, 2].filter(at => (stretches >> at) % 2 == 1).map(at => track[at])
 }
 
-// Returns whether the server accepts the step.
-fn send_step(admin: TestClient, track: [Stretch], hour: Int, step: Step) -> Bool {
+// Returns whether the server accepts the step. `ended` has the history's keys, newest first.
+fn send_step(
+  admin: TestClient,
+  track: [Stretch],
+  hour: Int,
+  step: Step,
+  edit ended: List<(Text, Int)>,
+) -> Bool {
   open = admin.send(Server.reports.open()).map(it => it.problem)
   reply = match step {
     :wait_an_hour => {
@@ -132,9 +162,15 @@ fn send_step(admin: TestClient, track: [Stretch], hour: Int, step: Step) -> Bool
     :clear(which, stretches) => admin.post_call(
       Server.reports.clear(Seen.of(open[which % open.size]), chosen(track, stretches))
     )
+    :undo(which) => admin.post_call(Server.clearings.undo(ended[which % ended.size]))
   }
 
   expect reply.status() is 200 | 400
+  if reply.status() == 200 and step is :cancel(which, stretches) | :clear(which, stretches) {
+    problem = open[which % open.size]
+    ended.insert(0, (problem.id, problem.stretches.size - chosen(track, stretches).size))
+  }
+
   reply.status() == 200
 }
 
@@ -145,18 +181,25 @@ test "whatever controllers do, what runs and what's forecast follow the model" (
     _ = admin.send(Server.planning.add_line(planned("1", "*A, *B, *C, *D")))
     track = along(["A", "B", "C", "D"])
     wait_until(at_hour(0) + 30m)
-    var model = Model {}
-    for step in [Step.report(7, 2, 3), :report(3, none, 1)] + steps.list() {
-      if model.reports.is_empty() and step is not :report(..) { continue }
-      is_accepted = send_step(admin, track, model.hour, step)
+    var model = Model {}, ended = List<(Text, Int)>()
+    opening = [
+      Step.report(7, 2, 3), :report(3, none, 1), :report(6, none, 2), :clear(2, 2), :clear(2, 4),
+    ]
+    for step in opening + steps.list() {
+      if model.reports.is_empty() and step is not :report(..) | :undo(_) { continue }
+      is_accepted = send_step(admin, track, model.hour, step, edit ended)
       expect is_accepted == model.take_step(step)
       for then in model.hour..=model.hour + 3 {
         expect closed_in(forecast_for(at_hour(then))) == model.closed_at(then)
       }
+
+      listed = model.endings.filter(it => it.can_be_undone(model.hour))
+      expect admin.send(Server.clearings.recent()).map(it => it.stretches)
+        == listed.map(it => chosen(track, it.report.stretches))
     }
 
     entries = admin.send(Server.history.list(Query {})).rows
-    expect entries.count(it => it.minutes is none) == model.cancelled
-    expect entries.count(it => it.minutes is not none) == model.cleared
+    expect entries.count(it => it.minutes is none) == model.endings.count(it => not it.is_clearing)
+    expect entries.count(it => it.minutes is not none) == model.endings.count(it => it.is_clearing)
   })
 }

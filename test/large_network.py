@@ -1,6 +1,7 @@
 #!/usr/bin/env python3
 # Runs the built server with 30 lines of the greatest length and a long history, announces a
-# closure of all of them, restarts it, and checks that it still answers correctly.
+# closure of all of them, restarts it, and checks that it still answers correctly, and can undo the
+# clearing of that closure.
 import json, os, subprocess, time, urllib.request, uuid
 
 LINES, STOPS, CLEARED = 30, 100, 500
@@ -104,6 +105,13 @@ def check_whole_closure(lines):
     closure = started["problems"][-1]
     assert sum(call("reports/clear", seen=closure, stretches=closure["stretches"])) == 1
     assert call("service/current")["lines"] == lines
+
+    newest = call("clearings/recent")[0]
+    assert newest["stretches"] == closure["stretches"]
+    call("clearings/undo", id=newest["id"])
+    restored = call("service/current")
+    assert restored["lines"] == started["lines"]
+    assert restored["problems"][-1] | {"id": closure["id"]} == closure
 
 
 for step in (fill, check):
