@@ -5,7 +5,8 @@ import ../share/problems { Cause }
 import ../share/track { Stretch }
 import ./access
 import ./account
-import ./state { State, Undo, time_to_undo }
+import ./service
+import ./state { ClearedReport, State, Undo, time_to_undo }
 
 pub data Clearing {
   key id: (Text, Int),  // its key in the history
@@ -15,12 +16,38 @@ pub data Clearing {
   cleared_at: Moment,
 }
 
+// It's a clearing and not a cancelling, it's less than ten minutes old, and nobody has undone it.
+spec fn can_be_undone(db: State, now: Moment, id: (Text, Int)) -> Bool {
+  db.history.row(id) is some(entry)
+    and entry.report.details.has_begun(entry.cleared_at)
+    and now < entry.cleared_at + 10m
+    and db.undos.row(id) is none
+}
+
 // The newest comes first. Since this takes `now`, an open desk drops each within a few seconds.
 export query recent(user: User, db: State, now: Now) -> List<Clearing> {
+  claim succeeds == (access.holds(user.role, :controller) or access.holds(user.role, :planner))
+  claim if succeeds {
+    every id: (Text, Int) {
+      (any it in result { it.id == id }) == can_be_undone(db, now, id)
+    }
+  }
+
+  claim if succeeds {
+    every i in 1..result.size { result[i - 1].cleared_at >= result[i].cleared_at }
+  }
+
+  // What the controller is shown is what the button beside it would bring back.
+  claim if succeeds {
+    every it in result {
+      db.history.row(it.id) is some(entry)
+        and (it.stretches, it.cause, it.cleared_at)
+          == (entry.report.stretches, entry.report.details.cause, entry.cleared_at)
+    }
+  }
+
   access.permit(user.role, :see_reports)
-  rows = db.history.all_by(it => it.cleared_at).after(now - time_to_undo).reversed().to_list()
-  standing = rows.filter(((id, entry)) => not entry.was_cancelled() and not db.undos.has(id))
-  standing.map(((id, entry)) => Clearing {
+  undoable(db, now).map(((id, entry)) => Clearing {
     id,
     stretches: entry.report.stretches,
     cause: entry.report.details.cause,
@@ -29,9 +56,57 @@ export query recent(user: User, db: State, now: Now) -> List<Clearing> {
   })
 }
 
+fn undoable(db: State, now: Now) -> List<((Text, Int), ClearedReport)> {
+  claim every (id, entry) in result { db.history.row(id) == entry }
+  claim every id: (Text, Int) {
+    (any it in result { it.0 == id }) == can_be_undone(db, now, id)
+  }
+
+  claim every i in 1..result.size { result[i - 1].1.cleared_at >= result[i].1.cleared_at }
+
+  rows = db.history.all_by(it => it.cleared_at).after(now - time_to_undo).reversed().to_list()
+  prove every i in 0..rows.size {
+    every j in 0..i { rows[j].1.cleared_at >= rows[i].1.cleared_at }
+  }
+
+  rows.filter(((id, entry)) => not entry.was_cancelled() and not db.undos.has(id))
+}
+
 // The stretches come back as a report of their own, since what's left of theirs may have been
 // updated or cleared meanwhile.
 export mutation undo(edit db: State, edit tx: Tx, id: (Text, Int)) {
+  claim succeeds
+    == (access.holds(old tx.role, :controller)
+      and can_be_undone(old db, old tx.now, id)
+      and (old db).history.row(id) is some(cleared)
+      and (old db).has_track(cleared.report.stretches))
+
+  // It adds the report that was cleared, changes no other, and records who did that.
+  claim if succeeds {
+    db.undos.row(id) is some(undone)
+      and undone.undoer_id == old tx.user_id
+      and db.undos.differs_only_at(old db.undos, id)
+      and (old db).reports.row(undone.report_id) is none
+      and db.reports.row(undone.report_id) == (old db).history.row(id)?.report
+      and db.reports.differs_only_at(old db.reports, undone.report_id)
+  }
+
+  claim identical(db, State { ..old db, reports: db.reports, undos: db.undos })
+
+  // No track reopens, and from the clearing's time on, just its stretches are closed as well.
+  claim every at: Moment, stretch: Stretch {
+    if service.is_closed(old db, at, stretch) { service.is_closed(db, at, stretch) }
+  }
+
+  claim if succeeds and (old db).history.row(id) is some(cleared) {
+    every at: Moment, stretch: Stretch {
+      if cleared.cleared_at <= at {
+        service.is_closed(db, at, stretch)
+          == (service.is_closed(old db, at, stretch) or cleared.report.stretches.has(stretch))
+      }
+    }
+  }
+
   access.permit(tx.role, :control)
   entry = db.history.get(id) else fail calls.not_found("There's no such clearing.")
   if entry.was_cancelled() { fail calls.invalid("A cancelling can't be undone.") }

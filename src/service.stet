@@ -77,7 +77,7 @@ spec fn is_usable(db: State, now: Moment, stops: [LineStop], first: Int, last: I
 }
 
 // A report closes its stretches from its start, whatever its estimate.
-spec fn is_closed(db: State, now: Moment, stretch: Stretch) -> Bool {
+pub spec fn is_closed(db: State, now: Moment, stretch: Stretch) -> Bool {
   any id: Text {
     db.reports.row(id) is some(report)
       and report.stretches.has(stretch)
