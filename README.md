@@ -3,7 +3,7 @@
 A tram disruption page. It turns a blocked stretch of track into the pieces of each line that can still run.
 
 - **Passengers** see every line drawn as it runs now. They pick their stop to see how far they can ride, why a stop has lost its trams, and whether other lines can still get them there. They see what's coming up, and can look ahead to any time. They need an account only to save their stops.
-- **Controllers** choose one stretch or several, see what closing them would do, and report them, or announce the closure up to 365 days ahead. They can clear or cancel it a part at a time. A stretch reopens when it's cleared from its last report.
+- **Controllers** choose one stretch or several, see what closing them would do, and report them, or announce the closure up to 365 days ahead. They can clear or cancel it a part at a time. A stretch reopens when it's cleared from its last report. A clearing that was a slip can be undone for ten minutes, under "Just cleared" on the desk.
 - **Planners** list each line's stops, and mark where its trams can turn.
 - **Admins** can do both jobs, and give out the roles. Any admin can demote or disable the others, which also withdraws the invitations that they have open.
 
@@ -45,28 +45,31 @@ Reports and lines:
 - Updating a report changes only its details and its start, to those that were sent. A controller can update any report, unless it has changed since they saw it, a new estimate has passed, the estimate isn't after the start, or the start is moved where it can't be or after it has come.
 - A controller can clear any of a report's stretches just if it has begun, and cancel them or start it now just if it hasn't, unless it has changed since they saw it. Clearing or cancelling removes just those stretches, and the report with its last one. Clearing says how many reports that have begun are left on each. Starting it now changes only its start.
 - Each of those leaves every other report as it was. So a stretch with two reports stays closed after the first is cleared.
-- No mutation changes a report's author or time, adds a stretch to it, sets a start in the past, or changes a start that has come. A stretch only leaves a report by going into the history, in one entry with the others that left then, under the name of whoever ended it. The history is never changed.
+- "Just cleared" is sent just the clearings that are less than ten minutes old and haven't been undone, newest first, each with its own stretches, cause and time. It has no cancellings.
+- An undo is accepted just if it's from a controller or an admin, is of such a clearing, and each of its stretches is still on a line. It closes just those stretches and reopens none. They come back as a report of their own, with the details, author and time that they had, and no other report changes. No mutation undoes a clearing twice, or under someone else's name.
+- No mutation changes a report's author or time, adds a stretch to it, or changes a start that has come. None sets a start in the past, though an undo brings back the one that its report had. A stretch only leaves a report by going into the history, in one entry with the others that left then, under the name of whoever ended it. The history is never changed.
 - A line that's accepted is saved with the planner's number, color, stops and turning points, and no other line or saved stop changes. A stop that's sent by its id is that stop, whatever it's called by then. Its stops exist, and a stop is never removed. No edit or deletion takes a blocked or announced stretch off a line.
 - The editor is sent a line just as it's saved. Renaming a stop changes only that stop's name.
 
 Who may do what:
 - No mutation lets anyone but a controller or an admin change a report, anyone but a planner or an admin change a line or a stop, or anyone change someone else's saved stops.
-- Only controllers, planners and admins are sent the history, or the list of who made each open or announced report.
-- No reply to a query in src/privacy.stet depends on anyone else's saved stops, or for a passenger or a visitor, on the history. That's every query but the admins' list of accounts. The compiler also checks that only one function can open saved stops.
+- Only controllers, planners and admins are sent the history, "Just cleared", or the list of who made each open or announced report.
+- No reply to a query in src/privacy.stet depends on anyone else's saved stops, or for a passenger or a visitor, on the history or on who undid a clearing. That's every query but the admins' list of accounts. The compiler also checks that only one function can open saved stops.
 
 To the proofs, a stretch is a pair of neighboring stops. They can't tell that two different pairs are the same rails. They take Stet's store and accounts and the server's clock on trust, and say nothing of a call that panics. The rules about changes don't cover rows that another release saved. The page's proofs are about the last network that it was sent, and stop at the values that its screens are given.
 
 ## What's only tested
-- Everything that the page draws and says from those values, including the preview's words and why a stop has no trams.
+- Everything that the page draws and says from those values, including the preview's words, the cards' headings and why a stop has no trams.
 - That a trip is found whenever there's one, and has the fewest changes and stops. That's compared with a slow model.
 - That a controller is warned of just the routes that may share rails. For one stretch, that's compared with a slow model too. Several stretches and announcements are tested by example.
 - That a page which is left open follows a closure's start within five seconds, that a forecast says so, and that its links keep its time.
 - Which screens list a closure under "Coming up", and in what order.
-- That the history marks a cancelling, and counts a length from the start. Closures, forecasts and the count of cancellings are also compared with a slow model, over drawn series of actions.
+- That the history marks a cancelling, and counts a length from the start. Closures, undos, forecasts and the count of cancellings are also compared with a slow model, over drawn series of actions.
+- That an open desk drops a clearing within five seconds of its tenth minute, the names in "Just cleared", what a refused undo is told, and where a report is listed when it comes back.
 - That a page which is cut off from the server says so, and catches up. For a connection that dies with no sign, only the catching up is tested, and not the warning.
 - That a planner's valid changes are accepted, which spellings count as the same stop, which of two twins a name means, and the order of the lines and the reports.
 - That the page sends what was chosen in it: the ids of a line's stops, and the stretches between two stops or at one, each on the line that it was chosen on. That a planner's unsaved work is kept.
-- That passengers can't learn who made or announced a report or another person's address, and that no mutation's reply gives away a secret.
+- That passengers can't learn who made, announced or brought back a report, or another person's address, and that no mutation's reply gives away a secret.
 - That an admin who is disabled or demoted has their open invitations withdrawn, and no one else's.
 - That saved twins, invitations whose sender isn't known, and reports and history from before reports had several stretches still open and work.
 - Accounts, screens that are out of date, people acting at once, lost replies, crashes and restarts.
@@ -77,7 +80,7 @@ To the proofs, a stretch is a pair of neighboring stops. They can't tell that tw
 - An invitation whose sender is known is only accepted while they're an active admin.
 
 ## Stet's parts
-The page uses the starter's look, data_table, sortable, combobox, dialog, toasts, tabs, menus, drafts and icons. It leaves out zoomable, since a long line scrolls and has a screen of its own; relative_time, since people compare these times with a clock; and tooltips and shortcuts, since most passengers are on a phone. The stop editor doesn't use MultiSelect, since each stop has a place in the order and a mark of its own. Nor does the report dialog, since stretches are chosen by their line and in runs, and a stray Backspace mustn't drop one.
+The page uses the starter's look, data_table, sortable, combobox, dialog, toasts, tabs, menus, drafts and icons. It leaves out zoomable, since a long line scrolls and has a screen of its own; relative_time, since people compare these times with a clock; and tooltips and shortcuts, since most passengers are on a phone. The stop editor doesn't use MultiSelect, since each stop has a place in the order and a mark of its own. Nor does the report dialog, since stretches are chosen by their line and in runs, and a stray Backspace mustn't drop one. "Just cleared" is a plain list and not a data_table, since it's a few items in one fixed order.
 
 ## Putting it online
 Stet's pages are experimental.
@@ -89,6 +92,6 @@ For a hosting service, run `stet release --verify --target x86_64-linux-gnu` and
 - ADMIN_EMAIL and ADMIN_PASSWORD add an admin. Use an address that's yours, since its mail can reset the password. If no admin can sign in, a new address adds another.
 - SMTP is the mail relay's HOST:PORT, and SMTP_LOGIN is user:password@HOST if it needs a login. MAIL_FROM is the sender's address, and SITE_URL is where a mail's links lead.
 
-Take a backup before you upgrade from a release that had no announcements. Its data opens by itself, but that release can't open it again afterward.
+Take a backup before you upgrade. An earlier release's data opens by itself, but one that had no announcements can't open it again afterward, and one that had no undo refuses it once a clearing has been undone.
 
 An account's calls aren't limited, and each write is logged, so one account's script can add about 1 MB a second to the log. To set a cap, add a field such as `calls_per_tenant_per_second: 20` to the `http.Config` in src/routes.stet, and release again. An account can then make that many calls a second, in bursts of up to five seconds' worth, and gets 429 for the rest. That goes for a planner's script too.
