@@ -29,34 +29,54 @@ Open http://127.0.0.1:8081 and sign in. Under Planning, add a line or load the s
 NOTES.md has the rules. To read the code, start with share/track.stet, which cuts a line, and src/state.stet, which has the saved data and its rules. The page is in site/src/, and the tests that drive it are in src/screens/.
 
 ## What's proved
+Here "just if" means "if and only if", and an admin counts as a controller and as a planner.
+
 What runs:
-- The server sends every saved line once, every stop's name, and every report with its stretches, details and time. It sends no others. Those whose start is still to come are sent apart, as coming up.
-- Every section that it sends has a turning point at both ends, and no report that has begun between them in either direction, whatever its estimate. Any two turning points of that line with no such report between them are in one section, so a closure closes nothing before its start. A line's sections are in order, and no stop is in two of them.
-- A forecast has today's lines, counts just the reports that the rule above gives, and cuts the lines by those in the same way. For a time that has passed, it has what runs now.
-- The lines that are worked out for a controller's preview are exactly those that passengers are sent once the report is accepted, or for an announcement, those of the forecast for its start. That's if nothing else is saved and no time passes in between.
+- The server sends every saved line once, every stop's name, and every report with its stretches, details and time. It sends no others. Reports that haven't begun are sent apart, as coming up.
+- A running section has a turning point at both ends, and no blocked stretch between them. A report blocks its stretches in both directions from its start, whatever its estimate.
+- Nothing is cut that could run: two turning points with clear track between them are in one section. A line's sections are in order, and no stop is in two of them.
+- A forecast cuts today's lines in the same way, by just the reports that "Forecasts" above says it counts. For a time that has passed, it has what runs now.
+- The lines in a controller's preview are cut exactly as passengers get them once the report is accepted. For an announcement, they match the forecast for its start. That's if nothing else is saved and no time passes in between.
 
 What the page works out from that, now or in a forecast:
 - How far a passenger can ride is the last stop that a tram can take them to in that direction. It's their own stop only if no tram leaves that way, and it's never past a blockage. Where trams run again is the nearest end of the next section.
-- A trip that's offered leads from the passenger's stop to the one that they picked, each ride begins where the last one ended, and none crosses a blockage or needs a tram to turn where it can't.
-- A stretch counts as blocked just if it's in a report that has begun, or that the forecast counts, and as running just if a tram can run on it. A line is running normally just if it can run from end to end, and not running just if no part of it can. The stops without trams are just those that are on a line and in no section.
+- A trip that's offered leads from the passenger's stop to the one that they picked, and each ride begins where the last one ended. No ride crosses a blockage or needs a tram to turn where it can't.
+- A stretch counts as blocked just if a report blocks it, and as running just if a tram can run on it.
+- A line is running normally just if it can run from end to end, and not running just if no part of it can. A line's stop is without trams just if it's in no section of any line.
 
-Reports and lines:
-- A report is accepted just if it's from a controller or an admin, has one or more stretches that are all on a line, and has no estimate that has passed. Any start has to be in the future, at most 365 days ahead, and before the estimate. It's saved as a report of its own, with the details that were asked for, and each chosen stretch once.
-- Updating a report changes only its details and its start, to those that were sent. A controller can update any report, unless it has changed since they saw it, a new estimate has passed, the estimate isn't after the start, or the start is moved where it can't be or after it has come.
-- A controller can clear any of a report's stretches just if it has begun, and cancel them or start it now just if it hasn't, unless it has changed since they saw it. Clearing or cancelling removes just those stretches, and the report with its last one. Clearing says how many reports that have begun are left on each. Starting it now changes only its start.
-- Each of those leaves every other report as it was. So a stretch with two reports stays closed after the first is cleared.
-- "Just cleared" is sent just the clearings that are less than ten minutes old and haven't been undone, newest first, each with its own stretches, cause and time. It has no cancellings.
-- An undo is accepted just if it's from a controller or an admin, is of such a clearing, and each of its stretches is still on a line. It closes just those stretches and reopens none. They come back as a report of their own, with the details, author and time that they had, and no other report changes. No mutation undoes a clearing twice, or under someone else's name.
-- No mutation changes a report's author or time, adds a stretch to it, or changes a start that has come. None sets a start in the past, though an undo brings back the one that its report had. A stretch only leaves a report by going into the history, in one entry with the others that left then, under the name of whoever ended it. The history is never changed.
-- A line that's accepted is saved with the planner's number, color, stops and turning points, and no other line or saved stop changes. A stop that's sent by its id is that stop, whatever it's called by then. Its stops exist, and a stop is never removed. No edit or deletion takes a blocked or announced stretch off a line.
-- The editor is sent a line just as it's saved. Renaming a stop changes only that stop's name.
+Reports:
+- A report is accepted just if it's from a controller, has one or more stretches that are all on a line, and has no estimate that has passed. Any start has to be in the future, at most 365 days ahead, and before the estimate.
+- It's saved as a report of its own, with the details that were sent, and each chosen stretch once.
+- A controller can update a report's details and start, and nothing else of it changes. A new estimate or start follows the rules for a new report, and a start that has come can't be moved.
+- A controller can clear any of a report's stretches just if it has begun, and cancel them just if it hasn't. That removes only those stretches, and the report with its last one. Clearing says how many other reports still block each.
+- A controller can start a report now just if it hasn't begun. That changes only its start.
+- Updating, clearing, cancelling and starting are refused if the report has ended, or has changed since the controller saw it. Each leaves every other report as it was, so a stretch with two reports stays closed after the first is cleared.
+- Nothing changes a report's author or time, adds a stretch to it, or changes a start that has come. No start is set in the past, though an undo brings back the one that its report had.
+- A stretch only leaves a report by going into the history, under the name of whoever ended it. Stretches that leave together are one entry. The history never changes.
+
+Undoing a clearing:
+- "Just cleared" has every clearing that's less than ten minutes old and hasn't been undone, and nothing else. The newest is first, and each has its own stretches, cause and time.
+- An undo is accepted just if it's from a controller, the clearing is in that list, and each of its stretches is still on some line.
+- It closes just those stretches, and reopens none. So it doesn't cut a line that a planner has taken off them since the clearing.
+- The stretches come back as a report of their own, with the details, author and time that they had. No other report changes.
+- No clearing is undone twice, or under someone else's name.
+
+Lines:
+- A line that's accepted is saved with the planner's number, color, stops and turning points, and no other line or saved stop changes. A saved stop that the editor sends is still that stop, even if it has been renamed meanwhile.
+- A line's stops exist, and a stop is never removed. Renaming a stop changes only its name.
+- No edit or deletion takes a blocked or announced stretch off a line.
+- The editor is sent a line just as it's saved.
 
 Who may do what:
-- No mutation lets anyone but a controller or an admin change a report, anyone but a planner or an admin change a line or a stop, or anyone change someone else's saved stops.
-- Only controllers, planners and admins are sent the history, "Just cleared", or the list of who made each open or announced report.
-- No reply to a query in src/privacy.stet depends on anyone else's saved stops, or for a passenger or a visitor, on the history or on who undid a clearing. That's every query but the admins' list of accounts. The compiler also checks that only one function can open saved stops.
+- Only a controller changes a report, only a planner changes a line or a stop, and nobody changes someone else's saved stops.
+- Only controllers and planners are sent the history, "Just cleared", or the list of who made each open or announced report.
+- Nothing that someone can look up depends on anyone else's saved stops. For a passenger or a visitor, nothing depends on the history or on who undid a clearing either. That covers the queries listed in src/privacy.stet, which are all but the admins' list of accounts. The compiler also checks that only one function can open saved stops.
 
-To the proofs, a stretch is a pair of neighboring stops. They can't tell that two different pairs are the same rails. They take Stet's store and accounts and the server's clock on trust, and say nothing of a call that panics. The rules about changes don't cover rows that another release saved. The page's proofs are about the last network that it was sent, and stop at the values that its screens are given.
+Where the proofs stop:
+- To them, a stretch is a pair of neighboring stops. They can't tell that two different pairs are the same rails.
+- They take Stet's store and accounts, each person's role and the server's clock on trust, and say nothing of a call that panics.
+- The rules about changes don't cover rows that another release saved.
+- The page's proofs are about the last network that it was sent, and not about what it then draws.
 
 ## What's only tested
 - Everything that the page draws and says from those values, including the preview's words, the cards' headings and why a stop has no trams.
@@ -65,11 +85,13 @@ To the proofs, a stretch is a pair of neighboring stops. They can't tell that tw
 - That a page which is left open follows a closure's start within five seconds, that a forecast says so, and that its links keep its time.
 - Which screens list a closure under "Coming up", and in what order.
 - That the history marks a cancelling, and counts a length from the start. Closures, undos, forecasts and the count of cancellings are also compared with a slow model, over drawn series of actions.
+- That a new report, or one that an undo brings back, isn't mistaken for one that has ended, and so can be updated and cleared.
 - That an open desk drops a clearing within five seconds of its tenth minute, the names in "Just cleared", what a refused undo is told, and where a report is listed when it comes back.
 - That a page which is cut off from the server says so, and catches up. For a connection that dies with no sign, only the catching up is tested, and not the warning.
 - That a planner's valid changes are accepted, which spellings count as the same stop, which of two twins a name means, and the order of the lines and the reports.
 - That the page sends what was chosen in it: the ids of a line's stops, and the stretches between two stops or at one, each on the line that it was chosen on. That a planner's unsaved work is kept.
 - That passengers can't learn who made, announced or brought back a report, or another person's address, and that no mutation's reply gives away a secret.
+- That only an admin sees the accounts, invites people and gives roles.
 - That an admin who is disabled or demoted has their open invitations withdrawn, and no one else's.
 - That saved twins, invitations whose sender isn't known, and reports and history from before reports had several stretches still open and work.
 - Accounts, screens that are out of date, people acting at once, lost replies, crashes and restarts.
