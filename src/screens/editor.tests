@@ -10,7 +10,7 @@ import ../service { line_id, what_runs }
 
 with scenarios, test_tabs
 
-fn edit_line(number: Str) -> BrowserTab {
+pub fn edit_line(number: Str) -> BrowserTab {
   tab = invited("pia", :planner).0.open_tab("/planning")
   tab.click("Edit line {number}")
   tab

@@ -1,0 +1,153 @@
+// A planner's unsaved work, while stops are renamed.
+import test_tabs { BrowserTab, css }
+import server/scenarios { wait }
+import ../account { signed_in }
+import ../main { play }
+import ../people { invited }
+import ../planning { add_test_lines, renaming, saved_plan }
+import ../reports { blocking }
+import ../sample { load_sample, planned }
+import ../service { what_runs }
+import ./editor { edit_line }
+
+with scenarios, test_tabs
+
+fn listed(tab: BrowserTab) -> List<Text> { tab.texts(css(".planned-stop .name")) }
+
+fn add(tab: BrowserTab, name: Str) {
+  tab.type("Next stop", name)
+  tab.click("Add")
+  tab.press("escape")  // The suggestions would cover the buttons.
+}
+
+fn move_up(tab: BrowserTab, name: Str, places: Int) {
+  tab.press_in("Move {name}", "space")
+  for _ in 0..places { tab.press("up") }
+  tab.press("space")
+}
+
+fn sections_on(number: Str) -> List<Text> {
+  what_runs().filter_map(it => it.strip_prefix("{number} ").map(name => Text(name)))
+}
+
+test "a planner unticks a stop, goes and renames it, and comes back to save" {
+  play(() => {
+    load_sample()
+    tab = edit_line("1")
+    tab.click("Trams can turn at Lasipalatsi")
+    tab.click("Planning")
+    tab.click("Stops")
+    tab.type(css("input[type=search]"), "Lasi")
+    wait(1s)
+    tab.click("Rename Lasipalatsi")
+    tab.type("Name", "Mannerheimintie")
+    tab.click(css("dialog button.primary"))
+    tab.click("Lines")
+    tab.click("Edit line 1")
+    expect listed(tab)[4..7] == ["Ylioppilastalo", "Mannerheimintie", "Sammonkatu"]
+    expect not tab.is_checked("Trams can turn at Mannerheimintie")
+
+    tab.click("Save the line")
+    admin = signed_in("admin")
+    admin.send(blocking("Erottaja", "Ylioppilastalo"))
+    expect sections_on("1") == ["Ooppera–Käpylä"]
+    known = admin.send(Server.planning.stops_in_use())
+    expect known.first_where(it => it.name == "Mannerheimintie")?.turning_lines == "2, 4, 10"
+  })
+}
+
+type Change = add_before | move | remove | tick
+
+test "a change at a stop is saved through its rename, whether or not the editor stays open" {
+  set_time_limit(2m)
+  play(() => {
+    load_sample()
+    (tab, before) = (edit_line("1"), saved_plan("1"))
+    change: Change = each(:add_before, :move, :remove, :tick)
+    match change {
+      :add_before => {
+        add(tab, "Iso Roobertinkatu")
+        move_up(tab, "Iso Roobertinkatu", 16)
+      }
+      :move => move_up(tab, "Erottaja", 1)
+      :remove => tab.click("Remove Erottaja")
+      :tick => tab.click("Trams can turn at Erottaja")
+    }
+
+    (admin, is_away) = (signed_in("admin"), each(false, true))
+    if is_away { tab.click("Planning") }
+    _ = admin.send(renaming("Erottaja", "Bulevardi"))
+    wait(2s)
+    if is_away { tab.click("Edit line 1") }
+    tab.click("Save the line")
+    start = match change {
+      :add_before => "*Eira, Viiskulma, Fredrikinkatu, Iso Roobertinkatu, Bulevardi"
+      :move => "*Eira, Viiskulma, Bulevardi, Fredrikinkatu"
+      :remove => "*Eira, Viiskulma, Fredrikinkatu"
+      :tick => "*Eira, Viiskulma, Fredrikinkatu, *Bulevardi"
+    }
+
+    expect saved_plan("1").stops == planned("1", start).stops + before.stops[4..]
+    if change is :tick {
+      admin.send(blocking("Bulevardi", "Ylioppilastalo"))
+      expect sections_on("1") == ["Eira–Bulevardi", "Lasipalatsi–Käpylä"]
+    }
+  })
+}
+
+test "a planner's change is kept beside an admin's, who then renames its stop" {
+  play(() => {
+    load_sample()
+    (tab, admin, is_away) = (edit_line("1"), signed_in("admin"), each(false, true))
+    tab.click("Trams can turn at Lasipalatsi")
+    other = admin.open_tab(tab.address())
+    if is_away { tab.click("Planning") }
+    other.click("Trams can turn at Sammonkatu")
+    other.click("Save the line")
+    _ = admin.send(renaming("Lasipalatsi", "Mannerheimintie"))
+    wait(2s)
+    if is_away { tab.click("Edit line 1") }
+
+    // The first press only points out the other change.
+    tab.click("Save the line")
+    if tab.address() != "/planning" { tab.click("Save the line") }
+    expect saved_plan("1").stops[5..7] == planned("1", "Mannerheimintie, *Sammonkatu").stops
+    admin.send(blocking("Erottaja", "Ylioppilastalo"))
+    expect sections_on("1") == ["Sammonkatu–Käpylä"]
+  })
+}
+
+test "a new stop that another line saves first is still shared with it after a rename" {
+  play(() => {
+    add_test_lines()
+    (tab, admin) = (edit_line("10"), signed_in("admin"))
+    add(tab, "Pasila")
+    tab.click("Trams can turn at Pasila")
+    tab.click("Planning")
+    _ = admin.send(Server.planning.add_line(planned("7", "*Haaga, *PASILA")))
+    _ = admin.send(renaming("PASILA", "Tripla"))
+    wait(2s)
+    tab.click("Edit line 10")
+    tab.click("Save the line")
+    admin.send(blocking("Haaga", "Tripla"))
+    expect sections_on("10") == ["Töölö–Haaga"]
+  })
+}
+
+test "a renamed stop can't be added again, and its old name makes a new stop" {
+  play(() => {
+    add_test_lines()
+    tab = edit_line("10")
+    add(tab, "Kamppi")
+    _ = signed_in("admin").send(renaming("Kamppi", "Narinkka"))
+    wait(2s)
+    add(tab, "Narinkka")
+    expect tab.is_visible("Narinkka is already on this line.")
+    add(tab, "Kamppi")
+    expect tab.texts(css(".planned-stop small"))[3] == "Lines 1, 2"
+    tab.click("Trams can turn at Kamppi")
+    tab.click("Save the line")
+    expect saved_plan("10") == planned("10", "*Töölö, Meilahti, *Haaga, Narinkka, *Kamppi")
+    expect saved_plan("1").stops[2].name == "Narinkka"
+  })
+}
