@@ -1,10 +1,12 @@
 // A planner's unsaved work, while stops are renamed.
 import test_tabs { BrowserTab, css }
 import server/scenarios { wait }
+import ../../share/lines { LineNumber }
+import ../../share/stops { StopName }
 import ../account { signed_in }
 import ../main { play }
 import ../people { invited }
-import ../planning { add_test_lines, renaming, saved_plan }
+import ../planning { add_test_lines, deleting, renaming, saved_plan }
 import ../reports { blocking }
 import ../sample { load_sample, planned }
 import ../service { what_runs }
@@ -149,5 +151,102 @@ test "a renamed stop can't be added again, and its old name makes a new stop" {
     tab.click("Save the line")
     expect saved_plan("10") == planned("10", "*Töölö, Meilahti, *Haaga, Narinkka, *Kamppi")
     expect saved_plan("1").stops[2].name == "Narinkka"
+  })
+}
+
+// ## A model, which knows each stop by a number and keeps its name apart
+
+// Line 10 begins with the first three. Then come one from other lines, one that's hidden, and one
+// that's new.
+const first_names: List<Text> = ["Töölö", "Meilahti", "Haaga", "Kamppi", "Kumpula", "Pasila"]
+
+type Which = Int where 0 <= it <= 5
+
+type Step =
+  | tick(row: Which)
+  | move_up(row: Which)
+  | remove(row: Which)
+  | add(stop: Which)
+  | rename(stop: Which, is_away: Bool)
+
+data Row { stop: Int, can_turn: Bool }
+
+type Model {
+  names: List<Text> = first_names,
+  rows: List<Row> = [
+    Row { stop: 0, can_turn: true },
+    Row { stop: 1, can_turn: false },
+    Row { stop: 2, can_turn: true },
+  ],
+  spare_name: Text = "Tilkka",  // Each rename takes the name that the last one gave up.
+  renames: Int = 0,
+}
+
+fn Model.route(self) -> Text {
+  @rows.map(row => "{if row.can_turn { "*" } else { "" }}{@names[row.stop]}").join(", ")
+}
+
+fn Model.take_step(edit self, tab: BrowserTab, step: Step) {
+  match step {
+    :tick(which) => {
+      at = which % @rows.size
+      tab.click("Trams can turn at {@names[@rows[at].stop]}")
+      @rows[at].can_turn = not @rows[at].can_turn
+    }
+    :move_up(which) => {
+      at = 1 + which % (@rows.size - 1)
+      move_up(tab, @names[@rows[at].stop], 1)
+      @rows.swap(at - 1, at)
+    }
+    :remove(which) => {
+      if @rows.size == 2 { return }
+      row = @rows.remove(which % @rows.size)
+      tab.click("Remove {@names[row.stop]}")
+    }
+    :add(stop) => {
+      add(tab, @names[stop])
+      if @rows.all(row => row.stop != stop) { @rows.push(Row { stop, can_turn: false }) }
+      tab.type("Next stop", "")
+      tab.press("escape")
+    }
+    :rename(stop, is_away) => {
+      if is_away { tab.click("Planning") }
+
+      // A stop has to be on a line before anyone is offered its rename.
+      admin = signed_in("admin")
+      @renames += 1
+      detour =
+        planned(LineNumber.of("X{@renames}") else panic("too many"), "*Eira, *{@names[stop]}")
+      _ = admin.send(Server.planning.add_line(detour))
+      [old_name, new_name] =
+        [@names[stop], @spare_name].filter_map(it => StopName.of(it)) else return
+      _ = admin.send(renaming(old_name, new_name))
+      (@names[stop], @spare_name) = (new_name, old_name)
+      wait(2s)
+      if is_away { tab.click("Edit line 10") }
+    }
+  }
+}
+
+test "whatever is edited and renamed, the line is saved as it was edited" (steps: [Step; 6]) {
+  set_time_limit(5m)
+  play(() => {
+    add_test_lines()
+    admin = signed_in("admin")
+    _ = admin.send(Server.planning.add_line(planned("7", "*Eira, *Kumpula")))
+    admin.send(deleting("7"))
+    tab = edit_line("10")
+    var model = Model {}
+    for step in steps {
+      model.take_step(tab, step)
+      expect listed(tab) == model.rows.map(row => model.names[row.stop])
+    }
+
+    for end in [0, model.rows.size - 1] {
+      if not model.rows[end].can_turn { model.take_step(tab, :tick(end)) }
+    }
+
+    tab.click("Save the line")
+    expect saved_plan("10") == planned("10", model.route())
   })
 }
