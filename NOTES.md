@@ -33,6 +33,7 @@ Reports and lines:
 - A blocked or announced stretch stays on its lines until it's cleared or cancelled. It can't be taken off one by editing the line or by deleting it, so a detour has to be a line of its own.
 - A line has at least two stops, calls at none twice, and has a turning point at each end. There are no ring lines.
 - No two lines have the same number, and no stop is given another's name.
+- Renaming a stop changes only its name, in a saved line and in a planner's unsaved work.
 - Data that an earlier release saved still opens, with every line, stop, report and entry of the history as it was.
 
 ## Other rules
@@ -42,7 +43,7 @@ Reports and lines:
 - Lines share a stop when they give it the same name, whatever its capitals, stray spaces and unseen characters. They share a stretch when they have the same two stops next to each other.
 - When names are compared, every kind of hyphen, dash and minus sign counts as the same character, and spaces beside it don't count. Straight and curly apostrophes count as the same too. Accents tell names apart, and so does a space in place of a hyphen. A soft hyphen is an unseen character. A stop keeps its spelling until it's renamed.
 - Twins are stops that were saved before their names counted as the same. They stay apart, and their lines can be edited and reported on. A line may list both only if it already does. A name that fits both means one that's on a line, and then the one that's spelled as it was typed. A twin can be respelled, but not as the other is.
-- Renaming a stop renames it on every line, even one that's still being edited, and keeps its reports.
+- Renaming a stop renames it on every line, even one that's still being edited, and keeps its reports. A stop that's new in a planner's unsaved work is the one that's next saved under that name, even if it's then renamed. Until one is, it's whichever stop has been given the name.
 - A line's unsaved changes stay on the planner's device until they save, cancel or discard them. A line isn't saved while a name is still in the field for the next stop.
 - Two routes may share rails when one line has two stops as neighbors, and another calls at both, in either order, with one to three stops between. When a stretch of one is chosen in the report dialog, and no stretch of the other is blocked or chosen, the dialog names the other's lines and stretches, and says to report that too if it's the same track. Each such route has a warning of its own, and none refuses anything.
 - That warning also stands under a report on the control desk, just while no stretch of the other route is blocked, and goes by the lines as they are now. Planners see it there too, and passengers never do.

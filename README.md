@@ -65,7 +65,7 @@ Lines:
 - A line that's accepted is saved with the planner's number, color, stops and turning points, and no other line or saved stop changes. A saved stop that the editor sends is still that stop, even if it has been renamed meanwhile.
 - A line's stops exist, and a stop is never removed. Renaming a stop changes only its name.
 - No edit or deletion takes a blocked or announced stretch off a line.
-- The editor is sent a line just as it's saved.
+- The editor is sent a line just as it's saved, with its stops' ids and not their names. So a rename doesn't change what it starts from.
 
 Who may do what:
 - Only a controller changes a report, only a planner changes a line or a stop, and nobody changes someone else's saved stops.
@@ -90,6 +90,7 @@ Where the proofs stop:
 - That a page which is cut off from the server says so, and catches up. For a connection that dies with no sign, only the catching up is tested, and not the warning.
 - That a planner's valid changes are accepted, which spellings count as the same stop, which of two twins a name means, and the order of the lines and the reports.
 - That the page sends what was chosen in it: the ids of a line's stops, and the stretches between two stops or at one, each on the line that it was chosen on. That a planner's unsaved work is kept.
+- That a rename changes only a name in a planner's unsaved work. That's compared with a slow model, over drawn edits and renames.
 - That passengers can't learn who made, announced or brought back a report, or another person's address, and that no mutation's reply gives away a secret.
 - That only an admin sees the accounts, invites people and gives roles.
 - That an admin who is disabled or demoted has their open invitations withdrawn, and no one else's.
@@ -115,5 +116,7 @@ For a hosting service, run `stet release --verify --target x86_64-linux-gnu` and
 - SMTP is the mail relay's HOST:PORT, and SMTP_LOGIN is user:password@HOST if it needs a login. MAIL_FROM is the sender's address, and SITE_URL is where a mail's links lead.
 
 Take a backup before you upgrade. An earlier release's data opens by itself, but one that had no announcements can't open it again afterward, and one that had no undo refuses it once a clearing has been undone.
+
+Have planners save their lines first, too. Unsaved changes from a release whose editor knew stops by name can't be brought back, and the editor says so.
 
 An account's calls aren't limited, and each write is logged, so one account's script can add about 1 MB a second to the log. To set a cap, add a field such as `calls_per_tenant_per_second: 20` to the `http.Config` in src/routes.stet, and release again. An account can then make that many calls a second, in bursts of up to five seconds' worth, and gets 429 for the rest. That goes for a planner's script too.

@@ -1,4 +1,5 @@
 // The names of stops. Lines share a stop by giving it the same name, and so share its blockages.
+import fnv
 import unicode
 
 // The editor takes several names at once, with commas between them.
@@ -32,6 +33,16 @@ pub fn name_key(name: Str) -> Text {
 // Even twins differ in this. The store wouldn't open if it were changed so that they didn't.
 pub fn spelling_key(name: Str) -> Text { unicode.name_key(name) }
 
+// The id that a new stop of this name gets. The editor can tell it before anyone has saved the
+// stop, and so still means that stop if it's saved on another line and renamed meanwhile.
+pub fn new_stop_id(name: Str, is_taken: fn(Str) -> Bool) -> Text {
+  claim not is_taken(result)
+
+  var id = fnv.hash_64(name_key(name)).hex(16)
+  while is_taken(id) { id = fnv.hash_64(id).hex(16) }
+  id
+}
+
 fn plain_mark(c: Char) -> Char {
   match c {
     '’' | '‘' | 'ʼ' | '＇' => '\''
@@ -44,3 +55,4 @@ fn plain_mark(c: Char) -> Char {
 expect name_key(" TÖÖLÖN \u{a0}halli ") == name_key("Töölön halli")
 expect name_key("Sörnäinen") != name_key("Sornainen")
 expect tidy("Kauppa\u{ad}tori\u{200b}") == "Kauppatori"
+expect new_stop_id("Itä – PASILA", _ => false) == new_stop_id("Itä-Pasila", _ => false)

@@ -9,9 +9,9 @@ import ../share/track { LineStop }
 import ./access
 import ./state { Line, State, Stop }
 
-// `stop_id` is the saved stop that the planner was shown under this name, and which may have been
-// renamed since. Without one, it's whichever stop has the name, or else a new one.
-pub data PlannedStop { key name: StopName, can_turn: Bool = false, stop_id: Text? = none }
+// The stop that has this id. If none has, it's whichever stop has the name, or else a new one.
+// The editor leaves out a saved stop's name, so that a rename is no change to a planner's work.
+pub data PlannedStop { key stop_id: Text? = none, name: StopName? = none, can_turn: Bool = false }
 
 // A line as a planner writes it.
 pub data Plan { number: LineNumber, color: Color = :blue, stops: List<PlannedStop> = [] }
@@ -24,11 +24,15 @@ pub StopUse is fields.Fields
 const max_stops = 100
 
 export query stops_in_use(user: User, db: State) -> List<StopUse> {
+  all_stops(user, db).filter(stop => not stop.lines.is_empty())
+}
+
+// A planner's unsaved work may have a stop that no line calls at.
+export query all_stops(user: User, db: State) -> List<StopUse> {
   access.permit(user.role, :plan)
   lines = db.lines.all().values().sorted_by(line => timetable_order(line.number))
-  db.stops.all().to_list().filter_map(((id, stop)) => {
+  db.stops.all().to_list().map(((id, stop)) => {
     calling = lines.filter(line => line.stops.any(it => it.stop_id == id))
-    if calling.is_empty() { return none }
     turning = calling.filter(line => line.stops.has(LineStop { stop_id: id, can_turn: true }))
     StopUse { id, name: stop.name, lines: numbers(calling), turning_lines: numbers(turning) }
   })
@@ -45,24 +49,26 @@ export query plan(user: User, db: State, id: Text) -> Plan {
       and every at in 0..line.stops.size {
         result.stops[at].stop_id == line.stops[at].stop_id
           and result.stops[at].can_turn == line.stops[at].can_turn
-          and result.stops[at].name == db.stops.row(line.stops[at].stop_id)?.name
+          and result.stops[at].name is none
       }
   }
 
   access.permit(user.role, :plan)
-  plan_of(db, saved_line(db, id))
+  plan_of(saved_line(db, id))
 }
 
 // The line has the plan's number, color and stops, and can turn just where the planner said.
-spec fn is_as_planned(db: State, line: Line, plan: Plan) -> Bool {
+spec fn is_as_planned(earlier: State, db: State, line: Line, plan: Plan) -> Bool {
   (line.number, line.color, line.stops.size) == (plan.number, plan.color, plan.stops.size)
-    and every at in 0..plan.stops.size { is_planned_stop(db, line.stops[at], plan.stops[at]) }
+    and every at in 0..plan.stops.size {
+      is_planned_stop(earlier, db, line.stops[at], plan.stops[at])
+    }
 }
 
-spec fn is_planned_stop(db: State, stop: LineStop, planned: PlannedStop) -> Bool {
+spec fn is_planned_stop(earlier: State, db: State, stop: LineStop, planned: PlannedStop) -> Bool {
   stop.can_turn == planned.can_turn and match planned.stop_id {
-    some(id) => stop.stop_id == id and db.stops.row(id) is not none
-    none => is_called(db, stop.stop_id, stops.tidy(planned.name))
+    some(id) if earlier.stops.row(id) is not none => stop.stop_id == id
+    else => planned.name is some(name) and is_called(db, stop.stop_id, stops.tidy(name))
   }
 }
 
@@ -80,7 +86,7 @@ export mutation add_line(edit db: State, edit tx: Tx, plan: Plan) -> Text {
   claim if succeeds {
     (old db).lines.row(result) is none
       and db.lines.row(result) is some(line)
-      and is_as_planned(db, line, plan)
+      and is_as_planned(old db, db, line, plan)
       and db.lines.differs_only_at(old db.lines, result)
       and keeps_stops(old db, db)
   }
@@ -93,19 +99,19 @@ export mutation update_line(edit db: State, edit tx: Tx, id: Text, change: Edit<
   claim if succeeds {
     (old db).lines.row(id) is some(earlier)
       and db.lines.row(id) is some(line)
-      and is_as_planned(db, line, change.over(plan_of(old db, earlier)))
+      and is_as_planned(old db, db, line, change.over(plan_of(earlier)))
       and db.lines.differs_only_at(old db.lines, id)
       and keeps_stops(old db, db)
   }
 
   access.permit(tx.role, :plan)
   saved = saved_line(db, id)
-  changed = change.over(plan_of(db, saved))
+  changed = change.over(plan_of(saved))
   check_number_is_free(db, changed.number, id)
-  line = line_from(edit db, edit tx, changed, saved.stops)
+  line = line_from(edit db, changed, saved.stops)
   check_blockages_stay(db, tx.now, saved.stops, line.stops)
   db.lines.put(id, line)
-  plan_of(db, line)
+  plan_of(line)
 }
 
 export mutation delete_line(edit db: State, edit tx: Tx, id: Text, seen: Seen<Plan>) {
@@ -117,7 +123,7 @@ export mutation delete_line(edit db: State, edit tx: Tx, id: Text, seen: Seen<Pl
 
   access.permit(tx.role, :plan)
   saved = saved_line(db, id)
-  seen.check_unchanged(plan_of(db, saved))
+  seen.check_unchanged(plan_of(saved))
   check_blockages_stay(db, tx.now, saved.stops, [])
   db.lines.remove(id)
 }
@@ -163,7 +169,7 @@ export mutation rename_stop(
 pub fn add(edit db: State, edit tx: Tx, plan: Plan) -> Text {
   id = tx.new_id()
   check_number_is_free(db, plan.number, id)
-  line = line_from(edit db, edit tx, plan, [])
+  line = line_from(edit db, plan, [])
   db.lines.insert(id, line)
   id
 }
@@ -176,45 +182,43 @@ fn saved_stop(db: State, id: Str) -> Stop {
   db.stops.get(id) else fail calls.not_found("There's no such stop.")
 }
 
-fn plan_of(db: State, line: Line) -> Plan {
+fn plan_of(line: Line) -> Plan {
   Plan {
     number: line.number,
     color: line.color,
-    stops: line.stops.map(it => PlannedStop {
-      name: db.stop_name(it.stop_id),
-      can_turn: it.can_turn,
-      stop_id: it.stop_id,
-    }),
+    stops: line.stops.map(it => PlannedStop { stop_id: it.stop_id, can_turn: it.can_turn }),
   }
 }
 
 // Also saves the stops that no line has had before.
-fn line_from(edit db: State, edit tx: Tx, plan: Plan, old_stops: [LineStop]) -> Line {
-  claim if succeeds { is_as_planned(db, result, plan) and keeps_stops(old db, db) }
+fn line_from(edit db: State, plan: Plan, old_stops: [LineStop]) -> Line {
+  claim if succeeds {
+    is_as_planned(old db, db, result, plan) and keeps_stops(old db, db)
+  }
 
-  check_stops(db, plan.stops.map(it => with_current_name(db, it)), old_stops)
+  named = plan.stops.map(it => with_current_name(db, it))
+  check_stops(db, named, old_stops)
   var line_stops = List<LineStop>()
-  for done, planned in plan.stops {
+  for done, stop in named {
     invariant line_stops.size == done
-    invariant every it in plan.stops { is_known_or_new(db, it) }
-    invariant every at in 0..done { is_planned_stop(db, line_stops[at], plan.stops[at]) }
+    invariant every at in 0..done { is_planned_stop(old db, db, line_stops[at], plan.stops[at]) }
 
-    stop_id = planned.stop_id else find_or_add_stop(edit db, edit tx, tidied(planned.name))
-    line_stops.push(LineStop { stop_id, can_turn: planned.can_turn })
+    stop_id = stop.saved_id else find_or_add_stop(edit db, tidied(stop.name))
+    line_stops.push(LineStop { stop_id, can_turn: stop.can_turn })
   }
 
   Line { number: plan.number, color: plan.color, stops: line_stops }
 }
 
-spec fn is_known_or_new(db: State, planned: PlannedStop) -> Bool {
-  if planned.stop_id is some(id) { db.stops.row(id) is not none }
-}
+data NamedStop { saved_id: Text?, name: StopName, can_turn: Bool }
 
-fn with_current_name(db: State, planned: PlannedStop) -> PlannedStop {
-  claim if succeeds { is_known_or_new(db, planned) }
+fn with_current_name(db: State, planned: PlannedStop) -> NamedStop {
+  if planned.stop_id is some(id) and db.stops.get(id) is some(stop) {
+    return NamedStop { saved_id: id, name: stop.name, can_turn: planned.can_turn }
+  }
 
-  id = planned.stop_id else return planned
-  PlannedStop { ..planned, name: saved_stop(db, id).name }
+  name = planned.name else fail calls.not_found("There's no such stop.")
+  NamedStop { saved_id: none, name, can_turn: planned.can_turn }
 }
 
 fn check_number_is_free(db: State, number: Str, line_id: Str) {
@@ -223,7 +227,7 @@ fn check_number_is_free(db: State, number: Str, line_id: Str) {
   }
 }
 
-fn check_stops(db: State, planned: [PlannedStop], old_stops: [LineStop]) {
+fn check_stops(db: State, planned: [NamedStop], old_stops: [LineStop]) {
   if planned.size < 2 { fail calls.invalid("A line needs at least two stops.") }
   if planned.size > max_stops {
     fail calls.invalid("A line can have up to {max_stops} stops.")
@@ -231,7 +235,7 @@ fn check_stops(db: State, planned: [PlannedStop], old_stops: [LineStop]) {
 
   var ids_by_name = Map<Text, List<Text?>>()
   for stop in planned {
-    id = if stop.stop_id is none { find_stop(db, stops.tidy(stop.name)) } else { stop.stop_id }
+    id = if stop.saved_id is none { find_stop(db, stops.tidy(stop.name)) } else { stop.saved_id }
     edit namesakes = ids_by_name.get_or_insert(name_key(stop.name), [])
     if not namesakes.all(other_id => are_twins_on(old_stops, id, other_id)) {
       fail calls.invalid("{stop.name} is listed twice. A line calls at each stop once.")
@@ -283,12 +287,12 @@ fn find_stop(db: State, tidy_name: Str) -> Text? {
   )?.0
 }
 
-fn find_or_add_stop(edit db: State, edit tx: Tx, name: StopName) -> Text {
+fn find_or_add_stop(edit db: State, name: StopName) -> Text {
   claim is_called(db, result, name)
   claim keeps_stops(old db, db)
 
   if find_stop(db, name) is some(known_id) { return known_id }
-  id = tx.new_id()
+  id = stops.new_stop_id(name, it => db.stops.has(it))
   db.stops.insert(id, Stop { name })
   id
 }

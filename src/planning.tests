@@ -31,11 +31,16 @@ pub fn rerouting(number: LineNumber, route: Str) -> ExportCall<Plan> {
   Server.planning.update_line(id, Edit.of(seen, planned(number, route)))
 }
 
-// A saved line as `planned` writes it, which is without its stops' ids.
+// A saved line as `planned` writes it, which is with its stops' names in place of their ids.
 pub fn saved_plan(number: Str) -> Plan {
   plan = signed_in("admin").send(Server.planning.plan(line_id(number)))
-  for stop in plan.stops { expect stop.stop_id == stop_id(stop.name) }
-  Plan { ..plan, stops: plan.stops.map(stop => PlannedStop { ..stop, stop_id: none }) }
+  names = anonymous().send(Server.service.current()).stop_names
+  stops = plan.stops.map(stop => PlannedStop {
+    name: StopName.of(names.get(stop.stop_id else "") else ""),
+    can_turn: stop.can_turn,
+  })
+
+  Plan { ..plan, stops }
 }
 
 pub fn deleting(number: Str) -> ExportCall<()> {
@@ -122,7 +127,7 @@ test "the kind of apostrophe doesn't tell stops apart, but an accent or a missin
 
 fn ending_at(stop_id: Text) -> Plan {
   var plan = planned("5", "*Eira, *Töölö")
-  plan.stops[1].stop_id = stop_id
+  plan.stops[1] = PlannedStop { stop_id, can_turn: true }
   plan
 }
 

@@ -30,6 +30,7 @@ pub type Ask =
   | just_cleared
   | history(Query)
   | stops_in_use
+  | all_stops
   | plan(Text)
 
 type Reply =
@@ -39,7 +40,7 @@ type Reply =
   | open_reports(List<OpenReport>)
   | just_cleared(List<Clearing>)
   | history(ServerPage<history.Entry>)
-  | stops_in_use(List<StopUse>)
+  | stops(List<StopUse>)
   | plan(Plan)
   | refused(CallError)
   | failed(error.Error)
@@ -54,7 +55,8 @@ fn reply_to(db: State, now: Now, user: User?, ask: Ask) -> Reply? {
     :open_reports => :open_reports(reports.open(try user, db))
     :just_cleared => :just_cleared(clearings.recent(try user, db, now))
     :history(query) => :history(history.list(try user, db, query))
-    :stops_in_use => :stops_in_use(planning.stops_in_use(try user, db))
+    :stops_in_use => :stops(planning.stops_in_use(try user, db))
+    :all_stops => :stops(planning.all_stops(try user, db))
     :plan(id) => :plan(planning.plan(try user, db, id))
   } catch failure {
     match failure {

@@ -11,7 +11,7 @@ import ./layout { Field, FormLayout }
 import ./stop_list { StopList }
 
 view NewLineScreen() at "/planning/new" in FormLayout {
-  live known = await Server.planning.stops_in_use()
+  live saved_stops = await Server.planning.all_stops()
   var draft = Draft<Plan>.blank()
   var next_stop = ""
 
@@ -26,14 +26,14 @@ view NewLineScreen() at "/planning/new" in FormLayout {
       router.push("/planning")
     }
   >
-    <drafts.Autosave name="line"/>
-    <PlanFields draft={edit @draft} next_stop={edit @next_stop} known={@known}/>
+    <drafts.Autosave name="plan"/>
+    <PlanFields draft={edit @draft} next_stop={edit @next_stop} saved_stops={@saved_stops}/>
   </form>
 }
 
 view EditLineScreen(id: Text) at "/planning/lines/{id}" in FormLayout {
   live plan = await Server.planning.plan(id)
-  live known = await Server.planning.stops_in_use()
+  live saved_stops = await Server.planning.all_stops()
   live decision = calls.deciding_on(@plan)
   var draft = Draft.of(@plan)
   var next_stop = ""
@@ -65,8 +65,8 @@ view EditLineScreen(id: Text) at "/planning/lines/{id}" in FormLayout {
       router.push("/planning")
     }
   >
-    <drafts.Autosave name="line"/>
-    <PlanFields draft={edit @draft} next_stop={edit @next_stop} known={@known}/>
+    <drafts.Autosave name="plan"/>
+    <PlanFields draft={edit @draft} next_stop={edit @next_stop} saved_stops={@saved_stops}/>
   </form>
 }
 
@@ -76,7 +76,13 @@ fn check_is_added(next_stop: Str) {
   fail calls.invalid("“{next_stop.trim()}” isn't on the line yet. Add it, or clear the field.")
 }
 
-view PlanFields(edit draft: Draft<Plan>, edit next_stop: Text, known: [StopUse]) {
+view PlanFields(edit draft: Draft<Plan>, edit next_stop: Text, saved_stops: [StopUse]) {
+  // Earlier releases kept drafts as "line", and those know their stops by name.
+  if drafts.exists("line") {
+    <p class="alert warning" role="alert">
+      "Your unsaved changes from before the upgrade couldn't be brought back. Make them again, and discard the old ones at the foot of the page."
+    </p>
+  }
   <div class="plan-heading">
     <Field label="Number" value={edit @draft.number} required autocomplete="off"/>
     <fieldset class="swatches">
@@ -92,7 +98,7 @@ view PlanFields(edit draft: Draft<Plan>, edit next_stop: Text, known: [StopUse])
       }
     </fieldset>
   </div>
-  <StopList draft={edit @draft} next_stop={edit @next_stop} known={known}/>
+  <StopList draft={edit @draft} next_stop={edit @next_stop} saved={saved_stops}/>
   <footer>
     <button
       type="button"

@@ -2,6 +2,7 @@
 import calls
 import editing { Draft }
 import icons { Icon }
+import locale
 import text_search
 import extra/sortable { Sortable }
 import widgets/combobox { Combobox }
@@ -9,11 +10,12 @@ import ../../share/stops
 import ../../share/stops { StopName, name_key, spelling_key }
 import ../../src/planning { Plan, PlannedStop, StopUse }
 
-pub view StopList(edit draft: Draft<Plan>, edit next_stop: Text, known: [StopUse]) {
-  live listed = @draft.stops.filter_map(stop => stop.value())
+pub view StopList(edit draft: Draft<Plan>, edit next_stop: Text, saved: [StopUse]) {
+  live known = Known(saved)
+  live listed = @draft.stops.filter_map(stop => stop.value()).map(it => @known.listing(it))
   live color = @draft.color.value() else :slate
 
-  fn position_of(name: Str) -> Size? { @draft.stops.find_where(stop => stop.name.text() == name) }
+  fn position_of(id: Str) -> Size? { @listed.find_where(stop => stop.id == id) }
 
   fn move_stop(move: sortable.Move<Text>) {
     row = @draft.stops.remove(move.from.index)
@@ -24,51 +26,72 @@ pub view StopList(edit draft: Draft<Plan>, edit next_stop: Text, known: [StopUse
   <Sortable
     class="planned-stops line-{@color.name}"
     items={@listed}
-    id={stop => Text(stop.name)}
-    name={stop => Text(current_name(stop, known))}
+    id={stop => stop.id}
+    name={stop => stop.name}
     label="Stops"
     by_handle_only
     on.move={move_stop(value)}
   >
     view row(stop) {
       <StopRow
-        stop={PlannedStop { ..stop, name: current_name(stop, known) }}
-        use={use_of(stop, known)}
+        stop={stop}
         is_end={@listed.first() == stop or @listed.last() == stop}
-        on.mark={if position_of(stop.name) is some(at) { @draft.stops[at].can_turn.set(value) }}
-        on.remove={if position_of(stop.name) is some(at) { _ = @draft.stops.remove(at) }}
+        on.mark={if position_of(stop.id) is some(at) { @draft.stops[at].can_turn.set(value) }}
+        on.remove={if position_of(stop.id) is some(at) { _ = @draft.stops.remove(at) }}
       />
     }
   </Sortable>
   <AddStops
     typed={edit @next_stop}
-    known={known}
+    known={@known}
     listed={@listed}
     on.add={@draft.stops.push(Draft.of(value))}
   />
 }
 
-fn use_of(stop: PlannedStop, known: [StopUse]) -> StopUse? {
-  known.first_where(it => if stop.stop_id is some(id) { it.id == id } else { it.name == stop.name })
+// A stop in the draft, under the name that it has now. `lines` are those that call at it.
+data ListedStop { key id: Text, name: Text, lines: Text, can_turn: Bool }
+
+// Every saved stop, whether or not a line calls at it.
+type Known { by_id: Map<Text, StopUse>, by_name: Map<Text, List<StopUse>> }
+
+fn Known.new(saved: [StopUse]) -> Known {
+  var by_name = Map<Text, List<StopUse>>()
+  for stop in saved { by_name.get_or_insert(name_key(stop.name), []).push(stop) }
+  Known { by_id: Map.of(saved, stop => (stop.id, stop)), by_name }
 }
 
-// The stop may have been renamed since it was put on the list.
-fn current_name(stop: PlannedStop, known: [StopUse]) -> StopName {
-  use_of(stop, known)?.name else stop.name
+// Of twins, this takes one that's still on a line, and then the one that's spelled this way.
+fn Known.called(self, name: Str) -> StopUse? {
+  twins = try @by_name.get(name_key(name))
+  twins.min_by(it => (it.lines.is_empty(), spelling_key(it.name) != spelling_key(name)))
+}
+
+fn Known.names_in_use(self) -> List<Text> {
+  var names = @by_id.values().filter(it => not it.lines.is_empty()).map(it => Text(it.name))
+  locale.sort_by(edit names, name => name)
+  names
+}
+
+fn Known.listing(self, stop: PlannedStop) -> ListedStop {
+  id = stop.stop_id else panic("the editor gives each stop an id")
+  typed: Text = stop.name else ""
+  use = if @by_id.get(id) is some(saved) { some(saved) } else { @called(typed) }
+  ListedStop { id, name: use?.name else typed, lines: use?.lines else "", can_turn: stop.can_turn }
 }
 
 // A misspelled name would make a stop that other lines' blockages miss, so a new one is pointed
 // out.
-view StopRow(stop: PlannedStop, use: StopUse?, is_end: Bool, on.mark: Bool, on.remove) {
+view StopRow(stop: ListedStop, is_end: Bool, on.mark: Bool, on.remove) {
   <div class="planned-stop" class.turn={stop.can_turn}>
     <span class="dot"></span>
     <div>
       <span class="name">{stop.name}</span>
       if is_end and not stop.can_turn {
         <small class="danger">"Trams have to turn at the end of the line"</small>
-      } else if use is some(it) {
+      } else if not stop.lines.is_empty() {
         <small class="muted">
-          if it.lines.has(',') { "Lines {it.lines}" } else { "Line {it.lines}" }
+          if stop.lines.has(',') { "Lines {stop.lines}" } else { "Line {stop.lines}" }
         </small>
       } else {
         <small class="warning">"New stop"</small>
@@ -89,13 +112,12 @@ view StopRow(stop: PlannedStop, use: StopUse?, is_end: Bool, on.mark: Bool, on.r
   </div>
 }
 
-view AddStops(edit typed: Text, known: [StopUse], listed: [PlannedStop], on.add: PlannedStop) {
+view AddStops(edit typed: Text, known: Known, listed: [ListedStop], on.add: PlannedStop) {
   var problem = ""
-  live suggestions = known
-    .map(stop => Text(stop.name))
-    .filter(
-      name => text_search.contains(name, @typed.trim()) and not listed.any(it => it.name == name)
-    )
+  live in_use = known.names_in_use()
+  live suggestions = @in_use.filter(
+    name => text_search.contains(name, @typed.trim()) and not listed.any(it => it.name == name)
+  )
 
   fn add(names: Str) {
     added = read_stops(names, known, listed) catch mistake {
@@ -124,26 +146,20 @@ view AddStops(edit typed: Text, known: [StopUse], listed: [PlannedStop], on.add:
   if not @problem.is_empty() { <p role="alert" class="danger">{@problem}</p> }
 }
 
-// Reads names with commas between them. A stop that's already known keeps its own spelling, and of
-// twins, the one that's spelled as it was typed is taken.
-fn read_stops(names: Str, known: [StopUse], listed: [PlannedStop]) -> List<PlannedStop> {
-  var known_by_key = Map<Text, List<StopUse>>()
-  for stop in known {
-    known_by_key.get_or_insert(name_key(stop.name), []).push(stop)
-  }
-
+// Reads names with commas between them. A stop that's already known keeps its own spelling.
+fn read_stops(names: Str, known: Known, listed: [ListedStop]) -> List<PlannedStop> {
   var added = List<PlannedStop>(), keys = Set.of(listed.map(it => name_key(it.name)))
   for entry in names.split(',') {
     tidied = stops.tidy(entry)
     if tidied.is_empty() { continue }
     typed =
       StopName.of(tidied) else fail calls.invalid("A stop's name can have up to 40 characters.")
-    key = name_key(typed)
-    use = known_by_key.get(key)?.min_by(it => spelling_key(it.name) != spelling_key(typed))
+    use = known.called(typed)
     name = use?.name else typed
-    if not keys.add(key) { fail calls.invalid("{name} is already on this line.") }
+    if not keys.add(name_key(name)) { fail calls.invalid("{name} is already on this line.") }
     can_turn = listed.is_empty() and added.is_empty()
-    added.push(PlannedStop { name, can_turn, stop_id: use?.id })
+    stop_id = use?.id else stops.new_stop_id(name, id => known.by_id.has(id))
+    added.push(PlannedStop { stop_id, name: if use is none { name } else { none }, can_turn })
   }
 
   added

@@ -133,7 +133,7 @@ test "a stop that's renamed while it's in a new line's list is still that stop, 
   })
 }
 
-test "a planner who keeps their change to a stop that's been renamed doesn't make a second stop" {
+test "a planner's change to a stop that's been renamed is saved at the first press" {
   play(() => {
     add_test_lines()
     tab = edit_line("10")
@@ -141,10 +141,7 @@ test "a planner who keeps their change to a stop that's been renamed doesn't mak
     _ = signed_in("admin").send(renaming("Meilahti", "Sairaala"))
     wait(2s)
     tab.click("Save the line")
-    tab.click("Keep mine")
-    tab.click("Save the line")
-    expect saved_plan("10") == planned("10", "*Töölö, Sairaala, *Haaga")
-    expect tab.is_visible("Sairaala is listed twice. A line calls at each stop once.")
+    expect saved_plan("10") == planned("10", "*Töölö, *Sairaala, *Haaga")
   })
 }
 
