@@ -12,12 +12,14 @@ import ../history
 import ../main { play_after }
 import ../people
 import ../planning
+import ../planning { add_test_lines }
 import ../reports
 import ../reports { blocking, controller }
 import ../routes
 import ../sample { load_sample }
 import ../saved_stops
 import ../service
+import ../service { line_id, stop_id }
 import ../state
 import ../state { database }
 
@@ -103,5 +105,55 @@ test "a board and a desk that an upgrade leaves behind say so until they're relo
       expect tab.texts(css(".closure h3")) == ["Erottaja–Ylioppilastalo"]
       expect tab.count(css(".out-of-date")) == 0
     }
+  })
+}
+
+test "whichever of a screen's queries is refused, the warning can't be got rid of" {
+  set_time_limit(3m)
+  play_upgrade(() => {
+    add_test_lines()
+    admin = signed_in("admin")
+    admin.send(blocking("Eira", "Erottaja"))
+    (address, opener, file): (Text, Str?, Str) = each(
+      ("/", none, "service"),
+      ("/", none, "saved_stops"),
+      ("/lines/{line_id("1")}", none, "service"),
+      ("/stops/{stop_id("Eira")}", none, "service"),
+      ("/control", none, "account"),
+      ("/control", "Report a blockage", "reports"),
+      ("/control", "Clear Parked car at Eira–Erottaja", "clearings"),
+      ("/history", none, "history"),
+      ("/planning?tab=stops", "Rename Eira", "planning"),
+      ("/planning/lines/{line_id("10")}", "Delete", "planning"),
+      ("/people", none, "people"),
+    )
+
+    tab = admin.open_tab(address)
+    if opener is some(button) { tab.click(button) }
+
+    // A slow upgrade is an outage first.
+    kill()
+    wait(each(0s, 20s))
+    dismiss_all(tab)
+    start(["WITHOUT={file}"])
+    wait(1m)
+    for pause in [0s, 5s, 2m] {
+      dismiss_all(tab)
+      tab.press("escape")
+      wait(pause)
+      expect asks_for_reload(tab) and tab.count(css(".out-of-date")) == 1
+    }
+  })
+}
+
+test "an upgrade that still answers a page leaves it with no warning" {
+  play_upgrade(() => {
+    add_test_lines()
+    (kaisa, tab) = (controller("kaisa"), open_tab("/"))
+    upgrade(without: "history")
+    kaisa.send(blocking("Eira", "Erottaja"))
+    wait(1m)
+    expect tab.texts(css(".closure h3")) == ["Eira–Erottaja"]
+      and tab.count(css(".out-of-date")) == 0
   })
 }
