@@ -22,6 +22,7 @@ What runs:
 - A stretch stays closed until it's cleared from every report on it that has begun. Clearing or cancelling some stretches changes no other stretch and no other report.
 - An undo closes just the stretches of that clearing, and reopens none.
 - A passenger is never offered a ride over a blocked stretch.
+- A page that the server can no longer bring up to date says so for as long as that lasts.
 
 Reports and lines:
 - A report names one or more stretches, each once. Each is two stops that are neighbors on some line, or the whole report is refused.
@@ -64,6 +65,7 @@ Reports and lines:
 - A stop that no line calls at is hidden, but keeps its name, its address and its place among people's saved stops, in case a line comes back.
 - A trip has the fewest changes, and then the fewest stops. It never includes a walk.
 - A page that can't reach the server keeps what it last knew, under a warning that stays until it has caught up by itself. Over a dialog the warning can be dismissed, and is back once that closes. It comes within 5 seconds, but a page whose connection dies with no sign may go unwarned for about 40.
+- Once another release has refused a page as out of date, it keeps a warning at the top, with a button to reload. That stays until it's reloaded, even if its own release is put back. It only reloads by itself at a link, and only if nothing that was typed would be lost.
 - An account's calls aren't limited.
 - When an admin is disabled or given another role, each invitation that they sent and nobody has accepted is withdrawn in the same step. Its link ends, it leaves People, and its address is free. Restoring the admin brings none back. Accepted accounts stay, and so do invitations whose sender isn't known.
 - An invitation that's sent again belongs to whoever sent it last. Changing the role of someone who is invited doesn't count as sending it.

@@ -88,6 +88,7 @@ Where the proofs stop:
 - That a new report, or one that an undo brings back, isn't mistaken for one that has ended, and so can be updated and cleared.
 - That an open desk drops a clearing within five seconds of its tenth minute, the names in "Just cleared", what a refused undo is told, and where a report is listed when it comes back.
 - That a page which is cut off from the server says so, and catches up. For a connection that dies with no sign, only the catching up is tested, and not the warning.
+- That a page which a new release refuses asks for a reload until it gets one. In the tests, that release has lost some of its exports.
 - That a planner's valid changes are accepted, which spellings count as the same stop, which of two twins a name means, and the order of the lines and the reports.
 - That the page sends what was chosen in it: the ids of a line's stops, and the stretches between two stops or at one, each on the line that it was chosen on. That a planner's unsaved work is kept.
 - That a rename changes only a name in a planner's unsaved work. That's compared with a slow model, over drawn edits and renames.

@@ -24,6 +24,7 @@ main :is(h1, h2), .line-card, .trip, .stranded, .my-stops strong { overflow-wrap
 /* It stays in sight while the page is scrolled, since everything under it may be wrong. */
 .out-of-date { position: sticky; top: 0; z-index: 20; background: #f2c230; color: #1c1600; font-weight: 600 }
 .out-of-date p { max-width: none; margin: 0; padding: 0.6rem 1rem; text-align: center }
+.out-of-date button { margin-inline-start: 0.75rem }
 
 .hero {
   position: relative;

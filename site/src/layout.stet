@@ -84,9 +84,34 @@ pub view Shell(children: view()) in Layout {
   </div>
 }
 
-// Stet's own notice can be dismissed, which would leave an old screen saying that all is well for
-// as long as the outage lasted. This one has no such button.
+// Stet's own notices can be dismissed, which would leave an old screen saying that all is well.
+// These warnings have no such button.
 view OutOfDate() {
+  live is_refused = notices.all.any(it => it.is_page_out_of_date)
+  var needs_reload = false
+
+  // Stet doesn't repeat a notice that was dismissed, and a new release may refuse some queries and
+  // answer the rest. So only a reload shows that the page has caught up.
+  task remember_refusal {
+    run while @is_refused
+
+    @needs_reload = true
+  }
+
+  if @needs_reload {
+    <div class="out-of-date">
+      <p>
+        <span role="alert">"This page is out of date. Please reload it."</span>
+        <button class="small" on.click={Nav.reload()}>"Reload"</button>
+      </p>
+    </div>
+  } else {
+    <Outage on.refused={@needs_reload = true}/>
+  }
+}
+
+// `on.refused` says that the server is back, as a release that won't answer this page.
+view Outage(on.refused) {
   live notice_text = notices.all.first_where(it => it.kind is :out_of_date)?.text
   var warning: Text? = none
 
@@ -101,7 +126,8 @@ view OutOfDate() {
     }
 
     while @warning is not none {
-      _ = await Server.service.current() catch _ {
+      _ = await Server.service.current() catch error {
+        if error.fault is some(:page_out_of_date) { return on.refused() }
         await sleep(2s)
         continue
       }

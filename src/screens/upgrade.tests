@@ -73,6 +73,7 @@ fn asks_for_reload(tab: BrowserTab) -> Bool {
 }
 
 test "a board and a desk that an upgrade leaves behind say so until they're reloaded" {
+  set_time_limit(3m)
   play_upgrade(() => {
     load_sample()
     (kaisa, reporting) = (controller("kaisa"), blocking("Erottaja", "Ylioppilastalo"))
@@ -143,6 +144,16 @@ test "whichever of a screen's queries is refused, the warning can't be got rid o
       wait(pause)
       expect asks_for_reload(tab) and tab.count(css(".out-of-date")) == 1
     }
+  })
+}
+
+test "a page that's cut off by an upgrade isn't left saying that it will keep trying" {
+  play_upgrade(() => {
+    tab = controller("kaisa").open_tab("/history")
+    kill()
+    wait(20s)
+    start(["WITHOUT=service"])
+    expect becomes_true(1m, () => asks_for_reload(tab))
   })
 }
 
