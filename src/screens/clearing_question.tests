@@ -1,9 +1,13 @@
 // The question before a clearing, while other reports come and go.
+import calls { Edit }
 import test_tabs { BrowserTab, css }
-import server/scenarios { becomes_true }
-import ../clearings { report_car }
+import server/scenarios { becomes_true, wait }
+import ../../share/problems { Details }
+import ../announcing { announcing }
+import ../clearings { report_car, undoing_newest }
 import ../main { play }
-import ../reports { blocking, clearing, controller, open_problems }
+import ../planning { add_test_lines }
+import ../reports { along, blocking, clearing, controller, open_problems, reporting_all }
 import ../service { what_runs }
 
 with scenarios, test_tabs
@@ -28,5 +32,85 @@ test "the question follows a colleague's clearing and report, and then clears on
     tab.click("Clear it")
     expect tab.is_visible("Erottaja–Ylioppilastalo stays closed until 1 other report is cleared.")
     expect open_problems().map(it => it.details.cause) == [:collision] and what_runs() == cut
+  })
+}
+
+// What a colleague does on the stretch between Kamppi and Kaisaniemi.
+type Step = report | report_backward | report_longer | announce | clear_oldest | undo
+
+fn outcome(other_reports: Int) -> Text {
+  match other_reports {
+    0 => "reopens"
+    1 => "stays closed until 1 other report is cleared"
+    else => "stays closed until {other_reports} other reports are cleared"
+  }
+}
+
+test "whatever comes and goes, each question says what clearing would do" (steps: [Step; 5]) {
+  set_time_limit(3m)
+  play(() => {
+    add_test_lines()
+    (kaisa, mikko) = (controller("kaisa"), controller("mikko"))
+    mikko.send(blocking("Kaisaniemi", "Kamppi", :snow))
+
+    // A report on several stretches has a dialog of its own.
+    (stops, place): (List<Str>, Str) = each(
+      (["Kamppi", "Kaisaniemi"], "Kamppi–Kaisaniemi"),
+      (["Kamppi", "Kaisaniemi", "Hakaniemi"], "Kamppi–Kaisaniemi and 1 more"),
+    )
+
+    kaisa.send(reporting_all(along(stops)))
+    tab = kaisa.open_tab("/control")
+    tab.click("Clear Public event at {place}")
+    var others = 1, cleared = 0
+    for step in steps {
+      match step {
+        :report => mikko.send(blocking("Kamppi", "Kaisaniemi"))
+        :report_backward => mikko.send(blocking("Kaisaniemi", "Kamppi"))
+        :report_longer => mikko.send(
+          Server.reports.add(along(["Erottaja", "Kamppi", "Kaisaniemi"]), Details { cause: :snow })
+        )
+        :announce => {
+          mikko.send(announcing(["Kamppi", "Kaisaniemi"], Clock.now() + 3s))
+          wait(3s)
+        }
+        :clear_oldest => {
+          oldest = open_problems().first_where(it => it.details.cause != :event) else continue
+          _ = mikko.send(clearing(oldest))
+          cleared += 1
+        }
+        :undo => {
+          if cleared == 0 { continue }
+          mikko.send(undoing_newest())
+          cleared -= 1
+        }
+      }
+
+      others += if step is :clear_oldest { -1 } else { 1 }
+      expect becomes_true(5s, () => {
+        tab.texts(css("dialog > p, .stretch-boxes small"))[0].contains(outcome(others))
+      })
+    }
+  })
+}
+
+test "the question clears nothing if it's declined, or its report changes or ends meanwhile" {
+  play(() => {
+    (kaisa, mikko) = (report_car(), controller("mikko"))
+    (tab, car) = (kaisa.open_tab("/control"), open_problems()[0])
+    tab.click("Clear Parked car at Erottaja–Ylioppilastalo")
+    expect tab.is_focused("Cancel")
+    if each(true, false) { tab.click("Cancel") } else { tab.press("escape") }
+    expect tab.count(css("dialog")) == 0 and open_problems() == [car]
+
+    tab.click("Clear Parked car at Erottaja–Ylioppilastalo")
+    _ = mikko.send(Server.reports.update(car.id, Edit.of(car.details, Details { cause: :snow })))
+    wait(2s)
+    tab.click("Clear it")
+    expect tab.screen().contains("this has changed") and open_problems().size == 1
+
+    tab.click("Clear Snow or ice at Erottaja–Ylioppilastalo")
+    _ = mikko.send(clearing(open_problems()[0]))
+    expect becomes_true(5s, () => tab.count(css("dialog")) == 0)
   })
 }
