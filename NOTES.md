@@ -52,6 +52,7 @@ Reports and lines:
 - A controller has to drop a stretch or choose it again if it leaves the line that it was chosen on before they report it. Nothing is reported until they have.
 - What the report dialog's fields show counts as chosen, and changing them replaces it. A button for adding more keeps it. The quick estimates count from the start, if there is one.
 - A screen lists a report once, with all of its stretches and lines. Reports on just the same stretches share a card. A line's screen has a report at the first of its stretches on that line.
+- The question before a clearing says whether each stretch would reopen, and while it's open it follows other reports within five seconds.
 - After a clearing, the controller is told which of those stretches stay closed under other reports. One that hasn't begun doesn't count.
 - "Just cleared" is on the desk, under the open reports. It lists the clearings that are less than ten minutes old and haven't been undone, newest first, and is hidden when there are none. Planners see it without the buttons.
 - An undo takes one click. Its report is listed next to where the cleared one was. A second undo is told who made the first, even once it's too late anyway.

@@ -85,6 +85,7 @@ Where the proofs stop:
 - That a page which is left open follows a closure's start within five seconds, that a forecast says so, and that its links keep its time.
 - Which screens list a closure under "Coming up", and in what order.
 - That the history marks a cancelling, and counts a length from the start. Closures, undos, forecasts and the count of cancellings are also compared with a slow model, over drawn series of actions.
+- That the question before a clearing follows other reports' coming and going within five seconds.
 - That a new report, or one that an undo brings back, isn't mistaken for one that has ended, and so can be updated and cleared.
 - That an open desk drops a clearing within five seconds of its tenth minute, the names in "Just cleared", what a refused undo is told, and where a report is listed when it comes back.
 - That a page which is cut off from the server says so, and catches up. For a connection that dies with no sign, only the catching up is tested, and not the warning.
@@ -104,7 +105,7 @@ Where the proofs stop:
 - An invitation whose sender is known is only accepted while they're an active admin.
 
 ## Stet's parts
-The page uses the starter's look, data_table, sortable, combobox, dialog, toasts, tabs, menus, drafts and icons. It leaves out zoomable, since a long line scrolls and has a screen of its own; relative_time, since people compare these times with a clock; and tooltips and shortcuts, since most passengers are on a phone. The stop editor doesn't use MultiSelect, since each stop has a place in the order and a mark of its own. Nor does the report dialog, since stretches are chosen by their line and in runs, and a stray Backspace mustn't drop one. "Just cleared" is a plain list and not a data_table, since it's a few items in one fixed order.
+The page uses the starter's look, data_table, sortable, combobox, dialog, toasts, tabs, menus, drafts and icons. It leaves out zoomable, since a long line scrolls and has a screen of its own; relative_time, since people compare these times with a clock; and tooltips and shortcuts, since most passengers are on a phone. The stop editor doesn't use MultiSelect, since each stop has a place in the order and a mark of its own. Nor does the report dialog, since stretches are chosen by their line and in runs, and a stray Backspace mustn't drop one. "Just cleared" is a plain list and not a data_table, since it's a few items in one fixed order. The question before a clearing isn't a `dialog.confirm`, whose words can't change while it's open.
 
 ## Putting it online
 Stet's pages are experimental.

@@ -86,7 +86,26 @@ pub view EndDialog(network: Network, problem: Problem, ending: Ending, on.close)
   </AlertDialog>
 }
 
-pub fn outcome_of_clearing(network: Network, stretch: Stretch) -> Text {
+// `dialog.confirm` would keep the words that it opened with, while other reports came and went.
+pub view ClearQuestion(network: Network, name: Str, stretch: Stretch, on.accept, on.close) {
+  <AlertDialog
+    class="confirm"
+    aria-labelledby="clear-title"
+    aria-describedby="clear-outcome"
+    on.close={on.close()}
+  >
+    <h2 id="clear-title">"Clear {name}?"</h2>
+    <p id="clear-outcome" aria-live="polite">
+      "The stretch {outcome_of_clearing(network, stretch)}."
+    </p>
+    <div class="confirm-buttons">
+      <button type="button" autofocus on.click={on.close()}>"Cancel"</button>
+      <button type="button" class="primary" on.click={on.accept()}>"Clear it"</button>
+    </div>
+  </AlertDialog>
+}
+
+fn outcome_of_clearing(network: Network, stretch: Stretch) -> Text {
   outcome_text(network.problems_at(stretch).size - 1)
 }
 

@@ -11,7 +11,7 @@ import ../../src/clearings
 import ../../src/reports { OpenReport }
 import ../../src/service
 import ./clearing
-import ./clearing { EndDialog, Ending, JustCleared }
+import ./clearing { ClearQuestion, EndDialog, Ending, JustCleared }
 import ./layout { Shell }
 import ./line_parts { LineHeader }
 import ./looking_ahead { ForecastLink }
@@ -172,13 +172,18 @@ view ReportRow(
   live name = "{problem.details.cause.label} at {place_name(network, problem.stretches)}"
   live is_coming = network.is_coming(problem)
   live decision = calls.deciding_on(problem)
+  var is_asking = false
 
-  fn clear() {
-    [stretch] = problem.stretches else return on.begin(:end(:clear))
-    outcome = clearing.outcome_of_clearing(network, stretch)
-    if await dialog.confirm("Clear {@name}?", "The stretch {outcome}.", accept: "Clear it") {
-      await clearing.clear(network, @decision.seen, [stretch])
-    }
+  fn ask_to_clear() {
+    if problem.stretches.size > 1 { return on.begin(:end(:clear)) }
+    @is_asking = not clear.running
+  }
+
+  action clear() {
+    skip if running
+
+    @is_asking = false
+    await clearing.clear(network, @decision.seen, problem.stretches)
   }
 
   fn start_now() {
@@ -210,7 +215,12 @@ view ReportRow(
               "Cancel"
             </button>
           } else {
-            <button class="small" aria-label="Clear {@name}" on.click={await clear()}>
+            <button
+              class="small"
+              aria-label="Clear {@name}"
+              aria-busy={clear.running}
+              on.click={ask_to_clear()}
+            >
               <Icon name={icons.check}/>
               "Clear"
             </button>
@@ -218,5 +228,14 @@ view ReportRow(
         </div>
       }
     </div>
+    if @is_asking and problem.stretches is [stretch] {
+      <ClearQuestion
+        network={network}
+        name={@name}
+        stretch={stretch}
+        on.accept={clear()}
+        on.close={@is_asking = false}
+      />
+    }
   </div>
 }
