@@ -1,14 +1,17 @@
 import calls { Seen }
 import test_tabs { css }
 import extra/data_table { Query }
-import server/scenarios { anonymous, wait }
+import server/scenarios { anonymous, kill, start, wait }
 import ../account { joined, signed_in }
-import ../announcing { announce_works, coming, on, wait_until }
+import ../announcing { announce_works, announcing, cancelling, coming, on, wait_until }
+import ../clearings { clear_at, report_car, undoing_newest }
 import ../history
 import ../main { play }
 import ../people { invited }
 import ../planning { add_test_lines }
-import ../reports { along, blocking, clearing, controller, open_problems }
+import ../reports { along, blocking, clearing, controller, open_problems, reporting_all }
+import ../sample { load_sample }
+import ./several_stretches { history_column }
 
 with scenarios, test_tabs
 
@@ -59,6 +62,60 @@ test "an announced closure lasts from its start, and what was cancelled has no l
     expect tab.texts(css("td:nth-child(3) small"))[0] == "for Mar 6, 2027, 8:00 AM"
     tab.visit("/history?search=cancelled")
     expect tab.texts(css("tbody td:first-child")) == ["Käenkuja–Sörnäinen"]
+  })
+}
+
+test "an undone clearing says who undid it in place of a length, and is found and sorted by that" {
+  play(() => {
+    (kaisa, mikko) = (report_car(), controller("mikko"))
+    clear_at(kaisa, "09:20")
+    wait_until(on(:monday, "09:21"))
+    mikko.send(undoing_newest())
+    wait_until(open_problems()[0].reported_at + 50m)
+    _ = kaisa.send(clearing(open_problems()[0]))
+    kill()
+    start([])
+
+    tab = kaisa.open_tab("/history?sort=-minutes")
+    car: List<Text> = [
+      "Erottaja–Ylioppilastalo",
+      "Parked car Tow truck on its way",
+      "Mar 1, 2027, 9:00 AM",
+    ]
+    expect tab.texts(css("tbody td"))
+      == car + ["50m", "kaisa", "kaisa"] + car + ["Undone by mikko", "kaisa", "kaisa"]
+
+    kaisa.send(announcing(["Eira", "Viiskulma"], on(:tuesday, "08:00")))
+    kaisa.send(cancelling(coming()[0]))
+    kaisa.send(blocking("Eira", "Viiskulma"))
+    _ = kaisa.send(clearing(open_problems()[0]))
+    cases: List<(Str, List<Text>)> = [
+      ("sort=minutes", ["Undone by mikko", "Cancelled", "Under a minute", "50m"]),
+      ("search=undone", ["Undone by mikko"]),
+      ("search=Mikko", ["Undone by mikko"]),
+      ("search=undone+by+mikko", ["Undone by mikko"]),
+      ("search=cancelled", ["Cancelled"]),
+    ]
+
+    for (query, lengths) in cases {
+      tab.visit("/history?{query}")
+      expect tab.texts(css("tbody td:nth-child(4)")) == lengths
+    }
+  })
+}
+
+test "of a report's two clearings, only the one that was undone is marked" {
+  play(() => {
+    load_sample()
+    kaisa = controller("kaisa")
+    kaisa.send(reporting_all(along(["Hakaniemi", "Haapaniemi", "Käenkuja", "Sörnäinen"])))
+    for part in [["Hakaniemi", "Haapaniemi"], ["Haapaniemi", "Käenkuja"]] {
+      _ = kaisa.send(Server.reports.clear(Seen.of(open_problems()[0]), along(part)))
+    }
+
+    kaisa.send(undoing_newest())
+    expect history_column(1) == ["Haapaniemi–Käenkuja", "Hakaniemi–Haapaniemi"]
+    expect history_column(4) == ["Undone by kaisa", "Under a minute"]
   })
 }
 
