@@ -127,6 +127,10 @@ fn chosen(track: [Stretch], stretches: u8) -> List<Stretch> {
   [0, 1, 2].filter(at => (stretches >> at) % 2 == 1).map(at => track[at])
 }
 
+fn stretch_names(stretches: u8) -> Text {
+  [0, 1, 2].filter(at => (stretches >> at) % 2 == 1).map(at => ["A–B", "B–C", "C–D"][at]).join(", ")
+}
+
 // Returns whether the server accepts the step. `ended` has the history's keys, newest first.
 fn send_step(
   admin: TestClient,
@@ -201,5 +205,14 @@ test "whatever controllers do, what runs and what's forecast follow the model" (
     entries = admin.send(Server.history.list(Query {})).rows
     expect entries.count(it => it.minutes is none) == model.endings.count(it => not it.is_clearing)
     expect entries.count(it => it.minutes is not none) == model.endings.count(it => it.is_clearing)
+    for (search, endings) in [
+      ("", model.endings),
+      ("undone", model.endings.filter(it => it.is_undone)),
+      ("cancelled", model.endings.filter(it => not it.is_clearing)),
+    ] {
+      found = admin.send(Server.history.list(Query { search })).rows
+      expect found.map(it => it.stretches).sorted()
+        == endings.map(it => stretch_names(it.report.stretches)).sorted()
+    }
   })
 }
