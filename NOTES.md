@@ -1,7 +1,7 @@
 # Notes
 
 ## Open questions
-- Should the history mark a clearing that was undone? For now it doesn't. The entry stays as it was, and clearing those stretches again adds another, whose length also counts from the start.
+None.
 
 ## Rules that must always hold
 Who may do what:
@@ -28,7 +28,8 @@ Reports and lines:
 - A report names one or more stretches, each once. Each is two stops that are neighbors on some line, or the whole report is refused.
 - A report carries the name of whoever made it and the time. Those never change, and no stretch is added to it.
 - A start is set in the future, at most 365 days ahead, and before the estimate. Once a report has begun, its start never changes and it can't be cancelled.
-- A stretch only leaves a report when someone clears or cancels it, and the report ends with its last one. Each clearing or cancelling is one entry in the history, with its stretches and that person's name, and the history never changes.
+- A stretch only leaves a report when someone clears or cancels it, and the report ends with its last one. Each clearing or cancelling is one entry in the history, with its stretches and that person's name.
+- The history loses no entry, and marks as undone just the clearings that were. Nothing else of an entry changes.
 - A clearing is undone at most once, even if two controllers click together, and only while it's less than ten minutes old by the server's clock. A cancelling is never undone.
 - An undo brings its stretches back as a report of their own, with the author, time, start, cause, message and estimate that they had when they were cleared, even if that estimate has passed. It changes no other report, not even what's left of theirs.
 - A blocked or announced stretch stays on its lines until it's cleared or cancelled. It can't be taken off one by editing the line or by deleting it, so a detour has to be a line of its own.
@@ -61,6 +62,7 @@ Reports and lines:
 - A closure begins at the very moment of its start, by the server's clock. The 365 days are of 24 hours, and count from when the start is set or moved. A start can't be removed, but the closure can be started now.
 - "Coming up" lists the announced closures, soonest first, on the board, the desk, and the screens of their lines and of all those lines' stops. In a forecast it lists those that start after that time.
 - "Since" and the history's length count from a report's start. The history's "Reported" is when it was announced, and a cancelling has no length.
+- In the history, an undone clearing says "Undone by" and that person's name in place of a length. By length it sorts with the cancellings, and a search for "undone" or for that name finds it. Clearing its stretches again adds another entry, with the whole length.
 - A forecast can be for any time in the future. Its times always have their date. Once its time has passed, its address shows what runs now, and says so.
 - A line has up to 100 stops, and a number of up to 4 digits and letters. A stop's name has up to 40 characters and no comma. A message to passengers has up to 300 characters.
 - A stop that no line calls at is hidden, but keeps its name, its address and its place among people's saved stops, in case a line comes back.

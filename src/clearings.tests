@@ -169,7 +169,15 @@ test "some stretches come back as they were, whatever has become of the rest of 
     signed_in("admin").send(undoing)
     expect told() == rest + [Problem { ..works, id: "", stretches: part }]
     expect kaisa.send(Server.reports.open()).all(it => it.reporter == "kaisa")
-    expect kaisa.send(Server.history.list(Query {})) == entries
+
+    // Its entry is marked, and the history is otherwise as it was.
+    marked = entries.rows.map(it => if it.stretches == "Eira–Erottaja" {
+      history.Entry { ..it, outcome: :undone("Admin") }
+    } else {
+      it
+    })
+
+    expect kaisa.send(Server.history.list(Query {})).rows == marked
   })
 }
 

@@ -203,8 +203,10 @@ test "whatever controllers do, what runs and what's forecast follow the model" (
     }
 
     entries = admin.send(Server.history.list(Query {})).rows
-    expect entries.count(it => it.minutes is none) == model.endings.count(it => not it.is_clearing)
-    expect entries.count(it => it.minutes is not none) == model.endings.count(it => it.is_clearing)
+    expect entries.count(it => it.outcome is :cancelled)
+      == model.endings.count(it => not it.is_clearing)
+    expect entries.count(it => it.outcome is :lasted(_))
+      == model.endings.count(it => it.is_clearing and not it.is_undone)
     for (search, endings) in [
       ("", model.endings),
       ("undone", model.endings.filter(it => it.is_undone)),

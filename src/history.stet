@@ -7,6 +7,8 @@ import ./access
 import ./account
 import ./state { ClearedReport, State }
 
+pub type Outcome = lasted(minutes: Int) | cancelled | undone(undoer: Text)
+
 pub data Entry {
   key id: Text,
   stretches: Text,
@@ -15,7 +17,7 @@ pub data Entry {
   reported_at: Moment,
   starts_at: Moment?,
   reporter: Text,
-  minutes: Int?,  // none if it was cancelled
+  outcome: Outcome,
   clearer: Text,
 }
 
@@ -31,12 +33,12 @@ export query list(user: User, db: State, query: Query) -> ServerPage<Entry> {
 
   // The sorts keep this order for a report's clearings, which is the one that they were made in.
   rows = db.history.all().to_list().sorted_by((((id, left), _)) => (id, -left))
-  var entries = rows.map((((id, left), cleared)) => entry(db, "{id}/{left}", cleared))
+  var entries = rows.map(((id, cleared)) => entry(db, id, cleared))
   if not words.is_empty() { entries.retain(it => mentions(it, words)) }
 
   order = query.order("-reported_at")
   if order.field == "minutes" {
-    entries.sort_by(it => it.minutes else -1)
+    entries.sort_by(it => if it.outcome is :lasted(minutes) { minutes } else { -1 })
   } else {
     entries.sort_by(it => it.reported_at)
   }
@@ -45,24 +47,35 @@ export query list(user: User, db: State, query: Query) -> ServerPage<Entry> {
   query.page_of(entries)
 }
 
-fn entry(db: State, id: Str, cleared: ClearedReport) -> Entry {
+fn entry(db: State, id: (Text, Int), cleared: ClearedReport) -> Entry {
   report = cleared.report
-  length = cleared.cleared_at - (report.details.starts_at else report.reported_at)
   Entry {
-    id,
+    id: "{id.0}/{id.1}",
     stretches: report.stretches.map(it => db.stretch_name(it)).join(", "),
     cause: report.details.cause.label,
     message: report.details.message,
     reported_at: report.reported_at,
     starts_at: report.details.starts_at,
     reporter: account.name_of(db, report.reporter_id),
-    minutes: if cleared.was_cancelled() { none } else { length.ms() / 1m.ms() },
+    outcome: outcome(db, id, cleared),
     clearer: account.name_of(db, cleared.clearer_id),
   }
 }
 
+fn outcome(db: State, id: (Text, Int), cleared: ClearedReport) -> Outcome {
+  if db.undos.get(id) is some(undo) { return :undone(account.name_of(db, undo.undoer_id)) }
+  if cleared.was_cancelled() { return :cancelled }
+  length = cleared.cleared_at - (cleared.report.details.starts_at else cleared.report.reported_at)
+  :lasted(length.ms() / 1m.ms())
+}
+
 fn mentions(it: Entry, words: [Text]) -> Bool {
-  mark = if it.minutes is none { "cancelled" } else { "" }
+  mark: Text = match it.outcome {
+    :lasted(_) => ""
+    :cancelled => "cancelled"
+    :undone(undoer) => "undone by {undoer}"
+  }
+
   text =
     text_search.fold("{it.stretches} {it.cause} {it.message} {it.reporter} {it.clearer} {mark}")
   words.all(word => text.contains(word))

@@ -1,7 +1,7 @@
 // What has been cleared or cancelled, for controllers and planners to look back on.
 import locale
 import extra/data_table { DataTable, Query }
-import ../../src/history
+import ../../src/history { Outcome }
 import ./layout { Shell }
 
 view HistoryScreen(
@@ -31,7 +31,7 @@ view HistoryScreen(
     data_table.column("stretches", "Stretches", sortable: false, cell_class: "wrap"),
     data_table.column("cause", "Problem", sortable: false, cell_class: "wrap"),
     data_table.column("reported_at", "Reported"),
-    data_table.column("minutes", "Lasted"),
+    data_table.column("minutes", "Lasted", cell_class: "wrap"),
     data_table.column("reporter", "Reported by", sortable: false),
     data_table.column("clearer", "Ended by", sortable: false),
   ]
@@ -59,7 +59,7 @@ view HistoryScreen(
               if entry.starts_at is some(start) { <small>"for {locale.date_time(start)}"</small> }
             </div>
           }
-          "minutes" => "{length_text(entry.minutes)}"
+          "minutes" => "{outcome_text(entry.outcome)}"
           else => "{@table.cell_text(entry, field)}"
         }
       }
@@ -67,7 +67,10 @@ view HistoryScreen(
   </main>
 }
 
-fn length_text(length: Int?) -> Text {
-  minutes = length else return "Cancelled"
-  if minutes < 1 { "Under a minute" } else { locale.duration(1m * minutes) }
+fn outcome_text(outcome: Outcome) -> Text {
+  match outcome {
+    :lasted(minutes) => if minutes < 1 { "Under a minute" } else { locale.duration(1m * minutes) }
+    :cancelled => "Cancelled"
+    :undone(undoer) => "Undone by {undoer}"
+  }
 }

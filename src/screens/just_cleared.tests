@@ -84,8 +84,9 @@ test "a report comes back overdue, and can be updated, cleared and brought back 
     desk.click("Undo clearing {car}")
     expect cards(open_tab("/", browser: "passenger"))[2..] == ["The tow truck is late.", overdue]
 
-    // Both count from just after 9:00, and are rounded down.
-    expect history_column(4) == ["1h 19m", "57m"]
+    // This counts from just after 9:00, and is rounded down.
+    clear_at(kaisa, "10:30")
+    expect history_column(4) == ["1h 29m", "Undone by kaisa", "Undone by kaisa"]
   })
 }
 
