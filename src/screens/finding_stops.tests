@@ -1,6 +1,7 @@
 // The fields that offer stops as one types.
 import test_tabs { BrowserTab, css }
 import server/scenarios { wait }
+import ../../share/stops { name_key }
 import ../account { signed_in }
 import ../main { play }
 import ../planning
@@ -21,7 +22,7 @@ fn Field.address(self) -> Text {
 }
 
 fn Field.offered(self, tab: BrowserTab, typed: Str) -> List<Text> {
-  (target, names): (Text, Str) = match self {
+  (target, offers): (Text, Str) = match self {
     :board => ("Find your stop", ".stop-option .name")
     :another_stop => ("Another stop", ".stop-option .name")
     :trip => ("Where are you going?", ".stop-option .name")
@@ -31,7 +32,7 @@ fn Field.offered(self, tab: BrowserTab, typed: Str) -> List<Text> {
 
   tab.type(target, typed)
   wait(1s)
-  tab.texts(css(names))
+  tab.texts(css(offers))
 }
 
 test "each field finds a stop by another spelling of its name, and finds no other" {
@@ -50,5 +51,50 @@ test "each field finds a stop by another spelling of its name, and finds no othe
     expect field.offered(tab, "toolo").has("Töölöntori")
     expect field.offered(tab, "Länsi - Eira") == []
     expect tab.is_visible("No stop has that name.") == (field is :board | :another_stop | :trip)
+  })
+}
+
+const names: List<Text> = ["Länsi-Pasila", "Itä – Pasila", "King’s Road", "Große Straße"]
+
+type Choice = Int where 0 <= it <= 3
+
+// Writes each character in one of the ways that count as the same.
+fn respelled(name: Str, choices: [Choice]) -> Text {
+  var spelling = ""
+  for i, c in name.chars.list() {
+    ways: List<Text> = match c {
+      '-' | '–' => ["-", " – ", "− ", " ‐"]
+      '’' => ["’", "'", "ʼ", "‘"]
+      ' ' => [" ", "  ", "\u{a0}", " \u{200b} "]
+      'ä' => ["ä", "Ä", "a\u{308}", "ä\u{ad}"]
+      'ß' => ["ß", "SS", "ss", "ẞ"]
+      else => ["{c}", "{c}".upper_ascii(), "{c}\u{ad}", "{c}".lower_ascii()]
+    }
+
+    spelling.add(ways[choices[i]])
+  }
+
+  spelling
+}
+
+test "each field finds a stop by any spelling of its name, or the start of one" (
+  choices: [Choice; 12],
+  cut: u8,
+) {
+  set_time_limit(3m)
+  play(() => {
+    admin = signed_in("admin")
+    _ = admin.send(Server.planning.add_line(planned("7", "*{names.join(", ")}, *Eira")))
+    for field in Field.all {
+      tab = admin.open_tab(field.address())
+      for name in names {
+        spelling = respelled(name, choices)
+        expect name_key(spelling) == name_key(name)
+        expect field.offered(tab, spelling) == [name]
+        expect field.offered(tab, spelling.first_bytes(1 + Int(cut) % spelling.size)).has(name)
+      }
+
+      tab.close()
+    }
   })
 }
