@@ -91,6 +91,7 @@ Where the proofs stop:
 - That a page which is cut off from the server says so, and catches up. For a connection that dies with no sign, only the catching up is tested, and not the warning.
 - That a page which a new release refuses asks for a reload until it gets one. In the tests, that release has lost some of its exports.
 - That a planner's valid changes are accepted, which spellings count as the same stop, which of two twins a name means, and the order of the lines and the reports.
+- That each search for a stop finds it by any spelling of its name, or the start of one.
 - That the page sends what was chosen in it: the ids of a line's stops, and the stretches between two stops or at one, each on the line that it was chosen on. That a planner's unsaved work is kept.
 - That a rename changes only a name in a planner's unsaved work. That's compared with a slow model, over drawn edits and renames.
 - That passengers can't learn who made, announced or brought back a report, or another person's address, and that no mutation's reply gives away a secret.

@@ -1,5 +1,6 @@
 // The names of stops. Lines share a stop by giving it the same name, and so share its blockages.
 import fnv
+import text_search
 import unicode
 
 // The editor takes several names at once, with commas between them.
@@ -29,6 +30,10 @@ pub fn name_key(name: Str) -> Text {
   for c in spelling_key(tidy(name)).chars { key.push_char(plain_mark(c)) }
   key.replace(" -", "-").replace("- ", "-")
 }
+
+// A search finds a stop if this of its name contains this of what was typed. It's the same for each
+// spelling of a name, and ignores accents too, so that "toolo" finds Töölö.
+pub fn search_key(text: Str) -> Text { text_search.fold(name_key(text)) }
 
 // Even twins differ in this. The store wouldn't open if it were changed so that they didn't.
 pub fn spelling_key(name: Str) -> Text { unicode.name_key(name) }

@@ -1,10 +1,12 @@
 // The planner's lists of lines and stops.
 import editing { Draft }
+import fields
 import icons { Icon }
-import extra/data_table { DataTable }
+import extra/data_table { DataTable, Query }
 import widgets/dialog { Dialog }
 import widgets/tabs { Panel, Tabs }
 import ../../share/network { Network }
+import ../../share/stops { search_key }
 import ../../src/planning { StopUse }
 import ../../src/sample
 import ../../src/service
@@ -63,28 +65,41 @@ view LineList(network: Network) {
   </ul>
 }
 
+// The table's search knows no other spellings. So if what was typed is one, the row has that too.
+data StopRow { stop: StopUse, also_spelled: Text }
+
+StopRow is fields.Fields
+
 view StopTable(stops: List<StopUse>) {
+  var query = Query {}
+  live keys = stops.map(stop => search_key(stop.name))
+  live words = search_key(@query.search)
+  live rows = List.filled_by(stops.size, at => StopRow {
+    stop: stops[at],
+    also_spelled: if @keys[at].contains(@words) { @query.search } else { "" },
+  })
+
   live columns = [
-    data_table.column("name", "Stop"),
-    data_table.column("lines", "Lines", sortable: false),
-    data_table.column("turning_lines", "Turning point for", sortable: false),
+    data_table.column("stop.name", "Stop", also_shows: ["also_spelled"]),
+    data_table.column("stop.lines", "Lines", sortable: false),
+    data_table.column("stop.turning_lines", "Turning point for", sortable: false),
     data_table.actions_column("Rename"),
   ]
-  live table = data_table.table(stops, stop => stop.id, @columns, default_sort: "name")
+  live table = data_table.table(@rows, row => row.stop.id, @columns, @query, default_sort: "stop.name", on.query: @query = value)
   var renaming_id = ""
 
   <DataTable table={@table} label="Stops">
-    view cell(stop, field) {
+    view cell(row, field) {
       if field == "actions" {
         <button
           class="ghost icon"
-          aria-label="Rename {stop.name}"
-          on.click={@renaming_id = stop.id}
+          aria-label="Rename {row.stop.name}"
+          on.click={@renaming_id = row.stop.id}
         >
           <Icon name={icons.pencil}/>
         </button>
       } else {
-        {@table.cell_text(stop, field)}
+        {@table.cell_text(row, field)}
       }
     }
   </DataTable>

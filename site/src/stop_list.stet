@@ -3,11 +3,10 @@ import calls
 import editing { Draft }
 import icons { Icon }
 import locale
-import text_search
 import extra/sortable { Sortable }
 import widgets/combobox { Combobox }
 import ../../share/stops
-import ../../share/stops { StopName, name_key, spelling_key }
+import ../../share/stops { StopName, name_key, search_key, spelling_key }
 import ../../src/planning { Plan, PlannedStop, StopUse }
 
 pub view StopList(edit draft: Draft<Plan>, edit next_stop: Text, saved: [StopUse]) {
@@ -114,10 +113,11 @@ view StopRow(stop: ListedStop, is_end: Bool, on.mark: Bool, on.remove) {
 
 view AddStops(edit typed: Text, known: Known, listed: [ListedStop], on.add: PlannedStop) {
   var problem = ""
-  live in_use = known.names_in_use()
-  live suggestions = @in_use.filter(
-    name => text_search.contains(name, @typed.trim()) and not listed.any(it => it.name == name)
-  )
+  live keys = known.names_in_use().map(name => (name, search_key(name)))
+  live words = search_key(@typed)
+  live suggestions = @keys
+    .filter(((name, key)) => key.contains(@words) and not listed.any(it => it.name == name))
+    .map(((name, _)) => name)
 
   fn add(names: Str) {
     added = read_stops(names, known, listed) catch mistake {

@@ -1,21 +1,28 @@
 // A field for picking a stop by typing a part of its name.
 import locale
-import text_search
 import widgets/combobox { Combobox }
 import ../../share/network { Network }
+import ../../share/stops { search_key }
 import ./line_parts { LinesAtStop }
 
-// Ignores accents, so that "toolo" finds Töölö. Names that begin with what was typed come first.
-pub fn matching_stops(network: Network, typed: Str) -> List<Text> {
-  words = text_search.fold(typed.trim())
-  var ids = network.stop_ids().filter(id => text_search.fold(network.stop_name(id)).contains(words))
+// Each stop's id and search key, in the order of their names.
+fn search_keys(network: Network) -> List<(Text, Text)> {
+  var ids = network.stop_ids()
   locale.sort_by(edit ids, id => network.stop_name(id))
-  ids.sorted_by(id => not text_search.fold(network.stop_name(id)).starts_with(words))
+  ids.map(id => (id, search_key(network.stop_name(id))))
+}
+
+// Names that begin with what was typed come first.
+fn matching_stops(keys: [(Text, Text)], typed: Str) -> List<Text> {
+  words = search_key(typed)
+  found = keys.filter(((_, key)) => key.contains(words))
+  found.sorted_by(((_, key)) => not key.starts_with(words)).map(((id, _)) => id)
 }
 
 // `on.pick` is given the stop's id.
 pub view StopSearch(network: Network, label: Str, on.pick: Text) {
   var typed = ""
+  live keys = search_keys(network)
 
   <Combobox
     aria-label={label}
@@ -23,7 +30,7 @@ pub view StopSearch(network: Network, label: Str, on.pick: Text) {
     mode={:auto_highlight}
     no_options="No stop has that name."
     text={@typed}
-    options={matching_stops(network, @typed)}
+    options={matching_stops(@keys, @typed)}
     on.input={@typed = value}
     on.pick={
       @typed = ""
