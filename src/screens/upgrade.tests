@@ -157,6 +157,19 @@ test "a page that's cut off by an upgrade isn't left saying that it will keep tr
   })
 }
 
+test "a planner who presses Reload keeps their unsaved changes" {
+  play_upgrade(() => {
+    add_test_lines()
+    tab = signed_in("admin").open_tab("/planning/lines/{line_id("10")}")
+    tab.click("Trams can turn at Meilahti")
+    upgrade(without: "planning")
+    expect becomes_true(1m, () => asks_for_reload(tab))
+    upgrade(without: "")
+    tab.click("Reload")
+    expect tab.is_checked("Trams can turn at Meilahti") and not asks_for_reload(tab)
+  })
+}
+
 test "an upgrade that still answers a page leaves it with no warning" {
   play_upgrade(() => {
     add_test_lines()
