@@ -52,7 +52,7 @@ Reports:
 - A controller can start a report now just if it hasn't begun. That changes only its start.
 - Updating, clearing, cancelling and starting are refused if the report has ended, or has changed since the controller saw it. Each leaves every other report as it was, so a stretch with two reports stays closed after the first is cleared.
 - Nothing changes a report's author or time, adds a stretch to it, or changes a start that has come. No start is set in the past, though an undo brings back the one that its report had.
-- A stretch only leaves a report by going into the history, under the name of whoever ended it. Stretches that leave together are one entry. The history never changes.
+- A stretch only leaves a report by going into the history, under the name of whoever ended it. Stretches that leave together are one entry. A saved entry never changes.
 
 Undoing a clearing:
 - "Just cleared" has every clearing that's less than ten minutes old and hasn't been undone, and nothing else. The newest is first, and each has its own stretches, cause and time.
@@ -60,6 +60,7 @@ Undoing a clearing:
 - It closes just those stretches, and reopens none. So it doesn't cut a line that a planner has taken off them since the clearing.
 - The stretches come back as a report of their own, with the details, author and time that they had. No other report changes.
 - No clearing is undone twice, or under someone else's name.
+- The history has an entry for each clearing and cancelling, and no others. One is marked as undone just if it was, with the name of whoever did that. Searching, sorting and paging those entries is only tested.
 
 Lines:
 - A line that's accepted is saved with the planner's number, color, stops and turning points, and no other line or saved stop changes. A saved stop that the editor sends is still that stop, even if it has been renamed meanwhile.
@@ -84,7 +85,7 @@ Where the proofs stop:
 - That a controller is warned of just the routes that may share rails. For one stretch, that's compared with a slow model too. Several stretches and announcements are tested by example.
 - That a page which is left open follows a closure's start within five seconds, that a forecast says so, and that its links keep its time.
 - Which screens list a closure under "Coming up", and in what order.
-- That the history marks a cancelling, and counts a length from the start. Closures, undos, forecasts and the count of cancellings are also compared with a slow model, over drawn series of actions.
+- That the history marks a cancelling, and counts a length from the start. Closures, undos, forecasts and what the history lists are also compared with a slow model, over drawn series of actions.
 - That the question before a clearing follows other reports' coming and going within five seconds.
 - That a new report, or one that an undo brings back, isn't mistaken for one that has ended, and so can be updated and cleared.
 - That an open desk drops a clearing within five seconds of its tenth minute, the names in "Just cleared", what a refused undo is told, and where a report is listed when it comes back.

@@ -30,10 +30,7 @@ export query list(user: User, db: State, query: Query) -> ServerPage<Entry> {
 
   access.permit(user.role, :see_reports)
   words = query.search_words()
-
-  // The sorts keep this order for a report's clearings, which is the one that they were made in.
-  rows = db.history.all().to_list().sorted_by((((id, left), _)) => (id, -left))
-  var entries = rows.map(((id, cleared)) => entry(db, id, cleared))
+  var entries = all_entries(db)
   if not words.is_empty() { entries.retain(it => mentions(it, words)) }
 
   order = query.order("-reported_at")
@@ -45,6 +42,38 @@ export query list(user: User, db: State, query: Query) -> ServerPage<Entry> {
 
   if order.is_descending { entries.reverse() }
   query.page_of(entries)
+}
+
+// This is that row of the history, and it's marked as undone just if it was, by whoever did that.
+spec fn is_entry_for(db: State, id: (Text, Int), it: Entry) -> Bool {
+  db.history.row(id) is not none and it.id == "{id.0}/{id.1}" and match db.undos.row(id) {
+    some(undo) => it.outcome is :undone(name) and name == (db.names.row(undo.undoer_id) else "")
+    none => it.outcome is not :undone(_)
+  }
+}
+
+fn all_entries(db: State) -> List<Entry> {
+  claim result.size == db.history.size()
+  claim every it in result {
+    any id: (Text, Int) { is_entry_for(db, id, it) }
+  }
+
+  claim every id: (Text, Int) {
+    if db.history.row(id) is not none {
+      any it in result { is_entry_for(db, id, it) }
+    }
+  }
+
+  // The sorts in `list` keep this order for a report's clearings, which is the one that they were
+  // made in.
+  rows = db.history.all().to_list().sorted_by((((id, left), _)) => (id, -left))
+  entries = rows.map(((id, cleared)) => entry(db, id, cleared))
+  prove every at in 0..rows.size { is_entry_for(db, rows[at].0, entries[at]) }
+  prove every id: (Text, Int) {
+    if db.history.row(id) is some(cleared) { rows.has((id, cleared)) }
+  }
+
+  entries
 }
 
 fn entry(db: State, id: (Text, Int), cleared: ClearedReport) -> Entry {

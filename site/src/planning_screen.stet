@@ -85,7 +85,14 @@ view StopTable(stops: List<StopUse>) {
     data_table.column("stop.turning_lines", "Turning point for", sortable: false),
     data_table.actions_column("Rename"),
   ]
-  live table = data_table.table(@rows, row => row.stop.id, @columns, @query, default_sort: "stop.name", on.query: @query = value)
+  live table = data_table.table(
+    @rows,
+    row => row.stop.id,
+    @columns,
+    @query,
+    default_sort: "stop.name",
+    on.query: @query = value,
+  )
   var renaming_id = ""
 
   <DataTable table={@table} label="Stops">
