@@ -3,13 +3,17 @@
 A tram disruption page. It turns a blocked stretch of track into the pieces of each line that can still run.
 
 - **Passengers** see every line drawn as it runs now. They pick their stop to see how far they can ride, why a stop has lost its trams, and whether other lines can still get them there. They see what's coming up, and can look ahead to any time. They need an account only to save their stops.
-- **Controllers** choose one stretch or several, see what closing them would do, and report them, or announce the closure up to 365 days ahead. They can clear or cancel it a part at a time. A stretch reopens when it's cleared from its last report. A clearing that was a slip can be undone for ten minutes, under "Just cleared" on the desk.
+- **Controllers** choose one stretch or several, see what closing them would do, and report them, or announce the closure up to 365 days ahead. They can clear or cancel it a part at a time. A stretch reopens when it's cleared from its last report. A clearing that was a slip can be undone for ten minutes, under "Just cleared" on the desk, and the history then says who undid it.
 - **Planners** list each line's stops, and mark where its trams can turn.
 - **Admins** can do both jobs, and give out the roles. Any admin can demote or disable the others, which also withdraws the invitations that they have open.
 
 A report closes only the stretches that it names, since lists of stops can't say whether two lines use the same rails. If one line has two stops as neighbors, and another has one to three stops between them, the controller is warned to report both. That rule misses other shapes, such as four stops between, or two lines that each have a different stop between. So **planners should list the same stops on lines that share rails.**
 
 Lines share a stop, and so its blockages, by giving it the same name. Capitals, stray spaces, unseen characters and the kind of hyphen or apostrophe make no difference. Other look-alikes are separate stops, such as "Sörnäinen" and "Sornainen", or "Itä-Pasila" and "Itä Pasila", and the only sign is "New stop" in the editor. Twins that were saved before their names counted as the same stay separate too, until a planner swaps one for the other on its lines.
+
+The page has two limits of its own:
+- "Taking longer than expected" and the quick estimates go by the device's clock, and not the server's. If that clock is wrong, so are they.
+- A high-contrast (forced colors) mode draws no track between the stops. A blockage's cross and the words still show.
 
 ## Forecasts
 An announced closure begins by itself, by the server's clock. Anyone can see the board, a line, a stop or a trip as it's forecast for a later time, and share that address. A forecast has these limits:
@@ -121,6 +125,6 @@ For a hosting service, run `stet release --verify --target x86_64-linux-gnu` and
 
 Take a backup before you upgrade. An earlier release's data opens by itself, but one that had no announcements can't open it again afterward, and one that had no undo refuses it once a clearing has been undone.
 
-Have planners save their lines first, too. Unsaved changes from a release whose editor knew stops by name can't be brought back, and the editor says so.
+An open page that the new release can't answer keeps a warning at the top until it's reloaded. Have planners save their lines first. Unsaved changes from a release whose editor knew stops by name can't be brought back, and the editor says so.
 
 An account's calls aren't limited, and each write is logged, so one account's script can add about 1 MB a second to the log. To set a cap, add a field such as `calls_per_tenant_per_second: 20` to the `http.Config` in src/routes.stet, and release again. An account can then make that many calls a second, in bursts of up to five seconds' worth, and gets 429 for the rest. That goes for a planner's script too.
