@@ -85,7 +85,15 @@ def check():
         assert line["sections"] == [{"first": 0, "last": 40}, {"first": 50, "last": 99}], line["sections"]
     assert call("history/list", query={"search": "yhteinen snow"})["total"] == CLEARED
     assert len(call("planning/stops_in_use")) == LINES * 80 + 20
+    check_rename_keeps_edit(lines[-1])
     check_whole_closure(lines)
+
+
+def check_rename_keeps_edit(line):
+    plan = call("planning/plan", id=line["id"])
+    stop = next(it for it in call("planning/all_stops") if it["id"] == line["stops"][0]["stop_id"])
+    call("planning/rename_stop", id=stop["id"], change={"was": stop["name"], "now": "Eira"})
+    assert call("planning/update_line", id=line["id"], change={"was": plan, "now": plan}) == plan
 
 
 def sections(network):
@@ -112,6 +120,7 @@ def check_whole_closure(lines):
     restored = call("service/current")
     assert restored["lines"] == started["lines"]
     assert restored["problems"][-1] | {"id": closure["id"]} == closure
+    assert call("history/list", query={"search": "undone"})["total"] == 1
 
 
 for step in (fill, check):
