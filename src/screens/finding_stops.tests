@@ -78,6 +78,7 @@ fn respelled(name: Str, choices: [Choice]) -> Text {
 }
 
 test "each field finds a stop by any spelling of its name, or the start of one" (
+  field: Field,
   choices: [Choice; 12],
   cut: u8,
 ) {
@@ -85,16 +86,12 @@ test "each field finds a stop by any spelling of its name, or the start of one" 
   play(() => {
     admin = signed_in("admin")
     _ = admin.send(Server.planning.add_line(planned("7", "*{names.join(", ")}, *Eira")))
-    for field in Field.all {
-      tab = admin.open_tab(field.address())
-      for name in names {
-        spelling = respelled(name, choices)
-        expect name_key(spelling) == name_key(name)
-        expect field.offered(tab, spelling) == [name]
-        expect field.offered(tab, spelling.first_bytes(1 + Int(cut) % spelling.size)).has(name)
-      }
-
-      tab.close()
+    tab = admin.open_tab(field.address())
+    for name in names {
+      spelling = respelled(name, choices)
+      expect name_key(spelling) == name_key(name)
+      expect field.offered(tab, spelling) == [name]
+      expect field.offered(tab, spelling.first_bytes(1 + Int(cut) % spelling.size)).has(name)
     }
   })
 }
