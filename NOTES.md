@@ -44,7 +44,7 @@ Reports and lines:
 - An estimate of when the track reopens is only a forecast. Once it has passed the stretch stays closed, and is shown as taking longer than expected. A new estimate has to be in the future.
 - Lines share a stop when they give it the same name, whatever its capitals, stray spaces and unseen characters. They share a stretch when they have the same two stops next to each other.
 - When names are compared, every kind of hyphen, dash and minus sign counts as the same character, and spaces beside it don't count. Straight and curly apostrophes count as the same too. Accents tell names apart, and so does a space in place of a hyphen. A soft hyphen is an unseen character. A stop keeps its spelling until it's renamed.
-- Every field that offers stops as one types finds a stop by any spelling that counts as its name, or by a part of one, and ignores accents too. So does the search in the planners' table of stops.
+- Every field that offers stops as one types finds a stop by any spelling that counts as its name, or by a part of one, and ignores accents too. So does the search in the planners' table of stops. The editor offers the stops that are on some line, in the order of their names.
 - Twins are stops that were saved before their names counted as the same. They stay apart, and their lines can be edited and reported on. A line may list both only if it already does. A name that fits both means one that's on a line, and then the one that's spelled as it was typed. A twin can be respelled, but not as the other is.
 - Renaming a stop renames it on every line, even one that's still being edited, and keeps its reports. A stop that's new in a planner's unsaved work is the one that's next saved under that name, even if it's then renamed. Until one is, it's whichever stop has been given the name.
 - A line's unsaved changes stay on the planner's device until they save, cancel or discard them. A line isn't saved while a name is still in the field for the next stop.

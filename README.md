@@ -125,6 +125,6 @@ For a hosting service, run `stet release --verify --target x86_64-linux-gnu` and
 
 Take a backup before you upgrade. An earlier release's data opens by itself, but one that had no announcements can't open it again afterward, and one that had no undo refuses it once a clearing has been undone.
 
-An open page that the new release can't answer keeps a warning at the top until it's reloaded. Have planners save their lines first. Unsaved changes from a release whose editor knew stops by name can't be brought back, and the editor says so.
+An open page that the new release can't answer keeps a warning at the top until it's reloaded. Releases whose history didn't mark undos are an exception, since their pages only have a notice that can be dismissed. Their editors' unsaved changes can't be brought back either, so have planners save before you upgrade from one. If they don't, the editor tells them.
 
 An account's calls aren't limited, and each write is logged, so one account's script can add about 1 MB a second to the log. To set a cap, add a field such as `calls_per_tenant_per_second: 20` to the `http.Config` in src/routes.stet, and release again. An account can then make that many calls a second, in bursts of up to five seconds' worth, and gets 429 for the rest. That goes for a planner's script too.
