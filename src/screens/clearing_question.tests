@@ -8,6 +8,7 @@ import ../clearings { report_car, undoing_newest }
 import ../main { play }
 import ../planning { add_test_lines }
 import ../reports { along, blocking, clearing, controller, open_problems, reporting_all }
+import ../sample { load_sample }
 import ../service { what_runs }
 
 with scenarios, test_tabs
@@ -112,5 +113,80 @@ test "the question clears nothing if it's declined, or its report changes or end
     tab.click("Clear Snow or ice at Erottaja–Ylioppilastalo")
     _ = mikko.send(clearing(open_problems()[0]))
     expect becomes_true(5s, () => tab.count(css("dialog")) == 0)
+  })
+}
+
+test "the question stays open while its card moves down the desk" {
+  play(() => {
+    load_sample()
+    (kaisa, mikko) = (controller("kaisa"), controller("mikko"))
+    kaisa.send(blocking("Erottaja", "Ylioppilastalo", :snow))
+    kaisa.send(blocking("Eira", "Viiskulma", :snow))
+    kaisa.send(blocking("Ylioppilastalo", "Erottaja"))
+    tab = kaisa.open_tab("/control")
+    tab.click("Clear Parked car at Ylioppilastalo–Erottaja")
+    _ = mikko.send(clearing(open_problems()[0]))
+    expect soon_says(tab, "The stretch reopens.")
+    expect tab.texts(css(".closure h3")) == ["Eira–Viiskulma", "Ylioppilastalo–Erottaja"]
+
+    tab.click("Clear it")
+    expect open_problems().map(it => it.stretches) == [along(["Eira", "Viiskulma"])]
+  })
+}
+
+test "a change to the report stops just one clearing, even if it came before the question" {
+  play(() => {
+    (kaisa, mikko) = (report_car(), controller("mikko"))
+    (tab, car) = (kaisa.open_tab("/control"), open_problems()[0])
+    is_asked_first = each(false, true)
+    if is_asked_first { tab.click("Clear Parked car at Erottaja–Ylioppilastalo") }
+    _ = mikko.send(Server.reports.update(car.id, Edit.of(car.details, Details { cause: :snow })))
+    wait(2s)
+    if not is_asked_first { tab.click("Clear Snow or ice at Erottaja–Ylioppilastalo") }
+    expect tab.texts(css("dialog h2")) == ["Clear Snow or ice at Erottaja–Ylioppilastalo?"]
+    tab.click("Clear it")
+    expect tab.screen().contains("this has changed") and open_problems().size == 1
+
+    tab.click("Clear Snow or ice at Erottaja–Ylioppilastalo")
+    tab.click("Clear it")
+    expect open_problems() == []
+  })
+}
+
+test "while a clearing is on its way, its button is busy, and another report can be cleared" {
+  play(() => {
+    kaisa = report_car()
+    kaisa.send(blocking("Eira", "Viiskulma", :snow))
+    tab = kaisa.open_tab("/control")
+    (car, snow) =
+      ("Clear Parked car at Erottaja–Ylioppilastalo", "Clear Snow or ice at Eira–Viiskulma")
+    tab.set_network(:late_request(10s))
+    tab.click(car)
+    tab.click("Clear it")
+    expect tab.attribute(car, "aria-busy") == "true" and tab.attribute(snow, "aria-busy") != "true"
+    tab.click(car)
+    expect tab.count(css("dialog")) == 0
+
+    tab.click(snow)
+    tab.click("Clear it")
+    wait(45s)
+    expect tab.is_visible("All track is clear.")
+  })
+}
+
+test "the question outlasts the late answer to an update that was left" {
+  play(() => {
+    kaisa = report_car()
+    kaisa.send(blocking("Eira", "Viiskulma", :snow))
+    tab = kaisa.open_tab("/control")
+    tab.click("Update Snow or ice at Eira–Viiskulma")
+    tab.type("Message to passengers", "Walk.")
+    tab.set_network(:late_request(10s))
+    tab.click("Save")
+    tab.press("escape")
+    tab.click("Clear Parked car at Erottaja–Ylioppilastalo")
+    wait(25s)
+    expect open_problems()[1].details.message == "Walk."
+    expect tab.texts(css("dialog h2")) == ["Clear Parked car at Erottaja–Ylioppilastalo?"]
   })
 }

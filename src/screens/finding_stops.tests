@@ -1,12 +1,12 @@
 // The fields that offer stops as one types.
 import test_tabs { BrowserTab, css }
-import server/scenarios { wait }
+import server/scenarios { TestClient, wait }
 import ../../share/stops { name_key }
 import ../account { signed_in }
 import ../main { play }
-import ../planning
+import ../planning { deleting }
 import ../sample { load_sample, planned }
-import ../service { stop_id }
+import ../service { line_id, stop_id }
 
 with scenarios, test_tabs
 
@@ -93,5 +93,54 @@ test "each field finds a stop by any spelling of its name, or the start of one" 
       expect field.offered(tab, spelling) == [name]
       expect field.offered(tab, spelling.first_bytes(1 + Int(cut) % spelling.size)).has(name)
     }
+  })
+}
+
+test "the board offers first the names that begin with what was typed, and the editor doesn't" {
+  play(() => {
+    load_sample()
+    tab = signed_in("admin").open_tab("/")
+    others: List<Text> = [
+      "Aleksanterin teatteri",
+      "Aleksanterinkatu",
+      "Auroran sairaala",
+      "Eiran sairaala",
+      "Jämsänkatu",
+      "Jätkäsaari",
+      "Kaisaniemi",
+      "Kansallismuseo",
+      "Kansaneläkelaitos",
+      "Marian sairaala",
+      "Meilahden sairaala",
+    ]
+
+    expect Field.board.offered(tab, "sa") == ["Sammonkatu"] + others
+    tab.visit("/planning/new")
+    expect Field.next_stop.offered(tab, "sa") == others + ["Sammonkatu"]
+
+    // Line 1 has Sammonkatu already.
+    tab.visit("/planning/lines/{line_id("1")}")
+    expect Field.next_stop.offered(tab, "sa") == others
+  })
+}
+
+test "a hidden stop isn't offered, but comes back by its name, with its spelling and its address" {
+  play(() => {
+    load_sample()
+    (admin, address): (TestClient, Text) = (signed_in("admin"), "/stops/{stop_id("Ruskeasuo")}")
+    admin.send(deleting("10"))
+    tab = admin.open_tab("/planning/lines/{line_id("1")}")
+    expect Field.next_stop.offered(tab, "ruskea") == []
+
+    tab.type("Next stop", "RUSKEASUO, Koskela")
+    tab.click("Add")
+    tab.press("escape")
+    tab.click("Trams can turn at Koskela")
+    expect tab.texts(css(".planned-stop > div > *"))[38..]
+      == ["Ruskeasuo", "New stop", "Koskela", "New stop"]
+
+    tab.click("Save the line")
+    tab.visit(address)
+    expect tab.texts(css("h1, .line-header .line-badge")) == ["Ruskeasuo", "1"]
   })
 }

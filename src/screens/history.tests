@@ -125,3 +125,51 @@ test "passengers and visitors can't read the history" {
     expect anonymous().send(Server.history.list(Query {})) fails e and e.kind is :signed_out
   })
 }
+
+test "a report that's cleared and brought back keeps its place, on the board and in the history" {
+  play(() => {
+    load_sample()
+    kaisa = controller("kaisa")
+    for report in [
+      blocking("Eira", "Viiskulma", :snow),
+      blocking("Erottaja", "Ylioppilastalo"),
+      blocking("Hakaniemi", "Haapaniemi", :collision),
+    ] {
+      kaisa.send(report)
+      wait(1m)
+    }
+
+    for pause in [0m, 1m, 1m] {
+      wait(pause)
+      _ = kaisa.send(clearing(open_problems()[1]))
+      kaisa.send(undoing_newest())
+    }
+
+    expect kaisa.open_tab("/").texts(css(".problem strong"))
+      == ["Snow or ice", "Parked car", "Collision"]
+
+    for problem in open_problems() { _ = kaisa.send(clearing(problem)) }
+    expect history_column(2) == ["Collision"] + List.filled(4, Text("Parked car")) + ["Snow or ice"]
+    expect history_column(4) == ["3m", "4m"] + List.filled(3, Text("Undone by kaisa")) + ["5m"]
+  })
+}
+
+test "the address has the history's order and page, and a search keeps the order" {
+  play(() => {
+    load_sample()
+    kaisa = controller("kaisa")
+    for minutes in 1..=30 {
+      kaisa.send(blocking("Eira", "Viiskulma", if minutes % 2 == 0 { :snow } else { :parked_car }))
+      wait(1m * minutes)
+      _ = kaisa.send(clearing(open_problems()[0]))
+    }
+
+    tab = kaisa.open_tab("/history?sort=-minutes&page=2")
+    lengths = css("tbody td:nth-child(4)")
+    expect tab.texts(lengths) == ["5m", "4m", "3m", "2m", "1m"]
+    tab.type(css("input[type=search]"), "snow")
+    wait(1s)
+    expect tab.address() == "/history?sort=-minutes&search=snow"
+    expect tab.texts(lengths) == List.filled_by(15, at => Text("{30 - 2 * at}m"))
+  })
+}

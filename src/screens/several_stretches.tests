@@ -1,6 +1,8 @@
 // Reports that name several stretches.
+import calls { Seen }
 import test_tabs { BrowserTab, css, open_tab }
 import server/scenarios { wait }
+import ../../share/problems { Cause }
 import ../account { signed_in }
 import ../main { play }
 import ../planning { add_test_lines, rerouting }
@@ -177,5 +179,56 @@ test "an update that's being typed outlasts another controller's clearing of som
     tab.click("Save")
     expect open_problems().map(it => (it.stretches, Text(it.details.message)))
       == [(along(["Erottaja", "Kamppi"]), "Take the metro.")]
+  })
+}
+
+test "a report is named by its first stretch in its dialogs, which count each stretch's others" {
+  play(() => {
+    load_sample()
+    kaisa = controller("kaisa")
+    kaisa.send(reporting_all(along(["Hakaniemi", "Haapaniemi", "Käenkuja", "Sörnäinen"])))
+    for cause in [Cause.parked_car, :snow] {
+      kaisa.send(blocking("Hakaniemi", "Haapaniemi", cause))
+    }
+
+    kaisa.send(blocking("Käenkuja", "Sörnäinen", :snow))
+    tab = kaisa.open_tab("/control")
+    expect tab.texts(css(".closure h3"))[0] == "Hakaniemi to Sörnäinen"
+    tab.click("Update Public event at Hakaniemi–Haapaniemi and 2 more")
+    expect tab.texts(css("dialog h2")) == ["Hakaniemi–Haapaniemi and 2 more"]
+    tab.click("Cancel")
+
+    tab.click("Clear Public event at Hakaniemi–Haapaniemi and 2 more")
+    expect tab.texts(css(".stretch-boxes small")) == [
+      "stays closed until 2 other reports are cleared",
+      "reopens",
+      "stays closed until 1 other report is cleared",
+    ]
+
+    tab.click("Clear 3 stretches")
+    expect tab.is_visible(
+      "Cleared 3 stretches. Hakaniemi–Haapaniemi and Käenkuja–Sörnäinen stay closed under other reports."
+    )
+  })
+}
+
+test "the dialog for several stretches stays when a colleague clears all but one" {
+  play(() => {
+    load_sample()
+    (kaisa, mikko) = (controller("kaisa"), controller("mikko"))
+    kaisa.send(reporting_all(along(["Hakaniemi", "Haapaniemi", "Käenkuja"])))
+    tab = kaisa.open_tab("/control")
+    tab.click("Clear Public event at Hakaniemi–Haapaniemi and 1 more")
+    _ = mikko.send(
+      Server.reports.clear(Seen.of(open_problems()[0]), along(["Hakaniemi", "Haapaniemi"]))
+    )
+    wait(5s)
+    expect tab.texts(css("dialog :is(h2, .row label)"))
+      == ["Clear stretches", "Haapaniemi–Käenkuja"]
+
+    tab.click("Clear 1 stretch")
+    expect tab.screen().contains("this has changed") and open_problems().size == 1
+    tab.click("Clear 1 stretch")
+    expect tab.is_visible("Haapaniemi–Käenkuja reopens.") and open_problems() == []
   })
 }
