@@ -13,6 +13,28 @@ pub fn timetable_order(number: Str) -> (Int, Text) {
   (number[..digit_count].to_int() else Int.max_value(), number.upper_ascii())
 }
 
+// Some lines, such as those that call at a stop.
+pub data LineNumbers { all: List<Text> = [] }
+
+pub fn LineNumbers.is_empty(self) -> Bool { @all.is_empty() }
+
+pub fn LineNumbers.joined(self) -> Text { @all.join(", ") }
+
+// Scripts and the planners' table get them as one text, such as "1, 2".
+pub LineNumbers is StandIn {
+  fn stand_in(self) -> Text { @joined() }
+
+  fn from_stand_in(take joined: Text) -> LineNumbers? {
+    if joined.is_empty() { return LineNumbers {} }
+    LineNumbers { all: joined.split_text(", ").list().map(number => Text(number)) }
+  }
+}
+
+test "any lines are read back from their text" {
+  numbers = LineNumbers { all: ["1", "2", "10H"][..each(0..=3)].map(it => Text(it)) }
+  expect LineNumbers.from_stand_in(numbers.stand_in()) == numbers
+}
+
 test "lines are sorted by the value of their number, and then by its letters" {
   numbers: List<Text> = ["X", "10H", "2", "10", "1t", "1H"]
   expect numbers.sorted_by(number => timetable_order(number)) == ["1H", "1t", "2", "10", "10H", "X"]

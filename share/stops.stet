@@ -38,6 +38,12 @@ pub fn search_key(text: Str) -> Text { text_search.fold(name_key(text)) }
 // Even twins differ in this. The store wouldn't open if it were changed so that they didn't.
 pub fn spelling_key(name: Str) -> Text { unicode.name_key(name) }
 
+// A name that fits several twins means the one with the least of this key. That's one that's still
+// on a line, and then the one that's spelled as it was typed.
+pub fn twin_order(tidy_name: Str, twin_name: Str, is_on_line: Bool) -> (Bool, Bool) {
+  (not is_on_line, spelling_key(twin_name) != spelling_key(tidy_name))
+}
+
 // The id that a new stop of this name gets. The editor can tell it before anyone has saved the
 // stop, and so still means that stop if it's saved on another line and renamed meanwhile.
 pub fn new_stop_id(name: Str, is_taken: fn(Str) -> Bool) -> Text {

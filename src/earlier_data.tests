@@ -164,6 +164,11 @@ test "a twin that no line has any longer doesn't come back by its spelling" {
     for number in ["5", "6"] { admin.send(deleting(number)) }
     _ = admin.send(Server.planning.add_line(planned("7", "*Itä–Pasila, *Eira")))
     expect stop_ids_on("7") == ["hyphen", "eira"] and what_runs() == []
+
+    tab = admin.open_tab("/planning/new")
+    tab.type("Next stop", "Itä–Pasila")
+    tab.click("Add")
+    expect tab.texts(css(".planned-stop > div > *")) == ["Itä-Pasila", "Lines 4, 7"]
   })
 }
 

@@ -2,9 +2,9 @@
 import calls { Edit, Seen }
 import fields
 import server/backend { Tx, User }
-import ../share/lines { Color, LineNumber, timetable_order }
+import ../share/lines { Color, LineNumber, LineNumbers, timetable_order }
 import ../share/stops
-import ../share/stops { StopName, name_key, spelling_key }
+import ../share/stops { StopName, name_key, spelling_key, twin_order }
 import ../share/track { LineStop }
 import ./access
 import ./state { Line, State, Stop }
@@ -16,8 +16,9 @@ pub data PlannedStop { key stop_id: Text? = none, name: StopName? = none, can_tu
 // A line as a planner writes it.
 pub data Plan { number: LineNumber, color: Color = :blue, stops: List<PlannedStop> = [] }
 
-// A stop, with the numbers of the lines that call there and of those that can turn there.
-pub data StopUse { key id: Text, name: StopName, lines: Text, turning_lines: Text }
+// A stop, with the numbers of the lines that call there and of those that can turn there. It's
+// hidden while no line calls there.
+pub data StopUse { key id: Text, name: StopName, lines: LineNumbers, turning_lines: LineNumbers }
 
 pub StopUse is fields.Fields
 
@@ -32,13 +33,13 @@ export query all_stops(user: User, db: State) -> List<StopUse> {
   access.permit(user.role, :plan)
   lines = db.lines.all().values().sorted_by(line => timetable_order(line.number))
   db.stops.all().to_list().map(((id, stop)) => {
-    calling = lines.filter(line => line.stops.any(it => it.stop_id == id))
+    calling = lines.filter(line => line.calls_at(id))
     turning = calling.filter(line => line.stops.has(LineStop { stop_id: id, can_turn: true }))
     StopUse { id, name: stop.name, lines: numbers(calling), turning_lines: numbers(turning) }
   })
 }
 
-fn numbers(lines: [Line]) -> Text { lines.map(line => Text(line.number)).join(", ") }
+fn numbers(lines: [Line]) -> LineNumbers { LineNumbers { all: lines.map(it => Text(it.number)) } }
 
 export query plan(user: User, db: State, id: Text) -> Plan {
   // What the editor starts from is saved back, so a slip here would change a line unasked.
@@ -274,16 +275,12 @@ fn tidied(name: Str) -> StopName {
   StopName.of(stops.tidy(name)) else fail calls.invalid("Every stop needs a name.")
 }
 
-// Of twins, this takes one that's still on a line, and then the one that's spelled this way.
 fn find_stop(db: State, tidy_name: Str) -> Text? {
   found = db.stops.all_with_key(it => it.name, name_key(tidy_name)).to_list()
   if found.size < 2 { return found.first()?.0 }
   lines = db.lines.all().values()
   found.min_by(
-    ((id, stop)) => (
-      not lines.any(line => line.stops.any(it => it.stop_id == id)),
-      spelling_key(stop.name) != spelling_key(tidy_name),
-    )
+    ((id, stop)) => twin_order(tidy_name, stop.name, lines.any(it => it.calls_at(id)))
   )?.0
 }
 

@@ -69,6 +69,15 @@ test "a planner adds, changes and deletes a line" {
   })
 }
 
+test "a script gets the lines at a stop as one text" {
+  play(() => {
+    add_test_lines()
+    reply = signed_in("admin").post_call(Server.planning.all_stops())
+    expect reply.contains(`"name":"Hakaniemi","lines":"1, 2","turning_lines":"1"}`)
+    expect reply.contains(`"name":"Meilahti","lines":"10","turning_lines":""}`)
+  })
+}
+
 test "lines share a stop however its name is typed, and renaming it renames it on both" {
   play(() => {
     (pia, _) = invited("pia", :planner)

@@ -31,6 +31,8 @@ pub StopIndexes is store.Indexes<Text, Stop> {
 
 pub data Line { number: LineNumber, color: Color, stops: List<LineStop> } where is_whole_line(stops)
 
+pub fn Line.calls_at(self, stop_id: Str) -> Bool { @stops.any(it => it.stop_id == stop_id) }
+
 pub data LineIndexes { number: store.Index<Text> }
 
 pub LineIndexes is store.Indexes<Text, Line> {

@@ -5,8 +5,9 @@ import icons { Icon }
 import locale
 import extra/sortable { Sortable }
 import widgets/combobox { Combobox }
+import ../../share/lines { LineNumbers }
 import ../../share/stops
-import ../../share/stops { StopName, name_key, search_key, spelling_key }
+import ../../share/stops { StopName, name_key, search_key, twin_order }
 import ../../src/planning { Plan, PlannedStop, StopUse }
 
 pub view StopList(edit draft: Draft<Plan>, edit next_stop: Text, saved: [StopUse]) {
@@ -49,7 +50,7 @@ pub view StopList(edit draft: Draft<Plan>, edit next_stop: Text, saved: [StopUse
 }
 
 // A stop in the draft, under the name that it has now. `lines` are those that call at it.
-data ListedStop { key id: Text, name: Text, lines: Text, can_turn: Bool }
+data ListedStop { key id: Text, name: Text, lines: LineNumbers, can_turn: Bool }
 
 // Every saved stop, whether or not a line calls at it.
 type Known { by_id: Map<Text, StopUse>, by_name: Map<Text, List<StopUse>> }
@@ -60,10 +61,9 @@ fn Known.new(saved: [StopUse]) -> Known {
   Known { by_id: Map.of(saved, stop => (stop.id, stop)), by_name }
 }
 
-// Of twins, this takes one that's still on a line, and then the one that's spelled this way.
 fn Known.called(self, name: Str) -> StopUse? {
   twins = try @by_name.get(name_key(name))
-  twins.min_by(it => (it.lines.is_empty(), spelling_key(it.name) != spelling_key(name)))
+  twins.min_by(it => twin_order(name, it.name, is_on_line: not it.lines.is_empty()))
 }
 
 fn Known.names_in_use(self) -> List<Text> {
@@ -76,7 +76,8 @@ fn Known.listing(self, stop: PlannedStop) -> ListedStop {
   id = stop.stop_id else panic("the editor gives each stop an id")
   typed: Text = stop.name else ""
   use = if @by_id.get(id) is some(saved) { some(saved) } else { @called(typed) }
-  ListedStop { id, name: use?.name else typed, lines: use?.lines else "", can_turn: stop.can_turn }
+  lines = use?.lines else LineNumbers {}
+  ListedStop { id, name: use?.name else typed, lines, can_turn: stop.can_turn }
 }
 
 // A misspelled name would make a stop that other lines' blockages miss, so a new one is pointed
@@ -90,7 +91,7 @@ view StopRow(stop: ListedStop, is_end: Bool, on.mark: Bool, on.remove) {
         <small class="danger">"Trams have to turn at the end of the line"</small>
       } else if not stop.lines.is_empty() {
         <small class="muted">
-          if stop.lines.has(',') { "Lines {stop.lines}" } else { "Line {stop.lines}" }
+          "{if stop.lines.all.size == 1 { "Line" } else { "Lines" }} {stop.lines.joined()}"
         </small>
       } else {
         <small class="warning">"New stop"</small>
