@@ -6,12 +6,12 @@ import extra/data_table { DataTable, Query }
 import widgets/dialog { Dialog }
 import widgets/tabs { Panel, Tabs }
 import ../../share/network { Network }
-import ../../share/stops { search_key }
 import ../../src/planning { StopUse }
 import ../../src/sample
 import ../../src/service
 import ./layout { Field, Shell }
 import ./line_parts { LineBadge }
+import ./stop_finder { StopFinder }
 
 table Tab | label: Str {
   lines   | "Lines"
@@ -72,11 +72,11 @@ StopRow is fields.Fields
 
 view StopTable(stops: List<StopUse>) {
   var query = Query {}
-  live keys = stops.map(stop => search_key(stop.name))
-  live words = search_key(@query.search)
-  live rows = List.filled_by(stops.size, at => StopRow {
-    stop: stops[at],
-    also_spelled: if @keys[at].contains(@words) { @query.search } else { "" },
+  live finder = StopFinder(stops, stop => stop.name)
+  live found_ids = Set.of(@finder.matching(@query.search).map(stop => stop.id))
+  live rows = stops.map(stop => StopRow {
+    stop,
+    also_spelled: if @found_ids.has(stop.id) { @query.search } else { "" },
   })
 
   live columns = [

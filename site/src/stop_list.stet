@@ -2,13 +2,13 @@
 import calls
 import editing { Draft }
 import icons { Icon }
-import locale
 import extra/sortable { Sortable }
 import widgets/combobox { Combobox }
 import ../../share/lines { LineNumbers }
 import ../../share/stops
-import ../../share/stops { StopName, name_key, search_key, twin_order }
+import ../../share/stops { StopName, name_key, twin_order }
 import ../../src/planning { Plan, PlannedStop, StopUse }
+import ./stop_finder { StopFinder, in_name_order }
 
 pub view StopList(edit draft: Draft<Plan>, edit next_stop: Text, saved: [StopUse]) {
   live known = Known(saved)
@@ -67,9 +67,8 @@ fn Known.called(self, name: Str) -> StopUse? {
 }
 
 fn Known.names_in_use(self) -> List<Text> {
-  var names = @by_id.values().filter(it => not it.lines.is_empty()).map(it => Text(it.name))
-  locale.sort_by(edit names, name => name)
-  names
+  in_use = @by_id.values().filter(it => not it.lines.is_empty())
+  in_name_order(in_use.map(it => Text(it.name)), name => name)
 }
 
 fn Known.listing(self, stop: PlannedStop) -> ListedStop {
@@ -114,11 +113,8 @@ view StopRow(stop: ListedStop, is_end: Bool, on.mark: Bool, on.remove) {
 
 view AddStops(edit typed: Text, known: Known, listed: [ListedStop], on.add: PlannedStop) {
   var problem = ""
-  live keys = known.names_in_use().map(name => (name, search_key(name)))
-  live words = search_key(@typed)
-  live suggestions = @keys
-    .filter(((name, key)) => key.contains(@words) and not listed.any(it => it.name == name))
-    .map(((name, _)) => name)
+  live finder = StopFinder(known.names_in_use(), name => name)
+  live suggestions = @finder.matching(@typed).filter(name => not listed.any(it => it.name == name))
 
   fn add(names: Str) {
     added = read_stops(names, known, listed) catch mistake {

@@ -1,9 +1,9 @@
 // The fields in which a controller chooses a new report's stretches.
 import calls
 import icons { Icon }
-import locale
 import ../../share/network { Line, Network }
 import ../../share/track { Stretch, runs_over, without_repeats }
+import ./stop_finder { ids_in_name_order }
 
 // A stretch, and the line that it was chosen on.
 pub data Place { line_id: Text, stretch: Stretch }
@@ -92,7 +92,7 @@ pub view StretchPicker(network: Network, edit choice: Choice) {
       <StopSelect
         network={network}
         label="Stop"
-        ids={in_name_order(network)}
+        ids={ids_in_name_order(network)}
         chosen={@from_id}
         on.pick={choose(value, "")}
       />
@@ -153,12 +153,6 @@ pub view StretchPicker(network: Network, edit choice: Choice) {
       </button>
     }
   </div>
-}
-
-fn in_name_order(network: Network) -> List<Text> {
-  var ids = network.stop_ids()
-  locale.sort_by(edit ids, id => network.stop_name(id))
-  ids
 }
 
 view StopSelect(network: Network, label: Str, ids: List<Text>, chosen: Text, on.pick: Text) {
