@@ -8,17 +8,17 @@ import ../../share/problems { Problem }
 import ../../share/track { Stretch }
 import ../../src/account
 import ../../src/clearings
-import ../../src/reports { OpenReport }
+import ../../src/reports
 import ../../src/service
-import ./clearing
-import ./clearing { ClearQuestion, EndDialog, Ending, JustCleared }
+import ./clearing { JustCleared }
+import ./desk_dialog { DeskDialog, Job }
 import ./layout { Shell }
 import ./line_parts { LineHeader }
 import ./looking_ahead { ForecastLink }
 import ./problem_parts { ClosureCard, ComingUp, ProblemText, closures, place_name }
 import ./rails
 import ./rails { Rails }
-import ./report_forms { ReportDialog, SharedRails, UpdateDialog }
+import ./report_forms { SharedRails }
 import ./stretch_picker { Choice, Place }
 import ./strip { Legend, Strip }
 
@@ -28,7 +28,9 @@ view ControlScreen() at "/control" in Shell {
   live just_cleared = await Server.clearings.recent()
   live viewer = await Server.account.viewer()
   live may_control = @viewer is some(person) and person.allowed.has(:control)
-  var reporting: Choice? = none
+  live shared_rails = Rails(@network.lines)
+  live reporters = Map.of(@open, it => (it.problem.id, it.reporter))
+  var job: Job? = none
 
   <title>"Control desk"</title>
   <main class="flow">
@@ -38,15 +40,41 @@ view ControlScreen() at "/control" in Shell {
         <p>{summary(@network)}</p>
       </hgroup>
       if @may_control and not @network.lines.is_empty() {
-        <button class="primary" on.click={@reporting = Choice {}}>
+        <button class="primary" on.click={@job = :report(Choice {})}>
           <Icon name={icons.octagon_x}/>
           "Report a blockage"
         </button>
       }
     </header>
-    <OpenReports network={@network} open={@open} may_control={@may_control}>
-      <JustCleared network={@network} recent={@just_cleared} may_control={@may_control}/>
+    <OpenReports network={@network} shared_rails={@shared_rails}>
+      view row(problem) {
+        <ReportRow
+          network={@network}
+          problem={problem}
+          reporter={@reporters.get(problem.id) else ""}
+          may_control={@may_control}
+          on.begin={@job = value}
+        />
+      }
     </OpenReports>
+    <JustCleared network={@network} recent={@just_cleared} may_control={@may_control}/>
+    <ComingUp network={@network} problems={@network.coming}>
+      view body(problem) {
+        closed_then = rails.closed_by(@network.counted_at(problem.start()))
+        <ReportRow
+          network={@network}
+          problem={problem}
+          reporter={@reporters.get(problem.id) else ""}
+          may_control={@may_control}
+          on.begin={@job = value}
+        />
+        <ForecastLink problem={problem} screen={:board}/>
+        <SharedRails
+          network={@network}
+          routes={@shared_rails.warnings(problem.stretches, closed_then)}
+        />
+      }
+    </ComingUp>
     if not @network.lines.is_empty() {
       <section>
         <header>
@@ -63,14 +91,13 @@ view ControlScreen() at "/control" in Shell {
             network={@network}
             line={line}
             may_control={@may_control}
-            on.pick={@reporting = Choice { latest: [Place { line_id: line.id, stretch: value }] }}
+            on.pick={@job =
+              :report(Choice { latest: [Place { line_id: line.id, stretch: value }] })}
           />
         }
       </section>
     }
-    if @reporting is some(choice) {
-      <ReportDialog network={@network} start={choice} on.close={@reporting = none}/>
-    }
+    <DeskDialog network={@network} job={edit @job}/>
   </main>
 }
 
@@ -99,67 +126,19 @@ view DeskLine(network: Network, line: Line, may_control: Bool, on.pick: Stretch)
   </article>
 }
 
-type JobKind = update | end(Ending)
-
-// A dialog that's open on a report. Its row can't keep that, since a report moves to another card
-// when it begins or loses a stretch.
-data Job { id: Text, kind: JobKind }
-
-// `children` go between the open reports and the announced ones.
-view OpenReports(network: Network, open: [OpenReport], may_control: Bool, children: view()) {
-  live shared_rails = Rails(network.lines)
+// A card for each closure, with a `row` for each of its reports.
+view OpenReports(network: Network, shared_rails: Rails, row: view(Problem)) {
   live closed = rails.closed_by(network.problems)
-  live reporters = Map.of(open, it => (it.problem.id, it.reporter))
-  var job: Job? = none
 
   <div class="closures" tabindex="-1">
     if network.problems.is_empty() { <p class="empty">"All track is clear."</p> }
     for closure in closures(network.problems) {
       <ClosureCard network={network} stretches={closure.stretches}>
-        for problem in closure.problems {
-          <ReportRow
-            network={network}
-            problem={problem}
-            reporter={@reporters.get(problem.id) else ""}
-            may_control={may_control}
-            on.begin={@job = Job { id: problem.id, kind: value }}
-          />
-        }
-        <SharedRails network={network} routes={@shared_rails.warnings(closure.stretches, @closed)}/>
+        for problem in closure.problems { row(problem) }
+        <SharedRails network={network} routes={shared_rails.warnings(closure.stretches, @closed)}/>
       </ClosureCard>
     }
   </div>
-  children()
-  <ComingUp network={network} problems={network.coming}>
-    view body(problem) {
-      closed_then = rails.closed_by(network.counted_at(problem.start()))
-      <ReportRow
-        network={network}
-        problem={problem}
-        reporter={@reporters.get(problem.id) else ""}
-        may_control={may_control}
-        on.begin={@job = Job { id: problem.id, kind: value }}
-      />
-      <ForecastLink problem={problem} screen={:board}/>
-      <SharedRails
-        network={network}
-        routes={@shared_rails.warnings(problem.stretches, closed_then)}
-      />
-    }
-  </ComingUp>
-  if @job is some(Job { id, kind }) {
-    problem = (network.problems + network.coming).first_where(it => it.id == id) else return
-    match kind {
-      :update => <UpdateDialog key={id} network={network} problem={problem} on.close={@job = none}/>
-      :end(ending) => <EndDialog
-        key={id}
-        network={network}
-        problem={problem}
-        ending={ending}
-        on.close={@job = none}
-      />
-    }
-  }
 }
 
 view ReportRow(
@@ -167,23 +146,17 @@ view ReportRow(
   problem: Problem,
   reporter: Str,
   may_control: Bool,
-  on.begin: JobKind,
+  on.begin: Job,
 ) {
   live name = "{problem.details.cause.label} at {place_name(network, problem.stretches)}"
   live is_coming = network.is_coming(problem)
   live decision = calls.deciding_on(problem)
-  var is_asking = false
+  live is_being_cleared = problem.stretches.size == 1
+    and Server.reports.clear.pending.any(call => call.args.seen.value.id == problem.id)
 
   fn ask_to_clear() {
-    if problem.stretches.size > 1 { return on.begin(:end(:clear)) }
-    @is_asking = not clear.running
-  }
-
-  action clear() {
-    skip if running
-
-    @is_asking = false
-    await clearing.clear(network, @decision.seen, problem.stretches)
+    if problem.stretches.size > 1 { return on.begin(:end(problem.id, :clear)) }
+    if not @is_being_cleared { on.begin(:clear_only_stretch(@decision.seen)) }
   }
 
   fn start_now() {
@@ -200,7 +173,11 @@ view ReportRow(
       </small>
       if may_control {
         <div class="row end">
-          <button class="ghost small" aria-label="Update {@name}" on.click={on.begin(:update)}>
+          <button
+            class="ghost small"
+            aria-label="Update {@name}"
+            on.click={on.begin(:update(problem.id))}
+          >
             "Update"
           </button>
           if @is_coming {
@@ -211,14 +188,18 @@ view ReportRow(
             >
               "Start now"
             </button>
-            <button class="small" aria-label="Cancel {@name}" on.click={on.begin(:end(:cancel))}>
+            <button
+              class="small"
+              aria-label="Cancel {@name}"
+              on.click={on.begin(:end(problem.id, :cancel))}
+            >
               "Cancel"
             </button>
           } else {
             <button
               class="small"
               aria-label="Clear {@name}"
-              aria-busy={clear.running}
+              aria-busy={@is_being_cleared}
               on.click={ask_to_clear()}
             >
               <Icon name={icons.check}/>
@@ -228,14 +209,5 @@ view ReportRow(
         </div>
       }
     </div>
-    if @is_asking and problem.stretches is [stretch] {
-      <ClearQuestion
-        network={network}
-        name={@name}
-        stretch={stretch}
-        on.accept={clear()}
-        on.close={@is_asking = false}
-      />
-    }
   </div>
 }

@@ -54,7 +54,8 @@ test "a planner unticks a stop, goes and renames it, and comes back to save" {
     admin.send(blocking("Erottaja", "Ylioppilastalo"))
     expect sections_on("1") == ["Ooppera–Käpylä"]
     known = admin.send(Server.planning.stops_in_use())
-    expect known.first_where(it => it.name == "Mannerheimintie")?.turning_lines.joined() == "2, 4, 10"
+    expect known.first_where(it => it.name == "Mannerheimintie")?.turning_lines.joined()
+      == "2, 4, 10"
   })
 }
 
