@@ -10,12 +10,12 @@ import ../../src/account
 import ../../src/clearings
 import ../../src/reports
 import ../../src/service
-import ./clearing { JustCleared }
 import ./desk_dialog { DeskDialog, Job }
+import ./just_cleared { JustCleared }
 import ./layout { Shell }
 import ./line_parts { LineHeader }
 import ./looking_ahead { ForecastLink }
-import ./problem_parts { ClosureCard, ComingUp, ProblemText, closures, place_name }
+import ./problem_parts { ClosureCard, ComingUp, ProblemText, closures, report_label }
 import ./rails
 import ./rails { Rails }
 import ./report_forms { SharedRails }
@@ -148,7 +148,7 @@ view ReportRow(
   may_control: Bool,
   on.begin: Job,
 ) {
-  live name = "{problem.details.cause.label} at {place_name(network, problem.stretches)}"
+  live name = report_label(network, problem.details.cause, problem.stretches)
   live is_coming = network.is_coming(problem)
   live decision = calls.deciding_on(problem)
   live is_being_cleared = problem.stretches.size == 1

@@ -3,9 +3,7 @@
 import calls { Seen }
 import ../../share/network { Network }
 import ../../share/problems { Problem }
-import ./clearing
-import ./clearing { ClearQuestion, EndDialog, Ending }
-import ./problem_parts { place_name }
+import ./ending { ClearQuestion, EndDialog, Ending, clear }
 import ./report_forms { ReportDialog, UpdateDialog }
 import ./stretch_picker { Choice }
 
@@ -23,7 +21,7 @@ pub view DeskDialog(network: Network, edit job: Job?) {
     overlap if running
 
     @job = none
-    await clearing.clear(network, seen, seen.value.stretches)
+    await clear(network, seen, seen.value.stretches)
   }
 
   // A slow save may be answered once another dialog is open, so each form closes only its own kind.
@@ -57,8 +55,7 @@ pub view DeskDialog(network: Network, edit job: Job?) {
       problem = find(network, seen.value.id) else return
       <ClearQuestion
         network={network}
-        name="{problem.details.cause.label} at {place_name(network, problem.stretches)}"
-        stretch={problem.stretches[0]}
+        problem={problem}
         on.accept={clear_at_once(seen)}
         on.close={@job = none}
       />

@@ -2,7 +2,7 @@
 import icons { Icon }
 import locale
 import ../../share/network { Line, Network, in_board_order }
-import ../../share/problems { Problem }
+import ../../share/problems { Cause, Problem }
 import ../../share/track { Stretch }
 import ./line_parts { LineBadge }
 
@@ -56,19 +56,29 @@ pub fn on_lines(problems: [Problem], lines: [Line]) -> List<Problem> {
   problems.filter(problem => lines.any(line => line.runs_over_any(problem.stretches)))
 }
 
-// Says where these stretches are in a few words, as in "Eira–Kamppi and 2 more".
+// Names a report in a button, a question or a message, as in "Collision at Eira–Kamppi".
+pub fn report_label(network: Network, cause: Cause, stretches: [Stretch]) -> Text {
+  "{cause.label} at {place_name(network, stretches)}"
+}
+
+// Says where these stretches are in a few words, as in "Eira–Kamppi and 2 more". It doesn't depend
+// on the lines, so a button or a dialog keeps its name while they're disrupted or changed.
 pub fn place_name(network: Network, stretches: [Stretch]) -> Text {
   first = network.stretch_name(stretches[0])
   if stretches.size == 1 { first } else { "{first} and {stretches.size - 1} more" }
 }
 
-// "Eira to Kamppi" if these are just the stretches between two stops of a line. A report names each
-// stretch once, so they are if that many in a row are all among them.
+// A card says "Eira to Kamppi" if these are just the stretches between two stops of a line. That
+// tells a passenger more than `place_name` does, but it follows the board's order of lines, and so
+// can turn around when one is disrupted.
 fn heading(network: Network, stretches: [Stretch]) -> Text {
   if stretches is [only] { return network.stretch_name(only) }
   for line in in_board_order(network.lines_over(stretches[..1])) {
     track = line.stretches()
     first = track.find_where(it => it.is_among(stretches)) else continue
+
+    // A report names each stretch once, so these are all of them if that many in a row are among
+    // them.
     last = first + stretches.size
     if last <= track.size and track[first..last].all(it => it.is_among(stretches)) {
       return "{network.name_at(line, first)} to {network.name_at(line, last)}"

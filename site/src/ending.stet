@@ -1,17 +1,15 @@
-// How a controller clears or cancels all of a report or some of its stretches, and undoes a
-// clearing.
+// How a controller ends all of a report or some of its stretches. One that has begun is cleared,
+// and one that hasn't is cancelled.
 import calls
 import calls { Seen }
-import icons { Icon }
 import locale
 import widgets/dialog { AlertDialog }
 import widgets/toasts
 import ../../share/network { Network }
 import ../../share/problems { Problem, too_late_to_cancel }
 import ../../share/track { Stretch }
-import ../../src/clearings { Clearing }
 import ../../src/reports
-import ./problem_parts { ProblemText, StretchNames, place_name }
+import ./problem_parts { ProblemText, report_label }
 
 pub table Ending | verb: Str {
   clear          | "Clear"
@@ -86,17 +84,20 @@ pub view EndDialog(network: Network, problem: Problem, ending: Ending, on.close)
   </AlertDialog>
 }
 
-// `dialog.confirm` would keep the words that it opened with, while other reports came and went.
-pub view ClearQuestion(network: Network, name: Str, stretch: Stretch, on.accept, on.close) {
+// This is for a report on one stretch. `dialog.confirm` would keep the words that it opened with,
+// while other reports came and went.
+pub view ClearQuestion(network: Network, problem: Problem, on.accept, on.close) {
   <AlertDialog
     class="confirm"
     aria-labelledby="clear-title"
     aria-describedby="clear-outcome"
     on.close={on.close()}
   >
-    <h2 id="clear-title">"Clear {name}?"</h2>
+    <h2 id="clear-title">
+      "Clear {report_label(network, problem.details.cause, problem.stretches)}?"
+    </h2>
     <p id="clear-outcome" aria-live="polite">
-      "The stretch {outcome_of_clearing(network, stretch)}."
+      "The stretch {outcome_of_clearing(network, problem.stretches[0])}."
     </p>
     <div class="confirm-buttons">
       <button type="button" autofocus on.click={on.close()}>"Cancel"</button>
@@ -135,37 +136,4 @@ pub fn clear(network: Network, seen: Seen<Problem>, stretches: List<Stretch>) {
   }
 
   toasts.show(text, kind: if still_closed.is_empty() { :success } else { :warning })
-}
-
-pub view JustCleared(network: Network, recent: [Clearing], may_control: Bool) {
-  if not recent.is_empty() {
-    <section class="just-cleared">
-      <h2>"Just cleared"</h2>
-      <ul class="list">
-        for it in recent {
-          name = "{it.cause.label} at {place_name(network, it.stretches)}"
-          <li>
-            <div class="problem">
-              <strong>{it.cause.label}</strong>
-              <StretchNames network={network} stretches={it.stretches}/>
-              <small>"Cleared by {it.clearer} at {locale.moment_time(it.cleared_at)}"</small>
-            </div>
-            if may_control {
-              <button
-                class="small"
-                aria-label="Undo clearing {name}"
-                on.click={
-                  await Server.clearings.undo(it.id)
-                  toasts.show("{name} is back on the board.")
-                }
-              >
-                <Icon name={icons.undo_2}/>
-                "Undo"
-              </button>
-            }
-          </li>
-        }
-      </ul>
-    </section>
-  }
 }
