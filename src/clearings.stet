@@ -5,11 +5,12 @@ import ../share/problems { Cause }
 import ../share/track { Stretch }
 import ./access
 import ./account
+import ./history_keys { HistoryKey, report_id_of }
 import ./service
-import ./state { ClearedReport, State, Undo, time_to_undo }
+import ./state { EndedReport, State, Undo, time_to_undo }
 
 pub data Clearing {
-  key id: (Text, Int),  // its key in the history
+  key id: HistoryKey,
   stretches: List<Stretch>,
   cause: Cause,
   clearer: Text,
@@ -17,10 +18,10 @@ pub data Clearing {
 }
 
 // It's a clearing and not a cancelling, it's less than ten minutes old, and nobody has undone it.
-spec fn can_be_undone(db: State, now: Moment, id: (Text, Int)) -> Bool {
+spec fn can_be_undone(db: State, now: Moment, id: HistoryKey) -> Bool {
   db.history.row(id) is some(entry)
-    and entry.report.details.has_begun(entry.cleared_at)
-    and now < entry.cleared_at + 10m
+    and entry.report.details.has_begun(entry.ended_at)
+    and now < entry.ended_at + 10m
     and db.undos.row(id) is none
 }
 
@@ -28,7 +29,7 @@ spec fn can_be_undone(db: State, now: Moment, id: (Text, Int)) -> Bool {
 export query recent(user: User, db: State, now: Now) -> List<Clearing> {
   claim succeeds == (access.holds(user.role, :controller) or access.holds(user.role, :planner))
   claim if succeeds {
-    every id: (Text, Int) {
+    every id: HistoryKey {
       (any it in result { it.id == id }) == can_be_undone(db, now, id)
     }
   }
@@ -42,7 +43,7 @@ export query recent(user: User, db: State, now: Now) -> List<Clearing> {
     every it in result {
       db.history.row(it.id) is some(entry)
         and (it.stretches, it.cause, it.cleared_at)
-          == (entry.report.stretches, entry.report.details.cause, entry.cleared_at)
+          == (entry.report.stretches, entry.report.details.cause, entry.ended_at)
     }
   }
 
@@ -51,22 +52,22 @@ export query recent(user: User, db: State, now: Now) -> List<Clearing> {
     id,
     stretches: entry.report.stretches,
     cause: entry.report.details.cause,
-    clearer: account.name_of(db, entry.clearer_id),
-    cleared_at: entry.cleared_at,
+    clearer: account.name_of(db, entry.ender_id),
+    cleared_at: entry.ended_at,
   })
 }
 
-fn undoable(db: State, now: Now) -> List<((Text, Int), ClearedReport)> {
+fn undoable(db: State, now: Now) -> List<(HistoryKey, EndedReport)> {
   claim every (id, entry) in result { db.history.row(id) == entry }
-  claim every id: (Text, Int) {
+  claim every id: HistoryKey {
     (any it in result { it.0 == id }) == can_be_undone(db, now, id)
   }
 
-  claim every i in 1..result.size { result[i - 1].1.cleared_at >= result[i].1.cleared_at }
+  claim every i in 1..result.size { result[i - 1].1.ended_at >= result[i].1.ended_at }
 
-  rows = db.history.all_by(it => it.cleared_at).after(now - time_to_undo).reversed().to_list()
+  rows = db.history.all_by(it => it.ended_at).after(now - time_to_undo).reversed().to_list()
   prove every i in 0..rows.size {
-    every j in 0..i { rows[j].1.cleared_at >= rows[i].1.cleared_at }
+    every j in 0..i { rows[j].1.ended_at >= rows[i].1.ended_at }
   }
 
   rows.filter(((id, entry)) => not entry.was_cancelled() and not db.undos.has(id))
@@ -74,7 +75,7 @@ fn undoable(db: State, now: Now) -> List<((Text, Int), ClearedReport)> {
 
 // The stretches come back as a report of their own, since what's left of theirs may have been
 // updated or cleared meanwhile.
-export mutation undo(edit db: State, edit tx: Tx, id: (Text, Int)) {
+export mutation undo(edit db: State, edit tx: Tx, id: HistoryKey) {
   claim succeeds
     == (access.holds(old tx.role, :controller)
       and can_be_undone(old db, old tx.now, id)
@@ -100,7 +101,7 @@ export mutation undo(edit db: State, edit tx: Tx, id: (Text, Int)) {
 
   claim if succeeds and (old db).history.row(id) is some(cleared) {
     every at: Moment, stretch: Stretch {
-      if cleared.cleared_at <= at {
+      if cleared.ended_at <= at {
         service.is_closed(db, at, stretch)
           == (service.is_closed(old db, at, stretch) or cleared.report.stretches.has(stretch))
       }
@@ -114,7 +115,7 @@ export mutation undo(edit db: State, edit tx: Tx, id: (Text, Int)) {
     fail calls.invalid("{account.name_of(db, earlier.undoer_id)} has already undone that clearing.")
   }
 
-  if tx.now >= entry.cleared_at + time_to_undo {
+  if tx.now >= entry.ended_at + time_to_undo {
     fail calls.invalid("It's too late to undo that clearing. Report the problem again instead.")
   }
 
@@ -124,8 +125,17 @@ export mutation undo(edit db: State, edit tx: Tx, id: (Text, Int)) {
     )
   }
 
-  // Reports are listed by id, so one that begins with the first report's keeps its place.
-  report_id: Text = "{id.0.cut('.').0}.{tx.new_id()}"
+  report_id = id_beside(report_id_of(id), tx.new_id())
   db.reports.insert(report_id, entry.report)
   db.undos.insert(id, Undo { undoer_id: tx.user_id, report_id })
 }
+
+// Reports are listed by id, so one that comes back keeps its place if its id is the original's, a
+// dot and a new one. If the cleared report had come back itself, its own new part is left out, so
+// that ids don't grow.
+fn id_beside(cleared_id: Str, new_id: Str) -> Text {
+  (original_id, _) = cleared_id.cut('.')
+  "{original_id}.{new_id}"
+}
+
+expect id_beside("a", "b") == "a.b" and id_beside("a.b", "c") == "a.c"

@@ -10,6 +10,7 @@ import ./announcing { moving, on, starting, wait_until }
 import ./clearings
 import ./forecast { forecast_for }
 import ./history
+import ./history_keys { HistoryKey }
 import ./main { play }
 import ./reports { along }
 import ./sample { planned }
@@ -137,7 +138,7 @@ fn send_step(
   track: [Stretch],
   hour: Int,
   step: Step,
-  edit ended: List<(Text, Int)>,
+  edit ended: List<HistoryKey>,
 ) -> Bool {
   open = admin.send(Server.reports.open()).map(it => it.problem)
   reply = match step {
@@ -185,7 +186,7 @@ test "whatever controllers do, what runs and what's forecast follow the model" (
     _ = admin.send(Server.planning.add_line(planned("1", "*A, *B, *C, *D")))
     track = along(["A", "B", "C", "D"])
     wait_until(at_hour(0) + 30m)
-    var model = Model {}, ended = List<(Text, Int)>()
+    var model = Model {}, ended = List<HistoryKey>()
     opening = [
       Step.report(7, 2, 3), :report(3, none, 1), :report(6, none, 2), :clear(2, 2), :clear(2, 4),
     ]

@@ -1,11 +1,14 @@
 // What has been cleared or cancelled, with an entry for each time that was done.
 import fields
+import json { Json }
 import text_search
 import extra/data_table { Query, ServerPage }
 import server/backend { User }
+import ../share/history_order { by_length, newest_first }
 import ./access
 import ./account
-import ./state { ClearedReport, State }
+import ./history_keys { HistoryKey, key_text, oldest_first }
+import ./state { EndedReport, State }
 
 pub type Outcome = lasted(minutes: Int) | cancelled | undone(undoer: Text)
 
@@ -18,10 +21,11 @@ pub data Entry {
   starts_at: Moment?,
   reporter: Text,
   outcome: Outcome,
-  clearer: Text,
+  ender: Text,  // whoever cleared or cancelled it
 }
 
 pub Entry is fields.Fields
+pub Entry is Json { ender as "clearer" }  // Scripts know it by that name.
 
 export query list(user: User, db: State, query: Query) -> ServerPage<Entry> {
   claim if succeeds {
@@ -33,8 +37,8 @@ export query list(user: User, db: State, query: Query) -> ServerPage<Entry> {
   var entries = all_entries(db)
   if not words.is_empty() { entries.retain(it => mentions(it, words)) }
 
-  order = query.order("-reported_at")
-  if order.field == "minutes" {
+  order = query.order(newest_first)
+  if order.field == by_length {
     entries.sort_by(it => if it.outcome is :lasted(minutes) { minutes } else { -1 })
   } else {
     entries.sort_by(it => it.reported_at)
@@ -45,56 +49,58 @@ export query list(user: User, db: State, query: Query) -> ServerPage<Entry> {
 }
 
 // This is that row of the history, and it's marked as undone just if it was, by whoever did that.
-spec fn is_entry_for(db: State, id: (Text, Int), it: Entry) -> Bool {
-  db.history.row(id) is not none and it.id == "{id.0}/{id.1}" and match db.undos.row(id) {
-    some(undo) => it.outcome is :undone(name) and name == (db.names.row(undo.undoer_id) else "")
-    none => it.outcome is not :undone(_)
-  }
+spec fn is_entry_for(db: State, id: HistoryKey, it: Entry) -> Bool {
+  (report_id, stretches_left) = id
+  db.history.row(id) is not none
+    and it.id == "{report_id}/{stretches_left}"
+    and match db.undos.row(id) {
+      some(undo) => it.outcome is :undone(name) and name == (db.names.row(undo.undoer_id) else "")
+      none => it.outcome is not :undone(_)
+    }
 }
 
 fn all_entries(db: State) -> List<Entry> {
   claim result.size == db.history.size()
   claim every it in result {
-    any id: (Text, Int) { is_entry_for(db, id, it) }
+    any id: HistoryKey { is_entry_for(db, id, it) }
   }
 
-  claim every id: (Text, Int) {
+  claim every id: HistoryKey {
     if db.history.row(id) is not none {
       any it in result { is_entry_for(db, id, it) }
     }
   }
 
-  // The sorts in `list` keep this order for a report's clearings, which is the one that they were
-  // made in.
-  rows = db.history.all().to_list().sorted_by((((id, left), _)) => (id, -left))
-  entries = rows.map(((id, cleared)) => entry(db, id, cleared))
+  // A report's entries tie in the sorts in `list`, which then keep this order.
+  rows = db.history.all().to_list().sorted_by(((id, _)) => oldest_first(id))
+  entries = rows.map(((id, ended)) => entry(db, id, ended))
   prove every at in 0..rows.size { is_entry_for(db, rows[at].0, entries[at]) }
-  prove every id: (Text, Int) {
-    if db.history.row(id) is some(cleared) { rows.has((id, cleared)) }
+  prove every id: HistoryKey {
+    if db.history.row(id) is some(ended) { rows.has((id, ended)) }
   }
 
   entries
 }
 
-fn entry(db: State, id: (Text, Int), cleared: ClearedReport) -> Entry {
-  report = cleared.report
+fn entry(db: State, id: HistoryKey, ended: EndedReport) -> Entry {
+  report = ended.report
   Entry {
-    id: "{id.0}/{id.1}",
+    id: key_text(id),
     stretches: report.stretches.map(it => db.stretch_name(it)).join(", "),
     cause: report.details.cause.label,
     message: report.details.message,
     reported_at: report.reported_at,
     starts_at: report.details.starts_at,
     reporter: account.name_of(db, report.reporter_id),
-    outcome: outcome(db, id, cleared),
-    clearer: account.name_of(db, cleared.clearer_id),
+    outcome: outcome(db, id, ended),
+    ender: account.name_of(db, ended.ender_id),
   }
 }
 
-fn outcome(db: State, id: (Text, Int), cleared: ClearedReport) -> Outcome {
+fn outcome(db: State, id: HistoryKey, ended: EndedReport) -> Outcome {
   if db.undos.get(id) is some(undo) { return :undone(account.name_of(db, undo.undoer_id)) }
-  if cleared.was_cancelled() { return :cancelled }
-  length = cleared.cleared_at - (cleared.report.details.starts_at else cleared.report.reported_at)
+  if ended.was_cancelled() { return :cancelled }
+  length = ended.ended_at - (ended.report.details.starts_at else ended.report.reported_at)
   :lasted(length.ms() / 1m.ms())
 }
 
@@ -106,6 +112,6 @@ fn mentions(it: Entry, words: [Text]) -> Bool {
   }
 
   text =
-    text_search.fold("{it.stretches} {it.cause} {it.message} {it.reporter} {it.clearer} {mark}")
+    text_search.fold("{it.stretches} {it.cause} {it.message} {it.reporter} {it.ender} {mark}")
   words.all(word => text.contains(word))
 }

@@ -11,6 +11,7 @@ import ./account { Viewer }
 import ./clearings
 import ./clearings { Clearing }
 import ./history
+import ./history_keys { HistoryKey }
 import ./planning
 import ./planning { Plan, StopUse }
 import ./reports
@@ -18,7 +19,7 @@ import ./reports { OpenReport }
 import ./roles { Role }
 import ./saved_stops
 import ./service
-import ./state { ClearedReport, SavedStops, State, Undo }
+import ./state { EndedReport, SavedStops, State, Undo }
 
 // Each query that takes the saved State, with its parameters. Add a case for each new one.
 pub type Ask =
@@ -97,15 +98,15 @@ pub fn history_changes_no_reply(
   now: Now,
   user: User?,
   ask: Ask,
-  id: (Text, Int),
-  entry: ClearedReport?,
+  id: HistoryKey,
+  entry: EndedReport?,
   undo: Undo?,
 ) -> ProofOnly<Bool> fails nothing {
   claim result
 
   if is_on_staff(user) { return proof_only(true) }
   before = reply_to(db, now, user, ask)
-  if entry is some(cleared) { db.history.put(id, cleared) } else { db.history.remove(id) }
+  if entry is some(ended) { db.history.put(id, ended) } else { db.history.remove(id) }
   if undo is some(undone) { db.undos.put(id, undone) } else { db.undos.remove(id) }
   proof_only(identical(before, reply_to(db, now, user, ask)))
 }

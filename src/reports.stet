@@ -5,7 +5,8 @@ import ../share/problems { Details, Problem, max_days_ahead, too_late_to_cancel 
 import ../share/track { Stretch, has_no_repeats, without_repeats }
 import ./access
 import ./account
-import ./state { ClearedReport, Report, State }
+import ./history_keys { final_key, history_key }
+import ./state { EndedReport, Report, State }
 
 pub data OpenReport { problem: Problem, reporter: Text }
 
@@ -32,6 +33,8 @@ spec fn ends_after_start(details: Details) -> Bool {
   if details.starts_at is some(start) { is_in_future(details.expected_until, start) }
 }
 
+// A report has ended once the history has an entry that left it with no stretches. This doesn't call
+// `final_key`, or a slip there would change the claims too.
 spec fn still_open(db: State, id: Str) -> Report? {
   if db.history.row((id, 0)) is none { db.reports.row(id) } else { none }
 }
@@ -248,10 +251,10 @@ fn move_to_history(edit db: State, tx: Tx, id: Str, report: Report, stretches: [
 
   left = report.stretches.filter(it => not it.is_among(stretches))
   ended = Report { ..report, stretches: report.stretches.filter(it => not left.has(it)) }
-  db.history.insert((id, left.size), ClearedReport {
+  db.history.insert(history_key(id, stretches_left: left.size), EndedReport {
     report: ended,
-    clearer_id: tx.user_id,
-    cleared_at: tx.now,
+    ender_id: tx.user_id,
+    ended_at: tx.now,
   })
 
   if left.is_empty() {
@@ -267,15 +270,15 @@ pub fn public_part(id: Str, report: Report) -> Problem {
 }
 
 fn open_report(db: State, id: Str) -> Report {
-  if db.history.get((id, 0)) is some(cleared) {
-    if db.undos.has((id, 0)) {
+  if db.history.get(final_key(id)) is some(entry) {
+    if db.undos.has(final_key(id)) {
       fail calls.invalid(
         "That report was cleared, but that was undone. Look for it on the desk again."
       )
     }
 
-    ended = if cleared.was_cancelled() { "cancelled" } else { "cleared" }
-    fail calls.invalid("{account.name_of(db, cleared.clearer_id)} has already {ended} that report.")
+    ended = if entry.was_cancelled() { "cancelled" } else { "cleared" }
+    fail calls.invalid("{account.name_of(db, entry.ender_id)} has already {ended} that report.")
   }
 
   db.reports.get(id) else fail calls.not_found("There's no such report.")

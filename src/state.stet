@@ -8,6 +8,7 @@ import ../share/lines { Color, LineNumber }
 import ../share/problems { Details, max_days_ahead }
 import ../share/stops { StopName, name_key, spelling_key }
 import ../share/track { LineStop, Stretch, is_whole_line, runs_over }
+import ./history_keys { HistoryKey }
 import ./roles { Role }
 
 // A form shows the message that follows each `where`.
@@ -61,16 +62,20 @@ pub data ReportV1 { stretch: Stretch, details: Details, reporter_id: Text, repor
 pub ReportV1 is store.Row
 
 // One clearing or cancelling. Its report is as it was then, with just the stretches that ended.
-pub data ClearedReport { report: Report, clearer_id: Text, cleared_at: Moment }
+pub data EndedReport { report: Report, ender_id: Text, ended_at: Moment }
 
-pub fn ClearedReport.was_cancelled(self) -> Bool { not @report.details.has_begun(@cleared_at) }
+// It's saved under the names that it had before there were cancellings.
+pub EndedReport is store.Row {
+  ender_id as "clearer_id"
+  ended_at as "cleared_at"
+}
 
-pub data HistoryIndexes { cleared_at: store.Index<Moment> }
+pub fn EndedReport.was_cancelled(self) -> Bool { not @report.details.has_begun(@ended_at) }
 
-pub HistoryIndexes is store.Indexes<(Text, Int), ClearedReport> {
-  fn add_keys(edit self, _id: (Text, Int), entry: ClearedReport) {
-    @cleared_at.add(entry.cleared_at)
-  }
+pub data HistoryIndexes { ended_at: store.Index<Moment> }
+
+pub HistoryIndexes is store.Indexes<HistoryKey, EndedReport> {
+  fn add_keys(edit self, _key: HistoryKey, entry: EndedReport) { @ended_at.add(entry.ended_at) }
 }
 
 pub const time_to_undo = 10m
@@ -91,22 +96,21 @@ pub type State {
   pub stops: store.Table<Text, Stop, store.InMemory, StopIndexes> = store.Table(),
   pub lines: store.Table<Text, Line, store.InMemory, LineIndexes> = store.Table(),
 
-  // Nothing records that a stretch is closed, apart from its reports. Clearing stretches moves
-  // them to the history, under their report's id and the number of stretches that it has left.
+  // Nothing records that a stretch is closed, apart from its reports. Clearing or cancelling
+  // stretches moves them to the history.
   pub reports: store.Table<Text, Report> = store.Table(),
-  pub history: store.Table<(Text, Int), ClearedReport, store.InMemory, HistoryIndexes> =
-    store.Table(),
+  pub history: store.Table<HistoryKey, EndedReport, store.InMemory, HistoryIndexes> = store.Table(),
 
   // The history never changes, so the clearings that were undone are here, under their keys in it.
-  pub undos: store.Table<(Text, Int), Undo> = store.Table(),
+  pub undos: store.Table<HistoryKey, Undo> = store.Table(),
 
   pub saved_stops: store.Table<Text, Private<SavedStops>> = store.Table(),  // by user id
 }
 
 pub State is store.Tables { history as store.key_version(2, by: with_none_left) }
 
-// Reports used to be cleared whole, and kept under just their id.
-fn with_none_left(report_id: Text) -> (Text, Int)? { (report_id, 0) }
+// Reports used to be cleared whole, leaving no stretches, and kept under just their id.
+fn with_none_left(report_id: Text) -> HistoryKey? { (report_id, 0) }
 
 pub fn State.stop_name(self, id: Str) -> StopName {
   @stops.get(id)?.name else panic("stops are never removed")
@@ -231,7 +235,7 @@ pub State is saved_state.Stored {
         and undo.undoer_id == tx.user_id
         and before.history.get(key) is some(entry)
         and not entry.was_cancelled()
-        and tx.now < entry.cleared_at + time_to_undo
+        and tx.now < entry.ended_at + time_to_undo
         and not before.reports.has(undo.report_id)
         and reports.get(undo.report_id) == entry.report
     })
@@ -280,8 +284,9 @@ pub State is saved_state.Stored {
 
     ends_in_history = reports.all_changes(before.reports, (id, _, _) => {
       left = after.stretches_of(id)
+      key: HistoryKey = (id, left.size)
       before.stretches_of(id).all(it => left.has(it))
-        or (history.has((id, left.size)) and not before.history.has((id, left.size)))
+        or (history.has(key) and not before.history.has(key))
     })
 
     kept_ends_in_history =
@@ -294,8 +299,8 @@ pub State is saved_state.Stored {
         left = after.stretches_of(id)
         old_entry is none
           and new_entry is some(entry)
-          and entry.clearer_id == tx.user_id
-          and entry.cleared_at == tx.now
+          and entry.ender_id == tx.user_id
+          and entry.ended_at == tx.now
           and count_left == left.size
           and before.reports.get(id) is some(earlier)
           and entry.report.stretches == earlier.stretches.filter(it => not left.has(it))

@@ -36,12 +36,12 @@ fn report_by(reporter_id: Str, from: Str, to: Str) -> Report {
   Report { stretches: [Stretch { from, to }], details, reporter_id, reported_at: Moment.epoch() }
 }
 
-fn cleared_by(clearer_id: Str, report: Report) -> ClearedReport {
-  ClearedReport { report, clearer_id, cleared_at: Moment.epoch() }
+fn cleared_by(ender_id: Str, report: Report) -> EndedReport {
+  EndedReport { report, ender_id, ended_at: Moment.epoch() }
 }
 
-fn clear(edit db: State, id: Str, clearer_id: Str = "ann") {
-  db.history.insert((id, 0), cleared_by(clearer_id, db.reports.get(id) else panic("it isn't open")))
+fn clear(edit db: State, id: Str, ender_id: Str = "ann") {
+  db.history.insert((id, 0), cleared_by(ender_id, db.reports.get(id) else panic("it isn't open")))
   db.reports.remove(id)
 }
 
@@ -209,9 +209,9 @@ fn rule_against_undo(age: Duration, slip: fn(edit State, edit State)) -> Text {
   }
 
   var before = sample_state()
-  cleared_at = Moment.epoch() + 1h
-  before.history.insert(("slip", 0), ClearedReport { report, clearer_id: "bo", cleared_at })
-  var after = copy before, tx = saved_state.fake_tx("ann", cleared_at + age, Role.controller.rank())
+  ended_at = Moment.epoch() + 1h
+  before.history.insert(("slip", 0), EndedReport { report, ender_id: "bo", ended_at })
+  var after = copy before, tx = saved_state.fake_tx("ann", ended_at + age, Role.controller.rank())
   after.reports.insert("back", report)
   after.undos.insert(("slip", 0), Undo { undoer_id: "ann", report_id: "back" })
   slip(edit before, edit after)
@@ -235,7 +235,7 @@ test "a clearing is undone once, in time, and just as it was" {
 
   // It was cancelled, since it hadn't begun.
   expect rule_against_undo(-1h, (before, after) => {
-    _ = before.history.update(key, entry => { entry.cleared_at = Moment.epoch() })
+    _ = before.history.update(key, entry => { entry.ended_at = Moment.epoch() })
     after.history = copy before.history
   }) == rule
 }

@@ -1,6 +1,7 @@
 // What has been cleared or cancelled, for controllers and planners to look back on.
 import locale
 import extra/data_table { DataTable, Query }
+import ../../share/history_order
 import ../../src/history { Outcome }
 import ./layout { Shell }
 
@@ -11,36 +12,24 @@ view HistoryScreen(
   edit page: Int = 1,
   edit page_size: Int = 25,
 ) at "/history" in Shell {
-  live found = await Server.history.list(Query {
-    search: @search,
-    filter: @filter,
-    sort: @sort,
-    page: @page,
-    page_size: @page_size,
-  })
-
-  live query = Query {
-    search: @search,
-    filter: @filter,
-    sort: @sort,
-    page: @page,
-    page_size: @page_size,
-  }
+  // The arguments of an awaited query can't be a live value, so this can't pass `query`.
+  live found = await Server.history.list(query_of(@search, @filter, @sort, @page, @page_size))
+  live query = query_of(@search, @filter, @sort, @page, @page_size)
 
   live columns = [
     data_table.column("stretches", "Stretches", sortable: false, cell_class: "wrap"),
     data_table.column("cause", "Problem", sortable: false, cell_class: "wrap"),
-    data_table.column("reported_at", "Reported"),
-    data_table.column("minutes", "Lasted", cell_class: "wrap"),
+    data_table.column(history_order.by_time, "Reported"),
+    data_table.column(history_order.by_length, "Lasted", cell_class: "wrap"),
     data_table.column("reporter", "Reported by", sortable: false),
-    data_table.column("clearer", "Ended by", sortable: false),
+    data_table.column("ender", "Ended by", sortable: false),
   ]
   live table = data_table.table(
     @found.rows,
     entry => entry.id,
     @columns,
     @query,
-    default_sort: "-reported_at",
+    default_sort: history_order.newest_first,
     server_total: @found.total,
     is_loading: @found.query != @query,
     on.query: (@search, @filter, @sort, @page, @page_size) = value.parts(),
@@ -53,18 +42,22 @@ view HistoryScreen(
       view cell(entry, field) {
         match field {
           "cause" => <div class="problem">{entry.cause}<small>{entry.message}</small></div>
-          "reported_at" => {
+          history_order.by_time => {
             <div class="problem">
               "{locale.date_time(entry.reported_at)}"
               if entry.starts_at is some(start) { <small>"for {locale.date_time(start)}"</small> }
             </div>
           }
-          "minutes" => "{outcome_text(entry.outcome)}"
+          history_order.by_length => "{outcome_text(entry.outcome)}"
           else => "{@table.cell_text(entry, field)}"
         }
       }
     </DataTable>
   </main>
+}
+
+fn query_of(search: Str, filter: Str, sort: Str, page: Int, page_size: Int) -> Query {
+  Query { search, filter, sort, page, page_size }
 }
 
 fn outcome_text(outcome: Outcome) -> Text {

@@ -119,6 +119,17 @@ test "of a report's two clearings, only the one that was undone is marked" {
   })
 }
 
+test "a script gets a clearing's key as a pair, and whoever ended an entry as its clearer" {
+  play(() => {
+    kaisa = report_car()
+    id = open_problems()[0].id
+    clear_at(kaisa, "09:20")
+    expect kaisa.post_call(Server.clearings.recent()).contains("\"id\":[\"{id}\",0]")
+    entries = kaisa.post_call(Server.history.list(Query {}))
+    expect entries.contains("\"id\":\"{id}/0\"") and entries.contains(`"clearer":"kaisa"`)
+  })
+}
+
 test "passengers and visitors can't read the history" {
   play(() => {
     expect joined("ann").send(Server.history.list(Query {})) fails e and e.kind is :forbidden
