@@ -3,6 +3,7 @@
 import server/members
 import server/private_rows { Private }
 import server/saved_state
+import server/saved_state { Tx }
 import server/store
 import ../share/lines { Color, LineNumber }
 import ../share/problems { Details, max_days_ahead }
@@ -10,6 +11,8 @@ import ../share/stops { StopName, name_key, spelling_key }
 import ../share/track { LineStop, Stretch, is_whole_line, runs_over }
 import ./history_keys { HistoryKey }
 import ./roles { Role }
+
+part state_rules
 
 // A form shows the message that follows each `where`.
 pub type UserName = Text
@@ -156,20 +159,6 @@ pub fn State.dropped_blockage(self, old_stops: [LineStop], new_stops: [LineStop]
   @reported_stretches().first_where(it => runs_over(old_stops, it) and not runs_over(new_stops, it))
 }
 
-// The stretches that a report has, which are none once it has ended.
-fn State.stretches_of(self, report_id: Str) -> List<Stretch> {
-  @reports.get(report_id)?.stretches else []
-}
-
-// Whether this change saves an undo that made the report. It's then as the history has it.
-fn is_brought_back(before: State, after: State, report_id: Str) -> Bool {
-  not after.undos.all_changes(before.undos, (_, _, undo) => undo?.report_id != report_id)
-}
-
-fn is_active_admin(tx: saved_state.Tx, id: Str) -> Bool {
-  tx.members.get(id) is some(member) and member.role == Role.admin.rank() and not member.disabled
-}
-
 pub const database = saved_state.Database<State>.new()
 
 // Users sign in with an email address that they've shown is theirs. Their session is in a cookie.
@@ -188,141 +177,67 @@ pub State is saved_state.Stored {
   staff_role = Role.admin.rank()  // An export that takes `Staff` is only for admins.
 
   // This runs after every change, whichever mutation made it. If a rule is broken, nothing is
-  // saved.
-  fn rules(before: State, after: State, edit tx: saved_state.Tx) {
-    State { names, invitations, stops, lines, reports, history, undos, saved_stops } = after
-    is_admin = tx.role == Role.admin.rank()
-    is_planner = is_admin or tx.role == Role.planner.rank()
-    is_controller = is_admin or tx.role == Role.controller.rank()
+  // saved. Those with `proved require` are also proved, and state_rules.stet says what each means.
+  fn rules(before: State, after: State, edit tx: Tx) {
+    // A new table won't compile until it's listed here, so that its rules aren't forgotten.
+    State {
+      names: _,
+      invitations: _,
+      saved_stops: _,
+      stops: _,
+      lines: _,
+      undos: _,
+      reports: _,
+      history: _,
+    } = after
 
-    only_own_name = names.all_changes(before.names, (member_id, _, _) => member_id == tx.user_id)
-    tx.guard_rule("only an admin sets someone else's name", only_own_name or is_admin)
-
-    // The row goes with the account if it's withdrawn, so one that's left was accepted.
-    senders_vouch = invitations.all_changes(before.invitations, (id, earlier, later) => {
-      if later is some(sent) { return is_admin and sent.sender_id == tx.user_id }
-      tx.members.get(id) is none or (earlier is some(sent) and is_active_admin(tx, sent.sender_id))
-    })
-
-    tx.guard_rule("an invitation needs an active admin, until it's accepted", senders_vouch)
-
-    only_own_stops = saved_stops.all_changes(before.saved_stops, (user_id, _, row) => {
-      user_id == tx.user_id and (row is none or row?.owner == user_id)
-    })
-
-    kept_own_stops = tx.keeps_rule("nobody changes someone else's saved stops", only_own_stops)
+    // People
+    tx.guard_rule("only an admin sets someone else's name", only_own_name(before, after, tx))
+    is_vouched_for = senders_vouch(before, after, tx)
+    tx.guard_rule("an invitation needs an active admin, until it's accepted", is_vouched_for)
+    is_own = only_own_stops(before, after, tx)
+    kept_own_stops = tx.keeps_rule("nobody changes someone else's saved stops", is_own)
     proved require kept_own_stops
 
-    only_planners = stops.all_changes(before.stops, (_, _, _) => is_planner)
-      and lines.all_changes(before.lines, (_, _, _) => is_planner)
-    kept_planners = tx.keeps_rule("only a planner changes a line or a stop", only_planners)
+    // Lines and stops
+    by_planner = only_planners(before, after, tx)
+    kept_planners = tx.keeps_rule("only a planner changes a line or a stop", by_planner)
     proved require kept_planners
+    tx.guard_rule("a stop isn't given another's name", no_new_twins(before, after))
+    stays_blocked = blockages_stay(before, after)
+    kept_blockages = tx.keeps_rule("a blocked stretch isn't taken off a line", stays_blocked)
+    proved require kept_blockages
 
-    no_new_twins = stops.all_new_values(
-      before.stops,
-      stop => name_key(stop.name),
-      key => stops.count_by(it => it.name, key) == 1,
-    )
-    tx.guard_rule("a stop isn't given another's name", no_new_twins)
-
-    only_controllers = reports.all_changes(before.reports, (_, _, _) => is_controller)
-    kept_controllers = tx.keeps_rule("only a controller changes a report", only_controllers)
-    proved require kept_controllers
-
-    undos_are_true = undos.all_changes(before.undos, (key, old_undo, new_undo) => {
-      old_undo is none
-        and new_undo is some(undo)
-        and undo.undoer_id == tx.user_id
-        and before.history.get(key) is some(entry)
-        and not entry.was_cancelled()
-        and tx.now < entry.ended_at + time_to_undo
-        and not before.reports.has(undo.report_id)
-        and reports.get(undo.report_id) == entry.report
-    })
-
-    kept_undos =
-      tx.keeps_rule("a clearing is undone once, in time, and just as it was", undos_are_true)
+    // Undos
+    is_as_was = undos_are_true(before, after, tx)
+    kept_undos = tx.keeps_rule("a clearing is undone once, in time, and just as it was", is_as_was)
     proved require kept_undos
 
-    is_signed = reports.all_changes(before.reports, (id, old_report, new_report) => {
-      report = new_report else return true
-      match old_report {
-        none => {
-          (report.reporter_id == tx.user_id and report.reported_at == tx.now)
-            or is_brought_back(before, after, id)
-        }
-        some(earlier) => {
-          (report.reporter_id, report.reported_at) == (earlier.reporter_id, earlier.reported_at)
-            and report.stretches.all(it => earlier.stretches.has(it))
-        }
-      }
-    })
-
+    // Reports
+    by_controller = only_controllers(before, after, tx)
+    kept_controllers = tx.keeps_rule("only a controller changes a report", by_controller)
+    proved require kept_controllers
+    is_signed = reports_are_signed(before, after, tx)
     kept_signed =
       tx.keeps_rule("a report keeps its true author and time, and gains no stretch", is_signed)
     proved require kept_signed
-
-    // So nothing is closed in the past, and nothing that has closed reopens by being put off.
-    starts_ahead = reports.all_changes(before.reports, (id, earlier, later) => {
-      report = later else return true
-      if report.details.starts_at == earlier?.details.starts_at { return true }
-      if is_brought_back(before, after, id) { return true }
-      earlier?.details.has_begun(tx.now) != true
-        and report.details.starts_at is some(start)
-        and tx.now <= start <= tx.now + 24h * max_days_ahead
-    })
-
-    kept_starts_ahead = tx.keeps_rule("a start is only set or moved ahead of time", starts_ahead)
+    is_ahead = starts_are_ahead(before, after, tx)
+    kept_starts_ahead = tx.keeps_rule("a start is only set or moved ahead of time", is_ahead)
     proved require kept_starts_ahead
-
-    on_track = reports.all_changes(before.reports, (id, earlier, _) => {
-      earlier is not none or after.has_track(after.stretches_of(id))
-    })
-
-    kept_on_track = tx.keeps_rule("a report is about neighboring stops", on_track)
+    is_on_track = reports_are_on_track(before, after)
+    kept_on_track = tx.keeps_rule("a report is about neighboring stops", is_on_track)
     proved require kept_on_track
 
-    ends_in_history = reports.all_changes(before.reports, (id, _, _) => {
-      left = after.stretches_of(id)
-      key: HistoryKey = (id, left.size)
-      before.stretches_of(id).all(it => left.has(it))
-        or (history.has(key) and not before.history.has(key))
-    })
-
-    kept_ends_in_history =
-      tx.keeps_rule("a stretch only leaves a report for the history", ends_in_history)
-    proved require kept_ends_in_history
-
-    history_is_true = history.all_changes(
-      before.history,
-      ((id, count_left), old_entry, new_entry) => {
-        left = after.stretches_of(id)
-        old_entry is none
-          and new_entry is some(entry)
-          and entry.ender_id == tx.user_id
-          and entry.ended_at == tx.now
-          and count_left == left.size
-          and before.reports.get(id) is some(earlier)
-          and entry.report.stretches == earlier.stretches.filter(it => not left.has(it))
-          and Report { ..entry.report, stretches: earlier.stretches } == earlier
-      },
-    )
-
-    kept_history = tx.keeps_rule("the history is true, and never changes", history_is_true)
+    // The history
+    is_recorded = stretches_end_in_history(before, after)
+    kept_recorded = tx.keeps_rule("a stretch only leaves a report for the history", is_recorded)
+    proved require kept_recorded
+    is_true = history_is_true(before, after, tx)
+    kept_history = tx.keeps_rule("the history is true, and never changes", is_true)
     proved require kept_history
-
-    one_at_a_time = history.size() <= before.history.size() + 1
-    kept_one_at_a_time = tx.keeps_rule("clearing one report clears no other", one_at_a_time)
+    is_alone = one_report_at_a_time(before, after)
+    kept_one_at_a_time = tx.keeps_rule("clearing one report clears no other", is_alone)
     proved require kept_one_at_a_time
-
-    // Otherwise a stop that's added in the middle of blocked track would show trams running on it.
-    blockages_stay = lines.all_changes(before.lines, (_, old_line, new_line) => {
-      earlier = old_line else return true
-      before.dropped_blockage(earlier.stops, new_line?.stops else []) is none
-    })
-
-    kept_blockages = tx.keeps_rule("a blocked stretch isn't taken off a line", blockages_stay)
-    proved require kept_blockages
   }
 
   fn invariants(before: State, after: State, edit checks: saved_state.Checks) {
