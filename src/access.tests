@@ -3,17 +3,18 @@ import server/scenarios { Reply, TestClient, anonymous }
 import server/two_worlds
 import ../share/lines { LineNumber }
 import ../share/problems { Details, Problem }
-import ./account { joined, signed_in }
-import ./announcing { announcing, cancelling, coming, on, starting }
 import ./clearings
+import ./helpers/accounts { controller, invited, joined, signed_in }
+import ./helpers/clock { on }
+import ./helpers/networks { add_test_lines, deleting, rerouting }
+import ./helpers/reporting { along, announcing, blocking, cancelling, clearing, starting }
+import ./helpers/running { coming, open_problems, stop_id }
 import ./main { play }
-import ./people { invited }
-import ./planning { add_test_lines, deleting, rerouting }
-import ./reports { along, blocking, clearing, controller, open_problems }
+import ./people
+import ./planning
+import ./reset
 import ./sample { planned }
 import ./saved_stops
-import ./service { stop_id }
-import ./reset
 
 // This fails if a user can see or change what's another's, or use what their role doesn't allow. It
 // finds each export by itself.

@@ -1,58 +1,26 @@
-// Closures that are announced ahead. A scene starts on a Monday, just after 9:00.
-import calls { Edit, ExportCall, Seen }
+// Closures that are announced ahead.
+import calls { Edit, Seen }
 import tasks
-import time
-import server/scenarios { anonymous, kill, start, wait }
-import ../share/problems { Details, Problem, too_late_to_cancel }
-import ./account { signed_in }
+import server/scenarios { kill, start }
+import ../share/problems { too_late_to_cancel }
+import ./helpers/accounts { controller, invited, signed_in }
+import ./helpers/clock { on, wait_until }
+import ./helpers/networks { deleting, rerouting }
+import ./helpers/reporting {
+  along, announce_works, announcing, blocking, cancelling, clearing, moving, starting, works_stops,
+}
+import ./helpers/running { coming, line_id, open_problems, what_runs }
 import ./main { play }
-import ./people { invited }
-import ./planning { Plan, deleting, rerouting }
-import ./reports { along, blocking, clearing, controller, open_problems }
+import ./planning { Plan }
+import ./reports
 import ./roles { Role }
-import ./sample { load_sample }
-import ./service { line_id, what_runs }
 
 with scenarios
 
-pub type Day = monday | tuesday | wednesday | thursday | friday | saturday | sunday
+fn line_6() -> List<Text> { what_runs().filter(it => it.starts_with("6 ")) }
 
-// A time in the scene's first week, such as `on(:saturday, "08:00")`.
-pub fn on(day: Day, clock: Str) -> Moment {
-  time.parse("2027-03-0{Int(day) + 1}T{clock}:00Z") else panic("that isn't a time")
-}
-
-pub fn wait_until(moment: Moment) { wait(moment - Clock.now()) }
-
-pub fn announcing(stops: [Str], starts_at: Moment, until: Moment? = none) -> ExportCall<()> {
-  Server.reports.add(along(stops), Details { cause: :works, starts_at, expected_until: until })
-}
-
-const works_stops: [Str] = ["Hakaniemi", "Haapaniemi", "Käenkuja", "Sörnäinen"]
-
-// Loads the sample, and has Kaisa announce the ticket's works on line 6.
-pub fn announce_works() {
-  load_sample()
-  controller("kaisa").send(announcing(works_stops, on(:saturday, "08:00"), on(:saturday, "18:00")))
-}
-
-pub fn coming() -> List<Problem> { anonymous().send(Server.service.current()).coming }
-
-pub fn line_6() -> List<Text> { what_runs().filter(it => it.starts_with("6 ")) }
-
-pub const whole_6: List<Text> = ["6 Hietalahti–Arabia"]
-pub const cut_6: List<Text> = ["6 Hietalahti–Hakaniemi", "6 Sörnäinen–Arabia"]
-
-pub fn moving(problem: Problem, starts_at: Moment?, until: Moment?) -> ExportCall<Details> {
-  moved = Details { ..problem.details, starts_at, expected_until: until }
-  Server.reports.update(problem.id, Edit.of(problem.details, moved))
-}
-
-pub fn cancelling(problem: Problem) -> ExportCall<()> {
-  Server.reports.cancel(Seen.of(problem), problem.stretches)
-}
-
-pub fn starting(problem: Problem) -> ExportCall<()> { Server.reports.start_now(Seen.of(problem)) }
+const whole_6: List<Text> = ["6 Hietalahti–Arabia"]
+const cut_6: List<Text> = ["6 Hietalahti–Hakaniemi", "6 Sörnäinen–Arabia"]
 
 test "a closure begins at its start, even if the server is down, and outlasts its estimate" {
   play(() => {

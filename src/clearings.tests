@@ -1,43 +1,23 @@
-// The clearings that were just made, and undoing them. A scene starts on a Monday, just after 9:00.
-import calls { Edit, ExportCall, Seen }
+// The clearings that were just made, and undoing them.
+import calls { Edit, Seen }
 import tasks
 import extra/data_table { Query }
-import server/scenarios { TestClient, anonymous, kill, start }
+import server/scenarios { anonymous, kill, start }
 import ../share/problems { Details, Problem }
-import ./account { joined, signed_in }
-import ./announcing { announcing, cancelling, coming, on, wait_until }
+import ./helpers/accounts { controller, invited, joined, signed_in }
+import ./helpers/clock { on, wait_until }
+import ./helpers/networks { add_test_lines, load_sample, rerouting }
+import ./helpers/reporting {
+  along, announcing, blocking, cancelling, clear_at, clearing, just_cleared, report_car,
+  reporting_all, undoing_newest,
+}
+import ./helpers/running { coming, open_problems, what_runs }
 import ./history
 import ./main { play }
-import ./people { invited }
-import ./planning { add_test_lines, rerouting }
-import ./reports { along, blocking, clearing, controller, open_problems, reporting_all }
-import ./sample { load_sample }
-import ./service { what_runs }
+import ./people
+import ./reports
 
 with scenarios
-
-// Loads the sample, and has Kaisa report the ticket's car. Returns her.
-pub fn report_car() -> TestClient {
-  load_sample()
-  kaisa = controller("kaisa")
-  kaisa.send(Server.reports.add(along(["Erottaja", "Ylioppilastalo"]), Details {
-    cause: :parked_car,
-    message: "Tow truck on its way",
-    expected_until: on(:monday, "10:00"),
-  }))
-
-  kaisa
-}
-
-pub fn clear_at(who: TestClient, clock: Str, cause: Cause = :parked_car) {
-  problem = open_problems().first_where(it => it.details.cause == cause) else panic("it isn't open")
-  wait_until(on(:monday, clock))
-  _ = who.send(clearing(problem))
-}
-
-pub fn just_cleared() -> List<Clearing> { signed_in("admin").send(Server.clearings.recent()) }
-
-pub fn undoing_newest() -> ExportCall<()> { Server.clearings.undo(just_cleared()[0].id) }
 
 // What passengers are told of each open problem.
 fn told() -> List<Problem> { open_problems().map(it => Problem { ..it, id: "" }) }

@@ -5,16 +5,17 @@ import server/scenarios { TestClient }
 import ../share/network { Network }
 import ../share/problems { Details }
 import ../share/track { Stretch }
-import ./account { signed_in }
-import ./announcing { moving, on, starting, wait_until }
 import ./clearings
-import ./forecast { forecast_for }
+import ./helpers/accounts { signed_in }
+import ./helpers/clock { on, wait_until }
+import ./helpers/reporting { along, moving, starting }
+import ./helpers/running { forecast_for }
 import ./history
 import ./history_keys { HistoryKey }
 import ./main { play }
-import ./reports { along }
-import ./sample { planned }
 import ./planning
+import ./reports
+import ./sample { planned }
 
 with scenarios
 

@@ -10,13 +10,15 @@ import ../share/lines { LineNumber }
 import ../share/problems { Details }
 import ../share/stops { StopName }
 import ../share/track { LineStop, Stretch }
-import ./account { mailed_code, signed_in }
+import ./account
+import ./helpers/accounts { accepting, id_of, invited, mailed_code, signed_in }
+import ./helpers/networks { deleting, renaming, rerouting, saved_plan }
+import ./helpers/reporting { blocking }
+import ./helpers/running { line_id, open_problems, what_runs }
 import ./main { play_after }
-import ./people { accepting, id_of, invited }
-import ./planning { deleting, renaming, rerouting, saved_plan }
-import ./reports { blocking, open_problems }
+import ./people
+import ./planning
 import ./sample { planned }
-import ./service { line_id, what_runs }
 import ./state { Line, ReportV1, Stop }
 
 with scenarios, test_tabs

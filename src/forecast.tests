@@ -1,15 +1,13 @@
 // Which reports a forecast counts.
 import server/scenarios { anonymous }
-import ../share/network { Network }
-import ./account { signed_in }
-import ./announcing { announce_works, on, wait_until }
+import ./helpers/accounts { signed_in }
+import ./helpers/clock { on, wait_until }
+import ./helpers/reporting { announce_works, blocking }
+import ./helpers/running { forecast_for, sections_of }
 import ./main { play }
-import ./reports { blocking }
-import ./service { sections_of }
+import ./service
 
 with scenarios
-
-pub fn forecast_for(at: Moment?) -> Network { anonymous().send(Server.service.forecast(at)) }
 
 fn disrupted_at(at: Moment) -> List<Text> {
   forecast_for(at).lines.filter(line => line.status() != :normal).map(line => line.number)

@@ -111,7 +111,6 @@ fn mentions(it: Entry, words: [Text]) -> Bool {
     :undone(undoer) => "undone by {undoer}"
   }
 
-  text =
-    text_search.fold("{it.stretches} {it.cause} {it.message} {it.reporter} {it.ender} {mark}")
+  text = text_search.fold("{it.stretches} {it.cause} {it.message} {it.reporter} {it.ender} {mark}")
   words.all(word => text.contains(word))
 }

@@ -1,33 +1,12 @@
-import calls { ExportCall }
 import tasks
-import test_tabs { open_tab }
+import test_tabs
 import server/scenarios { TestClient, anonymous, checkpoint, consistently, kill, start }
-import ./account { mailed_code, signed_in }
+import ./account
+import ./helpers/accounts { accepting, id_of, invite_by, invited, mailed_code, signed_in }
 import ./main { play }
 import ./people
 import ./reset
 import ./roles { Role }
-
-// Returns someone whom the admin has invited, and their account's id.
-pub fn invited(name: Str, role: Role = :passenger) -> (TestClient, Text) {
-  admin = signed_in("admin")
-  anonymous().send(accepting(invite_by(admin, name, role)))
-  (signed_in(name), id_of(admin, name))
-}
-
-pub fn id_of(staff: TestClient, name: Str) -> Text {
-  everyone = staff.send(Server.people.list())
-  copy (everyone.first_where(it => it.email == "{name}@example.com") else panic("not listed")).id
-}
-
-// Returns the code in the link that's mailed to them.
-fn invite_by(sender: TestClient, name: Str, role: Role) -> Text {
-  since = checkpoint()
-  sender.send(Server.people.invite(name, "{name}@example.com", role))
-  mailed_code(name, since)
-}
-
-pub fn accepting(code: Str) -> ExportCall<()> { Server.reset.set_password(code, "a-password") }
 
 fn expect_dead_link(code: Str) {
   expect anonymous().send(accepting(code)) fails e and e.code == "bad-link"

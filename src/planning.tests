@@ -1,56 +1,15 @@
-import calls { ExportCall }
 import tasks
-import server/scenarios { TestClient, anonymous }
-import ./account { signed_in }
+import server/scenarios { anonymous }
+import ./helpers/accounts { controller, invited, signed_in }
+import ./helpers/networks { add_test_lines, deleting, renaming, rerouting, saved_plan }
+import ./helpers/reporting { blocking, clearing }
+import ./helpers/running { line_id, open_problems, stop_id, what_runs }
 import ./main { play }
-import ./service { line_id, stop_id, what_runs }
-import ./reports { blocking, clearing, controller, open_problems }
-import ./people { invited }
 import ./roles { Role }
 import ./sample { planned }
+import ./service
 
 with scenarios
-
-// Adds the network that most scenes use. Lines 1 and 2 share the track from Kamppi to Sörnäinen,
-// in opposite directions, and only line 1 can turn at Hakaniemi.
-pub fn add_test_lines() {
-  admin = signed_in("admin")
-  for plan in [
-    planned("1", "*Eira, Erottaja, *Kamppi, Kaisaniemi, *Hakaniemi, Sörnäinen, Vallila, *Käpylä"),
-    planned("2", "*Arabia, *Sörnäinen, Hakaniemi, Kaisaniemi, *Kamppi, *Töölö"),
-    planned("10", "*Töölö, Meilahti, *Haaga"),
-  ] {
-    _ = admin.send(Server.planning.add_line(plan))
-  }
-}
-
-// The call that gives a line these stops, from an editor that's up to date.
-pub fn rerouting(number: LineNumber, route: Str) -> ExportCall<Plan> {
-  id = line_id(number)
-  seen = signed_in("admin").send(Server.planning.plan(id))
-  Server.planning.update_line(id, Edit.of(seen, planned(number, route)))
-}
-
-// A saved line as `planned` writes it, which is with its stops' names in place of their ids.
-pub fn saved_plan(number: Str) -> Plan {
-  plan = signed_in("admin").send(Server.planning.plan(line_id(number)))
-  names = anonymous().send(Server.service.current()).stop_names
-  stops = plan.stops.map(stop => PlannedStop {
-    name: StopName.of(names.get(stop.stop_id else "") else ""),
-    can_turn: stop.can_turn,
-  })
-
-  Plan { ..plan, stops }
-}
-
-pub fn deleting(number: Str) -> ExportCall<()> {
-  id = line_id(number)
-  Server.planning.delete_line(id, Seen.of(signed_in("admin").send(Server.planning.plan(id))))
-}
-
-pub fn renaming(name: StopName, new_name: StopName) -> ExportCall<StopName> {
-  Server.planning.rename_stop(stop_id(name), Edit.of(name, new_name))
-}
 
 fn line_numbers() -> List<Text> {
   anonymous().send(Server.service.current()).lines.map(line => line.number)

@@ -33,8 +33,8 @@ spec fn ends_after_start(details: Details) -> Bool {
   if details.starts_at is some(start) { is_in_future(details.expected_until, start) }
 }
 
-// A report has ended once the history has an entry that left it with no stretches. This doesn't call
-// `final_key`, or a slip there would change the claims too.
+// A report has ended once the history has an entry that left it with no stretches. This doesn't
+// call `final_key`, or a slip there would change the claims too.
 spec fn still_open(db: State, id: Str) -> Report? {
   if db.history.row((id, 0)) is none { db.reports.row(id) } else { none }
 }

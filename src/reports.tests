@@ -1,42 +1,14 @@
-import calls { ExportCall }
 import tasks
-import server/scenarios { TestClient, anonymous, kill, start, wait }
-import ../share/problems { Cause }
-import ./account { signed_in }
+import server/scenarios { anonymous, kill, start, wait }
+import ./helpers/accounts { controller, invited, signed_in }
+import ./helpers/networks { add_test_lines }
+import ./helpers/reporting { along, blocking, clearing, reporting_all }
+import ./helpers/running { open_problems, what_runs }
 import ./main { play }
-import ./people { invited }
-import ./planning { add_test_lines }
+import ./people
 import ./roles { Role }
-import ./service { stop_id, what_runs }
 
 with scenarios
-
-pub fn controller(name: Str) -> TestClient { invited(name, :controller).0 }
-
-pub fn blocking(
-  from: Str,
-  to: Str,
-  cause: Cause = :parked_car,
-  until: Moment? = none,
-) -> ExportCall<()> {
-  Server.reports.add(along([from, to]), Details { cause, expected_until: until })
-}
-
-// The stretches that lead through these stops.
-pub fn along(names: [Str]) -> List<Stretch> {
-  ids = names.map(name => stop_id(name))
-  List.filled_by(ids.size - 1, at => Stretch { from: ids[at], to: ids[at + 1] })
-}
-
-pub fn reporting_all(stretches: List<Stretch>) -> ExportCall<()> {
-  Server.reports.add(stretches, Details { cause: :event })
-}
-
-pub fn open_problems() -> List<Problem> { anonymous().send(Server.service.current()).problems }
-
-pub fn clearing(problem: Problem) -> ExportCall<List<Int>> {
-  Server.reports.clear(Seen.of(problem), problem.stretches)
-}
 
 const all_running: List<Text> = ["1 Eira–Käpylä", "2 Arabia–Töölö", "10 Töölö–Haaga"]
 

@@ -1,6 +1,6 @@
 import test_tabs { open_tab }
 import server/scenarios { anonymous, checkpoint }
-import ./account { joined, mailed_code, sign_in_by_form }
+import ./helpers/accounts { joined, mailed_code, sign_in_by_form }
 import ./main { play }
 import ./people
 

@@ -1,13 +1,9 @@
 import server/scenarios
-import ./account { signed_in }
+import ./helpers/accounts { controller, invited }
+import ./helpers/running { what_runs }
 import ./main { play }
-import ./people { invited }
-import ./reports { controller }
-import ./service { what_runs }
 
 with scenarios
-
-pub fn load_sample() { signed_in("admin").send(Server.sample.load()) }
 
 test "a planner can load the sample, but only into an empty network" {
   play(() => {

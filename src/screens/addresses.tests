@@ -1,9 +1,9 @@
 import test_tabs { css, open_tab }
 import server/scenarios
-import ../account { signed_in }
+import ../helpers/accounts { signed_in }
+import ../helpers/networks { add_test_lines }
+import ../helpers/running { stop_id }
 import ../main { play }
-import ../planning { add_test_lines }
-import ../service { stop_id }
 
 test "every screen has something to show, whatever its address holds" with scenarios, test_tabs {
   play(() => {

@@ -1,36 +1,14 @@
-import test_tabs { BrowserTab, css, open_blank_tab, open_tab }
+import test_tabs { css, open_blank_tab, open_tab }
 import server/scenarios { becomes_true, wait }
-import ../account { signed_in }
+import ../helpers/accounts { controller, signed_in }
+import ../helpers/networks { add_test_lines }
+import ../helpers/reporting { blocking, clearing }
+import ../helpers/running { open_problems }
+import ../helpers/screens { drawing, has_match }
 import ../main { play }
-import ../planning { add_test_lines }
-import ../reports { blocking, clearing, controller, open_problems }
 import ../sample
 
 with scenarios, test_tabs
-
-// Reads a drawing back. T is a turning point and o another stop, or t and . if they have no trams.
-// Track is = where trams run, x where it's blocked, and - where it's clear but unused.
-pub fn drawing(tab: BrowserTab, number: Str) -> Text {
-  stops: Text = "ol[aria-label='Stops on line {number}'] > li"
-  var picture = ""
-  for n in 1..=tab.count(css(stops)) {
-    stop: Text = "{stops}:nth-child({n})"
-    picture.add(match (has(tab, "{stop}.turn"), has(tab, "{stop}.unserved")) {
-      (true, false) => "T"
-      (true, true) => "t"
-      (false, false) => "o"
-      (false, true) => "."
-    })
-
-    if has(tab, "{stop} .track.running") { picture.add("=") }
-    if has(tab, "{stop} .track.blocked") { picture.add("x") }
-    if has(tab, "{stop} .track.unused") { picture.add("-") }
-  }
-
-  picture
-}
-
-fn has(tab: BrowserTab, selector: Str) -> Bool { tab.count(css(selector)) > 0 }
 
 test "a visitor to a new server is told that there are no lines yet" {
   play(() => {
@@ -69,15 +47,15 @@ test "the banner looks like a warning just while a line is disrupted" {
     admin = signed_in("admin")
     admin.send(Server.sample.load())
     tab = open_tab("/")
-    expect has(tab, ".hero:not(.disrupted)")
+    expect has_match(tab, ".hero:not(.disrupted)")
 
     admin.send(blocking("Erottaja", "Ylioppilastalo"))
     expect becomes_true(2s, () => tab.is_visible("3 of 8 lines are disrupted"))
-    expect has(tab, ".hero.disrupted")
+    expect has_match(tab, ".hero.disrupted")
 
     _ = admin.send(clearing(open_problems()[0]))
     expect becomes_true(2s, () => tab.is_visible("All trams are running normally"))
-    expect has(tab, ".hero:not(.disrupted)")
+    expect has_match(tab, ".hero:not(.disrupted)")
   })
 }
 
@@ -87,7 +65,7 @@ test "a line that can't run at all says so, and comes before those that are runn
     controller("kaisa").send(blocking("Meilahti", "Haaga"))
     tab = open_tab("/")
     expect tab.is_visible("1 of 3 lines is disrupted") and drawing(tab, "10") == "t-.xt"
-    expect has(tab, ".hero.disrupted")
+    expect has_match(tab, ".hero.disrupted")
     expect tab.texts(css(".line-header .line-badge")) == ["10", "1", "2"]
     expect tab.texts(css(".line-header .badge"))
       == ["Not running", "Running normally", "Running normally"]

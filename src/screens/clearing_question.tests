@@ -3,13 +3,14 @@ import calls { Edit }
 import test_tabs { BrowserTab, css }
 import server/scenarios { becomes_true, wait }
 import ../../share/problems { Details }
-import ../announcing { announcing }
-import ../clearings { report_car, undoing_newest }
+import ../helpers/accounts { controller }
+import ../helpers/networks { add_test_lines, load_sample }
+import ../helpers/reporting {
+  along, announcing, blocking, clearing, report_car, reporting_all, undoing_newest,
+}
+import ../helpers/running { open_problems, what_runs }
 import ../main { play }
-import ../planning { add_test_lines }
-import ../reports { along, blocking, clearing, controller, open_problems, reporting_all }
-import ../sample { load_sample }
-import ../service { what_runs }
+import ../reports
 
 with scenarios, test_tabs
 

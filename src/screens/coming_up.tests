@@ -2,21 +2,17 @@
 import test_tabs { BrowserTab, css, open_tab }
 import server/scenarios { becomes_true, wait }
 import ../../share/problems { too_late_to_cancel }
-import ../account { signed_in }
-import ../announcing { announce_works, announcing, coming, on, wait_until }
+import ../helpers/accounts { controller, invited, signed_in }
+import ../helpers/clock { on, wait_until }
+import ../helpers/networks { load_sample }
+import ../helpers/reporting { announce_works, announcing, blocking }
+import ../helpers/running { coming, line_id, open_problems, stop_id }
+import ../helpers/screens { drawing, history_column }
 import ../main { play }
-import ../people { invited }
-import ../reports { blocking, controller, open_problems }
-import ../sample { load_sample }
-import ../service { line_id, stop_id }
-import ./board { drawing }
-import ./several_stretches { history_column }
 
 with scenarios, test_tabs
 
-pub fn coming_up(tab: BrowserTab) -> List<Text> {
-  tab.texts(css(".coming-up :is(h3, .stretches li)"))
-}
+fn coming_up(tab: BrowserTab) -> List<Text> { tab.texts(css(".coming-up :is(h3, .stretches li)")) }
 
 const the_works: List<Text> = [
   "Hakaniemi to Sörnäinen",

@@ -2,13 +2,14 @@ import calls { Edit }
 import test_tabs { BrowserTab, css, open_tab }
 import server/scenarios { anonymous, becomes_true, wait }
 import ../../share/problems { Details }
-import ../account { joined, signed_in }
+import ../helpers/accounts { controller, invited, joined, signed_in }
+import ../helpers/networks { add_test_lines, deleting, rerouting }
+import ../helpers/reporting { blocking }
+import ../helpers/running { line_id, open_problems }
+import ../helpers/screens { drawing }
 import ../main { play }
-import ../people { invited }
-import ../planning { add_test_lines, deleting, rerouting }
-import ../reports { blocking, clearing, controller, open_problems }
-import ../service { line_id }
-import ./board { drawing }
+import ../reports
+import ../service
 
 with scenarios, test_tabs
 

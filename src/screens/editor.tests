@@ -1,20 +1,15 @@
-import test_tabs { BrowserTab, css, open_tab }
+import test_tabs { BrowserTab, css }
 import server/scenarios { wait }
-import ../account { signed_in }
+import ../helpers/accounts { controller, invited, signed_in }
+import ../helpers/editor { edit_line }
+import ../helpers/networks { add_test_lines, renaming, rerouting, saved_plan }
+import ../helpers/reporting { blocking }
+import ../helpers/running { line_id, what_runs }
 import ../main { play }
-import ../people { invited }
-import ../planning { add_test_lines, renaming, rerouting, saved_plan }
-import ../reports { blocking, controller }
+import ../planning
 import ../sample { planned }
-import ../service { line_id, what_runs }
 
 with scenarios, test_tabs
-
-pub fn edit_line(number: Str) -> BrowserTab {
-  tab = invited("pia", :planner).0.open_tab("/planning")
-  tab.click("Edit line {number}")
-  tab
-}
 
 test "a planner lists a new line's stops and marks its turning points" {
   play(() => {

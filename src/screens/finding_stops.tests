@@ -2,11 +2,12 @@
 import test_tabs { BrowserTab, css }
 import server/scenarios { TestClient, wait }
 import ../../share/stops { name_key }
-import ../account { signed_in }
+import ../helpers/accounts { signed_in }
+import ../helpers/networks { deleting, load_sample }
+import ../helpers/running { line_id, stop_id }
 import ../main { play }
-import ../planning { deleting }
-import ../sample { load_sample, planned }
-import ../service { line_id, stop_id }
+import ../planning
+import ../sample { planned }
 
 with scenarios, test_tabs
 

@@ -1,13 +1,13 @@
 // The passengers' screens, as they're forecast for a later time.
 import test_tabs { BrowserTab, css, open_blank_tab, open_tab }
 import server/scenarios { becomes_true, wait }
-import ../account { joined, sign_in_by_form, signed_in }
-import ../announcing { announce_works, on, wait_until }
+import ../helpers/accounts { joined, sign_in_by_form, signed_in }
+import ../helpers/clock { on, wait_until }
+import ../helpers/reporting { announce_works, blocking }
+import ../helpers/running { line_id, stop_id }
+import ../helpers/screens { disrupted }
 import ../main { play }
-import ../reports { blocking }
 import ../saved_stops
-import ../service { line_id, stop_id }
-import ./several_stretches { disrupted }
 
 with scenarios, test_tabs
 

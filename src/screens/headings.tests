@@ -3,12 +3,15 @@ import calls { Seen }
 import test_tabs { css, open_tab }
 import server/scenarios
 import ../../share/problems { Details }
-import ../account { signed_in }
-import ../announcing { announcing, on }
+import ../helpers/accounts { controller, signed_in }
+import ../helpers/clock { on }
+import ../helpers/networks { load_sample }
+import ../helpers/reporting { along, announcing, blocking, reporting_all }
+import ../helpers/running { open_problems }
 import ../main { play }
 import ../planning
-import ../reports { along, blocking, controller, open_problems, reporting_all }
-import ../sample { load_sample, planned }
+import ../reports
+import ../sample { planned }
 
 with scenarios, test_tabs
 

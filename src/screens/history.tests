@@ -2,16 +2,19 @@ import calls { Seen }
 import test_tabs { css }
 import extra/data_table { Query }
 import server/scenarios { anonymous, kill, start, wait }
-import ../account { joined, signed_in }
-import ../announcing { announce_works, announcing, cancelling, coming, on, wait_until }
-import ../clearings { clear_at, report_car, undoing_newest }
+import ../clearings
+import ../helpers/accounts { controller, invited, joined, signed_in }
+import ../helpers/clock { on, wait_until }
+import ../helpers/networks { add_test_lines, load_sample }
+import ../helpers/reporting {
+  along, announce_works, announcing, blocking, cancelling, clear_at, clearing, report_car,
+  reporting_all, undoing_newest,
+}
+import ../helpers/running { coming, open_problems }
+import ../helpers/screens { history_column }
 import ../history
 import ../main { play }
-import ../people { invited }
-import ../planning { add_test_lines }
-import ../reports { along, blocking, clearing, controller, open_problems, reporting_all }
-import ../sample { load_sample }
-import ./several_stretches { history_column }
+import ../reports
 
 with scenarios, test_tabs
 

@@ -1,14 +1,15 @@
 // Undoing a clearing from the desk.
 import test_tabs { BrowserTab, css, open_tab }
 import server/scenarios { wait }
-import ../account { signed_in }
-import ../announcing { announcing, cancelling, coming, on, wait_until }
-import ../clearings { clear_at, report_car, undoing_newest }
+import ../helpers/accounts { controller, invited, signed_in }
+import ../helpers/clock { on, wait_until }
+import ../helpers/networks { load_sample }
+import ../helpers/reporting {
+  along, announcing, blocking, cancelling, clear_at, report_car, reporting_all, undoing_newest,
+}
+import ../helpers/running { coming, open_problems }
+import ../helpers/screens { disrupted, history_column }
 import ../main { play }
-import ../people { invited }
-import ../reports { along, blocking, controller, open_problems, reporting_all }
-import ../sample { load_sample }
-import ./several_stretches { disrupted, history_column }
 
 with scenarios, test_tabs
 

@@ -1,11 +1,11 @@
 import test_tabs { css, open_tab }
 import server/scenarios { becomes_true }
-import ../account { signed_in }
+import ../helpers/accounts { controller, signed_in }
+import ../helpers/networks { add_test_lines, deleting }
+import ../helpers/reporting { blocking }
+import ../helpers/running { line_id }
+import ../helpers/screens { drawing }
 import ../main { play }
-import ../planning { add_test_lines, deleting }
-import ../reports { blocking, controller }
-import ../service { line_id }
-import ./board { drawing }
 
 with scenarios, test_tabs
 

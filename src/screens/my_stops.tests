@@ -1,13 +1,14 @@
 import test_tabs { css }
 import server/scenarios { anonymous, becomes_true, kill, start }
-import ../account { joined, sign_in_by_form, signed_in }
+import ../helpers/accounts { controller, joined, sign_in_by_form, signed_in }
+import ../helpers/networks { add_test_lines, deleting }
+import ../helpers/reporting { blocking }
+import ../helpers/running { stop_id }
+import ../helpers/screens { open_stop }
 import ../main { play }
-import ../planning { add_test_lines, deleting }
-import ../reports { blocking, controller }
+import ../planning
 import ../sample { planned }
 import ../saved_stops
-import ../service { stop_id }
-import ./stop { open_stop }
 
 with scenarios, test_tabs
 

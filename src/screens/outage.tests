@@ -1,13 +1,12 @@
 // What a page says while it can't reach the server, and that it catches up by itself.
 import test_tabs { BrowserTab, css, open_tab }
 import server/scenarios { becomes_true, kill, start, wait }
-import ../account { signed_in }
+import ../helpers/accounts { controller, signed_in }
+import ../helpers/networks { add_test_lines, renaming }
+import ../helpers/reporting { blocking, clearing }
+import ../helpers/running { line_id, open_problems, stop_id }
+import ../helpers/screens { drawing, open_stop }
 import ../main { play }
-import ../planning { add_test_lines, renaming }
-import ../reports { blocking, clearing, controller, open_problems }
-import ../service { line_id, stop_id }
-import ./board { drawing }
-import ./stop { open_stop }
 
 with scenarios, test_tabs
 

@@ -1,12 +1,12 @@
 import test_tabs { css, open_tab }
 import server/scenarios
-import ../account { joined, signed_in }
-import ../announcing { announcing, on }
+import ../helpers/accounts { joined, signed_in }
+import ../helpers/clock { on }
+import ../helpers/networks { add_test_lines, renaming }
+import ../helpers/reporting { announcing, blocking }
+import ../helpers/running { line_id, stop_id }
 import ../main { play }
-import ../planning { add_test_lines, renaming }
-import ../reports { blocking }
 import ../saved_stops
-import ../service { line_id, stop_id }
 
 test "no passenger's screen scrolls sideways on the narrowest phone" with scenarios, test_tabs {
   set_time_limit(2m)

@@ -1,10 +1,9 @@
 import test_tabs { css, open_tab }
 import server/scenarios
-import ../account { signed_in }
+import ../helpers/accounts { controller, invited, signed_in }
+import ../helpers/networks { add_test_lines, deleting }
+import ../helpers/reporting { blocking }
 import ../main { play }
-import ../people { invited }
-import ../planning { add_test_lines, deleting }
-import ../reports { blocking, controller }
 
 with scenarios, test_tabs
 

@@ -3,30 +3,16 @@ import test_tabs { BrowserTab, css }
 import server/scenarios { wait }
 import ../../share/lines { LineNumber }
 import ../../share/stops { StopName }
-import ../account { signed_in }
+import ../helpers/accounts { signed_in }
+import ../helpers/editor { add, edit_line, listed, move_up }
+import ../helpers/networks { add_test_lines, deleting, load_sample, renaming, saved_plan }
+import ../helpers/reporting { blocking }
+import ../helpers/running { what_runs }
 import ../main { play }
-import ../people { invited }
-import ../planning { add_test_lines, deleting, renaming, saved_plan }
-import ../reports { blocking }
-import ../sample { load_sample, planned }
-import ../service { what_runs }
-import ./editor { edit_line }
+import ../planning
+import ../sample { planned }
 
 with scenarios, test_tabs
-
-fn listed(tab: BrowserTab) -> List<Text> { tab.texts(css(".planned-stop .name")) }
-
-fn add(tab: BrowserTab, name: Str) {
-  tab.type("Next stop", name)
-  tab.click("Add")
-  tab.press("escape")  // The suggestions would cover the buttons.
-}
-
-fn move_up(tab: BrowserTab, name: Str, places: Int) {
-  tab.press_in("Move {name}", "space")
-  for _ in 0..places { tab.press("up") }
-  tab.press("space")
-}
 
 fn sections_on(number: Str) -> List<Text> {
   what_runs().filter_map(it => it.strip_prefix("{number} ").map(name => Text(name)))

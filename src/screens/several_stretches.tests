@@ -3,24 +3,15 @@ import calls { Seen }
 import test_tabs { BrowserTab, css, open_tab }
 import server/scenarios { wait }
 import ../../share/problems { Cause }
-import ../account { signed_in }
+import ../helpers/accounts { controller, signed_in }
+import ../helpers/networks { add_test_lines, load_sample, rerouting }
+import ../helpers/reporting { along, blocking, reporting_all }
+import ../helpers/running { line_id, open_problems, stop_id }
+import ../helpers/screens { disrupted, history_column }
 import ../main { play }
-import ../planning { add_test_lines, rerouting }
-import ../reports { along, blocking, controller, open_problems, reporting_all }
-import ../sample { load_sample }
-import ../service { line_id, stop_id }
+import ../reports
 
 with scenarios, test_tabs
-
-// The numbers of the lines that the board shows as disrupted.
-pub fn disrupted(tab: BrowserTab) -> List<Text> {
-  tab.texts(css(".line-header:has(.running) .line-badge"))
-}
-
-// A column of the history, counted from 1.
-pub fn history_column(number: Int) -> List<Text> {
-  signed_in("admin").open_tab("/history").texts(css("tbody td:nth-child({number})"))
-}
 
 test "each screen lists a report once, with all of its stretches and lines" {
   play(() => {

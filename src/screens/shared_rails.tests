@@ -1,11 +1,13 @@
 import test_tabs { BrowserTab, css, open_tab }
 import server/scenarios { anonymous, becomes_true, wait }
-import ../account { joined, signed_in }
+import ../helpers/accounts { controller, joined, signed_in }
+import ../helpers/networks { rerouting }
+import ../helpers/reporting { blocking, clearing }
+import ../helpers/running { line_id, open_problems, stop_id, what_runs }
 import ../main { play }
-import ../planning { rerouting }
-import ../reports { blocking, clearing, controller, open_problems }
+import ../planning
 import ../sample { planned }
-import ../service { line_id, stop_id, what_runs }
+import ../service
 
 with scenarios, test_tabs
 

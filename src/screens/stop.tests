@@ -1,15 +1,14 @@
 import test_tabs { BrowserTab, css, open_tab }
 import server/scenarios { becomes_true }
-import ../account { signed_in }
+import ../helpers/accounts { controller, signed_in }
+import ../helpers/networks { add_test_lines }
+import ../helpers/reporting { blocking }
+import ../helpers/screens { open_stop }
 import ../main { play }
-import ../planning { add_test_lines }
-import ../reports { blocking, controller }
+import ../planning
 import ../sample { planned }
-import ../service { stop_id }
 
 with scenarios, test_tabs
-
-pub fn open_stop(name: Str) -> BrowserTab { open_tab("/stops/{stop_id(name)}") }
 
 fn rides(tab: BrowserTab, number: Str) -> Text {
   tab.texts(css("[aria-label='Line {number}'] .ride > :not(svg)")).join(" / ")

@@ -6,21 +6,19 @@ import server/http
 import server/saved_state
 import server/scenarios { becomes_true, kill, start, wait }
 import ../account
-import ../account { signed_in }
 import ../clearings
+import ../helpers/accounts { controller, signed_in }
+import ../helpers/networks { add_test_lines, load_sample }
+import ../helpers/reporting { blocking }
+import ../helpers/running { line_id, stop_id }
 import ../history
 import ../main { play_after }
 import ../people
 import ../planning
-import ../planning { add_test_lines }
 import ../reports
-import ../reports { blocking, controller }
 import ../routes
-import ../sample { load_sample }
 import ../saved_stops
 import ../service
-import ../service { line_id, stop_id }
-import ../state
 import ../state { database }
 
 with scenarios, test_tabs

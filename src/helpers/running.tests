@@ -1,5 +1,8 @@
-// Helpers that read the public network.
+// What passengers are sent, now or as a forecast.
 import server/scenarios { anonymous }
+import ../../share/network { Network }
+import ../../share/problems { Problem }
+import ../service
 
 pub fn line_id(number: Str) -> Text {
   lines = anonymous().send(Server.service.current()).lines
@@ -22,3 +25,9 @@ pub fn sections_of(network: Network) -> List<Text> {
     line => line.sections.map(it => "{line.number} {network.section_name(line, it)}")
   )
 }
+
+pub fn forecast_for(at: Moment?) -> Network { anonymous().send(Server.service.forecast(at)) }
+
+pub fn open_problems() -> List<Problem> { anonymous().send(Server.service.current()).problems }
+
+pub fn coming() -> List<Problem> { anonymous().send(Server.service.current()).coming }
