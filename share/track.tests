@@ -1,15 +1,8 @@
-// Reads a picture of a line, in which T is a turning point, o is another stop, - is clear track and
-// x is a blockage. Returns the positions of each section's ends.
-fn cut(picture: Str) -> List<(Int, Int)> {
-  var stops = List<LineStop>(), closed = List<Stretch>()
-  for mark in picture.bytes {
-    match mark {
-      'x' => closed.push(Stretch { from: "{stops.size - 1}", to: "{stops.size}" })
-      '-' => {}
-      else => stops.push(LineStop { stop_id: "{stops.size}", can_turn: mark == 'T' })
-    }
-  }
+import ./pictures { read_picture }
 
+// The positions of each section's ends.
+fn cut(picture: Str) -> List<(Int, Int)> {
+  (stops, closed) = read_picture(picture)
   running_sections(stops, closed).map(section => (Int(section.first), Int(section.last)))
 }
 

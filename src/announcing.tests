@@ -9,7 +9,7 @@ import ./helpers/networks { deleting, rerouting }
 import ./helpers/reporting {
   along, announce_works, announcing, blocking, cancelling, clearing, moving, starting, works_stops,
 }
-import ./helpers/running { coming, line_id, open_problems, what_runs }
+import ./helpers/running { coming, line_id, open_problems, sections_on }
 import ./main { play }
 import ./planning { Plan }
 import ./reports
@@ -17,17 +17,15 @@ import ./roles { Role }
 
 with scenarios
 
-fn line_6() -> List<Text> { what_runs().filter(it => it.starts_with("6 ")) }
-
-const whole_6: List<Text> = ["6 Hietalahti–Arabia"]
-const cut_6: List<Text> = ["6 Hietalahti–Hakaniemi", "6 Sörnäinen–Arabia"]
+const whole_6: List<Text> = ["Hietalahti–Arabia"]
+const cut_6: List<Text> = ["Hietalahti–Hakaniemi", "Sörnäinen–Arabia"]
 
 test "a closure begins at its start, even if the server is down, and outlasts its estimate" {
   play(() => {
     announce_works()
     works = coming()
     wait_until(on(:saturday, "07:59"))
-    expect line_6() == whole_6 and open_problems() == []
+    expect sections_on("6") == whole_6 and open_problems() == []
     expect signed_in("admin").send(clearing(works[0])) fails e
       and e.message == "This closure hasn't begun, so cancel it instead."
 
@@ -35,11 +33,11 @@ test "a closure begins at its start, even if the server is down, and outlasts it
     if is_down { kill() }
     wait_until(on(:saturday, if is_down { "08:10" } else { "08:00" }))
     if is_down { start([]) }
-    expect line_6() == cut_6 and open_problems() == works and coming() == []
+    expect sections_on("6") == cut_6 and open_problems() == works and coming() == []
 
     wait_until(on(:saturday, "18:30"))
-    expect line_6() == cut_6
-    expect signed_in("admin").send(clearing(works[0])) == [0, 0, 0] and line_6() == whole_6
+    expect sections_on("6") == cut_6
+    expect signed_in("admin").send(clearing(works[0])) == [0, 0, 0] and sections_on("6") == whole_6
   })
 }
 
@@ -77,13 +75,13 @@ test "a start can be moved until it comes, and then only the rest can be updated
     _ = admin.send(moving(coming()[0], sunday, each(none, some(sunday + 1h))))
     seen = coming()[0]
     wait_until(sunday - 1m)
-    expect line_6() == whole_6
+    expect sections_on("6") == whole_6
 
     wait_until(sunday)
     expect admin.send(moving(seen, each(none, some(sunday + 1m)), none)) fails e
       and e.message == "This closure has begun, so its start can't be moved."
     _ = admin.send(moving(seen, sunday, sunday + 2h))
-    expect line_6() == cut_6
+    expect sections_on("6") == cut_6
   })
 }
 
@@ -104,7 +102,7 @@ test "a closure that's only announced doesn't keep a cleared stretch closed" {
     announce_works()
     admin = signed_in("admin")
     admin.send(blocking("Hakaniemi", "Haapaniemi"))
-    expect admin.send(clearing(open_problems()[0])) == [0] and line_6() == whole_6
+    expect admin.send(clearing(open_problems()[0])) == [0] and sections_on("6") == whole_6
   })
 }
 
@@ -119,7 +117,7 @@ test "cancelled stretches never close, and the rest can't be cancelled once they
     expect admin.send(cancelling(rest)) fails e and e.message == too_late_to_cancel
     expect admin.send(starting(rest)) fails e and e.message == "This closure has already begun."
     expect open_problems().map(it => it.stretches) == [along(works_stops[..3])]
-    expect line_6() == cut_6 and Clock.now() - open_problems()[0].start() < 1m
+    expect sections_on("6") == cut_6 and Clock.now() - open_problems()[0].start() < 1m
   })
 }
 
@@ -131,7 +129,7 @@ test "a closure that's cancelled whole is gone, and frees its lines" {
     expect mikko.send(starting(works)) fails e
       and e.message == "mikko has already cancelled that report."
     wait_until(on(:saturday, "08:00"))
-    expect line_6() == whole_6 and coming() == []
+    expect sections_on("6") == whole_6 and coming() == []
     signed_in("admin").send(deleting("6"))
   })
 }
@@ -154,7 +152,7 @@ test "a closure that's started and cancelled at once is one or the other" {
 
     is_started = statuses[if start_is_first { 0 } else { 1 }] < 300
     expect statuses.count(status => status < 300) == 1 and statuses.has(400)
-    expect coming() == [] and line_6() == if is_started { cut_6 } else { whole_6 }
+    expect coming() == [] and sections_on("6") == if is_started { cut_6 } else { whole_6 }
   })
 }
 

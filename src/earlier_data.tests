@@ -6,14 +6,15 @@ import server/rules
 import server/saved_state
 import server/scenarios { Checkpoint, anonymous }
 import server/store
-import ../share/lines { LineNumber }
 import ../share/problems { Details }
 import ../share/stops { StopName }
-import ../share/track { LineStop, Stretch }
+import ../share/track { Stretch }
 import ./account
 import ./helpers/accounts { accepting, id_of, invited, mailed_code, signed_in }
+import ./helpers/editor { add_stops }
 import ./helpers/networks { deleting, renaming, rerouting, saved_plan }
 import ./helpers/reporting { blocking }
+import ./helpers/rows { line_through }
 import ./helpers/running { line_id, open_problems, what_runs }
 import ./main { play_after }
 import ./people
@@ -71,11 +72,6 @@ fn save_earlier_data() {
 
     earlier.close()
   }
-}
-
-fn line_through(number: LineNumber, stop_ids: [Str]) -> Line {
-  stops = stop_ids.map(stop_id => LineStop { stop_id, can_turn: true })
-  Line { number, color: :blue, stops }
 }
 
 fn stop_ids_on(number: Str) -> List<Text> {
@@ -137,8 +133,7 @@ test "a planner gets the twin that they spell, and so can swap one for the other
     (name, id): (Str, Text) = each(("Itä-Pasila", "hyphen"), ("itä–pasila", "dash"))
     tab = signed_in("admin").open_tab("/planning/lines/five")
     tab.click("Remove Itä–Pasila")
-    tab.type("Next stop", "{name}, Käpylä")
-    tab.click("Add")
+    add_stops(tab, "{name}, Käpylä")
     tab.click("Trams can turn at Käpylä")
     tab.click("Save the line")
     expect stop_ids_on("5")[..2] == ["eira", id]
@@ -168,8 +163,7 @@ test "a twin that no line has any longer doesn't come back by its spelling" {
     expect stop_ids_on("7") == ["hyphen", "eira"] and what_runs() == []
 
     tab = admin.open_tab("/planning/new")
-    tab.type("Next stop", "Itä–Pasila")
-    tab.click("Add")
+    add_stops(tab, "Itä–Pasila")
     expect tab.texts(css(".planned-stop > div > *")) == ["Itä-Pasila", "Lines 4, 7"]
   })
 }

@@ -3,7 +3,7 @@ import server/scenarios { anonymous }
 import ./helpers/accounts { signed_in }
 import ./helpers/clock { on, wait_until }
 import ./helpers/reporting { announce_works, blocking }
-import ./helpers/running { forecast_for, sections_of }
+import ./helpers/running { forecast_for, sections_on }
 import ./main { play }
 import ./service
 
@@ -13,10 +13,6 @@ fn disrupted_at(at: Moment) -> List<Text> {
   forecast_for(at).lines.filter(line => line.status() != :normal).map(line => line.number)
 }
 
-fn line_6_at(at: Moment) -> List<Text> {
-  sections_of(forecast_for(at)).filter(it => it.starts_with("6 "))
-}
-
 test "a forecast counts what will have begun, unless it's expected to clear between now and then" {
   play(() => {
     announce_works()
@@ -24,10 +20,10 @@ test "a forecast counts what will have begun, unless it's expected to clear betw
     admin.send(blocking("Erottaja", "Ylioppilastalo"))
     admin.send(blocking("Ooppera", "Töölön halli", until: on(:monday, "10:00")))
     expect disrupted_at(saturday) == ["1", "3", "6"]
-    expect line_6_at(saturday) == ["6 Rautatieasema–Hakaniemi", "6 Sörnäinen–Arabia"]
-    expect line_6_at(saturday - 1ms) == ["6 Rautatieasema–Arabia"]
-    expect line_6_at(on(:saturday, "18:00") - 1ms) == line_6_at(saturday)
-    expect line_6_at(on(:saturday, "18:00")) == ["6 Rautatieasema–Arabia"]
+    expect sections_on("6", at: saturday) == ["Rautatieasema–Hakaniemi", "Sörnäinen–Arabia"]
+    expect sections_on("6", at: saturday - 1ms) == ["Rautatieasema–Arabia"]
+    expect sections_on("6", at: on(:saturday, "18:00") - 1ms) == sections_on("6", at: saturday)
+    expect sections_on("6", at: on(:saturday, "18:00")) == ["Rautatieasema–Arabia"]
     expect forecast_for(saturday - 1ms).coming.size == 1 and forecast_for(saturday).coming == []
 
     wait_until(on(:monday, "10:30"))

@@ -1,5 +1,6 @@
 // These tests break each rule in `State.rules` on purpose. The mutations never do, so nothing else
 // would notice if a rule were weakened or removed.
+import ./helpers/rows { line_through }
 
 // Returns the name of the rule that stops Ann from making this edit in this role, or "".
 fn broken_rule(role: Role, make_edit: fn(edit State)) -> Text {
@@ -47,14 +48,6 @@ fn clear(edit db: State, id: Str, ender_id: Str = "ann") {
 
 fn keep_only(edit db: State, id: Str, stretches: List<Stretch>) {
   _ = db.reports.update(id, report => { report.stretches = stretches })
-}
-
-fn line_through(number: LineNumber, stop_ids: [Str]) -> Line {
-  Line {
-    number,
-    color: :blue,
-    stops: stop_ids.map(stop_id => LineStop { stop_id, can_turn: true }),
-  }
 }
 
 test "only an admin sets someone else's name" {

@@ -1,20 +1,12 @@
+import ../../share/pictures { read_picture }
 import ../../share/problems { Details, Problem }
-import ../../share/track { LineStop, running_sections }
+import ../../share/track { running_sections }
 
-// A network with one line, whose stops are named by their positions. In the picture T is a turning
-// point, o is another stop, - is clear track and x is a blockage.
+// A network with one line, whose stops are named by their positions. Its blockages are reported
+// against the line's direction, which mustn't show in what a passenger is told.
 fn network_of(picture: Str) -> Network {
-  var stops = List<LineStop>(), closed = List<Stretch>()
-  for mark in picture.bytes {
-    if mark == 'x' {
-      closed.push(Stretch { from: "{stops.size}", to: "{stops.size - 1}" })
-    }
-
-    if mark is 'T' | 'o' {
-      stops.push(LineStop { stop_id: "{stops.size}", can_turn: mark == 'T' })
-    }
-  }
-
+  (stops, blocked) = read_picture(picture)
+  closed = blocked.map(it => Stretch { from: it.to, to: it.from })
   sections = running_sections(stops, closed)
   Network {
     stop_names: Map.of(stops, stop => (stop.stop_id, stop.stop_id)),

@@ -8,16 +8,18 @@ pub fn edit_line(number: Str) -> BrowserTab {
   tab
 }
 
-pub fn listed(tab: BrowserTab) -> List<Text> { tab.texts(css(".planned-stop .name")) }
+pub fn listed_stops(tab: BrowserTab) -> List<Text> { tab.texts(css(".planned-stop .name")) }
 
-pub fn add(tab: BrowserTab, name: Str) {
-  tab.type("Next stop", name)
+// `names` has commas between them.
+pub fn add_stops(tab: BrowserTab, names: Str) {
+  tab.type("Next stop", names)
   tab.click("Add")
   tab.press("escape")  // The suggestions would cover the buttons.
 }
 
-pub fn move_up(tab: BrowserTab, name: Str, places: Int) {
+// `direction` is the arrow key, "up" or "down".
+pub fn move_stop(tab: BrowserTab, name: Str, direction: Str, places: Int = 1) {
   tab.press_in("Move {name}", "space")
-  for _ in 0..places { tab.press("up") }
+  for _ in 0..places { tab.press(direction) }
   tab.press("space")
 }

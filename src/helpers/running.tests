@@ -18,12 +18,18 @@ pub fn stop_id(name: Str) -> Text {
 }
 
 // Every running section, as in "1 Eira–Kamppi".
-pub fn what_runs() -> List<Text> { sections_of(anonymous().send(Server.service.current())) }
-
-pub fn sections_of(network: Network) -> List<Text> {
+pub fn what_runs() -> List<Text> {
+  network = anonymous().send(Server.service.current())
   network.lines.flat_map(
     line => line.sections.map(it => "{line.number} {network.section_name(line, it)}")
   )
+}
+
+// One line's running sections, as in "Eira–Kamppi". With `at`, they're from the forecast.
+pub fn sections_on(number: Str, at: Moment? = none) -> List<Text> {
+  network = if at is none { anonymous().send(Server.service.current()) } else { forecast_for(at) }
+  line = network.lines.first_where(it => it.number == number) else panic("there's no such line")
+  line.sections.map(it => network.section_name(line, it))
 }
 
 pub fn forecast_for(at: Moment?) -> Network { anonymous().send(Server.service.forecast(at)) }

@@ -1,8 +1,8 @@
 import test_tabs { BrowserTab, css }
 import server/scenarios { wait }
 import ../helpers/accounts { controller, invited, signed_in }
-import ../helpers/editor { edit_line }
-import ../helpers/networks { add_test_lines, renaming, rerouting, saved_plan }
+import ../helpers/editor { add_stops, edit_line, listed_stops, move_stop }
+import ../helpers/networks { add_test_lines, rerouting, saved_plan }
 import ../helpers/reporting { blocking }
 import ../helpers/running { line_id, what_runs }
 import ../main { play }
@@ -23,12 +23,11 @@ test "a planner lists a new line's stops and marks its turning points" {
     tab.press("enter")
     tab.type("Next stop", "töölö, Pasila,  Ilmala")
     tab.press("enter")
-    expect tab.texts(css(".planned-stop .name")) == ["Kamppi", "Töölö", "Pasila", "Ilmala"]
+    expect listed_stops(tab) == ["Kamppi", "Töölö", "Pasila", "Ilmala"]
     expect tab.texts(css(".planned-stop small"))
       == ["Lines 1, 2", "Lines 2, 10", "New stop", "Trams have to turn at the end of the line"]
 
-    tab.type("Next stop", "PASILA")
-    tab.click("Add")
+    add_stops(tab, "PASILA")
     expect tab.is_visible("PASILA is already on this line.")
     tab.type("Next stop", "")
 
@@ -46,11 +45,9 @@ test "a name that's typed with another kind of hyphen is listed as the stop that
     admin = signed_in("admin")
     _ = admin.send(Server.planning.add_line(planned("4", "*Itä-Pasila, *Eira")))
     tab = admin.open_tab("/planning/new")
-    tab.type("Next stop", "Itä – Pasila")
-    tab.click("Add")
+    add_stops(tab, "Itä – Pasila")
     expect tab.texts(css(".planned-stop > div > *")) == ["Itä-Pasila", "Line 4"]
-    tab.type("Next stop", "Itä−Pasila")
-    tab.click("Add")
+    add_stops(tab, "Itä−Pasila")
     expect tab.is_visible("Itä-Pasila is already on this line.")
   })
 }
@@ -61,9 +58,7 @@ test "a planner moves one stop and removes another" {
     tab = edit_line("2")
     tab.click("Remove Hakaniemi")
     tab.click("Trams can turn at Kamppi")
-    tab.press_in("Move Sörnäinen", "space")
-    tab.press("down")
-    tab.press("space")
+    move_stop(tab, "Sörnäinen", "down")
     tab.click("Save the line")
     expect saved_plan("2") == planned("2", "*Arabia, Kaisaniemi, *Sörnäinen, Kamppi, *Töölö")
   })
@@ -109,37 +104,6 @@ test "two planners' changes to a line are both kept" {
   })
 }
 
-test "a stop that's renamed while it's in a new line's list is still that stop, and still blocked" {
-  play(() => {
-    add_test_lines()
-    controller("kaisa").send(blocking("Meilahti", "Haaga"))
-    tab = invited("pia", :planner).0.open_tab("/planning/new")
-    tab.type("Number", "11")
-    tab.type("Next stop", "Meilahti, Haaga")
-    tab.click("Add")
-    tab.click("Trams can turn at Haaga")
-    _ = signed_in("admin").send(renaming("Haaga", "Huopalahti"))
-    wait(2s)
-    listed = tab.texts(css(".planned-stop .name"))
-    tab.click("Save the line")
-    expect what_runs() == ["1 Eira–Käpylä", "2 Arabia–Töölö"]
-    expect listed == ["Meilahti", "Huopalahti"]
-    expect saved_plan("11") == planned("11", "*Meilahti, *Huopalahti")
-  })
-}
-
-test "a planner's change to a stop that's been renamed is saved at the first press" {
-  play(() => {
-    add_test_lines()
-    tab = edit_line("10")
-    tab.click("Trams can turn at Meilahti")
-    _ = signed_in("admin").send(renaming("Meilahti", "Sairaala"))
-    wait(2s)
-    tab.click("Save the line")
-    expect saved_plan("10") == planned("10", "*Töölö, *Sairaala, *Haaga")
-  })
-}
-
 test "a line isn't saved without the stops that were typed and not yet added" {
   play(() => {
     add_test_lines()
@@ -154,11 +118,10 @@ test "a line isn't saved without the stops that were typed and not yet added" {
 test "a new line's stops are still there after a reload" {
   play(() => {
     tab = invited("pia", :planner).0.open_tab("/planning/new")
-    tab.type("Next stop", "Pasila, Ilmala")
-    tab.click("Add")
+    add_stops(tab, "Pasila, Ilmala")
     wait(2s)
     tab.reload()
-    expect tab.texts(css(".planned-stop .name")) == ["Pasila", "Ilmala"]
+    expect listed_stops(tab) == ["Pasila", "Ilmala"]
   })
 }
 
@@ -166,7 +129,7 @@ fn work_in(tab: BrowserTab) -> (Text, Bool, List<Text>, Int) {
   (
     tab.value("Number"),
     tab.is_checked("teal"),
-    tab.texts(css(".planned-stop .name")),
+    listed_stops(tab),
     tab.count(css(".planned-stop.turn")),
   )
 }
@@ -181,8 +144,7 @@ test "in either editor, a planner's work is kept until they save it or cancel" {
     untouched = work_in(tab)
     tab.type("Number", "7")
     tab.click("teal")
-    tab.type("Next stop", "Eira, Pasila, Ilmala")
-    tab.click("Add")
+    add_stops(tab, "Eira, Pasila, Ilmala")
     tab.click("Remove Pasila")
     tab.click("Trams can turn at Ilmala")
     work = work_in(tab)

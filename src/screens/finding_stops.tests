@@ -3,6 +3,7 @@ import test_tabs { BrowserTab, css }
 import server/scenarios { TestClient, wait }
 import ../../share/stops { name_key }
 import ../helpers/accounts { signed_in }
+import ../helpers/editor { add_stops }
 import ../helpers/networks { deleting, load_sample }
 import ../helpers/running { line_id, stop_id }
 import ../main { play }
@@ -133,9 +134,7 @@ test "a hidden stop isn't offered, but comes back by its name, with its spelling
     tab = admin.open_tab("/planning/lines/{line_id("1")}")
     expect Field.next_stop.offered(tab, "ruskea") == []
 
-    tab.type("Next stop", "RUSKEASUO, Koskela")
-    tab.click("Add")
-    tab.press("escape")
+    add_stops(tab, "RUSKEASUO, Koskela")
     tab.click("Trams can turn at Koskela")
     expect tab.texts(css(".planned-stop > div > *"))[38..]
       == ["Ruskeasuo", "New stop", "Koskela", "New stop"]

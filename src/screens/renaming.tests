@@ -3,20 +3,16 @@ import test_tabs { BrowserTab, css }
 import server/scenarios { wait }
 import ../../share/lines { LineNumber }
 import ../../share/stops { StopName }
-import ../helpers/accounts { signed_in }
-import ../helpers/editor { add, edit_line, listed, move_up }
+import ../helpers/accounts { controller, invited, signed_in }
+import ../helpers/editor { add_stops, edit_line, listed_stops, move_stop }
 import ../helpers/networks { add_test_lines, deleting, load_sample, renaming, saved_plan }
 import ../helpers/reporting { blocking }
-import ../helpers/running { what_runs }
+import ../helpers/running { sections_on, what_runs }
 import ../main { play }
 import ../planning
 import ../sample { planned }
 
 with scenarios, test_tabs
-
-fn sections_on(number: Str) -> List<Text> {
-  what_runs().filter_map(it => it.strip_prefix("{number} ").map(name => Text(name)))
-}
 
 test "a planner unticks a stop, goes and renames it, and comes back to save" {
   play(() => {
@@ -32,7 +28,7 @@ test "a planner unticks a stop, goes and renames it, and comes back to save" {
     tab.click(css("dialog button.primary"))
     tab.click("Lines")
     tab.click("Edit line 1")
-    expect listed(tab)[4..7] == ["Ylioppilastalo", "Mannerheimintie", "Sammonkatu"]
+    expect listed_stops(tab)[4..7] == ["Ylioppilastalo", "Mannerheimintie", "Sammonkatu"]
     expect not tab.is_checked("Trams can turn at Mannerheimintie")
 
     tab.click("Save the line")
@@ -55,10 +51,10 @@ test "a change at a stop is saved through its rename, whether or not the editor 
     change: Change = each(:add_before, :move, :remove, :tick)
     match change {
       :add_before => {
-        add(tab, "Iso Roobertinkatu")
-        move_up(tab, "Iso Roobertinkatu", 16)
+        add_stops(tab, "Iso Roobertinkatu")
+        move_stop(tab, "Iso Roobertinkatu", "up", places: 16)
       }
-      :move => move_up(tab, "Erottaja", 1)
+      :move => move_stop(tab, "Erottaja", "up")
       :remove => tab.click("Remove Erottaja")
       :tick => tab.click("Trams can turn at Erottaja")
     }
@@ -106,11 +102,41 @@ test "a planner's change is kept beside an admin's, who then renames its stop" {
   })
 }
 
+test "a stop that's renamed while it's in a new line's list is still that stop, and still blocked" {
+  play(() => {
+    add_test_lines()
+    controller("kaisa").send(blocking("Meilahti", "Haaga"))
+    tab = invited("pia", :planner).0.open_tab("/planning/new")
+    tab.type("Number", "11")
+    add_stops(tab, "Meilahti, Haaga")
+    tab.click("Trams can turn at Haaga")
+    _ = signed_in("admin").send(renaming("Haaga", "Huopalahti"))
+    wait(2s)
+    names = listed_stops(tab)
+    tab.click("Save the line")
+    expect what_runs() == ["1 Eira–Käpylä", "2 Arabia–Töölö"]
+    expect names == ["Meilahti", "Huopalahti"]
+    expect saved_plan("11") == planned("11", "*Meilahti, *Huopalahti")
+  })
+}
+
+test "a planner's change to a stop that's been renamed is saved at the first press" {
+  play(() => {
+    add_test_lines()
+    tab = edit_line("10")
+    tab.click("Trams can turn at Meilahti")
+    _ = signed_in("admin").send(renaming("Meilahti", "Sairaala"))
+    wait(2s)
+    tab.click("Save the line")
+    expect saved_plan("10") == planned("10", "*Töölö, *Sairaala, *Haaga")
+  })
+}
+
 test "a new stop that another line saves first is still shared with it after a rename" {
   play(() => {
     add_test_lines()
     (tab, admin) = (edit_line("10"), signed_in("admin"))
-    add(tab, "Pasila")
+    add_stops(tab, "Pasila")
     tab.click("Trams can turn at Pasila")
     tab.click("Planning")
     _ = admin.send(Server.planning.add_line(planned("7", "*Haaga, *PASILA")))
@@ -127,12 +153,12 @@ test "a renamed stop can't be added again, and its old name makes a new stop" {
   play(() => {
     add_test_lines()
     tab = edit_line("10")
-    add(tab, "Kamppi")
+    add_stops(tab, "Kamppi")
     _ = signed_in("admin").send(renaming("Kamppi", "Narinkka"))
     wait(2s)
-    add(tab, "Narinkka")
+    add_stops(tab, "Narinkka")
     expect tab.is_visible("Narinkka is already on this line.")
-    add(tab, "Kamppi")
+    add_stops(tab, "Kamppi")
     expect tab.texts(css(".planned-stop small"))[3] == "Lines 1, 2"
     tab.click("Trams can turn at Kamppi")
     tab.click("Save the line")
@@ -182,7 +208,7 @@ fn Model.take_step(edit self, tab: BrowserTab, step: Step) {
     }
     :move_up(which) => {
       at = 1 + which % (@rows.size - 1)
-      move_up(tab, @names[@rows[at].stop], 1)
+      move_stop(tab, @names[@rows[at].stop], "up")
       @rows.swap(at - 1, at)
     }
     :remove(which) => {
@@ -191,7 +217,7 @@ fn Model.take_step(edit self, tab: BrowserTab, step: Step) {
       tab.click("Remove {@names[row.stop]}")
     }
     :add(stop) => {
-      add(tab, @names[stop])
+      add_stops(tab, @names[stop])
       if @rows.all(row => row.stop != stop) { @rows.push(Row { stop, can_turn: false }) }
       tab.type("Next stop", "")
       tab.press("escape")
@@ -226,7 +252,7 @@ test "whatever is edited and renamed, the line is saved as it was edited" (steps
     var model = Model {}
     for step in steps {
       model.take_step(tab, step)
-      expect listed(tab) == model.rows.map(row => model.names[row.stop])
+      expect listed_stops(tab) == model.rows.map(row => model.names[row.stop])
     }
 
     for end in [0, model.rows.size - 1] {
