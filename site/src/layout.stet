@@ -1,16 +1,14 @@
-// What the screens share.
+// The frames and fields that the screens share.
 import drafts
 import icons { Icon }
-import notices
-import notices { Notices }
 import router
 import time
 import widgets/dialog
 import widgets/toasts
 import ../../src/access { Action }
 import ../../src/account
-import ../../src/service
 import ./links { link }
+import ./out_of_date { OutOfDate }
 import ./sign_in { SignInAgain }
 
 // Goes around every screen.
@@ -82,74 +80,6 @@ pub view Shell(children: view()) in Layout {
     <OutOfDate/>
     children()
   </div>
-}
-
-// Stet's own notices can be dismissed, which would leave an old screen saying that all is well.
-// These warnings have no such button.
-view OutOfDate() {
-  live is_refused = notices.all.any(it => it.is_page_out_of_date)
-  var needs_reload = false
-
-  // Stet doesn't repeat a notice that was dismissed, and a new release may refuse some queries and
-  // answer the rest. So only a reload shows that the page has caught up.
-  task remember_refusal {
-    run while @is_refused
-
-    @needs_reload = true
-  }
-
-  if @needs_reload {
-    <div class="out-of-date">
-      <p>
-        <span role="alert">"This page is out of date. Please reload it."</span>
-        <button class="small" on.click={Nav.reload()}>"Reload"</button>
-      </p>
-    </div>
-  } else {
-    <Outage on.refused={@needs_reload = true}/>
-  }
-}
-
-// `on.refused` says that the server is back, as a release that won't answer this page.
-view Outage(on.refused) {
-  live notice_text = notices.all.first_where(it => it.kind is :out_of_date)?.text
-  var warning: Text? = none
-
-  // Over a dialog Stet draws the notice itself, so it can still be dismissed there. Its going then
-  // doesn't mean that the server is back, so this asks.
-  task keep_warning {
-    restart on @notice_text
-
-    if @notice_text is not none {
-      @warning = @notice_text
-      return
-    }
-
-    while @warning is not none {
-      _ = await Server.service.current() catch error {
-        if error.fault is some(:page_out_of_date) { return on.refused() }
-        await sleep(2s)
-        continue
-      }
-
-      Server.refresh()
-      @warning = none
-    }
-  }
-
-  if @notice_text is none and @warning is some(text) {
-    <div class="out-of-date"><p role="alert">{text}</p></div>
-  }
-  <Notices status class="out-of-date">
-    view show(notice) {
-      if notice.kind is :out_of_date {
-        <p>{notice.text}</p>
-        for it in notice.choices if it.choice != :dismiss key it.label {
-          <notices.Button notice={notice} choice={it.choice}>{it.label}</notices.Button>
-        }
-      }
-    }
-  </Notices>
 }
 
 view NavLink(is_current: Bool, children: view(), ...a) {
