@@ -27,6 +27,7 @@ view NewLineScreen() at "/planning/new" in FormLayout {
     }
   >
     <drafts.Autosave name="plan"/>
+    <EarlierDraftWarning/>
     <PlanFields draft={edit @draft} next_stop={edit @next_stop} saved_stops={@saved_stops}/>
   </form>
 }
@@ -66,6 +67,7 @@ view EditLineScreen(id: Text) at "/planning/lines/{id}" in FormLayout {
     }
   >
     <drafts.Autosave name="plan"/>
+    <EarlierDraftWarning/>
     <PlanFields draft={edit @draft} next_stop={edit @next_stop} saved_stops={@saved_stops}/>
   </form>
 }
@@ -77,12 +79,6 @@ fn check_is_added(next_stop: Str) {
 }
 
 view PlanFields(edit draft: Draft<Plan>, edit next_stop: Text, saved_stops: [StopUse]) {
-  // Earlier releases kept drafts as "line", and those know their stops by name.
-  if drafts.exists("line") {
-    <p class="alert warning" role="alert">
-      "Your unsaved changes from before the upgrade couldn't be brought back. Make them again, and discard the old ones at the foot of the page."
-    </p>
-  }
   <div class="plan-heading">
     <Field label="Number" value={edit @draft.number} required autocomplete="off"/>
     <fieldset class="swatches">
@@ -111,4 +107,13 @@ view PlanFields(edit draft: Draft<Plan>, edit next_stop: Text, saved_stops: [Sto
     </button>
     <button class="primary">"Save the line"</button>
   </footer>
+}
+
+// Earlier releases kept drafts as "line". Those know their stops by name, and can't be opened.
+view EarlierDraftWarning() {
+  if drafts.exists("line") {
+    <p class="alert warning" role="alert">
+      "Your unsaved changes from before the upgrade couldn't be brought back. Make them again, and discard the old ones at the foot of the page."
+    </p>
+  }
 }

@@ -4,7 +4,8 @@ import router
 import ../../share/network { Network }
 import ../../share/problems { Problem }
 import ./links { Screen, link }
-import ./problem_parts { ComingUp, ProblemText, full_time }
+import ./problem_parts { ComingUp, ProblemText }
+import ./times { full_time }
 
 // `asked` is the time in the address.
 pub view ForecastBar(network: Network, asked: Moment?, here: Screen) {

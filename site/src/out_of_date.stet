@@ -6,7 +6,7 @@ import ../../src/service
 
 type Warning =
   | outage(text: Text)  // The server can't be reached.
-  | needs_reload  // Another release has refused one of the page's calls.
+  | needs_reload        // Another release has refused one of the page's calls.
 
 pub view OutOfDate() {
   live noticed: Warning? = if notices.all.any(it => it.is_page_out_of_date) {
@@ -20,16 +20,16 @@ pub view OutOfDate() {
   task keep_warning {
     restart on @noticed
 
-    // Stet doesn't repeat a notice that was dismissed, and a new release may refuse some queries and
-    // answer the rest. So only a reload shows that the page has caught up.
+    // Stet doesn't repeat a notice that was dismissed, and a new release may refuse some queries
+    // and answer the rest. So only a reload shows that the page has caught up.
     if @warning is some(:needs_reload) { return }
     if @noticed is not none {
       @warning = @noticed
       return
     }
 
-    // Over a dialog Stet draws the notice itself, so it can still be dismissed there. Its going then
-    // doesn't mean that the server is back, so this asks.
+    // Over a dialog Stet draws the notice itself, so it can still be dismissed there. Its going
+    // then doesn't mean that the server is back, so this asks.
     while @warning is some(:outage(_)) {
       _ = await Server.service.current() catch error {
         if error.fault is some(:page_out_of_date) {

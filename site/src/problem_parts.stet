@@ -1,34 +1,11 @@
 // How an open or announced problem is shown, to passengers and controllers alike.
 import icons { Icon }
-import locale
 import ../../share/network { Line, Network, in_board_order }
 import ../../share/problems { Cause, Problem }
 import ../../share/track { Stretch }
 import ./line_parts { LineBadge }
-
-// An estimate can pass while nothing changes on the server, so the page keeps the time itself.
-var now = Clock.now()
-
-task keep_time {
-  loop {
-    await sleep(15s)
-    @now = Clock.now()
-  }
-}
-
-// Leaves out the date if it's today, but not in a forecast, where it could be taken for that day's.
-fn short_time(network: Network, at: Moment, today: Moment) -> Text {
-  if network.forecast_for is none and locale.local_date(at) == locale.local_date(today) {
-    locale.moment_time(at)
-  } else {
-    locale.date_time(at)
-  }
-}
-
-pub fn full_time(at: Moment) -> Text {
-  day = locale.local_date(at) else return locale.date_time(at)
-  "{locale.date(day, :short_weekday)}, {locale.date_time(at)}"
-}
+import ./times
+import ./times { full_time, short_time }
 
 pub view ProblemText(network: Network, problem: Problem, children: view()) {
   live details = problem.details
@@ -40,11 +17,12 @@ pub view ProblemText(network: Network, problem: Problem, children: view()) {
       if network.is_coming(problem) {
         "From {full_time(problem.start())} · "
       } else {
-        "Since {short_time(network, problem.start(), @now)} · "
+        "Since {short_time(network, problem.start(), times.now)} · "
       }
       match @details.expected_until {
         none => "No estimate yet"
-        some(until) if until > @now => "Expected to clear by {short_time(network, until, @now)}"
+        some(until)
+          if until > times.now => "Expected to clear by {short_time(network, until, times.now)}"
         some(_) => <span class="warning">"Taking longer than expected"</span>
       }
     </small>

@@ -9,10 +9,11 @@ import ../../share/problems { Cause, Details, Problem }
 import ../../share/track { Stretch }
 import ../../src/reports
 import ./line_parts { LineBadge, running_text }
-import ./problem_parts { full_time, place_name }
+import ./problem_parts { place_name }
 import ./rails
 import ./rails { Rails, Route }
 import ./stretch_picker { Choice, StretchPicker }
+import ./times { full_time }
 
 pub view ReportDialog(network: Network, start: Choice, on.close) {
   var choice = start
