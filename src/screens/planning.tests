@@ -1,5 +1,5 @@
 import test_tabs { css, open_tab }
-import server/scenarios
+import server/scenarios { wait }
 import ../helpers/accounts { controller, invited, signed_in }
 import ../helpers/networks { add_test_lines, deleting }
 import ../helpers/reporting { blocking }
@@ -28,6 +28,16 @@ test "the stops that are on a line are listed, with the lines that can turn at e
     tab.click("Stops")
     expect tab.count(css("tbody tr")) == 10 and not tab.is_visible("Haaga")
     expect tab.texts(css("tbody tr:nth-child(4) td"))[..3] == ["Hakaniemi", "1, 2", "1"]
+  })
+}
+
+test "the table's search finds stops by their lines too" {
+  play(() => {
+    add_test_lines()
+    tab = signed_in("admin").open_tab("/planning?tab=stops")
+    tab.type(css("input[type=search]"), "10")
+    wait(1s)
+    expect tab.texts(css("tbody td:first-child")) == ["Haaga", "Meilahti", "Töölö"]
   })
 }
 
