@@ -91,8 +91,10 @@ view ControlScreen() at "/control" in Shell {
             network={@network}
             line={line}
             may_control={@may_control}
-            on.pick={@job =
-              :report(Choice { latest: [Place { line_id: line.id, stretch: value }] })}
+            on.pick={
+              place = Place { line_id: line.id, stretch: value }
+              @job = :report(Choice { latest: [place] })
+            }
           />
         }
       </section>
